@@ -1,0 +1,17 @@
+# Notes
+
+## Open questions about the spec
+- **Which priority wins?** SPEC.md doesn't say. Here the higher number does, and on a tie, the rule
+  that was given or inserted first.
+- **Does the budget cover the rules themselves?** It can't, if no rule is lost however tight it is.
+  So it covers what the trees add to a plain list of the rules, and a budget of 0 gives a plain scan.
+- **What is one comparison?** Here it's one test of two numbers: an input's value against a cut or
+  against one end of a range, or one rule's place in priority order against another's.
+
+## Rules that must always hold
+1. A lookup gives me the same rule as a scan in priority order would, before and after any edits.
+2. No lookup takes more comparisons than the worst case that the classifier states at the time.
+3. The trees never keep more memory than my budget.
+4. None of my rules is lost. A tight budget only makes leaves longer, and a hidden rule comes back
+   when I remove the one that hid it.
+5. An edit that's refused changes nothing.
