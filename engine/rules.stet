@@ -1,0 +1,69 @@
+// The rules themselves, stored once each and in priority order.
+
+// The values from low to high, including both.
+pub data Range { low: Int, high: Int }
+
+// The range that accepts every value.
+pub fn Range.any() -> Range { Range { low: Int.min_value(), high: Int.max_value() } }
+
+pub fn Range.only(value: Int) -> Range { Range { low: value, high: value } }
+
+pub fn Range.new(low: Int, high: Int) -> Range { Range { low, high } }
+
+// A rule matches an input if each of its ranges holds the value in the same place. The higher
+// priority wins, and on a tie, the rule that came first. The id is the caller's name for the rule.
+pub data Rule { id: Int, priority: Int = 0, ranges: List<Range> }
+
+pub type FieldCount = Int where it >= 1
+
+// A rule's position in priority order, so of two ranks the lower one wins.
+pub type Rank = u32
+
+// Ranks and places in leaves have 32 bits, which leaves room for copies of this many rules.
+pub const max_rules = 1_000_000_000
+
+// All the ranges are in one list, a rule after a rule, so that testing one reads a single stretch
+// of memory.
+pub type RuleTable {
+  pub readonly field_count: FieldCount,
+  pub readonly ids: List<Int>,
+  priorities: List<Int>,
+  ranges: List<Range>,
+}
+
+pub fn RuleTable.new(field_count: FieldCount, rules: [Rule]) -> RuleTable {
+  require rules.all(rule => rule.ranges.size == field_count)
+
+  var table = RuleTable { field_count, ids: [], priorities: [], ranges: [] }
+  for at in rules.sorted_indexes((a, b) => a.priority > b.priority) {
+    table.ids.push(rules[at].id)
+    table.priorities.push(rules[at].priority)
+    table.ranges.extend(rules[at].ranges)
+  }
+
+  table
+}
+
+pub fn RuleTable.size(self) -> Size { @ids.size }
+
+pub fn RuleTable.ranges_of(self, rank: Rank) -> [Range] {
+  start = Int(rank) * @field_count
+  @ranges[start..start + @field_count]
+}
+
+pub fn RuleTable.rule(self, rank: Rank) -> Rule {
+  Rule { id: @ids[rank], priority: @priorities[rank], ranges: @ranges_of(rank) }
+}
+
+// Makes two comparisons for each field. Stopping at the first miss would make fewer, but the
+// processor can't predict where that will be.
+pub fn holds(ranges: [Range], input: [Int]) -> Bool {
+  require ranges.size == input.size
+
+  var is_inside = true
+  for field, range in ranges {
+    is_inside = is_inside & (range.low <= input[field]) & (input[field] <= range.high)
+  }
+
+  is_inside
+}

@@ -1,0 +1,47 @@
+import random
+import rangecuts { Classifier, Problem, Range, Rule }
+import ./model { World, WorldFields, scan }
+
+test "a range includes both of its ends" {
+  classifier = Classifier.new(2, [Rule { id: 7, ranges: [Range(10, 20), Range.only(-3)] }])
+  expect classifier.lookup([10, -3]) == 7 and classifier.lookup([20, -3]) == 7
+  expect classifier.lookup([9, -3]) is none and classifier.lookup([21, -3]) is none
+  expect classifier.lookup([15, -2]) is none
+}
+
+test "the higher priority wins, and on a tie, the rule that came first" {
+  classifier = Classifier.new(1, [
+    Rule { id: 3, priority: 1, ranges: [Range(0, 9)] },
+    Rule { id: 1, priority: 1, ranges: [Range.any()] },
+    Rule { id: 2, priority: 2, ranges: [Range.only(5)] },
+  ])
+
+  expect classifier.lookup([5]) == 2 and classifier.lookup([6]) == 3
+  expect classifier.lookup([10]) == 1
+  expect classifier.rules().map(rule => rule.id) == [2, 3, 1]
+}
+
+test "with no rules, nothing matches" { expect Classifier.new(1, []).lookup([0]) is none }
+
+test "a bad rule is refused by its id" {
+  good = Rule { id: 1, ranges: [Range.any(), Range.any()] }
+  short = Rule { id: 2, ranges: [Range.any()] }
+  backward = Rule { id: 3, ranges: [Range.any(), Range(5, 4)] }
+  expect Classifier.new(2, [good, short]) fails Problem.wrong_field_count(2)
+  expect Classifier.new(1, [good]) fails Problem.wrong_field_count(1)
+  expect Classifier.new(2, [good, backward]) fails Problem.empty_range(3, 1)
+  expect Classifier.new(2, [good, good]) fails Problem.duplicate_id(1)
+}
+
+test "every lookup in a small world agrees with a scan" (
+  fields: WorldFields,
+  count: u8,
+  seed: Int,
+) {
+  world = World(fields)
+  var rng = random.new(seed)
+  rules = world.rules(edit rng, count)
+  classifier = Classifier.new(fields, rules)
+  expect classifier.rules().sorted_by(rule => rule.id) == rules
+  for input in world.inputs() { expect classifier.lookup(input) == scan(rules, input) }
+}

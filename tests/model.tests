@@ -1,0 +1,67 @@
+// A plain version of the classifier, written from the spec, and small worlds to compare it in.
+import random
+import rangecuts { Range, Rule }
+
+// Takes the rules in the order that they were added.
+pub fn scan(rules: [Rule], input: [Int]) -> Int? {
+  var best: Int? = none, best_priority = 0
+  for rule in rules {
+    if best is not none and rule.priority <= best_priority { continue }
+    if accepts(rule, input) {
+      best = rule.id
+      best_priority = rule.priority
+    }
+  }
+
+  best
+}
+
+fn accepts(rule: Rule, input: [Int]) -> Bool {
+  for field, value in input {
+    if value < rule.ranges[field].low or value > rule.ranges[field].high { return false }
+  }
+
+  true
+}
+
+// In a small world, every range ends at one of `values`, so that rules often touch, tie and hide
+// each other, and every input that's made of those values can be tried.
+pub data World { field_count: Int, values: List<Int> }
+
+pub type WorldFields = Int where 1 <= it <= 3
+
+pub fn World.new(field_count: WorldFields) -> World {
+  reach = [60, 6, 1][field_count - 1]
+  lowest = Int.min_value()
+  highest = Int.max_value()
+  var values: List<Int> = [lowest, lowest + 1]
+  for value in -reach..=reach { values.push(value) }
+  World { field_count, values: values + [highest - 1, highest] }
+}
+
+pub fn World.inputs(self) -> List<List<Int>> {
+  var inputs: List<List<Int>> = [[]]
+  for _ in 0..@field_count {
+    inputs = inputs.flat_map(start => @values.map(value => start + [value]))
+  }
+
+  inputs
+}
+
+pub fn World.rule(self, edit rng: random.Rng, id: Int) -> Rule {
+  priority = [Int.min_value(), -1, 0, 0, 1, 2, Int.max_value()][rng.below(7)]
+  Rule { id, priority, ranges: List.filled_by(@field_count, _ => @range(edit rng)) }
+}
+
+pub fn World.rules(self, edit rng: random.Rng, count: Size) -> List<Rule> {
+  List.filled_by(count, id => @rule(edit rng, id))
+}
+
+// Most ranges are short, or else the first few rules would hide all the others.
+fn World.range(self, edit rng: random.Rng) -> Range {
+  if rng.below(16) == 0 { return Range.any() }
+  start = rng.below(@values.size)
+  room = @values.size - start
+  length = rng.below(if rng.below(8) == 0 { room } else { min(room, 3) })
+  Range(@values[start], @values[start + length])
+}
