@@ -3,11 +3,18 @@
 
 pub module
 
-import ./engine/rules as table { RuleTable, max_rules }
+import ./engine/forest { Forest }
+import ./engine/growing
+import ./engine/rules as rule_table { RuleTable, max_rules }
 
-pub type Range = table.Range
-pub type Rule = table.Rule
-pub type FieldCount = table.FieldCount
+pub type LeafSize = growing.LeafSize
+
+pub type Bytes = growing.Bytes
+
+pub type Range = rule_table.Range
+pub type Rule = rule_table.Rule
+pub type FieldCount = rule_table.FieldCount
+pub type Options = growing.Options
 
 // Why a rule was refused.
 pub type Problem =
@@ -28,10 +35,14 @@ Problem is Shown {
   }
 }
 
-pub type Classifier { table: RuleTable }
+pub type Classifier { table: RuleTable, forest: Forest, pub readonly options: Options }
 
 // Compiles rules that each have field_count ranges. They can be in any order.
-pub fn Classifier.new(field_count: FieldCount, rules: [Rule]) -> Classifier fails Problem {
+pub fn Classifier.new(
+  field_count: FieldCount,
+  rules: [Rule],
+  options: Options = Options {},
+) -> Classifier fails Problem {
   if rules.size > max_rules { fail :too_many_rules }
 
   var ids = Set<Int>()
@@ -40,7 +51,8 @@ pub fn Classifier.new(field_count: FieldCount, rules: [Rule]) -> Classifier fail
     if not ids.add(rule.id) { fail :duplicate_id(rule.id) }
   }
 
-  Classifier { table: RuleTable.new(field_count, rules) }
+  table = RuleTable.new(field_count, rules)
+  Classifier { table, forest: growing.build(table, options), options }
 }
 
 fn check_ranges(rule: Rule, field_count: FieldCount) fails Problem {
@@ -54,12 +66,11 @@ fn check_ranges(rule: Rule, field_count: FieldCount) fails Problem {
 pub fn Classifier.lookup(self, input: [Int]) -> Int? {
   require input.size == @field_count()
 
-  for rank, id in @table.ids {
-    if table.holds(@table.ranges_of(u32(rank)), input) { return id }
-  }
-
-  none
+  @table.ids[try @forest.search(@table, input)]
 }
+
+// The bytes that the trees add to a plain list of the rules. It's never more than the budget.
+pub fn Classifier.memory_used(self) -> Int { @forest.bytes(@table.size()) }
 
 pub fn Classifier.field_count(self) -> FieldCount { @table.field_count }
 

@@ -1,6 +1,6 @@
 // A plain version of the classifier, written from the spec, and small worlds to compare it in.
 import random
-import rangecuts { Range, Rule }
+import rangecuts { Options, Range, Rule }
 
 // Takes the rules in the order that they were added.
 pub fn scan(rules: [Rule], input: [Int]) -> Int? {
@@ -64,4 +64,10 @@ fn World.range(self, edit rng: random.Rng) -> Range {
   room = @values.size - start
   length = rng.below(if rng.below(8) == 0 { room } else { min(room, 3) })
   Range(@values[start], @values[start + length])
+}
+
+// These go from no room for a cut, through running out partway, to more than a small world needs.
+pub fn random_options(edit rng: random.Rng) -> Options {
+  most = [128, 1000, 8000, 50_000, Int.max_value()][rng.below(5)]
+  Options { memory_budget: rng.below(most), leaf_size: [1, 2, 4, 8][rng.below(4)] }
 }

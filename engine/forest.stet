@@ -1,0 +1,99 @@
+// Trees of cuts, laid out in flat lists, and the search that walks them.
+import ./cuts { Cut, Part, max_parts }
+import ./rules { Rank, RuleTable, holds }
+
+// Refers to a branch by its position, or to a leaf by its stretch of entries. A variant would say
+// so more plainly, but would make each branch a quarter larger.
+pub data Link { at: u32, size: u32 }
+
+const branch_mark: u32 = 0xffff_ffff
+
+pub const empty_leaf = Link { at: 0, size: 0 }
+
+pub fn Link.is_branch(self) -> Bool { @size == branch_mark }
+
+pub data Branch { cut: Cut, children: [Link; max_parts] }
+
+pub const branch_bytes = 128
+pub const entry_bytes = 4
+
+// Where a link is kept.
+pub type Place = root(Size) | child(u32, Part)
+
+// A leaf lists the ranks of its rules in rising order.
+pub type Forest {
+  pub readonly roots: List<Link>,
+  pub readonly branches: List<Branch>,
+  entries: List<Rank>,
+}
+
+pub fn Forest.new(tree_count: Size) -> Forest {
+  Forest { roots: List.filled(tree_count, empty_leaf), branches: [], entries: [] }
+}
+
+// Each rule's first entry is free, since a plain list needs one too. That's what lets any rules fit
+// any budget.
+pub fn bytes_for(branch_count: Size, entry_count: Size, rule_count: Size) -> Int {
+  branch_count * branch_bytes + max(entry_count - rule_count, 0) * entry_bytes
+}
+
+pub fn Forest.bytes(self, rule_count: Size) -> Int {
+  bytes_for(@branches.size, @entries.size, rule_count)
+}
+
+pub fn Forest.entry_count(self) -> Size { @entries.size }
+
+pub fn Forest.leaf(self, link: Link) -> [Rank] { @entries[link.at..Int(link.at) + link.size] }
+
+fn Forest.set_link(edit self, place: Place, link: Link) {
+  match place {
+    :root(tree) => @roots[tree] = link
+    :child(branch, part) => @branches[branch].children[part] = link
+  }
+}
+
+pub fn Forest.put_leaf(edit self, place: Place, ranks: [Rank]) {
+  @set_link(place, Link { at: u32(@entries.size), size: u32(ranks.size) })
+  @entries.extend(ranks)
+}
+
+// Adds a branch whose children are all empty, and returns its position.
+pub fn Forest.put_branch(edit self, place: Place, cut: Cut) -> u32 {
+  at = u32(@branches.size)
+  @branches.push(Branch { cut, children: [empty_leaf; max_parts] })
+  @set_link(place, Link { at, size: branch_mark })
+  at
+}
+
+// Gives back the room that the lists reserved as they grew, which the budget doesn't allow for.
+pub fn Forest.trim(edit self) {
+  @branches.shrink_to_fit()
+  @entries.shrink_to_fit()
+}
+
+// Comes after the rank of every rule.
+const no_match: Rank = 0xffff_ffff
+
+// Returns the lowest rank that matches, in any tree.
+pub fn Forest.search(self, table: RuleTable, input: [Int]) -> Rank? {
+  require input.size == table.field_count
+
+  var best = no_match
+  for root in @roots {
+    var link = root
+    while link.is_branch() {
+      branch = @branches[link.at]
+      link = branch.children[branch.cut.part_for(input[branch.cut.field])]
+    }
+
+    for rank in @leaf(link) {
+      if rank >= best { break }
+      if holds(table.ranges_of(rank), input) {
+        best = rank
+        break
+      }
+    }
+  }
+
+  if best == no_match { none } else { best }
+}

@@ -1,0 +1,84 @@
+// Grows trees by cutting their longest leaves, for as long as the memory budget lasts.
+import ./cuts { Cut, PartCount, best_cut, max_parts }
+import ./forest { Forest, Place, bytes_for }
+import ./rules { Range, Rank, RuleTable }
+
+pub type Bytes = Int where it >= 0
+pub type LeafSize = Int where it >= 1
+
+// Cutting stops at leaves of leaf_size rules, or sooner if the trees would take more than
+// memory_budget bytes.
+pub data Options { memory_budget: Bytes = 16 << 20, leaf_size: LeafSize = 8 }
+
+// Links have 32 bits, so a larger budget is of no use.
+const max_budget = 4 << 30
+
+// A leaf that isn't in the forest yet, and may still be cut. Its rules are in priority order, and
+// all overlap its cell.
+pub data Bud { place: Place, cell: List<Range>, ranks: List<Rank> }
+
+// A way to cut a bud, with the rules that each part would keep.
+data Split { cut: Cut, parts: List<List<Rank>> }
+
+// When a full cut would copy more rules than there's room for, a cut in two may still fit.
+const part_counts: [PartCount; 2] = [max_parts, 2]
+
+pub fn build(table: RuleTable, options: Options) -> Forest {
+  var forest = Forest.new(1)
+  cell = List.filled(table.field_count, Range.any())
+  ranks = List.filled_by(table.size(), rank => u32(rank))
+  grow(edit forest, table, [Bud { place: :root(0), cell, ranks }], options)
+  forest.trim()
+  forest
+}
+
+// Puts each bud in the forest, as a leaf or as a subtree. The longest is always cut first, since
+// it's the one that sets the worst case.
+fn grow(edit forest: Forest, table: RuleTable, take buds: List<Bud>, options: Options) {
+  budget = min(options.memory_budget, max_budget)
+  var entry_count = forest.entry_count() + buds.sum(bud => bud.ranks.size)
+  var waiting = Heap.of(buds, is_longer)
+  while waiting.pop(is_longer) is some(bud) {
+    others = entry_count - bud.ranks.size
+    found = if bud.ranks.size > options.leaf_size {
+      split_that_fits(table, bud, entries => {
+        bytes_for(forest.branches.size + 1, others + entries, table.size()) <= budget
+      })
+    } else {
+      none
+    }
+
+    split = found else {
+      forest.put_leaf(bud.place, bud.ranks)
+      continue
+    }
+
+    entry_count = others + split.entry_count()
+    branch = forest.put_branch(bud.place, split.cut)
+    for part, ranks in split.parts {
+      place = Place.child(branch, part)
+      if ranks.size <= options.leaf_size {
+        forest.put_leaf(place, ranks)
+      } else {
+        waiting.push(Bud { place, cell: split.cut.part_of(bud.cell, part), ranks }, is_longer)
+      }
+    }
+  }
+}
+
+fn is_longer(a: Bud, b: Bud) -> Bool { a.ranks.size > b.ranks.size }
+
+// `fits` says whether there's room for one more branch, with this many entries below it.
+fn split_that_fits(table: RuleTable, bud: Bud, fits: fn(Size) -> Bool) -> Split? {
+  if not fits(0) { return none }
+
+  for part_count in part_counts {
+    cut = try best_cut(table, bud.cell, bud.ranks, part_count)
+    split = Split { cut, parts: cut.distribute(table, bud.ranks) }
+    if fits(split.entry_count()) { return split }
+  }
+
+  none
+}
+
+fn Split.entry_count(self) -> Size { @parts.sum(part => part.size) }
