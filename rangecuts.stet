@@ -35,7 +35,16 @@ Problem is Shown {
   }
 }
 
-pub type Classifier { table: RuleTable, forest: Forest, pub readonly options: Options }
+pub type Classifier {
+  table: RuleTable,
+  forest: Forest,
+  pub readonly options: Options,
+  // No lookup makes more comparisons than this. Passing a cut takes three. Trying a rule takes one
+  // for its priority and two for each field.
+  pub readonly worst_case: Int,
+}
+
+pub data CountedLookup { id: Int?, comparisons: Int }
 
 // Compiles rules that each have field_count ranges. They can be in any order.
 pub fn Classifier.new(
@@ -52,7 +61,8 @@ pub fn Classifier.new(
   }
 
   table = RuleTable.new(field_count, rules)
-  Classifier { table, forest: growing.build(table, options), options }
+  forest = growing.build(table, options)
+  Classifier { table, forest, options, worst_case: forest.worst_case(field_count) }
 }
 
 fn check_ranges(rule: Rule, field_count: FieldCount) fails Problem {
@@ -66,8 +76,19 @@ fn check_ranges(rule: Rule, field_count: FieldCount) fails Problem {
 pub fn Classifier.lookup(self, input: [Int]) -> Int? {
   require input.size == @field_count()
 
-  @table.ids[try @forest.search(@table, input)]
+  @table.ids[try @forest.search(@table, input).rank]
 }
+
+// Makes the same search as lookup, and also says how many comparisons it took.
+pub fn Classifier.lookup_counted(self, input: [Int]) -> CountedLookup {
+  require input.size == @field_count()
+
+  search = @forest.search(@table, input)
+  CountedLookup { id: search.rank.map(rank => @table.ids[rank]), comparisons: search.comparisons }
+}
+
+// The most rules in any leaf. It's above the leaf size only if the budget ran out.
+pub fn Classifier.longest_leaf(self) -> Int { @forest.longest_leaf() }
 
 // The bytes that the trees add to a plain list of the rules. It's never more than the budget.
 pub fn Classifier.memory_used(self) -> Int { @forest.bytes(@table.size()) }

@@ -11,7 +11,9 @@ pub type PartCount = Int where 2 <= it <= max_parts
 // with the largest Int, which no value is above.
 pub data Cut { field: Size, points: [Int; max_parts - 1] }
 
-// This is a binary search with no branches, and always makes three comparisons.
+pub const comparisons_per_cut = 3
+
+// This is a binary search with no jumps for the processor to mispredict.
 pub fn Cut.part_for(self, value: Int) -> Part {
   half = 4 * Int(value > @points[3])
   quarter = half + 2 * Int(value > @points[half + 1])

@@ -1,6 +1,6 @@
 // Trees of cuts, laid out in flat lists, and the search that walks them.
-import ./cuts { Cut, Part, max_parts }
-import ./rules { Rank, RuleTable, holds }
+import ./cuts { Cut, Part, comparisons_per_cut, max_parts }
+import ./rules { FieldCount, Rank, RuleTable, holds }
 
 // Refers to a branch by its position, or to a leaf by its stretch of entries. A variant would say
 // so more plainly, but would make each branch a quarter larger.
@@ -74,20 +74,26 @@ pub fn Forest.trim(edit self) {
 // Comes after the rank of every rule.
 const no_match: Rank = 0xffff_ffff
 
-// Returns the lowest rank that matches, in any tree.
-pub fn Forest.search(self, table: RuleTable, input: [Int]) -> Rank? {
+pub data Search { rank: Rank?, comparisons: Int }
+
+// Finds the lowest rank that matches, in any tree. It's inline so that a caller who ignores the
+// count doesn't pay for it.
+pub inline fn Forest.search(self, table: RuleTable, input: [Int]) -> Search {
   require input.size == table.field_count
 
-  var best = no_match
+  var best = no_match, comparisons = 0
   for root in @roots {
     var link = root
     while link.is_branch() {
       branch = @branches[link.at]
       link = branch.children[branch.cut.part_for(input[branch.cut.field])]
+      comparisons += comparisons_per_cut
     }
 
     for rank in @leaf(link) {
+      comparisons += 1
       if rank >= best { break }
+      comparisons += 2 * table.field_count
       if holds(table.ranges_of(rank), input) {
         best = rank
         break
@@ -95,5 +101,38 @@ pub fn Forest.search(self, table: RuleTable, input: [Int]) -> Rank? {
     }
   }
 
-  if best == no_match { none } else { best }
+  Search { rank: if best == no_match { none } else { best }, comparisons }
+}
+
+// The most comparisons that a search can make, which is when it takes the costliest path of every
+// tree and tests the whole leaf there.
+pub fn Forest.worst_case(self, field_count: FieldCount) -> Int {
+  // A branch is always added after its parent, so going backward meets the children first.
+  var below = List.filled(@branches.size, 0)
+  for at, branch in reverse @branches {
+    var most = 0
+    for child in branch.children { most = max(most, worst_from(child, below, field_count)) }
+    below[at] = comparisons_per_cut + most
+  }
+
+  @roots.sum(root => worst_from(root, below, field_count))
+}
+
+fn worst_from(link: Link, below: [Int], field_count: FieldCount) -> Int {
+  if link.is_branch() { below[link.at] } else { Int(link.size) * (1 + 2 * field_count) }
+}
+
+pub fn Forest.longest_leaf(self) -> Int {
+  var longest = longest_among(@roots)
+  for branch in @branches { longest = max(longest, longest_among(branch.children)) }
+  longest
+}
+
+fn longest_among(links: [Link]) -> Int {
+  var longest = 0
+  for link in links {
+    if not link.is_branch() { longest = max(longest, Int(link.size)) }
+  }
+
+  longest
 }

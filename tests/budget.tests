@@ -14,3 +14,28 @@ test "no budget is exceeded, and none loses a rule" {
     expect classifier.lookup([10 * id + 5]) == id and classifier.lookup([10 * id + 6]) is none
   }
 }
+
+test "less memory gives longer leaves and a higher worst case" {
+  classifiers = [0, 200, 2000, 100_000].map(memory_budget => {
+    Classifier.new(1, fence(), Options { memory_budget, leaf_size: 4 })
+  })
+
+  expect classifiers[0].longest_leaf() == 1000 and classifiers[3].longest_leaf() <= 4
+  for at in 1..classifiers.size {
+    expect classifiers[at].longest_leaf() < classifiers[at - 1].longest_leaf()
+    expect classifiers[at].worst_case < classifiers[at - 1].worst_case
+  }
+}
+
+test "a plain scan that misses costs three comparisons for each rule of one field" {
+  classifier = Classifier.new(1, fence(), Options { memory_budget: 0 })
+  expect classifier.worst_case == 3000 and classifier.lookup_counted([-1]).comparisons == 3000
+  expect classifier.lookup_counted([10]).comparisons == 6
+}
+
+test "the worst case of a single tree isn't overstated" {
+  memory_budget = each(200, 2000, 100_000)
+  classifier = Classifier.new(1, fence(), Options { memory_budget, leaf_size: 4 })
+  counts = List.filled_by(10_000, value => classifier.lookup_counted([value]).comparisons)
+  expect counts.max() == classifier.worst_case
+}

@@ -1,6 +1,6 @@
 import random
 import rangecuts { Classifier, Problem, Range, Rule }
-import ./model { World, WorldFields, random_options, scan }
+import ./model { World, WorldFields, expect_promises, random_options }
 
 test "a range includes both of its ends" {
   classifier = Classifier.new(2, [Rule { id: 7, ranges: [Range(10, 20), Range.only(-3)] }])
@@ -41,9 +41,5 @@ test "every lookup in a small world agrees with a scan" (
   world = World(fields)
   var rng = random.new(seed)
   rules = world.rules(edit rng, count)
-  options = random_options(edit rng)
-  classifier = Classifier.new(fields, rules, options)
-  expect classifier.memory_used() <= options.memory_budget
-  expect classifier.rules().sorted_by(rule => rule.id) == rules
-  for input in world.inputs() { expect classifier.lookup(input) == scan(rules, input) }
+  expect_promises(Classifier.new(fields, rules, random_options(edit rng)), rules, world.inputs())
 }

@@ -1,6 +1,6 @@
 // A plain version of the classifier, written from the spec, and small worlds to compare it in.
 import random
-import rangecuts { Options, Range, Rule }
+import rangecuts { Classifier, Options, Range, Rule }
 
 // Takes the rules in the order that they were added.
 pub fn scan(rules: [Rule], input: [Int]) -> Int? {
@@ -22,6 +22,19 @@ fn accepts(rule: Rule, input: [Int]) -> Bool {
   }
 
   true
+}
+
+// Checks the classifier's promises against the rules that it should hold, in the order they were
+// added.
+pub fn expect_promises(classifier: Classifier, rules: [Rule], inputs: [List<Int>]) {
+  expect classifier.rules().sorted_by(rule => rule.id) == rules.sorted_by(rule => rule.id)
+  expect classifier.memory_used() <= classifier.options.memory_budget
+  for input in inputs {
+    id = scan(rules, input)
+    counted = classifier.lookup_counted(input)
+    expect classifier.lookup(input) == id and counted.id == id
+    expect counted.comparisons <= classifier.worst_case
+  }
 }
 
 // In a small world, every range ends at one of `values`, so that rules often touch, tie and hide
