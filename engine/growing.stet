@@ -1,6 +1,7 @@
 // Grows trees by cutting their longest leaves, for as long as the memory budget lasts.
 import ./cuts { Cut, PartCount, best_cut, max_parts }
 import ./forest { Forest, Place, bytes_for }
+import ./hiding { visible }
 import ./rules { Range, Rank, RuleTable }
 
 pub type Bytes = Int where it >= 0
@@ -14,7 +15,7 @@ pub data Options { memory_budget: Bytes = 16 << 20, leaf_size: LeafSize = 8 }
 const max_budget = 4 << 30
 
 // A leaf that isn't in the forest yet, and may still be cut. Its rules are in priority order, and
-// all overlap its cell.
+// all overlap its cell. Hidden ones have been left out.
 pub data Bud { place: Place, cell: List<Range>, ranks: List<Rank> }
 
 // A way to cut a bud, with the rules that each part would keep.
@@ -26,7 +27,7 @@ const part_counts: [PartCount; 2] = [max_parts, 2]
 pub fn build(table: RuleTable, options: Options) -> Forest {
   var forest = Forest.new(1)
   cell = List.filled(table.field_count, Range.any())
-  ranks = List.filled_by(table.size(), rank => u32(rank))
+  ranks = visible(table, cell, List.filled_by(table.size(), rank => u32(rank)))
   grow(edit forest, table, [Bud { place: :root(0), cell, ranks }], options)
   forest.trim()
   forest
@@ -73,8 +74,15 @@ fn split_that_fits(table: RuleTable, bud: Bud, fits: fn(Size) -> Bool) -> Split?
   if not fits(0) { return none }
 
   for part_count in part_counts {
-    cut = try best_cut(table, bud.cell, bud.ranks, part_count)
-    split = Split { cut, parts: cut.distribute(table, bud.ranks) }
+    cut = best_cut(table, bud.cell, bud.ranks, part_count) else {
+      panic("a rule that fills its cell hides the rest, so a bud's first rule can be cut")
+    }
+
+    var split = Split { cut, parts: cut.distribute(table, bud.ranks) }
+    for part, edit ranks in split.parts {
+      ranks = visible(table, cut.part_of(bud.cell, part), ranks)
+    }
+
     if fits(split.entry_count()) { return split }
   }
 

@@ -1,4 +1,6 @@
+import random
 import rangecuts { Classifier, Options, Range, Rule }
+import ./model { World, WorldFields }
 
 // A thousand rules with gaps between them, so that each is the only answer for some input.
 fn fence() -> List<Rule> {
@@ -38,4 +40,18 @@ test "the worst case of a single tree isn't overstated" {
   classifier = Classifier.new(1, fence(), Options { memory_budget, leaf_size: 4 })
   counts = List.filled_by(10_000, value => classifier.lookup_counted([value]).comparisons)
   expect counts.max() == classifier.worst_case
+}
+
+test "with enough memory, every leaf is short" (fields: WorldFields, count: u8, seed: Int) {
+  var rng = random.new(seed)
+  options = Options { memory_budget: Int.max_value(), leaf_size: rng.between(1, 8) }
+  classifier = Classifier.new(fields, World(fields).rules(edit rng, count), options)
+  expect classifier.longest_leaf() <= options.leaf_size
+}
+
+test "hidden rules cost no memory and no comparisons" {
+  cover = Rule { id: -1, priority: 1, ranges: [Range(0, 10_000)] }
+  classifier = Classifier.new(1, fence() + [cover])
+  expect classifier.memory_used() == 0 and classifier.longest_leaf() == 1
+  expect classifier.rule_count() == 1001
 }
