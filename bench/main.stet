@@ -1,0 +1,76 @@
+// Times the classifier on each workload, and checks some of its answers against a plain scan.
+// Its arguments are the number of rules, the number of lookups and the budget in bytes.
+import random
+import rangecuts { Classifier, Options, Rule }
+import ./workloads { Workload, inputs_near }
+
+const checked_lookups = 5000
+
+data BrokenPromise { workload: Workload, promise: Text }
+
+data Usage {}
+
+Usage is Shown {
+  fn text(self) -> Text { "usage: bench RULES LOOKUPS BUDGET" }
+}
+
+fn main() {
+  [some(rule_count), some(lookup_count), some(memory_budget)] = Env.args().map(arg => arg.to_int())
+    else fail Usage {}
+  if rule_count < 1 or lookup_count < 1 or memory_budget < 0 { fail Usage {} }
+
+  for workload in Workload.all {
+    var rng = random.new(1)
+    rules = workload.rules(edit rng, rule_count)
+    inputs = inputs_near(edit rng, rules, lookup_count)
+
+    start = Clock.monotonic()
+    classifier = Classifier.new(workload.field_count, rules, Options { memory_budget })
+    Console.print("{workload.name}: built in {(Clock.monotonic() - start).ms()} ms")
+    report(workload, classifier, rules, inputs)
+  }
+}
+
+fn report(workload: Workload, classifier: Classifier, rules: [Rule], inputs: [Int]) {
+  width = workload.field_count
+  sample = inputs.first_items(checked_lookups * width)
+  (scan_ns, expected) = timed(sample, width, input => scan(rules, input))
+  (lookup_ns, found) = timed(inputs, width, input => classifier.lookup(input))
+  Console.print("  {lookup_ns} ns a lookup, against {scan_ns} ns for a scan")
+
+  var most = 0, total = 0
+  for input in inputs.chunks(width) {
+    comparisons = classifier.lookup_counted(input).comparisons
+    most = max(most, comparisons)
+    total += comparisons
+  }
+
+  Console.print(
+    "  comparisons: {total / found.size} on average, {most} at most, {classifier.worst_case} stated"
+  )
+  Console.print("  {classifier.memory_used()} bytes, longest leaf {classifier.longest_leaf()}")
+
+  if not found.starts_with(expected) { fail BrokenPromise { workload, promise: "same rule" } }
+  if most > classifier.worst_case { fail BrokenPromise { workload, promise: "worst case" } }
+  if classifier.memory_used() > classifier.options.memory_budget {
+    fail BrokenPromise { workload, promise: "budget" }
+  }
+}
+
+// Returns the nanoseconds that an input takes, and all the answers.
+fn timed(inputs: [Int], width: Int, classify: fn([Int]) -> Int?) -> (Int, List<Int?>) {
+  var answers = List<Int?>.filled(inputs.size / width, none)
+  start = Clock.monotonic()
+  for at, edit answer in answers { answer = classify(inputs[at * width..(at + 1) * width]) }
+  ((Clock.monotonic() - start).micros() * 1000 / answers.size, answers)
+}
+
+fn scan(rules: [Rule], input: [Int]) -> Int? { rules.first_where(rule => accepts(rule, input))?.id }
+
+fn accepts(rule: Rule, input: [Int]) -> Bool {
+  for field, range in rule.ranges {
+    if not range.low <= input[field] <= range.high { return false }
+  }
+
+  true
+}

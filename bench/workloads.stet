@@ -1,0 +1,77 @@
+// Made-up rules in the shapes that are easy and hard for a tree of cuts.
+import random { Rng }
+import rangecuts { Range, Rule }
+
+pub table Workload | field_count: Int {
+  firewall         | 5  // Two addresses, two ports and a protocol, with wildcards in any of them.
+  stripes          | 2  // Each rule is narrow one way and spans the other, so every pair of kinds crosses.
+  boxes            | 4  // Boxes of every size, which overlap at random.
+  nested           | 3  // Boxes around one center, the smallest first.
+}
+
+// Rules are in priority order, and their ids count from 0.
+pub fn Workload.rules(self, edit rng: Rng, count: Size) -> List<Rule> {
+  List.filled_by(count, id => Rule { id, priority: -id, ranges: @ranges(edit rng, id) })
+}
+
+const side = 1 << 30
+
+fn Workload.ranges(self, edit rng: Rng, id: Int) -> List<Range> {
+  match self {
+    :firewall => firewall_ranges(edit rng)
+    :stripes => {
+      stripe = stretch(edit rng, 1000)
+      if rng.chance(0.5) { [stripe, Range(0, side)] } else { [Range(0, side), stripe] }
+    }
+    :boxes => List.filled_by(4, _ => stretch(edit rng, side >> rng.below(12)))
+    :nested => List.filled_by(3, _ => Range(-10 * id - rng.below(10), 10 * id + rng.below(10)))
+  }
+}
+
+fn stretch(edit rng: Rng, longest: Int) -> Range {
+  length = rng.below(longest)
+  low = rng.below(side - length)
+  Range(low, low + length)
+}
+
+fn firewall_ranges(edit rng: Rng) -> List<Range> {
+  kind = rng.below(100)
+  source = if kind < 25 or kind == 99 { Range(0, 0xffff_ffff) } else { network(edit rng) }
+  target = if kind >= 80 { Range(0, 0xffff_ffff) } else { network(edit rng) }
+  source_port = if rng.chance(0.8) { Range(0, 65_535) } else { ports(edit rng) }
+  target_port = if kind == 99 { Range.only(rng.below(65_536)) } else { ports(edit rng) }
+  protocol = [Range.only(6), Range.only(6), Range.only(17), Range(0, 255)][rng.below(4)]
+  [source, target, source_port, target_port, protocol]
+}
+
+// Addresses cluster in a few hundred sites, as real ones do.
+fn network(edit rng: Rng) -> Range {
+  site = rng.below(300) * 211
+  size = 1 << [0, 0, 0, 0, 4, 8, 8, 12, 16][rng.below(9)]
+  low = ((site << 16) + rng.below(1 << 16)) / size * size
+  Range(low, low + size - 1)
+}
+
+fn ports(edit rng: Rng) -> Range {
+  match rng.below(10) {
+    0..=1 => Range(0, 65_535)
+    2 => Range(1024, 65_535)
+    3..=6 => Range.only([22, 25, 53, 80, 443][rng.below(5)])
+    else => Range.only(rng.below(65_536))
+  }
+}
+
+// Returns inputs end to end in one list. Each is inside some rule, and one in four then has a value
+// moved just outside it.
+pub fn inputs_near(edit rng: Rng, rules: [Rule], count: Size) -> List<Int> {
+  var values = List<Int>()
+  for _ in 0..count {
+    ranges = rules[rng.below(rules.size)].ranges
+    moved = rng.below(4 * ranges.size)
+    for field, range in ranges {
+      values.push(if field == moved { range.high + 1 } else { rng.between(range.low, range.high) })
+    }
+  }
+
+  values
+}
