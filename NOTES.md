@@ -15,3 +15,7 @@
 4. None of my rules is lost. A tight budget only makes leaves longer, and a hidden rule comes back
    when I remove the one that hid it.
 5. An edit that's refused changes nothing.
+
+## Other rules that a user would notice
+- A rule is only discarded as hidden when a single rule of the same tree covers it within the cell.
+  One that's covered from another tree, or by several rules together, may still take up room.

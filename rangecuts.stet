@@ -4,6 +4,7 @@
 pub module
 
 import ./engine/forest { Forest }
+import ./engine/grouping { Groups }
 import ./engine/growing
 import ./engine/rules as rule_table { RuleTable, max_rules }
 
@@ -61,7 +62,7 @@ pub fn Classifier.new(
   }
 
   table = RuleTable.new(field_count, rules)
-  forest = growing.build(table, options)
+  forest = growing.build(table, Groups.new(table, options.leaf_size), options)
   Classifier { table, forest, options, worst_case: forest.worst_case(field_count) }
 }
 
@@ -86,6 +87,9 @@ pub fn Classifier.lookup_counted(self, input: [Int]) -> CountedLookup {
   search = @forest.search(@table, input)
   CountedLookup { id: search.rank.map(rank => @table.ids[rank]), comparisons: search.comparisons }
 }
+
+// How many trees a lookup visits. Broad rules are kept in separate ones.
+pub fn Classifier.tree_count(self) -> Size { @forest.roots.size }
 
 // The most rules in any leaf. It's above the leaf size only if the budget ran out.
 pub fn Classifier.longest_leaf(self) -> Int { @forest.longest_leaf() }

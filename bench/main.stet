@@ -48,7 +48,9 @@ fn report(workload: Workload, classifier: Classifier, rules: [Rule], inputs: [In
   Console.print(
     "  comparisons: {total / found.size} on average, {most} at most, {classifier.worst_case} stated"
   )
-  Console.print("  {classifier.memory_used()} bytes, longest leaf {classifier.longest_leaf()}")
+  Console.print(
+    "  {classifier.memory_used()} bytes in {classifier.tree_count()} trees, longest leaf {classifier.longest_leaf()}"
+  )
 
   if not found.starts_with(expected) { fail BrokenPromise { workload, promise: "same rule" } }
   if most > classifier.worst_case { fail BrokenPromise { workload, promise: "worst case" } }

@@ -1,6 +1,7 @@
 // Grows trees by cutting their longest leaves, for as long as the memory budget lasts.
 import ./cuts { Cut, PartCount, best_cut, max_parts }
 import ./forest { Forest, Place, bytes_for }
+import ./grouping { Groups }
 import ./hiding { visible }
 import ./rules { Range, Rank, RuleTable }
 
@@ -24,11 +25,14 @@ data Split { cut: Cut, parts: List<List<Rank>> }
 // When a full cut would copy more rules than there's room for, a cut in two may still fit.
 const part_counts: [PartCount; 2] = [max_parts, 2]
 
-pub fn build(table: RuleTable, options: Options) -> Forest {
-  var forest = Forest.new(1)
+pub fn build(table: RuleTable, groups: Groups, options: Options) -> Forest {
+  var forest = Forest.new(groups.tree_count())
   cell = List.filled(table.field_count, Range.any())
-  ranks = visible(table, cell, List.filled_by(table.size(), rank => u32(rank)))
-  grow(edit forest, table, [Bud { place: :root(0), cell, ranks }], options)
+  buds = List.filled_by(groups.tree_count(), tree => {
+    Bud { place: :root(tree), cell, ranks: visible(table, cell, groups.members(tree)) }
+  })
+
+  grow(edit forest, table, buds, options)
   forest.trim()
   forest
 }

@@ -51,7 +51,10 @@ test "with enough memory, every leaf is short" (fields: WorldFields, count: u8, 
 
 test "hidden rules cost no memory and no comparisons" {
   cover = Rule { id: -1, priority: 1, ranges: [Range(0, 10_000)] }
-  classifier = Classifier.new(1, fence() + [cover])
+
+  // These are broad too, so that they share the cover's tree.
+  under = List.filled_by(1000, id => Rule { id, ranges: [Range(id, 5000 + id)] })
+  classifier = Classifier.new(1, under + [cover])
   expect classifier.memory_used() == 0 and classifier.longest_leaf() == 1
   expect classifier.rule_count() == 1001
 }

@@ -1,0 +1,36 @@
+import random
+import rangecuts { Classifier, Options, Range, Rule }
+import ../bench/workloads { Workload, inputs_near }
+import ./model { expect_promises }
+
+// In one tree, these would need a leaf for every few of their 250,000 crossings.
+test "rules that cross are kept apart, and hardly copied" {
+  var rules = List<Rule>()
+  for n in 0..500 {
+    rules.push(Rule { id: 2 * n, ranges: [Range.only(n), Range.any()] })
+    rules.push(Rule { id: 2 * n + 1, ranges: [Range.any(), Range.only(n)] })
+  }
+
+  classifier = Classifier.new(2, rules)
+  expect classifier.longest_leaf() <= 8 and classifier.memory_used() < 20 * rules.size
+  expect classifier.lookup([3, 400]) == 6 and classifier.lookup([400, 3]) == 7
+}
+
+test "a few rules that match nearly everything aren't copied to every leaf" {
+  points = List.filled_by(1000, id => Rule { id, priority: 1, ranges: [Range.only(id)] })
+  wide = List.filled_by(5, n => Rule { id: -1 - n, ranges: [Range(-n, 1000)] })
+  classifier = Classifier.new(1, points + wide)
+  expect classifier.tree_count() == 2
+  expect classifier.memory_used() == Classifier.new(1, points).memory_used()
+}
+
+test "every shape of rules keeps the promises" {
+  workload = each(Workload.all)
+  var rng = random.new(5)
+  rules = workload.rules(edit rng, 400)
+  inputs = inputs_near(edit rng, rules, 500).chunks(workload.field_count).map(input => input.list())
+  options = Options { memory_budget: each(1000, 100_000) }
+  classifier = Classifier.new(workload.field_count, rules, options)
+  expect classifier.tree_count() <= workload.field_count + 1
+  expect_promises(classifier, rules, inputs)
+}
