@@ -97,6 +97,34 @@ pub fn Classifier.longest_leaf(self) -> Int { @forest.longest_leaf() }
 // The bytes that the trees add to a plain list of the rules. It's never more than the budget.
 pub fn Classifier.memory_used(self) -> Int { @forest.bytes(@table.size()) }
 
+// Adds a rule. It loses to the rules of equal priority that are already here.
+pub fn Classifier.insert(edit self, rule: Rule) fails Problem {
+  check_ranges(rule, @field_count())
+  if @table.rank_of(rule.id) is not none { fail :duplicate_id(rule.id) }
+  if @table.size() >= max_rules { fail :too_many_rules }
+
+  _ = @table.insert(rule)
+  @rebuild(@options)
+}
+
+// Removes a rule and returns it, or returns none if no rule has that id.
+pub fn Classifier.remove(edit self, id: Int) -> Rule? {
+  rank = try @table.rank_of(id)
+  rule = @table.rule(rank)
+  @table.remove(rank)
+  @rebuild(@options)
+  rule
+}
+
+// Cuts the same rules afresh, as after a change of budget.
+pub fn Classifier.rebuild(edit self, options: Options) {
+  @options = options
+  @forest = growing.build(@table, Groups.new(@table, options.leaf_size), options)
+  @worst_case = @forest.worst_case(@field_count())
+}
+
+pub fn Classifier.get(self, id: Int) -> Rule? { @table.rule(try @table.rank_of(id)) }
+
 pub fn Classifier.field_count(self) -> FieldCount { @table.field_count }
 
 pub fn Classifier.rule_count(self) -> Size { @table.size() }

@@ -55,6 +55,28 @@ pub fn RuleTable.rule(self, rank: Rank) -> Rule {
   Rule { id: @ids[rank], priority: @priorities[rank], ranges: @ranges_of(rank) }
 }
 
+pub fn RuleTable.rank_of(self, id: Int) -> Rank? { u32(try @ids.find(id)) }
+
+// Puts a rule after all those with its priority or a higher one, and returns its rank. The rules
+// after it move down by one.
+pub fn RuleTable.insert(edit self, rule: Rule) -> Rank {
+  require rule.ranges.size == @field_count
+
+  at = @priorities.partition_point(priority => priority >= rule.priority)
+  @ids.insert(at, rule.id)
+  @priorities.insert(at, rule.priority)
+  @ranges.replace_range(at * @field_count, at * @field_count, rule.ranges)
+  u32(at)
+}
+
+// The rules after it move up by one.
+pub fn RuleTable.remove(edit self, rank: Rank) {
+  @ids.remove(rank)
+  @priorities.remove(rank)
+  start = Int(rank) * @field_count
+  @ranges.remove_range(start, start + @field_count)
+}
+
 // Makes two comparisons for each field. Stopping at the first miss would make fewer, but the
 // processor can't predict where that will be.
 pub fn holds(ranges: [Range], input: [Int]) -> Bool {
