@@ -19,3 +19,8 @@
 ## Other rules that a user would notice
 - A rule is only discarded as hidden when a single rule of the same tree covers it within the cell.
   One that's covered from another tree, or by several rules together, may still take up room.
+- An edit regrows only the leaves that its rule reaches. All the trees are cut afresh, within that
+  call, if the edit doesn't fit the budget, if the worst case has grown by more than half since they
+  were cut, or if the edits since then outnumber half the rules.
+- A new classifier, or a `rebuild`, may spend the whole budget on cuts. An edit leaves an eighth of it
+  for the copies that later edits make.

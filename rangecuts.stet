@@ -6,6 +6,7 @@ pub module
 import ./engine/forest { Forest }
 import ./engine/grouping { Groups }
 import ./engine/growing
+import ./engine/patching { with_headroom }
 import ./engine/rules as rule_table { RuleTable, max_rules }
 
 pub type LeafSize = growing.LeafSize
@@ -38,11 +39,14 @@ Problem is Shown {
 
 pub type Classifier {
   table: RuleTable,
+  groups: Groups,
   forest: Forest,
   pub readonly options: Options,
   // No lookup makes more comparisons than this. Passing a cut takes three. Trying a rule takes one
   // for its priority and two for each field.
   pub readonly worst_case: Int,
+  worst_case_when_built: Int,
+  edits_since_built: Size,
 }
 
 pub data CountedLookup { id: Int?, comparisons: Int }
@@ -62,8 +66,18 @@ pub fn Classifier.new(
   }
 
   table = RuleTable.new(field_count, rules)
-  forest = growing.build(table, Groups.new(table, options.leaf_size), options)
-  Classifier { table, forest, options, worst_case: forest.worst_case(field_count) }
+  groups = Groups.new(table, options.leaf_size)
+  forest = growing.build(table, groups, options)
+  worst_case = forest.worst_case(field_count)
+  Classifier {
+    table,
+    groups,
+    forest,
+    options,
+    worst_case,
+    worst_case_when_built: worst_case,
+    edits_since_built: 0,
+  }
 }
 
 fn check_ranges(rule: Rule, field_count: FieldCount) fails Problem {
@@ -103,24 +117,53 @@ pub fn Classifier.insert(edit self, rule: Rule) fails Problem {
   if @table.rank_of(rule.id) is not none { fail :duplicate_id(rule.id) }
   if @table.size() >= max_rules { fail :too_many_rules }
 
-  _ = @table.insert(rule)
-  @rebuild(@options)
+  rank = @table.insert(rule)
+  tree = @groups.insert(@table, rank)
+  patching.add(edit @forest, @table, tree, rank, @options) catch _ {
+    return @cut_afresh(with_headroom(@options))
+  }
+
+  @finish_edit()
 }
 
 // Removes a rule and returns it, or returns none if no rule has that id.
 pub fn Classifier.remove(edit self, id: Int) -> Rule? {
   rank = try @table.rank_of(id)
   rule = @table.rule(rank)
+  tree = @groups.tree_of(rank)
+  var has_room = true
+  patching.drop(edit @forest, @table, tree, @groups.members(tree), rank, @options) catch _ {
+    has_room = false
+  }
+
   @table.remove(rank)
-  @rebuild(@options)
+  @groups.remove(rank)
+  if has_room { @finish_edit() } else { @cut_afresh(with_headroom(@options)) }
   rule
+}
+
+// Cuts that were chosen for other rules get worse as edits pile up, and quickly if the new rules
+// come in order. So they're chosen again once lookups may take half as long again, or half the
+// rules may have changed.
+fn Classifier.finish_edit(edit self) {
+  @edits_since_built += 1
+  @worst_case = @forest.worst_case(@field_count())
+  is_worn = 2 * @worst_case > 3 * @worst_case_when_built or 2 * @edits_since_built > @rule_count()
+  if is_worn or @memory_used() > @options.usable_bytes() { @cut_afresh(with_headroom(@options)) }
 }
 
 // Cuts the same rules afresh, as after a change of budget.
 pub fn Classifier.rebuild(edit self, options: Options) {
   @options = options
-  @forest = growing.build(@table, Groups.new(@table, options.leaf_size), options)
+  @cut_afresh(options)
+}
+
+fn Classifier.cut_afresh(edit self, options: Options) {
+  @groups = Groups.new(@table, options.leaf_size)
+  @forest = growing.build(@table, @groups, options)
   @worst_case = @forest.worst_case(@field_count())
+  @worst_case_when_built = @worst_case
+  @edits_since_built = 0
 }
 
 pub fn Classifier.get(self, id: Int) -> Rule? { @table.rule(try @table.rank_of(id)) }

@@ -5,6 +5,7 @@ import rangecuts { Classifier, Options, Rule }
 import ./workloads { Workload, inputs_near }
 
 const checked_lookups = 5000
+const edited_rules = 50
 
 data BrokenPromise { workload: Workload, promise: Text }
 
@@ -25,8 +26,17 @@ fn main() {
     inputs = inputs_near(edit rng, rules, lookup_count)
 
     start = Clock.monotonic()
-    classifier = Classifier.new(workload.field_count, rules, Options { memory_budget })
+    var classifier = Classifier.new(workload.field_count, rules, Options { memory_budget })
     Console.print("{workload.name}: built in {(Clock.monotonic() - start).ms()} ms")
+    report(workload, classifier, rules, inputs)
+
+    // Every rule has its own priority, so putting one back leaves the order as it was.
+    edited = rng.sample(rules, min(edited_rules, rules.size))
+    edit_start = Clock.monotonic()
+    for rule in edited { _ = classifier.remove(rule.id) }
+    for rule in edited { classifier.insert(rule) }
+    edit_us = (Clock.monotonic() - edit_start).micros() / (2 * edited.size)
+    Console.print("{workload.name}: after {2 * edited.size} edits of {edit_us} us each")
     report(workload, classifier, rules, inputs)
   }
 }

@@ -45,6 +45,13 @@ pub fn Forest.entry_count(self) -> Size { @entries.size }
 
 pub fn Forest.leaf(self, link: Link) -> [Rank] { @entries[link.at..Int(link.at) + link.size] }
 
+pub fn Forest.link_at(self, place: Place) -> Link {
+  match place {
+    :root(tree) => @roots[tree]
+    :child(branch, part) => @branches[branch].children[part]
+  }
+}
+
 fn Forest.set_link(edit self, place: Place, link: Link) {
   match place {
     :root(tree) => @roots[tree] = link
@@ -63,6 +70,29 @@ pub fn Forest.put_branch(edit self, place: Place, cut: Cut) -> u32 {
   @branches.push(Branch { cut, children: [empty_leaf; max_parts] })
   @set_link(place, Link { at, size: branch_mark })
   at
+}
+
+// The new numbers have to be in the same order as the old.
+pub fn Forest.renumber(edit self, new_rank: fn(Rank) -> Rank) {
+  for edit rank in @entries { rank = new_rank(rank) }
+}
+
+// Drops the entries of leaves that have been replaced.
+pub fn Forest.pack(edit self) {
+  var packed = List<Rank>()
+  packed.reserve(@entries.size)
+  move_leaves(edit @roots, @entries, edit packed)
+  for edit branch in @branches { move_leaves(edit branch.children, @entries, edit packed) }
+  @entries = packed
+}
+
+fn move_leaves(edit links: [Link], from: [Rank], edit to: List<Rank>) {
+  for edit link in links {
+    if link.is_branch() { continue }
+    start = Int(link.at)
+    link.at = u32(to.size)
+    to.extend(from[start..start + link.size])
+  }
 }
 
 // Gives back the room that the lists reserved as they grew, which the budget doesn't allow for.

@@ -33,6 +33,33 @@ pub fn Groups.new(table: RuleTable, leaf_size: Int) -> Groups {
 
 pub fn Groups.tree_count(self) -> Size { @fields.size + 1 }
 
+// Finds the tree for a rule that's just been put in the table, by the same test as in `new`.
+pub fn Groups.insert(edit self, table: RuleTable, rank: Rank) -> Size {
+  @trees.insert(rank, u32(@fields.size))
+  var tree = 0
+  while tree < @fields.size and @is_broad_for(table, rank, tree) { tree += 1 }
+  @trees[rank] = u32(tree)
+  tree
+}
+
+fn Groups.is_broad_for(self, table: RuleTable, rank: Rank, tree: Size) -> Bool {
+  field = @fields[tree]
+  range = table.ranges_of(rank)[field]
+  var held = 0, end_count = 0
+  for other, home in @trees {
+    if home < tree { continue }
+    ends = table.ranges_of(u32(other))[field]
+    held += Int(range.has(ends.low)) + Int(range.has(ends.high))
+    end_count += 2
+  }
+
+  is_broad(held, end_count)
+}
+
+pub fn Groups.tree_of(self, rank: Rank) -> Size { @trees[rank] }
+
+pub fn Groups.remove(edit self, rank: Rank) { @trees.remove(rank) }
+
 // Returns a tree's rules in priority order.
 pub fn Groups.members(self, tree: Size) -> List<Rank> {
   var ranks = List<Rank>()

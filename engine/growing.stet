@@ -12,8 +12,8 @@ pub type LeafSize = Int where it >= 1
 // memory_budget bytes.
 pub data Options { memory_budget: Bytes = 16 << 20, leaf_size: LeafSize = 8 }
 
-// Links have 32 bits, so a larger budget is of no use.
-const max_budget = 4 << 30
+// Links have 32 bits, so a budget over 4 GiB is of no more use.
+pub fn Options.usable_bytes(self) -> Bytes { min(@memory_budget, 4 << 30) }
 
 // A leaf that isn't in the forest yet, and may still be cut. Its rules are in priority order, and
 // all overlap its cell. Hidden ones have been left out.
@@ -33,14 +33,13 @@ pub fn build(table: RuleTable, groups: Groups, options: Options) -> Forest {
   })
 
   grow(edit forest, table, buds, options)
-  forest.trim()
   forest
 }
 
 // Puts each bud in the forest, as a leaf or as a subtree. The longest is always cut first, since
 // it's the one that sets the worst case.
-fn grow(edit forest: Forest, table: RuleTable, take buds: List<Bud>, options: Options) {
-  budget = min(options.memory_budget, max_budget)
+pub fn grow(edit forest: Forest, table: RuleTable, take buds: List<Bud>, options: Options) {
+  budget = options.usable_bytes()
   var entry_count = forest.entry_count() + buds.sum(bud => bud.ranks.size)
   var waiting = Heap.of(buds, is_longer)
   while waiting.pop(is_longer) is some(bud) {
@@ -69,6 +68,8 @@ fn grow(edit forest: Forest, table: RuleTable, take buds: List<Bud>, options: Op
       }
     }
   }
+
+  forest.trim()
 }
 
 fn is_longer(a: Bud, b: Bud) -> Bool { a.ranks.size > b.ranks.size }

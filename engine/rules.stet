@@ -10,6 +10,9 @@ pub fn Range.only(value: Int) -> Range { Range { low: value, high: value } }
 
 pub fn Range.new(low: Int, high: Int) -> Range { Range { low, high } }
 
+// Always makes both comparisons, so that there's no jump to mispredict.
+pub fn Range.has(self, value: Int) -> Bool { (@low <= value) & (value <= @high) }
+
 // A rule matches an input if each of its ranges holds the value in the same place. The higher
 // priority wins, and on a tie, the rule that came first. The id is the caller's name for the rule.
 pub data Rule { id: Int, priority: Int = 0, ranges: List<Range> }
@@ -83,9 +86,7 @@ pub fn holds(ranges: [Range], input: [Int]) -> Bool {
   require ranges.size == input.size
 
   var is_inside = true
-  for field, range in ranges {
-    is_inside = is_inside & (range.low <= input[field]) & (input[field] <= range.high)
-  }
+  for field, range in ranges { is_inside = is_inside & range.has(input[field]) }
 
   is_inside
 }

@@ -1,5 +1,6 @@
 import random
 import rangecuts { Classifier, Options, Problem, Range, Rule }
+import ../bench/workloads { Workload, inputs_near }
 import ./model { World, WorldFields, expect_promises, random_options }
 
 test "a hidden rule comes back when the rule that hid it is removed" {
@@ -72,4 +73,44 @@ test "edits in a small world keep the promises" (
 
     expect_promises(classifier, rules, inputs)
   }
+}
+
+test "rules that arrive in order don't make a deep tree" {
+  rules = List.filled_by(1500, id => Rule { id, ranges: [Range.only(id)] })
+  var classifier = Classifier.new(1, [])
+  for rule in rules { classifier.insert(rule) }
+  expect classifier.worst_case <= 2 * Classifier.new(1, rules).worst_case
+  expect_promises(classifier, rules, List.filled_by(1502, n => [n - 1]))
+}
+
+test "a long run of edits keeps the promises, and removing every rule frees all the memory" {
+  world = World(2)
+  inputs = world.inputs()
+  var rng = random.new(11), rules = List<Rule>()
+  options = Options { memory_budget: each(0, 600, 3000, 1_000_000), leaf_size: 2 }
+  var classifier = Classifier.new(2, [], options)
+  for id in 0..150 {
+    rule = world.rule(edit rng, id)
+    classifier.insert(rule)
+    rules.push(rule)
+    expect_promises(classifier, rules, inputs)
+  }
+
+  while not rules.is_empty() {
+    rule = rules.remove(rng.below(rules.size))
+    expect classifier.remove(rule.id) == rule
+    expect_promises(classifier, rules, inputs)
+  }
+
+  expect classifier.memory_used() == 0 and classifier.worst_case == 0
+}
+
+test "a removal that uncovers more than the budget can hold loses nothing" {
+  var rng = random.new(3)
+  rules = Workload.nested.rules(edit rng, 300)
+  inputs = inputs_near(edit rng, rules, 300).chunks(3).map(input => input.list())
+  cover = Rule { id: -1, priority: -250, ranges: [Range.any(), Range.any(), Range.any()] }
+  var classifier = Classifier.new(3, rules + [cover], Options { memory_budget: 5000 })
+  expect classifier.remove(-1) == cover
+  expect_promises(classifier, rules, inputs)
 }

@@ -1,0 +1,117 @@
+// Carries an edit into a tree, by growing again only the leaves that the edited rule reaches.
+import ./forest { Forest, bytes_for }
+import ./growing { Bud, Options, grow }
+import ./hiding { visible }
+import ./rules { Range, Rank, RuleTable }
+
+// The edit's copies of rules don't fit the budget. The forest is left half changed, and has to be
+// built again.
+pub data OutOfRoom {}
+
+// Once there have been edits, cuts leave an eighth of the budget for the copies that later ones
+// make. Otherwise every edit of a full classifier would have to build it again.
+pub fn with_headroom(options: Options) -> Options {
+  Options { ..options, memory_budget: options.usable_bytes() - options.usable_bytes() / 8 }
+}
+
+// Puts a rule in a tree. The table already has it, and the forest still has the old ranks.
+pub fn add(edit forest: Forest, table: RuleTable, tree: Size, rank: Rank, options: Options)
+    fails OutOfRoom {
+  forest.renumber(other => other + u32(other >= rank))
+  change = Change { tree, region: table.ranges_of(rank), leaving: none, arriving: [rank] }
+  buds = reopen(edit forest, table, change, options)
+  regrow(edit forest, table, buds, options)
+}
+
+// Takes a rule out of its tree, whose rules are `members`, and brings back any that it hid. The
+// table still has the rule, and the forest is left with the ranks that it will have without it.
+pub fn drop(
+  edit forest: Forest,
+  table: RuleTable,
+  tree: Size,
+  members: [Rank],
+  rank: Rank,
+  options: Options,
+) fails OutOfRoom {
+  region = table.ranges_of(rank)
+  beneath = members.filter(other => other > rank and overlap(table.ranges_of(other), region))
+  buds =
+    reopen(edit forest, table, Change { tree, region, leaving: rank, arriving: beneath }, options)
+  regrow(edit forest, table, buds, options)
+  forest.renumber(other => other - u32(other > rank))
+}
+
+fn overlap(a: [Range], b: [Range]) -> Bool {
+  for field, range in a {
+    if range.high < b[field].low or b[field].high < range.low { return false }
+  }
+
+  true
+}
+
+// Only the answers inside the region change. The arriving rules are in priority order.
+data Change { tree: Size, region: [Range], leaving: Rank?, arriving: List<Rank> }
+
+// Empties each leaf that the change alters, and returns what it should hold as a bud.
+fn reopen(edit forest: Forest, table: RuleTable, change: Change, options: Options) -> List<Bud>
+    fails OutOfRoom {
+  var buds = List<Bud>(), entry_count = forest.entry_count()
+  everywhere = List.filled(table.field_count, Range.any())
+
+  // Each visit carries just the arriving rules that can be seen in its cell.
+  var visits: List<Bud> = [
+    Bud { place: :root(change.tree), cell: everywhere, ranks: change.arriving },
+  ]
+  while visits.pop() is some(visit) {
+    link = forest.link_at(visit.place)
+    if link.is_branch() {
+      cut = forest.branches[link.at].cut
+      reach = change.region[cut.field]
+      parts = cut.distribute(table, visit.ranks)
+      for part in cut.part_for(reach.low)..=cut.part_for(reach.high) {
+        cell = cut.part_of(visit.cell, part)
+        visits.push(Bud {
+          place: :child(link.at, part),
+          ranks: visible(table, cell, parts[part]),
+          cell,
+        })
+      }
+
+      continue
+    }
+
+    ranks = changed_leaf(table, forest.leaf(link), visit, change.leaving) else continue
+    entry_count += ranks.size - link.size
+
+    // Giving up at once keeps the buds from growing far past the budget.
+    if bytes_for(forest.branches.size, entry_count, table.size()) > options.usable_bytes() {
+      fail OutOfRoom {}
+    }
+
+    forest.put_leaf(visit.place, [])
+    buds.push(Bud { ..visit, ranks })
+  }
+
+  buds
+}
+
+// Returns none if the leaf can stay as it is.
+fn changed_leaf(table: RuleTable, leaf: [Rank], visit: Bud, leaving: Rank?) -> List<Rank>? {
+  var ranks = leaf.list()
+  if leaving is some(rank) {
+    // If the rule was hidden here, then it won nothing, and no other rule has to take its place.
+    ranks.remove(try leaf.find(rank))
+  }
+
+  ranks.extend(visit.ranks)
+  ranks.sort()
+  ranks.dedup()
+  kept = visible(table, visit.cell, ranks)
+  if kept == leaf { none } else { kept }
+}
+
+fn regrow(edit forest: Forest, table: RuleTable, take buds: List<Bud>, options: Options) {
+  if buds.is_empty() { return }
+  forest.pack()
+  grow(edit forest, table, buds, with_headroom(options))
+}
