@@ -91,14 +91,14 @@ fn check_ranges(rule: Rule, field_count: FieldCount) fails Problem {
 pub fn Classifier.lookup(self, input: [Int]) -> Int? {
   require input.size == @field_count()
 
-  @table.ids[try @forest.search(@table, input).rank]
+  @table.ids[try @forest.search(@table, input, is_counted: false).rank]
 }
 
 // Makes the same search as lookup, and also says how many comparisons it took.
 pub fn Classifier.lookup_counted(self, input: [Int]) -> CountedLookup {
   require input.size == @field_count()
 
-  search = @forest.search(@table, input)
+  search = @forest.search(@table, input, is_counted: true)
   CountedLookup { id: search.rank.map(rank => @table.ids[rank]), comparisons: search.comparisons }
 }
 

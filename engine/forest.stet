@@ -1,6 +1,6 @@
 // Trees of cuts, laid out in flat lists, and the search that walks them.
 import ./cuts { Cut, Part, comparisons_per_cut, max_parts }
-import ./rules { FieldCount, Rank, RuleTable, holds }
+import ./rules { FieldCount, Rank, RuleTable }
 
 // Refers to a branch by its position, or to a leaf by its stretch of entries. A variant would say
 // so more plainly, but would make each branch a quarter larger.
@@ -106,9 +106,9 @@ const no_match: Rank = 0xffff_ffff
 
 pub data Search { rank: Rank?, comparisons: Int }
 
-// Finds the lowest rank that matches, in any tree. It's inline so that a caller who ignores the
-// count doesn't pay for it.
-pub inline fn Forest.search(self, table: RuleTable, input: [Int]) -> Search {
+// Finds the lowest rank that matches, in any tree. It's inline so that counting costs nothing
+// where is_counted is false.
+pub inline fn Forest.search(self, table: RuleTable, input: [Int], is_counted: Bool) -> Search {
   require input.size == table.field_count
 
   var best = no_match, comparisons = 0
@@ -117,14 +117,14 @@ pub inline fn Forest.search(self, table: RuleTable, input: [Int]) -> Search {
     while link.is_branch() {
       branch = @branches[link.at]
       link = branch.children[branch.cut.part_for(input[branch.cut.field])]
-      comparisons += comparisons_per_cut
+      if is_counted { comparisons += comparisons_per_cut }
     }
 
     for rank in @leaf(link) {
-      comparisons += 1
+      if is_counted { comparisons += 1 }
       if rank >= best { break }
-      comparisons += 2 * table.field_count
-      if holds(table.ranges_of(rank), input) {
+      if is_counted { comparisons += 2 * input.size }
+      if table.matches(rank, input) {
         best = rank
         break
       }

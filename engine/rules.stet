@@ -82,11 +82,11 @@ pub fn RuleTable.remove(edit self, rank: Rank) {
 
 // Makes two comparisons for each field. Stopping at the first miss would make fewer, but the
 // processor can't predict where that will be.
-pub fn holds(ranges: [Range], input: [Int]) -> Bool {
-  require ranges.size == input.size
+pub inline fn RuleTable.matches(self, rank: Rank, input: [Int]) -> Bool {
+  require input.size == @field_count
 
+  ranges = @ranges[Int(rank) * input.size..][..input.size]
   var is_inside = true
-  for field, range in ranges { is_inside = is_inside & range.has(input[field]) }
-
+  for field, value in input { is_inside = is_inside & ranges[field].has(value) }
   is_inside
 }
