@@ -1,22 +1,18 @@
 // Finds the rule of highest priority that matches an input, where each rule is a range on each of
-// several integer fields.
+// several integer fields. The rules are compiled into a few shallow trees of cuts.
 
 pub module
 
-import ./engine/forest { Forest }
-import ./engine/grouping { Groups }
+import ./engine/compiled { Compiled }
 import ./engine/growing
-import ./engine/patching { with_headroom }
 import ./engine/rules as rule_table { RuleTable, max_rules }
-
-pub type LeafSize = growing.LeafSize
-
-pub type Bytes = growing.Bytes
 
 pub type Range = rule_table.Range
 pub type Rule = rule_table.Rule
 pub type FieldCount = rule_table.FieldCount
 pub type Options = growing.Options
+pub type Bytes = growing.Bytes
+pub type LeafSize = growing.LeafSize
 
 // Why a rule was refused.
 pub type Problem =
@@ -37,21 +33,11 @@ Problem is Shown {
   }
 }
 
-pub type Classifier {
-  table: RuleTable,
-  groups: Groups,
-  forest: Forest,
-  pub readonly options: Options,
-  // No lookup makes more comparisons than this. Passing a cut takes three. Trying a rule takes one
-  // for its priority and two for each field.
-  pub readonly worst_case: Int,
-  worst_case_when_built: Int,
-  edits_since_built: Size,
-}
-
 pub data CountedLookup { id: Int?, comparisons: Int }
 
-// Compiles rules that each have field_count ranges. They can be in any order.
+pub type Classifier { compiled: Compiled }
+
+// Compiles rules that each have field_count ranges. They can be in any order of priority.
 pub fn Classifier.new(
   field_count: FieldCount,
   rules: [Rule],
@@ -65,19 +51,7 @@ pub fn Classifier.new(
     if not ids.add(rule.id) { fail :duplicate_id(rule.id) }
   }
 
-  table = RuleTable.new(field_count, rules)
-  groups = Groups.new(table, options.leaf_size)
-  forest = growing.build(table, groups, options)
-  worst_case = forest.worst_case(field_count)
-  Classifier {
-    table,
-    groups,
-    forest,
-    options,
-    worst_case,
-    worst_case_when_built: worst_case,
-    edits_since_built: 0,
-  }
+  Classifier { compiled: Compiled.new(RuleTable.new(field_count, rules), options) }
 }
 
 fn check_ranges(rule: Rule, field_count: FieldCount) fails Problem {
@@ -91,88 +65,63 @@ fn check_ranges(rule: Rule, field_count: FieldCount) fails Problem {
 pub fn Classifier.lookup(self, input: [Int]) -> Int? {
   require input.size == @field_count()
 
-  @table.ids[try @forest.search(@table, input, is_counted: false).rank]
+  search = @compiled.forest.search(@compiled.table, input, is_counted: false)
+  @compiled.table.ids[try search.rank]
 }
 
 // Makes the same search as lookup, and also says how many comparisons it took.
 pub fn Classifier.lookup_counted(self, input: [Int]) -> CountedLookup {
   require input.size == @field_count()
 
-  search = @forest.search(@table, input, is_counted: true)
-  CountedLookup { id: search.rank.map(rank => @table.ids[rank]), comparisons: search.comparisons }
+  search = @compiled.forest.search(@compiled.table, input, is_counted: true)
+  id = search.rank.map(rank => @compiled.table.ids[rank])
+  CountedLookup { id, comparisons: search.comparisons }
 }
-
-// How many trees a lookup visits. Broad rules are kept in separate ones.
-pub fn Classifier.tree_count(self) -> Size { @forest.roots.size }
-
-// The most rules in any leaf. It's above the leaf size only if the budget ran out.
-pub fn Classifier.longest_leaf(self) -> Int { @forest.longest_leaf() }
-
-// The bytes that the trees add to a plain list of the rules. It's never more than the budget.
-pub fn Classifier.memory_used(self) -> Int { @forest.bytes(@table.size()) }
 
 // Adds a rule. It loses to the rules of equal priority that are already here.
 pub fn Classifier.insert(edit self, rule: Rule) fails Problem {
   check_ranges(rule, @field_count())
-  if @table.rank_of(rule.id) is not none { fail :duplicate_id(rule.id) }
-  if @table.size() >= max_rules { fail :too_many_rules }
+  if @compiled.table.rank_of(rule.id) is not none { fail :duplicate_id(rule.id) }
+  if @rule_count() >= max_rules { fail :too_many_rules }
 
-  rank = @table.insert(rule)
-  tree = @groups.insert(@table, rank)
-  patching.add(edit @forest, @table, tree, rank, @options) catch _ {
-    return @cut_afresh(with_headroom(@options))
-  }
-
-  @finish_edit()
+  @compiled.insert(rule)
 }
 
 // Removes a rule and returns it, or returns none if no rule has that id.
 pub fn Classifier.remove(edit self, id: Int) -> Rule? {
-  rank = try @table.rank_of(id)
-  rule = @table.rule(rank)
-  tree = @groups.tree_of(rank)
-  var has_room = true
-  patching.drop(edit @forest, @table, tree, @groups.members(tree), rank, @options) catch _ {
-    has_room = false
-  }
-
-  @table.remove(rank)
-  @groups.remove(rank)
-  if has_room { @finish_edit() } else { @cut_afresh(with_headroom(@options)) }
+  rank = try @compiled.table.rank_of(id)
+  rule = @compiled.table.rule(rank)
+  @compiled.remove(rank)
   rule
 }
 
-// Cuts that were chosen for other rules get worse as edits pile up, and quickly if the new rules
-// come in order. So they're chosen again once lookups may take half as long again, or half the
-// rules may have changed.
-fn Classifier.finish_edit(edit self) {
-  @edits_since_built += 1
-  @worst_case = @forest.worst_case(@field_count())
-  is_worn = 2 * @worst_case > 3 * @worst_case_when_built or 2 * @edits_since_built > @rule_count()
-  if is_worn or @memory_used() > @options.usable_bytes() { @cut_afresh(with_headroom(@options)) }
+// Cuts the same rules afresh, as for a new budget.
+pub fn Classifier.rebuild(edit self, options: Options) { @compiled.rebuild(options) }
+
+pub fn Classifier.get(self, id: Int) -> Rule? {
+  @compiled.table.rule(try @compiled.table.rank_of(id))
 }
-
-// Cuts the same rules afresh, as after a change of budget.
-pub fn Classifier.rebuild(edit self, options: Options) {
-  @options = options
-  @cut_afresh(options)
-}
-
-fn Classifier.cut_afresh(edit self, options: Options) {
-  @groups = Groups.new(@table, options.leaf_size)
-  @forest = growing.build(@table, @groups, options)
-  @worst_case = @forest.worst_case(@field_count())
-  @worst_case_when_built = @worst_case
-  @edits_since_built = 0
-}
-
-pub fn Classifier.get(self, id: Int) -> Rule? { @table.rule(try @table.rank_of(id)) }
-
-pub fn Classifier.field_count(self) -> FieldCount { @table.field_count }
-
-pub fn Classifier.rule_count(self) -> Size { @table.size() }
 
 // Returns a copy of all the rules, in priority order.
 pub fn Classifier.rules(self) -> List<Rule> {
-  List.filled_by(@table.size(), rank => @table.rule(u32(rank)))
+  List.filled_by(@rule_count(), rank => @compiled.table.rule(u32(rank)))
 }
+
+pub fn Classifier.rule_count(self) -> Size { @compiled.table.size() }
+
+pub fn Classifier.field_count(self) -> FieldCount { @compiled.table.field_count }
+
+pub fn Classifier.options(self) -> Options { @compiled.options }
+
+// No lookup makes more comparisons than this, until the next edit. Passing a cut takes three.
+// Trying a rule takes one for its priority and two for each field.
+pub fn Classifier.worst_case(self) -> Int { @compiled.worst_case }
+
+// The bytes that the trees add to a plain list of the rules. It's never more than the budget.
+pub fn Classifier.memory_used(self) -> Int { @compiled.bytes() }
+
+// The most rules in any leaf. It's above the leaf size only if the budget ran out.
+pub fn Classifier.longest_leaf(self) -> Int { @compiled.forest.longest_leaf() }
+
+// How many trees a lookup visits. Broad rules are kept in separate ones.
+pub fn Classifier.tree_count(self) -> Size { @compiled.forest.roots.size }

@@ -56,15 +56,15 @@ fn report(workload: Workload, classifier: Classifier, rules: [Rule], inputs: [In
   }
 
   Console.print(
-    "  comparisons: {total / found.size} on average, {most} at most, {classifier.worst_case} stated"
+    "  comparisons: {total / found.size} on average, {most} at most, {classifier.worst_case()} stated"
   )
   Console.print(
     "  {classifier.memory_used()} bytes in {classifier.tree_count()} trees, longest leaf {classifier.longest_leaf()}"
   )
 
   if not found.starts_with(expected) { fail BrokenPromise { workload, promise: "same rule" } }
-  if most > classifier.worst_case { fail BrokenPromise { workload, promise: "worst case" } }
-  if classifier.memory_used() > classifier.options.memory_budget {
+  if most > classifier.worst_case() { fail BrokenPromise { workload, promise: "worst case" } }
+  if classifier.memory_used() > classifier.options().memory_budget {
     fail BrokenPromise { workload, promise: "budget" }
   }
 }

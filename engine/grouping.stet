@@ -5,21 +5,23 @@ import ./rules { Range, Rank, RuleTable }
 
 pub type Groups {
   // The field that each tree's rules are narrow in. The last tree has none.
-  fields: List<Size>,
+  fields: List<Size> = [],
   // The tree of each rule, by rank.
-  trees: List<u32>,
+  trees: List<u32> = [],
 }
+
+pub fn Groups.empty() -> Groups { Groups {} }
 
 // Each tree takes the field in which the most of the remaining rules are narrow. So there's at most
 // one more tree than there are fields, and every lookup has to visit each.
 pub fn Groups.new(table: RuleTable, leaf_size: Int) -> Groups {
-  var groups = Groups { fields: [], trees: List.filled(table.size(), u32(0)) }
+  var groups = Groups { trees: List.filled(table.size(), u32(0)) }
   loop {
     last = groups.fields.size
     pool = groups.members(last)
     var best_field = 0, least_broad = copy pool
     for field in 0..table.field_count {
-      if groups.fields.has(field) { continue }
+      if groups.fields.has(Size(field)) { continue }
       broad = broad_rules(table, pool, field)
       if broad.size < least_broad.size { (best_field, least_broad) = (field, broad) }
     }

@@ -25,13 +25,13 @@ test "less memory gives longer leaves and a higher worst case" {
   expect classifiers[0].longest_leaf() == 1000 and classifiers[3].longest_leaf() <= 4
   for at in 1..classifiers.size {
     expect classifiers[at].longest_leaf() < classifiers[at - 1].longest_leaf()
-    expect classifiers[at].worst_case < classifiers[at - 1].worst_case
+    expect classifiers[at].worst_case() < classifiers[at - 1].worst_case()
   }
 }
 
 test "a plain scan that misses costs three comparisons for each rule of one field" {
   classifier = Classifier.new(1, fence(), Options { memory_budget: 0 })
-  expect classifier.worst_case == 3000 and classifier.lookup_counted([-1]).comparisons == 3000
+  expect classifier.worst_case() == 3000 and classifier.lookup_counted([-1]).comparisons == 3000
   expect classifier.lookup_counted([10]).comparisons == 6
 }
 
@@ -39,7 +39,7 @@ test "the worst case of a single tree isn't overstated" {
   memory_budget = each(200, 2000, 100_000)
   classifier = Classifier.new(1, fence(), Options { memory_budget, leaf_size: 4 })
   counts = List.filled_by(10_000, value => classifier.lookup_counted([value]).comparisons)
-  expect counts.max() == classifier.worst_case
+  expect counts.max() == classifier.worst_case()
 }
 
 test "with enough memory, every leaf is short" (fields: WorldFields, count: u8, seed: Int) {

@@ -79,7 +79,7 @@ test "rules that arrive in order don't make a deep tree" {
   rules = List.filled_by(1500, id => Rule { id, ranges: [Range.only(id)] })
   var classifier = Classifier.new(1, [])
   for rule in rules { classifier.insert(rule) }
-  expect classifier.worst_case <= 2 * Classifier.new(1, rules).worst_case
+  expect classifier.worst_case() <= 2 * Classifier.new(1, rules).worst_case()
   expect_promises(classifier, rules, List.filled_by(1502, n => [n - 1]))
 }
 
@@ -102,7 +102,7 @@ test "a long run of edits keeps the promises, and removing every rule frees all 
     expect_promises(classifier, rules, inputs)
   }
 
-  expect classifier.memory_used() == 0 and classifier.worst_case == 0
+  expect classifier.memory_used() == 0 and classifier.worst_case() == 0
 }
 
 test "a removal that uncovers more than the budget can hold loses nothing" {

@@ -28,12 +28,12 @@ fn accepts(rule: Rule, input: [Int]) -> Bool {
 // added.
 pub fn expect_promises(classifier: Classifier, rules: [Rule], inputs: [List<Int>]) {
   expect classifier.rules().sorted_by(rule => rule.id) == rules.sorted_by(rule => rule.id)
-  expect classifier.memory_used() <= classifier.options.memory_budget
+  expect classifier.memory_used() <= classifier.options().memory_budget
   for input in inputs {
     id = scan(rules, input)
     counted = classifier.lookup_counted(input)
     expect classifier.lookup(input) == id and counted.id == id
-    expect counted.comparisons <= classifier.worst_case
+    expect counted.comparisons <= classifier.worst_case()
   }
 }
 

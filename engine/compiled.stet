@@ -1,0 +1,76 @@
+// Keeps the rules, their trees and the stated worst case in step, and decides when an edit calls
+// for new trees.
+import ./forest { Forest }
+import ./grouping { Groups }
+import ./growing { Options }
+import ./patching { with_headroom }
+import ./rules { Rank, Rule, RuleTable }
+
+pub type Compiled {
+  pub readonly table: RuleTable,
+  pub readonly options: Options,
+  pub readonly forest: Forest,
+  pub readonly worst_case: Int = 0,
+  groups: Groups,
+  worst_case_when_built: Int = 0,
+  edits_since_built: Size = 0,
+}
+
+pub fn Compiled.new(take table: RuleTable, options: Options) -> Compiled {
+  var compiled = Compiled { table, options, forest: Forest.new(0), groups: Groups.empty() }
+  compiled.cut_afresh(options)
+  compiled
+}
+
+pub fn Compiled.bytes(self) -> Int { @forest.bytes(@table.size()) }
+
+pub fn Compiled.insert(edit self, rule: Rule) {
+  rank = @table.insert(rule)
+  tree = @groups.insert(@table, rank)
+  var has_room = true
+  patching.add(edit @forest, @table, tree, rank, @options) catch _ { has_room = false }
+  @finish_edit(has_room)
+}
+
+pub fn Compiled.remove(edit self, rank: Rank) {
+  tree = @groups.tree_of(rank)
+  var has_room = true
+  patching.drop(edit @forest, @table, tree, @groups.members(tree), rank, @options) catch _ {
+    has_room = false
+  }
+
+  @table.remove(rank)
+  @groups.remove(rank)
+  @finish_edit(has_room)
+}
+
+fn Compiled.finish_edit(edit self, has_room: Bool) {
+  if has_room and @bytes() <= @options.usable_bytes() {
+    @edits_since_built += 1
+    @worst_case = @forest.worst_case(@table.field_count)
+    if not @is_worn() { return }
+  }
+
+  @cut_afresh(with_headroom(@options))
+}
+
+// Cuts that were chosen for other rules get worse as edits pile up, and quickly if the new rules
+// come in order. So they're chosen again once the worst case has grown by half, or half the rules
+// may have changed.
+fn Compiled.is_worn(self) -> Bool {
+  2 * @worst_case > 3 * @worst_case_when_built or 2 * @edits_since_built > @table.size()
+}
+
+pub fn Compiled.rebuild(edit self, options: Options) {
+  @options = options
+  @cut_afresh(options)
+}
+
+fn Compiled.cut_afresh(edit self, options: Options) {
+  @forest = Forest.new(0)  // This frees the old trees before the new ones grow.
+  @groups = Groups.new(@table, options.leaf_size)
+  @forest = growing.build(@table, @groups, options)
+  @worst_case = @forest.worst_case(@table.field_count)
+  @worst_case_when_built = @worst_case
+  @edits_since_built = 0
+}
