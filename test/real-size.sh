@@ -1,0 +1,6 @@
+#!/bin/sh
+# Checks the promises at the size that the spec speaks of, with a fair budget and a tight one.
+set -e
+stet build bench/main.stet -o tmp/real-size
+tmp/real-size 5000 1000000 8000000
+tmp/real-size 5000 10000 10000
