@@ -36,6 +36,7 @@ Problem is Shown {
 pub data CountedLookup { id: Int?, comparisons: Int }
 
 pub type Classifier { compiled: Compiled }
+  claim @compiled.is_worst_case_current()
 
 // Compiles rules that each have field_count ranges. They can be in any order of priority.
 pub fn Classifier.new(
@@ -72,6 +73,7 @@ pub fn Classifier.lookup(self, input: [Int]) -> Int? {
 // Makes the same search as lookup, and also says how many comparisons it took.
 pub fn Classifier.lookup_counted(self, input: [Int]) -> CountedLookup {
   require input.size == @field_count()
+  claim result.comparisons <= @worst_case()
 
   search = @compiled.forest.search(@compiled.table, input, is_counted: true)
   id = search.rank.map(rank => @compiled.table.ids[rank])

@@ -17,6 +17,8 @@ pub type Compiled {
 }
 
 pub fn Compiled.new(take table: RuleTable, options: Options) -> Compiled {
+  claim result.is_worst_case_current()
+
   var compiled = Compiled { table, options, forest: Forest.new(0), groups: Groups.empty() }
   compiled.cut_afresh(options)
   compiled
@@ -25,6 +27,8 @@ pub fn Compiled.new(take table: RuleTable, options: Options) -> Compiled {
 pub fn Compiled.bytes(self) -> Int { @forest.bytes(@table.size()) }
 
 pub fn Compiled.insert(edit self, rule: Rule) {
+  claim @is_worst_case_current()
+
   rank = @table.insert(rule)
   tree = @groups.insert(@table, rank)
   var has_room = true
@@ -33,6 +37,8 @@ pub fn Compiled.insert(edit self, rule: Rule) {
 }
 
 pub fn Compiled.remove(edit self, rank: Rank) {
+  claim @is_worst_case_current()
+
   tree = @groups.tree_of(rank)
   var has_room = true
   patching.drop(edit @forest, @table, tree, @groups.members(tree), rank, @options) catch _ {
@@ -45,6 +51,8 @@ pub fn Compiled.remove(edit self, rank: Rank) {
 }
 
 fn Compiled.finish_edit(edit self, has_room: Bool) {
+  claim @is_worst_case_current()
+
   if has_room and @bytes() <= @options.usable_bytes() {
     @edits_since_built += 1
     @worst_case = @forest.worst_case(@table.field_count)
@@ -62,15 +70,23 @@ fn Compiled.is_worn(self) -> Bool {
 }
 
 pub fn Compiled.rebuild(edit self, options: Options) {
+  claim @is_worst_case_current()
+
   @options = options
   @cut_afresh(options)
 }
 
 fn Compiled.cut_afresh(edit self, options: Options) {
+  claim @is_worst_case_current()
+
   @forest = Forest.new(0)  // This frees the old trees before the new ones grow.
   @groups = Groups.new(@table, options.leaf_size)
   @forest = growing.build(@table, @groups, options)
   @worst_case = @forest.worst_case(@table.field_count)
   @worst_case_when_built = @worst_case
   @edits_since_built = 0
+}
+
+pub spec fn Compiled.is_worst_case_current(self) -> Bool {
+  @worst_case == @forest.most_comparisons(@table.field_count)
 }

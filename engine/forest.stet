@@ -26,6 +26,10 @@ pub type Forest {
   pub readonly branches: List<Branch>,
   entries: List<Rank>,
 }
+  // A branch is always added after its parent, so no path can loop.
+  claim every at, branch in @branches {
+    every child in branch.children { not child.is_branch() or child.at > at }
+  }
 
 pub fn Forest.new(tree_count: Size) -> Forest {
   Forest { roots: List.filled(tree_count, empty_leaf), branches: [], entries: [] }
@@ -53,6 +57,8 @@ pub fn Forest.link_at(self, place: Place) -> Link {
 }
 
 fn Forest.set_link(edit self, place: Place, link: Link) {
+  proved require not link.is_branch() or link.at >= @branches.size
+
   match place {
     :root(tree) => @roots[tree] = link
     :child(branch, part) => @branches[branch].children[part] = link
@@ -60,6 +66,8 @@ fn Forest.set_link(edit self, place: Place, link: Link) {
 }
 
 pub fn Forest.put_leaf(edit self, place: Place, ranks: [Rank]) {
+  require ranks.size < branch_mark
+
   @set_link(place, Link { at: u32(@entries.size), size: u32(ranks.size) })
   @entries.extend(ranks)
 }
@@ -67,8 +75,8 @@ pub fn Forest.put_leaf(edit self, place: Place, ranks: [Rank]) {
 // Adds a branch whose children are all empty, and returns its position.
 pub fn Forest.put_branch(edit self, place: Place, cut: Cut) -> u32 {
   at = u32(@branches.size)
-  @branches.push(Branch { cut, children: [empty_leaf; max_parts] })
   @set_link(place, Link { at, size: branch_mark })
+  @branches.push(Branch { cut, children: [empty_leaf; max_parts] })
   at
 }
 
@@ -87,6 +95,8 @@ pub fn Forest.pack(edit self) {
 }
 
 fn move_leaves(edit links: [Link], from: [Rank], edit to: List<Rank>) {
+  claim every at, link in links { not link.is_branch() or link == (old links)[at] }
+
   for edit link in links {
     if link.is_branch() { continue }
     start = Int(link.at)
@@ -110,17 +120,25 @@ pub data Search { rank: Rank?, comparisons: Int }
 // where is_counted is false.
 pub inline fn Forest.search(self, table: RuleTable, input: [Int], is_counted: Bool) -> Search {
   require input.size == table.field_count
+  claim result.comparisons <= @most_comparisons(table.field_count)
 
   var best = no_match, comparisons = 0
-  for root in @roots {
+  for tree, root in @roots {
+    invariant comparisons <= @roots[..tree].sum(each => cost_from(@branches, each, input.size))
+
+    spec allowed = comparisons + cost_from(@branches, root, input.size)
     var link = root
     while link.is_branch() {
+      invariant comparisons + cost_from(@branches, link, input.size) <= allowed
+
       branch = @branches[link.at]
       link = branch.children[branch.cut.part_for(input[branch.cut.field])]
       if is_counted { comparisons += comparisons_per_cut }
     }
 
-    for rank in @leaf(link) {
+    for tried, rank in @leaf(link) {
+      invariant comparisons + (link.size - tried) * (1 + 2 * input.size) <= allowed
+
       if is_counted { comparisons += 1 }
       if rank >= best { break }
       if is_counted { comparisons += 2 * input.size }
@@ -137,15 +155,34 @@ pub inline fn Forest.search(self, table: RuleTable, input: [Int], is_counted: Bo
 // The most comparisons that a search can make, which is when it takes the costliest path of every
 // tree and tests the whole leaf there.
 pub fn Forest.worst_case(self, field_count: FieldCount) -> Int {
-  // A branch is always added after its parent, so going backward meets the children first.
+  claim result == @most_comparisons(field_count)
+
+  // Going backward meets a branch's children before the branch.
   var below = List.filled(@branches.size, 0)
   for at, branch in reverse @branches {
+    invariant below.size == @branches.size
+    invariant every done in at..below.size {
+      below[done] == branch_cost(@branches, done, max_parts, field_count)
+    }
+
     var most = 0
-    for child in branch.children { most = max(most, worst_from(child, below, field_count)) }
+    for part, child in branch.children {
+      invariant comparisons_per_cut + most == branch_cost(@branches, at, part, field_count)
+
+      most = max(most, worst_from(child, below, field_count))
+    }
+
     below[at] = comparisons_per_cut + most
   }
 
-  @roots.sum(root => worst_from(root, below, field_count))
+  var total = 0
+  for tree, root in @roots {
+    invariant total == @roots[..tree].sum(each => cost_from(@branches, each, field_count))
+
+    total += worst_from(root, below, field_count)
+  }
+
+  total
 }
 
 fn worst_from(link: Link, below: [Int], field_count: FieldCount) -> Int {
@@ -165,4 +202,35 @@ fn longest_among(links: [Link]) -> Int {
   }
 
   longest
+}
+
+// The claims above are written in terms of these definitions, which are never compiled.
+
+pub spec fn Forest.most_comparisons(self, field_count: Int) -> Int {
+  @roots.sum(root => cost_from(@branches, root, field_count))
+}
+
+spec fn cost_from(branches: [Branch], link: Link, field_count: Int) -> Int {
+  if link.is_branch() {
+    branch_cost(branches, link.at, max_parts, field_count)
+  } else {
+    link.size * (1 + 2 * field_count)
+  }
+}
+
+// The cost of a branch and the costliest of its first few children.
+spec fn branch_cost(branches: [Branch], at: Int, parts: Int, field_count: Int) -> Int {
+  decreases (max(branches.size - at, 0), max(parts, 0))
+
+  if not (0 <= at < branches.size and 0 < parts <= max_parts) { return comparisons_per_cut }
+  child = branches[at].children[parts - 1]
+  last = if not child.is_branch() {
+    child.size * (1 + 2 * field_count)
+  } else if child.at > at {
+    branch_cost(branches, child.at, max_parts, field_count)
+  } else {
+    0
+  }
+
+  max(branch_cost(branches, at, parts - 1, field_count), comparisons_per_cut + last)
 }
