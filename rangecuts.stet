@@ -36,7 +36,7 @@ Problem is Shown {
 pub data CountedLookup { id: Int?, comparisons: Int }
 
 pub type Classifier { compiled: Compiled }
-  claim @compiled.is_worst_case_current()
+  claim @compiled.is_settled()
 
 // Compiles rules that each have field_count ranges. They can be in any order of priority.
 pub fn Classifier.new(
@@ -44,6 +44,8 @@ pub fn Classifier.new(
   rules: [Rule],
   options: Options = Options {},
 ) -> Classifier fails Problem {
+  claim if succeeds { result.options() == options }
+
   if rules.size > max_rules { fail :too_many_rules }
 
   var ids = Set<Int>()
@@ -98,7 +100,11 @@ pub fn Classifier.remove(edit self, id: Int) -> Rule? {
 }
 
 // Cuts the same rules afresh, as for a new budget.
-pub fn Classifier.rebuild(edit self, options: Options) { @compiled.rebuild(options) }
+pub fn Classifier.rebuild(edit self, options: Options) {
+  claim @options() == options
+
+  @compiled.rebuild(options)
+}
 
 pub fn Classifier.get(self, id: Int) -> Rule? {
   @compiled.table.rule(try @compiled.table.rank_of(id))
@@ -120,7 +126,11 @@ pub fn Classifier.options(self) -> Options { @compiled.options }
 pub fn Classifier.worst_case(self) -> Int { @compiled.worst_case }
 
 // The bytes that the trees add to a plain list of the rules. It's never more than the budget.
-pub fn Classifier.memory_used(self) -> Int { @compiled.bytes() }
+pub fn Classifier.memory_used(self) -> Int {
+  claim result <= @options().memory_budget
+
+  @compiled.bytes()
+}
 
 // The most rules in any leaf. It's above the leaf size only if the budget ran out.
 pub fn Classifier.longest_leaf(self) -> Int { @compiled.forest.longest_leaf() }

@@ -1,6 +1,6 @@
 // Keeps the rules, their trees and the stated worst case in step, and decides when an edit calls
 // for new trees.
-import ./forest { Forest }
+import ./forest { Forest, exact_bytes }
 import ./grouping { Groups }
 import ./growing { Options }
 import ./patching { with_headroom }
@@ -17,7 +17,7 @@ pub type Compiled {
 }
 
 pub fn Compiled.new(take table: RuleTable, options: Options) -> Compiled {
-  claim result.is_worst_case_current()
+  claim result.is_settled()
 
   var compiled = Compiled { table, options, forest: Forest.new(0), groups: Groups.empty() }
   compiled.cut_afresh(options)
@@ -27,7 +27,7 @@ pub fn Compiled.new(take table: RuleTable, options: Options) -> Compiled {
 pub fn Compiled.bytes(self) -> Int { @forest.bytes(@table.size()) }
 
 pub fn Compiled.insert(edit self, rule: Rule) {
-  claim @is_worst_case_current()
+  claim @is_settled()
 
   rank = @table.insert(rule)
   tree = @groups.insert(@table, rank)
@@ -37,7 +37,7 @@ pub fn Compiled.insert(edit self, rule: Rule) {
 }
 
 pub fn Compiled.remove(edit self, rank: Rank) {
-  claim @is_worst_case_current()
+  claim @is_settled()
 
   tree = @groups.tree_of(rank)
   var has_room = true
@@ -51,7 +51,7 @@ pub fn Compiled.remove(edit self, rank: Rank) {
 }
 
 fn Compiled.finish_edit(edit self, has_room: Bool) {
-  claim @is_worst_case_current()
+  claim @is_settled()
 
   if has_room and @bytes() <= @options.usable_bytes() {
     @edits_since_built += 1
@@ -70,14 +70,15 @@ fn Compiled.is_worn(self) -> Bool {
 }
 
 pub fn Compiled.rebuild(edit self, options: Options) {
-  claim @is_worst_case_current()
+  claim @is_settled()
 
   @options = options
   @cut_afresh(options)
 }
 
 fn Compiled.cut_afresh(edit self, options: Options) {
-  claim @is_worst_case_current()
+  proved require options.memory_budget <= @options.memory_budget
+  claim @is_settled()
 
   @forest = Forest.new(0)  // This frees the old trees before the new ones grow.
   @groups = Groups.new(@table, options.leaf_size)
@@ -87,6 +88,9 @@ fn Compiled.cut_afresh(edit self, options: Options) {
   @edits_since_built = 0
 }
 
-pub spec fn Compiled.is_worst_case_current(self) -> Bool {
+// Holds between edits: the stated worst case is up to date, and the trees are within the budget.
+pub spec fn Compiled.is_settled(self) -> Bool {
   @worst_case == @forest.most_comparisons(@table.field_count)
+    and exact_bytes(@forest.branches.size, @forest.entries.size, @table.size())
+      <= @options.memory_budget
 }

@@ -24,7 +24,7 @@ pub type Place = root(Size) | child(u32, Part)
 pub type Forest {
   pub readonly roots: List<Link>,
   pub readonly branches: List<Branch>,
-  entries: List<Rank>,
+  pub readonly entries: List<Rank>,
 }
   // A branch is always added after its parent, so no path can loop.
   claim every at, branch in @branches {
@@ -38,14 +38,14 @@ pub fn Forest.new(tree_count: Size) -> Forest {
 // Each rule's first entry is free, since a plain list needs one too. That's what lets any rules fit
 // any budget.
 pub fn bytes_for(branch_count: Size, entry_count: Size, rule_count: Size) -> Int {
+  claim result == exact_bytes(branch_count, entry_count, rule_count)
+
   branch_count * branch_bytes + max(entry_count - rule_count, 0) * entry_bytes
 }
 
 pub fn Forest.bytes(self, rule_count: Size) -> Int {
   bytes_for(@branches.size, @entries.size, rule_count)
 }
-
-pub fn Forest.entry_count(self) -> Size { @entries.size }
 
 pub fn Forest.leaf(self, link: Link) -> [Rank] { @entries[link.at..Int(link.at) + link.size] }
 
@@ -205,6 +205,10 @@ fn longest_among(links: [Link]) -> Int {
 }
 
 // The claims above are written in terms of these definitions, which are never compiled.
+
+pub spec fn exact_bytes(branch_count: Int, entry_count: Int, rule_count: Int) -> Int {
+  128 * branch_count + 4 * max(entry_count - rule_count, 0)
+}
 
 pub spec fn Forest.most_comparisons(self, field_count: Int) -> Int {
   @roots.sum(root => cost_from(@branches, root, field_count))

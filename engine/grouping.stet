@@ -15,6 +15,8 @@ pub fn Groups.empty() -> Groups { Groups {} }
 // Each tree takes the field in which the most of the remaining rules are narrow. So there's at most
 // one more tree than there are fields, and every lookup has to visit each.
 pub fn Groups.new(table: RuleTable, leaf_size: Int) -> Groups {
+  claim result.rule_count() == table.size()
+
   var groups = Groups { trees: List.filled(table.size(), u32(0)) }
   loop {
     last = groups.fields.size
@@ -32,6 +34,11 @@ pub fn Groups.new(table: RuleTable, leaf_size: Int) -> Groups {
     for rank in least_broad { groups.trees[rank] = u32(last + 1) }
   }
 }
+
+pub fn Groups.rule_count(self) -> Size { @trees.size }
+
+// How many rules are in earlier trees than this one.
+pub spec fn Groups.count_before(self, tree: Int) -> Int { @trees.count(home => home < tree) }
 
 pub fn Groups.tree_count(self) -> Size { @fields.size + 1 }
 
@@ -64,6 +71,8 @@ pub fn Groups.remove(edit self, rank: Rank) { @trees.remove(rank) }
 
 // Returns a tree's rules in priority order.
 pub fn Groups.members(self, tree: Size) -> List<Rank> {
+  claim result.size == @count_before(tree + 1) - @count_before(tree)
+
   var ranks = List<Rank>()
   for rank, home in @trees {
     if home == tree { ranks.push(u32(rank)) }

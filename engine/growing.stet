@@ -1,6 +1,6 @@
 // Grows trees by cutting their longest leaves, for as long as the memory budget lasts.
 import ./cuts { Cut, PartCount, best_cut, max_parts }
-import ./forest { Forest, Place, bytes_for }
+import ./forest { Forest, Place, bytes_for, exact_bytes }
 import ./grouping { Groups }
 import ./hiding { visible }
 import ./rules { Range, Rank, RuleTable }
@@ -26,11 +26,18 @@ data Split { cut: Cut, parts: List<List<Rank>> }
 const part_counts: [PartCount; 2] = [max_parts, 2]
 
 pub fn build(table: RuleTable, groups: Groups, options: Options) -> Forest {
+  require groups.rule_count() == table.size()
+  claim exact_bytes(result.branches.size, result.entries.size, table.size())
+    <= options.memory_budget
+
   var forest = Forest.new(groups.tree_count())
   cell = List.filled(table.field_count, Range.any())
-  buds = List.filled_by(groups.tree_count(), tree => {
-    Bud { place: :root(tree), cell, ranks: visible(table, cell, groups.members(tree)) }
-  })
+  var buds = List<Bud>()
+  for tree in 0..groups.tree_count() {
+    invariant entries_in(buds) <= groups.count_before(tree)
+
+    buds.push(Bud { place: :root(tree), cell, ranks: visible(table, cell, groups.members(tree)) })
+  }
 
   grow(edit forest, table, buds, options)
   forest
@@ -39,10 +46,24 @@ pub fn build(table: RuleTable, groups: Groups, options: Options) -> Forest {
 // Puts each bud in the forest, as a leaf or as a subtree. The longest is always cut first, since
 // it's the one that sets the worst case.
 pub fn grow(edit forest: Forest, table: RuleTable, take buds: List<Bud>, options: Options) {
+  // It only goes over the budget if the buds already did.
+  spec limit = max(
+    options.memory_budget,
+    exact_bytes(
+      old forest.branches.size,
+      old forest.entries.size + entries_in(old buds),
+      table.size(),
+    ),
+  )
+  claim exact_bytes(forest.branches.size, forest.entries.size, table.size()) <= limit
+
   budget = options.usable_bytes()
-  var entry_count = forest.entry_count() + buds.sum(bud => bud.ranks.size)
+  var entry_count = forest.entries.size + buds.sum(bud => bud.ranks.size)
   var waiting = Heap.of(buds, is_longer)
   while waiting.pop(is_longer) is some(bud) {
+    invariant entry_count == forest.entries.size + entries_in(waiting.items())
+    invariant exact_bytes(forest.branches.size, entry_count, table.size()) <= limit
+
     others = entry_count - bud.ranks.size
     found = if bud.ranks.size > options.leaf_size {
       split_that_fits(table, bud, entries => {
@@ -60,6 +81,9 @@ pub fn grow(edit forest: Forest, table: RuleTable, take buds: List<Bud>, options
     entry_count = others + split.entry_count()
     branch = forest.put_branch(bud.place, split.cut)
     for part, ranks in split.parts {
+      invariant forest.entries.size + entries_in(waiting.items())
+        == others + split.parts[..part].sum(each => each.size)
+
       place = Place.child(branch, part)
       if ranks.size <= options.leaf_size {
         forest.put_leaf(place, ranks)
@@ -71,6 +95,8 @@ pub fn grow(edit forest: Forest, table: RuleTable, take buds: List<Bud>, options
 
   forest.trim()
 }
+
+spec fn entries_in(buds: [Bud]) -> Int { buds.sum(bud => bud.ranks.size) }
 
 fn is_longer(a: Bud, b: Bud) -> Bool { a.ranks.size > b.ranks.size }
 

@@ -8,6 +8,8 @@ const max_hiders = 32
 
 // Leaves out hidden rules. The ranks have to be in rising order, and to overlap the cell.
 pub fn visible(table: RuleTable, cell: [Range], ranks: [Rank]) -> List<Rank> {
+  claim result.size <= ranks.size
+
   var kept = List<Rank>()
   for rank in ranks {
     ranges = table.ranges_of(rank)
