@@ -44,7 +44,13 @@ pub fn Classifier.new(
   rules: [Rule],
   options: Options = Options {},
 ) -> Classifier fails Problem {
-  claim if succeeds { result.options() == options }
+  claim if succeeds {
+    result.options() == options and result.rule_count() == rules.size
+  }
+
+  claim if succeeds {
+    every rule in rules { result.compiled.table.ids.has(rule.id) }
+  }
 
   if rules.size > max_rules { fail :too_many_rules }
 
@@ -55,6 +61,10 @@ pub fn Classifier.new(
   }
 
   Classifier { compiled: Compiled.new(RuleTable.new(field_count, rules), options) }
+}
+
+spec fn is_well_formed(rule: Rule, field_count: Int) -> Bool {
+  rule.ranges.size == field_count and every range in rule.ranges { range.low <= range.high }
 }
 
 fn check_ranges(rule: Rule, field_count: FieldCount) fails Problem {
@@ -84,6 +94,19 @@ pub fn Classifier.lookup_counted(self, input: [Int]) -> CountedLookup {
 
 // Adds a rule. It loses to the rules of equal priority that are already here.
 pub fn Classifier.insert(edit self, rule: Rule) fails Problem {
+  spec before = old @compiled.table
+  claim succeeds
+    == (is_well_formed(rule, before.field_count)
+      and not before.ids.has(rule.id)
+      and before.size() < max_rules)
+  claim if succeeds {
+    @compiled.table.is_with(before, rule, before.place_for(rule.priority))
+  } else {
+    identical(self, old self)
+  }
+
+  claim @options() == (old self).options()
+
   check_ranges(rule, @field_count())
   if @compiled.table.rank_of(rule.id) is not none { fail :duplicate_id(rule.id) }
   if @rule_count() >= max_rules { fail :too_many_rules }
@@ -93,6 +116,16 @@ pub fn Classifier.insert(edit self, rule: Rule) fails Problem {
 
 // Removes a rule and returns it, or returns none if no rule has that id.
 pub fn Classifier.remove(edit self, id: Int) -> Rule? {
+  spec before = old @compiled.table
+  claim result == (old self).get(id)
+  claim if before.ids.find(id) is some(rank) {
+    @compiled.table.is_without(before, rank)
+  } else {
+    identical(self, old self)
+  }
+
+  claim @options() == (old self).options()
+
   rank = try @compiled.table.rank_of(id)
   rule = @compiled.table.rule(rank)
   @compiled.remove(rank)
@@ -101,7 +134,7 @@ pub fn Classifier.remove(edit self, id: Int) -> Rule? {
 
 // Cuts the same rules afresh, as for a new budget.
 pub fn Classifier.rebuild(edit self, options: Options) {
-  claim @options() == options
+  claim @options() == options and identical(@compiled.table, old @compiled.table)
 
   @compiled.rebuild(options)
 }

@@ -17,7 +17,7 @@ pub type Compiled {
 }
 
 pub fn Compiled.new(take table: RuleTable, options: Options) -> Compiled {
-  claim result.is_settled()
+  claim result.is_settled() and identical(result.table, old table)
 
   var compiled = Compiled { table, options, forest: Forest.new(0), groups: Groups.empty() }
   compiled.cut_afresh(options)
@@ -28,6 +28,7 @@ pub fn Compiled.bytes(self) -> Int { @forest.bytes(@table.size()) }
 
 pub fn Compiled.insert(edit self, rule: Rule) {
   claim @is_settled()
+  claim @table.is_with(old @table, rule, (old @table).place_for(rule.priority))
 
   rank = @table.insert(rule)
   tree = @groups.insert(@table, rank)
@@ -38,6 +39,7 @@ pub fn Compiled.insert(edit self, rule: Rule) {
 
 pub fn Compiled.remove(edit self, rank: Rank) {
   claim @is_settled()
+  claim @table.is_without(old @table, rank)
 
   tree = @groups.tree_of(rank)
   var has_room = true

@@ -30,21 +30,29 @@ pub const max_rules = 1_000_000_000
 pub type RuleTable {
   pub readonly field_count: FieldCount,
   pub readonly ids: List<Int>,
-  priorities: List<Int>,
-  ranges: List<Range>,
+  pub readonly priorities: List<Int>,
+  pub readonly ranges: List<Range>,
 }
+  claim @priorities.size == @ids.size and @ranges.size == @ids.size * @field_count
+  claim every later in 0..@priorities.size {
+    every earlier in 0..later { @priorities[earlier] >= @priorities[later] }
+  }
 
 pub fn RuleTable.new(field_count: FieldCount, rules: [Rule]) -> RuleTable {
   require rules.all(rule => rule.ranges.size == field_count)
+  claim result.field_count == field_count and result.size() == rules.size
+  claim every rule in rules { result.ids.has(rule.id) }
 
-  var table = RuleTable { field_count, ids: [], priorities: [], ranges: [] }
-  for at in rules.sorted_indexes((a, b) => a.priority > b.priority) {
-    table.ids.push(rules[at].id)
-    table.priorities.push(rules[at].priority)
-    table.ranges.extend(rules[at].ranges)
+  order = rules.sorted_indexes((a, b) => a.priority > b.priority)
+  var ranges = List<Range>()
+  for rank, at in order {
+    invariant ranges.size == rank * field_count
+
+    ranges.extend(rules[at].ranges)
   }
 
-  table
+  ids = order.map(at => rules[at].id)
+  RuleTable { field_count, ids, priorities: order.map(at => rules[at].priority), ranges }
 }
 
 pub fn RuleTable.size(self) -> Size { @ids.size }
@@ -60,12 +68,17 @@ pub fn RuleTable.rule(self, rank: Rank) -> Rule {
 
 pub fn RuleTable.rank_of(self, id: Int) -> Rank? { u32(try @ids.find(id)) }
 
+pub fn RuleTable.place_for(self, priority: Int) -> Size {
+  @priorities.partition_point(other => other >= priority)
+}
+
 // Puts a rule after all those with its priority or a higher one, and returns its rank. The rules
 // after it move down by one.
 pub fn RuleTable.insert(edit self, rule: Rule) -> Rank {
   require rule.ranges.size == @field_count
+  claim result == (old self).place_for(rule.priority) and @is_with(old self, rule, result)
 
-  at = @priorities.partition_point(priority => priority >= rule.priority)
+  at = @place_for(rule.priority)
   @ids.insert(at, rule.id)
   @priorities.insert(at, rule.priority)
   @ranges.replace_range(at * @field_count, at * @field_count, rule.ranges)
@@ -74,6 +87,8 @@ pub fn RuleTable.insert(edit self, rule: Rule) -> Rank {
 
 // The rules after it move up by one.
 pub fn RuleTable.remove(edit self, rank: Rank) {
+  claim @is_without(old self, rank)
+
   @ids.remove(rank)
   @priorities.remove(rank)
   start = Int(rank) * @field_count
@@ -89,4 +104,31 @@ pub inline fn RuleTable.matches(self, rank: Rank, input: [Int]) -> Bool {
   var is_inside = true
   for field, value in input { is_inside = is_inside & ranges[field].has(value) }
   is_inside
+}
+
+// The claims above are written in terms of these definitions, which are never compiled.
+
+// Whether this is the table `before`, with a rule added after all that have at least its priority.
+pub spec fn RuleTable.is_with(self, before: RuleTable, rule: Rule, rank: Int) -> Bool {
+  start = rank * @field_count
+  @field_count == before.field_count
+    and 0 <= rank <= before.ids.size
+    and 0 <= start <= before.ranges.size
+    and (every at, priority in before.priorities { (at < rank) == (priority >= rule.priority) })
+    and @ids == before.ids[..rank] + [rule.id] + before.ids[rank..]
+    and @priorities == before.priorities[..rank] + [rule.priority] + before.priorities[rank..]
+    and @ranges == before.ranges[..start] + rule.ranges + before.ranges[start..]
+}
+
+// Whether this is the table `before`, with just the rule of one rank taken out.
+pub spec fn RuleTable.is_without(self, before: RuleTable, rank: Int) -> Bool {
+  start = rank * @field_count
+  end = start + @field_count
+  @field_count == before.field_count
+    and 0 <= rank < before.ids.size
+    and 0 <= start
+    and end <= before.ranges.size
+    and @ids == before.ids.without(rank)
+    and @priorities == before.priorities.without(rank)
+    and @ranges == before.ranges[..start] + before.ranges[end..]
 }
