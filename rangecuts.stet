@@ -77,6 +77,9 @@ fn check_ranges(rule: Rule, field_count: FieldCount) fails Problem {
 // Returns the id of the first rule in priority order that matches, or none if no rule does.
 pub fn Classifier.lookup(self, input: [Int]) -> Int? {
   require input.size == @field_count()
+  claim if result is some(id) {
+    any rank, each in @compiled.table.ids { each == id and @compiled.table.accepts(rank, input) }
+  }
 
   search = @compiled.forest.search(@compiled.table, input, is_counted: false)
   @compiled.table.ids[try search.rank]

@@ -15,6 +15,10 @@ pub const comparisons_per_cut = 3
 
 // This is a binary search with no jumps for the processor to mispredict.
 pub fn Cut.part_for(self, value: Int) -> Part {
+  claim if @points.is_sorted() {
+    every at, point in @points { (at < result) == (point < value) }
+  }
+
   half = 4 * Int(value > @points[3])
   quarter = half + 2 * Int(value > @points[half + 1])
   quarter + Int(value > @points[quarter])

@@ -121,10 +121,12 @@ pub data Search { rank: Rank?, comparisons: Int }
 pub inline fn Forest.search(self, table: RuleTable, input: [Int], is_counted: Bool) -> Search {
   require input.size == table.field_count
   claim result.comparisons <= @most_comparisons(table.field_count)
+  claim if result.rank is some(rank) { table.accepts(rank, input) }
 
   var best = no_match, comparisons = 0
   for tree, root in @roots {
     invariant comparisons <= @roots[..tree].sum(each => cost_from(@branches, each, input.size))
+    invariant best == no_match or table.accepts(best, input)
 
     spec allowed = comparisons + cost_from(@branches, root, input.size)
     var link = root

@@ -99,6 +99,7 @@ pub fn RuleTable.remove(edit self, rank: Rank) {
 // processor can't predict where that will be.
 pub inline fn RuleTable.matches(self, rank: Rank, input: [Int]) -> Bool {
   require input.size == @field_count
+  claim result == @accepts(rank, input)
 
   ranges = @ranges[Int(rank) * input.size..][..input.size]
   var is_inside = true
@@ -107,6 +108,13 @@ pub inline fn RuleTable.matches(self, rank: Rank, input: [Int]) -> Bool {
 }
 
 // The claims above are written in terms of these definitions, which are never compiled.
+
+// Whether each of a rule's ranges holds the input's value for that field.
+pub spec fn RuleTable.accepts(self, rank: Int, input: [Int]) -> Bool {
+  every field, value in input {
+    @ranges.get(rank * @field_count + field) is some(range) and range.low <= value <= range.high
+  }
+}
 
 // Whether this is the table `before`, with a rule added after all that have at least its priority.
 pub spec fn RuleTable.is_with(self, before: RuleTable, rule: Rule, rank: Int) -> Bool {
