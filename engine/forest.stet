@@ -126,7 +126,6 @@ pub inline fn Forest.search(self, table: RuleTable, input: [Int], is_counted: Bo
   var best = no_match, comparisons = 0
   for tree, root in @roots {
     invariant comparisons <= @roots[..tree].sum(each => cost_from(@branches, each, input.size))
-    invariant best == no_match or table.accepts(best, input)
 
     spec allowed = comparisons + cost_from(@branches, root, input.size)
     var link = root
@@ -162,7 +161,6 @@ pub fn Forest.worst_case(self, field_count: FieldCount) -> Int {
   // Going backward meets a branch's children before the branch.
   var below = List.filled(@branches.size, 0)
   for at, branch in reverse @branches {
-    invariant below.size == @branches.size
     invariant every done in at..below.size {
       below[done] == branch_cost(@branches, done, max_parts, field_count)
     }

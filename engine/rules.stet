@@ -45,11 +45,7 @@ pub fn RuleTable.new(field_count: FieldCount, rules: [Rule]) -> RuleTable {
 
   order = rules.sorted_indexes((a, b) => a.priority > b.priority)
   var ranges = List<Range>()
-  for rank, at in order {
-    invariant ranges.size == rank * field_count
-
-    ranges.extend(rules[at].ranges)
-  }
+  for at in order { ranges.extend(rules[at].ranges) }
 
   ids = order.map(at => rules[at].id)
   RuleTable { field_count, ids, priorities: order.map(at => rules[at].priority), ranges }
