@@ -1,5 +1,5 @@
 import random
-import rangecuts { Classifier, Problem, Range, Rule }
+import rangecuts { Classifier, Options, Problem, Range, Rule }
 import ./model { World, WorldFields, expect_promises, random_options }
 
 test "a range includes both of its ends" {
@@ -42,4 +42,30 @@ test "every lookup in a small world agrees with a scan" (
   var rng = random.new(seed)
   rules = world.rules(edit rng, count)
   expect_promises(Classifier.new(fields, rules, random_options(edit rng)), rules, world.inputs())
+}
+
+test "a refusal says what was wrong" {
+  problems = [Problem.wrong_field_count(4), :empty_range(4, 2), :duplicate_id(4)]
+  expect problems.all(problem => "{problem}".contains("rule 4"))
+  expect "{Problem.too_many_rules}" == "a classifier holds at most 1000000000 rules"
+}
+
+test "rules may have many fields, and care about only a few" {
+  var rng = random.new(2)
+  rules = List.filled_by(200, id => {
+    var ranges = List.filled(20, Range.any())
+    for _ in 0..3 { ranges[rng.below(20)] = Range.only(rng.below(8)) }
+    Rule { id, ranges }
+  })
+
+  inputs = List.filled_by(500, _ => List.filled_by(20, _ => rng.below(8)))
+  expect_promises(Classifier.new(20, rules, Options { memory_budget: 50_000 }), rules, inputs)
+}
+
+test "a lookup counts three for a cut, and one and two for each field for a rule" {
+  rules = List.filled_by(2, id => Rule { id, ranges: [Range.only(10 * id), Range.any()] })
+  classifier = Classifier.new(2, rules, Options { leaf_size: 1 })
+  expect classifier.memory_used() == 128 and classifier.worst_case() == 3 + 5
+  expect classifier.lookup_counted([10, 0]).comparisons == 3 + 5
+  expect classifier.lookup_counted([5, 0]).comparisons == 3
 }
