@@ -34,3 +34,12 @@ test "every shape of rules keeps the promises" {
   expect classifier.tree_count() <= workload.field_count + 1
   expect_promises(classifier, rules, inputs)
 }
+
+test "a broad rule that's inserted later isn't copied to every leaf" {
+  points = List.filled_by(1000, id => Rule { id, priority: 1, ranges: [Range.only(id)] })
+  var classifier = Classifier.new(1, points)
+  before = classifier.memory_used()
+  classifier.insert(Rule { id: -1, ranges: [Range.any()] })
+  expect classifier.memory_used() == before
+  expect classifier.lookup([999]) == 999 and classifier.lookup([1000]) == -1
+}

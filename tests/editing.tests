@@ -114,3 +114,15 @@ test "a removal that uncovers more than the budget can hold loses nothing" {
   expect classifier.remove(-1) == cover
   expect_promises(classifier, rules, inputs)
 }
+
+test "taking rules out and putting them back leaks no memory" {
+  rules = List.filled_by(1000, id => Rule { id, ranges: [Range.only(id)] })
+  var classifier = Classifier.new(1, rules)
+  before = classifier.memory_used()
+  for rule in rules[..50] {
+    _ = classifier.remove(rule.id)
+    classifier.insert(rule)
+  }
+
+  expect classifier.memory_used() == before
+}
