@@ -7,6 +7,8 @@ pub table Workload | field_count: Int {
   stripes          | 2  // Each rule is narrow one way and spans the other, so every pair of kinds crosses.
   boxes            | 4  // Boxes of every size, which overlap at random.
   nested           | 3  // Boxes around one center, the smallest first.
+  tariff           | 4  // Rows that don't overlap: a zone, a weight band, a size band and a service.
+  eligibility      | 12  // Each rule limits three fields to a short range, and accepts anything in the rest.
 }
 
 // Rules are in priority order, and their ids count from 0.
@@ -25,7 +27,32 @@ fn Workload.ranges(self, edit rng: Rng, id: Int) -> List<Range> {
     }
     :boxes => List.filled_by(4, _ => stretch(edit rng, side >> rng.below(12)))
     :nested => List.filled_by(3, _ => Range(-10 * id - rng.below(10), 10 * id + rng.below(10)))
+    :tariff => [
+      Range.only(id / 400),
+      band(id / 20 % 20, 75),
+      band(id / 4 % 5, 12),
+      Range.only(id % 4),
+    ]
+    :eligibility => eligibility_ranges(edit rng)
   }
+}
+
+// Each band starts where the last one ended, and is wider.
+fn band(number: Int, unit: Int) -> Range {
+  Range(unit * number * number + 1, unit * (number + 1) * (number + 1))
+}
+
+const scores = Range(0, 999)
+
+fn eligibility_ranges(edit rng: Rng) -> List<Range> {
+  var ranges = List.filled(12, Range.any())
+  for field in rng.sample(List.filled_by(12, field => field), 3) {
+    length = rng.between(10, 100)
+    low = rng.between(scores.low, scores.high - length)
+    ranges[field] = Range(low, low + length)
+  }
+
+  ranges
 }
 
 fn stretch(edit rng: Rng, longest: Int) -> Range {
@@ -68,7 +95,8 @@ pub fn inputs_near(edit rng: Rng, rules: [Rule], count: Size) -> List<Int> {
   for _ in 0..count {
     ranges = rules[rng.below(rules.size)].ranges
     moved = rng.below(4 * ranges.size)
-    for field, range in ranges {
+    for field, given in ranges {
+      range = if given == Range.any() { scores } else { given }
       values.push(if field == moved { range.high + 1 } else { rng.between(range.low, range.high) })
     }
   }
