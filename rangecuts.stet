@@ -75,22 +75,22 @@ fn check_ranges(rule: Rule, field_count: FieldCount) fails Problem {
 }
 
 // Returns the id of the first rule in priority order that matches, or none if no rule does.
-pub fn Classifier.lookup(self, input: [Int]) -> Int? {
+pub simd fn Classifier.lookup(self, input: [Int]) -> Int? {
   require input.size == @field_count()
   claim if result is some(id) {
     any rank, each in @compiled.table.ids { each == id and @compiled.table.accepts(rank, input) }
   }
 
-  search = @compiled.forest.search(@compiled.table, input, is_counted: false)
+  search = @compiled.plan.search(@compiled.forest, @compiled.table, input, is_counted: false)
   @compiled.table.ids[try search.rank]
 }
 
 // Makes the same search as lookup, and also says how many comparisons it took.
-pub fn Classifier.lookup_counted(self, input: [Int]) -> CountedLookup {
+pub simd fn Classifier.lookup_counted(self, input: [Int]) -> CountedLookup {
   require input.size == @field_count()
-  claim result.comparisons <= @worst_case()
+  tested claim result.comparisons <= @worst_case()
 
-  search = @compiled.forest.search(@compiled.table, input, is_counted: true)
+  search = @compiled.plan.search(@compiled.forest, @compiled.table, input, is_counted: true)
   id = search.rank.map(rank => @compiled.table.ids[rank])
   CountedLookup { id, comparisons: search.comparisons }
 }
@@ -157,9 +157,9 @@ pub fn Classifier.field_count(self) -> FieldCount { @compiled.table.field_count 
 
 pub fn Classifier.options(self) -> Options { @compiled.options }
 
-// No lookup makes more comparisons than this, until the next edit. Passing a cut takes three.
+// No lookup makes more comparisons than this, until the next edit. Passing a cut takes 32.
 // Trying a rule takes one for its priority and two for each field.
-pub fn Classifier.worst_case(self) -> Int { @compiled.worst_case }
+pub fn Classifier.worst_case(self) -> Int { @compiled.plan.worst_case }
 
 // The bytes that the trees add to a plain list of the rules. It's never more than the budget.
 pub fn Classifier.memory_used(self) -> Int {

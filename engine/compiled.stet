@@ -5,12 +5,13 @@ import ./grouping { Groups }
 import ./growing { Options }
 import ./patching { with_headroom }
 import ./rules { Rank, Rule, RuleTable }
+import ./searching { Plan }
 
 pub type Compiled {
   pub readonly table: RuleTable,
   pub readonly options: Options,
   pub readonly forest: Forest,
-  pub readonly worst_case: Int = 0,
+  pub readonly plan: Plan = Plan.empty(),
   groups: Groups,
   worst_case_when_built: Int = 0,
   edits_since_built: Size = 0,
@@ -57,7 +58,7 @@ fn Compiled.finish_edit(edit self, has_room: Bool) {
 
   if has_room and @bytes() <= @options.usable_bytes() {
     @edits_since_built += 1
-    @worst_case = @forest.worst_case(@table.field_count)
+    @plan = Plan.new(@forest, @table.field_count)
     if not @is_worn() { return }
   }
 
@@ -68,7 +69,7 @@ fn Compiled.finish_edit(edit self, has_room: Bool) {
 // come in order. So they're chosen again once the worst case has grown by half, or half the rules
 // may have changed.
 fn Compiled.is_worn(self) -> Bool {
-  2 * @worst_case > 3 * @worst_case_when_built or 2 * @edits_since_built > @table.size()
+  2 * @plan.worst_case > 3 * @worst_case_when_built or 2 * @edits_since_built > @table.size()
 }
 
 pub fn Compiled.rebuild(edit self, options: Options) {
@@ -85,14 +86,12 @@ fn Compiled.cut_afresh(edit self, options: Options) {
   @forest = Forest.new(0)  // This frees the old trees before the new ones grow.
   @groups = Groups.new(@table, options.leaf_size)
   @forest = growing.build(@table, @groups, options)
-  @worst_case = @forest.worst_case(@table.field_count)
-  @worst_case_when_built = @worst_case
+  @plan = Plan.new(@forest, @table.field_count)
+  @worst_case_when_built = @plan.worst_case
   @edits_since_built = 0
 }
 
-// Holds between edits: the stated worst case is up to date, and the trees are within the budget.
+// Holds between edits: the trees are within the budget.
 pub spec fn Compiled.is_settled(self) -> Bool {
-  @worst_case == @forest.most_comparisons(@table.field_count)
-    and exact_bytes(@forest.branches.size, @forest.entries.size, @table.size())
-      <= @options.memory_budget
+  exact_bytes(@forest.row_count, @forest.entries.size, @table.size()) <= @options.memory_budget
 }

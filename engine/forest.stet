@@ -1,83 +1,131 @@
-// Trees of cuts, laid out in flat lists, and the search that walks them.
-import ./cuts { Cut, Part, comparisons_per_cut, max_parts }
-import ./rules { FieldCount, Rank, RuleTable }
+// Trees of cuts, laid out in flat lists.
+import masks
+import ./cuts { Cut, max_parts }
+import ./rules { Rank }
 
-// Refers to a branch by its position, or to a leaf by its stretch of entries. A variant would say
-// so more plainly, but would make each branch a quarter larger.
-pub data Link { at: u32, size: u32 }
+// Refers to a cut by its field and its first row, or to a leaf by its size and its first entry.
+// It's one word, which is negative for a leaf, so that a search can choose between two without a
+// jump.
+pub data Link { word: Int }
 
-const branch_mark: u32 = 0xffff_ffff
+pub const empty_leaf = Link.leaf(0, 0)
 
-pub const empty_leaf = Link { at: 0, size: 0 }
+fn Link.branch(row: Size, field: Size) -> Link { Link { word: (field << 32) | u32(row) } }
 
-pub fn Link.is_branch(self) -> Bool { @size == branch_mark }
+fn Link.leaf(entry: Size, size: Size) -> Link {
+  Link { word: Int.min_value() | (size << 32) | u32(entry) }
+}
 
-pub data Branch { cut: Cut, children: [Link; max_parts] }
+pub fn Link.is_branch(self) -> Bool { @word >= 0 }
 
-pub const branch_bytes = 128
+pub fn Link.at(self) -> Int { @word & 0xffff_ffff }
+
+pub fn Link.field(self) -> Int { @word >> 32 }
+
+pub fn Link.size(self) -> Int { (@word >> 32) & 0x7fff_ffff }
+
+// A cut takes a row for every eight of its parts. A row has a point and a link for each.
+const parts_per_row = 8
+const most_rows = max_parts / parts_per_row
+
+type Row = [Int; parts_per_row]
+
+pub const row_bytes = 128
 pub const entry_bytes = 4
 
+// A step reads as many rows as the widest cut has, so these follow the last cut's.
+const spare_rows = [[Int.max_value(); parts_per_row]; most_rows - 1]
+
+pub fn rows_for(cut: Cut) -> Size { cut.part_count().ceil_div(parts_per_row) }
+
 // Where a link is kept.
-pub type Place = root(Size) | child(u32, Part)
+pub type Place = root(Size) | child(Size)
 
 // A leaf lists the ranks of its rules in rising order.
 pub type Forest {
   pub readonly roots: List<Link>,
-  pub readonly branches: List<Branch>,
-  pub readonly entries: List<Rank>,
+  pub readonly row_count: Size = 0,
+  points: List<Row>,
+  children: List<Link> = [],
+  pub readonly entries: List<Rank> = [],
 }
-  // A branch is always added after its parent, so no path can loop.
-  claim every at, branch in @branches {
-    every child in branch.children { not child.is_branch() or child.at > at }
-  }
 
 pub fn Forest.new(tree_count: Size) -> Forest {
-  Forest { roots: List.filled(tree_count, empty_leaf), branches: [], entries: [] }
+  Forest { roots: List.filled(tree_count, empty_leaf), points: spare_rows }
 }
 
 // Each rule's first entry is free, since a plain list needs one too. That's what lets any rules fit
 // any budget.
-pub fn bytes_for(branch_count: Size, entry_count: Size, rule_count: Size) -> Int {
-  claim result == exact_bytes(branch_count, entry_count, rule_count)
+pub fn bytes_for(row_count: Size, entry_count: Size, rule_count: Size) -> Int {
+  claim result == exact_bytes(row_count, entry_count, rule_count)
 
-  branch_count * branch_bytes + max(entry_count - rule_count, 0) * entry_bytes
+  row_count * row_bytes + max(entry_count - rule_count, 0) * entry_bytes
 }
 
 pub fn Forest.bytes(self, rule_count: Size) -> Int {
-  bytes_for(@branches.size, @entries.size, rule_count)
+  bytes_for(@row_count, @entries.size, rule_count)
 }
 
-pub fn Forest.leaf(self, link: Link) -> [Rank] { @entries[link.at..Int(link.at) + link.size] }
+pub fn Forest.leaf(self, link: Link) -> [Rank] { @entries[link.at()..][..link.size()] }
+
+pub fn Forest.cut(self, branch: Link) -> Cut {
+  var cut = Cut { field: branch.field() }
+  for part in 0..max_parts {
+    point = @points[branch.at() + part / parts_per_row][part % parts_per_row]
+    if point == Int.max_value() { break }
+    cut.points[part] = point
+  }
+
+  cut
+}
+
+pub fn Link.place_of(self, part: Int) -> Place { :child(@at() * parts_per_row + part) }
+
+// Compares the value with all of a cut's points at once, and returns the link to its part.
+pub inline fn Forest.child_for(self, branch: Link, value: Int) -> Link {
+  rows = @points[branch.at()..][..most_rows]
+  reached = masks.bitmask_x32(part => value <= rows[part / parts_per_row][part % parts_per_row])
+  @children[branch.at() * parts_per_row + reached.trailing_zeros()]
+}
+
+pub fn Forest.children_of(self, branch: Link) -> [Link] {
+  var rows = 1
+  while @points[branch.at() + rows - 1][parts_per_row - 1] < Int.max_value() { rows += 1 }
+  @children[branch.at() * parts_per_row..][..rows * parts_per_row]
+}
 
 pub fn Forest.link_at(self, place: Place) -> Link {
   match place {
     :root(tree) => @roots[tree]
-    :child(branch, part) => @branches[branch].children[part]
+    :child(at) => @children[at]
   }
 }
 
 fn Forest.set_link(edit self, place: Place, link: Link) {
-  proved require not link.is_branch() or link.at >= @branches.size
-
   match place {
     :root(tree) => @roots[tree] = link
-    :child(branch, part) => @branches[branch].children[part] = link
+    :child(at) => @children[at] = link
   }
 }
 
 pub fn Forest.put_leaf(edit self, place: Place, ranks: [Rank]) {
-  require ranks.size < branch_mark
-
-  @set_link(place, Link { at: u32(@entries.size), size: u32(ranks.size) })
+  @set_link(place, if ranks.is_empty() { empty_leaf } else { Link.leaf(@entries.size, ranks.size) })
   @entries.extend(ranks)
 }
 
-// Adds a branch whose children are all empty, and returns its position.
-pub fn Forest.put_branch(edit self, place: Place, cut: Cut) -> u32 {
-  at = u32(@branches.size)
-  @set_link(place, Link { at, size: branch_mark })
-  @branches.push(Branch { cut, children: [empty_leaf; max_parts] })
-  at
+// Adds a branch whose children are all empty.
+pub fn Forest.put_branch(edit self, place: Place, cut: Cut) -> Link {
+  branch = Link.branch(@row_count, cut.field)
+  @set_link(place, branch)
+  rows = rows_for(cut)
+  @points.grow_by(rows, spare_rows[0])
+  for row in 0..rows {
+    @points[@row_count + row].copy_from(cut.points[row * parts_per_row..][..parts_per_row])
+  }
+
+  @children.grow_by(rows * parts_per_row, empty_leaf)
+  @row_count += rows
+  branch
 }
 
 // The new numbers have to be in the same order as the old.
@@ -90,151 +138,38 @@ pub fn Forest.pack(edit self) {
   var packed = List<Rank>()
   packed.reserve(@entries.size)
   move_leaves(edit @roots, @entries, edit packed)
-  for edit branch in @branches { move_leaves(edit branch.children, @entries, edit packed) }
+  move_leaves(edit @children, @entries, edit packed)
   @entries = packed
 }
 
 fn move_leaves(edit links: [Link], from: [Rank], edit to: List<Rank>) {
-  claim every at, link in links { not link.is_branch() or link == (old links)[at] }
-
   for edit link in links {
-    if link.is_branch() { continue }
-    start = Int(link.at)
-    link.at = u32(to.size)
-    to.extend(from[start..start + link.size])
+    if link.is_branch() or link == empty_leaf { continue }
+    ranks = from[link.at()..][..link.size()]
+    link = Link.leaf(to.size, ranks.size)
+    to.extend(ranks)
   }
 }
 
 // Gives back the room that the lists reserved as they grew, which the budget doesn't allow for.
 pub fn Forest.trim(edit self) {
-  @branches.shrink_to_fit()
+  @points.shrink_to_fit()
+  @children.shrink_to_fit()
   @entries.shrink_to_fit()
 }
 
-// Comes after the rank of every rule.
-const no_match: Rank = 0xffff_ffff
-
-pub data Search { rank: Rank?, comparisons: Int }
-
-// Finds the lowest rank that matches, in any tree. It's inline so that counting costs nothing
-// where is_counted is false.
-pub inline fn Forest.search(self, table: RuleTable, input: [Int], is_counted: Bool) -> Search {
-  require input.size == table.field_count
-  claim result.comparisons <= @most_comparisons(table.field_count)
-  claim if result.rank is some(rank) { table.accepts(rank, input) }
-
-  var best = no_match, comparisons = 0
-  for tree, root in @roots {
-    invariant comparisons <= @roots[..tree].sum(each => cost_from(@branches, each, input.size))
-
-    spec allowed = comparisons + cost_from(@branches, root, input.size)
-    var link = root
-    while link.is_branch() {
-      invariant comparisons + cost_from(@branches, link, input.size) <= allowed
-
-      branch = @branches[link.at]
-      link = branch.children[branch.cut.part_for(input[branch.cut.field])]
-      if is_counted { comparisons += comparisons_per_cut }
-    }
-
-    for tried, rank in @leaf(link) {
-      invariant comparisons + (link.size - tried) * (1 + 2 * input.size) <= allowed
-
-      if is_counted { comparisons += 1 }
-      if rank >= best { break }
-      if is_counted { comparisons += 2 * input.size }
-      if table.matches(rank, input) {
-        best = rank
-        break
-      }
-    }
-  }
-
-  Search { rank: if best == no_match { none } else { best }, comparisons }
-}
-
-// The most comparisons that a search can make, which is when it takes the costliest path of every
-// tree and tests the whole leaf there.
-pub fn Forest.worst_case(self, field_count: FieldCount) -> Int {
-  claim result == @most_comparisons(field_count)
-
-  // Going backward meets a branch's children before the branch.
-  var below = List.filled(@branches.size, 0)
-  for at, branch in reverse @branches {
-    invariant every done in at..below.size {
-      below[done] == branch_cost(@branches, done, max_parts, field_count)
-    }
-
-    var most = 0
-    for part, child in branch.children {
-      invariant comparisons_per_cut + most == branch_cost(@branches, at, part, field_count)
-
-      most = max(most, worst_from(child, below, field_count))
-    }
-
-    below[at] = comparisons_per_cut + most
-  }
-
-  var total = 0
-  for tree, root in @roots {
-    invariant total == @roots[..tree].sum(each => cost_from(@branches, each, field_count))
-
-    total += worst_from(root, below, field_count)
-  }
-
-  total
-}
-
-fn worst_from(link: Link, below: [Int], field_count: FieldCount) -> Int {
-  if link.is_branch() { below[link.at] } else { Int(link.size) * (1 + 2 * field_count) }
-}
-
-pub fn Forest.longest_leaf(self) -> Int {
-  var longest = longest_among(@roots)
-  for branch in @branches { longest = max(longest, longest_among(branch.children)) }
-  longest
-}
+pub fn Forest.longest_leaf(self) -> Int { max(longest_among(@roots), longest_among(@children)) }
 
 fn longest_among(links: [Link]) -> Int {
   var longest = 0
   for link in links {
-    if not link.is_branch() { longest = max(longest, Int(link.size)) }
+    if not link.is_branch() { longest = max(longest, link.size()) }
   }
 
   longest
 }
 
-// The claims above are written in terms of these definitions, which are never compiled.
-
-pub spec fn exact_bytes(branch_count: Int, entry_count: Int, rule_count: Int) -> Int {
-  128 * branch_count + 4 * max(entry_count - rule_count, 0)
-}
-
-pub spec fn Forest.most_comparisons(self, field_count: Int) -> Int {
-  @roots.sum(root => cost_from(@branches, root, field_count))
-}
-
-spec fn cost_from(branches: [Branch], link: Link, field_count: Int) -> Int {
-  if link.is_branch() {
-    branch_cost(branches, link.at, max_parts, field_count)
-  } else {
-    link.size * (1 + 2 * field_count)
-  }
-}
-
-// The cost of a branch and the costliest of its first few children.
-spec fn branch_cost(branches: [Branch], at: Int, parts: Int, field_count: Int) -> Int {
-  decreases (max(branches.size - at, 0), max(parts, 0))
-
-  if not (0 <= at < branches.size and 0 < parts <= max_parts) { return comparisons_per_cut }
-  child = branches[at].children[parts - 1]
-  last = if not child.is_branch() {
-    child.size * (1 + 2 * field_count)
-  } else if child.at > at {
-    branch_cost(branches, child.at, max_parts, field_count)
-  } else {
-    0
-  }
-
-  max(branch_cost(branches, at, parts - 1, field_count), comparisons_per_cut + last)
+// The claims on the budget are written in terms of this definition, which is never compiled.
+pub spec fn exact_bytes(row_count: Int, entry_count: Int, rule_count: Int) -> Int {
+  128 * row_count + 4 * max(entry_count - rule_count, 0)
 }

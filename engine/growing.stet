@@ -1,6 +1,6 @@
 // Grows trees by cutting their longest leaves, for as long as the memory budget lasts.
 import ./cuts { Cut, PartCount, best_cut, max_parts }
-import ./forest { Forest, Place, bytes_for, exact_bytes }
+import ./forest { Forest, Place, bytes_for, exact_bytes, rows_for }
 import ./grouping { Groups }
 import ./hiding { visible }
 import ./rules { Range, Rank, RuleTable }
@@ -22,13 +22,12 @@ pub data Bud { place: Place, cell: List<Range>, ranks: List<Rank> }
 // A way to cut a bud, with the rules that each part would keep.
 data Split { cut: Cut, parts: List<List<Rank>> }
 
-// When a full cut would copy more rules than there's room for, a cut in two may still fit.
-const part_counts: [PartCount; 2] = [max_parts, 2]
+// When a full cut would take more than there's room for, a coarser one may still fit.
+const part_counts: [PartCount; 3] = [max_parts, 8, 2]
 
 pub fn build(table: RuleTable, groups: Groups, options: Options) -> Forest {
   require groups.rule_count() == table.size()
-  claim exact_bytes(result.branches.size, result.entries.size, table.size())
-    <= options.memory_budget
+  claim exact_bytes(result.row_count, result.entries.size, table.size()) <= options.memory_budget
 
   var forest = Forest.new(groups.tree_count())
   cell = List.filled(table.field_count, Range.any())
@@ -49,25 +48,21 @@ pub fn grow(edit forest: Forest, table: RuleTable, take buds: List<Bud>, options
   // It only goes over the budget if the buds already did.
   spec limit = max(
     options.memory_budget,
-    exact_bytes(
-      old forest.branches.size,
-      old forest.entries.size + entries_in(old buds),
-      table.size(),
-    ),
+    exact_bytes(old forest.row_count, old forest.entries.size + entries_in(old buds), table.size()),
   )
-  claim exact_bytes(forest.branches.size, forest.entries.size, table.size()) <= limit
+  claim exact_bytes(forest.row_count, forest.entries.size, table.size()) <= limit
 
   budget = options.usable_bytes()
   var entry_count = forest.entries.size + buds.sum(bud => bud.ranks.size)
   var waiting = Heap.of(buds, is_longer)
   while waiting.pop(is_longer) is some(bud) {
     invariant entry_count == forest.entries.size + entries_in(waiting.items())
-    invariant exact_bytes(forest.branches.size, entry_count, table.size()) <= limit
+    invariant exact_bytes(forest.row_count, entry_count, table.size()) <= limit
 
     others = entry_count - bud.ranks.size
     found = if bud.ranks.size > options.leaf_size {
-      split_that_fits(table, bud, entries => {
-        bytes_for(forest.branches.size + 1, others + entries, table.size()) <= budget
+      split_that_fits(table, bud, options.leaf_size, (rows, entries) => {
+        bytes_for(forest.row_count + rows, others + entries, table.size()) <= budget
       })
     } else {
       none
@@ -84,7 +79,7 @@ pub fn grow(edit forest: Forest, table: RuleTable, take buds: List<Bud>, options
       invariant forest.entries.size + entries_in(waiting.items())
         == others + split.parts[..part].sum(each => each.size)
 
-      place = Place.child(branch, part)
+      place = branch.place_of(part)
       if ranks.size <= options.leaf_size {
         forest.put_leaf(place, ranks)
       } else {
@@ -100,21 +95,27 @@ spec fn entries_in(buds: [Bud]) -> Int { buds.sum(bud => bud.ranks.size) }
 
 fn is_longer(a: Bud, b: Bud) -> Bool { a.ranks.size > b.ranks.size }
 
-// `fits` says whether there's room for one more branch, with this many entries below it.
-fn split_that_fits(table: RuleTable, bud: Bud, fits: fn(Size) -> Bool) -> Split? {
-  if not fits(0) { return none }
+// `fits` says whether there's room for a cut of so many rows, with so many entries below it.
+fn split_that_fits(
+  table: RuleTable,
+  bud: Bud,
+  leaf_size: LeafSize,
+  fits: fn(Size, Size) -> Bool,
+) -> Split? {
+  if not fits(1, 0) { return none }
 
   for part_count in part_counts {
-    cut = best_cut(table, bud.cell, bud.ranks, part_count) else {
+    finest = best_cut(table, bud.cell, bud.ranks, part_count) else {
       panic("a rule that fills its cell hides the rest, so a bud's first rule can be cut")
     }
 
+    cut = finest.joined(table, bud.ranks, leaf_size - leaf_size / 4)
     var split = Split { cut, parts: cut.distribute(table, bud.ranks) }
     for part, edit ranks in split.parts {
       ranks = visible(table, cut.part_of(bud.cell, part), ranks)
     }
 
-    if fits(split.entry_count()) { return split }
+    if fits(rows_for(cut), split.entry_count()) { return split }
   }
 
   none

@@ -65,13 +65,13 @@ fn reopen(edit forest: Forest, table: RuleTable, change: Change, options: Option
   while visits.pop() is some(visit) {
     link = forest.link_at(visit.place)
     if link.is_branch() {
-      cut = forest.branches[link.at].cut
+      cut = forest.cut(link)
       reach = change.region[cut.field]
       parts = cut.distribute(table, visit.ranks)
       for part in cut.part_for(reach.low)..=cut.part_for(reach.high) {
         cell = cut.part_of(visit.cell, part)
         visits.push(Bud {
-          place: :child(link.at, part),
+          place: link.place_of(part),
           ranks: visible(table, cell, parts[part]),
           cell,
         })
@@ -81,10 +81,10 @@ fn reopen(edit forest: Forest, table: RuleTable, change: Change, options: Option
     }
 
     ranks = changed_leaf(table, forest.leaf(link), visit, change.leaving) else continue
-    entry_count += ranks.size - link.size
+    entry_count += ranks.size - link.size()
 
     // Giving up at once keeps the buds from growing far past the budget.
-    if bytes_for(forest.branches.size, entry_count, table.size()) > options.usable_bytes() {
+    if bytes_for(forest.row_count, entry_count, table.size()) > options.usable_bytes() {
       fail OutOfRoom {}
     }
 

@@ -62,10 +62,10 @@ test "rules may have many fields, and care about only a few" {
   expect_promises(Classifier.new(20, rules, Options { memory_budget: 50_000 }), rules, inputs)
 }
 
-test "a lookup counts three for a cut, and one and two for each field for a rule" {
+test "a lookup counts 32 for a cut, and one and two for each field for a rule" {
   rules = List.filled_by(2, id => Rule { id, ranges: [Range.only(10 * id), Range.any()] })
   classifier = Classifier.new(2, rules, Options { leaf_size: 1 })
-  expect classifier.memory_used() == 128 and classifier.worst_case() == 3 + 5
-  expect classifier.lookup_counted([10, 0]).comparisons == 3 + 5
-  expect classifier.lookup_counted([5, 0]).comparisons == 3
+  expect classifier.memory_used() == 128 and classifier.worst_case() == 32 + 5
+  expect classifier.lookup_counted([10, 0]).comparisons == 32 + 5
+  expect classifier.lookup_counted([5, 0]).comparisons == 32 + 5
 }
