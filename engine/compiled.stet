@@ -6,6 +6,7 @@ import ./growing { Options }
 import ./patching { with_headroom }
 import ./rules { Rank, Rule, RuleTable }
 import ./searching { Plan }
+import ./sketches { Scale }
 
 pub type Compiled {
   pub readonly table: RuleTable,
@@ -20,7 +21,13 @@ pub type Compiled {
 pub fn Compiled.new(take table: RuleTable, options: Options) -> Compiled {
   claim result.is_settled() and identical(result.table, old table)
 
-  var compiled = Compiled { table, options, forest: Forest.new(0), groups: Groups.empty() }
+  var compiled = Compiled {
+    table,
+    options,
+    forest: Forest.new(0, Scale.empty()),
+    groups: Groups.empty(),
+  }
+
   compiled.cut_afresh(options)
   compiled
 }
@@ -83,7 +90,7 @@ fn Compiled.cut_afresh(edit self, options: Options) {
   proved require options.memory_budget <= @options.memory_budget
   claim @is_settled()
 
-  @forest = Forest.new(0)  // This frees the old trees before the new ones grow.
+  @forest = Forest.new(0, Scale.empty())  // This frees the old trees before the new ones grow.
   @groups = Groups.new(@table, options.leaf_size)
   @forest = growing.build(@table, @groups, options)
   @plan = Plan.new(@forest, @table.field_count)

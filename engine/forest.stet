@@ -1,7 +1,8 @@
 // Trees of cuts, laid out in flat lists.
 import masks
 import ./cuts { Cut, max_parts }
-import ./rules { Rank }
+import ./rules { Range, Rank, RuleTable }
+import ./sketches { Digest, Scale, passing, probes_per_sketch, sketch_bytes, spare_bytes }
 
 // Refers to a cut by its field and its first row, or to a leaf by its size and its first entry.
 // It's one word, which is negative for a leaf, so that a search can choose between two without a
@@ -31,7 +32,7 @@ const most_rows = max_parts / parts_per_row
 type Row = [Int; parts_per_row]
 
 pub const row_bytes = 128
-pub const entry_bytes = 4
+pub const entry_bytes = 4 + sketch_bytes
 
 // A step reads as many rows as the widest cut has, so these follow the last cut's.
 const spare_rows = [[Int.max_value(); parts_per_row]; most_rows - 1]
@@ -41,17 +42,24 @@ pub fn rows_for(cut: Cut) -> Size { cut.part_count().ceil_div(parts_per_row) }
 // Where a link is kept.
 pub type Place = root(Size) | child(Size)
 
-// A leaf lists the ranks of its rules in rising order.
+// A leaf lists the ranks of its rules in rising order, and has a sketch of each.
 pub type Forest {
   pub readonly roots: List<Link>,
   pub readonly row_count: Size = 0,
   points: List<Row>,
   children: List<Link> = [],
   pub readonly entries: List<Rank> = [],
+  sketches: List<u8>,
+  pub readonly scale: Scale,
 }
 
-pub fn Forest.new(tree_count: Size) -> Forest {
-  Forest { roots: List.filled(tree_count, empty_leaf), points: spare_rows }
+pub fn Forest.new(tree_count: Size, take scale: Scale) -> Forest {
+  Forest {
+    roots: List.filled(tree_count, empty_leaf),
+    points: spare_rows,
+    sketches: List.filled(spare_bytes, u8(0)),
+    scale,
+  }
 }
 
 // Each rule's first entry is free, since a plain list needs one too. That's what lets any rules fit
@@ -67,6 +75,22 @@ pub fn Forest.bytes(self, rule_count: Size) -> Int {
 }
 
 pub fn Forest.leaf(self, link: Link) -> [Rank] { @entries[link.at()..][..link.size()] }
+
+// Returns a bit for each entry whose sketch the digest passes, in the block that starts at one of a
+// leaf's entries. The bits past the end of the leaf mean nothing.
+pub inline fn Forest.candidates(self, digest: Digest, leaf: Link, first: Size) -> u32 {
+  passing(digest, @sketches, leaf.at() * sketch_bytes + first * probes_per_sketch, leaf.size())
+}
+
+// Comes after the rank of every rule.
+pub const no_match: Rank = 0xffff_ffff
+
+// Returns one of a leaf's ranks, or no_match for a position past its end. It makes no jump, and
+// reads the forest's first entry in that case, so there has to be one.
+pub inline fn Forest.rank_in(self, leaf: Link, position: Int) -> Rank {
+  is_inside = (position - leaf.size()) >> 63
+  @entries[(leaf.at() + position) & is_inside] | u32.wrap(~is_inside)
+}
 
 pub fn Forest.cut(self, branch: Link) -> Cut {
   var cut = Cut { field: branch.field() }
@@ -108,9 +132,12 @@ fn Forest.set_link(edit self, place: Place, link: Link) {
   }
 }
 
-pub fn Forest.put_leaf(edit self, place: Place, ranks: [Rank]) {
+pub fn Forest.put_leaf(edit self, table: RuleTable, place: Place, cell: [Range], ranks: [Rank]) {
   @set_link(place, if ranks.is_empty() { empty_leaf } else { Link.leaf(@entries.size, ranks.size) })
+  start = @entries.size * sketch_bytes
   @entries.extend(ranks)
+  @sketches.grow_by(ranks.size * sketch_bytes, 0)
+  @scale.write(table, cell, ranks, edit @sketches[start..][..ranks.size * sketch_bytes])
 }
 
 // Adds a branch whose children are all empty.
@@ -135,20 +162,21 @@ pub fn Forest.renumber(edit self, new_rank: fn(Rank) -> Rank) {
 
 // Drops the entries of leaves that have been replaced.
 pub fn Forest.pack(edit self) {
-  var packed = List<Rank>()
-  packed.reserve(@entries.size)
-  move_leaves(edit @roots, @entries, edit packed)
-  move_leaves(edit @children, @entries, edit packed)
-  @entries = packed
-}
-
-fn move_leaves(edit links: [Link], from: [Rank], edit to: List<Rank>) {
-  for edit link in links {
+  var entries = List<Rank>(), sketches = List<u8>()
+  entries.reserve(@entries.size)
+  sketches.reserve(@sketches.size)
+  for at in 0..@roots.size + @children.size {
+    edit link = if at < @roots.size { @roots[at] } else { @children[at - @roots.size] }
     if link.is_branch() or link == empty_leaf { continue }
-    ranks = from[link.at()..][..link.size()]
-    link = Link.leaf(to.size, ranks.size)
-    to.extend(ranks)
+    (start, size) = (link.at(), link.size())
+    link = Link.leaf(entries.size, size)
+    entries.extend(@entries[start..][..size])
+    sketches.extend(@sketches[start * sketch_bytes..][..size * sketch_bytes])
   }
+
+  sketches.grow_by(spare_bytes, 0)
+  @entries = entries
+  @sketches = sketches
 }
 
 // Gives back the room that the lists reserved as they grew, which the budget doesn't allow for.
@@ -156,6 +184,7 @@ pub fn Forest.trim(edit self) {
   @points.shrink_to_fit()
   @children.shrink_to_fit()
   @entries.shrink_to_fit()
+  @sketches.shrink_to_fit()
 }
 
 pub fn Forest.longest_leaf(self) -> Int { max(longest_among(@roots), longest_among(@children)) }
@@ -171,5 +200,5 @@ fn longest_among(links: [Link]) -> Int {
 
 // The claims on the budget are written in terms of this definition, which is never compiled.
 pub spec fn exact_bytes(row_count: Int, entry_count: Int, rule_count: Int) -> Int {
-  128 * row_count + 4 * max(entry_count - rule_count, 0)
+  128 * row_count + 16 * max(entry_count - rule_count, 0)
 }

@@ -4,13 +4,14 @@ import ./forest { Forest, Place, bytes_for, exact_bytes, rows_for }
 import ./grouping { Groups }
 import ./hiding { visible }
 import ./rules { Range, Rank, RuleTable }
+import ./sketches { Scale }
 
 pub type Bytes = Int where it >= 0
 pub type LeafSize = Int where it >= 1
 
 // Cutting stops at leaves of leaf_size rules, or sooner if the trees would take more than
 // memory_budget bytes.
-pub data Options { memory_budget: Bytes = 16 << 20, leaf_size: LeafSize = 8 }
+pub data Options { memory_budget: Bytes = 16 << 20, leaf_size: LeafSize = 32 }
 
 // Links have 32 bits, so a budget over 4 GiB is of no more use.
 pub fn Options.usable_bytes(self) -> Bytes { min(@memory_budget, 4 << 30) }
@@ -29,7 +30,7 @@ pub fn build(table: RuleTable, groups: Groups, options: Options) -> Forest {
   require groups.rule_count() == table.size()
   claim exact_bytes(result.row_count, result.entries.size, table.size()) <= options.memory_budget
 
-  var forest = Forest.new(groups.tree_count())
+  var forest = Forest.new(groups.tree_count(), Scale.new(table))
   cell = List.filled(table.field_count, Range.any())
   var buds = List<Bud>()
   for tree in 0..groups.tree_count() {
@@ -69,7 +70,7 @@ pub fn grow(edit forest: Forest, table: RuleTable, take buds: List<Bud>, options
     }
 
     split = found else {
-      forest.put_leaf(bud.place, bud.ranks)
+      forest.put_leaf(table, bud.place, bud.cell, bud.ranks)
       continue
     }
 
@@ -80,10 +81,11 @@ pub fn grow(edit forest: Forest, table: RuleTable, take buds: List<Bud>, options
         == others + split.parts[..part].sum(each => each.size)
 
       place = branch.place_of(part)
+      cell = split.cut.part_of(bud.cell, part)
       if ranks.size <= options.leaf_size {
-        forest.put_leaf(place, ranks)
+        forest.put_leaf(table, place, cell, ranks)
       } else {
-        waiting.push(Bud { place, cell: split.cut.part_of(bud.cell, part), ranks }, is_longer)
+        waiting.push(Bud { place, cell, ranks }, is_longer)
       }
     }
   }

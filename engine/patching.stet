@@ -88,7 +88,7 @@ fn reopen(edit forest: Forest, table: RuleTable, change: Change, options: Option
       fail OutOfRoom {}
     }
 
-    forest.put_leaf(visit.place, [])
+    forest.put_leaf(table, visit.place, visit.cell, [])
     buds.push(Bud { ..visit, ranks })
   }
 

@@ -11,7 +11,7 @@ test "rules that cross are kept apart, and hardly copied" {
     rules.push(Rule { id: 2 * n + 1, ranges: [Range.any(), Range.only(n)] })
   }
 
-  classifier = Classifier.new(2, rules)
+  classifier = Classifier.new(2, rules, Options { leaf_size: 8 })
   expect classifier.longest_leaf() <= 8 and classifier.memory_used() < 20 * rules.size
   expect classifier.lookup([3, 400]) == 6 and classifier.lookup([400, 3]) == 7
 }

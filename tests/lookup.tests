@@ -62,10 +62,41 @@ test "rules may have many fields, and care about only a few" {
   expect_promises(Classifier.new(20, rules, Options { memory_budget: 50_000 }), rules, inputs)
 }
 
-test "a lookup counts 32 for a cut, and one and two for each field for a rule" {
+test "a lookup counts its digest, its cuts, its sketches and the rule that it tries" {
   rules = List.filled_by(2, id => Rule { id, ranges: [Range.only(10 * id), Range.any()] })
   classifier = Classifier.new(2, rules, Options { leaf_size: 1 })
-  expect classifier.memory_used() == 128 and classifier.worst_case() == 32 + 5
-  expect classifier.lookup_counted([10, 0]).comparisons == 32 + 5
-  expect classifier.lookup_counted([5, 0]).comparisons == 32 + 5
+  pass = 8 + 32 + 129
+  expect classifier.memory_used() == 128 and classifier.worst_case() == 2 * pass + 4 + 5
+  expect classifier.lookup_counted([10, 0]).comparisons == pass + 4
+  expect classifier.lookup_counted([5, 0]).comparisons == pass
+}
+
+// A digest is made in a different way for 1 to 3 fields, 4, 5 to 8, 9 to 16, and more.
+test "lookups agree with a scan for any number of fields, and values of any size" (seed: Int) {
+  var rng = random.new(seed)
+  fields = rng.between(1, 20)
+  worlds = List.filled_by(fields, _ => World.scattered(edit rng))
+  rules = List.filled_by(rng.below(120), id => {
+    ranges =
+      worlds.map(world => if rng.below(fields) < 3 { world.range(edit rng) } else { Range.any() })
+    Rule { id, priority: rng.below(4), ranges }
+  })
+
+  // Half of the rules come later, and so may be outside the scale.
+  var classifier = Classifier.new(fields, rules[..rules.size / 2], Options {
+    memory_budget: rng.below(20_000),
+    leaf_size: rng.between(1, 80),
+  })
+
+  for rule in rules[rules.size / 2..] { classifier.insert(rule) }
+  inputs = rules.flat_map(rule => List.filled_by(3, _ => input_at_edges(edit rng, rule)))
+  expect_promises(classifier, rules, inputs)
+}
+
+// Each value is at one end of the rule's range, and now and then just past it.
+fn input_at_edges(edit rng: random.Rng, rule: Rule) -> List<Int> {
+  rule.ranges.map(range => {
+    past = Int(rng.below(2 * rule.ranges.size) == 0)
+    if rng.chance(0.5) { range.low -% past } else { range.high +% past }
+  })
 }

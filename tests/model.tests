@@ -52,6 +52,18 @@ pub fn World.new(field_count: WorldFields) -> World {
   World { field_count, values: values + [highest - 1, highest] }
 }
 
+// A world of one field, whose values are in clumps of any size, anywhere among the Ints.
+pub fn World.scattered(edit rng: random.Rng) -> World {
+  var values = List<Int>()
+  for _ in 0..rng.between(1, 3) {
+    start = Int.wrap(rng.next()) >> rng.below(64)
+    spread = rng.below(64)
+    for _ in 0..20 { values.push(start +% (Int.wrap(rng.next()) >> spread)) }
+  }
+
+  World { field_count: 1, values: values.sorted() }
+}
+
 pub fn World.inputs(self) -> List<List<Int>> {
   var inputs: List<List<Int>> = [[]]
   for _ in 0..@field_count {
@@ -71,7 +83,7 @@ pub fn World.rules(self, edit rng: random.Rng, count: Size) -> List<Rule> {
 }
 
 // Most ranges are short, or else the first few rules would hide all the others.
-fn World.range(self, edit rng: random.Rng) -> Range {
+pub fn World.range(self, edit rng: random.Rng) -> Range {
   if rng.below(16) == 0 { return Range.any() }
   start = rng.below(@values.size)
   room = @values.size - start
@@ -82,5 +94,5 @@ fn World.range(self, edit rng: random.Rng) -> Range {
 // These go from no room for a cut, through running out partway, to more than a small world needs.
 pub fn random_options(edit rng: random.Rng) -> Options {
   most = [128, 1000, 8000, 50_000, Int.max_value()][rng.below(5)]
-  Options { memory_budget: rng.below(most), leaf_size: [1, 2, 4, 8][rng.below(4)] }
+  Options { memory_budget: rng.below(most), leaf_size: [1, 2, 4, 8, 32, 70][rng.below(6)] }
 }

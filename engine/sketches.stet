@@ -1,0 +1,251 @@
+// A quick test that rules out most of a leaf's rules at once. An input is boiled down to a digest
+// of 64 bytes, and each entry of a leaf has a sketch of its rule: four probes, each a range on one
+// byte of the digest. An input that matches a rule always passes its sketch, and few others do.
+import masks
+import ./rules { Range, RuleTable }
+
+// Each of up to 16 fields has a lane of the digest. A lane's bytes are four windows on the field's
+// bits, from the finest to the coarsest.
+const lane_count = 16
+const windows_per_lane = 4
+
+pub type Digest = [u8; lane_count * windows_per_lane]
+
+// Says how to make a digest. A value is first brought within the span where its field's rules
+// differ, and loses its low bits if that span is wider than the windows. Both keep values in order,
+// so a scale stays right for any rule that's added later, though it may rule out less.
+pub type Scale {
+  lows: [Int; lane_count] = [0; lane_count],
+  highs: [Int; lane_count] = [0; lane_count],
+  dropped_bits: [u64; lane_count] = [0; lane_count],
+  shifts: [[u32; lane_count]; windows_per_lane] = [[0; lane_count]; windows_per_lane],
+  fields: [Size; lane_count] = [0; lane_count],
+  // The lanes that probes may use. The others repeat a field, or have one that no rule limits.
+  lanes: List<Size> = [],
+}
+
+pub fn Scale.empty() -> Scale { Scale {} }
+
+pub fn Scale.new(table: RuleTable) -> Scale {
+  var scale = Scale { fields: lane_fields(table) }
+  for lane, field in copy scale.fields {
+    if scale.fields[..lane].has(field) { continue }
+    span = span_of(table, field) else continue
+    var coarsest = 0
+    while (i128(span.high) >> coarsest) - (i128(span.low) >> coarsest) > 255 { coarsest += 1 }
+    dropped = max(coarsest - 24, 0)
+    scale.lows[lane] = span.low
+    scale.highs[lane] = span.high
+    scale.dropped_bits[lane] = u64(dropped)
+    for window in 0..windows_per_lane {
+      scale.shifts[window][lane] = u32((coarsest - dropped) * window / (windows_per_lane - 1))
+    }
+
+    scale.lanes.push(lane)
+  }
+
+  scale
+}
+
+// Fields are read four at a time, so the last four overlap the ones before them. If there are too
+// many fields, the lanes go to those that the most rules limit.
+fn lane_fields(table: RuleTable) -> [Size; lane_count] {
+  count = table.field_count
+  var fields = [Size(0); lane_count]
+  if count > lane_count and table.size() > 0 {
+    limited = List.filled_by(count, field => {
+      hull = hull_of(table, field)
+      table.ranges.chunks(count).filter(ranges => ranges[field] != hull).size
+    })
+
+    order = limited.sorted_indexes((a, b) => a > b)
+    for lane, edit field in fields { field = order[lane] }
+  } else {
+    for lane, edit field in fields {
+      field = if count < 4 { min(lane, count - 1) } else { min(lane / 4 * 4, count - 4) + lane % 4 }
+    }
+  }
+
+  fields
+}
+
+// The least range that holds all of a field's. It's backward if there are no rules.
+fn hull_of(table: RuleTable, field: Size) -> Range {
+  var hull = Range(Int.max_value(), Int.min_value())
+  for ranges in table.ranges.chunks(table.field_count) {
+    hull = Range(min(hull.low, ranges[field].low), max(hull.high, ranges[field].high))
+  }
+
+  hull
+}
+
+// Returns the least span outside which a value's size no longer tells one rule from another, or
+// none if the rules all have the same range. So a wildcard doesn't widen it.
+fn span_of(table: RuleTable, field: Size) -> Range? {
+  hull = hull_of(table, field)
+  var first = Int.max_value(), last = Int.min_value()
+  for ranges in table.ranges.chunks(table.field_count) {
+    range = ranges[field]
+    if range.low > hull.low {
+      (first, last) = (min(first, range.low - 1), max(last, range.low))
+    }
+
+    if range.high < hull.high {
+      (first, last) = (min(first, range.high), max(last, range.high + 1))
+    }
+  }
+
+  if first < last { Range(first, last) } else { none }
+}
+
+// Bringing a value within its span takes two.
+pub fn comparisons_per_digest(field_count: Int) -> Int {
+  2 * if field_count <= 4 { 4 } else if field_count <= 8 { 8 } else { lane_count }
+}
+
+pub inline fn Scale.digest(self, input: [Int]) -> Digest {
+  require input.size >= 1
+
+  var keys = [u32(0); lane_count]
+  last = input.size - 4
+  if input.size == 4 {
+    for k in 0..4 { keys[k] = @key(k, input[k]) }
+  } else if input.size < 4 {
+    values = [input[0], input[min(1, input.size - 1)], input[input.size - 1], 0]
+    for k in 0..4 { keys[k] = @key(k, values[k]) }
+  } else if input.size <= 8 {
+    var values = [0; 8]
+    for k in 0..4 { values[k] = input[k] }
+    for k in 0..4 { values[4 + k] = input[last + k] }
+    for k in 0..8 { keys[k] = @key(k, values[k]) }
+  } else if input.size <= lane_count {
+    var values = [0; lane_count]
+    for k in 0..8 { values[k] = input[k] }
+    third = min(8, last)
+    for k in 0..4 { values[8 + k] = input[third + k] }
+    for k in 0..4 { values[12 + k] = input[last + k] }
+    for k in 0..lane_count { keys[k] = @key(k, values[k]) }
+  } else {
+    var values = [0; lane_count]
+    for k in 0..lane_count { values[k] = input[@fields[k]] }
+    for k in 0..lane_count { keys[k] = @key(k, values[k]) }
+  }
+
+  var words = [u32(0); lane_count]
+  for k in 0..lane_count {
+    words[k] = (keys[k] & 0xff)
+      | (((keys[k] >> Int(@shifts[1][k] & 31)) & 0xff) << 8)
+      | (((keys[k] >> Int(@shifts[2][k] & 31)) & 0xff) << 16)
+      | (((keys[k] >> Int(@shifts[3][k] & 31)) & 0xff) << 24)
+  }
+
+  var digest: Digest = [0; lane_count * windows_per_lane]
+  for k in 0..lane_count { digest.store_le32(4 * k, words[k]) }
+  digest
+}
+
+// The 32 bits of a value that its windows look at.
+inline fn Scale.key(self, lane: Size, value: Int) -> u32 {
+  u32.wrap(min(max(value, @lows[lane]), @highs[lane]) >> Int(@dropped_bits[lane] & 63))
+}
+
+pub const probes_per_sketch = 4
+
+// A digest passes a probe if the byte that it picks is from low to low + width, going around from
+// 255 to 0. The probes that cost least are the most worth having.
+data Probe { pick: u8 = 0, low: u8 = 0, width: u8 = 255, cost: F64 = F64.infinity() }
+
+pub const sketch_bytes = 3 * probes_per_sketch
+
+// Writes the sketches of a leaf's rules: all the picks, then all the lows, then all the widths.
+pub fn Scale.write(self, table: RuleTable, cell: [Range], ranks: [u32], edit out: [u8]) {
+  require out.size == ranks.size * sketch_bytes
+
+  stride = ranks.size * probes_per_sketch
+  for entry, rank in ranks {
+    for number, probe in @sketch(table.ranges_of(rank), cell) {
+      at = entry * probes_per_sketch + number
+      out[at] = probe.pick
+      out[stride + at] = probe.low
+      out[2 * stride + at] = probe.width
+    }
+  }
+}
+
+// Chooses the probes that let the least of the cell through. No field gets a second one while
+// another that the rule limits has none, since rules often share a range in one field.
+fn Scale.sketch(self, ranges: [Range], cell: [Range]) -> [Probe; probes_per_sketch] {
+  var chosen = [Probe {}; probes_per_sketch]
+  for lane in @lanes {
+    field = @fields[lane]
+    extent = @scaled(lane, cell[field])
+    whole = @scaled(lane, ranges[field])
+    range = Range(max(whole.low, extent.low), min(whole.high, extent.high))
+    if range == extent { continue }
+
+    var best = [Probe {}; 2]
+    for window in 0..windows_per_lane {
+      shift = Int(@shifts[window][lane])
+      width = (range.high >> shift) - (range.low >> shift)
+      room = min((extent.high >> shift) - (extent.low >> shift), 255)
+      if width >= room { continue }
+      pick = u8(lane * windows_per_lane + window)
+      share = F64(width + 1) / F64(room + 1)
+      offer(edit best, Probe {
+        pick,
+        low: u8.wrap(range.low >> shift),
+        width: u8(width),
+        cost: share,
+      })
+    }
+
+    offer(edit chosen, best[0])
+    exact_share = F64(range.high - range.low + 1) / F64(extent.high - extent.low + 1)
+    offer(edit chosen, Probe {
+      ..best[1],
+      cost: 1.0 + max(best[1].cost, exact_share / best[0].cost),
+    })
+  }
+
+  chosen
+}
+
+fn Scale.scaled(self, lane: Size, range: Range) -> Range {
+  dropped = Int(@dropped_bits[lane])
+  low = range.low.clamp(@lows[lane], @highs[lane])
+  Range(low >> dropped, range.high.clamp(@lows[lane], @highs[lane]) >> dropped)
+}
+
+// Keeps the best probes, in order.
+inline fn offer(edit probes: [Probe], probe: Probe) {
+  var carried = probe
+  for edit held in probes {
+    if carried.cost < held.cost { swap(edit carried, edit held) }
+  }
+}
+
+// Sketches are tested a block at a time.
+pub const block_size = 32
+
+// A block is always read whole, so this many bytes have to follow the last leaf's sketches.
+pub const spare_bytes = block_size * probes_per_sketch
+
+// Returns a bit for each sketch that the digest passes, in the block that starts at a byte. `size`
+// is the number of entries in its leaf, and the bits past the end of the leaf mean nothing.
+pub inline fn passing(digest: Digest, sketches: [u8], start: Size, size: Size) -> u32 {
+  stride = size * probes_per_sketch
+  picks = sketches[start..][..spare_bytes]
+  lows = sketches[start + stride..][..spare_bytes]
+  widths = sketches[start + 2 * stride..][..spare_bytes]
+  var first = [u8(0); 64], second = [u8(0); 64]
+  for k in 0..64 {
+    first[k] = (digest[picks[k] & 63] -% lows[k]).saturating_sub(widths[k])
+  }
+
+  for k in 0..64 {
+    second[k] = (digest[picks[64 + k] & 63] -% lows[64 + k]).saturating_sub(widths[64 + k])
+  }
+
+  u32(masks.bitmask_x16(k => first.load_le32(4 * k) == 0))
+    | (u32(masks.bitmask_x16(k => second.load_le32(4 * k) == 0)) << 16)
+}
