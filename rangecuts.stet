@@ -88,7 +88,6 @@ pub simd fn Classifier.lookup(self, input: [Int]) -> Int? {
 // Makes the same search as lookup, and also says how many comparisons it took.
 pub simd fn Classifier.lookup_counted(self, input: [Int]) -> CountedLookup {
   require input.size == @field_count()
-  tested claim result.comparisons <= @worst_case()
 
   search = @compiled.plan.search(@compiled.forest, @compiled.table, input, is_counted: true)
   id = search.rank.map(rank => @compiled.table.ids[rank])

@@ -107,9 +107,11 @@ pub fn Link.place_of(self, part: Int) -> Place { :child(@at() * parts_per_row + 
 
 // Compares the value with all of a cut's points at once, and returns the link to its part.
 pub inline fn Forest.child_for(self, branch: Link, value: Int) -> Link {
-  rows = @points[branch.at()..][..most_rows]
-  reached = masks.bitmask_x32(part => value <= rows[part / parts_per_row][part % parts_per_row])
-  @children[branch.at() * parts_per_row + reached.trailing_zeros()]
+  rows = @points[branch.at()..branch.at() + most_rows]
+  lower = masks.bitmask_x16(k => value > rows[k / 8][k % 8])
+  upper = masks.bitmask_x16(k => value > rows[2 + k / 8][k % 8])
+  passed = u32(lower) | (u32(upper) << 16)
+  @children[branch.at() * parts_per_row + (~passed).trailing_zeros()]
 }
 
 pub fn Forest.children_of(self, branch: Link) -> [Link] {

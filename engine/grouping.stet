@@ -1,6 +1,7 @@
 // Decides which tree each rule goes in. A rule that's broad in a field is copied by nearly every
-// cut of that field, so each tree but the last takes only rules that are narrow in one field of its
-// own. The last takes whatever is left, and may be empty.
+// cut of that field, so each tree but the last has a field of its own, and takes the rules that are
+// narrowest in it. The last takes the rules that are broad in all of those, and may be empty.
+import ./cuts { edges_inside, sample_of }
 import ./rules { Range, Rank, RuleTable }
 
 pub type Groups {
@@ -12,27 +13,137 @@ pub type Groups {
 
 pub fn Groups.empty() -> Groups { Groups {} }
 
-// Each tree takes the field in which the most of the remaining rules are narrow. So there's at most
-// one more tree than there are fields, and every lookup has to visit each.
+// Every lookup has to visit each tree, so there are only as many as save a lot of copying.
 pub fn Groups.new(table: RuleTable, leaf_size: Int) -> Groups {
   claim result.rule_count() == table.size()
 
-  var groups = Groups { trees: List.filled(table.size(), u32(0)) }
-  loop {
-    last = groups.fields.size
-    pool = groups.members(last)
-    var best_field = 0, least_broad = copy pool
-    for field in 0..table.field_count {
-      if groups.fields.has(Size(field)) { continue }
-      broad = broad_rules(table, pool, field)
-      if broad.size < least_broad.size { (best_field, least_broad) = (field, broad) }
+  pool = List.filled_by(table.size(), rank => u32(rank))
+  if pool.size <= leaf_size { return Groups { trees: List.filled(pool.size, u32(0)) } }
+
+  var columns = List.filled_by(table.field_count, field => Column.new(table, pool, field))
+  var chosen = List<Column>()
+  var best = Column {
+    field: 0,
+    held: List.filled(pool.size, whole),
+    crossed: List.filled(pool.size, whole),
+  }
+
+  while columns.find_max_by(column => column.gain_over(best)) is some(at) {
+    column = columns.remove(at)
+    if not column.is_worth_a_tree(best, leaf_size, is_first: chosen.is_empty()) { break }
+    for rank in pool {
+      if is_broad(column.crossed[rank]) { continue }
+      best.held[rank] = min(best.held[rank], column.held[rank])
+      best.crossed[rank] = min(best.crossed[rank], column.crossed[rank])
     }
 
-    // A tree isn't worth its visit for rules that one leaf could hold.
-    if pool.size - least_broad.size <= leaf_size { return groups }
-    groups.fields.push(best_field)
-    for rank in least_broad { groups.trees[rank] = u32(last + 1) }
+    chosen.push(column)
   }
+
+  // A tie goes to the earlier tree, so that one which could take every rule does.
+  chosen.sort_by(column => column.crossed.sum(share => Int(share)))
+  trees = pool.map(rank => u32(narrowest(chosen.size, tree => chosen[tree].crossed[rank])))
+  Groups { fields: chosen.map(column => column.field), trees }
+}
+
+// A share of the edges in one field, which are the places where its rules start and stop. A range's
+// length would say little, since a field has no stated limits, and its rules may crowd into a
+// corner.
+type Share = u16
+
+const whole: Share = 1024
+
+const sample_size = 512
+
+fn is_broad(crossed: Share) -> Bool { crossed > whole / 4 }
+
+// Returns the tree in whose field a rule crosses the least, or the last tree if it's broad in all.
+inline fn narrowest(field_count: Size, crossed: fn(Size) -> Share) -> Size {
+  var best = field_count, least = whole
+  for tree in 0..field_count {
+    share = crossed(tree)
+    if share < least and not is_broad(share) { (best, least) = (tree, share) }
+  }
+
+  best
+}
+
+// What cuts of one field would do to each rule. It's copied by those at the edges that it crosses,
+// and they can't part it from the rules whose edges it holds, which include its own.
+data Column { field: Size, crossed: List<Share>, held: List<Share> }
+
+fn Column.new(table: RuleTable, pool: [Rank], field: Size) -> Column {
+  edges = inner_edges(table, pool, field)
+  var column = Column { field, crossed: [], held: [] }
+  for rank in pool {
+    range = table.ranges_of(rank)[field]
+    start = count_below(edges, range.low)
+    end = count_below(edges, range.high)
+    before = if range.low == Int.min_value() { 0 } else { count_below(edges, range.low - 1) }
+    after = if range.high == Int.max_value() {
+      edges.size
+    } else {
+      count_below(edges, range.high + 1)
+    }
+
+    column.crossed.push(share_of(end - start, edges.size))
+    column.held.push(share_of(after - before, edges.size))
+  }
+
+  column
+}
+
+fn share_of(count: Int, total: Size) -> Share {
+  if total == 0 { whole } else { u16(count * whole / total) }
+}
+
+// Returns the edges of a sample of the rules, without the outermost, which are the wildcards'.
+fn inner_edges(table: RuleTable, pool: [Rank], field: Size) -> List<Int> {
+  sample = sample_of(pool, sample_size)
+  var lows = sample.map(rank => table.ranges_of(rank)[field].low)
+  var highs = sample.map(rank => table.ranges_of(rank)[field].high)
+  edges_inside(table, sample, field, Range(lows.min() else 0, highs.max() else 0))
+}
+
+// A binary search with no jumps for the processor to mispredict.
+fn count_below(sorted: [Int], value: Int) -> Int {
+  if sorted.is_empty() { return 0 }
+  var start = 0, size = sorted.size
+  while size > 1 {
+    half = size / 2
+    start += half * Int(sorted[start + half - 1] < value)
+    size -= half
+  }
+
+  start + Int(sorted[start] < value)
+}
+
+// How much further this field would part the rules than the best of the chosen ones does.
+fn Column.gain_over(self, best: Column) -> Int {
+  var gain = 0
+  for rank, held in @held {
+    if not is_broad(@crossed[rank]) { gain += max(Int(best.held[rank]) - held, 0) }
+  }
+
+  gain
+}
+
+// The last tree can be cut along this field too, so the field needs a tree of its own only to spare
+// the other trees a lot of copies, or to leave out many rules that are broad in it.
+fn Column.is_worth_a_tree(self, best: Column, leaf_size: Int, is_first: Bool) -> Bool {
+  var spared = 0, taken = 0, left = 0
+  for rank, crossed in @crossed {
+    if not is_broad(best.crossed[rank]) {
+      spared += max(Int(best.crossed[rank]) - crossed, 0)
+    } else if is_broad(crossed) {
+      left += 1
+    } else {
+      taken += 1
+    }
+  }
+
+  if is_first { return taken > 0 }
+  spared / whole > leaf_size / 2 or (left > leaf_size / 2 and taken > leaf_size / 2)
 }
 
 pub fn Groups.rule_count(self) -> Size { @trees.size }
@@ -44,25 +155,15 @@ pub fn Groups.tree_count(self) -> Size { @fields.size + 1 }
 
 // Finds the tree for a rule that's just been put in the table, by the same test as in `new`.
 pub fn Groups.insert(edit self, table: RuleTable, rank: Rank) -> Size {
-  @trees.insert(rank, u32(@fields.size))
-  var tree = 0
-  while tree < @fields.size and @is_broad_for(table, rank, tree) { tree += 1 }
-  @trees[rank] = u32(tree)
+  pool = List.filled_by(table.size(), each => u32(each))
+  tree = narrowest(@fields.size, each => {
+    edges = inner_edges(table, pool, @fields[each])
+    range = table.ranges_of(rank)[@fields[each]]
+    share_of(count_below(edges, range.high) - count_below(edges, range.low), edges.size)
+  })
+
+  @trees.insert(rank, u32(tree))
   tree
-}
-
-fn Groups.is_broad_for(self, table: RuleTable, rank: Rank, tree: Size) -> Bool {
-  field = @fields[tree]
-  range = table.ranges_of(rank)[field]
-  var held = 0, end_count = 0
-  for other, home in @trees {
-    if home < tree { continue }
-    ends = table.ranges_of(u32(other))[field]
-    held += Int(range.has(ends.low)) + Int(range.has(ends.high))
-    end_count += 2
-  }
-
-  is_broad(held, end_count)
 }
 
 pub fn Groups.tree_of(self, rank: Rank) -> Size { @trees[rank] }
@@ -80,24 +181,3 @@ pub fn Groups.members(self, tree: Size) -> List<Rank> {
 
   ranks
 }
-
-fn broad_rules(table: RuleTable, pool: [Rank], field: Size) -> List<Rank> {
-  var ends = List<Int>()
-  for rank in pool {
-    range = table.ranges_of(rank)[field]
-    ends.push(range.low)
-    ends.push(range.high)
-  }
-
-  ends.sort_by_int(end => end)
-  pool.filter(rank => {
-    range = table.ranges_of(rank)[field]
-    held =
-      ends.partition_point(end => end <= range.high) - ends.partition_point(end => end < range.low)
-    is_broad(held, ends.size)
-  })
-}
-
-// A range is broad if it holds a large share of the ends of the ranges around it. Its length would
-// say little, since a field has no stated limits, and its rules may crowd into a corner of them.
-fn is_broad(ends_held: Int, end_count: Size) -> Bool { ends_held > max(end_count / 8, 8) }

@@ -98,9 +98,33 @@ pub inline fn RuleTable.matches(self, rank: Rank, input: [Int]) -> Bool {
   claim result == @accepts(rank, input)
 
   ranges = @ranges[Int(rank) * input.size..][..input.size]
-  var is_inside = true
-  for field, value in input { is_inside = is_inside & ranges[field].has(value) }
-  is_inside
+  if input.size < 4 {
+    var is_inside = true
+    for field, value in input { is_inside = is_inside & ranges[field].has(value) }
+    return is_inside
+  }
+
+  var misses = misses_of_four(ranges, input, input.size - 4)
+  for first in 0..input.size - 4 by 4 { misses |= misses_of_four(ranges, input, first) }
+  misses == 0
+}
+
+// Returns a bit for each end of four ranges that the input is beyond.
+inline fn misses_of_four(ranges: [Range], input: [Int], first: Size) -> u8 {
+  require first + 4 <= input.size, ranges.size == input.size
+
+  var lows = [0; 4], highs = [0; 4], values = [0; 4]
+  for k in 0..4 {
+    (lows[k], highs[k], values[k]) =
+      (ranges[first + k].low, ranges[first + k].high, input[first + k])
+  }
+
+  var misses: u8 = 0
+  for k in 0..4 {
+    misses |= if (lows[k] > values[k]) | (values[k] > highs[k]) { u8(1) << k } else { 0 }
+  }
+
+  misses
 }
 
 // The claims above are written in terms of these definitions, which are never compiled.

@@ -11,14 +11,17 @@ const windows_per_lane = 4
 
 pub type Digest = [u8; lane_count * windows_per_lane]
 
+type IntShift = u64 where it < 64
+type KeyShift = u32 where it < 32
+
 // Says how to make a digest. A value is first brought within the span where its field's rules
 // differ, and loses its low bits if that span is wider than the windows. Both keep values in order,
 // so a scale stays right for any rule that's added later, though it may rule out less.
 pub type Scale {
   lows: [Int; lane_count] = [0; lane_count],
   highs: [Int; lane_count] = [0; lane_count],
-  dropped_bits: [u64; lane_count] = [0; lane_count],
-  shifts: [[u32; lane_count]; windows_per_lane] = [[0; lane_count]; windows_per_lane],
+  dropped_bits: [IntShift; lane_count] = [0; lane_count],
+  shifts: [[KeyShift; lane_count]; windows_per_lane] = [[0; lane_count]; windows_per_lane],
   fields: [Size; lane_count] = [0; lane_count],
   // The lanes that probes may use. The others repeat a field, or have one that no rule limits.
   lanes: List<Size> = [],
@@ -134,9 +137,9 @@ pub inline fn Scale.digest(self, input: [Int]) -> Digest {
   var words = [u32(0); lane_count]
   for k in 0..lane_count {
     words[k] = (keys[k] & 0xff)
-      | (((keys[k] >> Int(@shifts[1][k] & 31)) & 0xff) << 8)
-      | (((keys[k] >> Int(@shifts[2][k] & 31)) & 0xff) << 16)
-      | (((keys[k] >> Int(@shifts[3][k] & 31)) & 0xff) << 24)
+      | (((keys[k] >> Int(@shifts[1][k])) & 0xff) << 8)
+      | (((keys[k] >> Int(@shifts[2][k])) & 0xff) << 16)
+      | (((keys[k] >> Int(@shifts[3][k])) & 0xff) << 24)
   }
 
   var digest: Digest = [0; lane_count * windows_per_lane]
@@ -146,7 +149,7 @@ pub inline fn Scale.digest(self, input: [Int]) -> Digest {
 
 // The 32 bits of a value that its windows look at.
 inline fn Scale.key(self, lane: Size, value: Int) -> u32 {
-  u32.wrap(min(max(value, @lows[lane]), @highs[lane]) >> Int(@dropped_bits[lane] & 63))
+  u32.wrap(min(max(value, @lows[lane]), @highs[lane]) >> Int(@dropped_bits[lane]))
 }
 
 pub const probes_per_sketch = 4
@@ -234,9 +237,9 @@ pub const spare_bytes = block_size * probes_per_sketch
 // is the number of entries in its leaf, and the bits past the end of the leaf mean nothing.
 pub inline fn passing(digest: Digest, sketches: [u8], start: Size, size: Size) -> u32 {
   stride = size * probes_per_sketch
-  picks = sketches[start..][..spare_bytes]
-  lows = sketches[start + stride..][..spare_bytes]
-  widths = sketches[start + 2 * stride..][..spare_bytes]
+  picks = sketches[start..start + 2 * stride + spare_bytes]
+  lows = picks[stride..]
+  widths = picks[2 * stride..]
   var first = [u8(0); 64], second = [u8(0); 64]
   for k in 0..64 {
     first[k] = (digest[picks[k] & 63] -% lows[k]).saturating_sub(widths[k])
