@@ -100,5 +100,5 @@ fn Compiled.cut_afresh(edit self, options: Options) {
 
 // Holds between edits: the trees are within the budget.
 pub spec fn Compiled.is_settled(self) -> Bool {
-  exact_bytes(@forest.row_count, @forest.entries.size, @table.size()) <= @options.memory_budget
+  exact_bytes(@forest.row_count, @forest.entry_count, @table.size()) <= @options.memory_budget
 }

@@ -2,7 +2,7 @@
 import masks
 import ./cuts { Cut, max_parts }
 import ./rules { Range, Rank, RuleTable }
-import ./sketches { Digest, Scale, passing, probes_per_sketch, sketch_bytes, spare_bytes }
+import ./sketches { Block, Scale, block_size, probes_per_sketch, sketch_bytes }
 
 // Refers to a cut by its field and its first row, or to a leaf by its size and its first entry.
 // It's one word, which is negative for a leaf, so that a search can choose between two without a
@@ -37,6 +37,11 @@ pub const entry_bytes = 4 + sketch_bytes
 // A step reads as many rows as the widest cut has, so these follow the last cut's.
 const spare_rows = [[Int.max_value(); parts_per_row]; most_rows - 1]
 
+// A search may read this many blocks from the start of any leaf, so these follow the last leaf.
+pub const most_usual_blocks = 4
+const spare_entries = most_usual_blocks * block_size
+const spare_bytes = spare_entries * probes_per_sketch
+
 pub fn rows_for(cut: Cut) -> Size { cut.part_count().ceil_div(parts_per_row) }
 
 // Where a link is kept.
@@ -48,7 +53,8 @@ pub type Forest {
   pub readonly row_count: Size = 0,
   points: List<Row>,
   children: List<Link> = [],
-  pub readonly entries: List<Rank> = [],
+  pub readonly entry_count: Size = 0,
+  entries: List<Rank>,
   sketches: List<u8>,
   pub readonly scale: Scale,
 }
@@ -57,6 +63,7 @@ pub fn Forest.new(tree_count: Size, take scale: Scale) -> Forest {
   Forest {
     roots: List.filled(tree_count, empty_leaf),
     points: spare_rows,
+    entries: List.filled(spare_entries, u32(0)),
     sketches: List.filled(spare_bytes, u8(0)),
     scale,
   }
@@ -71,25 +78,22 @@ pub fn bytes_for(row_count: Size, entry_count: Size, rule_count: Size) -> Int {
 }
 
 pub fn Forest.bytes(self, rule_count: Size) -> Int {
-  bytes_for(@row_count, @entries.size, rule_count)
+  bytes_for(@row_count, @entry_count, rule_count)
 }
 
 pub fn Forest.leaf(self, link: Link) -> [Rank] { @entries[link.at()..][..link.size()] }
 
-// Returns a bit for each entry whose sketch the digest passes, in the block that starts at one of a
-// leaf's entries. The bits past the end of the leaf mean nothing.
-pub inline fn Forest.candidates(self, digest: Digest, leaf: Link, first: Size) -> u32 {
-  passing(digest, @sketches, leaf.at() * sketch_bytes + first * probes_per_sketch, leaf.size())
-}
-
-// Comes after the rank of every rule.
-pub const no_match: Rank = 0xffff_ffff
-
-// Returns one of a leaf's ranks, or no_match for a position past its end. It makes no jump, and
-// reads the forest's first entry in that case, so there has to be one.
-pub inline fn Forest.rank_in(self, leaf: Link, position: Int) -> Rank {
-  is_inside = (position - leaf.size()) >> 63
-  @entries[(leaf.at() + position) & is_inside] | u32.wrap(~is_inside)
+// Returns the block that starts at one of a leaf's entries, or past its end.
+pub inline fn Forest.block(self, leaf: Link, first: u32) -> Block {
+  entry = leaf.at() + first
+  start = leaf.at() * sketch_bytes + Int(first) * probes_per_sketch
+  stride = leaf.size() * probes_per_sketch
+  Block {
+    ranks: @entries[entry..entry + block_size],
+    sketches: @sketches[start..start + 2 * stride + block_size * probes_per_sketch],
+    stride,
+    size: i32.wrap(leaf.size() - first),
+  }
 }
 
 pub fn Forest.cut(self, branch: Link) -> Cut {
@@ -135,9 +139,11 @@ fn Forest.set_link(edit self, place: Place, link: Link) {
 }
 
 pub fn Forest.put_leaf(edit self, table: RuleTable, place: Place, cell: [Range], ranks: [Rank]) {
-  @set_link(place, if ranks.is_empty() { empty_leaf } else { Link.leaf(@entries.size, ranks.size) })
-  start = @entries.size * sketch_bytes
-  @entries.extend(ranks)
+  @set_link(place, if ranks.is_empty() { empty_leaf } else { Link.leaf(@entry_count, ranks.size) })
+  start = @entry_count * sketch_bytes
+  @entries.grow_by(ranks.size, 0)
+  @entries[@entry_count..][..ranks.size].copy_from(ranks)
+  @entry_count += ranks.size
   @sketches.grow_by(ranks.size * sketch_bytes, 0)
   @scale.write(table, cell, ranks, edit @sketches[start..][..ranks.size * sketch_bytes])
 }
@@ -159,13 +165,13 @@ pub fn Forest.put_branch(edit self, place: Place, cut: Cut) -> Link {
 
 // The new numbers have to be in the same order as the old.
 pub fn Forest.renumber(edit self, new_rank: fn(Rank) -> Rank) {
-  for edit rank in @entries { rank = new_rank(rank) }
+  for edit rank in @entries[..@entry_count] { rank = new_rank(rank) }
 }
 
 // Drops the entries of leaves that have been replaced.
 pub fn Forest.pack(edit self) {
   var entries = List<Rank>(), sketches = List<u8>()
-  entries.reserve(@entries.size)
+  entries.reserve(@entry_count)
   sketches.reserve(@sketches.size)
   for at in 0..@roots.size + @children.size {
     edit link = if at < @roots.size { @roots[at] } else { @children[at - @roots.size] }
@@ -176,6 +182,8 @@ pub fn Forest.pack(edit self) {
     sketches.extend(@sketches[start * sketch_bytes..][..size * sketch_bytes])
   }
 
+  @entry_count = entries.size
+  entries.grow_by(spare_entries, u32(0))
   sketches.grow_by(spare_bytes, 0)
   @entries = entries
   @sketches = sketches

@@ -142,8 +142,9 @@ fn Column.is_worth_a_tree(self, best: Column, leaf_size: Int, is_first: Bool) ->
     }
   }
 
+  limit = min(leaf_size / 2, 16)
   if is_first { return taken > 0 }
-  spared / whole > leaf_size / 2 or (left > leaf_size / 2 and taken > leaf_size / 2)
+  spared / whole > limit or (left > limit and taken > limit)
 }
 
 pub fn Groups.rule_count(self) -> Size { @trees.size }

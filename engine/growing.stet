@@ -11,7 +11,7 @@ pub type LeafSize = Int where it >= 1
 
 // Cutting stops at leaves of leaf_size rules, or sooner if the trees would take more than
 // memory_budget bytes.
-pub data Options { memory_budget: Bytes = 16 << 20, leaf_size: LeafSize = 32 }
+pub data Options { memory_budget: Bytes = 16 << 20, leaf_size: LeafSize = 64 }
 
 // Links have 32 bits, so a budget over 4 GiB is of no more use.
 pub fn Options.usable_bytes(self) -> Bytes { min(@memory_budget, 4 << 30) }
@@ -28,7 +28,7 @@ const part_counts: [PartCount; 3] = [max_parts, 8, 2]
 
 pub fn build(table: RuleTable, groups: Groups, options: Options) -> Forest {
   require groups.rule_count() == table.size()
-  claim exact_bytes(result.row_count, result.entries.size, table.size()) <= options.memory_budget
+  claim exact_bytes(result.row_count, result.entry_count, table.size()) <= options.memory_budget
 
   var forest = Forest.new(groups.tree_count(), Scale.new(table))
   cell = List.filled(table.field_count, Range.any())
@@ -49,15 +49,15 @@ pub fn grow(edit forest: Forest, table: RuleTable, take buds: List<Bud>, options
   // It only goes over the budget if the buds already did.
   spec limit = max(
     options.memory_budget,
-    exact_bytes(old forest.row_count, old forest.entries.size + entries_in(old buds), table.size()),
+    exact_bytes(old forest.row_count, old forest.entry_count + entries_in(old buds), table.size()),
   )
-  claim exact_bytes(forest.row_count, forest.entries.size, table.size()) <= limit
+  claim exact_bytes(forest.row_count, forest.entry_count, table.size()) <= limit
 
   budget = options.usable_bytes()
-  var entry_count = forest.entries.size + buds.sum(bud => bud.ranks.size)
+  var entry_count = forest.entry_count + buds.sum(bud => bud.ranks.size)
   var waiting = Heap.of(buds, is_longer)
   while waiting.pop(is_longer) is some(bud) {
-    invariant entry_count == forest.entries.size + entries_in(waiting.items())
+    invariant entry_count == forest.entry_count + entries_in(waiting.items())
     invariant exact_bytes(forest.row_count, entry_count, table.size()) <= limit
 
     others = entry_count - bud.ranks.size
@@ -77,7 +77,7 @@ pub fn grow(edit forest: Forest, table: RuleTable, take buds: List<Bud>, options
     entry_count = others + split.entry_count()
     branch = forest.put_branch(bud.place, split.cut)
     for part, ranks in split.parts {
-      invariant forest.entries.size + entries_in(waiting.items())
+      invariant forest.entry_count + entries_in(waiting.items())
         == others + split.parts[..part].sum(each => each.size)
 
       place = branch.place_of(part)
@@ -111,7 +111,7 @@ fn split_that_fits(
       panic("a rule that fills its cell hides the rest, so a bud's first rule can be cut")
     }
 
-    cut = finest.joined(table, bud.ranks, leaf_size - leaf_size / 4)
+    cut = finest.joined(table, bud.ranks, min(leaf_size - leaf_size / 4, 28))
     var split = Split { cut, parts: cut.distribute(table, bud.ranks) }
     for part, edit ranks in split.parts {
       ranks = visible(table, cut.part_of(bud.cell, part), ranks)

@@ -55,7 +55,7 @@ data Change { tree: Size, region: [Range], leaving: Rank?, arriving: List<Rank> 
 // Empties each leaf that the change alters, and returns what it should hold as a bud.
 fn reopen(edit forest: Forest, table: RuleTable, change: Change, options: Options) -> List<Bud>
     fails OutOfRoom {
-  var buds = List<Bud>(), entry_count = forest.entries.size
+  var buds = List<Bud>(), entry_count = forest.entry_count
   everywhere = List.filled(table.field_count, Range.any())
 
   // Each visit carries just the arriving rules that can be seen in its cell.

@@ -1,39 +1,44 @@
 // The search that walks the trees, and the most comparisons that it can take.
 import ./cuts { max_parts }
-import ./forest { Forest, Link, no_match }
+import ./forest { Forest, Link, most_usual_blocks }
 import ./rules { FieldCount, Rank, RuleTable }
-import ./sketches { Digest, block_size, comparisons_per_digest, probes_per_sketch }
+import ./sketches { Digest, Lowest, block_size, comparisons_per_digest, probes_per_sketch }
 
 const comparisons_per_step = max_parts
-const comparisons_per_block = block_size * probes_per_sketch
 
-// The way into a tree that has rules. Every search of it takes at least `steps` steps, and marks
-// time if it reaches a leaf sooner. That's faster than stopping, which the processor can't predict.
-data Route { root: Link, steps: Size }
+// Each entry takes one for each probe, and one for its rank.
+const comparisons_per_block = block_size * (probes_per_sketch + 1)
+
+// The way into a tree that has rules. Every search of it takes at least so many steps, and then
+// tests at least so many blocks, even where it needs fewer. That's faster than stopping, which the
+// processor can't predict.
+data Route { root: Link, steps: Size, blocks: u16 }
 
 // What a search needs to know about a forest. It's worked out again after each edit.
 pub type Plan { routes: List<Route> = [], pub readonly worst_case: Int = 0 }
 
 pub fn Plan.empty() -> Plan { Plan {} }
 
-// The worst case is to take the costliest path of every tree, and test the whole leaf there.
+// The worst case is to take the costliest path of every tree, and try the whole leaf there.
 pub fn Plan.new(forest: Forest, field_count: FieldCount) -> Plan {
   var plan = Plan {}
   for root in forest.roots {
-    levels = levels_below(forest, root)
-    if levels.all(level => level.entry_count == 0) { continue }
-    steps = usual_depth(levels)
+    census = Census.new(forest, root)
+    if census.by_depth.sum() == 0 { continue }
+    route = Route { root, steps: usual(census.by_depth), blocks: u16(usual(census.by_blocks)) }
     var most = 0
-    for depth, level in levels {
-      most = max(most, path_cost(max(depth, steps), level.longest, field_count))
+    for depth, longest in census.longest {
+      most = max(most, route.path_cost(depth, longest, field_count))
     }
 
-    plan.routes.push(Route { root, steps })
+    plan.routes.push(route)
     plan.worst_case += most
   }
 
   if not plan.routes.is_empty() {
-    plan.worst_case += 2 * comparisons_per_digest(field_count) + 2 * field_count
+    plan.worst_case += 2 * comparisons_per_digest(field_count)
+      + comparisons_per_least
+      + 2 * field_count
   }
 
   plan
@@ -41,46 +46,58 @@ pub fn Plan.new(forest: Forest, field_count: FieldCount) -> Plan {
 
 // Both passes of a search go down the path and through its leaf's blocks. The second one also tries
 // each rule.
-fn path_cost(steps: Int, leaf_size: Int, field_count: FieldCount) -> Int {
-  blocks = max(leaf_size.ceil_div(block_size), 1)
-  pass = steps * comparisons_per_step + blocks * (comparisons_per_block + 1)
-  2 * pass + leaf_size * (1 + 2 * field_count)
+fn Route.path_cost(self, depth: Int, leaf_size: Int, field_count: FieldCount) -> Int {
+  blocks = leaf_size.ceil_div(block_size)
+  sifting = Int(@blocks) * comparisons_per_block
+    + max(blocks - @blocks, 0) * (comparisons_per_least + 1 + comparisons_per_block)
+  trying = blocks * (1 + comparisons_per_block) + leaf_size * (1 + 2 * field_count)
+  2 * max(depth, @steps) * comparisons_per_step + sifting + trying
 }
 
-// The leaves at one depth of a tree.
-data Level { entry_count: Int = 0, longest: Int = 0 }
+// How many of a tree's entries are at each depth, and in leaves of each number of blocks, and how
+// long the longest leaf at each depth is.
+data Census {
+  by_depth: List<Int> = [],
+  by_blocks: [Int; most_usual_blocks + 1] = [0; most_usual_blocks + 1],
+  longest: List<Int> = [],
+}
 
-fn levels_below(forest: Forest, root: Link) -> List<Level> {
-  var levels = List<Level>(), links: List<Link> = [root]
+fn Census.new(forest: Forest, root: Link) -> Census {
+  var census = Census {}, links: List<Link> = [root]
   while not links.is_empty() {
-    var level = Level {}, below = List<Link>()
+    var entry_count = 0, longest = 0, below = List<Link>()
     for link in links {
       if link.is_branch() {
         below.extend(forest.children_of(link))
       } else {
-        level.entry_count += link.size()
-        level.longest = max(level.longest, link.size())
+        entry_count += link.size()
+        longest = max(longest, link.size())
+        census.by_blocks[min(link.size().ceil_div(block_size), most_usual_blocks)] += link.size()
       }
     }
 
-    levels.push(level)
+    census.by_depth.push(entry_count)
+    census.longest.push(longest)
     links = below
   }
 
-  levels
+  census
 }
 
-// The least depth that has no more than an eighth of the tree's entries below it.
-fn usual_depth(levels: [Level]) -> Size {
-  total = levels.sum(level => level.entry_count)
-  var below = total
-  for depth, level in levels {
-    below -= level.entry_count
-    if below <= total / 8 { return depth }
+// Returns the first position that has no more than an eighth of the total after it.
+fn usual(counts: [Int]) -> Size {
+  total = counts.sum()
+  var after = total
+  for position, count in counts {
+    after -= count
+    if after <= total / 8 { return position }
   }
 
-  panic("nothing is below the last level")
+  panic("nothing is after the last position")
 }
+
+// Comes after the rank of every rule.
+const no_match: Rank = 0xffff_ffff
 
 pub data Search { rank: Rank?, comparisons: Int }
 
@@ -102,33 +119,49 @@ pub inline fn Plan.search(
   if @routes.is_empty() { return Search { rank: none, comparisons: 0 } }
 
   digest = forest.scale.digest(input)
-  var best = no_match, comparisons = comparisons_per_digest(input.size)
+  var lowest: Lowest = [no_match; 16], comparisons = 0
+  if is_counted {
+    comparisons += comparisons_per_digest(input.size) + comparisons_per_least
+  }
+
   for route in @routes {
     (leaf, steps) = descend(forest, route, input)
     if is_counted {
-      comparisons += steps * comparisons_per_step + comparisons_per_block + 1
+      comparisons += steps * comparisons_per_step + Int(route.blocks) * comparisons_per_block
     }
 
-    var first = forest.candidates(digest, leaf, 0).trailing_zeros()
-    if leaf.size() > block_size {
-      var block = 0
-      while first == block + block_size and first < leaf.size() {
-        if is_counted { comparisons += comparisons_per_block + 1 }
-        if forest.entries[leaf.at() + first] >= best { break }
-        block = first
-        first += forest.candidates(digest, leaf, block).trailing_zeros()
-      }
+    forest.block(leaf, 0).sift(digest, edit lowest)
+    var first: u32 = block_size
+    while first < Int(route.blocks) * block_size {
+      forest.block(leaf, first).sift(digest, edit lowest)
+      first += block_size
     }
 
-    best = min(best, forest.rank_in(leaf, first))
+    while first < leaf.size() {
+      block = forest.block(leaf, first)
+      if is_counted { comparisons += comparisons_per_least + 1 }
+      if block.ranks[0] > least(lowest) { break }
+      if is_counted { comparisons += comparisons_per_block }
+      block.sift(digest, edit lowest)
+      first += block_size
+    }
   }
 
+  best = least(lowest)
   if best == no_match { return Search { rank: none, comparisons } }
   if is_counted { comparisons += 2 * input.size }
   if table.matches(best, input) { return Search { rank: best, comparisons } }
 
   again = @try_each(forest, table, input)
   Search { rank: again.rank, comparisons: comparisons + again.comparisons }
+}
+
+const comparisons_per_least = 15
+
+inline fn least(lowest: Lowest) -> Rank {
+  var best = no_match
+  for k in 0..16 { best = min(best, lowest[k]) }
+  best
 }
 
 simd fn Plan.try_each(self, forest: Forest, table: RuleTable, input: [Int]) -> Search {
@@ -140,13 +173,14 @@ simd fn Plan.try_each(self, forest: Forest, table: RuleTable, input: [Int]) -> S
   for route in @routes {
     (leaf, steps) = descend(forest, route, input)
     comparisons += steps * comparisons_per_step
-    ranks = forest.leaf(leaf)
-    for block in 0..ranks.size by block_size {
+    for first in 0..leaf.size() by block_size {
+      block = forest.block(leaf, u32(first))
       comparisons += 1
-      if ranks[block] >= best { break }
+      if block.ranks[0] >= best { break }
       comparisons += comparisons_per_block
-      var candidates = forest.candidates(digest, leaf, block)
-      while candidates != 0 and ranks.get(block + candidates.trailing_zeros()) is some(rank) {
+      var candidates = block.passed(digest)
+      while candidates != 0 {
+        rank = block.ranks[candidates.trailing_zeros()]
         comparisons += 1
         if rank >= best { break }
         comparisons += 2 * input.size

@@ -2,7 +2,7 @@
 // of 64 bytes, and each entry of a leaf has a sketch of its rule: four probes, each a range on one
 // byte of the digest. An input that matches a rule always passes its sketch, and few others do.
 import masks
-import ./rules { Range, RuleTable }
+import ./rules { Range, Rank, RuleTable }
 
 // Each of up to 16 fields has a lane of the digest. A lane's bytes are four windows on the field's
 // bits, from the finest to the coarsest.
@@ -227,28 +227,49 @@ inline fn offer(edit probes: [Probe], probe: Probe) {
   }
 }
 
-// Sketches are tested a block at a time.
+// Sketches are tested a block at a time, and a block is two vectors.
 pub const block_size = 32
+const vector_size = 16
 
-// A block is always read whole, so this many bytes have to follow the last leaf's sketches.
-pub const spare_bytes = block_size * probes_per_sketch
+// A stretch of a leaf's entries. It's read whole, though only the first `size` are the leaf's, and
+// that may be none of them. `stride` is the distance from a pick to its low, and on to its width.
+pub data Block { ranks: [Rank], sketches: [u8], stride: Size, size: i32 }
 
-// Returns a bit for each sketch that the digest passes, in the block that starts at a byte. `size`
-// is the number of entries in its leaf, and the bits past the end of the leaf mean nothing.
-pub inline fn passing(digest: Digest, sketches: [u8], start: Size, size: Size) -> u32 {
-  stride = size * probes_per_sketch
-  picks = sketches[start..start + 2 * stride + spare_bytes]
-  lows = picks[stride..]
-  widths = picks[2 * stride..]
-  var first = [u8(0); 64], second = [u8(0); 64]
+// Returns four bytes for each entry in one half of the block, which are all 0 if the digest passes.
+inline fn Block.misses(self, digest: Digest, half: Size) -> [u8; 64] {
+  var misses = [u8(0); 64]
   for k in 0..64 {
-    first[k] = (digest[picks[k] & 63] -% lows[k]).saturating_sub(widths[k])
+    at = 64 * half + k
+    above_low = digest[@sketches[at] & 63] -% @sketches[@stride + at]
+    misses[k] = above_low.saturating_sub(@sketches[2 * @stride + at])
   }
 
-  for k in 0..64 {
-    second[k] = (digest[picks[64 + k] & 63] -% lows[64 + k]).saturating_sub(widths[64 + k])
+  misses
+}
+
+// Returns a bit for each entry that the digest passes.
+pub inline fn Block.passed(self, digest: Digest) -> u32 {
+  var passed: u32 = 0
+  for half in 0..2 {
+    misses = @misses(digest, half)
+    first = vector_size * half
+    bits = masks.bitmask_x16(k => (misses.load_le32(4 * k) == 0) & (i32(first + k) < @size))
+    passed |= u32(bits) << first
   }
 
-  u32(masks.bitmask_x16(k => first.load_le32(4 * k) == 0))
-    | (u32(masks.bitmask_x16(k => second.load_le32(4 * k) == 0)) << 16)
+  passed
+}
+
+// The lowest of the ranks that have passed, in each lane of a vector.
+pub type Lowest = [Rank; vector_size]
+
+pub inline fn Block.sift(self, digest: Digest, edit lowest: Lowest) {
+  for half in 0..2 {
+    misses = @misses(digest, half)
+    first = vector_size * half
+    for k in 0..vector_size {
+      is_passed = (misses.load_le32(4 * k) == 0) & (i32(first + k) < @size)
+      lowest[k] = if is_passed { min(lowest[k], @ranks[first + k]) } else { lowest[k] }
+    }
+  }
 }

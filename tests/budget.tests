@@ -31,21 +31,21 @@ test "less memory gives longer leaves and a higher worst case" {
 
 test "a plain scan tests each block of sketches" {
   classifier = Classifier.new(1, fence(), Options { memory_budget: 0 })
-  pass = 8 + 32 * 129
-  expect classifier.worst_case() == 2 * pass + 2 + 3 * 1000
-  expect classifier.lookup_counted([9990]).comparisons == pass + 2
-  expect classifier.lookup_counted([10]).comparisons == 8 + 129 + 2
+  usual = 8 + 15 + 4 * 160
+  first_pass = usual + 28 * (16 + 160)
+  expect classifier.worst_case() == first_pass + 2 + (8 + 32 * 161 + 3 * 1000)
+  expect classifier.lookup_counted([9990]).comparisons == first_pass + 2
+  expect classifier.lookup_counted([10]).comparisons == usual + 16 + 2
 }
 
 // The far rule stretches the scale until sketches can't tell the others apart, so a miss tries
-// every rule of its leaf. In a long leaf, the first pass then stops at the first block.
+// every rule of its leaf.
 test "the worst case of a single tree isn't overstated" {
   memory_budget = each(200, 2000, 100_000)
   rules = fence() + [Rule { id: -1, ranges: [Range.only(1 << 62)] }]
   classifier = Classifier.new(1, rules, Options { memory_budget, leaf_size: 4 })
   counts = List.filled_by(10_000, value => classifier.lookup_counted([value]).comparisons)
-  skipped_blocks = (classifier.longest_leaf() - 1) / 32
-  expect counts.max() == classifier.worst_case() - 129 * skipped_blocks
+  expect counts.max() == classifier.worst_case()
 }
 
 test "with enough memory, every leaf is short" (fields: WorldFields, count: u8, seed: Int) {

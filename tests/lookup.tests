@@ -65,8 +65,9 @@ test "rules may have many fields, and care about only a few" {
 test "a lookup counts its digest, its cuts, its sketches and the rule that it tries" {
   rules = List.filled_by(2, id => Rule { id, ranges: [Range.only(10 * id), Range.any()] })
   classifier = Classifier.new(2, rules, Options { leaf_size: 1 })
-  pass = 8 + 32 + 129
-  expect classifier.memory_used() == 128 and classifier.worst_case() == 2 * pass + 4 + 5
+  pass = 8 + 32 + 160 + 15
+  expect classifier.memory_used() == 128
+    and classifier.worst_case() == pass + 4 + (8 + 32 + 161 + 5)
   expect classifier.lookup_counted([10, 0]).comparisons == pass + 4
   expect classifier.lookup_counted([5, 0]).comparisons == pass
 }
