@@ -3,35 +3,42 @@
 import sorted/numbers { sort_ints }
 import ./rules { Range, Rank, RuleTable }
 
+// A search compares a value with this many points at once. Only a root's cut may have more parts.
 pub const max_parts = 32
 
-pub type Part = Int where 0 <= it < max_parts
 pub type PartCount = Int where 2 <= it <= max_parts
 
-// Each point is the last value of a part, and they're in order. The last part's is the largest Int,
-// and so are the points after it.
-pub data Cut { field: Size, points: [Int; max_parts] = [Int.max_value(); max_parts] }
+// Each point is the last value of a part, and they're in order. The last part has none.
+pub data Cut { field: Size, points: List<Int> = [] }
 
-// This is a binary search with no jumps for the processor to mispredict.
-pub fn Cut.part_for(self, value: Int) -> Part {
-  claim if @points.is_sorted() and value <= @points[max_parts - 1] {
+pub fn Cut.part_for(self, value: Int) -> Size {
+  claim if @points.is_sorted() {
     every at, point in @points { (at < result) == (point < value) }
   }
 
-  half = 16 * Int(value > @points[15])
-  quarter = half + 8 * Int(value > @points[half + 7])
-  eighth = quarter + 4 * Int(value > @points[quarter + 3])
-  pair = eighth + 2 * Int(value > @points[eighth + 1])
-  pair + Int(value > @points[pair])
+  count_below(@points, value)
 }
 
-pub fn Cut.part_count(self) -> Int { @part_for(Int.max_value()) + 1 }
+// This is a binary search with no jumps for the processor to mispredict.
+pub inline fn count_below(sorted: [Int], value: Int) -> Size {
+  if sorted.is_empty() { return 0 }
+  var start = 0, size = sorted.size
+  while size > 1 {
+    half = size / 2
+    start += half * Int(sorted[start + half - 1] < value)
+    size -= half
+  }
+
+  start + Int(sorted[start] < value)
+}
+
+pub fn Cut.part_count(self) -> Size { @points.size + 1 }
 
 // Returns one part of a cell, which is a range on each field.
-pub fn Cut.part_of(self, cell: [Range], part: Part) -> List<Range> {
+pub fn Cut.part_of(self, cell: [Range], part: Size) -> List<Range> {
   var smaller = copy cell
   if part > 0 { smaller[@field].low = @points[part - 1] + 1 }
-  if @points[part] < Int.max_value() { smaller[@field].high = @points[part] }
+  if part < @points.size { smaller[@field].high = @points[part] }
   smaller
 }
 
@@ -47,35 +54,43 @@ pub fn Cut.distribute(self, table: RuleTable, ranks: [Rank]) -> List<List<Rank>>
   parts
 }
 
-// How many ranges start in each part of a cut, and how many end there.
-data Tally { starts: [Int; max_parts] = [0; max_parts], ends: [Int; max_parts] = [0; max_parts] }
+// How many rules start in one part of a cut, and how many end there.
+data Tally { starts: Int = 0, ends: Int = 0 }
 
-fn Cut.tally(self, table: RuleTable, ranks: [Rank]) -> Tally {
-  var tally = Tally {}
+fn Cut.tallies(self, table: RuleTable, ranks: [Rank]) -> List<Tally> {
+  var tallies = List.filled(@part_count(), Tally {})
   for rank in ranks {
     range = table.ranges_of(rank)[@field]
-    tally.starts[@part_for(range.low)] += 1
-    tally.ends[@part_for(range.high)] += 1
+    tallies[@part_for(range.low)].starts += 1
+    tallies[@part_for(range.high)].ends += 1
   }
 
-  tally
+  tallies
 }
 
-// Joins neighboring parts that have at most `limit` rules between them, since keeping those apart
-// would only cost memory.
-pub fn Cut.joined(self, table: RuleTable, ranks: [Rank], limit: Int) -> Cut {
-  tally = @tally(table, ranks)
-  var joined = Cut { field: @field }, used = 0
-  var size = tally.starts[0], crossing = tally.starts[0] - tally.ends[0]
-  for part in 1..@part_count() {
-    if size + tally.starts[part] > limit {
-      joined.points[used] = @points[part - 1]
-      used += 1
-      size = crossing
+// How many rules each part would have.
+pub fn Cut.sizes(self, table: RuleTable, ranks: [Rank]) -> List<Int> {
+  var sizes = List<Int>(), crossing = 0
+  for tally in @tallies(table, ranks) {
+    sizes.push(crossing + tally.starts)
+    crossing += tally.starts - tally.ends
+  }
+
+  sizes
+}
+
+// Joins neighboring parts for as long as they stay within a limit, since keeping those apart would
+// only cost memory. The limit may depend on how many rules cross into the first of them.
+pub fn Cut.joined(self, table: RuleTable, ranks: [Rank], limit: fn(Int) -> Int) -> Cut {
+  var joined = Cut { field: @field }, size = 0, crossing = 0, most = limit(0)
+  for part, tally in @tallies(table, ranks) {
+    if part > 0 and size + tally.starts > most {
+      joined.points.push(@points[part - 1])
+      (size, most) = (crossing, limit(crossing))
     }
 
-    size += tally.starts[part]
-    crossing += tally.starts[part] - tally.ends[part]
+    size += tally.starts
+    crossing += tally.starts - tally.ends
   }
 
   joined
@@ -87,18 +102,13 @@ const sample_size = 512
 // Returns the cut that leaves the least crowded parts, or none if the sampled rules all fill the
 // cell, so that no cut could tell them apart.
 pub fn best_cut(table: RuleTable, cell: [Range], ranks: [Rank], parts: PartCount) -> Cut? {
-  var best: Cut? = none, least_crowding = F64.infinity()
   sample = sample_of(ranks, sample_size)
+  var cuts = List<Cut>()
   for field, extent in cell {
-    cut = even_cut(field, edges_inside(table, sample, field, extent), parts) else continue
-    score = cut.tally(table, sample).crowding()
-    if score < least_crowding {
-      best = cut
-      least_crowding = score
-    }
+    cuts.push(even_cut(field, edges_inside(table, sample, field, extent), parts) else continue)
   }
 
-  best
+  cuts.swap_remove(try cuts.find_min_by(cut => cut.crowding(table, ranks)))
 }
 
 // Returns the first rule, and one from each stretch after it. The place within a stretch varies, or
@@ -135,8 +145,8 @@ fn even_cut(field: Size, edges: [Int], parts: PartCount) -> Cut? {
   for part in 0..parts - 1 {
     if used == edges.size { break }
     point = edges[used + (edges.size - used) / (parts - part)]
-    cut.points[part] = point
-    used = edges.partition_point(edge => edge <= point)
+    cut.points.push(point)
+    used = count_below(edges, point + 1)
   }
 
   cut
@@ -144,14 +154,8 @@ fn even_cut(field: Size, edges: [Int], parts: PartCount) -> Cut? {
 
 // The size of the part that a copy of a rule lands in, on average. The plain mean of the parts'
 // sizes would favor a cut that trims off empty space and separates nothing.
-fn Tally.crowding(self) -> F64 {
-  var size = 0, copies = 0, squares = 0
-  for part in 0..max_parts {
-    size += @starts[part]
-    copies += size
-    squares += size * size
-    size -= @ends[part]
-  }
-
-  F64(squares) / F64(copies)
+pub fn Cut.crowding(self, table: RuleTable, ranks: [Rank]) -> F64 {
+  sample = sample_of(ranks, sample_size)
+  sizes = @sizes(table, sample)
+  F64(sizes.sum(size => size * size)) / F64(sizes.sum()) * F64(ranks.size) / F64(sample.size)
 }

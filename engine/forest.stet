@@ -2,7 +2,7 @@
 import masks
 import ./cuts { Cut, max_parts }
 import ./rules { Range, Rank, RuleTable }
-import ./sketches { Block, Scale, block_size, probes_per_sketch, sketch_bytes }
+import ./sketches { Block, Digest, Grid, Scale, block_size, probes_per_sketch, sketch_bytes }
 
 // Refers to a cut by its field and its first row, or to a leaf by its size and its first entry.
 // It's one word, which is negative for a leaf, so that a search can choose between two without a
@@ -44,6 +44,11 @@ const spare_bytes = spare_entries * probes_per_sketch
 
 pub fn rows_for(cut: Cut) -> Size { cut.part_count().ceil_div(parts_per_row) }
 
+// The first step into a tree whose root is a grid. Its table is paid for as two rows.
+pub data Shortcut { tree: u32, pick: u8, table: u32, first_child: u32 }
+
+pub const rows_per_shortcut = 2
+
 // Where a link is kept.
 pub type Place = root(Size) | child(Size)
 
@@ -57,6 +62,8 @@ pub type Forest {
   entries: List<Rank>,
   sketches: List<u8>,
   pub readonly scale: Scale,
+  pub readonly shortcuts: List<Shortcut> = [],
+  parts_by_byte: List<[u8; 256]> = [],
 }
 
 pub fn Forest.new(tree_count: Size, take scale: Scale) -> Forest {
@@ -98,13 +105,14 @@ pub inline fn Forest.block(self, leaf: Link, first: u32) -> Block {
 
 pub fn Forest.cut(self, branch: Link) -> Cut {
   var cut = Cut { field: branch.field() }
-  for part in 0..max_parts {
-    point = @points[branch.at() + part / parts_per_row][part % parts_per_row]
-    if point == Int.max_value() { break }
-    cut.points[part] = point
+  for row in @points[branch.at()..] {
+    for point in row {
+      if point == Int.max_value() { return cut }
+      cut.points.push(point)
+    }
   }
 
-  cut
+  panic("a cut's last part has the largest Int as its point")
 }
 
 pub fn Link.place_of(self, part: Int) -> Place { :child(@at() * parts_per_row + part) }
@@ -116,6 +124,10 @@ pub inline fn Forest.child_for(self, branch: Link, value: Int) -> Link {
   upper = masks.bitmask_x16(k => value > rows[2 + k / 8][k % 8])
   passed = u32(lower) | (u32(upper) << 16)
   @children[branch.at() * parts_per_row + (~passed).trailing_zeros()]
+}
+
+pub inline fn Forest.child_by(self, shortcut: Shortcut, digest: Digest) -> Link {
+  @children[Int(shortcut.first_child) + @parts_by_byte[shortcut.table][digest[shortcut.pick & 63]]]
 }
 
 pub fn Forest.children_of(self, branch: Link) -> [Link] {
@@ -150,17 +162,32 @@ pub fn Forest.put_leaf(edit self, table: RuleTable, place: Place, cell: [Range],
 
 // Adds a branch whose children are all empty.
 pub fn Forest.put_branch(edit self, place: Place, cut: Cut) -> Link {
-  branch = Link.branch(@row_count, cut.field)
+  first_row = @points.size - spare_rows.size
+  branch = Link.branch(first_row, cut.field)
   @set_link(place, branch)
   rows = rows_for(cut)
   @points.grow_by(rows, spare_rows[0])
-  for row in 0..rows {
-    @points[@row_count + row].copy_from(cut.points[row * parts_per_row..][..parts_per_row])
+  for part, point in cut.points {
+    @points[first_row + part / parts_per_row][part % parts_per_row] = point
   }
 
   @children.grow_by(rows * parts_per_row, empty_leaf)
   @row_count += rows
   branch
+}
+
+// Records that a tree's root is a grid.
+pub fn Forest.put_shortcut(edit self, tree: Size, grid: Grid) {
+  first_child = u32(@roots[tree].at() * parts_per_row)
+  @shortcuts.push(Shortcut {
+    tree: u32(tree),
+    pick: grid.pick,
+    table: u32(@shortcuts.size),
+    first_child,
+  })
+
+  @parts_by_byte.push(@scale.parts_by_byte(grid))
+  @row_count += rows_per_shortcut
 }
 
 // The new numbers have to be in the same order as the old.
@@ -192,6 +219,7 @@ pub fn Forest.pack(edit self) {
 // Gives back the room that the lists reserved as they grew, which the budget doesn't allow for.
 pub fn Forest.trim(edit self) {
   @points.shrink_to_fit()
+  @parts_by_byte.shrink_to_fit()
   @children.shrink_to_fit()
   @entries.shrink_to_fit()
   @sketches.shrink_to_fit()

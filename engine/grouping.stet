@@ -1,7 +1,7 @@
 // Decides which tree each rule goes in. A rule that's broad in a field is copied by nearly every
 // cut of that field, so each tree but the last has a field of its own, and takes the rules that are
 // narrowest in it. The last takes the rules that are broad in all of those, and may be empty.
-import ./cuts { edges_inside, sample_of }
+import ./cuts { count_below, edges_inside, sample_of }
 import ./rules { Range, Rank, RuleTable }
 
 pub type Groups {
@@ -103,19 +103,6 @@ fn inner_edges(table: RuleTable, pool: [Rank], field: Size) -> List<Int> {
   var lows = sample.map(rank => table.ranges_of(rank)[field].low)
   var highs = sample.map(rank => table.ranges_of(rank)[field].high)
   edges_inside(table, sample, field, Range(lows.min() else 0, highs.max() else 0))
-}
-
-// A binary search with no jumps for the processor to mispredict.
-fn count_below(sorted: [Int], value: Int) -> Int {
-  if sorted.is_empty() { return 0 }
-  var start = 0, size = sorted.size
-  while size > 1 {
-    half = size / 2
-    start += half * Int(sorted[start + half - 1] < value)
-    size -= half
-  }
-
-  start + Int(sorted[start] < value)
 }
 
 // How much further this field would part the rules than the best of the chosen ones does.

@@ -1,10 +1,10 @@
 // Grows trees by cutting their longest leaves, for as long as the memory budget lasts.
 import ./cuts { Cut, PartCount, best_cut, max_parts }
-import ./forest { Forest, Place, bytes_for, exact_bytes, rows_for }
+import ./forest { Forest, Place, bytes_for, exact_bytes, rows_for, rows_per_shortcut }
 import ./grouping { Groups }
 import ./hiding { visible }
 import ./rules { Range, Rank, RuleTable }
-import ./sketches { Scale }
+import ./sketches { Grid, Scale, block_size }
 
 pub type Bytes = Int where it >= 0
 pub type LeafSize = Int where it >= 1
@@ -20,8 +20,8 @@ pub fn Options.usable_bytes(self) -> Bytes { min(@memory_budget, 4 << 30) }
 // all overlap its cell. Hidden ones have been left out.
 pub data Bud { place: Place, cell: List<Range>, ranks: List<Rank> }
 
-// A way to cut a bud, with the rules that each part would keep.
-data Split { cut: Cut, parts: List<List<Rank>> }
+// A way to cut a bud, with the rules that each part would keep. A grid has a pick.
+data Split { cut: Cut, parts: List<List<Rank>>, pick: u8? = none }
 
 // When a full cut would take more than there's room for, a coarser one may still fit.
 const part_counts: [PartCount; 3] = [max_parts, 8, 2]
@@ -62,7 +62,7 @@ pub fn grow(edit forest: Forest, table: RuleTable, take buds: List<Bud>, options
 
     others = entry_count - bud.ranks.size
     found = if bud.ranks.size > options.leaf_size {
-      split_that_fits(table, bud, options.leaf_size, (rows, entries) => {
+      split_that_fits(table, forest.scale, bud, options.leaf_size, (rows, entries) => {
         bytes_for(forest.row_count + rows, others + entries, table.size()) <= budget
       })
     } else {
@@ -76,6 +76,10 @@ pub fn grow(edit forest: Forest, table: RuleTable, take buds: List<Bud>, options
 
     entry_count = others + split.entry_count()
     branch = forest.put_branch(bud.place, split.cut)
+    if bud.place is :root(tree) and split.pick is some(pick) {
+      forest.put_shortcut(tree, Grid { pick, cut: split.cut })
+    }
+
     for part, ranks in split.parts {
       invariant forest.entry_count + entries_in(waiting.items())
         == others + split.parts[..part].sum(each => each.size)
@@ -100,6 +104,7 @@ fn is_longer(a: Bud, b: Bud) -> Bool { a.ranks.size > b.ranks.size }
 // `fits` says whether there's room for a cut of so many rows, with so many entries below it.
 fn split_that_fits(
   table: RuleTable,
+  scale: Scale,
   bud: Bud,
   leaf_size: LeafSize,
   fits: fn(Size, Size) -> Bool,
@@ -111,16 +116,45 @@ fn split_that_fits(
       panic("a rule that fills its cell hides the rest, so a bud's first rule can be cut")
     }
 
-    cut = finest.joined(table, bud.ranks, min(leaf_size - leaf_size / 4, 28))
-    var split = Split { cut, parts: cut.distribute(table, bud.ranks) }
-    for part, edit ranks in split.parts {
-      ranks = visible(table, cut.part_of(bud.cell, part), ranks)
+    if bud.place is :root(_)
+        and part_count == max_parts
+        and grid_for(table, scale, bud, leaf_size, rival: finest) is some(grid) {
+      var split = Split.new(table, bud, grid.cut)
+      split.pick = grid.pick
+      if fits(rows_for(split.cut) + rows_per_shortcut, split.entry_count()) { return split }
     }
 
-    if fits(rows_for(cut), split.entry_count()) { return split }
+    split = Split.new(table, bud, finest.joined(table, bud.ranks, _ => full_leaf(leaf_size)))
+    if fits(rows_for(split.cut), split.entry_count()) { return split }
   }
 
   none
+}
+
+// Parts are joined up to this size, which fits one block and leaves room for a few more rules.
+fn full_leaf(leaf_size: LeafSize) -> Int { min(leaf_size - leaf_size / 4, block_size - 4) }
+
+// A grid is quicker to pass than other cuts, so it's preferred unless it leaves parts that are much
+// more crowded than its rival's.
+fn grid_for(table: RuleTable, scale: Scale, bud: Bud, leaf_size: LeafSize, rival: Cut) -> Grid? {
+  grids = scale.grids()
+  finest = try grids.min_by(grid => grid.cut.crowding(table, bud.ranks))
+  if finest.cut.crowding(table, bud.ranks) > 1.5 * rival.crowding(table, bud.ranks) { return none }
+
+  // If searches will take a second step anyway, each cut there may as well have many parts.
+  sizes = finest.cut.sizes(table, bud.ranks)
+  is_last = sizes.filter(size => size > leaf_size).sum() <= sizes.sum() / 8
+  full = full_leaf(leaf_size) * if is_last { 1 } else { 10 }
+
+  // A part that's mostly copies of the one before it isn't worth its memory.
+  cut = finest.cut.joined(table, bud.ranks, crossing => max(full, crossing + crossing / 3))
+  if cut.points.is_empty() { none } else { Grid { pick: finest.pick, cut } }
+}
+
+fn Split.new(table: RuleTable, bud: Bud, take cut: Cut) -> Split {
+  var parts = cut.distribute(table, bud.ranks)
+  for part, edit ranks in parts { ranks = visible(table, cut.part_of(bud.cell, part), ranks) }
+  Split { cut, parts }
 }
 
 fn Split.entry_count(self) -> Size { @parts.sum(part => part.size) }

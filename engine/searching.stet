@@ -1,6 +1,6 @@
 // The search that walks the trees, and the most comparisons that it can take.
 import ./cuts { max_parts }
-import ./forest { Forest, Link, most_usual_blocks }
+import ./forest { Forest, Link, Shortcut, most_usual_blocks }
 import ./rules { FieldCount, Rank, RuleTable }
 import ./sketches { Digest, Lowest, block_size, comparisons_per_digest, probes_per_sketch }
 
@@ -12,7 +12,7 @@ const comparisons_per_block = block_size * (probes_per_sketch + 1)
 // The way into a tree that has rules. Every search of it takes at least so many steps, and then
 // tests at least so many blocks, even where it needs fewer. That's faster than stopping, which the
 // processor can't predict.
-data Route { root: Link, steps: Size, blocks: u16 }
+data Route { root: Link, shortcut: Shortcut?, steps: Size, blocks: u16 }
 
 // What a search needs to know about a forest. It's worked out again after each edit.
 pub type Plan { routes: List<Route> = [], pub readonly worst_case: Int = 0 }
@@ -22,10 +22,17 @@ pub fn Plan.empty() -> Plan { Plan {} }
 // The worst case is to take the costliest path of every tree, and try the whole leaf there.
 pub fn Plan.new(forest: Forest, field_count: FieldCount) -> Plan {
   var plan = Plan {}
-  for root in forest.roots {
-    census = Census.new(forest, root)
+  for tree, root in forest.roots {
+    shortcut: Shortcut? = forest.shortcuts.first_where(each => each.tree == tree)
+    census = Census.new(forest, if shortcut is none { [root] } else { forest.children_of(root) })
     if census.by_depth.sum() == 0 { continue }
-    route = Route { root, steps: usual(census.by_depth), blocks: u16(usual(census.by_blocks)) }
+    route = Route {
+      root,
+      shortcut,
+      steps: usual(census.by_depth),
+      blocks: u16(usual(census.by_blocks)),
+    }
+
     var most = 0
     for depth, longest in census.longest {
       most = max(most, route.path_cost(depth, longest, field_count))
@@ -62,8 +69,8 @@ data Census {
   longest: List<Int> = [],
 }
 
-fn Census.new(forest: Forest, root: Link) -> Census {
-  var census = Census {}, links: List<Link> = [root]
+fn Census.new(forest: Forest, top: [Link]) -> Census {
+  var census = Census {}, links = top.list()
   while not links.is_empty() {
     var entry_count = 0, longest = 0, below = List<Link>()
     for link in links {
@@ -125,7 +132,7 @@ pub inline fn Plan.search(
   }
 
   for route in @routes {
-    (leaf, steps) = descend(forest, route, input)
+    (leaf, steps) = descend(forest, route, digest, input)
     if is_counted {
       comparisons += steps * comparisons_per_step + Int(route.blocks) * comparisons_per_block
     }
@@ -171,7 +178,7 @@ simd fn Plan.try_each(self, forest: Forest, table: RuleTable, input: [Int]) -> S
   digest = forest.scale.digest(input)
   var best = no_match, comparisons = comparisons_per_digest(input.size)
   for route in @routes {
-    (leaf, steps) = descend(forest, route, input)
+    (leaf, steps) = descend(forest, route, digest, input)
     comparisons += steps * comparisons_per_step
     for first in 0..leaf.size() by block_size {
       block = forest.block(leaf, u32(first))
@@ -198,8 +205,14 @@ simd fn Plan.try_each(self, forest: Forest, table: RuleTable, input: [Int]) -> S
 }
 
 // Returns the input's leaf, and how many steps it took to get there.
-inline fn descend(forest: Forest, route: Route, input: [Int]) -> (Link, Int) {
-  var link = route.root, steps = route.steps
+inline fn descend(forest: Forest, route: Route, digest: Digest, input: [Int]) -> (Link, Int) {
+  var link = if route.shortcut is some(shortcut) {
+    forest.child_by(shortcut, digest)
+  } else {
+    route.root
+  }
+
+  var steps = route.steps
   for _ in 0..route.steps {
     // At a leaf, this takes a step from the forest's first cut, and throws it away.
     at_leaf = link.word >> 63

@@ -2,6 +2,7 @@
 // of 64 bytes, and each entry of a leaf has a sketch of its rule: four probes, each a range on one
 // byte of the digest. An input that matches a rule always passes its sketch, and few others do.
 import masks
+import ./cuts { Cut }
 import ./rules { Range, Rank, RuleTable }
 
 // Each of up to 16 fields has a lane of the digest. A lane's bytes are four windows on the field's
@@ -150,6 +151,36 @@ pub inline fn Scale.digest(self, input: [Int]) -> Digest {
 // The 32 bits of a value that its windows look at.
 inline fn Scale.key(self, lane: Size, value: Int) -> u32 {
   u32.wrap(min(max(value, @lows[lane]), @highs[lane]) >> Int(@dropped_bits[lane]))
+}
+
+// A cut that's made only where one byte of the digest changes. A table of that byte's values then
+// gives the part, with no comparison.
+pub data Grid { pick: u8, cut: Cut }
+
+// Returns the finest grid on each field that has a lane.
+pub fn Scale.grids(self) -> List<Grid> {
+  @lanes.map(lane => {
+    shift = @coarsest_shift(lane)
+    first = @lows[lane] >> shift
+    points = List.filled_by((@highs[lane] >> shift) - first, n => ((first + n + 1) << shift) - 1)
+    Grid { pick: u8((lane + 1) * windows_per_lane - 1), cut: Cut { field: @fields[lane], points } }
+  })
+}
+
+// Returns the grid's part for each value of its byte.
+pub fn Scale.parts_by_byte(self, grid: Grid) -> [u8; 256] {
+  lane = Int(grid.pick) / windows_per_lane
+  shift = @coarsest_shift(lane)
+  var parts = [u8(0); 256]
+  for code in (@lows[lane] >> shift)..=(@highs[lane] >> shift) {
+    parts[u8.wrap(code)] = u8(grid.cut.part_for(code << shift))
+  }
+
+  parts
+}
+
+fn Scale.coarsest_shift(self, lane: Size) -> Int {
+  Int(@dropped_bits[lane]) + Int(@shifts[windows_per_lane - 1][lane])
 }
 
 pub const probes_per_sketch = 4

@@ -62,12 +62,14 @@ test "rules may have many fields, and care about only a few" {
   expect_promises(Classifier.new(20, rules, Options { memory_budget: 50_000 }), rules, inputs)
 }
 
+// A budget of 128 bytes has room for a cut, but not for a grid's table.
 test "a lookup counts its digest, its cuts, its sketches and the rule that it tries" {
+  (memory_budget, cut) = each((128, 32), (384, 0))
   rules = List.filled_by(2, id => Rule { id, ranges: [Range.only(10 * id), Range.any()] })
-  classifier = Classifier.new(2, rules, Options { leaf_size: 1 })
-  pass = 8 + 32 + 160 + 15
-  expect classifier.memory_used() == 128
-    and classifier.worst_case() == pass + 4 + (8 + 32 + 161 + 5)
+  classifier = Classifier.new(2, rules, Options { memory_budget, leaf_size: 1 })
+  pass = 8 + cut + 160 + 15
+  expect classifier.memory_used() == memory_budget
+  expect classifier.worst_case() == pass + 4 + (8 + cut + 161 + 5)
   expect classifier.lookup_counted([10, 0]).comparisons == pass + 4
   expect classifier.lookup_counted([5, 0]).comparisons == pass
 }
