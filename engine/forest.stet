@@ -2,28 +2,30 @@
 import masks
 import ./cuts { Cut, max_parts }
 import ./rules { Range, Rank, RuleTable }
-import ./sketches { Block, Digest, Grid, Scale, block_size, probes_per_sketch, sketch_bytes }
+import ./sketches { Block, Scale, block_size, column_bytes, entry_bytes }
 
-// Refers to a cut by its field and its first row, or to a leaf by its size and its first entry.
-// It's one word, which is negative for a leaf, so that a search can choose between two without a
-// jump.
-pub data Link { word: Int }
+// Refers to a leaf by its size and its first entry, or to a cut by its field and its first row.
+// It's one word, whose top bit is set for a cut, so that a search can choose between two without a
+// jump, and tell a short leaf from anything else by one test.
+pub data Link { word: u64 }
 
 pub const empty_leaf = Link.leaf(0, 0)
 
-fn Link.branch(row: Size, field: Size) -> Link { Link { word: (field << 32) | u32(row) } }
+const branch_bit: u64 = 1 << 63
 
-fn Link.leaf(entry: Size, size: Size) -> Link {
-  Link { word: Int.min_value() | (size << 32) | u32(entry) }
+fn Link.branch(row: Size, field: Size) -> Link {
+  Link { word: branch_bit | u64(field << 32) | u32(row) }
 }
 
-pub fn Link.is_branch(self) -> Bool { @word >= 0 }
+pub fn Link.leaf(entry: Size, size: Size) -> Link { Link { word: u64(size << 32) | u32(entry) } }
 
-pub fn Link.at(self) -> Int { @word & 0xffff_ffff }
+pub fn Link.is_branch(self) -> Bool { Int.wrap(@word) < 0 }
 
-pub fn Link.field(self) -> Int { @word >> 32 }
+pub fn Link.at(self) -> Int { u32.wrap(@word) }
 
-pub fn Link.size(self) -> Int { (@word >> 32) & 0x7fff_ffff }
+pub fn Link.field(self) -> Int { Int((@word & ~branch_bit) >> 32) }
+
+pub fn Link.size(self) -> Int { Int(@word >> 32) }
 
 // A cut takes a row for every eight of its parts. A row has a point and a link for each.
 const parts_per_row = 8
@@ -32,47 +34,42 @@ const most_rows = max_parts / parts_per_row
 type Row = [Int; parts_per_row]
 
 pub const row_bytes = 128
-pub const entry_bytes = 4 + sketch_bytes
 
 // A step reads as many rows as the widest cut has, so these follow the last cut's.
 const spare_rows = [[Int.max_value(); parts_per_row]; most_rows - 1]
 
 // A search may read this many blocks from the start of any leaf, so these follow the last leaf.
 pub const most_usual_blocks = 4
-const spare_entries = most_usual_blocks * block_size
-const spare_bytes = spare_entries * probes_per_sketch
+const spare_bytes = most_usual_blocks * block_size * column_bytes
 
 pub fn rows_for(cut: Cut) -> Size { cut.part_count().ceil_div(parts_per_row) }
 
-// The first step into a tree whose root is a grid. Its table is paid for as two rows.
-pub data Shortcut { tree: u32, pick: u8, table: u32, first_child: u32 }
-
-pub const rows_per_shortcut = 2
+// A grid's table of 256 bytes is paid for as this many rows.
+pub const rows_per_grid = 2
 
 // Where a link is kept.
 pub type Place = root(Size) | child(Size)
 
-// A leaf lists the ranks of its rules in rising order, and has a sketch of each.
+// A leaf has an entry for each of its rules, in rising order of rank.
 pub type Forest {
+  pub readonly scale: Scale,
   pub readonly roots: List<Link>,
+  // For each root that's a grid, the byte of the digest that says which part an input is in.
+  pub readonly picks: List<u8?>,
   pub readonly row_count: Size = 0,
   points: List<Row>,
-  children: List<Link> = [],
+  pub readonly children: List<Link> = [],
   pub readonly entry_count: Size = 0,
-  entries: List<Rank>,
-  sketches: List<u8>,
-  pub readonly scale: Scale,
-  pub readonly shortcuts: List<Shortcut> = [],
-  parts_by_byte: List<[u8; 256]> = [],
+  entries: List<u8>,
 }
 
 pub fn Forest.new(tree_count: Size, take scale: Scale) -> Forest {
   Forest {
-    roots: List.filled(tree_count, empty_leaf),
-    points: spare_rows,
-    entries: List.filled(spare_entries, u32(0)),
-    sketches: List.filled(spare_bytes, u8(0)),
     scale,
+    roots: List.filled(tree_count, empty_leaf),
+    picks: List<u8?>.filled(tree_count, none),
+    points: spare_rows,
+    entries: List.filled(spare_bytes, u8(0)),
   }
 }
 
@@ -88,19 +85,22 @@ pub fn Forest.bytes(self, rule_count: Size) -> Int {
   bytes_for(@row_count, @entry_count, rule_count)
 }
 
-pub fn Forest.leaf(self, link: Link) -> [Rank] { @entries[link.at()..][..link.size()] }
+// Where a leaf's ranks are among the entries' bytes. They're the last of its four columns.
+fn Link.ranks_start(self) -> Int { @at() * entry_bytes + 3 * @size() * column_bytes }
+
+pub fn Forest.ranks(self, leaf: Link) -> List<Rank> {
+  List.filled_by(
+    leaf.size(),
+    entry => @entries.load_le32(leaf.ranks_start() + entry * column_bytes),
+  )
+}
 
 // Returns the block that starts at one of a leaf's entries, or past its end.
 pub inline fn Forest.block(self, leaf: Link, first: u32) -> Block {
-  entry = leaf.at() + first
-  start = leaf.at() * sketch_bytes + Int(first) * probes_per_sketch
-  stride = leaf.size() * probes_per_sketch
-  Block {
-    ranks: @entries[entry..entry + block_size],
-    sketches: @sketches[start..start + 2 * stride + block_size * probes_per_sketch],
-    stride,
-    size: i32.wrap(leaf.size() - first),
-  }
+  start = leaf.at() * entry_bytes + Int(first) * column_bytes
+  stride = leaf.size() * column_bytes
+  bytes = @entries[start..start + 3 * stride + block_size * column_bytes]
+  Block { bytes, stride, size: i32.wrap(leaf.size() - first) }
 }
 
 pub fn Forest.cut(self, branch: Link) -> Cut {
@@ -115,7 +115,9 @@ pub fn Forest.cut(self, branch: Link) -> Cut {
   panic("a cut's last part has the largest Int as its point")
 }
 
-pub fn Link.place_of(self, part: Int) -> Place { :child(@at() * parts_per_row + part) }
+pub fn Link.first_child(self) -> Size { @at() * parts_per_row }
+
+pub fn Link.place_of(self, part: Size) -> Place { :child(@first_child() + part) }
 
 // Compares the value with all of a cut's points at once, and returns the link to its part.
 pub inline fn Forest.child_for(self, branch: Link, value: Int) -> Link {
@@ -123,17 +125,13 @@ pub inline fn Forest.child_for(self, branch: Link, value: Int) -> Link {
   lower = masks.bitmask_x16(k => value > rows[k / 8][k % 8])
   upper = masks.bitmask_x16(k => value > rows[2 + k / 8][k % 8])
   passed = u32(lower) | (u32(upper) << 16)
-  @children[branch.at() * parts_per_row + (~passed).trailing_zeros()]
-}
-
-pub inline fn Forest.child_by(self, shortcut: Shortcut, digest: Digest) -> Link {
-  @children[Int(shortcut.first_child) + @parts_by_byte[shortcut.table][digest[shortcut.pick & 63]]]
+  @children[branch.first_child() + (~passed).trailing_zeros()]
 }
 
 pub fn Forest.children_of(self, branch: Link) -> [Link] {
   var rows = 1
   while @points[branch.at() + rows - 1][parts_per_row - 1] < Int.max_value() { rows += 1 }
-  @children[branch.at() * parts_per_row..][..rows * parts_per_row]
+  @children[branch.first_child()..][..rows * parts_per_row]
 }
 
 pub fn Forest.link_at(self, place: Place) -> Link {
@@ -152,12 +150,10 @@ fn Forest.set_link(edit self, place: Place, link: Link) {
 
 pub fn Forest.put_leaf(edit self, table: RuleTable, place: Place, cell: [Range], ranks: [Rank]) {
   @set_link(place, if ranks.is_empty() { empty_leaf } else { Link.leaf(@entry_count, ranks.size) })
-  start = @entry_count * sketch_bytes
-  @entries.grow_by(ranks.size, 0)
-  @entries[@entry_count..][..ranks.size].copy_from(ranks)
+  @entries.grow_by(ranks.size * entry_bytes, 0)
+  out = @entry_count * entry_bytes
+  @scale.write(table, cell, ranks, edit @entries[out..out + ranks.size * entry_bytes])
   @entry_count += ranks.size
-  @sketches.grow_by(ranks.size * sketch_bytes, 0)
-  @scale.write(table, cell, ranks, edit @sketches[start..][..ranks.size * sketch_bytes])
 }
 
 // Adds a branch whose children are all empty.
@@ -177,52 +173,58 @@ pub fn Forest.put_branch(edit self, place: Place, cut: Cut) -> Link {
 }
 
 // Records that a tree's root is a grid.
-pub fn Forest.put_shortcut(edit self, tree: Size, grid: Grid) {
-  first_child = u32(@roots[tree].at() * parts_per_row)
-  @shortcuts.push(Shortcut {
-    tree: u32(tree),
-    pick: grid.pick,
-    table: u32(@shortcuts.size),
-    first_child,
-  })
-
-  @parts_by_byte.push(@scale.parts_by_byte(grid))
-  @row_count += rows_per_shortcut
+pub fn Forest.mark_grid(edit self, tree: Size, pick: u8) {
+  @picks[tree] = pick
+  @row_count += rows_per_grid
 }
 
-// The new numbers have to be in the same order as the old.
-pub fn Forest.renumber(edit self, new_rank: fn(Rank) -> Rank) {
-  for edit rank in @entries[..@entry_count] { rank = new_rank(rank) }
+// Adds a step to each rank from the first that's given. That has to keep them in order.
+pub simd fn Forest.renumber(edit self, first: Rank, step: Int) {
+  for root in @roots { renumber_leaf(edit @entries, root, first, step) }
+  for child in @children { renumber_leaf(edit @entries, child, first, step) }
+}
+
+// Goes a block at a time, and leaves alone what's past the end of the leaf.
+inline fn renumber_leaf(edit entries: [u8], link: Link, first: Rank, step: Int) {
+  if link.is_branch() { return }
+  for done in 0..link.size() by block_size {
+    edit bytes = entries[link.ranks_start() + done * column_bytes..][..block_size * column_bytes]
+    left = i32.wrap(link.size() - done)
+    var ranks = [u32(0); block_size]
+    for k in 0..block_size { ranks[k] = bytes.load_le32(4 * k) }
+    for k in 0..block_size {
+      ranks[k] +%= if (ranks[k] >= first) & (i32(k) < left) { u32.wrap(step) } else { 0 }
+    }
+
+    for k in 0..block_size { bytes.store_le32(4 * k, ranks[k]) }
+  }
 }
 
 // Drops the entries of leaves that have been replaced.
 pub fn Forest.pack(edit self) {
-  var entries = List<Rank>(), sketches = List<u8>()
-  entries.reserve(@entry_count)
-  sketches.reserve(@sketches.size)
-  for at in 0..@roots.size + @children.size {
-    edit link = if at < @roots.size { @roots[at] } else { @children[at - @roots.size] }
-    if link.is_branch() or link == empty_leaf { continue }
-    (start, size) = (link.at(), link.size())
-    link = Link.leaf(entries.size, size)
-    entries.extend(@entries[start..][..size])
-    sketches.extend(@sketches[start * sketch_bytes..][..size * sketch_bytes])
-  }
+  var packed = List<u8>()
+  packed.reserve(@entries.size)
+  move_leaves(edit @roots, @entries, edit packed)
+  move_leaves(edit @children, @entries, edit packed)
+  @entry_count = packed.size / entry_bytes
+  packed.grow_by(spare_bytes, 0)
+  @entries = packed
+}
 
-  @entry_count = entries.size
-  entries.grow_by(spare_entries, u32(0))
-  sketches.grow_by(spare_bytes, 0)
-  @entries = entries
-  @sketches = sketches
+fn move_leaves(edit links: [Link], from: [u8], edit to: List<u8>) {
+  for edit link in links {
+    if link.is_branch() or link == empty_leaf { continue }
+    bytes = from[link.at() * entry_bytes..][..link.size() * entry_bytes]
+    link = Link.leaf(to.size / entry_bytes, link.size())
+    to.extend(bytes)
+  }
 }
 
 // Gives back the room that the lists reserved as they grew, which the budget doesn't allow for.
 pub fn Forest.trim(edit self) {
   @points.shrink_to_fit()
-  @parts_by_byte.shrink_to_fit()
   @children.shrink_to_fit()
   @entries.shrink_to_fit()
-  @sketches.shrink_to_fit()
 }
 
 pub fn Forest.longest_leaf(self) -> Int { max(longest_among(@roots), longest_among(@children)) }

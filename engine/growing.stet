@@ -1,6 +1,6 @@
 // Grows trees by cutting their longest leaves, for as long as the memory budget lasts.
 import ./cuts { Cut, PartCount, best_cut, max_parts }
-import ./forest { Forest, Place, bytes_for, exact_bytes, rows_for, rows_per_shortcut }
+import ./forest { Forest, Place, bytes_for, exact_bytes, rows_for, rows_per_grid }
 import ./grouping { Groups }
 import ./hiding { visible }
 import ./rules { Range, Rank, RuleTable }
@@ -76,9 +76,7 @@ pub fn grow(edit forest: Forest, table: RuleTable, take buds: List<Bud>, options
 
     entry_count = others + split.entry_count()
     branch = forest.put_branch(bud.place, split.cut)
-    if bud.place is :root(tree) and split.pick is some(pick) {
-      forest.put_shortcut(tree, Grid { pick, cut: split.cut })
-    }
+    if bud.place is :root(tree) and split.pick is some(pick) { forest.mark_grid(tree, pick) }
 
     for part, ranks in split.parts {
       invariant forest.entry_count + entries_in(waiting.items())
@@ -121,7 +119,7 @@ fn split_that_fits(
         and grid_for(table, scale, bud, leaf_size, rival: finest) is some(grid) {
       var split = Split.new(table, bud, grid.cut)
       split.pick = grid.pick
-      if fits(rows_for(split.cut) + rows_per_shortcut, split.entry_count()) { return split }
+      if fits(rows_for(split.cut) + rows_per_grid, split.entry_count()) { return split }
     }
 
     split = Split.new(table, bud, finest.joined(table, bud.ranks, _ => full_leaf(leaf_size)))

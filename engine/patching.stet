@@ -17,7 +17,7 @@ pub fn with_headroom(options: Options) -> Options {
 // Puts a rule in a tree. The table already has it, and the forest still has the old ranks.
 pub fn add(edit forest: Forest, table: RuleTable, tree: Size, rank: Rank, options: Options)
     fails OutOfRoom {
-  forest.renumber(other => other + u32(other >= rank))
+  forest.renumber(rank, 1)
   change = Change { tree, region: table.ranges_of(rank), leaving: none, arriving: [rank] }
   buds = reopen(edit forest, table, change, options)
   regrow(edit forest, table, buds, options)
@@ -38,7 +38,7 @@ pub fn drop(
   buds =
     reopen(edit forest, table, Change { tree, region, leaving: rank, arriving: beneath }, options)
   regrow(edit forest, table, buds, options)
-  forest.renumber(other => other - u32(other > rank))
+  forest.renumber(rank + 1, -1)
 }
 
 fn overlap(a: [Range], b: [Range]) -> Bool {
@@ -80,7 +80,7 @@ fn reopen(edit forest: Forest, table: RuleTable, change: Change, options: Option
       continue
     }
 
-    ranks = changed_leaf(table, forest.leaf(link), visit, change.leaving) else continue
+    ranks = changed_leaf(table, forest.ranks(link), visit, change.leaving) else continue
     entry_count += ranks.size - link.size()
 
     // Giving up at once keeps the buds from growing far past the budget.

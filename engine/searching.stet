@@ -1,8 +1,8 @@
 // The search that walks the trees, and the most comparisons that it can take.
 import ./cuts { max_parts }
-import ./forest { Forest, Link, Shortcut, most_usual_blocks }
+import ./forest { Forest, Link, most_usual_blocks }
 import ./rules { FieldCount, Rank, RuleTable }
-import ./sketches { Digest, Lowest, block_size, comparisons_per_digest, probes_per_sketch }
+import ./sketches { Digest, Grid, Lowest, block_size, comparisons_per_digest, probes_per_sketch }
 
 const comparisons_per_step = max_parts
 
@@ -12,7 +12,17 @@ const comparisons_per_block = block_size * (probes_per_sketch + 1)
 // The way into a tree that has rules. Every search of it takes at least so many steps, and then
 // tests at least so many blocks, even where it needs fewer. That's faster than stopping, which the
 // processor can't predict.
-data Route { root: Link, shortcut: Shortcut?, steps: Size, blocks: u16 }
+data Route {
+  root: Link,
+  // If the root is a grid, this gives its part for each value of one byte of the digest.
+  is_grid: Bool = false,
+  pick: u8 = 0,
+  parts: [u8; 256] = [0; 256],
+  steps: u32 = 0,
+  blocks: u16 = 1,
+  // A link whose word is below this is a leaf, and needs nothing more than its first block.
+  plain_below: u64 = 0,
+}
 
 // What a search needs to know about a forest. It's worked out again after each edit.
 pub type Plan { routes: List<Route> = [], pub readonly worst_case: Int = 0 }
@@ -23,14 +33,18 @@ pub fn Plan.empty() -> Plan { Plan {} }
 pub fn Plan.new(forest: Forest, field_count: FieldCount) -> Plan {
   var plan = Plan {}
   for tree, root in forest.roots {
-    shortcut: Shortcut? = forest.shortcuts.first_where(each => each.tree == tree)
-    census = Census.new(forest, if shortcut is none { [root] } else { forest.children_of(root) })
+    var route = Route { root }
+    if forest.picks[tree] is some(pick) {
+      parts = forest.scale.parts_by_byte(Grid { pick, cut: forest.cut(root) })
+      route = Route { root, is_grid: true, pick, parts }
+    }
+
+    census = Census.new(forest, if route.is_grid { forest.children_of(root) } else { [root] })
     if census.by_depth.sum() == 0 { continue }
-    route = Route {
-      root,
-      shortcut,
-      steps: usual(census.by_depth),
-      blocks: u16(usual(census.by_blocks)),
+    route.steps = u32(usual(census.by_depth))
+    route.blocks = u16(usual(census.by_blocks))
+    if route.steps == 0 and route.blocks == 1 {
+      route.plain_below = Link.leaf(0, block_size + 1).word
     }
 
     var most = 0
@@ -132,11 +146,15 @@ pub inline fn Plan.search(
   }
 
   for route in @routes {
-    (leaf, steps) = descend(forest, route, digest, input)
-    if is_counted {
-      comparisons += steps * comparisons_per_step + Int(route.blocks) * comparisons_per_block
+    link = route.start(forest, digest)
+    if is_counted { comparisons += Int(route.blocks) * comparisons_per_block }
+    if link.word < route.plain_below {
+      forest.block(link, 0).sift(digest, edit lowest)
+      continue
     }
 
+    (leaf, steps) = route.descend(forest, link, input)
+    if is_counted { comparisons += steps * comparisons_per_step }
     forest.block(leaf, 0).sift(digest, edit lowest)
     var first: u32 = block_size
     while first < Int(route.blocks) * block_size {
@@ -147,7 +165,7 @@ pub inline fn Plan.search(
     while first < leaf.size() {
       block = forest.block(leaf, first)
       if is_counted { comparisons += comparisons_per_least + 1 }
-      if block.ranks[0] > least(lowest) { break }
+      if block.rank(0) > least(lowest) { break }
       if is_counted { comparisons += comparisons_per_block }
       block.sift(digest, edit lowest)
       first += block_size
@@ -178,16 +196,16 @@ simd fn Plan.try_each(self, forest: Forest, table: RuleTable, input: [Int]) -> S
   digest = forest.scale.digest(input)
   var best = no_match, comparisons = comparisons_per_digest(input.size)
   for route in @routes {
-    (leaf, steps) = descend(forest, route, digest, input)
+    (leaf, steps) = route.descend(forest, route.start(forest, digest), input)
     comparisons += steps * comparisons_per_step
     for first in 0..leaf.size() by block_size {
       block = forest.block(leaf, u32(first))
       comparisons += 1
-      if block.ranks[0] >= best { break }
+      if block.rank(0) >= best { break }
       comparisons += comparisons_per_block
       var candidates = block.passed(digest)
       while candidates != 0 {
-        rank = block.ranks[candidates.trailing_zeros()]
+        rank = block.rank(candidates.trailing_zeros())
         comparisons += 1
         if rank >= best { break }
         comparisons += 2 * input.size
@@ -204,21 +222,20 @@ simd fn Plan.try_each(self, forest: Forest, table: RuleTable, input: [Int]) -> S
   Search { rank: if best == no_match { none } else { best }, comparisons }
 }
 
-// Returns the input's leaf, and how many steps it took to get there.
-inline fn descend(forest: Forest, route: Route, digest: Digest, input: [Int]) -> (Link, Int) {
-  var link = if route.shortcut is some(shortcut) {
-    forest.child_by(shortcut, digest)
-  } else {
-    route.root
-  }
+inline fn Route.start(self, forest: Forest, digest: Digest) -> Link {
+  if not @is_grid { return @root }
+  forest.children[@root.first_child() + @parts[digest[@pick & 63]]]
+}
 
-  var steps = route.steps
-  for _ in 0..route.steps {
+// Returns the input's leaf, and how many steps it took to get there.
+inline fn Route.descend(self, forest: Forest, start: Link, input: [Int]) -> (Link, Int) {
+  var link = start, steps = Int(@steps)
+  for _ in 0..@steps {
     // At a leaf, this takes a step from the forest's first cut, and throws it away.
-    at_leaf = link.word >> 63
-    branch = Link { word: link.word & ~at_leaf }
+    at_branch = u64.wrap(Int.wrap(link.word) >> 63)
+    branch = Link { word: link.word & at_branch }
     child = forest.child_for(branch, input[branch.field()])
-    link.word = (link.word & at_leaf) | (child.word & ~at_leaf)
+    link.word = (child.word & at_branch) | (link.word & ~at_branch)
   }
 
   while link.is_branch() {

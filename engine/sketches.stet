@@ -189,20 +189,24 @@ pub const probes_per_sketch = 4
 // 255 to 0. The probes that cost least are the most worth having.
 data Probe { pick: u8 = 0, low: u8 = 0, width: u8 = 255, cost: F64 = F64.infinity() }
 
-pub const sketch_bytes = 3 * probes_per_sketch
+// A leaf's entries are in four columns, one after another: their probes' picks, lows and widths,
+// and their ranks.
+pub const column_bytes = 4
+pub const entry_bytes = 4 * column_bytes
 
-// Writes the sketches of a leaf's rules: all the picks, then all the lows, then all the widths.
-pub fn Scale.write(self, table: RuleTable, cell: [Range], ranks: [u32], edit out: [u8]) {
-  require out.size == ranks.size * sketch_bytes
+pub fn Scale.write(self, table: RuleTable, cell: [Range], ranks: [Rank], edit out: [u8]) {
+  require out.size == ranks.size * entry_bytes
 
-  stride = ranks.size * probes_per_sketch
+  stride = ranks.size * column_bytes
   for entry, rank in ranks {
+    at = entry * column_bytes
     for number, probe in @sketch(table.ranges_of(rank), cell) {
-      at = entry * probes_per_sketch + number
-      out[at] = probe.pick
-      out[stride + at] = probe.low
-      out[2 * stride + at] = probe.width
+      out[at + number] = probe.pick
+      out[stride + at + number] = probe.low
+      out[2 * stride + at + number] = probe.width
     }
+
+    out.store_le32(3 * stride + at, rank)
   }
 }
 
@@ -263,16 +267,20 @@ pub const block_size = 32
 const vector_size = 16
 
 // A stretch of a leaf's entries. It's read whole, though only the first `size` are the leaf's, and
-// that may be none of them. `stride` is the distance from a pick to its low, and on to its width.
-pub data Block { ranks: [Rank], sketches: [u8], stride: Size, size: i32 }
+// that may be none of them. `stride` is the distance from one column to the next.
+pub data Block { bytes: [u8], stride: Size, size: i32 }
+
+pub inline fn Block.rank(self, entry: Size) -> Rank {
+  @bytes.load_le32(3 * @stride + entry * column_bytes)
+}
 
 // Returns four bytes for each entry in one half of the block, which are all 0 if the digest passes.
 inline fn Block.misses(self, digest: Digest, half: Size) -> [u8; 64] {
   var misses = [u8(0); 64]
   for k in 0..64 {
     at = 64 * half + k
-    above_low = digest[@sketches[at] & 63] -% @sketches[@stride + at]
-    misses[k] = above_low.saturating_sub(@sketches[2 * @stride + at])
+    above_low = digest[@bytes[at] & 63] -% @bytes[@stride + at]
+    misses[k] = above_low.saturating_sub(@bytes[2 * @stride + at])
   }
 
   misses
@@ -298,9 +306,12 @@ pub inline fn Block.sift(self, digest: Digest, edit lowest: Lowest) {
   for half in 0..2 {
     misses = @misses(digest, half)
     first = vector_size * half
+    var bytes = [u8(0); 64], ranks = [u32(0); vector_size]
+    for k in 0..64 { bytes[k] = @bytes[3 * @stride + 64 * half + k] }
+    for k in 0..vector_size { ranks[k] = bytes.load_le32(4 * k) }
     for k in 0..vector_size {
       is_passed = (misses.load_le32(4 * k) == 0) & (i32(first + k) < @size)
-      lowest[k] = if is_passed { min(lowest[k], @ranks[first + k]) } else { lowest[k] }
+      lowest[k] = if is_passed { min(lowest[k], ranks[k]) } else { lowest[k] }
     }
   }
 }

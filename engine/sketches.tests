@@ -5,12 +5,12 @@ import ./rules { Rule }
 fn passed_by(rules: [Rule], input: [Int]) -> u32 {
   table = RuleTable.new(input.size, rules)
   scale = Scale.new(table)
-  var bytes = List.filled((rules.size + block_size) * sketch_bytes, u8(0))
+  var bytes = List.filled((rules.size + block_size) * entry_bytes, u8(0))
   ranks = List.filled_by(rules.size, rank => u32(rank))
   cell = List.filled(input.size, Range.any())
-  scale.write(table, cell, ranks, edit bytes[..rules.size * sketch_bytes])
-  stride = rules.size * probes_per_sketch
-  Block { ranks, sketches: bytes, stride, size: i32(rules.size) }.passed(scale.digest(input))
+  scale.write(table, cell, ranks, edit bytes[..rules.size * entry_bytes])
+  stride = rules.size * column_bytes
+  Block { bytes, stride, size: i32(rules.size) }.passed(scale.digest(input))
 }
 
 test "an input that matches a rule passes its sketch" (ends: [(Int, Int); 6], value: Int) {
