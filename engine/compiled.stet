@@ -39,31 +39,45 @@ pub fn Compiled.insert(edit self, rule: Rule) {
   claim @table.is_with(old @table, rule, (old @table).place_for(rule.priority))
 
   rank = @table.insert(rule)
-  tree = @groups.insert(@table, rank)
-  var has_room = true
-  patching.add(edit @forest, @table, tree, rank, @options) catch _ { has_room = false }
-  @finish_edit(has_room)
+  @groups.insert(rank)
+  @forest.renumber(rank, 1)
+  @finish_edit(is_patched: @place(rank))
 }
+
+// Puts a rule in its tree, unless it's buried. Returns false if there's no room.
+fn Compiled.place(edit self, rank: Rank) -> Bool {
+  tree = @groups.place(@table, rank) else return true
+  patching.add(edit @forest, @table, tree, rank, @options) catch _ { return false }
+  true
+}
+
+// If a removal uncovers more rules than this, it's quicker to cut afresh than to place each.
+const max_uncovered = 64
 
 pub fn Compiled.remove(edit self, rank: Rank) {
   claim @is_settled()
   claim @table.is_without(old @table, rank)
 
-  tree = @groups.tree_of(rank)
-  var has_room = true
-  patching.drop(edit @forest, @table, tree, @groups.members(tree), rank, @options) catch _ {
-    has_room = false
+  var is_patched = true
+  if @groups.tree_of(rank) is some(tree) {
+    patching.drop(edit @forest, @table, tree, @groups.members(tree), rank, @options) catch _ {
+      is_patched = false
+    }
   }
 
+  ranges = @table.ranges_of(rank).list()
   @table.remove(rank)
-  @groups.remove(rank)
-  @finish_edit(has_room)
+  @forest.renumber(rank + 1, -1)
+  uncovered = @groups.remove(@table, rank, ranges)
+  is_patched = is_patched and uncovered.size <= max_uncovered
+  for other in uncovered { is_patched = is_patched and @place(other) }
+  @finish_edit(is_patched)
 }
 
-fn Compiled.finish_edit(edit self, has_room: Bool) {
+fn Compiled.finish_edit(edit self, is_patched: Bool) {
   claim @is_settled()
 
-  if has_room and @bytes() <= @options.usable_bytes() {
+  if is_patched and @bytes() <= @options.usable_bytes() {
     @edits_since_built += 1
     @plan = Plan.new(@forest, @table.field_count)
     if not @is_worn() { return }

@@ -1,6 +1,7 @@
 // Decides which tree each rule goes in. A rule that's broad in a field is copied by nearly every
 // cut of that field, so each tree but the last has a field of its own, and takes the rules that are
 // narrowest in it. The last takes the rules that are broad in all of those, and may be empty.
+import ./burying { Covers, contains }
 import ./cuts { count_below, edges_inside, sample_of }
 import ./rules { Range, Rank, RuleTable }
 
@@ -9,7 +10,12 @@ pub type Groups {
   fields: List<Size> = [],
   // The tree of each rule, by rank.
   trees: List<u32> = [],
+  covers: Covers = Covers.empty(),
+  widest: Share = 0,
 }
+
+// Stands for the tree of a rule that's in none.
+const buried: u32 = 0xffff_ffff
 
 pub fn Groups.empty() -> Groups { Groups {} }
 
@@ -17,33 +23,42 @@ pub fn Groups.empty() -> Groups { Groups {} }
 pub fn Groups.new(table: RuleTable, leaf_size: Int) -> Groups {
   claim result.rule_count() == table.size()
 
-  pool = List.filled_by(table.size(), rank => u32(rank))
-  if pool.size <= leaf_size { return Groups { trees: List.filled(pool.size, u32(0)) } }
-
-  var columns = List.filled_by(table.field_count, field => Column.new(table, pool, field))
-  var chosen = List<Column>()
-  var best = Column {
-    field: 0,
-    held: List.filled(pool.size, whole),
-    crossed: List.filled(pool.size, whole),
+  (covers, pool) = Covers.new(table)
+  field_count = if pool.size > leaf_size { table.field_count } else { 0 }
+  all_columns = List.filled_by(field_count, field => Column.new(table, pool, field))
+  widest = widest_narrow(all_columns, pool.size)
+  columns = choose_columns(all_columns, pool.size, widest, leaf_size)
+  var trees = List.filled(table.size(), buried)
+  for at, rank in pool {
+    trees[rank] = u32(narrowest(columns.size, widest, tree => columns[tree].crossed[at]))
   }
 
-  while columns.find_max_by(column => column.gain_over(best)) is some(at) {
+  Groups { fields: columns.map(column => column.field), trees, covers, widest }
+}
+
+fn choose_columns(
+  take columns: List<Column>,
+  rule_count: Size,
+  widest: Share,
+  leaf_size: Int,
+) -> List<Column> {
+  var chosen = List<Column>()
+  unparted = List.filled(rule_count, whole)
+  var best = Column { field: 0, held: unparted, crossed: unparted }
+  while columns.find_max_by(column => column.gain_over(best, widest)) is some(at) {
     column = columns.remove(at)
-    if not column.is_worth_a_tree(best, leaf_size, is_first: chosen.is_empty()) { break }
-    for rank in pool {
-      if is_broad(column.crossed[rank]) { continue }
-      best.held[rank] = min(best.held[rank], column.held[rank])
-      best.crossed[rank] = min(best.crossed[rank], column.crossed[rank])
+    if not column.is_worth_a_tree(best, widest, leaf_size, is_first: chosen.is_empty()) { break }
+    for rule, crossed in column.crossed {
+      if crossed > widest { continue }
+      best.held[rule] = min(best.held[rule], column.held[rule])
+      best.crossed[rule] = min(best.crossed[rule], crossed)
     }
 
     chosen.push(column)
   }
 
   // A tie goes to the earlier tree, so that one which could take every rule does.
-  chosen.sort_by(column => column.crossed.sum(share => Int(share)))
-  trees = pool.map(rank => u32(narrowest(chosen.size, tree => chosen[tree].crossed[rank])))
-  Groups { fields: chosen.map(column => column.field), trees }
+  chosen.sorted_by(column => column.crossed.sum(share => Int(share)))
 }
 
 // A share of the edges in one field, which are the places where its rules start and stop. A range's
@@ -55,14 +70,26 @@ const whole: Share = 1024
 
 const sample_size = 512
 
-fn is_broad(crossed: Share) -> Bool { crossed > whole / 4 }
+// A rule is broad in a field if it crosses more than this share. Where rules are piled deep, the
+// broad ones hide most of what's under them, so more of the others gain by joining them.
+fn widest_narrow(columns: [Column], rule_count: Size) -> Share {
+  var volumes = List.filled(rule_count, 1.0)
+  for column in columns {
+    for rule, edit volume in volumes { volume *= F64(column.crossed[rule]) / F64(whole) }
+  }
+
+  if volumes.sum() > deep_pile { whole / 16 } else { whole / 4 }
+}
+
+// How many rules match a typical input, where they count as piled deep.
+const deep_pile = 24.0
 
 // Returns the tree in whose field a rule crosses the least, or the last tree if it's broad in all.
-inline fn narrowest(field_count: Size, crossed: fn(Size) -> Share) -> Size {
+inline fn narrowest(field_count: Size, widest: Share, crossed: fn(Size) -> Share) -> Size {
   var best = field_count, least = whole
   for tree in 0..field_count {
     share = crossed(tree)
-    if share < least and not is_broad(share) { (best, least) = (tree, share) }
+    if share < least and share <= widest { (best, least) = (tree, share) }
   }
 
   best
@@ -106,10 +133,10 @@ fn inner_edges(table: RuleTable, pool: [Rank], field: Size) -> List<Int> {
 }
 
 // How much further this field would part the rules than the best of the chosen ones does.
-fn Column.gain_over(self, best: Column) -> Int {
+fn Column.gain_over(self, best: Column, widest: Share) -> Int {
   var gain = 0
   for rank, held in @held {
-    if not is_broad(@crossed[rank]) { gain += max(Int(best.held[rank]) - held, 0) }
+    if @crossed[rank] <= widest { gain += max(Int(best.held[rank]) - held, 0) }
   }
 
   gain
@@ -117,12 +144,18 @@ fn Column.gain_over(self, best: Column) -> Int {
 
 // The last tree can be cut along this field too, so the field needs a tree of its own only to spare
 // the other trees a lot of copies, or to leave out many rules that are broad in it.
-fn Column.is_worth_a_tree(self, best: Column, leaf_size: Int, is_first: Bool) -> Bool {
+fn Column.is_worth_a_tree(
+  self,
+  best: Column,
+  widest: Share,
+  leaf_size: Int,
+  is_first: Bool,
+) -> Bool {
   var spared = 0, taken = 0, left = 0
   for rank, crossed in @crossed {
-    if not is_broad(best.crossed[rank]) {
+    if best.crossed[rank] <= widest {
       spared += max(Int(best.crossed[rank]) - crossed, 0)
-    } else if is_broad(crossed) {
+    } else if crossed > widest {
       left += 1
     } else {
       taken += 1
@@ -141,22 +174,50 @@ pub spec fn Groups.count_before(self, tree: Int) -> Int { @trees.count(home => h
 
 pub fn Groups.tree_count(self) -> Size { @fields.size + 1 }
 
-// Finds the tree for a rule that's just been put in the table, by the same test as in `new`.
-pub fn Groups.insert(edit self, table: RuleTable, rank: Rank) -> Size {
+// Takes note of a rule that's just been put in the table. It's in no tree until it's placed.
+pub fn Groups.insert(edit self, rank: Rank) {
+  @trees.insert(rank, buried)
+  @covers.insert(rank)
+}
+
+// Chooses a tree for a rule that's in none, by the same test as in `new`, or returns none if it's
+// buried.
+pub fn Groups.place(edit self, table: RuleTable, rank: Rank) -> Size? {
+  if @covers.buries(table, rank) { return none }
+
   pool = List.filled_by(table.size(), each => u32(each))
-  tree = narrowest(@fields.size, each => {
+  tree = narrowest(@fields.size, @widest, each => {
     edges = inner_edges(table, pool, @fields[each])
     range = table.ranges_of(rank)[@fields[each]]
     share_of(count_below(edges, range.high) - count_below(edges, range.low), edges.size)
   })
 
-  @trees.insert(rank, u32(tree))
+  @trees[rank] = u32(tree)
   tree
 }
 
-pub fn Groups.tree_of(self, rank: Rank) -> Size { @trees[rank] }
+pub fn Groups.tree_of(self, rank: Rank) -> Size? {
+  if @trees[rank] == buried { none } else { @trees[rank] }
+}
 
-pub fn Groups.remove(edit self, rank: Rank) { @trees.remove(rank) }
+// Forgets a rule that's been taken out of the table, and returns the rules that only it buried.
+// Those have to be placed.
+pub fn Groups.remove(edit self, table: RuleTable, rank: Rank, ranges: [Range]) -> List<Rank> {
+  @trees.remove(rank)
+  var uncovered = List<Rank>()
+  if not @covers.remove(rank) { return uncovered }
+
+  for number in rank..@trees.size {
+    other = u32(number)
+    if @trees[other] == buried
+        and contains(ranges, table.ranges_of(other))
+        and not @covers.buries(table, other) {
+      uncovered.push(other)
+    }
+  }
+
+  uncovered
+}
 
 // Returns a tree's rules in priority order.
 pub fn Groups.members(self, tree: Size) -> List<Rank> {

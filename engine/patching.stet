@@ -14,17 +14,16 @@ pub fn with_headroom(options: Options) -> Options {
   Options { ..options, memory_budget: options.usable_bytes() - options.usable_bytes() / 8 }
 }
 
-// Puts a rule in a tree. The table already has it, and the forest still has the old ranks.
+// Puts a rule in a tree. The table has it, and the forest's ranks agree with the table's.
 pub fn add(edit forest: Forest, table: RuleTable, tree: Size, rank: Rank, options: Options)
     fails OutOfRoom {
-  forest.renumber(rank, 1)
   change = Change { tree, region: table.ranges_of(rank), leaving: none, arriving: [rank] }
   buds = reopen(edit forest, table, change, options)
   regrow(edit forest, table, buds, options)
 }
 
 // Takes a rule out of its tree, whose rules are `members`, and brings back any that it hid. The
-// table still has the rule, and the forest is left with the ranks that it will have without it.
+// table still has the rule.
 pub fn drop(
   edit forest: Forest,
   table: RuleTable,
@@ -38,7 +37,6 @@ pub fn drop(
   buds =
     reopen(edit forest, table, Change { tree, region, leaving: rank, arriving: beneath }, options)
   regrow(edit forest, table, buds, options)
-  forest.renumber(rank + 1, -1)
 }
 
 fn overlap(a: [Range], b: [Range]) -> Bool {

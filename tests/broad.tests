@@ -43,3 +43,20 @@ test "a broad rule that's inserted later isn't copied to every leaf" {
   expect classifier.memory_used() == before
   expect classifier.lookup([999]) == 999 and classifier.lookup([1000]) == -1
 }
+
+test "rules that a broad one buries cost nothing, and come back when it's removed" {
+  count = each(3, 40, 500)
+  points = List.filled_by(count, id => Rule { id, ranges: [Range.only(id)] })
+  covers = List.filled_by(2, n => Rule { id: -1 - n, priority: 1, ranges: [Range(-n, count - n)] })
+  later = Rule { id: count, ranges: [Range(count - 1, count)] }
+  inputs = List.filled_by(count + 4, n => [n - 2] + List<Int>())
+  var classifier = Classifier.new(1, covers + points, Options { leaf_size: 4 })
+  classifier.insert(later)
+  expect classifier.memory_used() == 0 and classifier.longest_leaf() == 2
+  expect_promises(classifier, covers + points + [later], inputs)
+
+  _ = classifier.remove(-1)
+  expect_promises(classifier, [covers[1]] + points + [later], inputs)
+  _ = classifier.remove(-2)
+  expect_promises(classifier, points + [later], inputs)
+}

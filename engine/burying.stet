@@ -1,0 +1,68 @@
+// A rule that's wholly inside an earlier one can't win anywhere, so no tree needs it. Within a
+// tree, a rule is only hidden by that tree's own rules, and this lets a broad one bury those of
+// every tree.
+import ./rules { Range, Rank, RuleTable }
+
+// Comparing every pair would take quadratic time, so each rule is only compared with this many of
+// the broadest before it.
+const max_candidates = 64
+
+// The rules that bury others. Each buried rule is inside an earlier one of these.
+pub type Covers { ranks: List<Rank> = [] }
+
+pub fn Covers.empty() -> Covers { Covers {} }
+
+data Candidate { rank: Rank, breadth: F64, is_used: Bool = false }
+
+// Returns the covers, and the rules that they don't bury.
+pub fn Covers.new(table: RuleTable) -> (Covers, List<Rank>) {
+  var covers = Covers {}, kept = List<Rank>(), broadest = List<Candidate>()
+  for number in 0..table.size() {
+    rank = u32(number)
+    ranges = table.ranges_of(rank)
+    if edit broadest.first_where(each => contains(table.ranges_of(each.rank), ranges))
+        is some(cover) {
+      if not replace(edit cover.is_used, true) { covers.ranks.push(cover.rank) }
+      continue
+    }
+
+    kept.push(rank)
+    breadth = ranges.sum(range => (F64(range.high) - F64(range.low) + 1.0).ln())
+    broadest.insert(broadest.partition_point(each => each.breadth >= breadth), Candidate {
+      rank,
+      breadth,
+    })
+
+    broadest.truncate(max_candidates)
+  }
+
+  (covers, kept)
+}
+
+pub fn Covers.buries(self, table: RuleTable, rank: Rank) -> Bool {
+  ranges = table.ranges_of(rank)
+  @ranks.any(cover => cover < rank and contains(table.ranges_of(cover), ranges))
+}
+
+// Makes room for a rule that's just been put in the table.
+pub fn Covers.insert(edit self, rank: Rank) {
+  for edit cover in @ranks { cover += u32(cover >= rank) }
+}
+
+// Forgets a rule that's been taken out of the table, and returns whether it was a cover.
+pub fn Covers.remove(edit self, rank: Rank) -> Bool {
+  was_cover = @ranks.has(rank)
+  @ranks.retain(cover => cover != rank)
+  for edit cover in @ranks { cover -= u32(cover > rank) }
+  was_cover
+}
+
+pub fn contains(outer: [Range], inner: [Range]) -> Bool {
+  require outer.size == inner.size
+
+  for field, range in inner {
+    if (range.low < outer[field].low) | (range.high > outer[field].high) { return false }
+  }
+
+  true
+}
