@@ -60,7 +60,7 @@ pub fn Compiled.remove(edit self, rank: Rank) {
 
   var is_patched = true
   if @groups.tree_of(rank) is some(tree) {
-    patching.drop(edit @forest, @table, tree, @groups.members(tree), rank, @options) catch _ {
+    patching.drop(edit @forest, @table, tree, @groups, rank, @options) catch _ {
       is_patched = false
     }
   }

@@ -1,6 +1,6 @@
 // Trees of cuts, laid out in flat lists.
 import masks
-import ./cuts { Cut, max_parts }
+import ./cuts { Cut, count_below, max_parts }
 import ./rules { Range, Rank, RuleTable }
 import ./sketches { Block, Scale, block_size, column_bytes, entry_bytes }
 
@@ -200,23 +200,41 @@ inline fn renumber_leaf(edit entries: [u8], link: Link, first: Rank, step: Int) 
   }
 }
 
-// Drops the entries of leaves that have been replaced.
-pub fn Forest.pack(edit self) {
-  var packed = List<u8>()
-  packed.reserve(@entries.size)
-  move_leaves(edit @roots, @entries, edit packed)
-  move_leaves(edit @children, @entries, edit packed)
-  @entry_count = packed.size / entry_bytes
-  packed.grow_by(spare_bytes, 0)
-  @entries = packed
+// Empties some leaves, and closes the gaps that their entries leave.
+pub fn Forest.clear_leaves(edit self, places: [Place]) {
+  var gaps = List<Link>()
+  for place in places {
+    if @link_at(place) != empty_leaf { gaps.push(@link_at(place)) }
+    @set_link(place, empty_leaf)
+  }
+
+  gaps.sort_by_int(gap => gap.at())
+  starts = gaps.map(gap => gap.at())
+
+  // How far an entry moves, by the number of gaps before it.
+  var distances: List<Int> = [0]
+  for number, gap in gaps {
+    start = gap.at() + gap.size()
+    end = starts.get(number + 1) else @entry_count
+    distance = distances[number] + gap.size()
+    @entries.copy_items(
+      start * entry_bytes,
+      (start - distance) * entry_bytes,
+      (end - start) * entry_bytes,
+    )
+    distances.push(distance)
+  }
+
+  move_leaves(edit @roots, starts, distances)
+  move_leaves(edit @children, starts, distances)
+  @entry_count -= distances[gaps.size]
+  @entries.truncate(@entry_count * entry_bytes + spare_bytes)
 }
 
-fn move_leaves(edit links: [Link], from: [u8], edit to: List<u8>) {
+fn move_leaves(edit links: [Link], starts: [Int], distances: [Int]) {
   for edit link in links {
     if link.is_branch() or link == empty_leaf { continue }
-    bytes = from[link.at() * entry_bytes..][..link.size() * entry_bytes]
-    link = Link.leaf(to.size / entry_bytes, link.size())
-    to.extend(bytes)
+    link = Link.leaf(link.at() - distances[count_below(starts, link.at())], link.size())
   }
 }
 

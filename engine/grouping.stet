@@ -100,21 +100,28 @@ inline fn narrowest(field_count: Size, widest: Share, crossed: fn(Size) -> Share
 data Column { field: Size, crossed: List<Share>, held: List<Share> }
 
 fn Column.new(table: RuleTable, pool: [Rank], field: Size) -> Column {
-  edges = inner_edges(table, pool, field)
-  var column = Column { field, crossed: [], held: [] }
-  for rank in pool {
+  edges = inner_edges(table, sample_of(pool, sample_size), field)
+  var column = Column {
+    field,
+    crossed: List.filled(pool.size, whole),
+    held: List.filled(pool.size, whole),
+  }
+
+  if edges.is_empty() { return column }
+
+  for rule, rank in pool {
     range = table.ranges_of(rank)[field]
+    if range.low <= edges[0] and range.high > edges[edges.size - 1] { continue }
     start = count_below(edges, range.low)
     end = count_below(edges, range.high)
-    before = if range.low == Int.min_value() { 0 } else { count_below(edges, range.low - 1) }
-    after = if range.high == Int.max_value() {
-      edges.size
-    } else {
-      count_below(edges, range.high + 1)
-    }
 
-    column.crossed.push(share_of(end - start, edges.size))
-    column.held.push(share_of(after - before, edges.size))
+    // A range's own edges are seldom in the sample, unless many rules share them.
+    has_low = start > 0 and edges[start - 1] == range.low - 1
+    has_high = end < edges.size and edges[end] == range.high
+    before = if has_low { count_below(edges, range.low - 1) } else { start }
+    after = if has_high { count_below(edges, range.high + 1) } else { end }
+    column.crossed[rule] = share_of(end - start, edges.size)
+    column.held[rule] = share_of(after - before, edges.size)
   }
 
   column
@@ -125,10 +132,9 @@ fn share_of(count: Int, total: Size) -> Share {
 }
 
 // Returns the edges of a sample of the rules, without the outermost, which are the wildcards'.
-fn inner_edges(table: RuleTable, pool: [Rank], field: Size) -> List<Int> {
-  sample = sample_of(pool, sample_size)
-  var lows = sample.map(rank => table.ranges_of(rank)[field].low)
-  var highs = sample.map(rank => table.ranges_of(rank)[field].high)
+fn inner_edges(table: RuleTable, sample: [Rank], field: Size) -> List<Int> {
+  lows = sample.map(rank => table.ranges_of(rank)[field].low)
+  highs = sample.map(rank => table.ranges_of(rank)[field].high)
   edges_inside(table, sample, field, Range(lows.min() else 0, highs.max() else 0))
 }
 
@@ -185,9 +191,9 @@ pub fn Groups.insert(edit self, rank: Rank) {
 pub fn Groups.place(edit self, table: RuleTable, rank: Rank) -> Size? {
   if @covers.buries(table, rank) { return none }
 
-  pool = List.filled_by(table.size(), each => u32(each))
+  sample = sample_of(List.filled_by(table.size(), each => u32(each)), sample_size)
   tree = narrowest(@fields.size, @widest, each => {
-    edges = inner_edges(table, pool, @fields[each])
+    edges = inner_edges(table, sample, @fields[each])
     range = table.ranges_of(rank)[@fields[each]]
     share_of(count_below(edges, range.high) - count_below(edges, range.low), edges.size)
   })
@@ -217,6 +223,34 @@ pub fn Groups.remove(edit self, table: RuleTable, rank: Rank, ranges: [Range]) -
   }
 
   uncovered
+}
+
+// Returns the later rules of a rule's tree that overlap it, which are the ones that it could hide.
+pub fn Groups.beneath(self, table: RuleTable, rank: Rank) -> List<Rank> {
+  tree = @trees[rank]
+  region = table.ranges_of(rank)
+
+  // The tree's own field rules out nearly all of them, so there's seldom a jump to mispredict.
+  field = if tree < @fields.size { @fields[tree] } else { 0 }
+  extent = region[field]
+  var found = List<Rank>()
+  for other in Int(rank) + 1..@trees.size {
+    is_near =
+      (@trees[other] == tree) & meet(table.ranges[other * table.field_count + field], extent)
+    if is_near and overlap(table.ranges_of(u32(other)), region) { found.push(u32(other)) }
+  }
+
+  found
+}
+
+fn meet(a: Range, b: Range) -> Bool { (a.low <= b.high) & (b.low <= a.high) }
+
+fn overlap(a: [Range], b: [Range]) -> Bool {
+  for field, range in a {
+    if not meet(range, b[field]) { return false }
+  }
+
+  true
 }
 
 // Returns a tree's rules in priority order.

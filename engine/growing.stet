@@ -45,7 +45,13 @@ pub fn build(table: RuleTable, groups: Groups, options: Options) -> Forest {
 
 // Puts each bud in the forest, as a leaf or as a subtree. The longest is always cut first, since
 // it's the one that sets the worst case.
-pub fn grow(edit forest: Forest, table: RuleTable, take buds: List<Bud>, options: Options) {
+pub fn grow(
+  edit forest: Forest,
+  table: RuleTable,
+  take buds: List<Bud>,
+  options: Options,
+  is_edit: Bool = false,
+) {
   // It only goes over the budget if the buds already did.
   spec limit = max(
     options.memory_budget,
@@ -65,6 +71,14 @@ pub fn grow(edit forest: Forest, table: RuleTable, take buds: List<Bud>, options
       split_that_fits(table, forest.scale, bud, options.leaf_size, (rows, entries) => {
         bytes_for(forest.row_count + rows, others + entries, table.size()) <= budget
       })
+    } else if is_edit
+        and cheap_split(table, bud) is some(split)
+        and bytes_for(
+          forest.row_count + rows_for(split.cut),
+          others + split.entry_count(),
+          table.size(),
+        ) <= budget {
+      split
     } else {
       none
     }
@@ -122,11 +136,31 @@ fn split_that_fits(
       if fits(rows_for(split.cut) + rows_per_grid, split.entry_count()) { return split }
     }
 
-    split = Split.new(table, bud, finest.joined(table, bud.ranks, _ => full_leaf(leaf_size)))
+    // Where so many rules cross that a block would be mostly copies, parts grow to the leaf size.
+    full = full_leaf(leaf_size)
+    cut = finest.joined(table, bud.ranks, crossing => if crossing > full * 2 / 3 {
+      leaf_size
+    } else {
+      full
+    })
+
+    split = Split.new(table, bud, cut)
     if fits(rows_for(split.cut), split.entry_count()) { return split }
   }
 
   none
+}
+
+// A leaf that an edit has pushed into a second block is cut if that copies few rules. Otherwise
+// searches would stumble on it, and a few more edits would raise the worst case enough to wear out
+// all the trees.
+fn cheap_split(table: RuleTable, bud: Bud) -> Split? {
+  size = bud.ranks.size
+  if size != block_size + 1 or bud.place is :root(_) { return none }
+
+  cut = try best_cut(table, bud.cell, bud.ranks, 4)
+  split = Split.new(table, bud, cut.joined(table, bud.ranks, _ => block_size * 3 / 4))
+  if split.entry_count() <= size + size / 4 { split } else { none }
 }
 
 // Parts are joined up to this size, which fits one block and leaves room for a few more rules.

@@ -1,5 +1,6 @@
 // Within a cell, a rule is hidden if one that comes before it matches every input that it does. It
 // can't win there, so the cell's leaf doesn't need it.
+import masks
 import ./rules { Range, Rank, RuleTable }
 
 // Comparing every pair would take quadratic time in a crowded cell, so only this many of its first
@@ -7,7 +8,7 @@ import ./rules { Range, Rank, RuleTable }
 const max_hiders = 32
 
 // Leaves out hidden rules. The ranks have to be in rising order, and to overlap the cell.
-pub fn visible(table: RuleTable, cell: [Range], ranks: [Rank]) -> List<Rank> {
+pub simd fn visible(table: RuleTable, cell: [Range], ranks: [Rank]) -> List<Rank> {
   claim result.size <= ranks.size
 
   // For any input in the cell, a rule that matches is kept, or else an earlier one that matches is.
@@ -17,7 +18,7 @@ pub fn visible(table: RuleTable, cell: [Range], ranks: [Rank]) -> List<Rank> {
     }
   }
 
-  var kept = List<Rank>()
+  var kept = List<Rank>(), columns = List.filled(cell.size, Ends {})
   for done, rank in ranks {
     invariant every above in kept { ranks[..done].has(above) }
     invariant every input: [Int] {
@@ -27,15 +28,50 @@ pub fn visible(table: RuleTable, cell: [Range], ranks: [Rank]) -> List<Rank> {
     }
 
     ranges = table.ranges_of(rank)
-    if kept.first_items(max_hiders).any(above => hides(table.ranges_of(above), ranges, cell)) {
+    above = first_around(columns, ranges, cell)
+    if above < min(kept.size, max_hiders) and hides(table.ranges_of(kept[above]), ranges, cell) {
       continue
     }
 
+    if kept.size < max_hiders { note_ends(edit columns, kept.size, ranges) }
     kept.push(rank)
     if hides(ranges, cell, cell) { break }  // It fills the cell, so it hides all that follow.
   }
 
   kept
+}
+
+// The ends of each hider's range in one field.
+data Ends {
+  lows: [Int; max_hiders] = [Int.max_value(); max_hiders],
+  highs: [Int; max_hiders] = [Int.min_value(); max_hiders],
+}
+
+fn note_ends(edit columns: [Ends], hider: Size, ranges: [Range]) {
+  for field, edit ends in columns {
+    ends.lows[hider] = ranges[field].low
+    ends.highs[hider] = ranges[field].high
+  }
+}
+
+// Tests all the hiders at once, and returns the first that seems to hide a rule, or else
+// max_hiders. That's only a suggestion, and `hides` decides.
+inline fn first_around(columns: [Ends], ranges: [Range], cell: [Range]) -> Size {
+  var ruled_out: u32 = 0
+  for field, ends in columns {
+    low = max(ranges[field].low, cell[field].low)
+    high = min(ranges[field].high, cell[field].high)
+    for half in 0..2 {
+      first = 16 * half
+      misses = masks.bitmask_x16(k => ends.lows[first + k] > low)
+        | masks.bitmask_x16(k => high > ends.highs[first + k])
+      ruled_out |= u32(misses) << first
+    }
+
+    if ruled_out == u32.max_value() { break }
+  }
+
+  (~ruled_out).trailing_zeros()
 }
 
 // Whether the part of `lower` that's in the cell is all inside `upper`.

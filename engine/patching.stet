@@ -1,11 +1,11 @@
 // Carries an edit into a tree, by growing again only the leaves that the edited rule reaches.
 import ./forest { Forest, bytes_for }
+import ./grouping { Groups }
 import ./growing { Bud, Options, grow }
 import ./hiding { visible }
 import ./rules { Range, Rank, RuleTable }
 
-// The edit's copies of rules don't fit the budget. The forest is left half changed, and has to be
-// built again.
+// The edit's copies of rules don't fit the budget. The forest has to be built again.
 pub data OutOfRoom {}
 
 // Once there have been edits, cuts leave an eighth of the budget for the copies that later ones
@@ -18,40 +18,31 @@ pub fn with_headroom(options: Options) -> Options {
 pub fn add(edit forest: Forest, table: RuleTable, tree: Size, rank: Rank, options: Options)
     fails OutOfRoom {
   change = Change { tree, region: table.ranges_of(rank), leaving: none, arriving: [rank] }
-  buds = reopen(edit forest, table, change, options)
+  buds = reopen(forest, table, change, options)
   regrow(edit forest, table, buds, options)
 }
 
-// Takes a rule out of its tree, whose rules are `members`, and brings back any that it hid. The
+// Takes a rule out of its tree, and brings back any that it hid. The
 // table still has the rule.
 pub fn drop(
   edit forest: Forest,
   table: RuleTable,
   tree: Size,
-  members: [Rank],
+  groups: Groups,
   rank: Rank,
   options: Options,
 ) fails OutOfRoom {
   region = table.ranges_of(rank)
-  beneath = members.filter(other => other > rank and overlap(table.ranges_of(other), region))
-  buds =
-    reopen(edit forest, table, Change { tree, region, leaving: rank, arriving: beneath }, options)
+  beneath = groups.beneath(table, rank)
+  buds = reopen(forest, table, Change { tree, region, leaving: rank, arriving: beneath }, options)
   regrow(edit forest, table, buds, options)
-}
-
-fn overlap(a: [Range], b: [Range]) -> Bool {
-  for field, range in a {
-    if range.high < b[field].low or b[field].high < range.low { return false }
-  }
-
-  true
 }
 
 // Only the answers inside the region change. The arriving rules are in priority order.
 data Change { tree: Size, region: [Range], leaving: Rank?, arriving: List<Rank> }
 
-// Empties each leaf that the change alters, and returns what it should hold as a bud.
-fn reopen(edit forest: Forest, table: RuleTable, change: Change, options: Options) -> List<Bud>
+// Returns a bud for each leaf that the change alters, with what it should hold.
+fn reopen(forest: Forest, table: RuleTable, change: Change, options: Options) -> List<Bud>
     fails OutOfRoom {
   var buds = List<Bud>(), entry_count = forest.entry_count
   everywhere = List.filled(table.field_count, Range.any())
@@ -86,7 +77,6 @@ fn reopen(edit forest: Forest, table: RuleTable, change: Change, options: Option
       fail OutOfRoom {}
     }
 
-    forest.put_leaf(table, visit.place, visit.cell, [])
     buds.push(Bud { ..visit, ranks })
   }
 
@@ -110,6 +100,6 @@ fn changed_leaf(table: RuleTable, leaf: [Rank], visit: Bud, leaving: Rank?) -> L
 
 fn regrow(edit forest: Forest, table: RuleTable, take buds: List<Bud>, options: Options) {
   if buds.is_empty() { return }
-  forest.pack()
-  grow(edit forest, table, buds, with_headroom(options))
+  forest.clear_leaves(buds.map(bud => bud.place))
+  grow(edit forest, table, buds, with_headroom(options), is_edit: true)
 }

@@ -2,7 +2,7 @@
 // of 64 bytes, and each entry of a leaf has a sketch of its rule: four probes, each a range on one
 // byte of the digest. An input that matches a rule always passes its sketch, and few others do.
 import masks
-import ./cuts { Cut }
+import ./cuts { Cut, edges_inside, sample_of }
 import ./rules { Range, Rank, RuleTable }
 
 // Each of up to 16 fields has a lane of the digest. A lane's bytes are four windows on the field's
@@ -35,8 +35,7 @@ pub fn Scale.new(table: RuleTable) -> Scale {
   for lane, field in copy scale.fields {
     if scale.fields[..lane].has(field) { continue }
     span = span_of(table, field) else continue
-    var coarsest = 0
-    while (i128(span.high) >> coarsest) - (i128(span.low) >> coarsest) > 255 { coarsest += 1 }
+    coarsest = coarsest_shift(span)
     dropped = max(coarsest - 24, 0)
     scale.lows[lane] = span.low
     scale.highs[lane] = span.high
@@ -99,7 +98,36 @@ fn span_of(table: RuleTable, field: Size) -> Range? {
     }
   }
 
-  if first < last { Range(first, last) } else { none }
+  if first >= last { return none }
+  span = Range(first, last)
+  usual = without_outliers(table, field, hull, span)
+  if usual != span or table.ranges.chunks(table.field_count).any(ranges => ranges[field] == hull) {
+    return usual
+  }
+
+  // With no wildcard, an input that's beyond every rule can be ruled out too, if there's room for
+  // it.
+  step = 1 << coarsest_shift(span)
+  wider = Range(hull.low.saturating_sub(step), hull.high.saturating_add(step))
+  if coarsest_shift(wider) == coarsest_shift(span) { wider } else { span }
+}
+
+// A few rules that are far from the rest would leave the others with no bits that differ.
+fn without_outliers(table: RuleTable, field: Size, hull: Range, span: Range) -> Range {
+  sample = sample_of(List.filled_by(table.size(), rank => u32(rank)), 512)
+  edges = edges_inside(table, sample, field, hull)
+  if edges.is_empty() { return span }
+
+  spared = edges.size / 64
+  core = Range(edges[spared], edges[edges.size - 1 - spared] + 1)
+  if coarsest_shift(span) - coarsest_shift(core) > 8 { core } else { span }
+}
+
+// How many low bits have to be dropped for a span to have at most 256 values.
+fn coarsest_shift(span: Range) -> Int {
+  var shift = 0
+  while (i128(span.high) >> shift) - (i128(span.low) >> shift) > 255 { shift += 1 }
+  shift
 }
 
 // Bringing a value within its span takes two.
@@ -160,7 +188,7 @@ pub data Grid { pick: u8, cut: Cut }
 // Returns the finest grid on each field that has a lane.
 pub fn Scale.grids(self) -> List<Grid> {
   @lanes.map(lane => {
-    shift = @coarsest_shift(lane)
+    shift = @grid_shift(lane)
     first = @lows[lane] >> shift
     points = List.filled_by((@highs[lane] >> shift) - first, n => ((first + n + 1) << shift) - 1)
     Grid { pick: u8((lane + 1) * windows_per_lane - 1), cut: Cut { field: @fields[lane], points } }
@@ -170,7 +198,7 @@ pub fn Scale.grids(self) -> List<Grid> {
 // Returns the grid's part for each value of its byte.
 pub fn Scale.parts_by_byte(self, grid: Grid) -> [u8; 256] {
   lane = Int(grid.pick) / windows_per_lane
-  shift = @coarsest_shift(lane)
+  shift = @grid_shift(lane)
   var parts = [u8(0); 256]
   for code in (@lows[lane] >> shift)..=(@highs[lane] >> shift) {
     parts[u8.wrap(code)] = u8(grid.cut.part_for(code << shift))
@@ -179,7 +207,7 @@ pub fn Scale.parts_by_byte(self, grid: Grid) -> [u8; 256] {
   parts
 }
 
-fn Scale.coarsest_shift(self, lane: Size) -> Int {
+fn Scale.grid_shift(self, lane: Size) -> Int {
   Int(@dropped_bits[lane]) + Int(@shifts[windows_per_lane - 1][lane])
 }
 
@@ -221,28 +249,35 @@ fn Scale.sketch(self, ranges: [Range], cell: [Range]) -> [Probe; probes_per_sket
     range = Range(max(whole.low, extent.low), min(whole.high, extent.high))
     if range == extent { continue }
 
-    var best = [Probe {}; 2]
+    var probes = [Probe {}; windows_per_lane], best = 0
     for window in 0..windows_per_lane {
       shift = Int(@shifts[window][lane])
       width = (range.high >> shift) - (range.low >> shift)
       room = min((extent.high >> shift) - (extent.low >> shift), 255)
       if width >= room { continue }
-      pick = u8(lane * windows_per_lane + window)
-      share = F64(width + 1) / F64(room + 1)
-      offer(edit best, Probe {
-        pick,
+      probes[window] = Probe {
+        pick: u8(lane * windows_per_lane + window),
         low: u8.wrap(range.low >> shift),
         width: u8(width),
-        cost: share,
-      })
+        cost: F64(width + 1) / F64(room + 1),
+      }
+
+      if probes[window].cost < probes[best].cost { best = window }
     }
 
-    offer(edit chosen, best[0])
-    exact_share = F64(range.high - range.low + 1) / F64(extent.high - extent.low + 1)
-    offer(edit chosen, Probe {
-      ..best[1],
-      cost: 1.0 + max(best[1].cost, exact_share / best[0].cost),
-    })
+    // Of the field's other windows, the finest comes first, since it's truest to the range's ends.
+    offer(edit chosen, probes[best])
+    var turn = 1.0
+    for window, probe in probes {
+      if window == best
+          or probe.width == 255
+          or probe.cost + turn >= chosen[probes_per_sketch - 1].cost {
+        continue
+      }
+
+      offer(edit chosen, Probe { ..probe, cost: probe.cost + turn })
+      turn += 1.0
+    }
   }
 
   chosen

@@ -38,14 +38,16 @@ test "a plain scan tests each block of sketches" {
   expect classifier.lookup_counted([10]).comparisons == usual + 16 + 2
 }
 
-// The far rule stretches the scale until sketches can't tell the others apart, so a miss tries
-// every rule of its leaf.
+// The far rules stretch the scale until sketches can't tell the others apart, so a miss tries
+// every rule of its leaf. The first pass then stops after four blocks, since something has passed.
 test "the worst case of a single tree isn't overstated" {
   memory_budget = each(200, 2000, 100_000)
-  rules = fence() + [Rule { id: -1, ranges: [Range.only(1 << 62)] }]
+  rules =
+    fence() + List.filled_by(50, n => Rule { id: -1 - n, ranges: [Range.only((1 << 62) + n)] })
   classifier = Classifier.new(1, rules, Options { memory_budget, leaf_size: 4 })
   counts = List.filled_by(10_000, value => classifier.lookup_counted([value]).comparisons)
-  expect counts.max() == classifier.worst_case()
+  skipped_blocks = classifier.longest_leaf().ceil_div(32) - 4
+  expect counts.max() == classifier.worst_case() - max((16 + 160) * skipped_blocks - 16, 0)
 }
 
 test "with enough memory, every leaf is short" (fields: WorldFields, count: u8, seed: Int) {
