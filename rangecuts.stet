@@ -78,7 +78,9 @@ fn check_ranges(rule: Rule, field_count: FieldCount) fails Problem {
 pub simd fn Classifier.lookup(self, input: [Int]) -> Int? {
   require input.size == @field_count()
   claim if result is some(id) {
-    any rank, each in @compiled.table.ids { each == id and @compiled.table.accepts(rank, input) }
+    any rank, each in @compiled.table.ids {
+      each == id and @compiled.table.accepts(u32(rank), input)
+    }
   }
 
   search = @compiled.plan.search(@compiled.forest, @compiled.table, input, is_counted: false)

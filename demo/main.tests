@@ -5,7 +5,7 @@ test "the demo quotes each parcel, before and after its edits" {
   code = with Console = edit stdout, Log = FakeLog.new() { main() }
   expect code == 0
   expect stdout.out.utf8_lossy() == """
-    A lookup takes at most 707 comparisons.
+    A lookup takes at most 757 comparisons.
     40 g, 20 cm, to 12000: letter
     25000 g, 150 cm, to 12000: local van
     25000 g, 150 cm, to 80331: freight

@@ -12,27 +12,24 @@ pub type Covers { ranks: List<Rank> = [] }
 
 pub fn Covers.empty() -> Covers { Covers {} }
 
-data Candidate { rank: Rank, breadth: F64, is_used: Bool = false }
+data Candidate { rank: Rank, ranges: List<Range>, breadth: F64, is_used: Bool = false }
 
 // Returns the covers, and the rules that they don't bury.
 pub fn Covers.new(table: RuleTable) -> (Covers, List<Rank>) {
   var covers = Covers {}, kept = List<Rank>(), broadest = List<Candidate>()
+  var ranges = List.filled(table.field_count, Range.any())
   for number in 0..table.size() {
     rank = u32(number)
-    ranges = table.ranges_of(rank)
-    if edit broadest.first_where(each => contains(table.ranges_of(each.rank), ranges))
-        is some(cover) {
+    table.read(rank, edit ranges)
+    if edit broadest.first_where(each => contains(each.ranges, ranges)) is some(cover) {
       if not replace(edit cover.is_used, true) { covers.ranks.push(cover.rank) }
       continue
     }
 
     kept.push(rank)
     breadth = ranges.sum(range => (F64(range.high) - F64(range.low) + 1.0).ln())
-    broadest.insert(broadest.partition_point(each => each.breadth >= breadth), Candidate {
-      rank,
-      breadth,
-    })
-
+    at = broadest.partition_point(each => each.breadth >= breadth)
+    if at < max_candidates { broadest.insert(at, Candidate { rank, ranges, breadth }) }
     broadest.truncate(max_candidates)
   }
 

@@ -65,7 +65,7 @@ pub fn Compiled.remove(edit self, rank: Rank) {
     }
   }
 
-  ranges = @table.ranges_of(rank).list()
+  ranges = @table.ranges_of(rank)
   @table.remove(rank)
   @forest.renumber(rank + 1, -1)
   uncovered = @groups.remove(@table, rank, ranges)

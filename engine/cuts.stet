@@ -47,7 +47,7 @@ pub fn Cut.part_of(self, cell: [Range], part: Size) -> List<Range> {
 pub fn Cut.distribute(self, table: RuleTable, ranks: [Rank]) -> List<List<Rank>> {
   var parts = List.filled(@part_count(), List<Rank>())
   for rank in ranks {
-    range = table.ranges_of(rank)[@field]
+    range = table.range(rank, @field)
     for part in @part_for(range.low)..=@part_for(range.high) { parts[part].push(rank) }
   }
 
@@ -60,7 +60,7 @@ data Tally { starts: Int = 0, ends: Int = 0 }
 fn Cut.tallies(self, table: RuleTable, ranks: [Rank]) -> List<Tally> {
   var tallies = List.filled(@part_count(), Tally {})
   for rank in ranks {
-    range = table.ranges_of(rank)[@field]
+    range = table.range(rank, @field)
     tallies[@part_for(range.low)].starts += 1
     tallies[@part_for(range.high)].ends += 1
   }
@@ -128,7 +128,7 @@ pub fn edges_inside(table: RuleTable, ranks: [Rank], field: Size, extent: Range)
   var edges = List<Int>()
   edges.reserve(2 * ranks.size)
   for rank in ranks {
-    range = table.ranges_of(rank)[field]
+    range = table.range(rank, field)
     if range.low > extent.low { edges.push(range.low - 1) }
     if range.high < extent.high { edges.push(range.high) }
   }

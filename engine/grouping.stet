@@ -110,7 +110,7 @@ fn Column.new(table: RuleTable, pool: [Rank], field: Size) -> Column {
   if edges.is_empty() { return column }
 
   for rule, rank in pool {
-    range = table.ranges_of(rank)[field]
+    range = table.range(rank, field)
     if range.low <= edges[0] and range.high > edges[edges.size - 1] { continue }
     start = count_below(edges, range.low)
     end = count_below(edges, range.high)
@@ -133,8 +133,8 @@ fn share_of(count: Int, total: Size) -> Share {
 
 // Returns the edges of a sample of the rules, without the outermost, which are the wildcards'.
 fn inner_edges(table: RuleTable, sample: [Rank], field: Size) -> List<Int> {
-  lows = sample.map(rank => table.ranges_of(rank)[field].low)
-  highs = sample.map(rank => table.ranges_of(rank)[field].high)
+  lows = sample.map(rank => table.range(rank, field).low)
+  highs = sample.map(rank => table.range(rank, field).high)
   edges_inside(table, sample, field, Range(lows.min() else 0, highs.max() else 0))
 }
 
@@ -194,7 +194,7 @@ pub fn Groups.place(edit self, table: RuleTable, rank: Rank) -> Size? {
   sample = sample_of(List.filled_by(table.size(), each => u32(each)), sample_size)
   tree = narrowest(@fields.size, @widest, each => {
     edges = inner_edges(table, sample, @fields[each])
-    range = table.ranges_of(rank)[@fields[each]]
+    range = table.range(rank, @fields[each])
     share_of(count_below(edges, range.high) - count_below(edges, range.low), edges.size)
   })
 
@@ -235,8 +235,7 @@ pub fn Groups.beneath(self, table: RuleTable, rank: Rank) -> List<Rank> {
   extent = region[field]
   var found = List<Rank>()
   for other in Int(rank) + 1..@trees.size {
-    is_near =
-      (@trees[other] == tree) & meet(table.ranges[other * table.field_count + field], extent)
+    is_near = (@trees[other] == tree) & meet(table.range(u32(other), field), extent)
     if is_near and overlap(table.ranges_of(u32(other)), region) { found.push(u32(other)) }
   }
 

@@ -19,6 +19,7 @@ pub simd fn visible(table: RuleTable, cell: [Range], ranks: [Rank]) -> List<Rank
   }
 
   var kept = List<Rank>(), columns = List.filled(cell.size, Ends {})
+  var ranges = copy cell, upper = copy cell
   for done, rank in ranks {
     invariant every above in kept { ranks[..done].has(above) }
     invariant every input: [Int] {
@@ -27,10 +28,11 @@ pub simd fn visible(table: RuleTable, cell: [Range], ranks: [Rank]) -> List<Rank
       }
     }
 
-    ranges = table.ranges_of(rank)
+    table.read(rank, edit ranges)
     above = first_around(columns, ranges, cell)
-    if above < min(kept.size, max_hiders) and hides(table.ranges_of(kept[above]), ranges, cell) {
-      continue
+    if above < min(kept.size, max_hiders) {
+      table.read(kept[above], edit upper)
+      if hides(upper, ranges, cell) { continue }
     }
 
     if kept.size < max_hiders { note_ends(edit columns, kept.size, ranges) }

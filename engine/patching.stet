@@ -17,7 +17,8 @@ pub fn with_headroom(options: Options) -> Options {
 // Puts a rule in a tree. The table has it, and the forest's ranks agree with the table's.
 pub fn add(edit forest: Forest, table: RuleTable, tree: Size, rank: Rank, options: Options)
     fails OutOfRoom {
-  change = Change { tree, region: table.ranges_of(rank), leaving: none, arriving: [rank] }
+  region = table.ranges_of(rank)
+  change = Change { tree, region, leaving: none, arriving: [rank] }
   buds = reopen(forest, table, change, options)
   regrow(edit forest, table, buds, options)
 }

@@ -1,4 +1,5 @@
 // The rules themselves, stored once each and in priority order.
+import ./packing { PackedRanges, width_for }
 
 // The values from low to high, including both.
 pub data Range { low: Int, high: Int }
@@ -31,7 +32,7 @@ pub type RuleTable {
   pub readonly field_count: FieldCount,
   pub readonly ids: List<Int>,
   pub readonly priorities: List<Int>,
-  pub readonly ranges: List<Range>,
+  ranges: PackedRanges,
 }
   claim @priorities.size == @ids.size and @ranges.size == @ids.size * @field_count
   claim every later in 0..@priorities.size {
@@ -44,8 +45,10 @@ pub fn RuleTable.new(field_count: FieldCount, rules: [Rule]) -> RuleTable {
   claim every rule in rules { result.ids.has(rule.id) }
 
   order = rules.sorted_indexes((a, b) => a.priority > b.priority)
-  var ranges = List<Range>()
-  for at in order { ranges.extend(rules[at].ranges) }
+  var width: packing.Width = 1
+  for rule in rules { width = max(width, width_for(rule.ranges)) }
+  var ranges = PackedRanges.new(width, rules.size * field_count)
+  for at in order { ranges.insert(ranges.size, rules[at].ranges) }
 
   ids = order.map(at => rules[at].id)
   RuleTable { field_count, ids, priorities: order.map(at => rules[at].priority), ranges }
@@ -53,9 +56,24 @@ pub fn RuleTable.new(field_count: FieldCount, rules: [Rule]) -> RuleTable {
 
 pub fn RuleTable.size(self) -> Size { @ids.size }
 
-pub fn RuleTable.ranges_of(self, rank: Rank) -> [Range] {
-  start = Int(rank) * @field_count
-  @ranges[start..start + @field_count]
+pub inline fn RuleTable.range(self, rank: Rank, field: Int) -> Range {
+  @ranges.get(Int(rank) * @field_count + field)
+}
+
+pub fn RuleTable.ranges_of(self, rank: Rank) -> List<Range> {
+  List.filled_by(@field_count, field => @range(rank, field))
+}
+
+// Does the same without allocating.
+pub inline fn RuleTable.read(self, rank: Rank, edit ranges: [Range]) {
+  require ranges.size == @field_count
+
+  for field, edit range in ranges { range = @range(rank, field) }
+}
+
+// Returns every rule's range in one field.
+pub fn RuleTable.column(self, field: Size) -> List<Range> {
+  List.filled_by(@size(), rank => @range(u32(rank), field))
 }
 
 pub fn RuleTable.rule(self, rank: Rank) -> Rule {
@@ -77,7 +95,7 @@ pub fn RuleTable.insert(edit self, rule: Rule) -> Rank {
   at = @place_for(rule.priority)
   @ids.insert(at, rule.id)
   @priorities.insert(at, rule.priority)
-  @ranges.replace_range(at * @field_count, at * @field_count, rule.ranges)
+  @ranges.insert(at * @field_count, rule.ranges)
   u32(at)
 }
 
@@ -88,75 +106,35 @@ pub fn RuleTable.remove(edit self, rank: Rank) {
   @ids.remove(rank)
   @priorities.remove(rank)
   start = Int(rank) * @field_count
-  @ranges.remove_range(start, start + @field_count)
+  @ranges.remove(start, start + @field_count)
 }
 
-// Makes two comparisons for each field. Stopping at the first miss would make fewer, but the
-// processor can't predict where that will be.
 pub inline fn RuleTable.matches(self, rank: Rank, input: [Int]) -> Bool {
   require input.size == @field_count
-  claim result == @accepts(rank, input)
 
-  ranges = @ranges[Int(rank) * input.size..][..input.size]
-  if input.size < 4 {
-    var is_inside = true
-    for field, value in input { is_inside = is_inside & ranges[field].has(value) }
-    return is_inside
-  }
-
-  var misses = misses_of_four(ranges, input, input.size - 4)
-  for first in 0..input.size - 4 by 4 { misses |= misses_of_four(ranges, input, first) }
-  misses == 0
-}
-
-// Returns a bit for each end of four ranges that the input is beyond.
-inline fn misses_of_four(ranges: [Range], input: [Int], first: Size) -> u8 {
-  require first + 4 <= input.size, ranges.size == input.size
-
-  var lows = [0; 4], highs = [0; 4], values = [0; 4]
-  for k in 0..4 {
-    (lows[k], highs[k], values[k]) =
-      (ranges[first + k].low, ranges[first + k].high, input[first + k])
-  }
-
-  var misses: u8 = 0
-  for k in 0..4 {
-    misses |= if (lows[k] > values[k]) | (values[k] > highs[k]) { u8(1) << k } else { 0 }
-  }
-
-  misses
+  @ranges.hold(Int(rank) * input.size, input)
 }
 
 // The claims above are written in terms of these definitions, which are never compiled.
 
 // Whether each of a rule's ranges holds the input's value for that field.
-pub spec fn RuleTable.accepts(self, rank: Int, input: [Int]) -> Bool {
-  every field, value in input {
-    @ranges.get(rank * @field_count + field) is some(range) and range.low <= value <= range.high
-  }
+pub spec fn RuleTable.accepts(self, rank: Rank, input: [Int]) -> Bool {
+  every field, value in input { @range(rank, field).low <= value <= @range(rank, field).high }
 }
 
 // Whether this is the table `before`, with a rule added after all that have at least its priority.
 pub spec fn RuleTable.is_with(self, before: RuleTable, rule: Rule, rank: Int) -> Bool {
-  start = rank * @field_count
   @field_count == before.field_count
     and 0 <= rank <= before.ids.size
-    and 0 <= start <= before.ranges.size
     and (every at, priority in before.priorities { (at < rank) == (priority >= rule.priority) })
     and @ids == before.ids[..rank] + [rule.id] + before.ids[rank..]
     and @priorities == before.priorities[..rank] + [rule.priority] + before.priorities[rank..]
-    and @ranges == before.ranges[..start] + rule.ranges + before.ranges[start..]
 }
 
 // Whether this is the table `before`, with just the rule of one rank taken out.
 pub spec fn RuleTable.is_without(self, before: RuleTable, rank: Int) -> Bool {
-  start = rank * @field_count
-  end = start + @field_count
   @field_count == before.field_count
     and 0 <= rank < before.ids.size
-    and 0 <= start
-    and end <= before.ranges.size
     and @ids == before.ids.without(rank)
     and @priorities == before.priorities.without(rank)
-    and @ranges == before.ranges[..start] + before.ranges[end..]
 }

@@ -1,6 +1,7 @@
 // The search that walks the trees, and the most comparisons that it can take.
 import ./cuts { max_parts }
 import ./forest { Forest, Link, most_usual_blocks }
+import ./packing { comparisons_to_hold }
 import ./rules { FieldCount, Rank, RuleTable }
 import ./sketches { Digest, Grid, Lowest, block_size, comparisons_per_digest, probes_per_sketch }
 
@@ -59,7 +60,7 @@ pub fn Plan.new(forest: Forest, field_count: FieldCount) -> Plan {
   if not plan.routes.is_empty() {
     plan.worst_case += 2 * comparisons_per_digest(field_count)
       + comparisons_per_least
-      + 2 * field_count
+      + comparisons_to_hold(field_count)
   }
 
   plan
@@ -71,7 +72,7 @@ fn Route.path_cost(self, depth: Int, leaf_size: Int, field_count: FieldCount) ->
   blocks = leaf_size.ceil_div(block_size)
   sifting = Int(@blocks) * comparisons_per_block
     + max(blocks - @blocks, 0) * (comparisons_per_least + 1 + comparisons_per_block)
-  trying = blocks * (1 + comparisons_per_block) + leaf_size * (1 + 2 * field_count)
+  trying = blocks * (1 + comparisons_per_block) + leaf_size * (1 + comparisons_to_hold(field_count))
   2 * max(depth, @steps) * comparisons_per_step + sifting + trying
 }
 
@@ -174,7 +175,7 @@ pub inline fn Plan.search(
 
   best = least(lowest)
   if best == no_match { return Search { rank: none, comparisons } }
-  if is_counted { comparisons += 2 * input.size }
+  if is_counted { comparisons += comparisons_to_hold(input.size) }
   if table.matches(best, input) { return Search { rank: best, comparisons } }
 
   again = @try_each(forest, table, input)
@@ -208,7 +209,7 @@ simd fn Plan.try_each(self, forest: Forest, table: RuleTable, input: [Int]) -> S
         rank = block.rank(candidates.trailing_zeros())
         comparisons += 1
         if rank >= best { break }
-        comparisons += 2 * input.size
+        comparisons += comparisons_to_hold(input.size)
         if table.matches(rank, input) {
           best = rank
           break

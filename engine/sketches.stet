@@ -57,8 +57,9 @@ fn lane_fields(table: RuleTable) -> [Size; lane_count] {
   var fields = [Size(0); lane_count]
   if count > lane_count and table.size() > 0 {
     limited = List.filled_by(count, field => {
-      hull = hull_of(table, field)
-      table.ranges.chunks(count).filter(ranges => ranges[field] != hull).size
+      column = table.column(field)
+      hull = hull_of(column)
+      column.count(range => range != hull)
     })
 
     order = limited.sorted_indexes((a, b) => a > b)
@@ -73,10 +74,10 @@ fn lane_fields(table: RuleTable) -> [Size; lane_count] {
 }
 
 // The least range that holds all of a field's. It's backward if there are no rules.
-fn hull_of(table: RuleTable, field: Size) -> Range {
+fn hull_of(column: [Range]) -> Range {
   var hull = Range(Int.max_value(), Int.min_value())
-  for ranges in table.ranges.chunks(table.field_count) {
-    hull = Range(min(hull.low, ranges[field].low), max(hull.high, ranges[field].high))
+  for range in column {
+    hull = Range(min(hull.low, range.low), max(hull.high, range.high))
   }
 
   hull
@@ -85,10 +86,10 @@ fn hull_of(table: RuleTable, field: Size) -> Range {
 // Returns the least span outside which a value's size no longer tells one rule from another, or
 // none if the rules all have the same range. So a wildcard doesn't widen it.
 fn span_of(table: RuleTable, field: Size) -> Range? {
-  hull = hull_of(table, field)
+  column = table.column(field)
+  hull = hull_of(column)
   var first = Int.max_value(), last = Int.min_value()
-  for ranges in table.ranges.chunks(table.field_count) {
-    range = ranges[field]
+  for range in column {
     if range.low > hull.low {
       (first, last) = (min(first, range.low - 1), max(last, range.low))
     }
@@ -101,9 +102,7 @@ fn span_of(table: RuleTable, field: Size) -> Range? {
   if first >= last { return none }
   span = Range(first, last)
   usual = without_outliers(table, field, hull, span)
-  if usual != span or table.ranges.chunks(table.field_count).any(ranges => ranges[field] == hull) {
-    return usual
-  }
+  if usual != span or column.has(hull) { return usual }
 
   // With no wildcard, an input that's beyond every rule can be ruled out too, if there's room for
   // it.
@@ -228,7 +227,7 @@ pub fn Scale.write(self, table: RuleTable, cell: [Range], ranks: [Rank], edit ou
   stride = ranks.size * column_bytes
   for entry, rank in ranks {
     at = entry * column_bytes
-    for number, probe in @sketch(table.ranges_of(rank), cell) {
+    for number, probe in @sketch(table, rank, cell) {
       out[at + number] = probe.pick
       out[stride + at + number] = probe.low
       out[2 * stride + at + number] = probe.width
@@ -240,12 +239,12 @@ pub fn Scale.write(self, table: RuleTable, cell: [Range], ranks: [Rank], edit ou
 
 // Chooses the probes that let the least of the cell through. No field gets a second one while
 // another that the rule limits has none, since rules often share a range in one field.
-fn Scale.sketch(self, ranges: [Range], cell: [Range]) -> [Probe; probes_per_sketch] {
+fn Scale.sketch(self, table: RuleTable, rank: Rank, cell: [Range]) -> [Probe; probes_per_sketch] {
   var chosen = [Probe {}; probes_per_sketch]
   for lane in @lanes {
     field = @fields[lane]
     extent = @scaled(lane, cell[field])
-    whole = @scaled(lane, ranges[field])
+    whole = @scaled(lane, table.range(rank, field))
     range = Range(max(whole.low, extent.low), min(whole.high, extent.high))
     if range == extent { continue }
 

@@ -33,9 +33,9 @@ test "a plain scan tests each block of sketches" {
   classifier = Classifier.new(1, fence(), Options { memory_budget: 0 })
   usual = 8 + 15 + 4 * 160
   first_pass = usual + 28 * (16 + 160)
-  expect classifier.worst_case() == first_pass + 2 + (8 + 32 * 161 + 3 * 1000)
-  expect classifier.lookup_counted([9990]).comparisons == first_pass + 2
-  expect classifier.lookup_counted([10]).comparisons == usual + 16 + 2
+  expect classifier.worst_case() == first_pass + 16 + (8 + 32 * 161 + 17 * 1000)
+  expect classifier.lookup_counted([9990]).comparisons == first_pass + 16
+  expect classifier.lookup_counted([10]).comparisons == usual + 16 + 16
 }
 
 // The far rules stretch the scale until sketches can't tell the others apart, so a miss tries

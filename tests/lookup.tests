@@ -69,8 +69,8 @@ test "a lookup counts its digest, its cuts, its sketches and the rule that it tr
   classifier = Classifier.new(2, rules, Options { memory_budget, leaf_size: 1 })
   pass = 8 + cut + 160 + 15
   expect classifier.memory_used() == memory_budget
-  expect classifier.worst_case() == pass + 4 + (8 + cut + 161 + 5)
-  expect classifier.lookup_counted([10, 0]).comparisons == pass + 4
+  expect classifier.worst_case() == pass + 16 + (8 + cut + 161 + 17)
+  expect classifier.lookup_counted([10, 0]).comparisons == pass + 16
   expect classifier.lookup_counted([5, 0]).comparisons == pass
 }
 
