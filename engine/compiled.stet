@@ -24,7 +24,7 @@ pub fn Compiled.new(take table: RuleTable, options: Options) -> Compiled {
   var compiled = Compiled {
     table,
     options,
-    forest: Forest.new(0, Scale.empty()),
+    forest: Forest.new(0, Scale.empty(), has_sketches: false),
     groups: Groups.empty(),
   }
 
@@ -32,7 +32,7 @@ pub fn Compiled.new(take table: RuleTable, options: Options) -> Compiled {
   compiled
 }
 
-pub fn Compiled.bytes(self) -> Int { @forest.bytes(@table.size()) }
+pub fn Compiled.bytes(self) -> Int { @forest.bytes(@table) }
 
 pub fn Compiled.insert(edit self, rule: Rule) {
   claim @is_settled()
@@ -104,7 +104,8 @@ fn Compiled.cut_afresh(edit self, options: Options) {
   proved require options.memory_budget <= @options.memory_budget
   claim @is_settled()
 
-  @forest = Forest.new(0, Scale.empty())  // This frees the old trees before the new ones grow.
+  // This frees the old trees before the new ones grow.
+  @forest = Forest.new(0, Scale.empty(), has_sketches: false)
   @groups = Groups.new(@table, options.leaf_size)
   @forest = growing.build(@table, @groups, options)
   @plan = Plan.new(@forest, @table.field_count)
@@ -114,5 +115,6 @@ fn Compiled.cut_afresh(edit self, options: Options) {
 
 // Holds between edits: the trees are within the budget.
 pub spec fn Compiled.is_settled(self) -> Bool {
-  exact_bytes(@forest.row_count, @forest.entry_count, @table.size()) <= @options.memory_budget
+  exact_bytes(@table, @forest.has_sketches, @forest.row_count, @forest.entry_count)
+    <= @options.memory_budget
 }

@@ -53,6 +53,8 @@ pub type Place = root(Size) | child(Size)
 // A leaf has an entry for each of its rules, in rising order of rank.
 pub type Forest {
   pub readonly scale: Scale,
+  // If the budget has no room for sketches, an entry is just a rank.
+  pub readonly has_sketches: Bool,
   pub readonly roots: List<Link>,
   // For each root that's a grid, the byte of the digest that says which part an input is in.
   pub readonly picks: List<u8?>,
@@ -63,9 +65,10 @@ pub type Forest {
   entries: List<u8>,
 }
 
-pub fn Forest.new(tree_count: Size, take scale: Scale) -> Forest {
+pub fn Forest.new(tree_count: Size, take scale: Scale, has_sketches: Bool) -> Forest {
   Forest {
     scale,
+    has_sketches,
     roots: List.filled(tree_count, empty_leaf),
     picks: List<u8?>.filled(tree_count, none),
     points: spare_rows,
@@ -73,29 +76,44 @@ pub fn Forest.new(tree_count: Size, take scale: Scale) -> Forest {
   }
 }
 
-// Each rule's first entry is free, since a plain list needs one too. That's what lets any rules fit
-// any budget.
-pub fn bytes_for(row_count: Size, entry_count: Size, rule_count: Size) -> Int {
-  claim result == exact_bytes(row_count, entry_count, rule_count)
+// The budget covers what the trees add to a plain list of the rules. That list needs a rank for
+// each rule too, which is what lets any rules fit any budget. A rule's first sketch is free only as
+// far as packing its ranges has made room for it.
+pub fn bytes_for(table: RuleTable, has_sketches: Bool, row_count: Size, entry_count: Size) -> Int {
+  claim result == exact_bytes(table, has_sketches, row_count, entry_count)
 
-  row_count * row_bytes + max(entry_count - rule_count, 0) * entry_bytes
+  added = if has_sketches {
+    entry_count * entry_bytes - table.size() * min(column_bytes + table.bytes_saved(), entry_bytes)
+  } else {
+    (entry_count - table.size()) * column_bytes
+  }
+
+  row_count * row_bytes + max(added, 0)
 }
 
-pub fn Forest.bytes(self, rule_count: Size) -> Int {
-  bytes_for(@row_count, @entry_count, rule_count)
+pub fn Forest.bytes(self, table: RuleTable) -> Int {
+  bytes_for(table, @has_sketches, @row_count, @entry_count)
 }
 
-// Where a leaf's ranks are among the entries' bytes. They're the last of its four columns.
-fn Link.ranks_start(self) -> Int { @at() * entry_bytes + 3 * @size() * column_bytes }
+fn Forest.entry_size(self) -> Int {
+  if @has_sketches { entry_bytes } else { column_bytes }
+}
+
+// Where a leaf's ranks are among the entries' bytes. They're its last column.
+fn Forest.ranks_start(self, leaf: Link) -> Int {
+  (leaf.at() + leaf.size()) * @entry_size() - leaf.size() * column_bytes
+}
+
+pub fn Forest.rank(self, leaf: Link, entry: Size) -> Rank {
+  @entries.load_le32(@ranks_start(leaf) + entry * column_bytes)
+}
 
 pub fn Forest.ranks(self, leaf: Link) -> List<Rank> {
-  List.filled_by(
-    leaf.size(),
-    entry => @entries.load_le32(leaf.ranks_start() + entry * column_bytes),
-  )
+  List.filled_by(leaf.size(), entry => @rank(leaf, entry))
 }
 
-// Returns the block that starts at one of a leaf's entries, or past its end.
+// Returns the block that starts at one of a leaf's entries, or past its end. The forest has to have
+// sketches.
 pub inline fn Forest.block(self, leaf: Link, first: u32) -> Block {
   start = leaf.at() * entry_bytes + Int(first) * column_bytes
   stride = leaf.size() * column_bytes
@@ -150,9 +168,14 @@ fn Forest.set_link(edit self, place: Place, link: Link) {
 
 pub fn Forest.put_leaf(edit self, table: RuleTable, place: Place, cell: [Range], ranks: [Rank]) {
   @set_link(place, if ranks.is_empty() { empty_leaf } else { Link.leaf(@entry_count, ranks.size) })
-  @entries.grow_by(ranks.size * entry_bytes, 0)
-  out = @entry_count * entry_bytes
-  @scale.write(table, cell, ranks, edit @entries[out..out + ranks.size * entry_bytes])
+  @entries.grow_by(ranks.size * @entry_size(), 0)
+  start = @entry_count * @entry_size()
+  if @has_sketches {
+    @scale.write(table, cell, ranks, edit @entries[start..start + ranks.size * entry_bytes])
+  } else {
+    for entry, rank in ranks { @entries.store_le32(start + entry * column_bytes, rank) }
+  }
+
   @entry_count += ranks.size
 }
 
@@ -180,16 +203,19 @@ pub fn Forest.mark_grid(edit self, tree: Size, pick: u8) {
 
 // Adds a step to each rank from the first that's given. That has to keep them in order.
 pub simd fn Forest.renumber(edit self, first: Rank, step: Int) {
-  for root in @roots { renumber_leaf(edit @entries, root, first, step) }
-  for child in @children { renumber_leaf(edit @entries, child, first, step) }
+  for at in 0..@roots.size + @children.size {
+    link = if at < @roots.size { @roots[at] } else { @children[at - @roots.size] }
+    if link.is_branch() { continue }
+    start = @ranks_start(link)
+    renumber_leaf(edit @entries[start..], link.size(), first, step)
+  }
 }
 
 // Goes a block at a time, and leaves alone what's past the end of the leaf.
-inline fn renumber_leaf(edit entries: [u8], link: Link, first: Rank, step: Int) {
-  if link.is_branch() { return }
-  for done in 0..link.size() by block_size {
-    edit bytes = entries[link.ranks_start() + done * column_bytes..][..block_size * column_bytes]
-    left = i32.wrap(link.size() - done)
+inline fn renumber_leaf(edit entries: [u8], size: Size, first: Rank, step: Int) {
+  for done in 0..size by block_size {
+    edit bytes = entries[done * column_bytes..][..block_size * column_bytes]
+    left = i32.wrap(size - done)
     var ranks = [u32(0); block_size]
     for k in 0..block_size { ranks[k] = bytes.load_le32(4 * k) }
     for k in 0..block_size {
@@ -218,9 +244,9 @@ pub fn Forest.clear_leaves(edit self, places: [Place]) {
     end = starts.get(number + 1) else @entry_count
     distance = distances[number] + gap.size()
     @entries.copy_items(
-      start * entry_bytes,
-      (start - distance) * entry_bytes,
-      (end - start) * entry_bytes,
+      start * @entry_size(),
+      (start - distance) * @entry_size(),
+      (end - start) * @entry_size(),
     )
     distances.push(distance)
   }
@@ -228,7 +254,7 @@ pub fn Forest.clear_leaves(edit self, places: [Place]) {
   move_leaves(edit @roots, starts, distances)
   move_leaves(edit @children, starts, distances)
   @entry_count -= distances[gaps.size]
-  @entries.truncate(@entry_count * entry_bytes + spare_bytes)
+  @entries.truncate(@entry_count * @entry_size() + spare_bytes)
 }
 
 fn move_leaves(edit links: [Link], starts: [Int], distances: [Int]) {
@@ -257,6 +283,13 @@ fn longest_among(links: [Link]) -> Int {
 }
 
 // The claims on the budget are written in terms of this definition, which is never compiled.
-pub spec fn exact_bytes(row_count: Int, entry_count: Int, rule_count: Int) -> Int {
-  128 * row_count + 16 * max(entry_count - rule_count, 0)
+pub spec fn exact_bytes(
+  table: RuleTable,
+  has_sketches: Bool,
+  row_count: Int,
+  entry_count: Int,
+) -> Int {
+  free = 4 * table.size()
+    + if has_sketches { table.size() * min(table.bytes_saved(), 12) } else { 0 }
+  128 * row_count + max((if has_sketches { 16 * entry_count } else { 4 * entry_count }) - free, 0)
 }

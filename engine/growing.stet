@@ -26,11 +26,17 @@ data Split { cut: Cut, parts: List<List<Rank>>, pick: u8? = none }
 // When a full cut would take more than there's room for, a coarser one may still fit.
 const part_counts: [PartCount; 3] = [max_parts, 8, 2]
 
+// With no sketches, every rule of a leaf has to be tried, so leaves are cut to this size at most.
+const bare_leaf_size = 8
+
 pub fn build(table: RuleTable, groups: Groups, options: Options) -> Forest {
   require groups.rule_count() == table.size()
-  claim exact_bytes(result.row_count, result.entry_count, table.size()) <= options.memory_budget
+  claim exact_bytes(table, result.has_sketches, result.row_count, result.entry_count)
+    <= options.memory_budget
 
-  var forest = Forest.new(groups.tree_count(), Scale.new(table))
+  // Sketches are left out if they would take over half of the budget, which the cuts need more.
+  has_sketches = bytes_for(table, true, 0, table.size()) <= options.usable_bytes() / 2
+  var forest = Forest.new(groups.tree_count(), Scale.new(table), has_sketches)
   cell = List.filled(table.field_count, Range.any())
   var buds = List<Bud>()
   for tree in 0..groups.tree_count() {
@@ -55,28 +61,40 @@ pub fn grow(
   // It only goes over the budget if the buds already did.
   spec limit = max(
     options.memory_budget,
-    exact_bytes(old forest.row_count, old forest.entry_count + entries_in(old buds), table.size()),
+    exact_bytes(
+      table,
+      old forest.has_sketches,
+      old forest.row_count,
+      old forest.entry_count + entries_in(old buds),
+    ),
   )
-  claim exact_bytes(forest.row_count, forest.entry_count, table.size()) <= limit
+  claim exact_bytes(table, forest.has_sketches, forest.row_count, forest.entry_count) <= limit
 
   budget = options.usable_bytes()
+  leaf_size = if forest.has_sketches {
+    options.leaf_size
+  } else {
+    min(options.leaf_size, bare_leaf_size)
+  }
+
   var entry_count = forest.entry_count + buds.sum(bud => bud.ranks.size)
   var waiting = Heap.of(buds, is_longer)
   while waiting.pop(is_longer) is some(bud) {
     invariant entry_count == forest.entry_count + entries_in(waiting.items())
-    invariant exact_bytes(forest.row_count, entry_count, table.size()) <= limit
+    invariant exact_bytes(table, forest.has_sketches, forest.row_count, entry_count) <= limit
 
     others = entry_count - bud.ranks.size
-    found = if bud.ranks.size > options.leaf_size {
-      split_that_fits(table, forest.scale, bud, options.leaf_size, (rows, entries) => {
-        bytes_for(forest.row_count + rows, others + entries, table.size()) <= budget
+    found = if bud.ranks.size > leaf_size {
+      split_that_fits(table, forest.scale, bud, leaf_size, (rows, entries) => {
+        bytes_for(table, forest.has_sketches, forest.row_count + rows, others + entries) <= budget
       })
     } else if is_edit
         and cheap_split(table, bud) is some(split)
         and bytes_for(
+          table,
+          forest.has_sketches,
           forest.row_count + rows_for(split.cut),
           others + split.entry_count(),
-          table.size(),
         ) <= budget {
       split
     } else {
@@ -98,7 +116,7 @@ pub fn grow(
 
       place = branch.place_of(part)
       cell = split.cut.part_of(bud.cell, part)
-      if ranks.size <= options.leaf_size {
+      if ranks.size <= leaf_size {
         forest.put_leaf(table, place, cell, ranks)
       } else {
         waiting.push(Bud { place, cell, ranks }, is_longer)

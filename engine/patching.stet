@@ -74,7 +74,8 @@ fn reopen(forest: Forest, table: RuleTable, change: Change, options: Options) ->
     entry_count += ranks.size - link.size()
 
     // Giving up at once keeps the buds from growing far past the budget.
-    if bytes_for(forest.row_count, entry_count, table.size()) > options.usable_bytes() {
+    if bytes_for(table, forest.has_sketches, forest.row_count, entry_count)
+        > options.usable_bytes() {
       fail OutOfRoom {}
     }
 

@@ -76,6 +76,9 @@ pub fn RuleTable.column(self, field: Size) -> List<Range> {
   List.filled_by(@size(), rank => @range(u32(rank), field))
 }
 
+// How many bytes less each rule takes here than with its ranges in a plain list.
+pub fn RuleTable.bytes_saved(self) -> Int { 2 * (8 - @ranges.width) * @field_count }
+
 pub fn RuleTable.rule(self, rank: Rank) -> Rule {
   Rule { id: @ids[rank], priority: @priorities[rank], ranges: @ranges_of(rank) }
 }

@@ -50,20 +50,33 @@ pub fn Plan.new(forest: Forest, field_count: FieldCount) -> Plan {
 
     var most = 0
     for depth, longest in census.longest {
-      most = max(most, route.path_cost(depth, longest, field_count))
+      cost = if forest.has_sketches {
+        route.path_cost(depth, longest, field_count)
+      } else {
+        route.bare_cost(depth, longest, field_count)
+      }
+
+      most = max(most, cost)
     }
 
     plan.routes.push(route)
     plan.worst_case += most
   }
 
-  if not plan.routes.is_empty() {
-    plan.worst_case += 2 * comparisons_per_digest(field_count)
-      + comparisons_per_least
+  if plan.routes.is_empty() { return plan }
+  plan.worst_case += comparisons_per_digest(field_count)
+  if forest.has_sketches {
+    // The first pass ends by trying one rule, and the second makes the digest again.
+    plan.worst_case += comparisons_per_least
       + comparisons_to_hold(field_count)
+      + comparisons_per_digest(field_count)
   }
 
   plan
+}
+
+fn Route.bare_cost(self, depth: Int, leaf_size: Int, field_count: FieldCount) -> Int {
+  max(depth, @steps) * comparisons_per_step + leaf_size * (1 + comparisons_to_hold(field_count))
 }
 
 // Both passes of a search go down the path and through its leaf's blocks. The second one also tries
@@ -139,6 +152,7 @@ pub inline fn Plan.search(
   claim if result.rank is some(rank) { table.accepts(rank, input) }
 
   if @routes.is_empty() { return Search { rank: none, comparisons: 0 } }
+  if not forest.has_sketches { return @try_all(forest, table, input) }
 
   digest = forest.scale.digest(input)
   var lowest: Lowest = [no_match; 16], comparisons = 0
@@ -216,6 +230,31 @@ simd fn Plan.try_each(self, forest: Forest, table: RuleTable, input: [Int]) -> S
         }
 
         candidates &= candidates - 1
+      }
+    }
+  }
+
+  Search { rank: if best == no_match { none } else { best }, comparisons }
+}
+
+// The search of a forest that has no sketches.
+simd fn Plan.try_all(self, forest: Forest, table: RuleTable, input: [Int]) -> Search {
+  require input.size == table.field_count
+  claim if result.rank is some(rank) { table.accepts(rank, input) }
+
+  digest = forest.scale.digest(input)
+  var best = no_match, comparisons = comparisons_per_digest(input.size)
+  for route in @routes {
+    (leaf, steps) = route.descend(forest, route.start(forest, digest), input)
+    comparisons += steps * comparisons_per_step
+    for entry in 0..leaf.size() {
+      rank = forest.rank(leaf, entry)
+      comparisons += 1
+      if rank >= best { break }
+      comparisons += comparisons_to_hold(input.size)
+      if table.matches(rank, input) {
+        best = rank
+        break
       }
     }
   }

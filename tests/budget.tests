@@ -1,6 +1,6 @@
 import random
 import rangecuts { Classifier, Options, Range, Rule }
-import ./model { World, WorldFields }
+import ./model { World, WorldFields, expect_promises }
 
 // A thousand rules with gaps between them, so that each is the only answer for some input.
 fn fence() -> List<Rule> {
@@ -38,16 +38,41 @@ test "a plain scan tests each block of sketches" {
   expect classifier.lookup_counted([10]).comparisons == usual + 16 + 16
 }
 
-// The far rules stretch the scale until sketches can't tell the others apart, so a miss tries
-// every rule of its leaf. The first pass then stops after four blocks, since something has passed.
+// The far rules stretch the scale until sketches can't tell the others apart, so a miss tries every
+// rule of its leaf. Only the largest budget has room for sketches.
 test "the worst case of a single tree isn't overstated" {
   memory_budget = each(200, 2000, 100_000)
   rules =
     fence() + List.filled_by(50, n => Rule { id: -1 - n, ranges: [Range.only((1 << 62) + n)] })
   classifier = Classifier.new(1, rules, Options { memory_budget, leaf_size: 4 })
   counts = List.filled_by(10_000, value => classifier.lookup_counted([value]).comparisons)
-  skipped_blocks = classifier.longest_leaf().ceil_div(32) - 4
-  expect counts.max() == classifier.worst_case() - max((16 + 160) * skipped_blocks - 16, 0)
+  expect counts.max() == classifier.worst_case()
+}
+
+// These ends take a whole Int each, so packing them makes no room for sketches.
+test "sketches are paid for if packing made no room for them, and left out if they don't fit" {
+  rules = List.filled_by(1000, id => Rule { id, ranges: [Range.only((1 << 62) + 2 * id)] })
+  inputs = List.filled_by(2001, n => [(1 << 62) + n - 1] + List<Int>())
+
+  sketched = Classifier.new(1, rules, Options { memory_budget: 24_000, leaf_size: 1000 })
+  expect sketched.memory_used() == 12 * 1000
+  expect_promises(sketched, rules, inputs)
+
+  bare = Classifier.new(1, rules, Options { memory_budget: 0 })
+  expect bare.memory_used() == 0 and bare.worst_case() == 8 + 17 * 1000
+  expect bare.lookup_counted([0]).comparisons == bare.worst_case()
+  expect_promises(bare, rules, inputs)
+
+  cut = Classifier.new(1, rules, Options { memory_budget: 10_000 })
+  expect cut.longest_leaf() <= 8
+  expect_promises(cut, rules, inputs)
+}
+
+test "a rule that widens every end doesn't push the sketches over the budget" {
+  var classifier = Classifier.new(1, fence(), Options { memory_budget: each(0, 5000, 30_000) })
+  far = Rule { id: -1, ranges: [Range.only(1 << 62)] }
+  classifier.insert(far)
+  expect_promises(classifier, fence() + [far], [[0], [6], [9995], [1 << 62]])
 }
 
 test "with enough memory, every leaf is short" (fields: WorldFields, count: u8, seed: Int) {

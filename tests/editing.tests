@@ -75,6 +75,28 @@ test "edits in a small world keep the promises" (
   }
 }
 
+// A small world's ends take a whole Int, so it has no sketches on a tight budget. These do.
+test "edits to every shape of rules keep the promises" (workload: Workload, seed: Int) {
+  var rng = random.new(seed)
+  var rules = workload.rules(edit rng, 160)
+  inputs = inputs_near(edit rng, rules, 60).chunks(workload.field_count).map(input => input.list())
+  spares = rules.split_off(150)
+  options = Options {
+    memory_budget: rng.below(1 << rng.between(8, 15)),
+    leaf_size: rng.between(2, 70),
+  }
+
+  var classifier = Classifier.new(workload.field_count, rules, options)
+  for spare in spares {
+    // The early rules are the likeliest to be hiding or burying others.
+    removed = rules.remove(rng.below(rng.between(1, rules.size)))
+    expect classifier.remove(removed.id) == removed
+    rules.push(Rule { ..spare, priority: -rng.below(150) })
+    classifier.insert(rules[rules.size - 1])
+    expect_promises(classifier, rules, inputs)
+  }
+}
+
 test "rules that arrive in order don't make a deep tree" {
   rules = List.filled_by(1500, id => Rule { id, ranges: [Range.only(id)] })
   var classifier = Classifier.new(1, [])
