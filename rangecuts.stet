@@ -79,7 +79,7 @@ pub simd fn Classifier.lookup(self, input: [Int]) -> Int? {
   require input.size == @field_count()
   claim if result is some(id) {
     any rank, each in @compiled.table.ids {
-      each == id and @compiled.table.accepts(u32(rank), input)
+      each == id and u32.of(rank) is some(place) and @compiled.table.matches(place, input)
     }
   }
 

@@ -21,9 +21,19 @@ pub fn Cut.part_for(self, value: Int) -> Size {
 
 // This is a binary search with no jumps for the processor to mispredict.
 pub inline fn count_below(sorted: [Int], value: Int) -> Size {
+  claim if sorted.is_sorted() {
+    every at, item in sorted { (at < result) == (item < value) }
+  }
+
   if sorted.is_empty() { return 0 }
   var start = 0, size = sorted.size
   while size > 1 {
+    invariant start >= 0 and size >= 1 and start + size <= sorted.size
+    invariant if sorted.is_sorted() {
+      (start == 0 or sorted[start - 1] < value)
+        and (start + size == sorted.size or sorted[start + size - 1] >= value)
+    }
+
     half = size / 2
     start += half * Int(sorted[start + half - 1] < value)
     size -= half

@@ -37,6 +37,8 @@ pub fn width_for(ranges: [Range]) -> Width {
 fn greatest_in(width: Width) -> Int { Int.max_value() >> (64 - 8 * width) }
 
 pub fn PackedRanges.new(width: Width, capacity: Size) -> PackedRanges {
+  claim result.size == 0
+
   var spread = [u8(0); 64]
   for lane in 0..8 {
     end = 2 * (lane % 4) + lane / 4
@@ -65,6 +67,7 @@ pub inline fn PackedRanges.get(self, at: Int) -> Range {
 // Widens all the ends first, if the new ones need it.
 pub fn PackedRanges.insert(edit self, at: Size, ranges: [Range]) {
   require at <= @size
+  claim @size == old @size + ranges.size
 
   width = width_for(ranges)
   if width > @width {
@@ -77,6 +80,8 @@ pub fn PackedRanges.insert(edit self, at: Size, ranges: [Range]) {
 }
 
 fn PackedRanges.put(edit self, at: Size, ranges: [Range]) {
+  claim @size == old @size + ranges.size
+
   start = 2 * @width * at
   added = 2 * @width * ranges.size
   after = 2 * @width * (@size - at)
@@ -94,6 +99,7 @@ fn PackedRanges.put(edit self, at: Size, ranges: [Range]) {
 
 pub fn PackedRanges.remove(edit self, start: Size, end: Size) {
   require start <= end <= @size
+  claim @size == old @size - (end - start)
 
   @bytes.remove_range(2 * @width * start, 2 * @width * end)
   @size -= end - start
