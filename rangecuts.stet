@@ -158,8 +158,8 @@ pub fn Classifier.field_count(self) -> FieldCount { @compiled.table.field_count 
 
 pub fn Classifier.options(self) -> Options { @compiled.options }
 
-// No lookup makes more comparisons than this, until the next edit. Passing a cut takes 32.
-// Trying a rule takes one for its priority and two for each field.
+// No lookup makes more comparisons than this, until the next edit. Each lane of a vector counts as
+// one, and README.md lists them.
 pub fn Classifier.worst_case(self) -> Int { @compiled.plan.worst_case }
 
 // The bytes that the trees add to a plain list of the rules. It's never more than the budget.
@@ -172,5 +172,5 @@ pub fn Classifier.memory_used(self) -> Int {
 // The most rules in any leaf. It's above the leaf size only if the budget ran out.
 pub fn Classifier.longest_leaf(self) -> Int { @compiled.forest.longest_leaf() }
 
-// How many trees a lookup visits. Broad rules are kept in separate ones.
+// How many trees there are. Broad rules are kept in separate ones, and a lookup skips an empty one.
 pub fn Classifier.tree_count(self) -> Size { @compiled.forest.roots.size }

@@ -1,12 +1,12 @@
 // Keeps the rules, their trees and the stated worst case in step, and decides when an edit calls
 // for new trees.
+import ./digests { Scale }
 import ./forest { Forest, exact_bytes }
 import ./grouping { Groups }
 import ./growing { Options }
 import ./patching { with_headroom }
 import ./rules { Rank, Rule, RuleTable }
 import ./searching { Plan }
-import ./sketches { Scale }
 
 pub type Compiled {
   pub readonly table: RuleTable,

@@ -1,8 +1,9 @@
 // Trees of cuts, laid out in flat lists.
 import masks
 import ./cuts { Cut, count_below, max_parts }
+import ./digests { Scale }
 import ./rules { Range, Rank, RuleTable }
-import ./sketches { Block, Scale, block_size, column_bytes, entry_bytes }
+import ./sketches { Block, block_size, column_bytes, entry_bytes, write_entries }
 
 // Refers to a leaf by its size and its first entry, or to a cut by its field and its first row.
 // It's one word, whose top bit is set for a cut, so that a search can choose between two without a
@@ -171,7 +172,13 @@ pub fn Forest.put_leaf(edit self, table: RuleTable, place: Place, cell: [Range],
   @entries.grow_by(ranks.size * @entry_size(), 0)
   start = @entry_count * @entry_size()
   if @has_sketches {
-    @scale.write(table, cell, ranks, edit @entries[start..start + ranks.size * entry_bytes])
+    write_entries(
+      @scale,
+      table,
+      cell,
+      ranks,
+      edit @entries[start..start + ranks.size * entry_bytes],
+    )
   } else {
     for entry, rank in ranks { @entries.store_le32(start + entry * column_bytes, rank) }
   }

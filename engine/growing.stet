@@ -1,10 +1,11 @@
 // Grows trees by cutting their longest leaves, for as long as the memory budget lasts.
 import ./cuts { Cut, PartCount, best_cut, max_parts }
+import ./digests { Grid, Scale }
 import ./forest { Forest, Place, bytes_for, exact_bytes, rows_for, rows_per_grid }
 import ./grouping { Groups }
 import ./hiding { visible }
 import ./rules { Range, Rank, RuleTable }
-import ./sketches { Grid, Scale, block_size }
+import ./sketches { block_size }
 
 pub type Bytes = Int where it >= 0
 pub type LeafSize = Int where it >= 1

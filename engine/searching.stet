@@ -1,9 +1,10 @@
 // The search that walks the trees, and the most comparisons that it can take.
 import ./cuts { max_parts }
+import ./digests { Digest, Grid, comparisons_per_digest }
 import ./forest { Forest, Link, most_usual_blocks }
 import ./packing { comparisons_to_hold }
 import ./rules { FieldCount, Rank, RuleTable }
-import ./sketches { Digest, Grid, Lowest, block_size, comparisons_per_digest, probes_per_sketch }
+import ./sketches { Lowest, block_size, probes_per_sketch }
 
 const comparisons_per_step = max_parts
 
