@@ -4,9 +4,13 @@
 - **Which priority wins?** SPEC.md doesn't say. Here the higher number does, and on a tie, the rule
   that was given or inserted first.
 - **Does the budget cover the rules themselves?** It can't, if no rule is lost however tight it is.
-  So it covers what the trees add to a plain list of the rules, and a budget of 0 gives a plain scan.
+  So it covers what the trees add to a plain list of the rules, and a budget of 0 gives a scan with
+  no cuts. A rule's first sketch is charged only as far as packing its ranges hasn't made room for it.
 - **What is one comparison?** Here it's one test of two numbers: an input's value against a cut or
-  against one end of a range, or one rule's place in priority order against another's.
+  against one end of a range, or one rule's place in priority order against another's. Each lane
+  of a vector counts, even one whose result is thrown away.
+- **May a leaf be shorter than the desired size?** Here `leaf_size` is the most that a leaf should
+  hold. A cell that has to be cut is cut into parts of about 28 rules or fewer, where it can be.
 
 ## Rules that must always hold
 1. A lookup gives me the same rule as a scan in priority order would, before and after any edits.
@@ -17,10 +21,14 @@
 5. An edit that's refused changes nothing.
 
 ## Other rules that a user would notice
-- A rule is only discarded as hidden when a single rule of the same tree covers it within the cell.
-  One that's covered from another tree, or by several rules together, may still take up room.
+- A rule is only discarded as hidden when a single earlier rule covers it: within a cell, one of the
+  same tree, or everywhere, one of the 64 broadest. One that's covered by several rules together may
+  still take up room.
+- With no room for sketches, leaves are cut to 8 rules or fewer, whatever the leaf size.
+- A leaf that an edit brings to 33 rules is cut if that copies few rules, even within the leaf size.
 - An edit regrows only the leaves that its rule reaches. All the trees are cut afresh, within that
   call, if the edit doesn't fit the budget, if the worst case has grown by more than half since they
-  were cut, or if the edits since then outnumber half the rules.
+  were cut, if the edits since then outnumber half the rules, or if a removal uncovers more than 64
+  rules that were in no tree.
 - A new classifier, or a `rebuild`, may spend the whole budget on cuts. An edit leaves an eighth of it
   for the copies that later edits make.
