@@ -5,7 +5,7 @@ pub module
 
 import ./engine/compiled { Compiled }
 import ./engine/growing
-import ./engine/rules as rule_table { RuleTable, max_rules }
+import ./engine/rules as rule_table { RuleTable, is_sorting_of, is_well_formed, is_with, max_rules }
 
 pub type Range = rule_table.Range
 pub type Rule = rule_table.Rule
@@ -38,24 +38,41 @@ pub data CountedLookup { id: Int?, comparisons: Int }
 pub type Classifier { compiled: Compiled }
   claim @compiled.is_settled()
 
+// The rules in priority order, each just as it was given. The claims are written in terms of this.
+pub spec fn Classifier.listed(self) -> [Rule] { @compiled.table.rules }
+
+pub spec fn has_id(rules: [Rule], id: Int) -> Bool {
+  any rule in rules { rule.id == id }
+}
+
+pub spec fn are_acceptable(rules: [Rule], field_count: Int) -> Bool {
+  rules.size <= max_rules
+    and (every rule in rules { is_well_formed(rule.ranges, field_count) })
+    and every later in 0..rules.size {
+      every earlier in 0..later { rules[earlier].id != rules[later].id }
+    }
+}
+
 // Compiles rules that each have field_count ranges. They can be in any order of priority.
 pub fn Classifier.new(
   field_count: FieldCount,
   rules: [Rule],
   options: Options = Options {},
 ) -> Classifier fails Problem {
+  claim succeeds == are_acceptable(rules, field_count)
   claim if succeeds {
-    result.options() == options and result.rule_count() == rules.size
+    result.options() == options and result.field_count() == field_count
   }
 
-  claim if succeeds {
-    every rule in rules { result.compiled.table.ids.has(rule.id) }
-  }
+  claim if succeeds { is_sorting_of(result.listed(), rules) }
 
   if rules.size > max_rules { fail :too_many_rules }
 
   var ids = Set<Int>()
-  for rule in rules {
+  for done, rule in rules {
+    invariant are_acceptable(rules[..done], field_count)
+    invariant every id: Int { ids.has(id) == has_id(rules[..done], id) }
+
     check_ranges(rule, field_count)
     if not ids.add(rule.id) { fail :duplicate_id(rule.id) }
   }
@@ -63,11 +80,9 @@ pub fn Classifier.new(
   Classifier { compiled: Compiled.new(RuleTable.new(field_count, rules), options) }
 }
 
-spec fn is_well_formed(rule: Rule, field_count: Int) -> Bool {
-  rule.ranges.size == field_count and every range in rule.ranges { range.low <= range.high }
-}
-
 fn check_ranges(rule: Rule, field_count: FieldCount) fails Problem {
+  claim succeeds == is_well_formed(rule.ranges, field_count)
+
   if rule.ranges.size != field_count { fail :wrong_field_count(rule.id) }
   if rule.ranges.find_where(range => range.low > range.high) is some(field) {
     fail :empty_range(rule.id, field)
@@ -78,9 +93,7 @@ fn check_ranges(rule: Rule, field_count: FieldCount) fails Problem {
 pub simd fn Classifier.lookup(self, input: [Int]) -> Int? {
   require input.size == @field_count()
   claim if result is some(id) {
-    any rank, each in @compiled.table.ids {
-      each == id and u32.of(rank) is some(place) and @compiled.table.matches(place, input)
-    }
+    any rule in @listed() { rule.id == id and rule_table.is_inside(input, rule.ranges) }
   }
 
   search = @compiled.plan.search(@compiled.forest, @compiled.table, input, is_counted: false)
@@ -98,18 +111,18 @@ pub simd fn Classifier.lookup_counted(self, input: [Int]) -> CountedLookup {
 
 // Adds a rule. It loses to the rules of equal priority that are already here.
 pub fn Classifier.insert(edit self, rule: Rule) fails Problem {
-  spec before = old @compiled.table
+  spec before = (old self).listed()
   claim succeeds
-    == (is_well_formed(rule, before.field_count)
-      and not before.ids.has(rule.id)
-      and before.size() < max_rules)
+    == (is_well_formed(rule.ranges, @field_count())
+      and not has_id(before, rule.id)
+      and before.size < max_rules)
   claim if succeeds {
-    @compiled.table.is_with(before, rule, before.place_for(rule.priority))
+    any rank in 0..=before.size { is_with(@listed(), before, rule, rank) }
   } else {
     identical(self, old self)
   }
 
-  claim @options() == (old self).options()
+  claim @options() == (old self).options() and @field_count() == (old self).field_count()
 
   check_ranges(rule, @field_count())
   if @compiled.table.rank_of(rule.id) is not none { fail :duplicate_id(rule.id) }
@@ -120,15 +133,14 @@ pub fn Classifier.insert(edit self, rule: Rule) fails Problem {
 
 // Removes a rule and returns it, or returns none if no rule has that id.
 pub fn Classifier.remove(edit self, id: Int) -> Rule? {
-  spec before = old @compiled.table
-  claim result == (old self).get(id)
-  claim if before.ids.find(id) is some(rank) {
-    @compiled.table.is_without(before, rank)
+  spec before = (old self).listed()
+  claim if before.find_where(rule => rule.id == id) is some(rank) {
+    result == some(before[rank]) and @listed() == before.without(rank)
   } else {
-    identical(self, old self)
+    result is none and identical(self, old self)
   }
 
-  claim @options() == (old self).options()
+  claim @options() == (old self).options() and @field_count() == (old self).field_count()
 
   rank = try @compiled.table.rank_of(id)
   rule = @compiled.table.rule(rank)
@@ -144,11 +156,15 @@ pub fn Classifier.rebuild(edit self, options: Options) {
 }
 
 pub fn Classifier.get(self, id: Int) -> Rule? {
+  claim result == @listed().first_where(rule => rule.id == id)
+
   @compiled.table.rule(try @compiled.table.rank_of(id))
 }
 
 // Returns a copy of all the rules, in priority order.
 pub fn Classifier.rules(self) -> List<Rule> {
+  claim result == @listed()
+
   List.filled_by(@rule_count(), rank => @compiled.table.rule(u32(rank)))
 }
 

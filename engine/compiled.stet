@@ -5,7 +5,7 @@ import ./forest { Forest, exact_bytes }
 import ./grouping { Groups }
 import ./growing { Options }
 import ./patching { with_headroom }
-import ./rules { Rank, Rule, RuleTable }
+import ./rules { Rank, Rule, RuleTable, is_well_formed, is_with, max_rules }
 import ./searching { Plan }
 
 pub type Compiled {
@@ -35,8 +35,9 @@ pub fn Compiled.new(take table: RuleTable, options: Options) -> Compiled {
 pub fn Compiled.bytes(self) -> Int { @forest.bytes(@table) }
 
 pub fn Compiled.insert(edit self, rule: Rule) {
-  claim @is_settled()
-  claim @table.is_with(old @table, rule, (old @table).place_for(rule.priority))
+  proved require is_well_formed(rule.ranges, @table.field_count) and @table.size() < max_rules
+  claim @is_settled() and @table.field_count == old @table.field_count
+  claim is_with(@table.rules, old @table.rules, rule, (old @table).place_for(rule.priority))
 
   rank = @table.insert(rule)
   @groups.insert(rank)
@@ -55,8 +56,9 @@ fn Compiled.place(edit self, rank: Rank) -> Bool {
 const max_uncovered = 64
 
 pub fn Compiled.remove(edit self, rank: Rank) {
-  claim @is_settled()
-  claim @table.is_without(old @table, rank)
+  require rank < @table.size()
+  claim @is_settled() and @table.field_count == old @table.field_count
+  claim @table.rules == (old @table.rules).without(rank)
 
   var is_patched = true
   if @groups.tree_of(rank) is some(tree) {

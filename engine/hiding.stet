@@ -1,7 +1,7 @@
 // Within a cell, a rule is hidden if one that comes before it matches every input that it does. It
 // can't win there, so the cell's leaf doesn't need it.
 import masks
-import ./rules { Range, Rank, RuleTable }
+import ./rules { Range, Rank, RuleTable, is_inside }
 
 // Comparing every pair would take quadratic time in a crowded cell, so only this many of its first
 // rules get to hide others. The rest get their turn once the cell has been cut smaller.
@@ -89,11 +89,6 @@ fn hides(upper: [Range], lower: [Range], cell: [Range]) -> Bool {
   }
 
   true
-}
-
-spec fn is_inside(input: [Int], box: [Range]) -> Bool {
-  input.size == box.size
-    and every field, value in input { box[field].low <= value <= box[field].high }
 }
 
 spec fn is_answered(table: RuleTable, kept: [Rank], rank: Rank, input: [Int]) -> Bool {

@@ -1,4 +1,6 @@
 // The rules themselves, stored once each and in priority order.
+part proofs/rules
+
 import ./packing { PackedRanges, width_for }
 
 // The values from low to high, including both.
@@ -33,46 +35,69 @@ pub type RuleTable {
   pub readonly ids: List<Int>,
   pub readonly priorities: List<Int>,
   ranges: PackedRanges,
+  // The rules as they were given, by rank.
+  pub readonly rules: ProofOnly<List<Rule>>,
 }
-  claim @priorities.size == @ids.size and @ranges.size == @ids.size * @field_count
-  claim every later in 0..@priorities.size {
-    every earlier in 0..later { @priorities[earlier] >= @priorities[later] }
-  }
+  claim @ids.size == @rules.size and @priorities.size == @rules.size and @rules.size <= max_rules
+  claim every rule in @rules { rule.ranges.size == @field_count }
+  claim are_valid(@rules, @field_count) and is_falling(@priorities)
+  claim are_labeled(@rules, @ids, @priorities) and are_laid_out(@rules, @field_count, @ranges.plain)
 
 pub fn RuleTable.new(field_count: FieldCount, rules: [Rule]) -> RuleTable {
-  require rules.all(rule => rule.ranges.size == field_count)
-  claim result.field_count == field_count and result.size() == rules.size
-  claim every rule in rules { result.ids.has(rule.id) }
+  proved require rules.size <= max_rules
+  proved require every rule in rules { is_well_formed(rule.ranges, field_count) }
+  claim result.field_count == field_count and is_sorting_of(result.rules, rules)
 
   order = rules.sorted_indexes((a, b) => a.priority > b.priority)
   var width: packing.Width = 1
   for rule in rules { width = max(width, width_for(rule.ranges)) }
   var ranges = PackedRanges.new(width, rules.size * field_count)
-  for at in order { ranges.insert(ranges.size, rules[at].ranges) }
+  spec sorted = order.map(at => rules[at])
+  prove is_sorting_by(order, sorted, rules)
+  for rank, at in order {
+    invariant are_laid_out(sorted[..rank], field_count, ranges.plain)
+
+    proof laid_out_after_insert(sorted[..rank], field_count, ranges.plain, rank, rules[at])
+    prove sorted[..rank + 1] == sorted[..rank][..rank] + [rules[at]] + sorted[..rank][rank..]
+    ranges.insert(ranges.size, rules[at].ranges)
+  }
 
   ids = order.map(at => rules[at].id)
-  RuleTable { field_count, ids, priorities: order.map(at => rules[at].priority), ranges }
+  priorities = order.map(at => rules[at].priority)
+  RuleTable { field_count, ids, priorities, ranges, rules: proof_only(sorted) }
 }
 
 pub fn RuleTable.size(self) -> Size { @ids.size }
 
 pub inline fn RuleTable.range(self, rank: Rank, field: Int) -> Range {
+  require rank < @size() and 0 <= field < @field_count
+  claim result == @rules[rank].ranges[field] and result.low <= result.high
+
+  proof range_is_laid_out(@rules, @field_count, @ranges.plain, rank, field)
   @ranges.get(Int(rank) * @field_count + field)
 }
 
 pub fn RuleTable.ranges_of(self, rank: Rank) -> List<Range> {
+  require rank < @size()
+  claim result == @rules[rank].ranges
+
   List.filled_by(@field_count, field => @range(rank, field))
 }
 
 // Does the same without allocating.
 pub inline fn RuleTable.read(self, rank: Rank, edit ranges: [Range]) {
   require ranges.size == @field_count
+  require rank < @size()
+  claim ranges == @rules[rank].ranges
 
   for field, edit range in ranges { range = @range(rank, field) }
 }
 
 // Returns every rule's range in one field.
 pub fn RuleTable.column(self, field: Size) -> List<Range> {
+  require field < @field_count
+  claim result.size == @rules.size
+
   List.filled_by(@size(), rank => @range(u32(rank), field))
 }
 
@@ -80,64 +105,115 @@ pub fn RuleTable.column(self, field: Size) -> List<Range> {
 pub fn RuleTable.bytes_saved(self) -> Int { 2 * (8 - @ranges.width) * @field_count }
 
 pub fn RuleTable.rule(self, rank: Rank) -> Rule {
+  require rank < @size()
+  claim result == @rules[rank]
+
   Rule { id: @ids[rank], priority: @priorities[rank], ranges: @ranges_of(rank) }
 }
 
-pub fn RuleTable.rank_of(self, id: Int) -> Rank? { u32(try @ids.find(id)) }
+pub fn RuleTable.rank_of(self, id: Int) -> Rank? {
+  claim if result is some(rank) {
+    @rules.find_where(rule => rule.id == id) == some(Int(rank))
+  } else {
+    every rule in @rules { rule.id != id }
+  }
+
+  u32(try @ids.find(id))
+}
 
 pub fn RuleTable.place_for(self, priority: Int) -> Size {
+  claim result <= @rules.size
+  claim every at, rule in @rules { (at < result) == (rule.priority >= priority) }
+
   @priorities.partition_point(other => other >= priority)
 }
 
 // Puts a rule after all those with its priority or a higher one, and returns its rank. The rules
 // after it move down by one.
 pub fn RuleTable.insert(edit self, rule: Rule) -> Rank {
-  require rule.ranges.size == @field_count
-  claim result == (old self).place_for(rule.priority) and @is_with(old self, rule, result)
+  proved require is_well_formed(rule.ranges, @field_count) and @rules.size < max_rules
+  claim is_with(@rules, old @rules, rule, result)
 
   at = @place_for(rule.priority)
+  proof laid_out_after_insert(@rules, @field_count, @ranges.plain, at, rule)
   @ids.insert(at, rule.id)
   @priorities.insert(at, rule.priority)
   @ranges.insert(at * @field_count, rule.ranges)
+  @rules = proof_only(@rules[..at] + [rule] + @rules[at..])
   u32(at)
 }
 
 // The rules after it move up by one.
 pub fn RuleTable.remove(edit self, rank: Rank) {
-  claim @is_without(old self, rank)
+  require rank < @size()
+  claim @rules == (old @rules).without(rank)
 
+  proof laid_out_after_removal(@rules, @field_count, @ranges.plain, rank)
   @ids.remove(rank)
   @priorities.remove(rank)
   start = Int(rank) * @field_count
   @ranges.remove(start, start + @field_count)
+  @rules = proof_only(@rules.without(rank))
 }
 
 pub inline fn RuleTable.matches(self, rank: Rank, input: [Int]) -> Bool {
   require input.size == @field_count
+  require rank < @size()
+  claim result == @accepts(rank, input)
 
+  proof rule_is_laid_out(@rules, @field_count, @ranges.plain, rank)
   @ranges.hold(Int(rank) * input.size, input)
 }
 
 // The claims above are written in terms of these definitions, which are never compiled.
 
+// Whether each range of a box holds the input's value for that field.
+pub spec fn is_inside(input: [Int], box: [Range]) -> Bool {
+  input.size == box.size
+    and every field, value in input { box[field].low <= value <= box[field].high }
+}
+
+pub spec fn is_well_formed(box: [Range], field_count: Int) -> Bool {
+  box.size == field_count and every range in box { range.low <= range.high }
+}
+
 // Whether each of a rule's ranges holds the input's value for that field.
-pub spec fn RuleTable.accepts(self, rank: Rank, input: [Int]) -> Bool {
-  every field, value in input { @range(rank, field).low <= value <= @range(rank, field).high }
+pub spec fn RuleTable.accepts(self, rank: Int, input: [Int]) -> Bool {
+  0 <= rank < @rules.size and is_inside(input, @rules[rank].ranges)
 }
 
-// Whether this is the table `before`, with a rule added after all that have at least its priority.
-pub spec fn RuleTable.is_with(self, before: RuleTable, rule: Rule, rank: Int) -> Bool {
-  @field_count == before.field_count
-    and 0 <= rank <= before.ids.size
-    and (every at, priority in before.priorities { (at < rank) == (priority >= rule.priority) })
-    and @ids == before.ids[..rank] + [rule.id] + before.ids[rank..]
-    and @priorities == before.priorities[..rank] + [rule.priority] + before.priorities[rank..]
+// Whether `order` lists each position of the rules once, with the higher priorities first, and
+// with those that tie in the order that they were given.
+pub spec fn is_priority_order(order: [Int], rules: [Rule]) -> Bool {
+  order.size == rules.size
+    and (every at in order { 0 <= at < rules.size })
+    and (every at in 0..rules.size { order.has(at) })
+    and every later in 0..order.size {
+      every earlier in 0..later { beats(rules, order[earlier], order[later]) }
+    }
 }
 
-// Whether this is the table `before`, with just the rule of one rank taken out.
-pub spec fn RuleTable.is_without(self, before: RuleTable, rank: Int) -> Bool {
-  @field_count == before.field_count
-    and 0 <= rank < before.ids.size
-    and @ids == before.ids.without(rank)
-    and @priorities == before.priorities.without(rank)
+pub spec fn beats(rules: [Rule], at: Int, other: Int) -> Bool {
+  0 <= at < rules.size
+    and 0 <= other < rules.size
+    and (rules[at].priority > rules[other].priority
+      or (rules[at].priority == rules[other].priority and at < other))
+}
+
+// Whether `sorted` is just the given rules, in priority order.
+pub spec fn is_sorting_of(sorted: [Rule], given: [Rule]) -> Bool {
+  any order: List<Int> { is_sorting_by(order, sorted, given) }
+}
+
+pub spec fn is_sorting_by(order: [Int], sorted: [Rule], given: [Rule]) -> Bool {
+  is_priority_order(order, given)
+    and sorted.size == given.size
+    and every rank, rule in sorted { rule == given[order[rank]] }
+}
+
+// Whether `after` is `before`, with a rule added after all that have at least its priority.
+pub spec fn is_with(after: [Rule], before: [Rule], rule: Rule, rank: Int) -> Bool {
+  0 <= rank <= before.size
+    and (every at, other in before { (at < rank) == (other.priority >= rule.priority) })
+    and after == before[..rank] + [rule] + before[rank..]
 }
