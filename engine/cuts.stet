@@ -1,7 +1,10 @@
 // A cut divides a cell along one field. This module says which part a value falls in, and chooses
 // the most helpful cut for a cell's rules.
+part proofs/cuts
+
 import sorted/numbers { sort_ints }
-import ./rules { Range, Rank, RuleTable }
+import ./rules { Range, Rank, Rule, RuleTable, is_inside, is_listing, is_well_formed, meets }
+import ./hiding { has_edge_in }
 
 // A search compares a value with this many points at once. Only a root's cut may have more parts.
 pub const max_parts = 32
@@ -12,15 +15,15 @@ pub type PartCount = Int where 2 <= it <= max_parts
 pub data Cut { field: Size, points: List<Int> = [] }
 
 pub fn Cut.part_for(self, value: Int) -> Size {
-  claim if @points.is_sorted() {
-    every at, point in @points { (at < result) == (point < value) }
-  }
+  claim result <= @points.size
+  claim if @is_in_order() { result == @part_holding(value) }
 
   count_below(@points, value)
 }
 
 // This is a binary search with no jumps for the processor to mispredict.
 pub inline fn count_below(sorted: [Int], value: Int) -> Size {
+  claim result <= sorted.size
   claim if sorted.is_sorted() {
     every at, item in sorted { (at < result) == (item < value) }
   }
@@ -46,6 +49,9 @@ pub fn Cut.part_count(self) -> Size { @points.size + 1 }
 
 // Returns one part of a cell, which is a range on each field.
 pub fn Cut.part_of(self, cell: [Range], part: Size) -> List<Range> {
+  proved require @divides(cell) and part < @part_count()
+  claim result == @part_cell(cell, part)
+
   var smaller = copy cell
   if part > 0 { smaller[@field].low = @points[part - 1] + 1 }
   if part < @points.size { smaller[@field].high = @points[part] }
@@ -55,10 +61,32 @@ pub fn Cut.part_of(self, cell: [Range], part: Size) -> List<Range> {
 // Returns the rules that reach each part, in the order that they were given. They all have to
 // overlap the cell that's cut.
 pub fn Cut.distribute(self, table: RuleTable, ranks: [Rank]) -> List<List<Rank>> {
+  proved require @field < table.field_count and @is_in_order() and table.has_ranks(ranks)
+  claim result.size == @part_count()
+  claim every part, found in result { found == @reaching(table.rules, ranks, part) }
+
   var parts = List.filled(@part_count(), List<Rank>())
-  for rank in ranks {
+  for done, rank in ranks {
+    invariant parts.size == @part_count()
+    invariant every part, found in parts { found == @reaching(table.rules, ranks[..done], part) }
+
     range = table.range(rank, @field)
-    for part in @part_for(range.low)..=@part_for(range.high) { parts[part].push(rank) }
+    (first, last) = (@part_for(range.low), @part_for(range.high))
+    spec before = parts
+    for part in first..last + 1 {
+      invariant parts.size == before.size
+      invariant every other, found in parts {
+        found == if first <= other < part { before[other] + [rank] } else { before[other] }
+      }
+
+      parts[part].push(rank)
+    }
+
+    prove every part in 0..parts.size {
+      parts[part] == @reaching(table.rules, ranks[..done + 1], part)
+    } by {
+      reaching_grows(self, table.rules, ranks, done, part)
+    }
   }
 
   parts
@@ -68,6 +96,9 @@ pub fn Cut.distribute(self, table: RuleTable, ranks: [Rank]) -> List<List<Rank>>
 data Tally { starts: Int = 0, ends: Int = 0 }
 
 fn Cut.tallies(self, table: RuleTable, ranks: [Rank]) -> List<Tally> {
+  proved require @field < table.field_count and table.has_ranks(ranks)
+  claim result.size == @part_count()
+
   var tallies = List.filled(@part_count(), Tally {})
   for rank in ranks {
     range = table.range(rank, @field)
@@ -80,6 +111,8 @@ fn Cut.tallies(self, table: RuleTable, ranks: [Rank]) -> List<Tally> {
 
 // How many rules each part would have.
 pub fn Cut.sizes(self, table: RuleTable, ranks: [Rank]) -> List<Int> {
+  proved require @field < table.field_count and table.has_ranks(ranks)
+
   var sizes = List<Int>(), crossing = 0
   for tally in @tallies(table, ranks) {
     sizes.push(crossing + tally.starts)
@@ -92,8 +125,14 @@ pub fn Cut.sizes(self, table: RuleTable, ranks: [Rank]) -> List<Int> {
 // Joins neighboring parts for as long as they stay within a limit, since keeping those apart would
 // only cost memory. The limit may depend on how many rules cross into the first of them.
 pub fn Cut.joined(self, table: RuleTable, ranks: [Rank], limit: fn(Int) -> Int) -> Cut {
+  proved require @field < table.field_count and @is_in_order() and table.has_ranks(ranks)
+  claim result.is_coarser_than(self)
+
   var joined = Cut { field: @field }, size = 0, crossing = 0, most = limit(0)
   for part, tally in @tallies(table, ranks) {
+    invariant joined.is_coarser_than(self) and joined.points.size <= max(part - 1, 0)
+    invariant every point in joined.points { point <= @points[part - 2] }
+
     if part > 0 and size + tally.starts > most {
       joined.points.push(@points[part - 1])
       (size, most) = (crossing, limit(crossing))
@@ -112,9 +151,18 @@ const sample_size = 512
 // Returns the cut that leaves the least crowded parts, or none if the sampled rules all fill the
 // cell, so that no cut could tell them apart.
 pub fn best_cut(table: RuleTable, cell: [Range], ranks: [Rank], parts: PartCount) -> Cut? {
+  proved require cell.size == table.field_count and is_listing(table.rules, cell, ranks)
+  claim if result is some(cut) { cut.divides(cell) and cut.part_count() <= parts }
+  claim if ranks.size > 0 and has_edge_in(table.rules[ranks[0]].ranges, cell) { result is not none }
+
   sample = sample_of(ranks, sample_size)
   var cuts = List<Cut>()
   for field, extent in cell {
+    invariant every cut in cuts { cut.divides(cell) and cut.part_count() <= parts }
+    invariant if ranks.size > 0 and cuts.is_empty() {
+      every done in 0..field { not is_edged(table.rules[ranks[0]].ranges[done], cell[done]) }
+    }
+
     cuts.push(even_cut(field, edges_inside(table, sample, field, extent), parts) else continue)
   }
 
@@ -124,6 +172,10 @@ pub fn best_cut(table: RuleTable, cell: [Range], ranks: [Rank], parts: PartCount
 // Returns the first rule, and one from each stretch after it. The place within a stretch varies, or
 // else the sample would miss whatever repeats in step with it, as a table's columns do.
 pub fn sample_of(ranks: [Rank], most: Int) -> List<Rank> {
+  proved require 1 <= most <= sample_size
+  claim result.size == min(ranks.size, most) and every rank in result { ranks.has(rank) }
+  claim ranks.is_empty() or result[0] == ranks[0]
+
   if ranks.size <= most { return ranks }
 
   List.filled_by(most, stretch => {
@@ -135,6 +187,18 @@ pub fn sample_of(ranks: [Rank], most: Int) -> List<Rank> {
 
 // Returns, in order, each value after which one of the rules starts or stops within the extent.
 pub fn edges_inside(table: RuleTable, ranks: [Rank], field: Size, extent: Range) -> List<Int> {
+  proved require field < table.field_count and table.has_ranks(ranks)
+  spec is_met = every rank in ranks { overlap(table.rules[rank].ranges[field], extent) }
+  claim result.is_sorted() and result.size <= 2 * ranks.size
+  claim every edge in result { edge < Int.max_value() }
+  claim if is_met {
+    every edge in result { extent.low <= edge < extent.high }
+  }
+
+  claim if ranks.size > 0 and is_edged(table.rules[ranks[0]].ranges[field], extent) {
+    result.size > 0
+  }
+
   var edges = List<Int>()
   edges.reserve(2 * ranks.size)
   for rank in ranks {
@@ -149,10 +213,24 @@ pub fn edges_inside(table: RuleTable, ranks: [Rank], field: Size, extent: Range)
 
 // Gives each part about as many edges, so that the cut is fine only where the rules are dense.
 fn even_cut(field: Size, edges: [Int], parts: PartCount) -> Cut? {
+  proved require edges.is_sorted() and every edge in edges { edge < Int.max_value() }
+  claim (result is none) == edges.is_empty()
+  claim if result is some(cut) {
+    cut.field == field
+      and cut.is_in_order()
+      and cut.part_count() <= parts
+      and every point in cut.points { edges.has(point) }
+  }
+
   if edges.is_empty() { return none }
 
   var cut = Cut { field }, used = 0
   for part in 0..parts - 1 {
+    invariant 0 <= used <= edges.size and cut.points.size <= part and cut.is_in_order()
+    invariant every point in cut.points {
+      edges.has(point) and (used == edges.size or point < edges[used])
+    }
+
     if used == edges.size { break }
     point = edges[used + (edges.size - used) / (parts - part)]
     cut.points.push(point)
@@ -165,7 +243,66 @@ fn even_cut(field: Size, edges: [Int], parts: PartCount) -> Cut? {
 // The size of the part that a copy of a rule lands in, on average. The plain mean of the parts'
 // sizes would favor a cut that trims off empty space and separates nothing.
 pub fn Cut.crowding(self, table: RuleTable, ranks: [Rank]) -> F64 {
+  proved require @field < table.field_count and table.has_ranks(ranks)
+
   sample = sample_of(ranks, sample_size)
   sizes = @sizes(table, sample)
   F64(sizes.sum(size => size * size)) / F64(sizes.sum()) * F64(ranks.size) / F64(sample.size)
+}
+
+// The claims above are written in terms of these definitions, which are never compiled.
+
+pub spec fn Cut.is_in_order(self) -> Bool {
+  every later in 0..@points.size {
+    every earlier in 0..later { @points[earlier] < @points[later] }
+  }
+}
+
+// Whether each part of the cut has some of the cell.
+pub spec fn Cut.divides(self, cell: [Range]) -> Bool {
+  @field < cell.size
+    and @is_in_order()
+    and every point in @points { cell[@field].low <= point < cell[@field].high }
+}
+
+pub spec fn Cut.is_coarser_than(self, finer: Cut) -> Bool {
+  @field == finer.field
+    and @is_in_order()
+    and @points.size <= finer.points.size
+    and every point in @points { finer.points.has(point) }
+}
+
+pub spec fn Cut.part_holding(self, value: Int) -> Int {
+  opaque
+
+  claim 0 <= result <= @points.size
+  claim every at in 0..result { @points[at] < value }
+  claim result == @points.size or value <= @points[result]
+
+  @points.find_where(point => value <= point) else @points.size
+}
+
+pub spec fn Cut.part_cell(self, cell: [Range], part: Int) -> [Range] {
+  claim result.size == cell.size
+
+  if @field >= cell.size or not 0 <= part <= @points.size { return cell }
+  low = if part > 0 { min(@points[part - 1] + 1, Int.max_value()) } else { cell[@field].low }
+  high = if part < @points.size { @points[part] } else { cell[@field].high }
+  cell.with_item_at(@field, Range { low, high })
+}
+
+pub spec fn Cut.reaches(self, box: [Range], part: Int) -> Bool {
+  @field < box.size and @part_holding(box[@field].low) <= part <= @part_holding(box[@field].high)
+}
+
+pub spec fn Cut.reaching(self, rules: [Rule], ranks: [Rank], part: Int) -> [Rank] {
+  opaque
+  ranks.filter(rank => rank < rules.size and @reaches(rules[rank].ranges, part))
+}
+
+pub spec fn overlap(a: Range, b: Range) -> Bool { a.low <= b.high and b.low <= a.high }
+
+// Whether a range starts or stops within an extent that it overlaps.
+pub spec fn is_edged(range: Range, extent: Range) -> Bool {
+  range.low > extent.low or range.high < extent.high
 }

@@ -1,30 +1,27 @@
 // Within a cell, a rule is hidden if one that comes before it matches every input that it does. It
 // can't win there, so the cell's leaf doesn't need it.
 import masks
-import ./rules { Range, Rank, RuleTable, is_inside }
+import ./rules { Range, Rank, Rule, RuleTable, accepts, is_inside, is_listing }
 
 // Comparing every pair would take quadratic time in a crowded cell, so only this many of its first
 // rules get to hide others. The rest get their turn once the cell has been cut smaller.
 const max_hiders = 32
 
-// Leaves out hidden rules. The ranks have to be in rising order, and to overlap the cell.
+// Leaves out hidden rules.
 pub simd fn visible(table: RuleTable, cell: [Range], ranks: [Rank]) -> List<Rank> {
-  claim result.size <= ranks.size
-
-  // For any input in the cell, a rule that matches is kept, or else an earlier one that matches is.
-  claim every input: [Int] {
-    if ranks.is_sorted() and is_inside(input, cell) and cell.size == table.field_count {
-      every rank in ranks { is_answered(table, result, rank, input) }
-    }
-  }
+  proved require cell.size == table.field_count and is_listing(table.rules, cell, ranks)
+  claim result.size <= ranks.size and is_listing(table.rules, cell, result)
+  claim stand_in_for(table.rules, cell, result, ranks) and is_cuttable(table.rules, cell, result)
 
   var kept = List<Rank>(), columns = List.filled(cell.size, Ends {})
   var ranges = copy cell, upper = copy cell
   for done, rank in ranks {
     invariant every above in kept { ranks[..done].has(above) }
+    invariant is_listing(table.rules, cell, kept)
+    invariant kept.is_empty() or has_edge_in(table.rules[kept[0]].ranges, cell)
     invariant every input: [Int] {
-      if ranks.is_sorted() and is_inside(input, cell) and cell.size == table.field_count {
-        every earlier in ranks[..done] { is_answered(table, kept, earlier, input) }
+      if is_inside(input, cell) {
+        every earlier in ranks[..done] { is_answered(table.rules, kept, earlier, input) }
       }
     }
 
@@ -83,6 +80,8 @@ fn hides(upper: [Range], lower: [Range], cell: [Range]) -> Bool {
     if result and is_inside(input, cell) and is_inside(input, lower) { is_inside(input, upper) }
   }
 
+  claim result or has_edge_in(upper, cell)
+
   for field, extent in cell {
     if upper[field].low > max(lower[field].low, extent.low) { return false }
     if upper[field].high < min(lower[field].high, extent.high) { return false }
@@ -91,7 +90,27 @@ fn hides(upper: [Range], lower: [Range], cell: [Range]) -> Bool {
   true
 }
 
-spec fn is_answered(table: RuleTable, kept: [Rank], rank: Rank, input: [Int]) -> Bool {
-  not table.accepts(rank, input)
-    or any above in kept { above <= rank and table.accepts(above, input) }
+// Whether a rule either doesn't match an input, or is kept, or comes after a match that's kept.
+pub spec fn is_answered(rules: [Rule], kept: [Rank], rank: Int, input: [Int]) -> Bool {
+  not accepts(rules, rank, input)
+    or any above in kept { above <= rank and accepts(rules, above, input) }
+}
+
+// Whether some of the rules can stand in for them all, for any input in a cell.
+pub spec fn stand_in_for(rules: [Rule], cell: [Range], kept: [Rank], ranks: [Rank]) -> Bool {
+  (every rank in kept { ranks.has(rank) }) and every input: [Int] {
+    if is_inside(input, cell) {
+      every rank in ranks { is_answered(rules, kept, rank, input) }
+    }
+  }
+}
+
+// Whether the first rule leaves part of the cell to any that follow, so that a cut can part them.
+pub spec fn is_cuttable(rules: [Rule], cell: [Range], ranks: [Rank]) -> Bool {
+  ranks.size <= 1 or (ranks[0] < rules.size and has_edge_in(rules[ranks[0]].ranges, cell))
+}
+
+pub spec fn has_edge_in(box: [Range], cell: [Range]) -> Bool {
+  box.size == cell.size
+    and any field, range in box { range.low > cell[field].low or range.high < cell[field].high }
 }

@@ -159,7 +159,7 @@ pub fn RuleTable.remove(edit self, rank: Rank) {
 pub inline fn RuleTable.matches(self, rank: Rank, input: [Int]) -> Bool {
   require input.size == @field_count
   require rank < @size()
-  claim result == @accepts(rank, input)
+  claim result == accepts(@rules, rank, input)
 
   proof rule_is_laid_out(@rules, @field_count, @ranges.plain, rank)
   @ranges.hold(Int(rank) * input.size, input)
@@ -177,9 +177,29 @@ pub spec fn is_well_formed(box: [Range], field_count: Int) -> Bool {
   box.size == field_count and every range in box { range.low <= range.high }
 }
 
-// Whether each of a rule's ranges holds the input's value for that field.
-pub spec fn RuleTable.accepts(self, rank: Int, input: [Int]) -> Bool {
-  0 <= rank < @rules.size and is_inside(input, @rules[rank].ranges)
+// Whether two boxes overlap in every field.
+pub spec fn meets(a: [Range], b: [Range]) -> Bool {
+  a.size == b.size
+    and every field, range in a { range.low <= b[field].high and b[field].low <= range.high }
+}
+
+pub spec fn accepts(rules: [Rule], rank: Int, input: [Int]) -> Bool {
+  0 <= rank < rules.size and is_inside(input, rules[rank].ranges)
+}
+
+pub spec fn RuleTable.has_ranks(self, ranks: [Rank]) -> Bool {
+  every rank in ranks { rank < @rules.size }
+}
+
+pub spec fn is_rising(ranks: [Rank]) -> Bool {
+  every later in 0..ranks.size {
+    every earlier in 0..later { ranks[earlier] < ranks[later] }
+  }
+}
+
+// Whether these are rules that overlap a cell, in priority order.
+pub spec fn is_listing(rules: [Rule], cell: [Range], ranks: [Rank]) -> Bool {
+  is_rising(ranks) and every rank in ranks { rank < rules.size and meets(rules[rank].ranges, cell) }
 }
 
 // Whether `order` lists each position of the rules once, with the higher priorities first, and

@@ -3,7 +3,7 @@ import ./cuts { max_parts }
 import ./digests { Digest, Grid, comparisons_per_digest }
 import ./forest { Forest, Link, most_usual_blocks }
 import ./packing { comparisons_to_hold }
-import ./rules { FieldCount, Rank, RuleTable }
+import ./rules { FieldCount, Rank, RuleTable, accepts }
 import ./sketches { Lowest, block_size, probes_per_sketch }
 
 const comparisons_per_step = max_parts
@@ -150,7 +150,7 @@ pub inline fn Plan.search(
   is_counted: Bool,
 ) -> Search {
   require input.size == table.field_count
-  claim if result.rank is some(rank) { table.accepts(rank, input) }
+  claim if result.rank is some(rank) { accepts(table.rules, rank, input) }
 
   if @routes.is_empty() { return Search { rank: none, comparisons: 0 } }
   if not forest.has_sketches { return @try_all(forest, table, input) }
@@ -207,7 +207,7 @@ inline fn least(lowest: Lowest) -> Rank {
 
 simd fn Plan.try_each(self, forest: Forest, table: RuleTable, input: [Int]) -> Search {
   require input.size == table.field_count
-  claim if result.rank is some(rank) { table.accepts(rank, input) }
+  claim if result.rank is some(rank) { accepts(table.rules, rank, input) }
 
   digest = forest.scale.digest(input)
   var best = no_match, comparisons = comparisons_per_digest(input.size)
@@ -241,7 +241,7 @@ simd fn Plan.try_each(self, forest: Forest, table: RuleTable, input: [Int]) -> S
 // The search of a forest that has no sketches.
 simd fn Plan.try_all(self, forest: Forest, table: RuleTable, input: [Int]) -> Search {
   require input.size == table.field_count
-  claim if result.rank is some(rank) { table.accepts(rank, input) }
+  claim if result.rank is some(rank) { accepts(table.rules, rank, input) }
 
   digest = forest.scale.digest(input)
   var best = no_match, comparisons = comparisons_per_digest(input.size)
