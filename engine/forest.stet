@@ -3,7 +3,7 @@ import masks
 import ./cuts { Cut, count_below, max_parts }
 import ./digests { Scale }
 import ./rules { Range, Rank, RuleTable }
-import ./sketches { Block, block_size, column_bytes, entry_bytes, write_entries }
+import ./sketches { Block, block_size, column_bytes, entry_bytes, sketch_bytes, write_sketches }
 
 // Refers to a leaf by its size and its first entry, or to a cut by its field and its first row.
 // It's one word, whose top bit is set for a cut, so that a search can choose between two without a
@@ -172,15 +172,18 @@ pub fn Forest.put_leaf(edit self, table: RuleTable, place: Place, cell: [Range],
   @entries.grow_by(ranks.size * @entry_size(), 0)
   start = @entry_count * @entry_size()
   if @has_sketches {
-    write_entries(
+    write_sketches(
       @scale,
       table,
       cell,
       ranks,
-      edit @entries[start..start + ranks.size * entry_bytes],
+      edit @entries[start..start + ranks.size * sketch_bytes],
     )
-  } else {
-    for entry, rank in ranks { @entries.store_le32(start + entry * column_bytes, rank) }
+  }
+
+  ranks_start = start + ranks.size * (@entry_size() - column_bytes)
+  for entry, rank in ranks {
+    @entries.store_le32(ranks_start + entry * column_bytes, rank)
   }
 
   @entry_count += ranks.size

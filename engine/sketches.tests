@@ -8,7 +8,7 @@ fn passed_by(rules: [Rule], input: [Int]) -> u32 {
   var bytes = List.filled((rules.size + block_size) * entry_bytes, u8(0))
   ranks = List.filled_by(rules.size, rank => u32(rank))
   cell = List.filled(input.size, Range.any())
-  write_entries(scale, table, cell, ranks, edit bytes[..rules.size * entry_bytes])
+  write_sketches(scale, table, cell, ranks, edit bytes[..rules.size * sketch_bytes])
   stride = rules.size * column_bytes
   Block { bytes, stride, size: i32(rules.size) }.passed(scale.digest(input))
 }
