@@ -189,4 +189,4 @@ pub fn Classifier.memory_used(self) -> Int {
 pub fn Classifier.longest_leaf(self) -> Int { @compiled.forest.longest_leaf() }
 
 // How many trees there are. Broad rules are kept in separate ones, and a lookup skips an empty one.
-pub fn Classifier.tree_count(self) -> Size { @compiled.forest.roots.size }
+pub fn Classifier.tree_count(self) -> Size { @compiled.forest.tree_count }

@@ -5,7 +5,7 @@ import ./digests { Scale }
 import ./rules { Range, Rank, RuleTable }
 import ./sketches { Block, block_size, column_bytes, entry_bytes, sketch_bytes, write_sketches }
 
-// Refers to a leaf by its size and its first entry, or to a cut by its field and its first row.
+// Refers to a leaf by its size and its first entry, or to a cut by its field and its first child.
 // It's one word, whose top bit is set for a cut, so that a search can choose between two without a
 // jump, and tell a short leaf from anything else by one test.
 pub data Link { word: u64 }
@@ -14,8 +14,8 @@ pub const empty_leaf = Link.leaf(0, 0)
 
 const branch_bit: u64 = 1 << 63
 
-fn Link.branch(row: Size, field: Size) -> Link {
-  Link { word: branch_bit | u64(field << 32) | u32(row) }
+fn Link.branch(first_child: Place, field: Size) -> Link {
+  Link { word: branch_bit | u64(field << 32) | u32(first_child) }
 }
 
 pub fn Link.leaf(entry: Size, size: Size) -> Link { Link { word: u64(size << 32) | u32(entry) } }
@@ -30,14 +30,10 @@ pub fn Link.size(self) -> Int { Int(@word >> 32) }
 
 // A cut takes a row for every eight of its parts. A row has a point and a link for each.
 const parts_per_row = 8
-const most_rows = max_parts / parts_per_row
-
-type Row = [Int; parts_per_row]
-
 pub const row_bytes = 128
 
-// A step reads as many rows as the widest cut has, so these follow the last cut's.
-const spare_rows = [[Int.max_value(); parts_per_row]; most_rows - 1]
+// A step reads as many points as the widest cut has, so these follow the last cut's.
+const spare_points = max_parts - parts_per_row
 
 // A search may read this many blocks from the start of any leaf, so these follow the last leaf.
 pub const most_usual_blocks = 4
@@ -48,31 +44,35 @@ pub fn rows_for(cut: Cut) -> Size { cut.part_count().ceil_div(parts_per_row) }
 // A grid's table of 256 bytes is paid for as this many rows.
 pub const rows_per_grid = 2
 
-// Where a link is kept.
-pub type Place = root(Size) | child(Size)
+// Where a link is kept. The first places have the trees' roots, in rows of their own, and a cut's
+// parts have places that are side by side.
+pub type Place = Size
 
 // A leaf has an entry for each of its rules, in rising order of rank.
 pub type Forest {
   pub readonly scale: Scale,
   // If the budget has no room for sketches, an entry is just a rank.
   pub readonly has_sketches: Bool,
-  pub readonly roots: List<Link>,
+  pub readonly tree_count: Size,
   // For each root that's a grid, the byte of the digest that says which part an input is in.
   pub readonly picks: List<u8?>,
   pub readonly row_count: Size = 0,
-  points: List<Row>,
-  pub readonly children: List<Link> = [],
+  // For each place, the last value of its part. That's the largest Int for a cut's last part.
+  points: List<Int>,
+  pub readonly links: List<Link>,
   pub readonly entry_count: Size = 0,
   entries: List<u8>,
 }
 
 pub fn Forest.new(tree_count: Size, take scale: Scale, has_sketches: Bool) -> Forest {
+  root_places = tree_count.round_up(parts_per_row)
   Forest {
     scale,
     has_sketches,
-    roots: List.filled(tree_count, empty_leaf),
+    tree_count,
     picks: List<u8?>.filled(tree_count, none),
-    points: spare_rows,
+    points: List.filled(root_places + spare_points, Int.max_value()),
+    links: List.filled(root_places, empty_leaf),
     entries: List.filled(spare_bytes, u8(0)),
   }
 }
@@ -122,53 +122,29 @@ pub inline fn Forest.block(self, leaf: Link, first: u32) -> Block {
   Block { bytes, stride, size: i32.wrap(leaf.size() - first) }
 }
 
-pub fn Forest.cut(self, branch: Link) -> Cut {
-  var cut = Cut { field: branch.field() }
-  for row in @points[branch.at()..] {
-    for point in row {
-      if point == Int.max_value() { return cut }
-      cut.points.push(point)
-    }
-  }
-
-  panic("a cut's last part has the largest Int as its point")
+pub fn Forest.part_count(self, branch: Link) -> Size {
+  var count = 1
+  while @points[branch.at() + count - 1] < Int.max_value() { count += 1 }
+  count
 }
 
-pub fn Link.first_child(self) -> Size { @at() * parts_per_row }
-
-pub fn Link.place_of(self, part: Size) -> Place { :child(@first_child() + part) }
+pub fn Forest.cut(self, branch: Link) -> Cut {
+  Cut { field: branch.field(), points: @points[branch.at()..][..@part_count(branch) - 1] }
+}
 
 // Compares the value with all of a cut's points at once, and returns the link to its part.
 pub inline fn Forest.child_for(self, branch: Link, value: Int) -> Link {
-  rows = @points[branch.at()..branch.at() + most_rows]
-  lower = masks.bitmask_x16(k => value > rows[k / 8][k % 8])
-  upper = masks.bitmask_x16(k => value > rows[2 + k / 8][k % 8])
+  points = @points[branch.at()..branch.at() + max_parts]
+  lower = masks.bitmask_x16(k => value > points[k])
+  upper = masks.bitmask_x16(k => value > points[16 + k])
   passed = u32(lower) | (u32(upper) << 16)
-  @children[branch.first_child() + (~passed).trailing_zeros()]
-}
-
-pub fn Forest.children_of(self, branch: Link) -> [Link] {
-  var rows = 1
-  while @points[branch.at() + rows - 1][parts_per_row - 1] < Int.max_value() { rows += 1 }
-  @children[branch.first_child()..][..rows * parts_per_row]
-}
-
-pub fn Forest.link_at(self, place: Place) -> Link {
-  match place {
-    :root(tree) => @roots[tree]
-    :child(at) => @children[at]
-  }
-}
-
-fn Forest.set_link(edit self, place: Place, link: Link) {
-  match place {
-    :root(tree) => @roots[tree] = link
-    :child(at) => @children[at] = link
-  }
+  @links[branch.at() + (~passed).trailing_zeros()]
 }
 
 pub fn Forest.put_leaf(edit self, table: RuleTable, place: Place, cell: [Range], ranks: [Rank]) {
-  @set_link(place, if ranks.is_empty() { empty_leaf } else { Link.leaf(@entry_count, ranks.size) })
+  if ranks.is_empty() { return }
+
+  @links[place] = Link.leaf(@entry_count, ranks.size)
   @entries.grow_by(ranks.size * @entry_size(), 0)
   start = @entry_count * @entry_size()
   if @has_sketches {
@@ -189,32 +165,27 @@ pub fn Forest.put_leaf(edit self, table: RuleTable, place: Place, cell: [Range],
   @entry_count += ranks.size
 }
 
-// Adds a branch whose children are all empty.
-pub fn Forest.put_branch(edit self, place: Place, cut: Cut) -> Link {
-  first_row = @points.size - spare_rows.size
-  branch = Link.branch(first_row, cut.field)
-  @set_link(place, branch)
+// Adds a branch whose children are all empty, and returns the place of the first. A root that's a
+// grid has a pick.
+pub fn Forest.put_branch(edit self, place: Place, cut: Cut, pick: u8?) -> Place {
+  first = @links.size
   rows = rows_for(cut)
-  @points.grow_by(rows, spare_rows[0])
-  for part, point in cut.points {
-    @points[first_row + part / parts_per_row][part % parts_per_row] = point
+  @links[place] = Link.branch(first, cut.field)
+  @links.grow_by(rows * parts_per_row, empty_leaf)
+  @points.grow_by(rows * parts_per_row, Int.max_value())
+  @points[first..first + cut.points.size].copy_from(cut.points)
+  @row_count += rows
+  if pick is not none {
+    @picks[place] = pick
+    @row_count += rows_per_grid
   }
 
-  @children.grow_by(rows * parts_per_row, empty_leaf)
-  @row_count += rows
-  branch
-}
-
-// Records that a tree's root is a grid.
-pub fn Forest.mark_grid(edit self, tree: Size, pick: u8) {
-  @picks[tree] = pick
-  @row_count += rows_per_grid
+  first
 }
 
 // Adds a step to each rank from the first that's given. That has to keep them in order.
 pub simd fn Forest.renumber(edit self, first: Rank, step: Int) {
-  for at in 0..@roots.size + @children.size {
-    link = if at < @roots.size { @roots[at] } else { @children[at - @roots.size] }
+  for link in @links {
     if link.is_branch() { continue }
     start = @ranks_start(link)
     renumber_leaf(edit @entries[start..], link.size(), first, step)
@@ -240,8 +211,8 @@ inline fn renumber_leaf(edit entries: [u8], size: Size, first: Rank, step: Int) 
 pub fn Forest.clear_leaves(edit self, places: [Place]) {
   var gaps = List<Link>()
   for place in places {
-    if @link_at(place) != empty_leaf { gaps.push(@link_at(place)) }
-    @set_link(place, empty_leaf)
+    if @links[place] != empty_leaf { gaps.push(@links[place]) }
+    @links[place] = empty_leaf
   }
 
   gaps.sort_by_int(gap => gap.at())
@@ -261,8 +232,7 @@ pub fn Forest.clear_leaves(edit self, places: [Place]) {
     distances.push(distance)
   }
 
-  move_leaves(edit @roots, starts, distances)
-  move_leaves(edit @children, starts, distances)
+  move_leaves(edit @links, starts, distances)
   @entry_count -= distances[gaps.size]
   @entries.truncate(@entry_count * @entry_size() + spare_bytes)
 }
@@ -277,15 +247,13 @@ fn move_leaves(edit links: [Link], starts: [Int], distances: [Int]) {
 // Gives back the room that the lists reserved as they grew, which the budget doesn't allow for.
 pub fn Forest.trim(edit self) {
   @points.shrink_to_fit()
-  @children.shrink_to_fit()
+  @links.shrink_to_fit()
   @entries.shrink_to_fit()
 }
 
-pub fn Forest.longest_leaf(self) -> Int { max(longest_among(@roots), longest_among(@children)) }
-
-fn longest_among(links: [Link]) -> Int {
+pub fn Forest.longest_leaf(self) -> Int {
   var longest = 0
-  for link in links {
+  for link in @links {
     if not link.is_branch() { longest = max(longest, link.size()) }
   }
 

@@ -43,7 +43,7 @@ pub fn build(table: RuleTable, groups: Groups, options: Options) -> Forest {
   for tree in 0..groups.tree_count() {
     invariant entries_in(buds) <= groups.count_before(tree)
 
-    buds.push(Bud { place: :root(tree), cell, ranks: visible(table, cell, groups.members(tree)) })
+    buds.push(Bud { place: tree, cell, ranks: visible(table, cell, groups.members(tree)) })
   }
 
   grow(edit forest, table, buds, options)
@@ -85,11 +85,13 @@ pub fn grow(
     invariant exact_bytes(table, forest.has_sketches, forest.row_count, entry_count) <= limit
 
     others = entry_count - bud.ranks.size
+    is_root = bud.place < forest.tree_count
     found = if bud.ranks.size > leaf_size {
-      split_that_fits(table, forest.scale, bud, leaf_size, (rows, entries) => {
+      split_that_fits(table, forest.scale, bud, is_root, leaf_size, (rows, entries) => {
         bytes_for(table, forest.has_sketches, forest.row_count + rows, others + entries) <= budget
       })
     } else if is_edit
+        and not is_root
         and cheap_split(table, bud) is some(split)
         and bytes_for(
           table,
@@ -108,14 +110,12 @@ pub fn grow(
     }
 
     entry_count = others + split.entry_count()
-    branch = forest.put_branch(bud.place, split.cut)
-    if bud.place is :root(tree) and split.pick is some(pick) { forest.mark_grid(tree, pick) }
-
+    first = forest.put_branch(bud.place, split.cut, split.pick)
     for part, ranks in split.parts {
       invariant forest.entry_count + entries_in(waiting.items())
         == others + split.parts[..part].sum(each => each.size)
 
-      place = branch.place_of(part)
+      place = first + part
       cell = split.cut.part_of(bud.cell, part)
       if ranks.size <= leaf_size {
         forest.put_leaf(table, place, cell, ranks)
@@ -137,6 +137,7 @@ fn split_that_fits(
   table: RuleTable,
   scale: Scale,
   bud: Bud,
+  is_root: Bool,
   leaf_size: LeafSize,
   fits: fn(Size, Size) -> Bool,
 ) -> Split? {
@@ -147,7 +148,7 @@ fn split_that_fits(
       panic("a rule that fills its cell hides the rest, so a bud's first rule can be cut")
     }
 
-    if bud.place is :root(_)
+    if is_root
         and part_count == max_parts
         and grid_for(table, scale, bud, leaf_size, rival: finest) is some(grid) {
       var split = Split.new(table, bud, grid.cut)
@@ -175,7 +176,7 @@ fn split_that_fits(
 // all the trees.
 fn cheap_split(table: RuleTable, bud: Bud) -> Split? {
   size = bud.ranks.size
-  if size != block_size + 1 or bud.place is :root(_) { return none }
+  if size != block_size + 1 { return none }
 
   cut = try best_cut(table, bud.cell, bud.ranks, 4)
   split = Split.new(table, bud, cut.joined(table, bud.ranks, _ => block_size * 3 / 4))

@@ -49,22 +49,16 @@ fn reopen(forest: Forest, table: RuleTable, change: Change, options: Options) ->
   everywhere = List.filled(table.field_count, Range.any())
 
   // Each visit carries just the arriving rules that can be seen in its cell.
-  var visits: List<Bud> = [
-    Bud { place: :root(change.tree), cell: everywhere, ranks: change.arriving },
-  ]
+  var visits: List<Bud> = [Bud { place: change.tree, cell: everywhere, ranks: change.arriving }]
   while visits.pop() is some(visit) {
-    link = forest.link_at(visit.place)
+    link = forest.links[visit.place]
     if link.is_branch() {
       cut = forest.cut(link)
       reach = change.region[cut.field]
       parts = cut.distribute(table, visit.ranks)
       for part in cut.part_for(reach.low)..=cut.part_for(reach.high) {
         cell = cut.part_of(visit.cell, part)
-        visits.push(Bud {
-          place: link.place_of(part),
-          ranks: visible(table, cell, parts[part]),
-          cell,
-        })
+        visits.push(Bud { place: link.at() + part, ranks: visible(table, cell, parts[part]), cell })
       }
 
       continue

@@ -34,14 +34,14 @@ pub fn Plan.empty() -> Plan { Plan {} }
 // The worst case is to take the costliest path of every tree, and try the whole leaf there.
 pub fn Plan.new(forest: Forest, field_count: FieldCount) -> Plan {
   var plan = Plan {}
-  for tree, root in forest.roots {
+  for tree, root in forest.links[..forest.tree_count] {
     var route = Route { root }
     if forest.picks[tree] is some(pick) {
       parts = forest.scale.parts_by_byte(Grid { pick, cut: forest.cut(root) })
       route = Route { root, is_grid: true, pick, parts }
     }
 
-    census = Census.new(forest, if route.is_grid { forest.children_of(root) } else { [root] })
+    census = Census.new(forest, if route.is_grid { children_of(forest, root) } else { [root] })
     if census.by_depth.sum() == 0 { continue }
     route.steps = u32(usual(census.by_depth))
     route.blocks = u16(usual(census.by_blocks))
@@ -104,7 +104,7 @@ fn Census.new(forest: Forest, top: [Link]) -> Census {
     var entry_count = 0, longest = 0, below = List<Link>()
     for link in links {
       if link.is_branch() {
-        below.extend(forest.children_of(link))
+        below.extend(children_of(forest, link))
       } else {
         entry_count += link.size()
         longest = max(longest, link.size())
@@ -118,6 +118,10 @@ fn Census.new(forest: Forest, top: [Link]) -> Census {
   }
 
   census
+}
+
+fn children_of(forest: Forest, branch: Link) -> [Link] {
+  forest.links[branch.at()..][..forest.part_count(branch)]
 }
 
 // Returns the first position that has no more than an eighth of the total after it.
@@ -265,14 +269,14 @@ simd fn Plan.try_all(self, forest: Forest, table: RuleTable, input: [Int]) -> Se
 
 inline fn Route.start(self, forest: Forest, digest: Digest) -> Link {
   if not @is_grid { return @root }
-  forest.children[@root.first_child() + @parts[digest[@pick & 63]]]
+  forest.links[@root.at() + @parts[digest[@pick & 63]]]
 }
 
 // Returns the input's leaf, and how many steps it took to get there.
 inline fn Route.descend(self, forest: Forest, start: Link, input: [Int]) -> (Link, Int) {
   var link = start, steps = Int(@steps)
   for _ in 0..@steps {
-    // At a leaf, this takes a step from the forest's first cut, and throws it away.
+    // At a leaf, this takes a step from the forest's first row, and throws it away.
     at_branch = u64.wrap(Int.wrap(link.word) >> 63)
     branch = Link { word: link.word & at_branch }
     child = forest.child_for(branch, input[branch.field()])
