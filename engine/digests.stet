@@ -288,10 +288,10 @@ pub fn Scale.parts_by_byte(self, grid: Grid) -> [u8; 256] {
   var parts = [u8(0); 256]
   (first, last) = (@lows[lane] >> shift, @highs[lane] >> shift)
   proof shift_keeps_order(@lows[lane], @highs[lane], shift)
+  spec parts_of_codes =
+    range_list(first, last + 1).map(code => grid.cut.part_holding(code << shift))
   for step in 0..last - first + 1 {
-    invariant every code in first..first + step {
-      parts[u8.wrap(code)] == grid.cut.part_holding(code << shift)
-    }
+    invariant every done in 0..step { parts[u8.wrap(first + done)] == parts_of_codes[done] }
 
     code = first + step
     proof first_of_code(code, shift, @lows[lane], @highs[lane])
@@ -300,8 +300,11 @@ pub fn Scale.parts_by_byte(self, grid: Grid) -> [u8; 256] {
 
   prove every value: Int { parts[@byte(lane, 3, value)] == grid.cut.part_holding(value) } by {
     code_is_in_same_part(self, grid.pick, grid.cut, value)
-    code = min(max(value, @lows[lane]), @highs[lane]) >> shift
-    prove parts[u8.wrap(code)] == grid.cut.part_holding(code << shift)
+    near = min(max(value, @lows[lane]), @highs[lane])
+    shift_keeps_order(@lows[lane], near, shift)
+    shift_keeps_order(near, @highs[lane], shift)
+    prove first <= near >> shift <= last
+    prove parts[u8.wrap(near >> shift)] == parts_of_codes[(near >> shift) - first]
   }
 
   parts

@@ -53,7 +53,7 @@ fn reopen(forest: Forest, table: RuleTable, change: Change, options: Options) ->
   while visits.pop() is some(visit) {
     link = forest.links[visit.place]
     if link.is_branch() {
-      cut = forest.cut(link)
+      cut = forest.cut(visit.place)
       reach = change.region[cut.field]
       parts = cut.distribute(table, visit.ranks)
       for part in cut.part_for(reach.low)..=cut.part_for(reach.high) {
@@ -64,7 +64,7 @@ fn reopen(forest: Forest, table: RuleTable, change: Change, options: Options) ->
       continue
     }
 
-    ranks = changed_leaf(table, forest.ranks(link), visit, change.leaving) else continue
+    ranks = changed_leaf(table, forest.ranks(visit.place), visit, change.leaving) else continue
     entry_count += ranks.size - link.size()
 
     // Giving up at once keeps the buds from growing far past the budget.

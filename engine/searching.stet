@@ -1,9 +1,10 @@
 // The search that walks the trees, and the most comparisons that it can take.
 import ./cuts { max_parts }
 import ./digests { Digest, Grid, comparisons_per_digest }
-import ./forest { Forest, Link, most_usual_blocks }
+import ./forest { Forest, Link, Place, most_usual_blocks }
 import ./packing { comparisons_to_hold }
 import ./rules { FieldCount, Rank, RuleTable, accepts }
+import ./shapes { next_place }
 import ./sketches { Lowest, block_size, probes_per_sketch }
 
 const comparisons_per_step = max_parts
@@ -15,6 +16,7 @@ const comparisons_per_block = block_size * (probes_per_sketch + 1)
 // tests at least so many blocks, even where it needs fewer. That's faster than stopping, which the
 // processor can't predict.
 data Route {
+  tree: ProofOnly<Int>,
   root: Link,
   // If the root is a grid, this gives its part for each value of one byte of the digest.
   is_grid: Bool = false,
@@ -35,13 +37,13 @@ pub fn Plan.empty() -> Plan { Plan {} }
 pub fn Plan.new(forest: Forest, field_count: FieldCount) -> Plan {
   var plan = Plan {}
   for tree, root in forest.links[..forest.tree_count] {
-    var route = Route { root }
+    var route = Route { tree: proof_only(tree), root }
     if forest.picks[tree] is some(pick) {
-      parts = forest.scale.parts_by_byte(Grid { pick, cut: forest.cut(root) })
-      route = Route { root, is_grid: true, pick, parts }
+      parts = forest.scale.parts_by_byte(Grid { pick, cut: forest.cut(tree) })
+      route = Route { ..route, is_grid: true, pick, parts }
     }
 
-    census = Census.new(forest, if route.is_grid { children_of(forest, root) } else { [root] })
+    census = Census.new(forest, if route.is_grid { children_of(forest, tree) } else { [tree] })
     if census.by_depth.sum() == 0 { continue }
     route.steps = u32(usual(census.by_depth))
     route.blocks = u16(usual(census.by_blocks))
@@ -98,13 +100,14 @@ data Census {
   longest: List<Int> = [],
 }
 
-fn Census.new(forest: Forest, top: [Link]) -> Census {
-  var census = Census {}, links = top.list()
-  while not links.is_empty() {
-    var entry_count = 0, longest = 0, below = List<Link>()
-    for link in links {
+fn Census.new(forest: Forest, top: [Place]) -> Census {
+  var census = Census {}, places = top.list()
+  while not places.is_empty() {
+    var entry_count = 0, longest = 0, below = List<Place>()
+    for place in places {
+      link = forest.links[place]
       if link.is_branch() {
-        below.extend(children_of(forest, link))
+        below.extend(children_of(forest, place))
       } else {
         entry_count += link.size()
         longest = max(longest, link.size())
@@ -114,14 +117,14 @@ fn Census.new(forest: Forest, top: [Link]) -> Census {
 
     census.by_depth.push(entry_count)
     census.longest.push(longest)
-    links = below
+    places = below
   }
 
   census
 }
 
-fn children_of(forest: Forest, branch: Link) -> [Link] {
-  forest.links[branch.at()..][..forest.part_count(branch)]
+fn children_of(forest: Forest, place: Place) -> List<Place> {
+  List.filled_by(forest.part_count(place), part => forest.links[place].at() + part)
 }
 
 // Returns the first position that has no more than an eighth of the total after it.
@@ -166,24 +169,24 @@ pub inline fn Plan.search(
   }
 
   for route in @routes {
-    link = route.start(forest, digest)
+    start = route.start(forest, digest)
     if is_counted { comparisons += Int(route.blocks) * comparisons_per_block }
-    if link.word < route.plain_below {
-      forest.block(link, 0).sift(digest, edit lowest)
+    if start.link.word < route.plain_below {
+      forest.block(start.link, start.place, 0).sift(digest, edit lowest)
       continue
     }
 
-    (leaf, steps) = route.descend(forest, link, input)
+    (leaf, steps) = route.descend(forest, start, input)
     if is_counted { comparisons += steps * comparisons_per_step }
-    forest.block(leaf, 0).sift(digest, edit lowest)
+    forest.block(leaf.link, leaf.place, 0).sift(digest, edit lowest)
     var first: u32 = block_size
     while first < Int(route.blocks) * block_size {
-      forest.block(leaf, first).sift(digest, edit lowest)
+      forest.block(leaf.link, leaf.place, first).sift(digest, edit lowest)
       first += block_size
     }
 
-    while first < leaf.size() {
-      block = forest.block(leaf, first)
+    while first < leaf.link.size() {
+      block = forest.block(leaf.link, leaf.place, first)
       if is_counted { comparisons += comparisons_per_least + 1 }
       if block.rank(0) > least(lowest) { break }
       if is_counted { comparisons += comparisons_per_block }
@@ -218,8 +221,8 @@ simd fn Plan.try_each(self, forest: Forest, table: RuleTable, input: [Int]) -> S
   for route in @routes {
     (leaf, steps) = route.descend(forest, route.start(forest, digest), input)
     comparisons += steps * comparisons_per_step
-    for first in 0..leaf.size() by block_size {
-      block = forest.block(leaf, u32(first))
+    for first in 0..leaf.link.size() by block_size {
+      block = forest.block(leaf.link, leaf.place, u32(first))
       comparisons += 1
       if block.rank(0) >= best { break }
       comparisons += comparisons_per_block
@@ -252,8 +255,8 @@ simd fn Plan.try_all(self, forest: Forest, table: RuleTable, input: [Int]) -> Se
   for route in @routes {
     (leaf, steps) = route.descend(forest, route.start(forest, digest), input)
     comparisons += steps * comparisons_per_step
-    for entry in 0..leaf.size() {
-      rank = forest.rank(leaf, entry)
+    for entry in 0..leaf.link.size() {
+      rank = forest.rank(leaf.link, leaf.place, entry)
       comparisons += 1
       if rank >= best { break }
       comparisons += comparisons_to_hold(input.size)
@@ -267,26 +270,32 @@ simd fn Plan.try_all(self, forest: Forest, table: RuleTable, input: [Int]) -> Se
   Search { rank: if best == no_match { none } else { best }, comparisons }
 }
 
-inline fn Route.start(self, forest: Forest, digest: Digest) -> Link {
-  if not @is_grid { return @root }
-  forest.links[@root.at() + @parts[digest[@pick & 63]]]
+// A link on the way down a tree. Only the proofs need its place.
+data Stop { link: Link, place: ProofOnly<Int> }
+
+inline fn Route.start(self, forest: Forest, digest: Digest) -> Stop {
+  if not @is_grid { return Stop { link: @root, place: @tree } }
+  place = @root.at() + @parts[digest[@pick & 63]]
+  Stop { link: forest.links[place], place: proof_only(place) }
 }
 
 // Returns the input's leaf, and how many steps it took to get there.
-inline fn Route.descend(self, forest: Forest, start: Link, input: [Int]) -> (Link, Int) {
-  var link = start, steps = Int(@steps)
+inline fn Route.descend(self, forest: Forest, start: Stop, input: [Int]) -> (Stop, Int) {
+  var link = start.link, place = start.place, steps = Int(@steps)
   for _ in 0..@steps {
     // At a leaf, this takes a step from the forest's first row, and throws it away.
     at_branch = u64.wrap(Int.wrap(link.word) >> 63)
     branch = Link { word: link.word & at_branch }
-    child = forest.child_for(branch, input[branch.field()])
+    child = forest.child_for(branch, place, input[branch.field()])
     link.word = (child.word & at_branch) | (link.word & ~at_branch)
+    place = proof_only(next_place(forest.nodes, place, input))
   }
 
   while link.is_branch() {
-    link = forest.child_for(link, input[link.field()])
+    link = forest.child_for(link, place, input[link.field()])
+    place = proof_only(next_place(forest.nodes, place, input))
     steps += 1
   }
 
-  (link, steps)
+  (Stop { link, place }, steps)
 }
