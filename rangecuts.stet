@@ -6,6 +6,7 @@ pub module
 import ./engine/compiled { Compiled }
 import ./engine/growing
 import ./engine/rules as rule_table { RuleTable, is_sorting_of, is_well_formed, is_with, max_rules }
+import ./engine/searching
 
 pub type Range = rule_table.Range
 pub type Rule = rule_table.Rule
@@ -96,7 +97,8 @@ pub simd fn Classifier.lookup(self, input: [Int]) -> Int? {
     any rule in @listed() { rule.id == id and rule_table.is_inside(input, rule.ranges) }
   }
 
-  search = @compiled.plan.search(@compiled.forest, @compiled.table, input, is_counted: false)
+  search =
+    searching.search(@compiled.plan, @compiled.forest, @compiled.table, input, is_counted: false)
   @compiled.table.ids[try search.rank]
 }
 
@@ -104,7 +106,8 @@ pub simd fn Classifier.lookup(self, input: [Int]) -> Int? {
 pub simd fn Classifier.lookup_counted(self, input: [Int]) -> CountedLookup {
   require input.size == @field_count()
 
-  search = @compiled.plan.search(@compiled.forest, @compiled.table, input, is_counted: true)
+  search =
+    searching.search(@compiled.plan, @compiled.forest, @compiled.table, input, is_counted: true)
   id = search.rank.map(rank => @compiled.table.ids[rank])
   CountedLookup { id, comparisons: search.comparisons }
 }

@@ -6,7 +6,7 @@ import ./grouping { Groups }
 import ./growing { Options }
 import ./patching { with_headroom }
 import ./rules { Rank, Rule, RuleTable, is_well_formed, is_with, max_rules }
-import ./searching { Plan }
+import ./planning { Plan }
 
 pub type Compiled {
   pub readonly table: RuleTable,

@@ -79,7 +79,9 @@ pub type Forest {
   pub readonly leaves: ProofOnly<List<Leaf>>,
 }
   claim @nodes.size == @links.size and @leaves.size == @links.size
-  claim @picks.size == @tree_count and @tree_count <= @links.size
+  claim (@tree_count > 0 or @links.is_empty())
+    and @picks.size == @tree_count
+    and @tree_count <= @links.size
   claim are_trees(@nodes, @tree_count, @scale.field_count)
   claim are_linked(@links, @points, @nodes) and are_picked(@picks, @scale, @nodes)
   claim are_stored(@links, @entries, @has_sketches, @entry_count, @leaves) and are_apart(@links)
