@@ -4,7 +4,7 @@ part proofs/searching
 import masks
 import ./answers { are_searchable, is_searchable, ranks_for }
 import ./cuts
-import ./digests { Digest, comparisons_per_digest }
+import ./digests { Digest, Scale, comparisons_per_digest }
 import ./forest { Forest, Leaf, Link, is_block_of, link_agrees }
 import ./packing { comparisons_to_hold }
 import ./planning {
@@ -37,6 +37,7 @@ pub inline fn search(
   claim is_best_in_leaves(result.rank else no_match, forest, table, input)
     and result.rank != some(no_match)
   claim result.comparisons <= plan.worst_case
+  claim if is_counted { result.comparisons == compared(input.size) }
 
   proof plan_has_routes(plan, forest)
   if plan.routes.is_empty() {
@@ -49,6 +50,7 @@ pub inline fn search(
   digest = forest.scale.digest(input)
   var lowest: Lowest = [no_match; 16], comparisons = 0
   for number, route in plan.routes {
+    invariant if is_counted { digesting(input.size) + comparisons == compared(input.size) }
     invariant are_ranks(lowest, table)
       and 0 <= comparisons <= first_passes(plan.routes[..number], forest, input)
     invariant every done in plan.routes[..number] {
@@ -90,6 +92,7 @@ inline fn sift_tree(
   claim are_ranks(lowest, table) and least_of(lowest) <= least_of(old lowest)
   claim is_unbeaten(least_of(lowest), route, forest, table, input)
   claim 0 <= result <= first_pass(route, forest, input)
+  claim if is_counted { result == compared(input.size) }
 
   proof leaf_is_searchable(route, forest, table, digest, input)
   top = start(route, forest, digest, input)
@@ -108,6 +111,7 @@ inline fn sift_tree(
   sift(forest, table, leaf, 0, digest, edit lowest)
   var first: u32 = block_size
   while first < Int(route.blocks) * block_size {
+    invariant compared(input.size) == 32 * steps + 160 * (first / 32)
     invariant first % block_size == 0 and block_size <= first <= Int(route.blocks) * block_size
     invariant are_ranks(lowest, table) and least_of(lowest) <= least_of(old lowest)
     invariant is_sifted(least_of(lowest), forest.leaves[leaf.place], digest, 0, first)
@@ -117,6 +121,7 @@ inline fn sift_tree(
   }
 
   while first < leaf.link.size() {
+    invariant if is_counted { comparisons == compared(input.size) }
     invariant first % block_size == 0 and Int(route.blocks) * block_size <= first
     invariant first <= max(leaf.link.size() + block_size - 1, Int(route.blocks) * block_size)
     invariant are_ranks(lowest, table) and least_of(lowest) <= least_of(old lowest)
@@ -174,11 +179,13 @@ simd fn try_trees(plan: Plan, forest: Forest, table: RuleTable, input: [Int]) ->
   claim is_best_in_leaves(result.rank else no_match, forest, table, input)
     and result.rank != some(no_match)
   claim 0 <= result.comparisons <= digesting(input.size) + last_passes(plan.routes, forest, input)
+  claim result.comparisons == compared(input.size)
 
   proof plan_has_routes(plan, forest)
   digest = forest.scale.digest(input)
   var best = no_match, comparisons = comparisons_per_digest(input.size)
   for number, route in plan.routes {
+    invariant comparisons == compared(input.size)
     invariant best == no_match or accepts(table.rules, best, input)
     invariant every done in plan.routes[..number] { is_unbeaten(best, done, forest, table, input) }
     invariant 0
@@ -206,7 +213,7 @@ inline fn try_tree(
   proved require route.is_for(forest) and is_ready(forest, table, input)
   proved require forest.scale.is_digest(digest, input)
   claim is_improved(best, old best, table, input) and is_unbeaten(best, route, forest, table, input)
-  claim 0 <= result <= last_pass(route, forest, input)
+  claim 0 <= result <= last_pass(route, forest, input) and result == compared(input.size)
 
   proof leaf_is_searchable(route, forest, table, digest, input)
   (leaf, steps) = descend(route, forest, start(route, forest, digest, input), input)
@@ -230,10 +237,11 @@ inline fn try_entries(
   proved require input.size == table.field_count and forest.is_leaf_at(leaf.link, leaf.place)
   proved require is_rising(ranks) and table.has_ranks(ranks)
   claim is_improved(best, old best, table, input) and is_first_among(best, ranks, table, input)
-  claim 0 <= result <= trying(ranks.size, input.size)
+  claim 0 <= result <= trying(ranks.size, input.size) and result == compared(input.size)
 
   var comparisons = 0
   for entry in 0..leaf.link.size() {
+    invariant comparisons == compared(input.size)
     invariant best == old best and comparisons == trying(entry, input.size)
     invariant every done in 0..entry { not accepts(table.rules, ranks[done], input) }
 
@@ -264,9 +272,11 @@ inline fn try_blocks(
   proved require lets_matches_through(forest.leaves[leaf.place], table, digest, input)
   claim is_improved(best, old best, table, input) and is_first_among(best, ranks, table, input)
   claim 0 <= result <= 161 * ranks.size.ceil_div(32) + trying(ranks.size, input.size)
+  claim result == compared(input.size)
 
   var comparisons = 0, first: u32 = 0
   while first < leaf.link.size() {
+    invariant comparisons == compared(input.size)
     invariant first % block_size == 0 and first < ranks.size + block_size
     invariant is_improved(best, old best, table, input)
     invariant every done in 0..min(first, ranks.size) {
@@ -278,7 +288,7 @@ inline fn try_blocks(
     block = forest.block(leaf.link, leaf.place, first)
     comparisons += 1
     if not precedes(block.rank(0), best) { break }
-    comparisons += comparisons_per_block + try_block(block, table, digest, input, edit best)
+    comparisons += try_block(block, table, digest, input, edit best)
     prove every entry in first..min(first + block_size, ranks.size) {
       best <= ranks[entry] or not accepts(table.rules, ranks[entry], input)
     } by {
@@ -305,19 +315,21 @@ inline fn try_block(
       and every earlier in 0..later { block.rank_at(earlier) < block.rank_at(later) }
   }
 
-  claim is_improved(best, old best, table, input) and 0 <= result <= trying(size, input.size)
+  claim is_improved(best, old best, table, input) and 0 <= result <= 160 + trying(size, input.size)
+  claim result == compared(input.size)
   claim every entry in 0..size {
     if block.passes(digest, entry) and accepts(table.rules, block.rank_at(entry), input) {
       best <= block.rank_at(entry)
     }
   }
 
-  var comparisons = 0, candidates = u64(block.passed(digest))
+  var comparisons = comparisons_per_block, candidates = u64(block.passed(digest))
   spec var from = 0
   while candidates != 0 {
+    invariant comparisons == compared(input.size)
     invariant best == old best
       and 0 <= from <= size
-      and 0 <= comparisons <= trying(from, input.size)
+      and 0 <= comparisons <= 160 + trying(from, input.size)
     invariant every k in 0..64 {
       has_bit(candidates, k) == (from <= k < size and block.passes(digest, k))
     }
@@ -368,9 +380,11 @@ inline fn descend(route: Route, forest: Forest, top: Stop, input: [Int]) -> (Sto
   claim result.0.place == leaf_for(forest.nodes, route.tree, input)
     and forest.is_leaf_at(result.0.link, result.0.place)
   claim result.1 == max(steps_to(forest, result.0.place), route.steps)
+  claim 32 * result.1 == compared(input.size)
 
   var stop = top, steps = Int(route.steps)
   for done in 0..route.steps {
+    invariant 32 * done == compared(input.size)
     invariant is_on_way(stop, route, forest, input) and steps_to(forest, stop.place) <= done
     invariant steps_to(forest, stop.place) == done or not stop.link.is_branch()
 
@@ -388,6 +402,8 @@ inline fn descend(route: Route, forest: Forest, top: Stop, input: [Int]) -> (Sto
   while stop.link.is_branch() {
     spec left = forest.nodes.size - stop.place
 
+    invariant 32 * steps == compared(input.size)
+
     invariant is_on_way(stop, route, forest, input)
       and steps == max(steps_to(forest, stop.place), route.steps)
     invariant steps_to(forest, stop.place) == steps or not stop.link.is_branch()
@@ -404,6 +420,16 @@ inline fn descend(route: Route, forest: Forest, top: Stop, input: [Int]) -> (Sto
 }
 
 // The claims on `search` are written in terms of these definitions, which are never compiled.
+
+// The comparisons that have really been made, going by the calls of the functions that make them.
+pub spec fn compared(field_count: Int) -> Int {
+  digesting(field_count) * Scale.digest.calls.size
+    + 32 * Forest.child_for.calls.size
+    + 160 * (Block.sift.calls.size + Block.passed.calls.size)
+    + 15 * least.calls.size
+    + precedes.calls.size
+    + holding(field_count) * RuleTable.matches.calls.size
+}
 
 pub spec fn is_ready(forest: Forest, table: RuleTable, input: [Int]) -> Bool {
   input.size == table.field_count
