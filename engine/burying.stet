@@ -1,14 +1,14 @@
 // A rule that's wholly inside an earlier one can't win anywhere, so no tree needs it. Within a
 // tree, a rule is only hidden by that tree's own rules, and this lets a broad one bury those of
 // every tree.
-import ./rules { Range, Rank, RuleTable }
+import ./rules { Range, Rank, Rule, RuleTable, encloses }
 
 // Comparing every pair would take quadratic time, so each rule is only compared with this many of
 // the broadest before it.
 const max_candidates = 64
 
 // The rules that bury others. Each buried rule is inside an earlier one of these.
-pub type Covers { ranks: List<Rank> = [] }
+pub type Covers { pub readonly ranks: List<Rank> = [] }
 
 pub fn Covers.empty() -> Covers { Covers {} }
 
@@ -16,9 +16,22 @@ data Candidate { rank: Rank, ranges: List<Range>, breadth: F64, is_used: Bool = 
 
 // Returns the covers, and the rules that they don't bury.
 pub fn Covers.new(table: RuleTable) -> (Covers, List<Rank>) {
+  claim table.has_ranks(result.0.ranks) and table.has_ranks(result.1)
+  claim every rank in 0..table.size() {
+    result.1.has(u32(rank)) or result.0.has_cover(table.rules, rank)
+  }
+
   var covers = Covers {}, kept = List<Rank>(), broadest = List<Candidate>()
   var ranges = List.filled(table.field_count, Range.any())
   for number in 0..table.size() {
+    invariant table.has_ranks(covers.ranks) and table.has_ranks(kept)
+    invariant every done in 0..number { kept.has(u32(done)) or covers.has_cover(table.rules, done) }
+    invariant every each in broadest {
+      each.rank < number
+        and each.ranges == table.rules[each.rank].ranges
+        and (not each.is_used or covers.ranks.has(each.rank))
+    }
+
     rank = u32(number)
     table.read(rank, edit ranges)
     if edit broadest.first_where(each => contains(each.ranges, ranges)) is some(cover) {
@@ -37,17 +50,30 @@ pub fn Covers.new(table: RuleTable) -> (Covers, List<Rank>) {
 }
 
 pub fn Covers.buries(self, table: RuleTable, rank: Rank) -> Bool {
+  proved require rank < table.size() and table.has_ranks(@ranks)
+  claim result == @has_cover(table.rules, rank)
+
   ranges = table.ranges_of(rank)
   @ranks.any(cover => cover < rank and contains(table.ranges_of(cover), ranges))
 }
 
 // Makes room for a rule that's just been put in the table.
 pub fn Covers.insert(edit self, rank: Rank) {
+  proved require every cover in @ranks { cover < rules.max_rules }
+  claim @ranks.size == old @ranks.size
+  claim every at, cover in old @ranks { @ranks[at] == cover + Int(cover >= rank) }
+
   for edit cover in @ranks { cover += u32(cover >= rank) }
 }
 
 // Forgets a rule that's been taken out of the table, and returns whether it was a cover.
 pub fn Covers.remove(edit self, rank: Rank) -> Bool {
+  claim result == (old @ranks).has(rank)
+  claim every cover in old @ranks { cover == rank or @ranks.has(u32(cover - Int(cover > rank))) }
+  claim every cover in @ranks {
+    any was in old @ranks { was != rank and cover == was - Int(was > rank) }
+  }
+
   was_cover = @ranks.has(rank)
   @ranks.retain(cover => cover != rank)
   for edit cover in @ranks { cover -= u32(cover > rank) }
@@ -56,10 +82,18 @@ pub fn Covers.remove(edit self, rank: Rank) -> Bool {
 
 pub fn contains(outer: [Range], inner: [Range]) -> Bool {
   require outer.size == inner.size
+  claim result == encloses(outer, inner)
 
   for field, range in inner {
     if (range.low < outer[field].low) | (range.high > outer[field].high) { return false }
   }
 
   true
+}
+
+// Whether a rule is wholly inside an earlier one of the covers.
+pub spec fn Covers.has_cover(self, rules: [Rule], rank: Int) -> Bool {
+  0 <= rank < rules.size and any cover in @ranks {
+    cover < rank and encloses(rules[cover].ranges, rules[rank].ranges)
+  }
 }

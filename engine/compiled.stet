@@ -68,9 +68,10 @@ pub fn Compiled.remove(edit self, rank: Rank) {
   }
 
   ranges = @table.ranges_of(rank)
+  before = @table.rules
   @table.remove(rank)
   @forest.renumber(rank + 1, -1)
-  uncovered = @groups.remove(@table, rank, ranges)
+  uncovered = @groups.remove(@table, rank, ranges, before)
   is_patched = is_patched and uncovered.size <= max_uncovered
   for other in uncovered { is_patched = is_patched and @place(other) }
   @finish_edit(is_patched)

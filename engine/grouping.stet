@@ -1,27 +1,33 @@
 // Decides which tree each rule goes in. A rule that's broad in a field is copied by nearly every
 // cut of that field, so each tree but the last has a field of its own, and takes the rules that are
 // narrowest in it. The last takes the rules that are broad in all of those, and may be empty.
+part proofs/grouping
+
 import ./burying { Covers, contains }
 import ./cuts { count_below, edges_inside, sample_of }
-import ./rules { Range, Rank, RuleTable }
+import ./rules {
+  Range, Rank, Rule, RuleTable, accepts, encloses, is_rising, max_fields, max_rules, meets,
+}
 
 pub type Groups {
   // The field that each tree's rules are narrow in. The last tree has none.
-  fields: List<Size> = [],
+  pub readonly fields: List<Size> = [],
   // The tree of each rule, by rank.
-  trees: List<u32> = [],
-  covers: Covers = Covers.empty(),
+  pub readonly trees: List<u32> = [],
+  pub readonly covers: Covers = Covers.empty(),
   widest: Share = 0,
 }
+  claim @fields.size <= max_fields
+    and every home in @trees { home == buried or home <= @fields.size }
 
 // Stands for the tree of a rule that's in none.
-const buried: u32 = 0xffff_ffff
+pub const buried: u32 = 0xffff_ffff
 
 pub fn Groups.empty() -> Groups { Groups {} }
 
 // Every lookup has to visit each tree, so there are only as many as save a lot of copying.
 pub fn Groups.new(table: RuleTable, leaf_size: Int) -> Groups {
-  claim result.rule_count() == table.size()
+  claim result.is_for(table) and result.loses_none(table.rules, [])
 
   (covers, pool) = Covers.new(table)
   field_count = if pool.size > leaf_size { table.field_count } else { 0 }
@@ -30,6 +36,9 @@ pub fn Groups.new(table: RuleTable, leaf_size: Int) -> Groups {
   columns = choose_columns(all_columns, pool.size, widest, leaf_size)
   var trees = List.filled(table.size(), buried)
   for at, rank in pool {
+    invariant every home in trees { home == buried or home <= columns.size }
+    invariant every done in pool[..at] { trees[done] != buried }
+
     trees[rank] = u32(narrowest(columns.size, widest, tree => columns[tree].crossed[at]))
   }
 
@@ -42,10 +51,20 @@ fn choose_columns(
   widest: Share,
   leaf_size: Int,
 ) -> List<Column> {
+  spec given = old columns
+  claim result.size <= given.size and every column in result {
+    any other in given { other.field == column.field }
+  }
+
   var chosen = List<Column>()
   unparted = List.filled(rule_count, whole)
   var best = Column { field: 0, held: unparted, crossed: unparted }
   while columns.find_max_by(column => column.gain_over(best, widest)) is some(at) {
+    invariant chosen.size + columns.size <= given.size
+    invariant every column in chosen + columns {
+      any other in given { other.field == column.field }
+    }
+
     column = columns.remove(at)
     if not column.is_worth_a_tree(best, widest, leaf_size, is_first: chosen.is_empty()) { break }
     for rule, crossed in column.crossed {
@@ -86,6 +105,8 @@ const deep_pile = 24.0
 
 // Returns the tree in whose field a rule crosses the least, or the last tree if it's broad in all.
 inline fn narrowest(field_count: Size, widest: Share, crossed: fn(Size) -> Share) -> Size {
+  claim result <= field_count
+
   var best = field_count, least = whole
   for tree in 0..field_count {
     share = crossed(tree)
@@ -100,6 +121,9 @@ inline fn narrowest(field_count: Size, widest: Share, crossed: fn(Size) -> Share
 data Column { field: Size, crossed: List<Share>, held: List<Share> }
 
 fn Column.new(table: RuleTable, pool: [Rank], field: Size) -> Column {
+  proved require field < table.field_count and table.has_ranks(pool)
+  claim result.field == field
+
   edges = inner_edges(table, sample_of(pool, sample_size), field)
   var column = Column {
     field,
@@ -133,6 +157,9 @@ fn share_of(count: Int, total: Size) -> Share {
 
 // Returns the edges of a sample of the rules, without the outermost, which are the wildcards'.
 fn inner_edges(table: RuleTable, sample: [Rank], field: Size) -> List<Int> {
+  proved require field < table.field_count and table.has_ranks(sample)
+  claim result.is_sorted() and result.size <= 2 * sample.size
+
   lows = sample.map(rank => table.range(rank, field).low)
   highs = sample.map(rank => table.range(rank, field).high)
   edges_inside(table, sample, field, Range(lows.min() else 0, highs.max() else 0))
@@ -182,6 +209,10 @@ pub fn Groups.tree_count(self) -> Size { @fields.size + 1 }
 
 // Takes note of a rule that's just been put in the table. It's in no tree until it's placed.
 pub fn Groups.insert(edit self, rank: Rank) {
+  proved require rank <= @trees.size and every cover in @covers.ranks { cover < max_rules }
+  claim @trees == (old @trees)[..rank] + [buried] + (old @trees)[rank..]
+  claim is_pushed_down(@covers.ranks, old @covers.ranks, rank)
+
   @trees.insert(rank, buried)
   @covers.insert(rank)
 }
@@ -189,6 +220,13 @@ pub fn Groups.insert(edit self, rank: Rank) {
 // Chooses a tree for a rule that's in none, by the same test as in `new`, or returns none if it's
 // buried.
 pub fn Groups.place(edit self, table: RuleTable, rank: Rank) -> Size? {
+  proved require @is_for(table) and rank < table.size()
+  claim if result is some(tree) {
+    tree < @tree_count() and @trees == (old @trees).with_item_at(rank, u32(tree))
+  } else {
+    @trees == old @trees and @covers.has_cover(table.rules, rank)
+  }
+
   if @covers.buries(table, rank) { return none }
 
   sample = sample_of(List.filled_by(table.size(), each => u32(each)), sample_size)
@@ -208,12 +246,48 @@ pub fn Groups.tree_of(self, rank: Rank) -> Size? {
 
 // Forgets a rule that's been taken out of the table, and returns the rules that only it buried.
 // Those have to be placed.
-pub fn Groups.remove(edit self, table: RuleTable, rank: Rank, ranges: [Range]) -> List<Rank> {
+pub fn Groups.remove(
+  edit self,
+  table: RuleTable,
+  rank: Rank,
+  ranges: [Range],
+  before: ProofOnly<List<Rule>>,
+) -> List<Rank> {
+  proved require rank < before.size
+    and table.rules == before.without(rank)
+    and ranges == before[rank].ranges
+  proved require ranges.size == table.field_count
+    and @trees.size == before.size
+    and @loses_none(before, [])
+  proved require (every cover in @covers.ranks { cover < before.size })
+    and every field in @fields { field < table.field_count }
+  claim @trees == (old @trees).without(rank) and @is_for(table) and @loses_none(table.rules, result)
+  claim is_rising(result)
+    and every other in result { other < @trees.size and @trees[other] == buried }
+
   @trees.remove(rank)
   var uncovered = List<Rank>()
-  if not @covers.remove(rank) { return uncovered }
+  was_cover = @covers.remove(rank)
+  prove every other, home in @trees {
+    if home == buried and not @covers.has_cover(table.rules, other) {
+      was_cover and other >= rank and encloses(ranges, table.rules[other].ranges)
+    }
+  } by {
+    was = other + Int(other >= rank)
+    prove (old @trees)[was] == buried
+    prove (old @covers).has_cover(before, was)
+    cover_outlasts_removal(old @covers, @covers, before, rank, was)
+  }
 
-  for number in rank..@trees.size {
+  if not was_cover { return uncovered }
+
+  for number in Int(rank)..@trees.size {
+    invariant is_rising(uncovered)
+      and every done in uncovered { done < number and @trees[done] == buried }
+    invariant every done in 0..number {
+      @trees[done] != buried or @covers.has_cover(table.rules, done) or uncovered.has(u32(done))
+    }
+
     other = u32(number)
     if @trees[other] == buried
         and contains(ranges, table.ranges_of(other))
@@ -227,6 +301,16 @@ pub fn Groups.remove(edit self, table: RuleTable, rank: Rank, ranges: [Range]) -
 
 // Returns the later rules of a rule's tree that overlap it, which are the ones that it could hide.
 pub fn Groups.beneath(self, table: RuleTable, rank: Rank) -> List<Rank> {
+  proved require @is_for(table) and rank < table.size()
+  claim is_rising(result)
+    and every other in result { rank < other < @trees.size and @trees[other] == @trees[rank] }
+  claim every other in Int(rank) + 1..@trees.size {
+    if @trees[other] == @trees[rank]
+        and meets(table.rules[other].ranges, table.rules[rank].ranges) {
+      result.has(u32(other))
+    }
+  }
+
   tree = @trees[rank]
   region = table.ranges_of(rank)
 
@@ -235,6 +319,12 @@ pub fn Groups.beneath(self, table: RuleTable, rank: Rank) -> List<Rank> {
   extent = region[field]
   var found = List<Rank>()
   for other in Int(rank) + 1..@trees.size {
+    invariant is_rising(found)
+      and every done in found { rank < done < other and @trees[done] == tree }
+    invariant every done in Int(rank) + 1..other {
+      if @trees[done] == tree and meets(table.rules[done].ranges, region) { found.has(u32(done)) }
+    }
+
     is_near = (@trees[other] == tree) & meet(table.range(u32(other), field), extent)
     if is_near and overlap(table.ranges_of(u32(other)), region) { found.push(u32(other)) }
   }
@@ -245,6 +335,9 @@ pub fn Groups.beneath(self, table: RuleTable, rank: Rank) -> List<Rank> {
 fn meet(a: Range, b: Range) -> Bool { (a.low <= b.high) & (b.low <= a.high) }
 
 fn overlap(a: [Range], b: [Range]) -> Bool {
+  proved require a.size == b.size
+  claim result == meets(a, b)
+
   for field, range in a {
     if not meet(range, b[field]) { return false }
   }
@@ -254,12 +347,38 @@ fn overlap(a: [Range], b: [Range]) -> Bool {
 
 // Returns a tree's rules in priority order.
 pub fn Groups.members(self, tree: Size) -> List<Rank> {
+  proved require @trees.size <= max_rules
   claim result.size == @count_before(tree + 1) - @count_before(tree)
+  claim is_rising(result) and every rank in result { rank < @trees.size and @trees[rank] == tree }
+  claim every rank, home in @trees { home != tree or result.has(u32(rank)) }
 
   var ranks = List<Rank>()
   for rank, home in @trees {
+    invariant is_rising(ranks) and every done in ranks { done < rank and @trees[done] == tree }
+    invariant every done in 0..rank { @trees[done] != tree or ranks.has(u32(done)) }
+
     if home == tree { ranks.push(u32(rank)) }
   }
 
   ranks
+}
+
+// The claims above are written in terms of these definitions, which are never compiled.
+
+pub spec fn Groups.is_for(self, table: RuleTable) -> Bool {
+  @trees.size == table.rules.size
+    and table.has_ranks(@covers.ranks)
+    and every field in @fields { field < table.field_count }
+}
+
+// Whether each rule is in a tree, or is inside an earlier rule, or is still waiting to be placed.
+pub spec fn Groups.loses_none(self, rules: [Rule], waiting: [Rank]) -> Bool {
+  opaque
+  every rank, home in @trees {
+    home != buried or @covers.has_cover(rules, rank) or any other in waiting { other == rank }
+  }
+}
+
+pub spec fn is_pushed_down(after: [Rank], before: [Rank], first: Rank) -> Bool {
+  after.size == before.size and every at, rank in before { after[at] == rank + Int(rank >= first) }
 }

@@ -20,7 +20,11 @@ pub fn Range.has(self, value: Int) -> Bool { (@low <= value) & (value <= @high) 
 // priority wins, and on a tie, the rule that came first. The id is the caller's name for the rule.
 pub data Rule { id: Int, priority: Int = 0, ranges: List<Range> }
 
-pub type FieldCount = Int where it >= 1
+// A link has 31 bits for its field, and the worst case has to fit an Int however many rules there
+// are. A single rule with this many fields takes 256 MiB.
+pub const max_fields = 1 << 24
+
+pub type FieldCount = Int where 1 <= it <= max_fields
 
 // A rule's position in priority order, so of two ranks the lower one wins.
 pub type Rank = u32
@@ -181,6 +185,12 @@ pub spec fn is_well_formed(box: [Range], field_count: Int) -> Bool {
 pub spec fn meets(a: [Range], b: [Range]) -> Bool {
   a.size == b.size
     and every field, range in a { range.low <= b[field].high and b[field].low <= range.high }
+}
+
+pub spec fn encloses(outer: [Range], inner: [Range]) -> Bool {
+  outer.size == inner.size and every field, range in inner {
+    outer[field].low <= range.low and range.high <= outer[field].high
+  }
 }
 
 pub spec fn accepts(rules: [Rule], rank: Int, input: [Int]) -> Bool {
