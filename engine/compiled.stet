@@ -48,7 +48,10 @@ pub fn Compiled.insert(edit self, rule: Rule) {
 // Puts a rule in its tree, unless it's buried. Returns false if there's no room.
 fn Compiled.place(edit self, rank: Rank) -> Bool {
   tree = @groups.place(@table, rank) else return true
-  patching.add(edit @forest, @table, tree, rank, @options) catch _ { return false }
+  patching.add(edit @forest, @table, tree, proof_only(@groups.trees), rank, @options) catch _ {
+    return false
+  }
+
   true
 }
 

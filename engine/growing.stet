@@ -1,11 +1,15 @@
 // Grows trees by cutting their longest leaves, for as long as the memory budget lasts.
+part proofs/growing
+
+import ./answers { are_right, is_choice, is_narrowed, is_right }
 import ./cuts { Cut, PartCount, best_cut, max_parts }
 import ./digests { Grid, Scale }
 import ./forest { Forest, Place, bytes_for, exact_bytes, rows_for, rows_per_grid }
 import ./grouping { Groups }
-import ./hiding { visible }
-import ./rules { Range, Rank, RuleTable }
-import ./sketches { block_size }
+import ./hiding { is_cuttable, visible }
+import ./rules { Range, Rank, Rule, RuleTable, is_listing }
+import ./shapes
+import ./sketches { are_sketches, block_size }
 
 pub type Bytes = Int where it >= 0
 pub type LeafSize = Int where it >= 1
@@ -31,7 +35,9 @@ const part_counts: [PartCount; 3] = [max_parts, 8, 2]
 const bare_leaf_size = 8
 
 pub fn build(table: RuleTable, groups: Groups, options: Options) -> Forest {
-  require groups.rule_count() == table.size()
+  proved require groups.is_for(table)
+  claim result.tree_count == groups.tree_count() and result.scale.field_count == table.field_count
+  claim are_right(result, table.rules, groups.trees)
   claim exact_bytes(table, result.has_sketches, result.row_count, result.entry_count)
     <= options.memory_budget
 
@@ -42,11 +48,18 @@ pub fn build(table: RuleTable, groups: Groups, options: Options) -> Forest {
   var buds = List<Bud>()
   for tree in 0..groups.tree_count() {
     invariant entries_in(buds) <= groups.count_before(tree)
+    invariant buds.size == tree
+    invariant every done, bud in buds {
+      bud.place == done and bud.is_for(forest, table.rules, groups.trees)
+    }
 
+    proof shapes.root_is_everywhere(forest.nodes, forest.tree_count, table.field_count, tree)
+    prove forest.nodes[tree].cell == cell
     buds.push(Bud { place: tree, cell, ranks: visible(table, cell, groups.members(tree)) })
   }
 
-  grow(edit forest, table, buds, options)
+  proof roots_start_growing(forest, table.rules, groups.trees, buds)
+  grow(edit forest, table, proof_only(groups.trees), buds, options)
   forest
 }
 
@@ -55,13 +68,18 @@ pub fn build(table: RuleTable, groups: Groups, options: Options) -> Forest {
 pub fn grow(
   edit forest: Forest,
   table: RuleTable,
+  homes: ProofOnly<List<u32>>,
   take buds: List<Bud>,
   options: Options,
   is_edit: Bool = false,
 ) {
+  proved require forest.scale.field_count == table.field_count
+  proved require is_growing(forest, table.rules, homes, buds, 0, 0)
+  claim are_right(forest, table.rules, homes)
+
   // It only goes over the budget if the buds already did.
   spec limit = max(
-    options.memory_budget,
+    options.usable_bytes(),
     exact_bytes(
       table,
       old forest.has_sketches,
@@ -80,51 +98,53 @@ pub fn grow(
 
   var entry_count = forest.entry_count + buds.sum(bud => bud.ranks.size)
   var waiting = Heap.of(buds, is_longer)
+  proof order_is_ignored(forest, table.rules, homes, old buds, waiting.items(), 0, 0)
+  spec var planned = waiting.items()
   while waiting.pop(is_longer) is some(bud) {
+    invariant planned == waiting.items() and is_growing(forest, table.rules, homes, planned, 0, 0)
     invariant entry_count == forest.entry_count + entries_in(waiting.items())
     invariant exact_bytes(table, forest.has_sketches, forest.row_count, entry_count) <= limit
 
+    proof bud_is_taken(forest, table.rules, homes, planned, waiting.items(), bud)
+    spec planned = waiting.items()
+    spec before = forest
     others = entry_count - bud.ranks.size
-    is_root = bud.place < forest.tree_count
-    found = if bud.ranks.size > leaf_size {
-      split_that_fits(table, forest.scale, bud, is_root, leaf_size, (rows, entries) => {
-        bytes_for(table, forest.has_sketches, forest.row_count + rows, others + entries) <= budget
-      })
-    } else if is_edit
-        and not is_root
-        and cheap_split(table, bud) is some(split)
-        and bytes_for(
-          table,
-          forest.has_sketches,
-          forest.row_count + rows_for(split.cut),
-          others + split.entry_count(),
-        ) <= budget {
-      split
-    } else {
-      none
-    }
-
-    split = found else {
+    split = choose_split(forest, table, bud, others, leaf_size, budget, is_edit) else {
       forest.put_leaf(table, bud.place, bud.cell, bud.ranks)
+      proof leaf_is_put(before, forest, table.rules, homes, planned, bud.place, bud.place + 1)
       continue
     }
 
     entry_count = others + split.entry_count()
     first = forest.put_branch(bud.place, split.cut, split.pick)
+    proof branch_is_put(before, forest, table.rules, homes, planned, bud, split)
+    spec end = first + split.parts.size
     for part, ranks in split.parts {
+      invariant planned == waiting.items()
+        and is_growing(forest, table.rules, homes, planned, first + part, end)
+      invariant split.is_put(forest.nodes, table.rules, homes, first)
       invariant forest.entry_count + entries_in(waiting.items())
         == others + split.parts[..part].sum(each => each.size)
 
       place = first + part
       cell = split.cut.part_of(bud.cell, part)
+      spec earlier = forest
+      proof part_is_due(forest, table.rules, homes, planned, place, end, split, first)
       if ranks.size <= leaf_size {
         forest.put_leaf(table, place, cell, ranks)
+        proof leaf_is_put(earlier, forest, table.rules, homes, planned, place, end)
       } else {
+        spec child = Bud { place, cell, ranks }
         waiting.push(Bud { place, cell, ranks }, is_longer)
+        proof bud_is_added(forest, table.rules, homes, planned, waiting.items(), child, end)
+        spec planned = waiting.items()
       }
     }
+
+    proof nothing_is_due(forest, table.rules, homes, planned, end)
   }
 
+  prove every place in 0..forest.nodes.size { is_right(forest, table.rules, homes, place) }
   forest.trim()
 }
 
@@ -132,16 +152,79 @@ spec fn entries_in(buds: [Bud]) -> Int { buds.sum(bud => bud.ranks.size) }
 
 fn is_longer(a: Bud, b: Bud) -> Bool { a.ranks.size > b.ranks.size }
 
-// `fits` says whether there's room for a cut of so many rows, with so many entries below it.
+// Returns none if the bud should be a leaf. `others` is how many entries the forest will have
+// besides the bud's.
+fn choose_split(
+  forest: Forest,
+  table: RuleTable,
+  bud: Bud,
+  others: Size,
+  leaf_size: LeafSize,
+  budget: Bytes,
+  is_edit: Bool,
+) -> Split? {
+  proved require bud.is_listed(table) and is_cuttable(table.rules, bud.cell, bud.ranks)
+  proved require forest.scale.field_count == table.field_count
+  proved require bud.place >= forest.tree_count or shapes.is_everywhere(bud.cell)
+  claim if result is some(split) {
+    split.is_of(bud, table.rules)
+      and split.suits(forest.scale, bud.place < forest.tree_count)
+      and exact_bytes(
+        table,
+        forest.has_sketches,
+        forest.row_count + split.row_count(),
+        others + split.entry_count(),
+      ) <= budget
+  }
+
+  is_root = bud.place < forest.tree_count
+  room = Room {
+    has_sketches: forest.has_sketches,
+    row_count: forest.row_count,
+    entry_count: others,
+    budget,
+  }
+
+  if bud.ranks.size > leaf_size {
+    return split_that_fits(table, forest.scale, bud, is_root, leaf_size, room)
+  }
+
+  if not is_edit or is_root { return none }
+  split = try cheap_split(table, bud)
+  if room.fits(table, split.row_count(), split.entry_count()) { split } else { none }
+}
+
+// What the forest takes without one bud, and the most that it may.
+data Room { has_sketches: Bool, row_count: Size, entry_count: Size, budget: Bytes }
+
+// Whether there's room for a cut of so many rows, with so many entries below it.
+fn Room.fits(self, table: RuleTable, rows: Size, entries: Size) -> Bool {
+  bytes_for(table, @has_sketches, @row_count + rows, @entry_count + entries) <= @budget
+}
+
 fn split_that_fits(
   table: RuleTable,
   scale: Scale,
   bud: Bud,
   is_root: Bool,
   leaf_size: LeafSize,
-  fits: fn(Size, Size) -> Bool,
+  room: Room,
 ) -> Split? {
-  if not fits(1, 0) { return none }
+  proved require bud.is_listed(table) and is_cuttable(table.rules, bud.cell, bud.ranks)
+  proved require bud.ranks.size > leaf_size and scale.field_count == table.field_count
+  proved require not is_root or shapes.is_everywhere(bud.cell)
+  claim if result is some(split) {
+    split.is_of(bud, table.rules)
+      and split.suits(scale, is_root)
+      and exact_bytes(
+        table,
+        room.has_sketches,
+        room.row_count + split.row_count(),
+        room.entry_count + split.entry_count(),
+      ) <= room.budget
+  }
+
+  if not room.fits(table, 1, 0) { return none }
 
   for part_count in part_counts {
     finest = best_cut(table, bud.cell, bud.ranks, part_count) else {
@@ -151,9 +234,10 @@ fn split_that_fits(
     if is_root
         and part_count == max_parts
         and grid_for(table, scale, bud, leaf_size, rival: finest) is some(grid) {
+      proof digests.grid_divides(scale, grid.pick, grid.cut, bud.cell)
       var split = Split.new(table, bud, grid.cut)
       split.pick = grid.pick
-      if fits(rows_for(split.cut) + rows_per_grid, split.entry_count()) { return split }
+      if room.fits(table, split.row_count(), split.entry_count()) { return split }
     }
 
     // Where so many rules cross that a block would be mostly copies, parts grow to the leaf size.
@@ -164,8 +248,9 @@ fn split_that_fits(
       full
     })
 
+    proof cuts.coarser_divides(cut, finest, bud.cell)
     split = Split.new(table, bud, cut)
-    if fits(rows_for(split.cut), split.entry_count()) { return split }
+    if room.fits(table, split.row_count(), split.entry_count()) { return split }
   }
 
   none
@@ -175,6 +260,11 @@ fn split_that_fits(
 // searches would stumble on it, and a few more edits would raise the worst case enough to wear out
 // all the trees.
 fn cheap_split(table: RuleTable, bud: Bud) -> Split? {
+  proved require bud.is_listed(table)
+  claim if result is some(split) {
+    split.is_of(bud, table.rules) and split.pick is none and split.cut.points.size < max_parts
+  }
+
   size = bud.ranks.size
   if size != block_size + 1 { return none }
 
@@ -189,6 +279,11 @@ fn full_leaf(leaf_size: LeafSize) -> Int { min(leaf_size - leaf_size / 4, block_
 // A grid is quicker to pass than other cuts, so it's preferred unless it leaves parts that are much
 // more crowded than its rival's.
 fn grid_for(table: RuleTable, scale: Scale, bud: Bud, leaf_size: LeafSize, rival: Cut) -> Grid? {
+  proved require bud.is_listed(table)
+    and scale.field_count == table.field_count
+    and rival.field < table.field_count
+  claim if result is some(grid) { scale.is_grid(grid.pick, grid.cut) }
+
   grids = scale.grids()
   finest = try grids.min_by(grid => grid.cut.crowding(table, bud.ranks))
   if finest.cut.crowding(table, bud.ranks) > 1.5 * rival.crowding(table, bud.ranks) { return none }
@@ -200,13 +295,73 @@ fn grid_for(table: RuleTable, scale: Scale, bud: Bud, leaf_size: LeafSize, rival
 
   // A part that's mostly copies of the one before it isn't worth its memory.
   cut = finest.cut.joined(table, bud.ranks, crossing => max(full, crossing + crossing / 3))
+  proof digests.coarser_is_grid(scale, finest.pick, cut, finest.cut)
   if cut.points.is_empty() { none } else { Grid { pick: finest.pick, cut } }
 }
 
 fn Split.new(table: RuleTable, bud: Bud, take cut: Cut) -> Split {
+  proved require bud.is_listed(table) and cut.divides(bud.cell)
+  claim result.is_of(bud, table.rules) and result.cut == old cut and result.pick is none
+
   var parts = cut.distribute(table, bud.ranks)
-  for part, edit ranks in parts { ranks = visible(table, cut.part_of(bud.cell, part), ranks) }
+  for part, edit ranks in parts {
+    invariant every done in 0..part {
+      is_narrowed(table.rules, cut.part_cell(bud.cell, done), parts[done], bud.ranks)
+    }
+
+    invariant every later in part..parts.size {
+      parts[later] == cut.reaching(table.rules, bud.ranks, later)
+    }
+
+    proof cuts.part_is_listed(cut, table.rules, bud.cell, bud.ranks, part)
+    ranks = visible(table, cut.part_of(bud.cell, part), ranks)
+    proof answers.part_is_narrowed(cut, table.rules, bud.cell, bud.ranks, part, ranks)
+  }
+
   Split { cut, parts }
 }
 
+fn Split.row_count(self) -> Size {
+  rows_for(@cut) + if @pick is none { 0 } else { rows_per_grid }
+}
+
 fn Split.entry_count(self) -> Size { @parts.sum(part => part.size) }
+
+// The claims above are written in terms of these definitions, which are never compiled.
+
+pub spec fn buds_at(buds: [Bud], place: Int) -> Int { buds.count(bud => bud.place == place) }
+
+// Whether a bud has what a leaf at its place should hold.
+pub spec fn Bud.suits(self, nodes: [shapes.Node], rules: [Rule], homes: [u32]) -> Bool {
+  @place < nodes.size
+    and nodes[@place].tree >= 0
+    and nodes[@place].cut is none
+    and @cell == nodes[@place].cell
+    and is_choice(rules, homes, nodes[@place].tree, @cell, @ranks)
+    and is_cuttable(rules, @cell, @ranks)
+}
+
+pub spec fn Bud.is_for(self, forest: Forest, rules: [Rule], homes: [u32]) -> Bool {
+  @suits(forest.nodes, rules, homes) and forest.leaves[@place].is_empty()
+}
+
+// Whether each leaf is right, or has just one bud, or is among the places that are due to be filled
+// next, which go from `first` up to `end`.
+pub spec fn is_growing(
+  forest: Forest,
+  rules: [Rule],
+  homes: [u32],
+  buds: [Bud],
+  first: Int,
+  end: Int,
+) -> Bool {
+  opaque
+  (every bud in buds { bud.is_for(forest, rules, homes) }) and every place in 0..forest.nodes.size {
+    if first <= place < end {
+      buds_at(buds, place) == 0 and forest.is_vacant(place)
+    } else {
+      buds_at(buds, place) == 1
+        or (buds_at(buds, place) == 0 and is_right(forest, rules, homes, place))
+    }
+  }
+}

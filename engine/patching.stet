@@ -1,6 +1,6 @@
 // Carries an edit into a tree, by growing again only the leaves that the edited rule reaches.
 import ./forest { Forest, bytes_for }
-import ./grouping { Groups }
+import ./grouping { Groups, buried }
 import ./growing { Bud, Options, grow }
 import ./hiding { visible }
 import ./rules { Range, Rank, RuleTable }
@@ -15,12 +15,18 @@ pub fn with_headroom(options: Options) -> Options {
 }
 
 // Puts a rule in a tree. The table has it, and the forest's ranks agree with the table's.
-pub fn add(edit forest: Forest, table: RuleTable, tree: Size, rank: Rank, options: Options)
-    fails OutOfRoom {
+pub fn add(
+  edit forest: Forest,
+  table: RuleTable,
+  tree: Size,
+  homes: ProofOnly<List<u32>>,
+  rank: Rank,
+  options: Options,
+) fails OutOfRoom {
   region = table.ranges_of(rank)
   change = Change { tree, region, leaving: none, arriving: [rank] }
   buds = reopen(forest, table, change, options)
-  regrow(edit forest, table, buds, options)
+  regrow(edit forest, table, homes, buds, options)
 }
 
 // Takes a rule out of its tree, and brings back any that it hid. The
@@ -34,9 +40,10 @@ pub fn drop(
   options: Options,
 ) fails OutOfRoom {
   region = table.ranges_of(rank)
+  homes: ProofOnly<List<u32>> = proof_only(groups.trees.with_item_at(rank, buried))
   beneath = groups.beneath(table, rank)
   buds = reopen(forest, table, Change { tree, region, leaving: rank, arriving: beneath }, options)
-  regrow(edit forest, table, buds, options)
+  regrow(edit forest, table, homes, buds, options)
 }
 
 // Only the answers inside the region change. The arriving rules are in priority order.
@@ -94,8 +101,14 @@ fn changed_leaf(table: RuleTable, leaf: [Rank], visit: Bud, leaving: Rank?) -> L
   if kept == leaf { none } else { kept }
 }
 
-fn regrow(edit forest: Forest, table: RuleTable, take buds: List<Bud>, options: Options) {
+fn regrow(
+  edit forest: Forest,
+  table: RuleTable,
+  homes: ProofOnly<List<u32>>,
+  take buds: List<Bud>,
+  options: Options,
+) {
   if buds.is_empty() { return }
   forest.clear_leaves(buds.map(bud => bud.place))
-  grow(edit forest, table, buds, with_headroom(options), is_edit: true)
+  grow(edit forest, table, homes, buds, with_headroom(options), is_edit: true)
 }

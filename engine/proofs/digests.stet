@@ -121,3 +121,12 @@ pub proof fn table_gives_part(
   require every value in input { Int.min_value() <= value <= Int.max_value() }
   claim cut.field < input.size and parts[digest[pick & 63]] == cut.part_holding(input[cut.field])
 }
+
+pub proof fn grid_divides(scale: Scale, pick: u8, cut: Cut, cell: [Range]) {
+  require scale.is_grid(pick, cut), cell.size == scale.field_count
+  require every range in cell {
+    range.low == Int.min_value() and range.high == Int.max_value()
+  }
+
+  claim cut.divides(cell)
+}
