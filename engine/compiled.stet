@@ -47,10 +47,8 @@ pub fn Compiled.insert(edit self, rule: Rule) {
 
 // Puts a rule in its tree, unless it's buried. Returns false if there's no room.
 fn Compiled.place(edit self, rank: Rank) -> Bool {
-  tree = @groups.place(@table, rank) else return true
-  patching.add(edit @forest, @table, tree, proof_only(@groups.trees), rank, @options) catch _ {
-    return false
-  }
+  if @groups.place(@table, rank) is none { return true }
+  patching.add(edit @forest, @table, @groups, rank, @options) catch _ { return false }
 
   true
 }
@@ -64,10 +62,8 @@ pub fn Compiled.remove(edit self, rank: Rank) {
   claim @table.rules == (old @table.rules).without(rank)
 
   var is_patched = true
-  if @groups.tree_of(rank) is some(tree) {
-    patching.drop(edit @forest, @table, tree, @groups, rank, @options) catch _ {
-      is_patched = false
-    }
+  if @groups.tree_of(rank) is not none {
+    patching.drop(edit @forest, @table, @groups, rank, @options) catch _ { is_patched = false }
   }
 
   ranges = @table.ranges_of(rank)

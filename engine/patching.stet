@@ -1,9 +1,14 @@
 // Carries an edit into a tree, by growing again only the leaves that the edited rule reaches.
-import ./forest { Forest, bytes_for }
+part proofs/patching
+
+import ./answers { are_right, is_choice, is_narrowed, is_right, is_right_leaf }
+import ./cuts { Cut }
+import ./forest { Forest, are_distinct, bytes_for, link_agrees }
 import ./grouping { Groups, buried }
-import ./growing { Bud, Options, grow }
-import ./hiding { visible }
-import ./rules { Range, Rank, RuleTable }
+import ./growing { Bud, Options, buds_at, grow, is_growing }
+import ./hiding { is_answered, is_cuttable, stand_in_for, visible }
+import ./rules { Range, Rank, Rule, RuleTable, accepts, is_inside, is_listing, is_rising, meets }
+import ./shapes { Node }
 
 // The edit's copies of rules don't fit the budget. The forest has to be built again.
 pub data OutOfRoom {}
@@ -15,63 +20,118 @@ pub fn with_headroom(options: Options) -> Options {
 }
 
 // Puts a rule in a tree. The table has it, and the forest's ranks agree with the table's.
-pub fn add(
-  edit forest: Forest,
-  table: RuleTable,
-  tree: Size,
-  homes: ProofOnly<List<u32>>,
-  rank: Rank,
-  options: Options,
-) fails OutOfRoom {
-  region = table.ranges_of(rank)
-  change = Change { tree, region, leaving: none, arriving: [rank] }
-  buds = reopen(forest, table, change, options)
-  regrow(edit forest, table, homes, buds, options)
+pub fn add(edit forest: Forest, table: RuleTable, groups: Groups, rank: Rank, options: Options)
+    fails OutOfRoom {
+  proved require is_forest_of(forest, table, groups)
+    and rank < table.size()
+    and groups.trees[rank] != buried
+  proved require are_right(forest, table.rules, groups.trees.with_item_at(rank, buried))
+  claim if succeeds { are_right(forest, table.rules, groups.trees) }
+
+  change = Change {
+    tree: groups.trees[rank],
+    region: table.ranges_of(rank),
+    leaving: none,
+    arriving: [rank],
+    before: proof_only(groups.trees.with_item_at(rank, buried)),
+    after: proof_only(groups.trees),
+  }
+
+  carry_out(edit forest, table, change, options)
 }
 
-// Takes a rule out of its tree, and brings back any that it hid. The
-// table still has the rule.
-pub fn drop(
-  edit forest: Forest,
-  table: RuleTable,
-  tree: Size,
-  groups: Groups,
-  rank: Rank,
-  options: Options,
-) fails OutOfRoom {
-  region = table.ranges_of(rank)
-  homes: ProofOnly<List<u32>> = proof_only(groups.trees.with_item_at(rank, buried))
-  beneath = groups.beneath(table, rank)
-  buds = reopen(forest, table, Change { tree, region, leaving: rank, arriving: beneath }, options)
-  regrow(edit forest, table, homes, buds, options)
+// Takes a rule out of its tree, and brings back any that it hid. The table still has the rule.
+pub fn drop(edit forest: Forest, table: RuleTable, groups: Groups, rank: Rank, options: Options)
+    fails OutOfRoom {
+  proved require is_forest_of(forest, table, groups)
+    and rank < table.size()
+    and groups.trees[rank] != buried
+  proved require are_right(forest, table.rules, groups.trees)
+  claim if succeeds {
+    are_right(forest, table.rules, groups.trees.with_item_at(rank, buried))
+  }
+
+  change = Change {
+    tree: groups.trees[rank],
+    region: table.ranges_of(rank),
+    leaving: rank,
+    arriving: groups.beneath(table, rank),
+    before: proof_only(groups.trees),
+    after: proof_only(groups.trees.with_item_at(rank, buried)),
+  }
+
+  carry_out(edit forest, table, change, options)
+}
+
+pub spec fn is_forest_of(forest: Forest, table: RuleTable, groups: Groups) -> Bool {
+  groups.is_for(table)
+    and forest.tree_count == groups.tree_count()
+    and forest.scale.field_count == table.field_count
 }
 
 // Only the answers inside the region change. The arriving rules are in priority order.
-data Change { tree: Size, region: [Range], leaving: Rank?, arriving: List<Rank> }
+data Change {
+  tree: Size,
+  region: List<Range>,
+  leaving: Rank?,
+  arriving: List<Rank>,
+  // The tree of each rule.
+  before: ProofOnly<List<u32>>,
+  after: ProofOnly<List<u32>>,
+}
+
+fn carry_out(edit forest: Forest, table: RuleTable, change: Change, options: Options)
+    fails OutOfRoom {
+  proved require change.is_for(forest, table) and are_right(forest, table.rules, change.before)
+  claim if succeeds { are_right(forest, table.rules, change.after) }
+
+  buds = reopen(forest, table, change, options)
+  if buds.is_empty() { return }
+
+  places = buds.map(bud => bud.place)
+  spec before = forest
+  forest.clear_leaves(places)
+  proof cleared_is_growing(before, forest, table.rules, change.after, buds, places)
+  grow(edit forest, table, change.after, buds, with_headroom(options), is_edit: true)
+}
 
 // Returns a bud for each leaf that the change alters, with what it should hold.
 fn reopen(forest: Forest, table: RuleTable, change: Change, options: Options) -> List<Bud>
     fails OutOfRoom {
+  proved require change.is_for(forest, table) and are_right(forest, table.rules, change.before)
+  claim if succeeds { are_reopened(forest, table.rules, change.after, result) }
+
   var buds = List<Bud>(), entry_count = forest.entry_count
   everywhere = List.filled(table.field_count, Range.any())
 
   // Each visit carries just the arriving rules that can be seen in its cell.
   var visits: List<Bud> = [Bud { place: change.tree, cell: everywhere, ranks: change.arriving }]
+  spec var visited = forest.nodes.map(_ => false)
+  proof walk_starts(forest, table, change, visits[0], visited)
   while visits.pop() is some(visit) {
+    invariant is_walking(forest, table.rules, change, visited, visits)
+    invariant are_collected(forest, table.rules, change.after, visited, buds)
+
+    spec waiting = visits
+    spec earlier = visited
+    spec visited = visited.with_item_at(visit.place, true)
+    proof visit_is_taken(forest, table.rules, change, earlier, waiting, visit)
     link = forest.links[visit.place]
     if link.is_branch() {
-      cut = forest.cut(visit.place)
-      reach = change.region[cut.field]
-      parts = cut.distribute(table, visit.ranks)
-      for part in cut.part_for(reach.low)..=cut.part_for(reach.high) {
-        cell = cut.part_of(visit.cell, part)
-        visits.push(Bud { place: link.at() + part, ranks: visible(table, cell, parts[part]), cell })
-      }
-
+      visit_parts(forest, table, change, visit, edit visits)
+      proof walk_goes_on(forest, table.rules, change, earlier, waiting, visit, visits)
+      proof collected_as_it_is(forest, table.rules, change.after, earlier, buds, visit.place)
       continue
     }
 
-    ranks = changed_leaf(table, forest.ranks(visit.place), visit, change.leaving) else continue
+    proof walk_goes_on(forest, table.rules, change, earlier, waiting, visit, visits)
+    proof leaf_was_right(forest, table.rules, change.before, visit.place)
+    ranks = changed_leaf(table, forest.ranks(visit.place), visit, change) else {
+      proof leaf_is_still_right(forest, table.rules, change.before, change.after, visit.place)
+      proof collected_as_it_is(forest, table.rules, change.after, earlier, buds, visit.place)
+      continue
+    }
+
     entry_count += ranks.size - link.size()
 
     // Giving up at once keeps the buds from growing far past the budget.
@@ -80,35 +140,94 @@ fn reopen(forest: Forest, table: RuleTable, change: Change, options: Options) ->
       fail OutOfRoom {}
     }
 
-    buds.push(Bud { ..visit, ranks })
+    bud = Bud { ..visit, ranks }
+    proof collected_with_bud(forest, table.rules, change.after, earlier, buds, bud)
+    buds.push(bud)
   }
 
+  proof walk_ends(forest, table, change, visited, buds)
   buds
 }
 
+// Adds a visit for each part of a cut that the change reaches.
+fn visit_parts(
+  forest: Forest,
+  table: RuleTable,
+  change: Change,
+  visit: Bud,
+  edit visits: List<Bud>,
+) {
+  proved require change.is_for(forest, table) and is_visit(forest.nodes, table.rules, change, visit)
+  proved require forest.nodes[visit.place].cut is not none
+  claim are_parts_added(forest, table.rules, change, visit.place, old visits, visits)
+
+  proof link_agrees(forest, visit.place)
+  proof shapes.node_is_in_shape(forest.nodes, forest.tree_count, table.field_count, visit.place)
+  cut = forest.cut(visit.place)
+  reach = change.region[cut.field]
+  parts = cut.distribute(table, visit.ranks)
+  first_child = forest.links[visit.place].at()
+  (first, last) = (cut.part_for(reach.low), cut.part_for(reach.high))
+  for part in first..last + 1 {
+    invariant every each in visits {
+      (old visits).has(each) or is_visit(forest.nodes, table.rules, change, each)
+    }
+
+    invariant every place in 0..forest.nodes.size {
+      buds_at(visits, place)
+        == buds_at(old visits, place) + Int(first <= place - first_child < part)
+    }
+
+    proof cuts.part_is_listed(cut, table.rules, visit.cell, visit.ranks, part)
+    cell = cut.part_of(visit.cell, part)
+    child = Bud { place: first_child + part, ranks: visible(table, cell, parts[part]), cell }
+    proof part_is_visit(forest, table.rules, change, visit, cut, part, child)
+    visits.push(child)
+  }
+
+  prove every place in 0..forest.nodes.size {
+    is_reached_from(forest, change, visit.place, place) == (first <= place - first_child <= last)
+  } by {
+    part_is_reached(forest, change, visit.place, cut, place)
+  }
+}
+
 // Returns none if the leaf can stay as it is.
-fn changed_leaf(table: RuleTable, leaf: [Rank], visit: Bud, leaving: Rank?) -> List<Rank>? {
+fn changed_leaf(table: RuleTable, leaf: [Rank], visit: Bud, change: Change) -> List<Rank>? {
+  spec cell = visit.cell
+  proved require change.is_valid(table.rules) and cell.size == table.field_count
+  proved require is_choice(table.rules, change.before, change.tree, cell, leaf)
+  proved require is_listing(table.rules, cell, visit.ranks)
+    and stand_in_for(table.rules, cell, visit.ranks, change.arriving)
+  claim if result is some(ranks) {
+    is_choice(table.rules, change.after, change.tree, cell, ranks)
+      and is_cuttable(table.rules, cell, ranks)
+  } else {
+    is_choice(table.rules, change.after, change.tree, cell, leaf)
+  }
+
+  proof answers.choice_is_listed(table.rules, change.before, change.tree, cell, leaf)
   var ranks = leaf.list()
-  if leaving is some(rank) {
+  if change.leaving is some(rank) {
     // If the rule was hidden here, then it won nothing, and no other rule has to take its place.
     ranks.remove(try leaf.find(rank))
   }
 
-  ranks.extend(visit.ranks)
-  ranks.sort()
-  ranks.dedup()
-  kept = visible(table, visit.cell, ranks)
+  prove every rank in ranks { leaf.has(rank) and change.leaving != some(rank) }
+  prove every rank in leaf { ranks.has(rank) or change.leaving == some(rank) }
+  merged = union_of(ranks, visit.ranks)
+  proof merged_is_choice(table.rules, change, cell, leaf, visit.ranks, merged)
+  kept = visible(table, visit.cell, merged)
+  proof answers.narrowed_is_choice(table.rules, change.after, change.tree, cell, merged, cell, kept)
   if kept == leaf { none } else { kept }
 }
 
-fn regrow(
-  edit forest: Forest,
-  table: RuleTable,
-  homes: ProofOnly<List<u32>>,
-  take buds: List<Bud>,
-  options: Options,
-) {
-  if buds.is_empty() { return }
-  forest.clear_leaves(buds.map(bud => bud.place))
-  grow(edit forest, table, homes, buds, with_headroom(options), is_edit: true)
+fn union_of(take ranks: List<Rank>, others: [Rank]) -> List<Rank> {
+  claim is_rising(result) and every rank in result { (old ranks).has(rank) or others.has(rank) }
+  claim (every rank in old ranks { result.has(rank) }) and every rank in others { result.has(rank) }
+
+  ranks.extend(others)
+  ranks.sort()
+  ranks.dedup()
+  ranks
 }

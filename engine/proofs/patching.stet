@@ -1,0 +1,461 @@
+// Why an edit visits each leaf that it alters just once, and leaves the others right.
+part of patching
+
+// Whether one rule joins the tree or leaves it, and the region is that rule's. If it leaves, the
+// rules that it could have hidden arrive.
+spec fn Change.is_valid(self, rules: [Rule]) -> Bool {
+  @before.size == rules.size
+    and @after.size == rules.size
+    and @tree < buried
+    and is_rising(@arriving)
+    and (every rank in @arriving { rank < rules.size and @after[rank] == @tree })
+    and if @leaving is some(gone) {
+      gone < rules.size
+        and rules[gone].ranges == @region
+        and @before[gone] == @tree
+        and @after == @before.with_item_at(gone, buried)
+        and every rank in Int(gone) + 1..rules.size {
+          if @after[rank] == @tree and meets(rules[rank].ranges, @region) {
+            any other in @arriving { other == rank }
+          }
+        }
+    } else {
+      @arriving.size == 1
+        and rules[@arriving[0]].ranges == @region
+        and @before == @after.with_item_at(@arriving[0], buried)
+    }
+}
+
+spec fn Change.is_for(self, forest: Forest, table: RuleTable) -> Bool {
+  @is_valid(table.rules)
+    and @tree < forest.tree_count <= buried
+    and @region.size == table.field_count
+    and forest.scale.field_count == table.field_count
+}
+
+// The leaves.
+
+proof fn leaf_was_right(forest: Forest, rules: [Rule], homes: [u32], place: Int) {
+  spec node = forest.nodes[place]
+
+  require are_right(forest, rules, homes),
+    0 <= place < forest.nodes.size,
+    node.tree >= 0,
+    node.cut is none
+
+  claim is_choice(rules, homes, node.tree, node.cell, forest.leaves[place].ranks)
+
+  prove is_right(forest, rules, homes, place)
+}
+
+proof fn leaf_is_still_right(
+  forest: Forest,
+  rules: [Rule],
+  before: [u32],
+  after: [u32],
+  place: Int,
+) {
+  spec node = forest.nodes[place]
+
+  require are_right(forest, rules, before), 0 <= place < forest.nodes.size
+  require is_choice(rules, after, node.tree, node.cell, forest.leaves[place].ranks)
+
+  claim is_right(forest, rules, after, place)
+
+  prove is_right(forest, rules, before, place)
+}
+
+proof fn merged_is_choice(
+  rules: [Rule],
+  change: Change,
+  cell: [Range],
+  leaf: [Rank],
+  arrived: [Rank],
+  merged: [Rank],
+) {
+  require change.is_valid(rules), is_choice(rules, change.before, change.tree, cell, leaf)
+  require is_listing(rules, cell, arrived),
+    stand_in_for(rules, cell, arrived, change.arriving),
+    is_rising(merged)
+  require every rank in merged {
+    arrived.has(rank) or (leaf.has(rank) and change.leaving != some(rank))
+  }
+
+  require every rank in leaf { merged.has(rank) or change.leaving == some(rank) }
+  require every rank in arrived { merged.has(rank) }
+  claim is_choice(rules, change.after, change.tree, cell, merged)
+    and is_listing(rules, cell, merged)
+
+  unfold is_choice(rules, change.before, change.tree, cell, leaf)
+  prove every input: [Int] {
+    every rank, home in change.after {
+      if is_inside(input, cell) and home == change.tree and accepts(rules, rank, input) {
+        is_answered(rules, merged, rank, input)
+      }
+    }
+  } by {
+    answers.shared_input_meets(input, rules[rank].ranges, change.region)
+    if any other in change.arriving { other == rank } {
+      prove is_answered(rules, arrived, rank, input)
+    } else {
+      prove change.before[rank] == change.tree
+      prove is_answered(rules, leaf, rank, input)
+    }
+  }
+}
+
+// A change makes no difference to a leaf of another tree, or to one outside its region.
+proof fn far_leaf_stays_right(forest: Forest, rules: [Rule], change: Change, place: Int) {
+  spec node = forest.nodes[place]
+
+  require change.is_valid(rules),
+    are_right(forest, rules, change.before),
+    0 <= place < forest.nodes.size
+  require node.tree < buried, node.tree != change.tree or not meets(change.region, node.cell)
+
+  claim is_right(forest, rules, change.after, place)
+
+  if node.tree >= 0 and node.cut is none {
+    leaf_was_right(forest, rules, change.before, place)
+    unfold is_choice(rules, change.before, node.tree, node.cell, forest.leaves[place].ranks)
+    prove every input: [Int] {
+      if node.tree == change.tree and is_inside(input, node.cell) {
+        not is_inside(input, change.region)
+      }
+    } by {
+      answers.shared_input_meets(input, change.region, node.cell)
+    }
+
+    leaf_is_still_right(forest, rules, change.before, change.after, place)
+  }
+}
+
+// The walk.
+
+spec fn is_visit(nodes: [Node], rules: [Rule], change: Change, visit: Bud) -> Bool {
+  visit.place < nodes.size
+    and nodes[visit.place].tree == change.tree
+    and nodes[visit.place].cell == visit.cell
+    and meets(change.region, visit.cell)
+    and is_listing(rules, visit.cell, visit.ranks)
+    and stand_in_for(rules, visit.cell, visit.ranks, change.arriving)
+}
+
+spec fn is_reached(forest: Forest, change: Change, place: Int) -> Bool {
+  0 <= place < forest.nodes.size
+    and forest.nodes[place].tree == change.tree
+    and meets(change.region, forest.nodes[place].cell)
+}
+
+spec fn is_reached_from(forest: Forest, change: Change, parent: Int, place: Int) -> Bool {
+  opaque
+  is_reached(forest, change, place)
+    and place >= forest.tree_count
+    and forest.nodes[place].parent == parent
+}
+
+// Whether a place is the root, or one that the change reaches from a cut that's been visited.
+spec fn is_due(forest: Forest, change: Change, visited: [Bool], place: Int) -> Bool {
+  is_reached(forest, change, place)
+    and (place < forest.tree_count or visited.get(forest.nodes[place].parent) == some(true))
+}
+
+// Whether each place that's due has either been visited, or has one visit waiting.
+spec fn is_walking(
+  forest: Forest,
+  rules: [Rule],
+  change: Change,
+  visited: [Bool],
+  visits: [Bud],
+) -> Bool {
+  opaque
+  visited.size == forest.nodes.size
+    and (every visit in visits { is_visit(forest.nodes, rules, change, visit) })
+    and every place, is_visited in visited {
+      buds_at(visits, place) + Int(is_visited) == Int(is_due(forest, change, visited, place))
+    }
+}
+
+spec fn are_parts_added(
+  forest: Forest,
+  rules: [Rule],
+  change: Change,
+  parent: Int,
+  before: [Bud],
+  after: [Bud],
+) -> Bool {
+  (every visit in after {
+    before.has(visit) or is_visit(forest.nodes, rules, change, visit)
+  })
+    and every place in 0..forest.nodes.size {
+      buds_at(after, place)
+        == buds_at(before, place) + Int(is_reached_from(forest, change, parent, place))
+    }
+}
+
+// Whether each place that's been visited is right as it is, or else has one bud.
+spec fn are_collected(
+  forest: Forest,
+  rules: [Rule],
+  homes: [u32],
+  visited: [Bool],
+  buds: [Bud],
+) -> Bool {
+  opaque
+  (every bud in buds {
+    bud.suits(forest.nodes, rules, homes) and visited.get(bud.place) == some(true)
+  })
+    and are_distinct(buds.map(bud => bud.place))
+    and every place, is_visited in visited {
+      not is_visited
+        or is_right(forest, rules, homes, place)
+        or any bud in buds { bud.place == place }
+    }
+}
+
+spec fn are_reopened(forest: Forest, rules: [Rule], homes: [u32], buds: [Bud]) -> Bool {
+  (every bud in buds { bud.suits(forest.nodes, rules, homes) })
+    and are_distinct(buds.map(bud => bud.place))
+    and every place in 0..forest.nodes.size {
+      is_right(forest, rules, homes, place) or any bud in buds { bud.place == place }
+    }
+}
+
+proof fn walk_starts(
+  forest: Forest,
+  table: RuleTable,
+  change: Change,
+  visit: Bud,
+  visited: [Bool],
+) {
+  require change.is_for(forest, table), visit.place == change.tree, visit.ranks == change.arriving
+  require visit.cell.size == table.field_count, shapes.is_everywhere(visit.cell)
+  require visited.size == forest.nodes.size, every is_visited in visited { not is_visited }
+  claim is_walking(forest, table.rules, change, visited, [visit])
+  claim are_collected(forest, table.rules, change.after, visited, [])
+
+  shapes.root_is_everywhere(forest.nodes, forest.tree_count, table.field_count, change.tree)
+  prove forest.nodes[change.tree].cell == visit.cell
+  prove is_visit(forest.nodes, table.rules, change, visit)
+  prove every tree in 0..forest.tree_count { forest.nodes[tree].tree == tree } by {
+    shapes.root_is_everywhere(forest.nodes, forest.tree_count, table.field_count, tree)
+  }
+}
+
+proof fn visit_is_taken(
+  forest: Forest,
+  rules: [Rule],
+  change: Change,
+  visited: [Bool],
+  rest: [Bud],
+  visit: Bud,
+) {
+  require is_walking(forest, rules, change, visited, rest + [visit])
+  claim is_visit(forest.nodes, rules, change, visit)
+    and visited.size == forest.nodes.size
+    and not visited[visit.place]
+  claim forest.links[visit.place].is_branch() == (forest.nodes[visit.place].cut is not none)
+
+  unfold is_walking(forest, rules, change, visited, rest + [visit])
+  prove (rest + [visit])[rest.size] == visit
+  link_agrees(forest, visit.place)
+}
+
+proof fn walk_goes_on(
+  forest: Forest,
+  rules: [Rule],
+  change: Change,
+  visited: [Bool],
+  rest: [Bud],
+  visit: Bud,
+  visits: [Bud],
+) {
+  require is_walking(forest, rules, change, visited, rest + [visit]),
+    visit.place < forest.nodes.size,
+    visited.size == forest.nodes.size
+  require if forest.nodes[visit.place].cut is none {
+    visits == rest
+  } else {
+    are_parts_added(forest, rules, change, visit.place, rest, visits)
+  }
+
+  claim is_walking(forest, rules, change, visited.with_item_at(visit.place, true), visits)
+
+  visit_is_taken(forest, rules, change, visited, rest, visit)
+  unfold is_walking(forest, rules, change, visited, rest + [visit])
+  after = visited.with_item_at(visit.place, true)
+  prove every at, each in rest { is_visit(forest.nodes, rules, change, each) } by {
+    prove (rest + [visit])[at] == each
+  }
+
+  prove every place, is_visited in after {
+    buds_at(visits, place) + Int(is_visited) == Int(is_due(forest, change, after, place))
+  } by {
+    prove buds_at(rest + [visit], place) + Int(visited[place])
+      == Int(is_due(forest, change, visited, place))
+    unfold is_reached_from(forest, change, visit.place, place)
+    if is_reached(forest, change, place) {
+      shapes.node_has_parent(forest.nodes, forest.tree_count, forest.scale.field_count, place)
+    }
+  }
+}
+
+proof fn part_is_visit(
+  forest: Forest,
+  rules: [Rule],
+  change: Change,
+  visit: Bud,
+  cut: Cut,
+  part: Int,
+  child: Bud,
+) {
+  spec node = forest.nodes[visit.place]
+
+  require is_visit(forest.nodes, rules, change, visit),
+    node.cut == some(cut),
+    cut.reaches(change.region, part)
+  require child.place == node.first_child + part, child.cell == cut.part_cell(visit.cell, part)
+  require is_listing(rules, child.cell, child.ranks), is_cuttable(rules, child.cell, child.ranks)
+  require stand_in_for(rules, child.cell, child.ranks, cut.reaching(rules, visit.ranks, part))
+
+  claim is_visit(forest.nodes, rules, change, child)
+
+  shapes.node_is_in_shape(forest.nodes, forest.tree_count, forest.scale.field_count, visit.place)
+  cuts.box_meets_parts(cut, visit.cell, part, change.region)
+  answers.part_is_narrowed(cut, rules, visit.cell, visit.ranks, part, child.ranks)
+  answers.part_is_within(cut, visit.cell, part)
+  unfold is_narrowed(rules, child.cell, child.ranks, visit.ranks)
+}
+
+proof fn part_is_reached(forest: Forest, change: Change, parent: Int, cut: Cut, place: Int) {
+  spec node = forest.nodes[parent]
+
+  require is_reached(forest, change, parent), node.cut == some(cut), 0 <= place < forest.nodes.size
+
+  claim is_reached_from(forest, change, parent, place)
+    == cut.reaches(change.region, place - node.first_child)
+
+  shapes.node_is_in_shape(forest.nodes, forest.tree_count, forest.scale.field_count, parent)
+  if forest.nodes[place].tree >= 0 {
+    shapes.node_has_parent(forest.nodes, forest.tree_count, forest.scale.field_count, place)
+  }
+
+  part = place - node.first_child
+  if 0 <= part <= cut.points.size { cuts.box_meets_parts(cut, node.cell, part, change.region) }
+}
+
+proof fn collected_as_it_is(
+  forest: Forest,
+  rules: [Rule],
+  homes: [u32],
+  visited: [Bool],
+  buds: [Bud],
+  place: Int,
+) {
+  require are_collected(forest, rules, homes, visited, buds),
+    0 <= place < visited.size,
+    visited.size == forest.nodes.size
+  require forest.nodes[place].cut is not none or is_right(forest, rules, homes, place)
+  claim are_collected(forest, rules, homes, visited.with_item_at(place, true), buds)
+
+  prove is_right(forest, rules, homes, place)
+}
+
+proof fn collected_with_bud(
+  forest: Forest,
+  rules: [Rule],
+  homes: [u32],
+  visited: [Bool],
+  buds: [Bud],
+  bud: Bud,
+) {
+  require are_collected(forest, rules, homes, visited, buds), bud.suits(forest.nodes, rules, homes)
+  require visited.size == forest.nodes.size, not visited[bud.place]
+  claim are_collected(forest, rules, homes, visited.with_item_at(bud.place, true), buds + [bud])
+}
+
+proof fn reached_is_visited(
+  forest: Forest,
+  rules: [Rule],
+  change: Change,
+  visited: [Bool],
+  place: Int,
+) {
+  spec node = forest.nodes[place]
+
+  require is_walking(forest, rules, change, visited, []), is_reached(forest, change, place)
+  decreases place
+
+  claim visited.size == forest.nodes.size and visited[place]
+
+  shapes.node_has_parent(forest.nodes, forest.tree_count, forest.scale.field_count, place)
+  if place >= forest.tree_count and forest.nodes[node.parent].cut is some(cut) {
+    parent = forest.nodes[node.parent]
+    cuts.box_meets_parts(cut, parent.cell, place - parent.first_child, change.region)
+    reached_is_visited(forest, rules, change, visited, node.parent)
+  }
+}
+
+proof fn walk_ends(forest: Forest, table: RuleTable, change: Change, visited: [Bool], buds: [Bud]) {
+  require change.is_for(forest, table), are_right(forest, table.rules, change.before)
+  require is_walking(forest, table.rules, change, visited, []),
+    are_collected(forest, table.rules, change.after, visited, buds)
+  claim are_reopened(forest, table.rules, change.after, buds)
+
+  prove every place in 0..forest.nodes.size {
+    is_right(forest, table.rules, change.after, place) or any bud in buds { bud.place == place }
+  } by {
+    if is_reached(forest, change, place) {
+      reached_is_visited(forest, table.rules, change, visited, place)
+    } else {
+      shapes.node_is_in_shape(forest.nodes, forest.tree_count, table.field_count, place)
+      far_leaf_stays_right(forest, table.rules, change, place)
+    }
+  }
+}
+
+proof fn distinct_buds_count_once(buds: [Bud], place: Int) {
+  require every later in 0..buds.size {
+    every earlier in 0..later { buds[earlier].place != buds[later].place }
+  }
+
+  claim buds_at(buds, place) == Int(any bud in buds { bud.place == place })
+
+  if buds.size > 0 { distinct_buds_count_once(buds[..buds.size - 1], place) }
+}
+
+proof fn cleared_is_growing(
+  before: Forest,
+  after: Forest,
+  rules: [Rule],
+  homes: [u32],
+  buds: [Bud],
+  places: [forest.Place],
+) {
+  require are_reopened(before, rules, homes, buds), places == buds.map(bud => bud.place)
+  require after.nodes == before.nodes,
+    identical(after.scale, before.scale),
+    after.has_sketches == before.has_sketches
+  require every place, leaf in after.leaves {
+    if places.has(place) { leaf.is_empty() } else { leaf == before.leaves[place] }
+  }
+
+  claim is_growing(after, rules, homes, buds, 0, 0)
+
+  prove every at, bud in buds { bud.is_for(after, rules, homes) } by {
+    prove places[at] == bud.place
+  }
+
+  prove every later in 0..buds.size {
+    every earlier in 0..later { buds[earlier].place != buds[later].place }
+  } by {
+    prove places[earlier] != places[later]
+  }
+
+  prove every place in 0..after.nodes.size {
+    buds_at(buds, place) == 1
+      or (buds_at(buds, place) == 0 and is_right(after, rules, homes, place))
+  } by {
+    distinct_buds_count_once(buds, place)
+  }
+}
