@@ -42,6 +42,11 @@ pub type Classifier { compiled: Compiled }
 // The rules in priority order, each just as it was given. The claims are written in terms of this.
 pub spec fn Classifier.listed(self) -> [Rule] { @compiled.table.rules }
 
+// The id of the first of some rules whose ranges hold an input.
+pub spec fn scan(rules: [Rule], input: [Int]) -> Int? {
+  rules.find_where(rule => rule_table.is_inside(input, rule.ranges)).map(rank => rules[rank].id)
+}
+
 pub spec fn has_id(rules: [Rule], id: Int) -> Bool {
   any rule in rules { rule.id == id }
 }
@@ -93,21 +98,18 @@ fn check_ranges(rule: Rule, field_count: FieldCount) fails Problem {
 // Returns the id of the first rule in priority order that matches, or none if no rule does.
 pub simd fn Classifier.lookup(self, input: [Int]) -> Int? {
   require input.size == @field_count()
-  claim if result is some(id) {
-    any rule in @listed() { rule.id == id and rule_table.is_inside(input, rule.ranges) }
-  }
+  claim result == scan(@listed(), input)
 
-  search =
-    searching.search(@compiled.plan, @compiled.forest, @compiled.table, input, is_counted: false)
-  @compiled.table.ids[try search.rank]
+  @compiled.table.ids[try @compiled.search(input, is_counted: false).rank]
 }
 
 // Makes the same search as lookup, and also says how many comparisons it took.
 pub simd fn Classifier.lookup_counted(self, input: [Int]) -> CountedLookup {
   require input.size == @field_count()
+  claim result.id == scan(@listed(), input)
+  claim result.comparisons == searching.compared(input.size) and result.comparisons <= @worst_case()
 
-  search =
-    searching.search(@compiled.plan, @compiled.forest, @compiled.table, input, is_counted: true)
+  search = @compiled.search(input, is_counted: true)
   id = search.rank.map(rank => @compiled.table.ids[rank])
   CountedLookup { id, comparisons: search.comparisons }
 }

@@ -1,12 +1,22 @@
 // Keeps the rules, their trees and the stated worst case in step, and decides when an edit calls
 // for new trees.
+part proofs/compiled
+
+import ./answers { are_right, is_choice, is_right, ranks_for }
 import ./digests { Scale }
-import ./forest { Forest, exact_bytes }
-import ./grouping { Groups }
+import ./forest { Forest, Leaf, exact_bytes, is_renumbered }
+import ./grouping { Groups, buried }
 import ./growing { Options }
-import ./patching { with_headroom }
-import ./rules { Rank, Rule, RuleTable, is_well_formed, is_with, max_rules }
+import ./hiding { is_answered }
+import ./patching { is_forest_of, with_headroom }
+import ./rules {
+  Rank, Rule, RuleTable, accepts, is_inside, is_listing, is_rising, is_well_formed, is_with,
+  max_rules,
+}
 import ./planning { Plan }
+import ./searching { Search, compared }
+import ./shapes { Node }
+import ./sketches
 
 pub type Compiled {
   pub readonly table: RuleTable,
@@ -34,7 +44,22 @@ pub fn Compiled.new(take table: RuleTable, options: Options) -> Compiled {
 
 pub fn Compiled.bytes(self) -> Int { @forest.bytes(@table) }
 
+// Finds the first rule in priority order that matches.
+pub inline fn Compiled.search(self, input: [Int], is_counted: Bool) -> Search {
+  require input.size == @table.field_count
+  proved require @is_settled()
+  spec first = @table.rules.find_where(rule => is_inside(input, rule.ranges))
+  claim if result.rank is some(rank) { first == some(Int(rank)) } else { first is none }
+  claim result.comparisons <= @plan.worst_case
+  claim if is_counted { result.comparisons == compared(input.size) }
+
+  proof answers.right_is_searchable(@forest, @table.rules, @groups.trees)
+  proof if first is some(rank) { first_match_is_in_leaf(self, rank, input) }
+  searching.search(@plan, @forest, @table, input, is_counted)
+}
+
 pub fn Compiled.insert(edit self, rule: Rule) {
+  proved require @is_settled()
   proved require is_well_formed(rule.ranges, @table.field_count) and @table.size() < max_rules
   claim @is_settled() and @table.field_count == old @table.field_count
   claim is_with(@table.rules, old @table.rules, rule, (old @table).place_for(rule.priority))
@@ -42,13 +67,37 @@ pub fn Compiled.insert(edit self, rule: Rule) {
   rank = @table.insert(rule)
   @groups.insert(rank)
   @forest.renumber(rank, 1)
-  @finish_edit(is_patched: @place(rank))
+  proof grouping.insert_loses_none(old @groups, @groups, old @table.rules, rule, rank)
+  proof right_outlasts_shift(
+    old @forest,
+    @forest,
+    old @table.rules,
+    old @groups.trees,
+    @table.rules,
+    @groups.trees,
+    rank,
+    1,
+  )
+  @finish_edit(is_patched: @place([rank]))
 }
 
-// Puts a rule in its tree, unless it's buried. Returns false if there's no room.
-fn Compiled.place(edit self, rank: Rank) -> Bool {
-  if @groups.place(@table, rank) is none { return true }
-  patching.add(edit @forest, @table, @groups, rank, @options) catch _ { return false }
+// Puts each rule in its tree, unless it's buried. Returns false if there's no room.
+fn Compiled.place(edit self, ranks: [Rank]) -> Bool {
+  proved require @is_patched(ranks) and is_rising(ranks)
+  proved require every rank in ranks { rank < @table.size() and @groups.trees[rank] == buried }
+  claim if result { @is_patched([]) }
+
+  for done, rank in ranks {
+    invariant @is_patched(ranks[done..])
+    invariant every later in done..ranks.size { @groups.trees[ranks[later]] == buried }
+
+    spec before = @groups
+    tree = @groups.place(@table, rank)
+    proof grouping.placed_is_not_lost(before, @groups, @table.rules, ranks, done)
+    if tree is none { continue }
+    prove @groups.trees.with_item_at(rank, buried) == before.trees
+    patching.add(edit @forest, @table, @groups, rank, @options) catch _ { return false }
+  }
 
   true
 }
@@ -57,26 +106,33 @@ fn Compiled.place(edit self, rank: Rank) -> Bool {
 const max_uncovered = 64
 
 pub fn Compiled.remove(edit self, rank: Rank) {
-  require rank < @table.size()
+  proved require @is_settled() and rank < @table.size()
   claim @is_settled() and @table.field_count == old @table.field_count
   claim @table.rules == (old @table.rules).without(rank)
 
+  spec homes = @groups.trees.with_item_at(rank, buried)
   var is_patched = true
   if @groups.tree_of(rank) is not none {
     patching.drop(edit @forest, @table, @groups, rank, @options) catch _ { is_patched = false }
+  } else {
+    prove homes == @groups.trees
   }
 
   ranges = @table.ranges_of(rank)
-  before = @table.rules
+  rules = @table.rules
+  spec before = @forest
   @table.remove(rank)
   @forest.renumber(rank + 1, -1)
-  uncovered = @groups.remove(@table, rank, ranges, before)
-  is_patched = is_patched and uncovered.size <= max_uncovered
-  for other in uncovered { is_patched = is_patched and @place(other) }
-  @finish_edit(is_patched)
+  uncovered = @groups.remove(@table, rank, ranges, rules)
+  proof if is_patched {
+    right_outlasts_shift(before, @forest, rules, homes, @table.rules, @groups.trees, rank + 1, -1)
+  }
+
+  @finish_edit(is_patched and uncovered.size <= max_uncovered and @place(uncovered))
 }
 
 fn Compiled.finish_edit(edit self, is_patched: Bool) {
+  proved require not is_patched or @is_patched([])
   claim @is_settled()
 
   if is_patched and @bytes() <= @options.usable_bytes() {
@@ -115,8 +171,18 @@ fn Compiled.cut_afresh(edit self, options: Options) {
   @edits_since_built = 0
 }
 
-// Holds between edits: the trees are within the budget.
+// Holds between edits: the leaves have the right rules, the plan is for these trees, and they're
+// within the budget.
 pub spec fn Compiled.is_settled(self) -> Bool {
-  exact_bytes(@table, @forest.has_sketches, @forest.row_count, @forest.entry_count)
-    <= @options.memory_budget
+  @is_patched([])
+    and @plan.is_for(@forest)
+    and exact_bytes(@table, @forest.has_sketches, @forest.row_count, @forest.entry_count)
+      <= @options.memory_budget
+}
+
+// Whether the trees are right, apart from some rules that are waiting to be placed.
+spec fn Compiled.is_patched(self, waiting: [Rank]) -> Bool {
+  is_forest_of(@forest, @table, @groups)
+    and @groups.loses_none(@table.rules, waiting)
+    and are_right(@forest, @table.rules, @groups.trees)
 }

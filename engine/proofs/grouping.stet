@@ -43,3 +43,22 @@ pub proof fn first_match_is_in_a_tree(groups: Groups, rules: [Rule], rank: Int, 
     prove not accepts(rules, earlier, input)
   }
 }
+
+pub proof fn placed_is_not_lost(
+  before: Groups,
+  after: Groups,
+  rules: [Rule],
+  waiting: [Rank],
+  at: Int,
+) {
+  spec rank = waiting[at]
+
+  require 0 <= at < waiting.size,
+    before.loses_none(rules, waiting[at..]),
+    identical(after.covers, before.covers)
+  require after.trees.size == before.trees.size, rank < after.trees.size
+  require every other, home in after.trees { other == rank or home == before.trees[other] }
+  require after.trees[rank] != buried or after.covers.has_cover(rules, rank)
+
+  claim after.loses_none(rules, waiting[at + 1..])
+}

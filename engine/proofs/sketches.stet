@@ -141,3 +141,21 @@ pub proof fn sketch_lets_through(
     )
   }
 }
+
+// A sketch depends on its rule's ranges, and not on its rank.
+pub proof fn sketches_outlast_ranks(
+  bytes: [u8],
+  scale: Scale,
+  cell: [Range],
+  rules: [Rule],
+  ranks: [Rank],
+  new_rules: [Rule],
+  new_ranks: [Rank],
+) {
+  require are_sketches(bytes, scale, rules, cell, ranks), new_ranks.size == ranks.size
+  require every at, rank in new_ranks {
+    rank < new_rules.size and rules.get(ranks[at]) == some(new_rules[rank])
+  }
+
+  claim are_sketches(bytes, scale, new_rules, cell, new_ranks)
+}
