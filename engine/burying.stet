@@ -7,8 +7,12 @@ import ./rules { Range, Rank, Rule, RuleTable, encloses }
 // the broadest before it.
 const max_candidates = 64
 
+// The budget doesn't pay for the list of covers, so it can't grow with the rules.
+pub const max_covers = 256
+
 // The rules that bury others. Each buried rule is inside an earlier one of these.
 pub type Covers { pub readonly ranks: List<Rank> = [] }
+  claim @ranks.size <= max_covers
 
 pub fn Covers.empty() -> Covers { Covers {} }
 
@@ -34,7 +38,10 @@ pub fn Covers.new(table: RuleTable) -> (Covers, List<Rank>) {
 
     rank = u32(number)
     table.read(rank, edit ranges)
-    if edit broadest.first_where(each => contains(each.ranges, ranges)) is some(cover) {
+    has_room = covers.ranks.size < max_covers
+    if edit broadest.first_where(
+      each => (has_room or each.is_used) and contains(each.ranges, ranges)
+    ) is some(cover) {
       if not replace(edit cover.is_used, true) { covers.ranks.push(cover.rank) }
       continue
     }
