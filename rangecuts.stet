@@ -185,7 +185,12 @@ pub fn Classifier.worst_case(self) -> Int { @compiled.plan.worst_case }
 
 // The bytes that the trees add to a plain list of the rules. It's never more than the budget.
 pub fn Classifier.memory_used(self) -> Int {
-  claim result <= @options().memory_budget
+  claim 0 <= result <= @options().memory_budget
+
+  // It leaves nothing out: all the lists together are within this, a plain list of the rules, and
+  // a little for the classifier and for each tree.
+  claim @compiled.held_bytes()
+    <= result + @rule_count() * (24 + 16 * @field_count()) + 2048 + 320 * @tree_count()
 
   @compiled.bytes()
 }

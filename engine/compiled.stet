@@ -176,8 +176,13 @@ fn Compiled.cut_afresh(edit self, options: Options) {
 pub spec fn Compiled.is_settled(self) -> Bool {
   @is_patched([])
     and @plan.is_for(@forest)
+    and @plan.routes.size <= @forest.tree_count
     and exact_bytes(@table, @forest.has_sketches, @forest.row_count, @forest.entry_count)
       <= @options.memory_budget
+}
+
+pub spec fn Compiled.held_bytes(self) -> Int {
+  @table.held_bytes() + @forest.held_bytes() + @groups.held_bytes() + @plan.held_bytes()
 }
 
 // Whether the trees are right, apart from some rules that are waiting to be placed.

@@ -32,7 +32,7 @@ pub type Scale {
   pub readonly lanes: List<Lane> = [],
   pub readonly field_count: ProofOnly<FieldCount>,
 }
-  claim every field in @fields { field < @field_count }
+  claim @lanes.size <= lane_count and every field in @fields { field < @field_count }
   claim every lane in 0..lane_count { @lows[lane] <= @highs[lane] and @shifts[0][lane] == 0 }
   claim every lane in @lanes { is_read(lane, @fields[lane], @field_count) }
   claim every lane in @lanes {
@@ -47,7 +47,7 @@ pub fn Scale.new(table: RuleTable) -> Scale {
   fields = lane_fields(table)
   var scale = Scale { fields, field_count: proof_only(table.field_count) }
   for lane, field in fields {
-    invariant every used in scale.lanes { used < lane }
+    invariant scale.lanes.size <= lane and every used in scale.lanes { used < lane }
 
     if fields[..lane].has(field) { continue }
     proof first_lane_is_read(fields, lane, table.field_count)

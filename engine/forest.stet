@@ -156,6 +156,17 @@ pub fn Forest.bytes(self, table: RuleTable) -> Int {
   bytes_for(table, @has_sketches, @row_count, @entry_count)
 }
 
+// What the forest's lists really hold.
+pub spec fn Forest.held_bytes(self) -> Int {
+  claim result
+    <= 128 * @row_count
+      + (if @has_sketches { 16 } else { 4 }) * @entry_count
+      + 18 * @tree_count
+      + 944
+
+  8 * @scale.lanes.size + 2 * @picks.size + 8 * @points.size + 8 * @links.size + @entries.size
+}
+
 fn Forest.entry_size(self) -> Int {
   if @has_sketches { entry_bytes } else { column_bytes }
 }

@@ -365,6 +365,10 @@ pub fn Groups.members(self, tree: Size) -> List<Rank> {
 
 // The claims above are written in terms of these definitions, which are never compiled.
 
+pub spec fn Groups.held_bytes(self) -> Int {
+  8 * @fields.size + 4 * @trees.size + 4 * @covers.ranks.size
+}
+
 pub spec fn Groups.is_for(self, table: RuleTable) -> Bool {
   @trees.size == table.rules.size
     and table.has_ranks(@covers.ranks)

@@ -77,6 +77,11 @@ pub fn grow(
   proved require is_growing(forest, table.rules, homes, buds, 0, 0)
   claim are_right(forest, table.rules, homes)
 
+  // A proof can't see a list's spare room, but it can see that it's given back at the end.
+  claim Forest.trim called
+  claim before Forest.put_leaf(_) { Forest.trim never called }
+  claim before Forest.put_branch(_) { Forest.trim never called }
+
   // It only goes over the budget if the buds already did.
   spec limit = max(
     options.usable_bytes(),

@@ -26,6 +26,12 @@ pub type PackedRanges {
   claim @greatest == greatest_in(@width) and is_spread(@spread, @width)
   claim is_packed(@bytes, @width, @plain)
 
+pub spec fn PackedRanges.held_bytes(self) -> Int {
+  claim result == 2 * @width * @size + 64
+
+  @bytes.size
+}
+
 pub fn width_for(ranges: [Range]) -> Width {
   claim every range in ranges { fits(range, result) }
 

@@ -43,11 +43,11 @@ pub fn Plan.empty() -> Plan { Plan {} }
 // The worst case is to take the costliest path of every tree, and try the whole leaf there.
 pub fn Plan.new(forest: Forest, field_count: FieldCount) -> Plan {
   proved require field_count == forest.scale.field_count
-  claim result.is_for(forest)
+  claim result.is_for(forest) and result.routes.size <= forest.tree_count
 
   var routes = List<Route>(), worst_case = 0
   for tree, census in Census.of_each_tree(forest) {
-    invariant every route in routes { route.is_for(forest) }
+    invariant routes.size <= tree and every route in routes { route.is_for(forest) }
     invariant worst_case == routes.sum(route => route.worst_case)
     invariant every done in 0..tree {
       is_bare(forest, done) or any route in routes { route.tree == done }
@@ -233,6 +233,9 @@ pub spec fn Plan.is_for(self, forest: Forest) -> Bool {
     and @worst_case
       == @routes.sum(route => route.worst_case) + if @routes.is_empty() { 0 } else { ends }
 }
+
+// A route is a table of 256 bytes, and four words.
+pub spec fn Plan.held_bytes(self) -> Int { 288 * @routes.size }
 
 pub spec fn is_bare(forest: Forest, tree: Int) -> Bool {
   every place, node in forest.nodes {

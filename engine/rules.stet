@@ -108,6 +108,12 @@ pub fn RuleTable.column(self, field: Size) -> List<Range> {
 // How many bytes less each rule takes here than with its ranges in a plain list.
 pub fn RuleTable.bytes_saved(self) -> Int { 2 * (8 - @ranges.width) * @field_count }
 
+pub spec fn RuleTable.held_bytes(self) -> Int {
+  claim result == @size() * (16 + 16 * @field_count - @bytes_saved()) + 64
+
+  8 * @ids.size + 8 * @priorities.size + @ranges.held_bytes()
+}
+
 pub fn RuleTable.rule(self, rank: Rank) -> Rule {
   require rank < @size()
   claim result == @rules[rank]
