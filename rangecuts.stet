@@ -3,6 +3,8 @@
 
 pub module
 
+must not panic
+
 import ./engine/compiled { Compiled }
 import ./engine/growing
 import ./engine/rules as rule_table { RuleTable, is_sorting_of, is_well_formed, is_with, max_rules }
@@ -65,6 +67,7 @@ pub fn Classifier.new(
   rules: [Rule],
   options: Options = Options {},
 ) -> Classifier fails Problem {
+  claim terminates
   claim succeeds == are_acceptable(rules, field_count)
   claim if succeeds {
     result.options() == options and result.field_count() == field_count
@@ -98,6 +101,7 @@ fn check_ranges(rule: Rule, field_count: FieldCount) fails Problem {
 // Returns the id of the first rule in priority order that matches, or none if no rule does.
 pub simd fn Classifier.lookup(self, input: [Int]) -> Int? {
   require input.size == @field_count()
+  claim terminates
   claim result == scan(@listed(), input)
 
   @compiled.table.ids[try @compiled.search(input, is_counted: false).rank]
@@ -106,6 +110,7 @@ pub simd fn Classifier.lookup(self, input: [Int]) -> Int? {
 // Makes the same search as lookup, and also says how many comparisons it took.
 pub simd fn Classifier.lookup_counted(self, input: [Int]) -> CountedLookup {
   require input.size == @field_count()
+  claim terminates
   claim result.id == scan(@listed(), input)
   claim result.comparisons == searching.compared(input.size) and result.comparisons <= @worst_case()
 
@@ -117,6 +122,7 @@ pub simd fn Classifier.lookup_counted(self, input: [Int]) -> CountedLookup {
 // Adds a rule. It loses to the rules of equal priority that are already here.
 pub fn Classifier.insert(edit self, rule: Rule) fails Problem {
   spec before = (old self).listed()
+  claim terminates
   claim succeeds
     == (is_well_formed(rule.ranges, @field_count())
       and not has_id(before, rule.id)
@@ -139,6 +145,7 @@ pub fn Classifier.insert(edit self, rule: Rule) fails Problem {
 // Removes a rule and returns it, or returns none if no rule has that id.
 pub fn Classifier.remove(edit self, id: Int) -> Rule? {
   spec before = (old self).listed()
+  claim terminates
   claim if before.find_where(rule => rule.id == id) is some(rank) {
     result == some(before[rank]) and @listed() == before.without(rank)
   } else {
@@ -155,12 +162,14 @@ pub fn Classifier.remove(edit self, id: Int) -> Rule? {
 
 // Cuts the same rules afresh, as for a new budget.
 pub fn Classifier.rebuild(edit self, options: Options) {
+  claim terminates
   claim @options() == options and identical(@compiled.table, old @compiled.table)
 
   @compiled.rebuild(options)
 }
 
 pub fn Classifier.get(self, id: Int) -> Rule? {
+  claim terminates
   claim result == @listed().first_where(rule => rule.id == id)
 
   @compiled.table.rule(try @compiled.table.rank_of(id))
@@ -168,6 +177,7 @@ pub fn Classifier.get(self, id: Int) -> Rule? {
 
 // Returns a copy of all the rules, in priority order.
 pub fn Classifier.rules(self) -> List<Rule> {
+  claim terminates
   claim result == @listed()
 
   List.filled_by(@rule_count(), rank => @compiled.table.rule(u32(rank)))
@@ -185,6 +195,7 @@ pub fn Classifier.worst_case(self) -> Int { @compiled.plan.worst_case }
 
 // The bytes that the trees add to a plain list of the rules. It's never more than the budget.
 pub fn Classifier.memory_used(self) -> Int {
+  claim terminates
   claim 0 <= result <= @options().memory_budget
 
   // It leaves nothing out: all the lists together are within this, a plain list of the rules, and
@@ -196,7 +207,11 @@ pub fn Classifier.memory_used(self) -> Int {
 }
 
 // The most rules in any leaf. It's above the leaf size only if the budget ran out.
-pub fn Classifier.longest_leaf(self) -> Int { @compiled.forest.longest_leaf() }
+pub fn Classifier.longest_leaf(self) -> Int {
+  claim terminates
+
+  @compiled.forest.longest_leaf()
+}
 
 // How many trees there are. Broad rules are kept in separate ones, and a lookup skips an empty one.
 pub fn Classifier.tree_count(self) -> Size { @compiled.forest.tree_count }

@@ -20,7 +20,9 @@ data Candidate { rank: Rank, ranges: List<Range>, breadth: F64, is_used: Bool = 
 
 // Returns the covers, and the rules that they don't bury.
 pub fn Covers.new(table: RuleTable) -> (Covers, List<Rank>) {
-  claim table.has_ranks(result.0.ranks) and table.has_ranks(result.1)
+  claim table.has_ranks(result.0.ranks)
+    and table.has_ranks(result.1)
+    and result.1.size <= table.size()
   claim every rank in 0..table.size() {
     result.1.has(u32(rank)) or result.0.has_cover(table.rules, rank)
   }
@@ -28,7 +30,7 @@ pub fn Covers.new(table: RuleTable) -> (Covers, List<Rank>) {
   var covers = Covers {}, kept = List<Rank>(), broadest = List<Candidate>()
   var ranges = List.filled(table.field_count, Range.any())
   for number in 0..table.size() {
-    invariant table.has_ranks(covers.ranks) and table.has_ranks(kept)
+    invariant table.has_ranks(covers.ranks) and table.has_ranks(kept) and kept.size <= number
     invariant every done in 0..number { kept.has(u32(done)) or covers.has_cover(table.rules, done) }
     invariant every each in broadest {
       each.rank < number

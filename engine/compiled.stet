@@ -13,7 +13,7 @@ import ./rules {
   Rank, Rule, RuleTable, accepts, is_inside, is_listing, is_rising, is_well_formed, is_with,
   max_rules,
 }
-import ./planning { Plan }
+import ./planning { Comparisons, Plan }
 import ./searching { Search, compared }
 import ./shapes { Node }
 import ./sketches
@@ -24,7 +24,7 @@ pub type Compiled {
   pub readonly forest: Forest,
   pub readonly plan: Plan = Plan.empty(),
   groups: Groups,
-  worst_case_when_built: Int = 0,
+  worst_case_when_built: Comparisons = 0,
   edits_since_built: Size = 0,
 }
 
@@ -132,7 +132,7 @@ pub fn Compiled.remove(edit self, rank: Rank) {
 }
 
 fn Compiled.finish_edit(edit self, is_patched: Bool) {
-  proved require not is_patched or @is_patched([])
+  proved require (not is_patched or @is_patched([])) and @edits_since_built <= max_rules
   claim @is_settled()
 
   if is_patched and @bytes() <= @options.usable_bytes() {
@@ -176,6 +176,7 @@ fn Compiled.cut_afresh(edit self, options: Options) {
 pub spec fn Compiled.is_settled(self) -> Bool {
   @is_patched([])
     and @plan.is_for(@forest)
+    and @edits_since_built <= max_rules
     and @plan.routes.size <= @forest.tree_count
     and exact_bytes(@table, @forest.has_sketches, @forest.row_count, @forest.entry_count)
       <= @options.memory_budget

@@ -3,7 +3,9 @@
 part proofs/cuts
 
 import sorted/numbers { sort_ints }
-import ./rules { Range, Rank, Rule, RuleTable, is_inside, is_listing, is_well_formed, meets }
+import ./rules {
+  Range, Rank, Rule, RuleTable, is_inside, is_listing, is_well_formed, max_rules, meets,
+}
 import ./hiding { has_edge_in }
 
 // A search compares a value with this many points at once. Only a root's cut may have more parts.
@@ -96,11 +98,13 @@ pub fn Cut.distribute(self, table: RuleTable, ranks: [Rank]) -> List<List<Rank>>
 data Tally { starts: Int = 0, ends: Int = 0 }
 
 fn Cut.tallies(self, table: RuleTable, ranks: [Rank]) -> List<Tally> {
-  proved require @field < table.field_count and table.has_ranks(ranks)
-  claim result.size == @part_count()
+  proved require @can_weigh(table, ranks)
+  claim result.size == @part_count() and add_up_to(result, ranks.size)
 
   var tallies = List.filled(@part_count(), Tally {})
-  for rank in ranks {
+  for done, rank in ranks {
+    invariant add_up_to(tallies, done)
+
     range = table.range(rank, @field)
     tallies[@part_for(range.low)].starts += 1
     tallies[@part_for(range.high)].ends += 1
@@ -110,12 +114,19 @@ fn Cut.tallies(self, table: RuleTable, ranks: [Rank]) -> List<Tally> {
 }
 
 // How many rules each part would have.
-pub fn Cut.sizes(self, table: RuleTable, ranks: [Rank]) -> List<Int> {
-  proved require @field < table.field_count and table.has_ranks(ranks)
+pub fn Cut.sizes(self, table: RuleTable, ranks: [Rank]) -> List<i32> {
+  proved require @can_weigh(table, ranks)
+  claim result.size <= 256
+  claim every size in result { -ranks.size <= size <= ranks.size }
 
-  var sizes = List<Int>(), crossing = 0
-  for tally in @tallies(table, ranks) {
-    sizes.push(crossing + tally.starts)
+  var sizes = List<i32>(), crossing = 0
+  tallies = @tallies(table, ranks)
+  for part, tally in tallies {
+    invariant crossing == starts_in(tallies[..part]) - ends_in(tallies[..part])
+    invariant sizes.size == part and every size in sizes { -ranks.size <= size <= ranks.size }
+
+    proof tallies_are_within(tallies, part, ranks.size)
+    sizes.push(i32(crossing + tally.starts))
     crossing += tally.starts - tally.ends
   }
 
@@ -124,15 +135,20 @@ pub fn Cut.sizes(self, table: RuleTable, ranks: [Rank]) -> List<Int> {
 
 // Joins neighboring parts for as long as they stay within a limit, since keeping those apart would
 // only cost memory. The limit may depend on how many rules cross into the first of them.
-pub fn Cut.joined(self, table: RuleTable, ranks: [Rank], limit: fn(Int) -> Int) -> Cut {
-  proved require @field < table.field_count and @is_in_order() and table.has_ranks(ranks)
+pub inline fn Cut.joined(self, table: RuleTable, ranks: [Rank], limit: fn(Int) -> Int) -> Cut {
+  proved require @can_weigh(table, ranks) and @is_in_order()
   claim result.is_coarser_than(self)
 
   var joined = Cut { field: @field }, size = 0, crossing = 0, most = limit(0)
-  for part, tally in @tallies(table, ranks) {
+  tallies = @tallies(table, ranks)
+  for part, tally in tallies {
+    invariant crossing == starts_in(tallies[..part]) - ends_in(tallies[..part])
+    invariant -max_rules <= crossing <= max_rules
+      and -max_rules <= size <= starts_in(tallies[..part])
     invariant joined.is_coarser_than(self) and joined.points.size <= max(part - 1, 0)
     invariant every point in joined.points { point <= @points[part - 2] }
 
+    proof tallies_are_within(tallies, part, ranks.size)
     if part > 0 and size + tally.starts > most {
       joined.points.push(@points[part - 1])
       (size, most) = (crossing, limit(crossing))
@@ -152,6 +168,7 @@ const sample_size = 512
 // cell, so that no cut could tell them apart.
 pub fn best_cut(table: RuleTable, cell: [Range], ranks: [Rank], parts: PartCount) -> Cut? {
   proved require cell.size == table.field_count and is_listing(table.rules, cell, ranks)
+  proved require ranks.size <= max_rules
   claim if result is some(cut) { cut.divides(cell) and cut.part_count() <= parts }
   claim if ranks.size > 0 and has_edge_in(table.rules[ranks[0]].ranges, cell) { result is not none }
 
@@ -243,11 +260,12 @@ fn even_cut(field: Size, edges: [Int], parts: PartCount) -> Cut? {
 // The size of the part that a copy of a rule lands in, on average. The plain mean of the parts'
 // sizes would favor a cut that trims off empty space and separates nothing.
 pub fn Cut.crowding(self, table: RuleTable, ranks: [Rank]) -> F64 {
-  proved require @field < table.field_count and table.has_ranks(ranks)
+  proved require @can_weigh(table, ranks)
 
   sample = sample_of(ranks, sample_size)
   sizes = @sizes(table, sample)
-  F64(sizes.sum(size => size * size)) / F64(sizes.sum()) * F64(ranks.size) / F64(sample.size)
+  prove every size in sizes { 0 <= size * size <= sample_size * sample_size }
+  F64(sizes.sum(size => Int(size) * size)) / F64(sizes.sum()) * F64(ranks.size) / F64(sample.size)
 }
 
 // The claims above are written in terms of these definitions, which are never compiled.
@@ -263,6 +281,14 @@ pub spec fn Cut.divides(self, cell: [Range]) -> Bool {
   @field < cell.size
     and @is_in_order()
     and every point in @points { cell[@field].low <= point < cell[@field].high }
+}
+
+// Whether the rules in each part can be counted. No cut has more parts than a grid's table.
+pub spec fn Cut.can_weigh(self, table: RuleTable, ranks: [Rank]) -> Bool {
+  @field < table.field_count
+    and @points.size < 256
+    and table.has_ranks(ranks)
+    and ranks.size <= max_rules
 }
 
 pub spec fn Cut.is_coarser_than(self, finer: Cut) -> Bool {

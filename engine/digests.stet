@@ -317,7 +317,9 @@ fn Scale.grid_shift(self, lane: Lane) -> Int {
 // Returns a range as the windows of a lane see it.
 pub fn Scale.scaled(self, lane: Lane, range: Range) -> Range {
   claim result.low == @level(lane, range.low) and result.high == @level(lane, range.high)
+  claim if @lanes.has(lane) { result.high - result.low < 1 << 32 }
 
+  proof if @lanes.has(lane) { levels_fit_a_key(self, lane, range.low, range.high) }
   dropped = Int(@dropped_bits[lane])
   low = range.low.clamp(@lows[lane], @highs[lane])
   Range(low >> dropped, range.high.clamp(@lows[lane], @highs[lane]) >> dropped)

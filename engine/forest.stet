@@ -4,7 +4,7 @@ part proofs/forest
 import masks
 import ./cuts { Cut, count_below, max_parts }
 import ./digests { Digest, Scale }
-import ./rules { Range, Rank, RuleTable, is_listing, max_rules }
+import ./rules { Range, Rank, RuleTable, is_listing, max_fields, max_rules }
 import ./shapes { Node, are_trees, is_split }
 import ./sketches {
   Block, are_sketches, passes_sketch, block_size, column_bytes, entry_bytes, sketch_bytes,
@@ -21,12 +21,14 @@ pub const empty_leaf = Link.leaf(0, 0)
 const branch_bit: u64 = 1 << 63
 
 fn Link.branch(first_child: Place, field: Size) -> Link {
+  proved require first_child < 1 << 32 and field < 1 << 31
   claim result.is_branch() and result.at() == first_child and result.field() == field
 
   Link { word: branch_bit | u64(field << 32) | u32(first_child) }
 }
 
 pub fn Link.leaf(entry: Size, size: Size) -> Link {
+  proved require entry < 1 << 32 and size < 1 << 31
   claim not result.is_branch() and result.at() == entry and result.size() == size
 
   Link { word: u64(size << 32) | u32(entry) }
@@ -56,6 +58,10 @@ pub fn rows_for(cut: Cut) -> Size { cut.part_count().ceil_div(parts_per_row) }
 // A grid's table of 256 bytes is paid for as this many rows.
 pub const rows_per_grid = 2
 
+// Links have 32 bits, which is enough for trees of this many bytes.
+pub const max_bytes = 4 << 30
+pub const max_rows = max_bytes / row_bytes
+
 // Where a link is kept. The first places have the trees' roots, in rows of their own, and a cut's
 // parts have places that are side by side.
 pub type Place = Size
@@ -82,6 +88,7 @@ pub type Forest {
   claim (@tree_count > 0 or @links.is_empty())
     and @picks.size == @tree_count
     and @tree_count <= @links.size
+  claim @tree_count <= max_fields + 1 and @row_count <= max_rows and @entry_count < 1 << 32
   claim are_trees(@nodes, @tree_count, @scale.field_count)
   claim are_linked(@links, @points, @nodes) and are_picked(@picks, @scale, @nodes)
   claim are_stored(@links, @entries, @has_sketches, @entry_count, @leaves) and are_apart(@links)
@@ -116,6 +123,7 @@ pub spec fn is_renumbered(after: Leaf, before: Leaf, first: Rank, step: Int) -> 
 }
 
 pub fn Forest.new(tree_count: Size, take scale: Scale, has_sketches: Bool) -> Forest {
+  proved require tree_count <= max_fields + 1
   claim result.tree_count == tree_count and result.has_sketches == has_sketches
   claim identical(result.scale, scale) and result.row_count == 0 and result.entry_count == 0
   claim every place, node in result.nodes {
@@ -141,6 +149,7 @@ pub fn Forest.new(tree_count: Size, take scale: Scale, has_sketches: Bool) -> Fo
 // each rule too, which is what lets any rules fit any budget. A rule's first sketch is free only as
 // far as packing its ranges has made room for it.
 pub fn bytes_for(table: RuleTable, has_sketches: Bool, row_count: Size, entry_count: Size) -> Int {
+  proved require row_count <= 2 * max_rows
   claim result == exact_bytes(table, has_sketches, row_count, entry_count)
 
   added = if has_sketches {
@@ -291,6 +300,7 @@ inline fn points_below(points: [Int], value: Int) -> Size {
 pub fn Forest.put_leaf(edit self, table: RuleTable, place: Place, cell: [Range], ranks: [Rank]) {
   proved require @is_vacant(place) and cell == @nodes[place].cell
   proved require @scale.field_count == table.field_count and is_listing(table.rules, cell, ranks)
+  proved require ranks.size <= max_rules and @entry_count + ranks.size < 1 << 32
   claim @entry_count == old @entry_count + ranks.size and @leaves[place].ranks == ranks
   claim if @has_sketches {
     are_sketches(@leaves[place].sketches, @scale, table.rules, cell, ranks)
@@ -352,6 +362,8 @@ pub fn Forest.put_branch(edit self, place: Place, cut: Cut, pick: u8?) -> Place 
     cut.points.size < max_parts
   }
 
+  proved require @row_count + rows_for(cut) + (if pick is none { 0 } else { rows_per_grid })
+    <= max_rows
   claim result == old @nodes.size and is_split(@nodes, old @nodes, place, cut)
   claim every other, leaf in @leaves {
     if other < result { leaf == (old @leaves)[other] } else { leaf.is_empty() }

@@ -6,7 +6,8 @@ part proofs/grouping
 import ./burying { Covers, contains }
 import ./cuts { count_below, edges_inside, sample_of }
 import ./rules {
-  Range, Rank, Rule, RuleTable, accepts, encloses, is_rising, max_fields, max_rules, meets,
+  Range, Rank, Rule, RuleCount, RuleTable, accepts, encloses, is_rising, max_fields, max_rules,
+  meets,
 }
 
 pub type Groups {
@@ -47,11 +48,13 @@ pub fn Groups.new(table: RuleTable, leaf_size: Int) -> Groups {
 
 fn choose_columns(
   take columns: List<Column>,
-  rule_count: Size,
+  rule_count: RuleCount,
   widest: Share,
   leaf_size: Int,
 ) -> List<Column> {
   spec given = old columns
+  proved require every column in columns { column.crossed.size == rule_count }
+  claim every column in result { column.crossed.size == rule_count }
   claim result.size <= given.size and every column in result {
     any other in given { other.field == column.field }
   }
@@ -60,6 +63,8 @@ fn choose_columns(
   unparted = List.filled(rule_count, whole)
   var best = Column { field: 0, held: unparted, crossed: unparted }
   while columns.find_max_by(column => column.gain_over(best, widest)) is some(at) {
+    invariant best.crossed.size == rule_count
+      and every column in chosen + columns { column.crossed.size == rule_count }
     invariant chosen.size + columns.size <= given.size
     invariant every column in chosen + columns {
       any other in given { other.field == column.field }
@@ -68,6 +73,8 @@ fn choose_columns(
     column = columns.remove(at)
     if not column.is_worth_a_tree(best, widest, leaf_size, is_first: chosen.is_empty()) { break }
     for rule, crossed in column.crossed {
+      invariant best.crossed.size == rule_count
+
       if crossed > widest { continue }
       best.held[rule] = min(best.held[rule], column.held[rule])
       best.crossed[rule] = min(best.crossed[rule], crossed)
@@ -92,6 +99,8 @@ const sample_size = 512
 // A rule is broad in a field if it crosses more than this share. Where rules are piled deep, the
 // broad ones hide most of what's under them, so more of the others gain by joining them.
 fn widest_narrow(columns: [Column], rule_count: Size) -> Share {
+  proved require every column in columns { column.crossed.size == rule_count }
+
   var volumes = List.filled(rule_count, 1.0)
   for column in columns {
     for rule, edit volume in volumes { volume *= F64(column.crossed[rule]) / F64(whole) }
@@ -118,11 +127,12 @@ inline fn narrowest(field_count: Size, widest: Share, crossed: fn(Size) -> Share
 
 // What cuts of one field would do to each rule. It's copied by those at the edges that it crosses,
 // and they can't part it from the rules whose edges it holds, which include its own.
-data Column { field: Size, crossed: List<Share>, held: List<Share> }
+type Column { field: Size, crossed: List<Share>, held: List<Share> }
+  claim @held.size == @crossed.size <= max_rules
 
 fn Column.new(table: RuleTable, pool: [Rank], field: Size) -> Column {
-  proved require field < table.field_count and table.has_ranks(pool)
-  claim result.field == field
+  proved require field < table.field_count and table.has_ranks(pool) and pool.size <= max_rules
+  claim result.field == field and result.crossed.size == pool.size
 
   edges = inner_edges(table, sample_of(pool, sample_size), field)
   var column = Column {
@@ -134,6 +144,8 @@ fn Column.new(table: RuleTable, pool: [Rank], field: Size) -> Column {
   if edges.is_empty() { return column }
 
   for rule, rank in pool {
+    invariant column.crossed.size == pool.size
+
     range = table.range(rank, field)
     if range.low <= edges[0] and range.high > edges[edges.size - 1] { continue }
     start = count_below(edges, range.low)
@@ -152,6 +164,8 @@ fn Column.new(table: RuleTable, pool: [Rank], field: Size) -> Column {
 }
 
 fn share_of(count: Int, total: Size) -> Share {
+  proved require 0 <= count <= total <= 2 * sample_size
+
   if total == 0 { whole } else { u16(count * whole / total) }
 }
 
@@ -167,8 +181,12 @@ fn inner_edges(table: RuleTable, sample: [Rank], field: Size) -> List<Int> {
 
 // How much further this field would part the rules than the best of the chosen ones does.
 fn Column.gain_over(self, best: Column, widest: Share) -> Int {
+  proved require best.crossed.size == @crossed.size
+
   var gain = 0
   for rank, held in @held {
+    invariant 0 <= gain <= rank * 65_536
+
     if @crossed[rank] <= widest { gain += max(Int(best.held[rank]) - held, 0) }
   }
 
@@ -184,8 +202,12 @@ fn Column.is_worth_a_tree(
   leaf_size: Int,
   is_first: Bool,
 ) -> Bool {
+  proved require best.crossed.size == @crossed.size
+
   var spared = 0, taken = 0, left = 0
   for rank, crossed in @crossed {
+    invariant 0 <= spared <= rank * 65_536
+
     if best.crossed[rank] <= widest {
       spared += max(Int(best.crossed[rank]) - crossed, 0)
     } else if crossed > widest {
@@ -241,6 +263,8 @@ pub fn Groups.place(edit self, table: RuleTable, rank: Rank) -> Size? {
 }
 
 pub fn Groups.tree_of(self, rank: Rank) -> Size? {
+  proved require rank < @trees.size
+
   if @trees[rank] == buried { none } else { @trees[rank] }
 }
 

@@ -4,10 +4,12 @@ part proofs/growing
 import ./answers { are_right, is_choice, is_narrowed, is_right }
 import ./cuts { Cut, PartCount, best_cut, max_parts }
 import ./digests { Grid, Scale }
-import ./forest { Forest, Place, bytes_for, exact_bytes, rows_for, rows_per_grid }
+import ./forest {
+  Forest, Place, bytes_for, exact_bytes, max_bytes, max_rows, rows_for, rows_per_grid,
+}
 import ./grouping { Groups }
 import ./hiding { is_cuttable, visible }
-import ./rules { Range, Rank, Rule, RuleTable, is_listing }
+import ./rules { Range, Rank, Rule, RuleTable, is_listing, max_rules }
 import ./shapes
 import ./sketches { are_sketches, block_size }
 
@@ -18,8 +20,8 @@ pub type LeafSize = Int where it >= 1
 // memory_budget bytes.
 pub data Options { memory_budget: Bytes = 16 << 20, leaf_size: LeafSize = 64 }
 
-// Links have 32 bits, so a budget over 4 GiB is of no more use.
-pub fn Options.usable_bytes(self) -> Bytes { min(@memory_budget, 4 << 30) }
+// A budget over 4 GiB is of no more use.
+pub fn Options.usable_bytes(self) -> Bytes { min(@memory_budget, max_bytes) }
 
 // A leaf that isn't in the forest yet, and may still be cut. Its rules are in priority order, and
 // all overlap its cell. Hidden ones have been left out.
@@ -75,6 +77,12 @@ pub fn grow(
 ) {
   proved require forest.scale.field_count == table.field_count
   proved require is_growing(forest, table.rules, homes, buds, 0, 0)
+  proved require exact_bytes(
+    table,
+    forest.has_sketches,
+    forest.row_count,
+    forest.entry_count + entries_in(buds),
+  ) <= max_bytes
   claim are_right(forest, table.rules, homes)
 
   // A proof can't see a list's spare room, but it can see that it's given back at the end.
@@ -106,6 +114,8 @@ pub fn grow(
   proof order_is_ignored(forest, table.rules, homes, old buds, waiting.items(), 0, 0)
   spec var planned = waiting.items()
   while waiting.pop(is_longer) is some(bud) {
+    // A pass either spends some of the budget on a cut, or leaves one bud fewer.
+    decreases (max_rows - forest.row_count, waiting.size)
     invariant planned == waiting.items() and is_growing(forest, table.rules, homes, planned, 0, 0)
     invariant entry_count == forest.entry_count + entries_in(waiting.items())
     invariant exact_bytes(table, forest.has_sketches, forest.row_count, entry_count) <= limit
@@ -153,7 +163,7 @@ pub fn grow(
   forest.trim()
 }
 
-spec fn entries_in(buds: [Bud]) -> Int { buds.sum(bud => bud.ranks.size) }
+pub spec fn entries_in(buds: [Bud]) -> Int { buds.sum(bud => bud.ranks.size) }
 
 fn is_longer(a: Bud, b: Bud) -> Bool { a.ranks.size > b.ranks.size }
 
@@ -169,7 +179,7 @@ fn choose_split(
   is_edit: Bool,
 ) -> Split? {
   proved require bud.is_listed(table) and is_cuttable(table.rules, bud.cell, bud.ranks)
-  proved require forest.scale.field_count == table.field_count
+  proved require forest.scale.field_count == table.field_count and others < 1 << 32
   proved require bud.place >= forest.tree_count or shapes.is_everywhere(bud.cell)
   claim if result is some(split) {
     split.is_of(bud, table.rules)
@@ -200,10 +210,13 @@ fn choose_split(
 }
 
 // What the forest takes without one bud, and the most that it may.
-data Room { has_sketches: Bool, row_count: Size, entry_count: Size, budget: Bytes }
+type Room { has_sketches: Bool, row_count: Size, entry_count: Size, budget: Bytes }
+  claim @row_count <= max_rows and @entry_count < 1 << 32
 
 // Whether there's room for a cut of so many rows, with so many entries below it.
 fn Room.fits(self, table: RuleTable, rows: Size, entries: Size) -> Bool {
+  proved require rows <= max_rows and entries <= 256 * max_rules
+
   bytes_for(table, @has_sketches, @row_count + rows, @entry_count + entries) <= @budget
 }
 
@@ -286,7 +299,7 @@ fn full_leaf(leaf_size: LeafSize) -> Int { min(leaf_size - leaf_size / 4, block_
 fn grid_for(table: RuleTable, scale: Scale, bud: Bud, leaf_size: LeafSize, rival: Cut) -> Grid? {
   proved require bud.is_listed(table)
     and scale.field_count == table.field_count
-    and rival.field < table.field_count
+    and rival.can_weigh(table, bud.ranks)
   claim if result is some(grid) { scale.is_grid(grid.pick, grid.cut) }
 
   grids = scale.grids()
@@ -305,7 +318,7 @@ fn grid_for(table: RuleTable, scale: Scale, bud: Bud, leaf_size: LeafSize, rival
 }
 
 fn Split.new(table: RuleTable, bud: Bud, take cut: Cut) -> Split {
-  proved require bud.is_listed(table) and cut.divides(bud.cell)
+  proved require bud.is_listed(table) and cut.divides(bud.cell) and cut.points.size < 256
   claim result.is_of(bud, table.rules) and result.cut == old cut and result.pick is none
 
   var parts = cut.distribute(table, bud.ranks)
@@ -314,6 +327,7 @@ fn Split.new(table: RuleTable, bud: Bud, take cut: Cut) -> Split {
       is_narrowed(table.rules, cut.part_cell(bud.cell, done), parts[done], bud.ranks)
     }
 
+    invariant every done in 0..part { parts[done].size <= max_rules }
     invariant every later in part..parts.size {
       parts[later] == cut.reaching(table.rules, bud.ranks, later)
     }
@@ -330,7 +344,12 @@ fn Split.row_count(self) -> Size {
   rows_for(@cut) + if @pick is none { 0 } else { rows_per_grid }
 }
 
-fn Split.entry_count(self) -> Size { @parts.sum(part => part.size) }
+fn Split.entry_count(self) -> Size {
+  proved require @parts.size <= 256 and every part in @parts { part.size <= max_rules }
+  claim result == @parts.sum(part => part.size) and result <= 256 * max_rules
+
+  @parts.sum(part => part.size)
+}
 
 // The claims above are written in terms of these definitions, which are never compiled.
 

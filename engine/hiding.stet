@@ -47,6 +47,8 @@ data Ends {
 }
 
 fn note_ends(edit columns: [Ends], hider: Size, ranges: [Range]) {
+  require hider < max_hiders, ranges.size == columns.size
+
   for field, edit ends in columns {
     ends.lows[hider] = ranges[field].low
     ends.highs[hider] = ranges[field].high

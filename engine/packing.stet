@@ -2,7 +2,7 @@
 // the rules in the processor's cache, and makes room for their sketches.
 part proofs/packing
 
-import ./rules { Range }
+import ./rules { FieldCount, Range }
 
 // How many bytes an end takes.
 pub type Width = Int where 1 <= it <= 8
@@ -199,7 +199,7 @@ pub inline fn PackedRanges.hold(self, at: Size, values: [Int]) -> Bool {
 }
 
 // Each value takes two to bring it within the width, and two against its range.
-pub fn comparisons_to_hold(value_count: Int) -> Int { 4 * value_count.round_up(4) }
+pub fn comparisons_to_hold(value_count: FieldCount) -> Int { 4 * value_count.round_up(4) }
 
 // Returns a bit for each value that's outside its range. One that's too large for the width is as
 // good as the largest that isn't.

@@ -3,9 +3,11 @@ part proofs/patching
 
 import ./answers { are_right, is_choice, is_narrowed, is_right, is_right_leaf }
 import ./cuts { Cut }
-import ./forest { Forest, are_distinct, bytes_for, link_agrees }
+import ./forest {
+  Forest, are_distinct, bytes_for, exact_bytes, leaves_add_up, link_agrees, max_bytes, size_at,
+}
 import ./grouping { Groups, buried }
-import ./growing { Bud, Options, buds_at, grow, is_growing }
+import ./growing { Bud, Options, buds_at, entries_in, grow, is_growing }
 import ./hiding { is_answered, is_cuttable, stand_in_for, visible }
 import ./rules { Range, Rank, Rule, RuleTable, accepts, is_inside, is_listing, is_rising, meets }
 import ./shapes { Node }
@@ -100,6 +102,10 @@ fn reopen(forest: Forest, table: RuleTable, change: Change, options: Options) ->
     fails OutOfRoom {
   proved require change.is_for(forest, table) and are_right(forest, table.rules, change.before)
   claim if succeeds { are_reopened(forest, table.rules, change.after, result) }
+  claim if succeeds and not result.is_empty() {
+    exact_bytes(table, forest.has_sketches, forest.row_count, entries_with(forest, result))
+      <= max_bytes
+  }
 
   var buds = List<Bud>(), entry_count = forest.entry_count
   everywhere = List.filled(table.field_count, Range.any())
@@ -107,8 +113,20 @@ fn reopen(forest: Forest, table: RuleTable, change: Change, options: Options) ->
   // Each visit carries just the arriving rules that can be seen in its cell.
   var visits: List<Bud> = [Bud { place: change.tree, cell: everywhere, ranks: change.arriving }]
   spec var visited = forest.nodes.map(_ => false)
+  spec var unopened = forest.leaves.map(leaf => leaf.ranks.size)
+  proof leaves_add_up(forest)
   proof walk_starts(forest, table, change, visits[0], visited)
   while visits.pop() is some(visit) {
+    spec left = visited.count(is_visited => not is_visited)
+
+    decreases left
+    invariant entry_count == entries_with(forest, buds) and unopened.sum() <= entry_count < 1 << 32
+    invariant buds.is_empty()
+      or exact_bytes(table, forest.has_sketches, forest.row_count, entry_count) <= max_bytes
+    invariant unopened.size == visited.size and every place, size in unopened {
+      size >= 0 and (visited[place] or size == size_at(forest.leaves, place))
+    }
+
     invariant is_walking(forest, table.rules, change, visited, visits)
     invariant are_collected(forest, table.rules, change.after, visited, buds)
 
@@ -132,6 +150,10 @@ fn reopen(forest: Forest, table: RuleTable, change: Change, options: Options) ->
       continue
     }
 
+    proof link_agrees(forest, visit.place)
+    proof answers.choice_is_listed(table.rules, change.after, change.tree, visit.cell, ranks)
+    spec unopened = unopened.with_item_at(visit.place, 0)
+    prove unopened.sum() >= 0
     entry_count += ranks.size - link.size()
 
     // Giving up at once keeps the buds from growing far past the budget.

@@ -3,7 +3,7 @@ part proofs/planning
 
 import ./cuts { max_parts }
 import ./digests { Grid, comparisons_per_digest }
-import ./forest { Forest, Link, Place, link_agrees, most_usual_blocks }
+import ./forest { Forest, Link, Place, leaves_add_up, link_agrees, most_usual_blocks }
 import ./packing { comparisons_to_hold }
 import ./rules { FieldCount }
 import ./shapes
@@ -35,8 +35,11 @@ pub data Route {
   worst_case: Int = 0,
 }
 
+// There are at most 2^24 trees, 2^32 entries and 2^24 fields, so no search takes more than this.
+pub type Comparisons = Int where 0 <= it < 1 << 61
+
 // It's worked out again after each edit.
-pub type Plan { pub readonly routes: List<Route> = [], pub readonly worst_case: Int = 0 }
+pub type Plan { pub readonly routes: List<Route> = [], pub readonly worst_case: Comparisons = 0 }
 
 pub fn Plan.empty() -> Plan { Plan {} }
 
@@ -46,13 +49,16 @@ pub fn Plan.new(forest: Forest, field_count: FieldCount) -> Plan {
   claim result.is_for(forest) and result.routes.size <= forest.tree_count
 
   var routes = List<Route>(), worst_case = 0
-  for tree, census in Census.of_each_tree(forest) {
+  all = Census.of_each_tree(forest)
+  for tree, census in all {
+    invariant 0 <= worst_case <= (entries_in(all[..tree]) << 27) + (tree << 36)
     invariant routes.size <= tree and every route in routes { route.is_for(forest) }
     invariant worst_case == routes.sum(route => route.worst_case)
     invariant every done in 0..tree {
       is_bare(forest, done) or any route in routes { route.tree == done }
     }
 
+    prove entries_in(all[..tree]) + census.entry_count <= entries_in(all)
     if census.entry_count == 0 { continue }
     route = Route.new(forest, tree, census, field_count)
     worst_case += route.worst_case
@@ -75,13 +81,14 @@ fn Route.new(forest: Forest, tree: Size, census: Census, field_count: FieldCount
   proved require field_count == forest.scale.field_count and tree < forest.tree_count
   proved require census.is_of(forest, tree, forest.nodes.size) and census.entry_count > 0
   claim result.is_for(forest) and result.tree == tree
+  claim 0 <= result.worst_case <= (census.entry_count << 27) + (1 << 36)
 
   proof link_agrees(forest, tree)
   var route = Route {
     tree: proof_only(tree),
     root: forest.links[tree],
-    steps: u32(usual(census.by_depth)),
-    blocks: u16(usual(census.by_blocks) + 1),
+    steps: u32(usual(census.by_depth, census.entry_count)),
+    blocks: u16(usual(census.by_blocks, census.entry_count) + 1),
   }
 
   if forest.picks[tree] is some(pick) {
@@ -95,7 +102,7 @@ fn Route.new(forest: Forest, tree: Size, census: Census, field_count: FieldCount
 
   var most = 0
   for depth, longest in census.longest {
-    invariant most >= 0
+    invariant 0 <= most <= (census.entry_count << 27) + (1 << 36)
     invariant every done in 0..depth { route.cost(forest, done, census.longest[done]) <= most }
 
     cost = if forest.has_sketches {
@@ -121,6 +128,8 @@ fn Route.new(forest: Forest, tree: Size, census: Census, field_count: FieldCount
 }
 
 fn Route.bare_cost(self, depth: Int, leaf_size: Int, field_count: FieldCount) -> Int {
+  proved require 0 <= depth <= most_places and 0 <= leaf_size < 1 << 32 and @steps <= most_places
+  claim result <= (leaf_size << 27) + (1 << 36)
   claim result == @walking(depth) + trying(leaf_size, field_count)
 
   max(depth, @steps) * comparisons_per_step + leaf_size * (1 + comparisons_to_hold(field_count))
@@ -129,6 +138,8 @@ fn Route.bare_cost(self, depth: Int, leaf_size: Int, field_count: FieldCount) ->
 // Both passes of a search go down the path and through its leaf's blocks. The second one also tries
 // each rule.
 fn Route.path_cost(self, depth: Int, leaf_size: Int, field_count: FieldCount) -> Int {
+  proved require 0 <= depth <= most_places and 0 <= leaf_size < 1 << 32 and @steps <= most_places
+  claim result <= (leaf_size << 27) + (1 << 36)
   claim result == @first_pass(depth, leaf_size) + @second_pass(depth, leaf_size, field_count)
 
   blocks = leaf_size.ceil_div(block_size)
@@ -140,12 +151,18 @@ fn Route.path_cost(self, depth: Int, leaf_size: Int, field_count: FieldCount) ->
 
 // How many of a tree's entries are at each depth, and in leaves of one block, two and so on, and
 // how long the longest leaf at each depth is.
-data Census {
+type Census {
   entry_count: Int = 0,
   by_depth: List<Int> = [],
   by_blocks: [Int; most_usual_blocks] = [0; most_usual_blocks],
   longest: List<Int> = [],
 }
+  claim @entry_count < 1 << 32 and @by_depth.size == @longest.size <= most_places
+  claim are_shares(@by_depth, @entry_count) and are_shares(@by_blocks, @entry_count)
+  claim every longest in @longest { 0 <= longest <= @entry_count }
+
+// No forest has this many places, so no tree is this deep.
+const most_places = 1 << 29
 
 // A place's tree, and how many steps it takes to get there. A place that only fills out a row
 // passes for an empty leaf at the top of the first tree.
@@ -153,18 +170,21 @@ data Spot { tree: Size = 0, depth: Size = 0 }
 
 // A cut comes before its children, so one pass over the places finds the spot of each.
 fn Census.of_each_tree(forest: Forest) -> List<Census> {
-  claim result.size == forest.tree_count
+  claim result.size == forest.tree_count and entries_in(result) == forest.entry_count
   claim every tree, census in result { census.is_of(forest, tree, forest.nodes.size) }
 
   var all = List.filled(forest.tree_count, Census {})
   var spots = List.filled(forest.links.size, Spot {})
   for tree in 0..forest.tree_count { spots[tree].tree = tree }
   prove are_spotted(spots, forest, 0) by { roots_are_spotted(spots, forest) }
+  proof leaves_add_up(forest)
   for place, link in forest.links {
+    invariant entries_in(all) == forest.leaves[..place].sum(leaf => leaf.ranks.size)
     invariant are_spotted(spots, forest, place)
     invariant every tree, census in all { census.is_of(forest, tree, place) }
 
     proof place_is_spotted(spots, forest, place)
+    proof link_agrees(forest, place)
     spot = spots[place]
     if link.is_branch() {
       is_grid = place < forest.tree_count and forest.picks[place] is not none
@@ -173,6 +193,8 @@ fn Census.of_each_tree(forest: Forest) -> List<Census> {
       spots[link.at()..link.at() + forest.part_count(place)].fill(below)
       proof children_are_spotted(before, spots, forest, place, below)
     } else {
+      prove all[spot.tree].entry_count <= entries_in(all)
+      prove entries_in(all) + link.size() <= forest.entry_count
       all[spot.tree].add_leaf(spot.depth, link.size())
     }
   }
@@ -181,8 +203,8 @@ fn Census.of_each_tree(forest: Forest) -> List<Census> {
 }
 
 fn Census.add_leaf(edit self, depth: Size, size: Size) {
-  proved require @by_depth.size == @longest.size
-  claim @entry_count == old @entry_count + size and @by_depth.size == @longest.size
+  proved require @entry_count + size < 1 << 32 and depth < most_places
+  claim @entry_count == old @entry_count + size
   claim @longest.size == max(old @longest.size, depth + 1)
   claim every at, longest in @longest {
     longest == max(
@@ -200,17 +222,19 @@ fn Census.add_leaf(edit self, depth: Size, size: Size) {
 }
 
 // Returns the first position that has no more than an eighth of the total after it.
-fn usual(counts: [Int]) -> Size {
+fn usual(counts: [Int], total: Int) -> Size {
+  proved require are_shares(counts, total) and total > 0
   claim result < counts.size
 
-  total = counts.sum()
   var after = total
   for position, count in counts {
+    invariant after == counts[position..].sum() and total / 8 < after <= total
+
     after -= count
     if after <= total / 8 { return position }
   }
 
-  panic("nothing is after the last position")
+  never
 }
 
 // The claims above, and those on the search, are written in terms of these definitions, which are

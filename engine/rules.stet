@@ -32,6 +32,8 @@ pub type Rank = u32
 // Ranks and places in leaves have 32 bits, which leaves room for copies of this many rules.
 pub const max_rules = 1_000_000_000
 
+pub type RuleCount = Int where 0 <= it <= max_rules
+
 // All the ranges are in one list, a rule after a rule, so that testing one reads a single stretch
 // of memory.
 pub type RuleTable {
@@ -74,7 +76,7 @@ pub fn RuleTable.new(field_count: FieldCount, rules: [Rule]) -> RuleTable {
 pub fn RuleTable.size(self) -> Size { @ids.size }
 
 pub inline fn RuleTable.range(self, rank: Rank, field: Int) -> Range {
-  require rank < @size() and 0 <= field < @field_count
+  proved require rank < @size() and 0 <= field < @field_count
   claim result == @rules[rank].ranges[field] and result.low <= result.high
 
   proof range_is_laid_out(@rules, @field_count, @ranges.plain, rank, field)
@@ -82,7 +84,7 @@ pub inline fn RuleTable.range(self, rank: Rank, field: Int) -> Range {
 }
 
 pub fn RuleTable.ranges_of(self, rank: Rank) -> List<Range> {
-  require rank < @size()
+  proved require rank < @size()
   claim result == @rules[rank].ranges
 
   List.filled_by(@field_count, field => @range(rank, field))
@@ -91,7 +93,7 @@ pub fn RuleTable.ranges_of(self, rank: Rank) -> List<Range> {
 // Does the same without allocating.
 pub inline fn RuleTable.read(self, rank: Rank, edit ranges: [Range]) {
   require ranges.size == @field_count
-  require rank < @size()
+  proved require rank < @size()
   claim ranges == @rules[rank].ranges
 
   for field, edit range in ranges { range = @range(rank, field) }
@@ -99,7 +101,7 @@ pub inline fn RuleTable.read(self, rank: Rank, edit ranges: [Range]) {
 
 // Returns every rule's range in one field.
 pub fn RuleTable.column(self, field: Size) -> List<Range> {
-  require field < @field_count
+  proved require field < @field_count
   claim result.size == @rules.size
 
   List.filled_by(@size(), rank => @range(u32(rank), field))
@@ -115,7 +117,7 @@ pub spec fn RuleTable.held_bytes(self) -> Int {
 }
 
 pub fn RuleTable.rule(self, rank: Rank) -> Rule {
-  require rank < @size()
+  proved require rank < @size()
   claim result == @rules[rank]
 
   Rule { id: @ids[rank], priority: @priorities[rank], ranges: @ranges_of(rank) }
@@ -155,7 +157,7 @@ pub fn RuleTable.insert(edit self, rule: Rule) -> Rank {
 
 // The rules after it move up by one.
 pub fn RuleTable.remove(edit self, rank: Rank) {
-  require rank < @size()
+  proved require rank < @size()
   claim @rules == (old @rules).without(rank)
 
   proof laid_out_after_removal(@rules, @field_count, @ranges.plain, rank)
@@ -168,7 +170,7 @@ pub fn RuleTable.remove(edit self, rank: Rank) {
 
 pub inline fn RuleTable.matches(self, rank: Rank, input: [Int]) -> Bool {
   require input.size == @field_count
-  require rank < @size()
+  proved require rank < @size()
   claim result == accepts(@rules, rank, input)
 
   proof rule_is_laid_out(@rules, @field_count, @ranges.plain, rank)

@@ -113,6 +113,7 @@ inline fn Probe.new(
 ) -> Probe {
   proved require 0 <= window < windows_per_lane
     and extent.low <= range.low <= range.high <= extent.high
+  proved require extent.high - extent.low < 1 << 32
   claim result.width == 255
     or (result.pick == 4 * lane + window
       and is_span(result.low, result.width, range.low, range.high, shift))

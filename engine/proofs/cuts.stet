@@ -54,3 +54,19 @@ pub proof fn part_is_listed(cut: Cut, rules: [Rule], cell: [Range], ranks: [Rank
     box_meets_parts(cut, cell, part, rules[rank].ranges)
   }
 }
+
+spec fn starts_in(tallies: [Tally]) -> Int { tallies.sum(tally => tally.starts) }
+
+spec fn ends_in(tallies: [Tally]) -> Int { tallies.sum(tally => tally.ends) }
+
+spec fn add_up_to(tallies: [Tally], count: Int) -> Bool {
+  starts_in(tallies) == count
+    and ends_in(tallies) == count
+    and every tally in tallies { tally.starts >= 0 and tally.ends >= 0 }
+}
+
+proof fn tallies_are_within(tallies: [Tally], part: Int, count: Int) {
+  require add_up_to(tallies, count), 0 <= part < tallies.size
+  claim 0 <= starts_in(tallies[..part]) <= count - tallies[part].starts
+  claim 0 <= ends_in(tallies[..part]) <= count - tallies[part].ends
+}

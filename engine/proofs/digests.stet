@@ -130,3 +130,16 @@ pub proof fn grid_divides(scale: Scale, pick: u8, cut: Cut, cell: [Range]) {
 
   claim cut.divides(cell)
 }
+
+proof fn levels_fit_a_key(scale: Scale, lane: Lane, low: Int, high: Int) {
+  require scale.lanes.has(lane)
+  claim scale.level(lane, high) - scale.level(lane, low) < 1 << 32
+
+  (least, most) = (scale.lows[lane], scale.highs[lane])
+  dropped = scale.dropped_bits[lane]
+  shift_keeps_order(least, min(max(low, least), most), Int(dropped))
+  shift_keeps_order(min(max(high, least), most), most, Int(dropped))
+  shifts_add(least, dropped, scale.shifts[3][lane])
+  shifts_add(most, dropped, scale.shifts[3][lane])
+  prove (most >> Int(dropped)) - (least >> Int(dropped)) < 1 << 32
+}

@@ -577,3 +577,13 @@ proof fn stored_after_moves(
     }
   }
 }
+
+// Every entry is in a leaf.
+pub proof fn leaves_add_up(forest: Forest) {
+  claim forest.entry_count == forest.leaves.sum(leaf => leaf.ranks.size)
+    and forest.nodes.size < 1 << 29
+
+  prove every place, link in forest.links { link.length() == forest.leaves[place].ranks.size } by {
+    link_agrees(forest, place)
+  }
+}

@@ -2,13 +2,18 @@
 part of growing
 
 spec fn Bud.is_listed(self, table: RuleTable) -> Bool {
-  @cell.size == table.field_count and is_listing(table.rules, @cell, @ranks)
+  @cell.size == table.field_count
+    and is_listing(table.rules, @cell, @ranks)
+    and @ranks.size <= max_rules
 }
 
 spec fn Split.is_of(self, bud: Bud, rules: [Rule]) -> Bool {
-  @cut.divides(bud.cell) and @parts.size == @cut.points.size + 1 and every part, ranks in @parts {
-    is_narrowed(rules, @cut.part_cell(bud.cell, part), ranks, bud.ranks)
-  }
+  @cut.divides(bud.cell)
+    and @parts.size == @cut.points.size + 1 <= 256
+    and (every ranks in @parts { ranks.size <= max_rules })
+    and every part, ranks in @parts {
+      is_narrowed(rules, @cut.part_cell(bud.cell, part), ranks, bud.ranks)
+    }
 }
 
 spec fn Split.suits(self, scale: Scale, is_root: Bool) -> Bool {

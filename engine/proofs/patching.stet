@@ -33,6 +33,13 @@ spec fn Change.is_for(self, forest: Forest, table: RuleTable) -> Bool {
     and forest.scale.field_count == table.field_count
 }
 
+// How many entries there will be once the buds have replaced their leaves.
+spec fn entries_with(forest: Forest, buds: [Bud]) -> Int {
+  forest.entry_count
+    + entries_in(buds)
+    - buds.map(bud => bud.place).sum(place => size_at(forest.leaves, place))
+}
+
 // The leaves.
 
 proof fn leaf_was_right(forest: Forest, rules: [Rule], homes: [u32], place: Int) {

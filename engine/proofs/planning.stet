@@ -1,17 +1,20 @@
 // Why a census misses no leaf.
 part of planning
 
+spec fn are_shares(counts: [Int], total: Int) -> Bool {
+  total >= 0 and counts.sum() == total and every count in counts { 0 <= count <= total }
+}
+
+spec fn entries_in(censuses: [Census]) -> Int { censuses.sum(census => census.entry_count) }
+
 // Whether a census allows for each of a tree's leaves that's before some place.
 spec fn Census.is_of(self, forest: Forest, tree: Int, end: Int) -> Bool {
-  @by_depth.size == @longest.size
-    and @entry_count >= 0
-    and (every longest in @longest { 0 <= longest <= @entry_count })
-    and every place, node in forest.nodes {
-      if place < end and node.is_leaf_of(tree) {
-        0 <= steps_to(forest, place) < @longest.size
-          and forest.leaves[place].ranks.size <= @longest[steps_to(forest, place)]
-      }
+  every place, node in forest.nodes {
+    if place < end and node.is_leaf_of(tree) {
+      0 <= steps_to(forest, place) < @longest.size
+        and forest.leaves[place].ranks.size <= @longest[steps_to(forest, place)]
     }
+  }
 }
 
 // Whether the spots are right for the roots, and for the children of the cuts before some place.
