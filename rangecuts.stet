@@ -39,7 +39,7 @@ Problem is Shown {
 pub data CountedLookup { id: Int?, comparisons: Int }
 
 pub type Classifier { compiled: Compiled }
-  claim @compiled.is_settled()
+  claim @compiled.is_settled() and have_distinct_ids(@compiled.table.rules)
 
 // The rules in priority order, each just as it was given. The claims are written in terms of this.
 pub spec fn Classifier.listed(self) -> [Rule] { @compiled.table.rules }
@@ -55,10 +55,14 @@ pub spec fn has_id(rules: [Rule], id: Int) -> Bool {
 
 pub spec fn are_acceptable(rules: [Rule], field_count: Int) -> Bool {
   rules.size <= max_rules
-    and (every rule in rules { is_well_formed(rule.ranges, field_count) })
-    and every later in 0..rules.size {
-      every earlier in 0..later { rules[earlier].id != rules[later].id }
-    }
+    and have_distinct_ids(rules)
+    and every rule in rules { is_well_formed(rule.ranges, field_count) }
+}
+
+pub spec fn have_distinct_ids(rules: [Rule]) -> Bool {
+  every later in 0..rules.size {
+    every earlier in 0..later { rules[earlier].id != rules[later].id }
+  }
 }
 
 // Compiles rules that each have field_count ranges. They can be in any order of priority.
@@ -163,7 +167,8 @@ pub fn Classifier.remove(edit self, id: Int) -> Rule? {
 // Cuts the same rules afresh, as for a new budget.
 pub fn Classifier.rebuild(edit self, options: Options) {
   claim terminates
-  claim @options() == options and identical(@compiled.table, old @compiled.table)
+  claim @options() == options and @field_count() == (old self).field_count()
+  claim @listed() == (old self).listed()
 
   @compiled.rebuild(options)
 }

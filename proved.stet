@@ -1,0 +1,104 @@
+// What must never happen to a caller, said of the rules as they gave them. The classifier's own
+// claims go by its list in priority order, and these don't rely on that being the right order.
+import ./engine/rules as rule_table { beats, is_inside, is_sorting_by }
+import ./rangecuts { Classifier, FieldCount, Options, Rule }
+
+spec fn holds(rule: Rule, input: [Int]) -> Bool {
+  rule.ranges.size == input.size
+    and every field, range in rule.ranges { range.low <= input[field] <= range.high }
+}
+
+// Whether a rule holds the input, and no other that does has a higher priority, or the same one
+// and an earlier position.
+spec fn wins(rules: [Rule], at: Int, input: [Int]) -> Bool {
+  0 <= at < rules.size and holds(rules[at], input) and every other, rule in rules {
+    if holds(rule, input) {
+      rule.priority < rules[at].priority or (rule.priority == rules[at].priority and at <= other)
+    }
+  }
+}
+
+// A match is never missed, and never loses to a worse one, whatever the budget and the leaf size.
+pub fn look_up_in_new(
+  field_count: FieldCount,
+  rules: [Rule],
+  options: Options,
+  input: [Int],
+) -> Int? {
+  require input.size == field_count
+  claim if succeeds {
+    if result is some(id) {
+      any at, rule in rules { rule.id == id and wins(rules, at, input) }
+    } else {
+      every rule in rules { not holds(rule, input) }
+    }
+  }
+
+  classifier = Classifier.new(field_count, rules, options)
+  spec listed = classifier.listed()
+  proof if listed.find_where(rule => is_inside(input, rule.ranges)) is some(rank) {
+    prove every order: List<Int> {
+      if is_sorting_by(order, listed, rules) {
+        listed[rank] == rules[order[rank]] and wins(rules, order[rank], input)
+      }
+    } by {
+      first_in_order_wins(order, listed, rules, rank, input)
+    }
+  }
+
+  classifier.lookup(input)
+}
+
+proof fn first_in_order_wins(order: [Int], listed: [Rule], rules: [Rule], rank: Int, input: [Int]) {
+  require is_sorting_by(order, listed, rules)
+  require listed.find_where(rule => is_inside(input, rule.ranges)) == some(rank)
+  claim wins(rules, order[rank], input)
+
+  prove every other, rule in rules {
+    other == order[rank] or not holds(rule, input) or beats(rules, order[rank], other)
+  } by {
+    if order.find(other) is some(later) { prove is_inside(input, listed[later].ranges) }
+  }
+}
+
+// An insert never takes an input from a rule of the same priority or a higher one, and never fails
+// to take one from the rest.
+pub fn look_up_around_insert(
+  edit classifier: Classifier,
+  rule: Rule,
+  input: [Int],
+) -> (Int?, Int?) {
+  require input.size == classifier.field_count()
+  spec rules = (old classifier).listed()
+  spec is_beaten = any other in rules { holds(other, input) and other.priority >= rule.priority }
+  claim if succeeds {
+    result.1 == if holds(rule, input) and not is_beaten { some(rule.id) } else { result.0 }
+  }
+
+  before = classifier.lookup(input)
+  classifier.insert(rule)
+  (before, classifier.lookup(input))
+}
+
+// A removed rule never wins again, no other rule loses an input, and the rules that it hid aren't
+// lost with it.
+pub fn look_up_around_removal(edit classifier: Classifier, id: Int, input: [Int]) -> (Int?, Int?) {
+  require input.size == classifier.field_count()
+  claim result.1 != some(id) and (result.0 == some(id) or result.1 == result.0)
+  claim (result.1 is not none)
+    == any rule in (old classifier).listed() { rule.id != id and holds(rule, input) }
+
+  before = classifier.lookup(input)
+  _ = classifier.remove(id)
+  (before, classifier.lookup(input))
+}
+
+// No budget changes an answer, and nor does counting.
+pub fn is_same_after_rebuild(edit classifier: Classifier, options: Options, input: [Int]) -> Bool {
+  require input.size == classifier.field_count()
+  claim result
+
+  before = classifier.lookup(input)
+  classifier.rebuild(options)
+  classifier.lookup(input) == before and classifier.lookup_counted(input).id == before
+}
