@@ -107,6 +107,7 @@ pub simd fn Classifier.lookup(self, input: [Int]) -> Int? {
   require input.size == @field_count()
   claim terminates
   claim result == scan(@listed(), input)
+  claim if succeeds { searching.compared(input.size) <= @worst_case() }
 
   @compiled.table.ids[try @compiled.search(input, is_counted: false).rank]
 }

@@ -50,7 +50,7 @@ pub inline fn Compiled.search(self, input: [Int], is_counted: Bool) -> Search {
   proved require @is_settled()
   spec first = @table.rules.find_where(rule => is_inside(input, rule.ranges))
   claim if result.rank is some(rank) { first == some(Int(rank)) } else { first is none }
-  claim result.comparisons <= @plan.worst_case
+  claim if succeeds { compared(input.size) <= @plan.worst_case }
   claim if is_counted { result.comparisons == compared(input.size) }
 
   proof answers.right_is_searchable(@forest, @table.rules, @groups.trees)

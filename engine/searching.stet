@@ -36,8 +36,14 @@ pub inline fn search(
   proved require plan.is_for(forest) and is_ready(forest, table, input)
   claim is_best_in_leaves(result.rank else no_match, forest, table, input)
     and result.rank != some(no_match)
-  claim result.comparisons <= plan.worst_case
+  claim if succeeds { compared(input.size) <= plan.worst_case }
   claim if is_counted { result.comparisons == compared(input.size) }
+
+  // It doesn't get at the rules, the cuts or the sketches by a way that isn't counted.
+  claim never uses packing.PackedRanges.get
+  claim never uses packing.PackedRanges.hold except [RuleTable.matches]
+  claim never uses Forest.cut
+  claim never uses Block.misses except [Block.sift, Block.passed]
 
   proof plan_has_routes(plan, forest)
   if plan.routes.is_empty() {
@@ -50,6 +56,8 @@ pub inline fn search(
   digest = forest.scale.digest(input)
   var lowest: Lowest = [no_match; 16], comparisons = 0
   for number, route in plan.routes {
+    invariant compared(input.size)
+      <= digesting(input.size) + first_passes(plan.routes[..number], forest, input)
     invariant if is_counted { digesting(input.size) + comparisons == compared(input.size) }
     invariant are_ranks(lowest, table)
       and 0 <= comparisons <= first_passes(plan.routes[..number], forest, input)
@@ -93,6 +101,7 @@ inline fn sift_tree(
   claim is_unbeaten(least_of(lowest), route, forest, table, input)
   claim 0 <= result <= first_pass(route, forest, input)
   claim if is_counted { result == compared(input.size) }
+  claim if succeeds { compared(input.size) <= first_pass(route, forest, input) }
 
   proof leaf_is_searchable(route, forest, table, digest, input)
   top = start(route, forest, digest, input)
@@ -122,6 +131,8 @@ inline fn sift_tree(
 
   while first < leaf.link.size() {
     invariant if is_counted { comparisons == compared(input.size) }
+    invariant compared(input.size)
+      <= 32 * steps + 160 * route.blocks + 176 * (first / 32 - route.blocks)
     invariant first % block_size == 0 and Int(route.blocks) * block_size <= first
     invariant first <= max(leaf.link.size() + block_size - 1, Int(route.blocks) * block_size)
     invariant are_ranks(lowest, table) and least_of(lowest) <= least_of(old lowest)
