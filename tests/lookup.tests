@@ -1,5 +1,5 @@
 import random
-import rangecuts { Classifier, Options, Problem, Range, Rule }
+import rangecuts { Classifier, FieldCount, Options, Problem, Range, Rule }
 import ./model { World, WorldFields, expect_promises, random_options }
 
 test "a range includes both of its ends" {
@@ -102,4 +102,33 @@ fn input_at_edges(edit rng: random.Rng, rule: Rule) -> List<Int> {
     past = Int(rng.below(2 * rule.ranges.size) == 0)
     if rng.chance(0.5) { range.low -% past } else { range.high +% past }
   })
+}
+
+test "the largest options, and rules that all tie, keep the promises" {
+  options = Options { memory_budget: each(0, Int.max_value()), leaf_size: each(1, Int.max_value()) }
+  world = World(2)
+  var rng = random.new(4)
+  rules = world.rules(edit rng, 150)
+    .map(rule => Rule { ..rule, id: Int.max_value() - rule.id, priority: Int.min_value() })
+  expect_promises(Classifier.new(2, rules, options), rules, world.inputs())
+}
+
+test "a field count is from 1 to 2^24" {
+  expect FieldCount.of(0) is none and FieldCount.of((1 << 24) + 1) is none
+  expect FieldCount.of(1) is not none and FieldCount.of(1 << 24) is not none
+}
+
+// Their roots take more than one row of the forest.
+test "rules on many fields may need many trees" {
+  rules = List.filled_by(800, id => {
+    var ranges = List.filled(20, Range.any())
+    ranges[id % 20] = Range.only(id)
+    Rule { id, ranges }
+  })
+
+  var classifier = Classifier.new(20, rules, Options { leaf_size: 8 })
+  expect classifier.tree_count() > 16
+  _ = classifier.remove(0)
+  inputs = List.filled_by(101, n => List.filled(20, 8 * n - n % 2))
+  expect_promises(classifier, rules[1..], inputs)
 }
