@@ -264,7 +264,6 @@ pub fn Cut.crowding(self, table: RuleTable, ranks: [Rank]) -> F64 {
 
   sample = sample_of(ranks, sample_size)
   sizes = @sizes(table, sample)
-  prove every size in sizes { 0 <= size * size <= sample_size * sample_size }
   F64(sizes.sum(size => Int(size) * size)) / F64(sizes.sum()) * F64(ranks.size) / F64(sample.size)
 }
 

@@ -95,7 +95,7 @@ pub type Forest {
   // The counts are of all that the lists hold, and every entry is in some leaf.
   claim @points.size == @links.size + spare_points
   claim @links.size + parts_per_row * rows_per_grid * grid_count(@picks)
-    == @tree_count.round_up(parts_per_row) + parts_per_row * @row_count
+    == parts_per_row * ((@tree_count + parts_per_row - 1) / parts_per_row + @row_count)
   claim @entries.size == offset(@has_sketches, @entry_count) + spare_bytes
   claim @entry_count == total_length(@links)
 

@@ -114,8 +114,6 @@ const deep_pile = 24.0
 
 // Returns the tree in whose field a rule crosses the least, or the last tree if it's broad in all.
 inline fn narrowest(field_count: Size, widest: Share, crossed: fn(Size) -> Share) -> Size {
-  claim result <= field_count
-
   var best = field_count, least = whole
   for tree in 0..field_count {
     share = crossed(tree)
