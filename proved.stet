@@ -1,6 +1,6 @@
 // What must never happen to a caller, said of the rules as they gave them. The classifier's own
 // claims go by its list in priority order, and these don't rely on that being the right order.
-import ./engine/rules as rule_table { beats, is_inside, is_sorting_by }
+import ./engine/rules as rule_table { is_inside, is_sorting_by }
 import ./rangecuts { Classifier, FieldCount, Options, Rule }
 
 spec fn holds(rule: Rule, input: [Int]) -> Bool {
@@ -53,12 +53,6 @@ proof fn first_in_order_wins(order: [Int], listed: [Rule], rules: [Rule], rank: 
   require is_sorting_by(order, listed, rules)
   require listed.find_where(rule => is_inside(input, rule.ranges)) == some(rank)
   claim wins(rules, order[rank], input)
-
-  prove every other, rule in rules {
-    other == order[rank] or not holds(rule, input) or beats(rules, order[rank], other)
-  } by {
-    if order.find(other) is some(later) { prove is_inside(input, listed[later].ranges) }
-  }
 }
 
 // An insert never takes an input from a rule of the same priority or a higher one, and never fails

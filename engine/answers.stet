@@ -2,10 +2,9 @@
 // is compiled. `homes` has the tree of each rule, by rank.
 import ./cuts { Cut }
 import ./digests { Scale }
-import ./forest { Forest, Leaf, is_renumbered, renumbered }
-import ./grouping { buried }
+import ./forest { Forest, Leaf }
 import ./hiding { is_answered, is_cuttable, stand_in_for }
-import ./rules { Range, Rank, Rule, accepts, is_inside, is_listing, meets }
+import ./rules { Range, Rank, Rule, is_inside, is_listing }
 import ./shapes { Node }
 import ./sketches { are_sketches }
 
@@ -121,27 +120,12 @@ pub proof fn part_is_narrowed(
   require stand_in_for(rules, smaller, kept, cut.reaching(rules, ranks, part))
 
   claim is_narrowed(rules, smaller, kept, ranks)
-
-  cuts.part_is_listed(cut, rules, cell, ranks, part)
-  prove every input: [Int] {
-    every rank in ranks {
-      if is_inside(input, smaller) { is_answered(rules, kept, rank, input) }
-    }
-  } by {
-    shared_input_meets(input, rules[rank].ranges, smaller)
-  }
-}
-
-pub proof fn shared_input_meets(input: [Int], a: [Range], b: [Range]) {
-  claim if is_inside(input, a) and is_inside(input, b) { meets(a, b) }
 }
 
 pub proof fn part_is_within(cut: Cut, cell: [Range], part: Int) {
   require cut.divides(cell), 0 <= part <= cut.points.size
   claim every input: [Int] {
     if is_inside(input, cut.part_cell(cell, part)) { is_inside(input, cell) }
-  } by {
-    cuts.input_is_in_one_part(cut, cell, part, input)
   }
 }
 
@@ -165,10 +149,4 @@ pub proof fn narrowed_is_choice(
 pub proof fn right_is_searchable(forest: Forest, rules: [Rule], homes: [u32]) {
   require are_right(forest, rules, homes)
   claim are_searchable(forest, rules)
-
-  prove every place, node in forest.nodes {
-    if node.tree >= 0 and node.cut is none { is_searchable(forest, rules, place) }
-  } by {
-    prove is_right(forest, rules, homes, place)
-  }
 }

@@ -30,7 +30,6 @@ pub fn Covers.new(table: RuleTable) -> (Covers, List<Rank>) {
   var covers = Covers {}, kept = List<Rank>(), broadest = List<Candidate>()
   var ranges = List.filled(table.field_count, Range.any())
   for number in 0..table.size() {
-    invariant table.has_ranks(covers.ranks) and table.has_ranks(kept) and kept.size <= number
     invariant every done in 0..number { kept.has(u32(done)) or covers.has_cover(table.rules, done) }
     invariant every each in broadest {
       each.rank < number

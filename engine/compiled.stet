@@ -10,8 +10,7 @@ import ./growing { Options }
 import ./hiding { is_answered }
 import ./patching { is_forest_of, with_headroom }
 import ./rules {
-  Rank, Rule, RuleTable, accepts, is_inside, is_listing, is_rising, is_well_formed, is_with,
-  max_rules,
+  Rank, Rule, RuleTable, accepts, is_inside, is_rising, is_well_formed, is_with, max_rules,
 }
 import ./planning { Comparisons, Plan }
 import ./searching { Search, compared }
@@ -95,7 +94,6 @@ fn Compiled.place(edit self, ranks: [Rank]) -> Bool {
     tree = @groups.place(@table, rank)
     proof grouping.placed_is_not_lost(before, @groups, @table.rules, ranks, done)
     if tree is none { continue }
-    prove @groups.trees.with_item_at(rank, buried) == before.trees
     patching.add(edit @forest, @table, @groups, rank, @options) catch _ { return false }
   }
 

@@ -69,14 +69,12 @@ pub fn Cut.distribute(self, table: RuleTable, ranks: [Rank]) -> List<List<Rank>>
 
   var parts = List.filled(@part_count(), List<Rank>())
   for done, rank in ranks {
-    invariant parts.size == @part_count()
     invariant every part, found in parts { found == @reaching(table.rules, ranks[..done], part) }
 
     range = table.range(rank, @field)
     (first, last) = (@part_for(range.low), @part_for(range.high))
     spec before = parts
     for part in first..last + 1 {
-      invariant parts.size == before.size
       invariant every other, found in parts {
         found == if first <= other < part { before[other] + [rank] } else { before[other] }
       }
@@ -102,9 +100,7 @@ fn Cut.tallies(self, table: RuleTable, ranks: [Rank]) -> List<Tally> {
   claim result.size == @part_count() and add_up_to(result, ranks.size)
 
   var tallies = List.filled(@part_count(), Tally {})
-  for done, rank in ranks {
-    invariant add_up_to(tallies, done)
-
+  for rank in ranks {
     range = table.range(rank, @field)
     tallies[@part_for(range.low)].starts += 1
     tallies[@part_for(range.high)].ends += 1
@@ -123,9 +119,7 @@ pub fn Cut.sizes(self, table: RuleTable, ranks: [Rank]) -> List<i32> {
   tallies = @tallies(table, ranks)
   for part, tally in tallies {
     invariant crossing == starts_in(tallies[..part]) - ends_in(tallies[..part])
-    invariant sizes.size == part and every size in sizes { -ranks.size <= size <= ranks.size }
 
-    proof tallies_are_within(tallies, part, ranks.size)
     sizes.push(i32(crossing + tally.starts))
     crossing += tally.starts - tally.ends
   }
@@ -243,11 +237,6 @@ fn even_cut(field: Size, edges: [Int], parts: PartCount) -> Cut? {
 
   var cut = Cut { field }, used = 0
   for part in 0..parts - 1 {
-    invariant 0 <= used <= edges.size and cut.points.size <= part and cut.is_in_order()
-    invariant every point in cut.points {
-      edges.has(point) and (used == edges.size or point < edges[used])
-    }
-
     if used == edges.size { break }
     point = edges[used + (edges.size - used) / (parts - part)]
     cut.points.push(point)

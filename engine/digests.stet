@@ -154,7 +154,6 @@ fn coarsest_shift(span: Range) -> Int {
 
   var shift = 0
   while (i128(span.high) >> shift) - (i128(span.low) >> shift) > 255 {
-    invariant 0 <= shift <= 56
     decreases 56 - shift
 
     shift += 1
@@ -260,17 +259,12 @@ fn Scale.finest_grid(self, lane: Lane) -> Grid {
 
   shift = @grid_shift(lane)
   (first, last) = (@lows[lane] >> shift, @highs[lane] >> shift)
-  proof shift_keeps_order(@lows[lane], @highs[lane], shift)
   var cut = Cut { field: @fields[lane] }
   for code in first..last {
-    invariant cut.points.size == code - first and cut.is_in_order()
     invariant every point in cut.points { @is_grid_point(lane, point) and point >> shift < code }
 
     proof last_of_code(code, shift, @lows[lane], @highs[lane])
     point = ((code + 1) << shift) - 1
-    prove every earlier in cut.points { earlier < point } by {
-      shift_keeps_order(point, earlier, shift)
-    }
 
     cut.points.push(point)
   }
@@ -287,23 +281,18 @@ pub fn Scale.parts_by_byte(self, grid: Grid) -> [u8; 256] {
   shift = @grid_shift(lane)
   var parts = [u8(0); 256]
   (first, last) = (@lows[lane] >> shift, @highs[lane] >> shift)
-  proof shift_keeps_order(@lows[lane], @highs[lane], shift)
   spec parts_of_codes =
     range_list(first, last + 1).map(code => grid.cut.part_holding(code << shift))
   for step in 0..last - first + 1 {
     invariant every done in 0..step { parts[u8.wrap(first + done)] == parts_of_codes[done] }
 
     code = first + step
-    proof first_of_code(code, shift, @lows[lane], @highs[lane])
     parts[u8.wrap(code)] = u8(grid.cut.part_for(code << shift))
   }
 
   prove every value: Int { parts[@byte(lane, 3, value)] == grid.cut.part_holding(value) } by {
     code_is_in_same_part(self, grid.pick, grid.cut, value)
     near = min(max(value, @lows[lane]), @highs[lane])
-    shift_keeps_order(@lows[lane], near, shift)
-    shift_keeps_order(near, @highs[lane], shift)
-    prove first <= near >> shift <= last
     prove parts[u8.wrap(near >> shift)] == parts_of_codes[(near >> shift) - first]
   }
 

@@ -189,7 +189,6 @@ pub fn Forest.rank(self, leaf: Link, place: ProofOnly<Int>, entry: Size) -> Rank
   proved require @is_leaf_at(leaf, place) and entry < leaf.size()
   claim result == @leaves[place].ranks[entry]
 
-  proof leaf_is_stored(self, place)
   @entries.load_le32(@ranks_start(leaf) + entry * column_bytes)
 }
 
@@ -235,7 +234,6 @@ pub inline fn Forest.block(self, leaf: Link, place: ProofOnly<Int>, first: u32) 
   stride = leaf.size() * column_bytes
   bytes = @entries[start..start + 3 * stride + block_size * column_bytes]
   block = Block { bytes, stride, size: i32.wrap(leaf.size() - first) }
-  proof block_is_of_leaf(@entries, 16 * leaf.at(), @leaves[place], first, block)
   block
 }
 
@@ -261,7 +259,6 @@ pub fn Forest.cut(self, place: Place) -> Cut {
   proved require place < @nodes.size and @nodes[place].cut is not none
   claim @nodes[place].cut == some(result)
 
-  proof points_agree(self, place)
   branch = @links[place]
   Cut { field: branch.field(), points: @points[branch.at()..][..@part_count(place) - 1] }
 }
@@ -293,7 +290,6 @@ inline fn points_below(points: [Int], value: Int) -> Size {
   lower = masks.bitmask_x16(k => value > points[k])
   upper = masks.bitmask_x16(k => value > points[16 + k])
   passed = u32(lower) | (u32(upper) << 16)
-  prove every k in 0..max_parts { has_bit32(passed, k) == (value > points[k]) }
   (~passed).trailing_zeros()
 }
 
@@ -310,7 +306,6 @@ pub fn Forest.put_leaf(edit self, table: RuleTable, place: Place, cell: [Range],
 
   if ranks.is_empty() { return }
 
-  proof shapes.node_is_in_shape(@nodes, @tree_count, @scale.field_count, place)
   proof link_agrees(self, place)
   spec (links, entries) = (@links, @entries)
   start = @entry_count * @entry_size()
@@ -334,7 +329,6 @@ pub fn Forest.put_leaf(edit self, table: RuleTable, place: Place, cell: [Range],
     @links[place],
     leaf,
   )
-  proof linked_alike(links, @links, @points, @nodes)
   @entry_count += ranks.size
   @leaves = proof_only(@leaves.with_item_at(place, leaf))
 }
@@ -344,12 +338,7 @@ fn write_ranks(ranks: [Rank], edit entries: [u8], start: Int) {
   claim has_ranks(entries, start, ranks)
     and every at in 0..start { entries[at] == (old entries)[at] }
 
-  for entry, rank in ranks {
-    invariant every done in 0..entry { entries.load_le32(start + 4 * done) == ranks[done] }
-    invariant every at in 0..start { entries[at] == (old entries)[at] }
-
-    entries.store_le32(start + entry * column_bytes, rank)
-  }
+  for entry, rank in ranks { entries.store_le32(start + entry * column_bytes, rank) }
 }
 
 // Adds a branch whose children are all empty, and returns the place of the first. A root that's a
@@ -390,9 +379,6 @@ pub fn Forest.put_branch(edit self, place: Place, cut: Cut, pick: u8?) -> Place 
   proof shapes.split_keeps_trees(nodes, @nodes, @tree_count, @scale.field_count, place, cut)
   proof linked_with_branch(links, @links, points, @points, @nodes, nodes, place, cut)
   proof picked_with_branch(picks, @picks, @scale, @nodes, nodes, place, cut, pick)
-  proof stored_with_branch(
-    links, @links, @entries, @has_sketches, @entry_count, @leaves, leaves, place,
-  )
   @nodes = proof_only(nodes)
   @leaves = proof_only(leaves)
   first
@@ -443,17 +429,6 @@ inline fn renumber_leaf(edit entries: [u8], start: Int, size: Size, first: Rank,
 
   var done = 0
   while done < size {
-    invariant done >= 0
-    invariant every at in 0..entries.size {
-      start <= at < start + 4 * min(done, size) or entries[at] == (old entries)[at]
-    }
-
-    invariant every k in 0..min(done, size) {
-      entries.load_le32(start + 4 * k)
-        == renumbered((old entries).load_le32(start + 4 * k), first, step)
-    }
-
-    spec before = entries
     from = start + done * column_bytes
     renumber_block(
       edit entries[from..from + block_size * column_bytes],
@@ -461,21 +436,6 @@ inline fn renumber_leaf(edit entries: [u8], start: Int, size: Size, first: Rank,
       first,
       step,
     )
-    prove every k in done..min(done + block_size, size) {
-      entries.load_le32(start + 4 * k)
-        == renumbered((old entries).load_le32(start + 4 * k), first, step)
-    } by {
-      prove entries[from..from + 128].load_le32(4 * (k - done))
-        == renumbered(before[from..from + 128].load_le32(4 * (k - done)), first, step)
-      words_are_same(entries[from..from + 128], 4 * (k - done), entries, start + 4 * k)
-      words_are_same(before[from..from + 128], 4 * (k - done), old entries, start + 4 * k)
-    }
-
-    prove every k in 0..done {
-      entries.load_le32(start + 4 * k) == before.load_le32(start + 4 * k)
-    } by {
-      words_are_same(entries, start + 4 * k, before, start + 4 * k)
-    }
 
     done += block_size
   }
@@ -499,10 +459,6 @@ inline fn renumber_block(edit bytes: [u8], size: i32, first: Rank, step: Int) {
 
     bytes.store_le32(4 * k, ranks[k])
   }
-
-  prove every at in 0..bytes.size { at < 4 * size or bytes[at] == (old bytes)[at] } by {
-    words_are_same(bytes, at / 4 * 4, old bytes, at / 4 * 4)
-  }
 }
 
 // Empties some leaves, and closes the gaps that their entries leave.
@@ -516,15 +472,8 @@ pub fn Forest.clear_leaves(edit self, places: [Place]) {
     @entry_count == old @entry_count - places.sum(place => size_at(old @leaves, place))
   }
 
-  prove every place in 0..@links.size {
-    is_stored(@links[place], @entries, @has_sketches, @entry_count, @leaves[place])
-  }
-
-  prove every place in places { not @links[place].is_branch() } by { link_agrees(self, place) }
   prove places.sum(place => length_at(@links, place))
-      == places.sum(place => size_at(@leaves, place)) by {
-    sum_same(places, place => length_at(@links, place), place => size_at(@leaves, place))
-  }
+    == places.sum(place => size_at(@leaves, place))
 
   spec (links, entries) = (@links, @entries)
   spec leaves = range_list(0, @links.size)
@@ -533,7 +482,6 @@ pub fn Forest.clear_leaves(edit self, places: [Place]) {
   gaps = unlink(edit @links, places, proof_only(@entry_count))
   distances = close_gaps(edit @entries, gaps, size, @entry_count)
   spec kept = @links
-  prove are_stored(kept, entries, @has_sketches, @entry_count, leaves)
   move_leaves(edit @links, gaps, distances, proof_only(@entry_count))
   spec closed = @entries
   spec count = @entry_count
@@ -599,14 +547,9 @@ fn close_gaps(edit entries: [u8], gaps: [Link], entry_size: Int, entry_count: Si
 
     invariant are_distances(distances, gaps[..number])
       and distances[number] == total_length(gaps[..number])
-    invariant 0 <= distances[number] <= run_start(gaps, number)
     invariant every run in 0..number + 1 {
       run_end(gaps, entry_count, run) - distances[run]
         <= run_end(gaps, entry_count, number) - distances[number]
-    }
-
-    invariant every run in 0..number + 1 {
-      is_run_moved(old entries, entries, has_sketches, entry_count, gaps, distances, run)
     }
 
     invariant every at in done..entries.size { entries[at] == (old entries)[at] }
@@ -635,7 +578,6 @@ fn move_leaves(edit links: [Link], gaps: [Link], distances: [Int], entry_count: 
   starts = gaps.map(gap => gap.at())
   for place, edit link in links {
     invariant every done in 0..place { is_moved(links[done], (old links)[done], gaps, distances) }
-    invariant every later in place..links.size { links[later] == (old links)[later] }
 
     if link.is_branch() or link == empty_leaf { continue }
     run = count_below(starts, link.at())

@@ -65,7 +65,6 @@ fn choose_columns(
   while columns.find_max_by(column => column.gain_over(best, widest)) is some(at) {
     invariant best.crossed.size == rule_count
       and every column in chosen + columns { column.crossed.size == rule_count }
-    invariant chosen.size + columns.size <= given.size
     invariant every column in chosen + columns {
       any other in given { other.field == column.field }
     }
@@ -73,8 +72,6 @@ fn choose_columns(
     column = columns.remove(at)
     if not column.is_worth_a_tree(best, widest, leaf_size, is_first: chosen.is_empty()) { break }
     for rule, crossed in column.crossed {
-      invariant best.crossed.size == rule_count
-
       if crossed > widest { continue }
       best.held[rule] = min(best.held[rule], column.held[rule])
       best.crossed[rule] = min(best.crossed[rule], crossed)
@@ -142,8 +139,6 @@ fn Column.new(table: RuleTable, pool: [Rank], field: Size) -> Column {
   if edges.is_empty() { return column }
 
   for rule, rank in pool {
-    invariant column.crossed.size == pool.size
-
     range = table.range(rank, field)
     if range.low <= edges[0] and range.high > edges[edges.size - 1] { continue }
     start = count_below(edges, range.low)
@@ -183,8 +178,6 @@ fn Column.gain_over(self, best: Column, widest: Share) -> Int {
 
   var gain = 0
   for rank, held in @held {
-    invariant 0 <= gain <= rank * 65_536
-
     if @crossed[rank] <= widest { gain += max(Int(best.held[rank]) - held, 0) }
   }
 
@@ -204,8 +197,6 @@ fn Column.is_worth_a_tree(
 
   var spared = 0, taken = 0, left = 0
   for rank, crossed in @crossed {
-    invariant 0 <= spared <= rank * 65_536
-
     if best.crossed[rank] <= widest {
       spared += max(Int(best.crossed[rank]) - crossed, 0)
     } else if crossed > widest {
@@ -219,8 +210,6 @@ fn Column.is_worth_a_tree(
   if is_first { return taken > 0 }
   spared / whole > limit or (left > limit and taken > limit)
 }
-
-pub fn Groups.rule_count(self) -> Size { @trees.size }
 
 // How many rules are in earlier trees than this one.
 pub spec fn Groups.count_before(self, tree: Int) -> Int { @trees.count(home => home < tree) }
@@ -294,21 +283,18 @@ pub fn Groups.remove(
     if home == buried and not @covers.has_cover(table.rules, other) {
       was_cover and other >= rank and encloses(ranges, table.rules[other].ranges)
     }
-  } by {
-    was = other + Int(other >= rank)
-    prove (old @trees)[was] == buried
-    prove (old @covers).has_cover(before, was)
-    cover_outlasts_removal(old @covers, @covers, before, rank, was)
   }
 
   if not was_cover { return uncovered }
 
   for number in Int(rank)..@trees.size {
-    invariant is_rising(uncovered)
-      and every done in uncovered { done < number and @trees[done] == buried }
+    // Each buried rule so far either has another cover, or is on its way back.
     invariant every done in 0..number {
       @trees[done] != buried or @covers.has_cover(table.rules, done) or uncovered.has(u32(done))
     }
+
+    invariant is_rising(uncovered)
+      and every done in uncovered { done < number and @trees[done] == buried }
 
     other = u32(number)
     if @trees[other] == buried
@@ -343,9 +329,6 @@ pub fn Groups.beneath(self, table: RuleTable, rank: Rank) -> List<Rank> {
   for other in Int(rank) + 1..@trees.size {
     invariant is_rising(found)
       and every done in found { rank < done < other and @trees[done] == tree }
-    invariant every done in Int(rank) + 1..other {
-      if @trees[done] == tree and meets(table.rules[done].ranges, region) { found.has(u32(done)) }
-    }
 
     is_near = (@trees[other] == tree) & meet(table.range(u32(other), field), extent)
     if is_near and overlap(table.ranges_of(u32(other)), region) { found.push(u32(other)) }
@@ -376,9 +359,6 @@ pub fn Groups.members(self, tree: Size) -> List<Rank> {
 
   var ranks = List<Rank>()
   for rank, home in @trees {
-    invariant is_rising(ranks) and every done in ranks { done < rank and @trees[done] == tree }
-    invariant every done in 0..rank { @trees[done] != tree or ranks.has(u32(done)) }
-
     if home == tree { ranks.push(u32(rank)) }
   }
 

@@ -252,7 +252,6 @@ fn split_that_fits(
     if is_root
         and part_count == max_parts
         and grid_for(table, scale, bud, leaf_size, rival: finest) is some(grid) {
-      proof digests.grid_divides(scale, grid.pick, grid.cut, bud.cell)
       var split = Split.new(table, bud, grid.cut)
       split.pick = grid.pick
       if room.fits(table, split.row_count(), split.entry_count()) { return split }
@@ -266,7 +265,6 @@ fn split_that_fits(
       full
     })
 
-    proof cuts.coarser_divides(cut, finest, bud.cell)
     split = Split.new(table, bud, cut)
     if room.fits(table, split.row_count(), split.entry_count()) { return split }
   }
@@ -323,15 +321,6 @@ fn Split.new(table: RuleTable, bud: Bud, take cut: Cut) -> Split {
 
   var parts = cut.distribute(table, bud.ranks)
   for part, edit ranks in parts {
-    invariant every done in 0..part {
-      is_narrowed(table.rules, cut.part_cell(bud.cell, done), parts[done], bud.ranks)
-    }
-
-    invariant every done in 0..part { parts[done].size <= max_rules }
-    invariant every later in part..parts.size {
-      parts[later] == cut.reaching(table.rules, bud.ranks, later)
-    }
-
     proof cuts.part_is_listed(cut, table.rules, bud.cell, bud.ranks, part)
     ranks = visible(table, cut.part_of(bud.cell, part), ranks)
     proof answers.part_is_narrowed(cut, table.rules, bud.cell, bud.ranks, part, ranks)

@@ -70,8 +70,6 @@ fn spread_for(width: Width) -> [u8; 64] {
 
   var spread = [u8(0); 64]
   for at in 0..64 {
-    invariant every k in 0..at { k % 8 < 8 - width or spread[k] == source_of(k, width) }
-
     (lane, byte) = (at / 8, at % 8 - (8 - width))
     if byte >= 0 { spread[at] = u8((2 * (lane % 4) + lane / 4) * width + byte) }
   }
@@ -83,7 +81,6 @@ pub inline fn PackedRanges.get(self, at: Int) -> Range {
   require 0 <= at < @size
   claim result == @plain[at]
 
-  proof range_is_packed(@bytes, @width, @plain, at)
   bytes = @bytes[2 * @width * at..][..16]
   unused = 64 - 8 * @width
   proof low_bytes_give_code(bytes, 0, @width, code_of(@plain[at].low, @width))
@@ -107,15 +104,12 @@ pub fn PackedRanges.insert(edit self, at: Size, ranges: [Range]) {
     for each in 0..@size {
       invariant wider.width == width and wider.plain == @plain[..each]
 
-      proof range_is_packed(@bytes, @width, @plain, each)
       proof fits_wider(@plain[each], @width, width)
       wider.put(each, [@get(each)])
     }
 
     self = wider
   }
-
-  prove every range in ranges { fits(range, @width) } by { fits_wider(range, width, @width) }
 
   @put(at, ranges)
 }
@@ -143,12 +137,8 @@ fn pack(ranges: [Range], width: Width, edit bytes: [u8]) {
   for at, range in ranges {
     invariant every done in 0..at { has_range(bytes, 2 * width * done, width, ranges[done]) }
 
-    spec before = bytes
     pack_end(range.low, width, edit bytes, 2 * width * at)
     pack_end(range.high, width, edit bytes, 2 * width * at + width)
-    prove every done in 0..at { has_range(bytes, 2 * width * done, width, ranges[done]) } by {
-      range_moves(before, 2 * width * done, bytes, 2 * width * done, width, ranges[done])
-    }
   }
 }
 
@@ -187,7 +177,6 @@ pub inline fn PackedRanges.hold(self, at: Size, values: [Int]) -> Bool {
   last = values.size - 4
   var misses = @misses_of_four(at + last, values[last..]), first = 0
   while first < last {
-    invariant first >= 0
     invariant (misses == 0)
       == every k, value in values { first <= k < last or @plain[at + k].has(value) }
 
@@ -214,14 +203,6 @@ inline fn PackedRanges.misses_of_four(self, at: Int, values: [Int]) -> u8 {
   ends = @ends_of_four(at)
   var near = [0; 4]
   for k in 0..4 { near[k] = min(max(values[k], ~@greatest), @greatest) }
-  prove every k in 0..4 {
-    if at + k < @size {
-      (ends[k] <= near[k] <= ends[4 + k]) == @plain[at + k].has(values[k])
-    }
-  } by {
-    range_is_packed(@bytes, @width, @plain, at + k)
-    codes_keep_order(@plain[at + k], values[k], @width)
-  }
 
   outside(ends, near)
 }

@@ -1,15 +1,15 @@
 // Carries an edit into a tree, by growing again only the leaves that the edited rule reaches.
 part proofs/patching
 
-import ./answers { are_right, is_choice, is_narrowed, is_right, is_right_leaf }
+import ./answers { are_right, is_choice, is_right }
 import ./cuts { Cut }
 import ./forest {
   Forest, are_distinct, bytes_for, exact_bytes, leaves_add_up, link_agrees, max_bytes, size_at,
 }
 import ./grouping { Groups, buried }
 import ./growing { Bud, Options, buds_at, entries_in, grow, is_growing }
-import ./hiding { is_answered, is_cuttable, stand_in_for, visible }
-import ./rules { Range, Rank, Rule, RuleTable, accepts, is_inside, is_listing, is_rising, meets }
+import ./hiding { is_cuttable, stand_in_for, visible }
+import ./rules { Range, Rank, Rule, RuleTable, is_listing, is_rising, meets }
 import ./shapes { Node }
 
 // The edit's copies of rules don't fit the budget. The forest has to be built again.
@@ -191,10 +191,6 @@ fn visit_parts(
   first_child = forest.links[visit.place].at()
   (first, last) = (cut.part_for(reach.low), cut.part_for(reach.high))
   for part in first..last + 1 {
-    invariant every each in visits {
-      (old visits).has(each) or is_visit(forest.nodes, table.rules, change, each)
-    }
-
     invariant every place in 0..forest.nodes.size {
       buds_at(visits, place)
         == buds_at(old visits, place) + Int(first <= place - first_child < part)
@@ -228,15 +224,12 @@ fn changed_leaf(table: RuleTable, leaf: [Rank], visit: Bud, change: Change) -> L
     is_choice(table.rules, change.after, change.tree, cell, leaf)
   }
 
-  proof answers.choice_is_listed(table.rules, change.before, change.tree, cell, leaf)
   var ranks = leaf.list()
   if change.leaving is some(rank) {
     // If the rule was hidden here, then it won nothing, and no other rule has to take its place.
     ranks.remove(try leaf.find(rank))
   }
 
-  prove every rank in ranks { leaf.has(rank) and change.leaving != some(rank) }
-  prove every rank in leaf { ranks.has(rank) or change.leaving == some(rank) }
   merged = union_of(ranks, visit.ranks)
   proof merged_is_choice(table.rules, change, cell, leaf, visit.ranks, merged)
   kept = visible(table, visit.cell, merged)

@@ -3,7 +3,7 @@ part proofs/planning
 
 import ./cuts { max_parts }
 import ./digests { Grid, comparisons_per_digest }
-import ./forest { Forest, Link, Place, leaves_add_up, link_agrees, most_usual_blocks }
+import ./forest { Forest, Link, leaves_add_up, link_agrees, most_usual_blocks }
 import ./packing { comparisons_to_hold }
 import ./rules { FieldCount }
 import ./shapes
@@ -83,7 +83,6 @@ fn Route.new(forest: Forest, tree: Size, census: Census, field_count: FieldCount
   claim result.is_for(forest) and result.tree == tree
   claim 0 <= result.worst_case <= (census.entry_count << 27) + (1 << 36)
 
-  proof link_agrees(forest, tree)
   var route = Route {
     tree: proof_only(tree),
     root: forest.links[tree],
@@ -181,7 +180,6 @@ fn Census.of_each_tree(forest: Forest) -> List<Census> {
   for place, link in forest.links {
     invariant entries_in(all) == forest.leaves[..place].sum(leaf => leaf.ranks.size)
     invariant are_spotted(spots, forest, place)
-    invariant every tree, census in all { census.is_of(forest, tree, place) }
 
     proof place_is_spotted(spots, forest, place)
     proof link_agrees(forest, place)
@@ -194,7 +192,6 @@ fn Census.of_each_tree(forest: Forest) -> List<Census> {
       proof children_are_spotted(before, spots, forest, place, below)
     } else {
       prove all[spot.tree].entry_count <= entries_in(all)
-      prove entries_in(all) + link.size() <= forest.entry_count
       all[spot.tree].add_leaf(spot.depth, link.size())
     }
   }

@@ -59,12 +59,9 @@ pub fn RuleTable.new(field_count: FieldCount, rules: [Rule]) -> RuleTable {
   for rule in rules { width = max(width, width_for(rule.ranges)) }
   var ranges = PackedRanges.new(width, rules.size * field_count)
   spec sorted = order.map(at => rules[at])
-  prove is_sorting_by(order, sorted, rules)
   for rank, at in order {
     invariant are_laid_out(sorted[..rank], field_count, ranges.plain)
 
-    proof laid_out_after_insert(sorted[..rank], field_count, ranges.plain, rank, rules[at])
-    prove sorted[..rank + 1] == sorted[..rank][..rank] + [rules[at]] + sorted[..rank][rank..]
     ranges.insert(ranges.size, rules[at].ranges)
   }
 
@@ -79,7 +76,6 @@ pub inline fn RuleTable.range(self, rank: Rank, field: Int) -> Range {
   proved require rank < @size() and 0 <= field < @field_count
   claim result == @rules[rank].ranges[field] and result.low <= result.high
 
-  proof range_is_laid_out(@rules, @field_count, @ranges.plain, rank, field)
   @ranges.get(Int(rank) * @field_count + field)
 }
 
@@ -147,7 +143,6 @@ pub fn RuleTable.insert(edit self, rule: Rule) -> Rank {
   claim is_with(@rules, old @rules, rule, result)
 
   at = @place_for(rule.priority)
-  proof laid_out_after_insert(@rules, @field_count, @ranges.plain, at, rule)
   @ids.insert(at, rule.id)
   @priorities.insert(at, rule.priority)
   @ranges.insert(at * @field_count, rule.ranges)
@@ -173,7 +168,6 @@ pub inline fn RuleTable.matches(self, rank: Rank, input: [Int]) -> Bool {
   proved require rank < @size()
   claim result == accepts(@rules, rank, input)
 
-  proof rule_is_laid_out(@rules, @field_count, @ranges.plain, rank)
   @ranges.hold(Int(rank) * input.size, input)
 }
 

@@ -2,10 +2,10 @@
 part proofs/searching
 
 import masks
-import ./answers { are_searchable, is_searchable, ranks_for }
+import ./answers { are_searchable, ranks_for }
 import ./cuts
 import ./digests { Digest, Scale, comparisons_per_digest }
-import ./forest { Forest, Leaf, Link, is_block_of, link_agrees }
+import ./forest { Forest, Leaf, Link, link_agrees }
 import ./packing { comparisons_to_hold }
 import ./planning {
   Plan, Route, comparisons_per_block, comparisons_per_least, comparisons_per_step, digesting,
@@ -167,7 +167,6 @@ inline fn sift(
 
   block = forest.block(leaf.link, leaf.place, first)
   block.sift(digest, edit lowest)
-  proof block_is_sifted(block, forest.leaves[leaf.place], first, digest, old lowest, lowest)
 }
 
 inline fn least(lowest: Lowest) -> Rank {
@@ -192,12 +191,10 @@ simd fn try_trees(plan: Plan, forest: Forest, table: RuleTable, input: [Int]) ->
   claim 0 <= result.comparisons <= digesting(input.size) + last_passes(plan.routes, forest, input)
   claim result.comparisons == compared(input.size)
 
-  proof plan_has_routes(plan, forest)
   digest = forest.scale.digest(input)
   var best = no_match, comparisons = comparisons_per_digest(input.size)
   for number, route in plan.routes {
     invariant comparisons == compared(input.size)
-    invariant best == no_match or accepts(table.rules, best, input)
     invariant every done in plan.routes[..number] { is_unbeaten(best, done, forest, table, input) }
     invariant 0
       <= comparisons
@@ -254,7 +251,6 @@ inline fn try_entries(
   for entry in 0..leaf.link.size() {
     invariant comparisons == compared(input.size)
     invariant best == old best and comparisons == trying(entry, input.size)
-    invariant every done in 0..entry { not accepts(table.rules, ranks[done], input) }
 
     rank = forest.rank(leaf.link, leaf.place, entry)
     comparisons += 1
@@ -396,7 +392,6 @@ inline fn descend(route: Route, forest: Forest, top: Stop, input: [Int]) -> (Sto
   var stop = top, steps = Int(route.steps)
   for done in 0..route.steps {
     invariant 32 * done == compared(input.size)
-    invariant is_on_way(stop, route, forest, input) and steps_to(forest, stop.place) <= done
     invariant steps_to(forest, stop.place) == done or not stop.link.is_branch()
 
     proof next_is_on_way(stop, route, forest, input)
@@ -413,10 +408,6 @@ inline fn descend(route: Route, forest: Forest, top: Stop, input: [Int]) -> (Sto
   while stop.link.is_branch() {
     spec left = forest.nodes.size - stop.place
 
-    invariant 32 * steps == compared(input.size)
-
-    invariant is_on_way(stop, route, forest, input)
-      and steps == max(steps_to(forest, stop.place), route.steps)
     invariant steps_to(forest, stop.place) == steps or not stop.link.is_branch()
     decreases left
 

@@ -1,7 +1,7 @@
 // The shape of the trees, as the proofs see it. Nothing here is compiled. A forest has a node for
 // each of its places, and claims that its links and points agree with them.
-import ./cuts { Cut, box_meets_parts, input_is_in_one_part, max_parts, part_is_well_formed }
-import ./rules { Range, is_inside, is_well_formed, meets }
+import ./cuts { Cut }
+import ./rules { Range, is_inside, is_well_formed }
 
 // A place that only fills out a row is in no tree.
 pub spec data Node {
@@ -143,8 +143,6 @@ pub proof fn root_is_everywhere(nodes: [Node], tree_count: Int, field_count: Int
   require are_trees(nodes, tree_count, field_count), 0 <= tree < tree_count
   claim tree < nodes.size and nodes[tree].tree == tree and nodes[tree].depth == 0
   claim nodes[tree].cell.size == field_count and is_everywhere(nodes[tree].cell)
-
-  prove is_in_shape(nodes, tree_count, field_count, tree)
 }
 
 pub proof fn node_is_in_shape(nodes: [Node], tree_count: Int, field_count: Int, place: Int) {
@@ -158,8 +156,6 @@ pub proof fn node_is_in_shape(nodes: [Node], tree_count: Int, field_count: Int, 
   }
 
   claim if node.cut is some(cut) { has_children(nodes, tree_count, place, cut) }
-
-  prove is_in_shape(nodes, tree_count, field_count, place)
 }
 
 pub proof fn node_has_parent(nodes: [Node], tree_count: Int, field_count: Int, place: Int) {
@@ -174,11 +170,6 @@ pub proof fn node_has_parent(nodes: [Node], tree_count: Int, field_count: Int, p
       and cut.divides(parent.cell)
       and is_child(node, node.parent, parent, cut, place - parent.first_child)
   }
-
-  prove is_in_shape(nodes, tree_count, field_count, place)
-  if place >= tree_count {
-    node_is_in_shape(nodes, tree_count, field_count, node.parent)
-  }
 }
 
 pub proof fn split_keeps_trees(
@@ -192,15 +183,6 @@ pub proof fn split_keeps_trees(
   require are_trees(before, tree_count, field_count), is_split(after, before, place, cut)
   require before[place].tree >= 0, before[place].cut is none, cut.divides(before[place].cell)
   claim are_trees(after, tree_count, field_count)
-
-  node_is_in_shape(before, tree_count, field_count, place)
-  prove every other in 0..after.size { is_in_shape(after, tree_count, field_count, other) } by {
-    if other < before.size {
-      prove is_in_shape(before, tree_count, field_count, other)
-    } else if other - before.size <= cut.points.size {
-      part_is_well_formed(cut, before[place].cell, other - before.size)
-    }
-  }
 }
 
 // Going down from a place whose cell has an input ends at a leaf whose cell has it.
@@ -220,11 +202,8 @@ pub proof fn input_comes_to_leaf(
   claim place <= leaf < nodes.size and nodes[leaf].is_leaf_of(nodes[place].tree)
   claim is_inside(input, nodes[leaf].cell) and nodes[leaf].depth >= nodes[place].depth
 
-  node_is_in_shape(nodes, tree_count, field_count, place)
-  unfold leaf_for(nodes, place, input)
   if nodes[place].cut is some(cut) {
     part = cut.part_holding(input[cut.field])
-    input_is_in_one_part(cut, nodes[place].cell, part, input)
     input_comes_to_leaf(nodes, tree_count, field_count, nodes[place].first_child + part, input)
   }
 }

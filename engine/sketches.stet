@@ -4,7 +4,7 @@
 part proofs/sketches
 
 import masks
-import ./digests { Digest, Lane, Scale, level_keeps_order, shift_keeps_order, windows_per_lane }
+import ./digests { Digest, Lane, Scale, level_keeps_order, windows_per_lane }
 import ./rules { Range, Rank, Rule, RuleTable, is_inside, is_listing, is_well_formed, meets }
 
 pub const probes_per_sketch = 4
@@ -86,8 +86,6 @@ fn sketch(scale: Scale, table: RuleTable, rank: Rank, cell: [Range]) -> [Probe; 
     offer(edit chosen, probes[best])
     var turn = 1.0
     for window, probe in probes {
-      invariant every held in chosen { held.admits(scale, cell, box) }
-
       if window == best
           or probe.width == 255
           or probe.cost + turn >= chosen[probes_per_sketch - 1].cost {
@@ -119,7 +117,6 @@ inline fn Probe.new(
       and is_span(result.low, result.width, range.low, range.high, shift))
 
   (low, high) = (range.low >> Int(shift), range.high >> Int(shift))
-  proof shift_keeps_order(range.low, range.high, shift)
   room = min((extent.high >> Int(shift)) - (extent.low >> Int(shift)), 255)
   width = high - low
   if width >= room { return Probe {} }
@@ -173,13 +170,6 @@ inline fn Block.misses(self, digest: Digest, half: Size) -> [u8; 64] {
     misses[k] = above_low.saturating_sub(@bytes[2 * @stride + at])
   }
 
-  prove every at in 0..64 { (misses[at] == 0) == @probe_passes(digest, 64 * half + at) }
-  prove every k in 0..vector_size {
-    (misses.load_le32(4 * k) == 0) == @lets_through(digest, vector_size * half + k)
-  } by {
-    word_is_zero(misses, 4 * k)
-  }
-
   misses
 }
 
@@ -228,7 +218,6 @@ inline fn Block.sift_half(self, digest: Digest, half: Size, edit lowest: Lowest)
   var bytes = [u8(0); 64], ranks = [u32(0); vector_size]
   for k in 0..64 { bytes[k] = @bytes[3 * @stride + 64 * half + k] }
   for k in 0..vector_size { ranks[k] = bytes.load_le32(4 * k) }
-  prove every k in 0..vector_size { ranks[k] == @rank_at(first + k) }
   for k in 0..vector_size {
     is_passed = (misses.load_le32(4 * k) == 0) & (i32(first + k) < @size)
     lowest[k] = if is_passed { min(lowest[k], ranks[k]) } else { lowest[k] }

@@ -42,31 +42,6 @@ proof fn choice_outlasts_shift(
   claim every at, rank in new_leaf.ranks {
     rank < new_rules.size and rules.get(leaf.ranks[at]) == some(new_rules[rank])
   }
-
-  unfold is_choice(rules, homes, node.tree, node.cell, leaf.ranks)
-  prove every at, rank in leaf.ranks {
-    moved = new_leaf.ranks[at]
-    moved == rank + (if rank >= first { step } else { 0 })
-      and moved < new_rules.size
-      and new_homes[moved] == node.tree
-      and new_rules[moved] == rules[rank]
-  }
-
-  prove is_listing(new_rules, node.cell, new_leaf.ranks)
-  prove every input: [Int] {
-    every rank, home in new_homes {
-      if is_inside(input, node.cell) and home == node.tree and accepts(new_rules, rank, input) {
-        is_answered(new_rules, new_leaf.ranks, rank, input)
-      }
-    }
-  } by {
-    was = rank - if rank >= first + step { step } else { 0 }
-    prove homes[was] == node.tree and rules[was] == new_rules[rank]
-    prove is_answered(rules, leaf.ranks, was, input)
-    if leaf.ranks.find_where(above => above <= was and accepts(rules, above, input)) is some(at) {
-      prove new_leaf.ranks[at] <= rank and accepts(new_rules, new_leaf.ranks[at], input)
-    }
-  }
 }
 
 proof fn right_outlasts_shift(
@@ -91,10 +66,8 @@ proof fn right_outlasts_shift(
   claim are_right(after, new_rules, new_homes)
 
   prove every place in 0..after.nodes.size { is_right(after, new_rules, new_homes, place) } by {
-    prove is_right(before, rules, homes, place)
     (node, leaf, new_leaf) = (before.nodes[place], before.leaves[place], after.leaves[place])
     if node.tree >= 0 and node.cut is none {
-      shapes.node_is_in_shape(before.nodes, before.tree_count, before.scale.field_count, place)
       choice_outlasts_shift(rules, homes, new_rules, new_homes, first, step, node, leaf, new_leaf)
       if before.has_sketches {
         sketches.sketches_outlast_ranks(
@@ -122,12 +95,5 @@ proof fn first_match_is_in_leaf(compiled: Compiled, rank: Int, input: [Int]) {
   shapes.input_comes_to_leaf(forest.nodes, forest.tree_count, input.size, tree, input)
   place = shapes.leaf_for(forest.nodes, tree, input)
   prove is_right(forest, rules, compiled.groups.trees, place)
-  prove is_choice(
-    rules,
-    compiled.groups.trees,
-    tree,
-    forest.nodes[place].cell,
-    forest.leaves[place].ranks,
-  )
   prove is_answered(rules, forest.leaves[place].ranks, rank, input)
 }

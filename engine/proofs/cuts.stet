@@ -9,11 +9,6 @@ proof fn reaching_grows(cut: Cut, rules: [Rule], ranks: [Rank], done: Int, part:
     == if cut.reaches(rules[ranks[done]].ranges, part) { before + [ranks[done]] } else { before }
 }
 
-pub proof fn coarser_divides(cut: Cut, finer: Cut, cell: [Range]) {
-  require cut.is_coarser_than(finer), finer.divides(cell)
-  claim cut.divides(cell)
-}
-
 pub proof fn part_is_well_formed(cut: Cut, cell: [Range], part: Int) {
   require cut.divides(cell), is_well_formed(cell, cell.size), 0 <= part <= cut.points.size
   claim is_well_formed(cut.part_cell(cell, part), cell.size)
@@ -28,14 +23,6 @@ pub proof fn input_is_in_one_part(cut: Cut, cell: [Range], part: Int, input: [In
 pub proof fn box_meets_parts(cut: Cut, cell: [Range], part: Int, box: [Range]) {
   require cut.divides(cell), 0 <= part <= cut.points.size
   claim meets(box, cut.part_cell(cell, part)) == (meets(box, cell) and cut.reaches(box, part))
-
-  smaller = cut.part_cell(cell, part)
-  if box.size == cell.size {
-    range = box[cut.field]
-    prove overlap(range, smaller[cut.field])
-      == (overlap(range, cell[cut.field]) and cut.reaches(box, part))
-    prove every field in 0..cell.size { field == cut.field or smaller[field] == cell[field] }
-  }
 }
 
 pub proof fn part_is_listed(cut: Cut, rules: [Rule], cell: [Range], ranks: [Rank], part: Int) {
@@ -50,8 +37,6 @@ pub proof fn part_is_listed(cut: Cut, rules: [Rule], cell: [Range], ranks: [Rank
 
   prove every rank in ranks {
     meets(rules[rank].ranges, smaller) == cut.reaches(rules[rank].ranges, part)
-  } by {
-    box_meets_parts(cut, cell, part, rules[rank].ranges)
   }
 }
 

@@ -28,9 +28,6 @@ proof fn first_lane_is_read(fields: [Size; lane_count], lane: Lane, count: Int) 
   require count >= 1, count > lane_count or is_usual_layout(fields, count)
   require not fields[..lane].has(fields[lane])
   claim is_read(lane, fields[lane], count)
-
-  if count < 4 and lane >= count { prove fields[..lane][lane - 1] == fields[lane] }
-  if 4 <= count <= lane / 4 * 4 { prove fields[..lane][lane - 4] == fields[lane] }
 }
 
 pub proof fn shift_keeps_order(a: Int, b: Int, shift: Int) {
@@ -58,12 +55,6 @@ proof fn window_of_key(level: Int, shift: KeyShift) {
   claim u8.wrap(u32.wrap(level) >> Int(shift)) == u8.wrap(level >> Int(shift))
 }
 
-proof fn first_of_code(code: Int, shift: Int, low: Int, high: Int) {
-  require 0 <= shift <= 56, Int.min_value() <= low <= high <= Int.max_value()
-  require low >> shift <= code <= high >> shift
-  claim Int.min_value() <= code << shift <= high
-}
-
 proof fn last_of_code(code: Int, shift: Int, low: Int, high: Int) {
   spec point = ((code + 1) << shift) - 1
 
@@ -78,11 +69,6 @@ proof fn shifts_add(value: Int, first: IntShift, second: KeyShift) {
   claim (value >> Int(first)) >> Int(second) == value >> (Int(first) + Int(second))
 }
 
-proof fn code_is_on_same_side(value: Int, point: Int, shift: Int) {
-  require 0 <= shift <= 56, (point + 1) >> shift == (point >> shift) + 1
-  claim (point < value) == (point < (value >> shift) << shift)
-}
-
 // A value is in the same part of a grid as the least one that has its byte.
 proof fn code_is_in_same_part(scale: Scale, pick: u8, cut: Cut, value: Int) {
   require scale.is_grid(pick, cut)
@@ -95,40 +81,12 @@ proof fn code_is_in_same_part(scale: Scale, pick: u8, cut: Cut, value: Int) {
   claim scale.byte(lane, 3, value) == u8.wrap(code)
   claim cut.part_holding(value) == cut.part_holding(code << shift)
 
-  shift_keeps_order(scale.lows[lane], near, shift)
-  shift_keeps_order(near, scale.highs[lane], shift)
   shifts_add(near, scale.dropped_bits[lane], scale.shifts[3][lane])
-  prove every point in cut.points { (point < value) == (point < code << shift) } by {
-    code_is_on_same_side(near, point, shift)
-  }
 }
 
 pub proof fn coarser_is_grid(scale: Scale, pick: u8, cut: Cut, finer: Cut) {
   require scale.is_grid(pick, finer), cut.is_coarser_than(finer)
   claim scale.is_grid(pick, cut)
-}
-
-pub proof fn table_gives_part(
-  scale: Scale,
-  parts: [u8; 256],
-  pick: u8,
-  cut: Cut,
-  digest: Digest,
-  input: [Int],
-) {
-  require scale.is_grid(pick, cut), scale.is_table_of(parts, pick, cut)
-  require scale.is_digest(digest, input)
-  require every value in input { Int.min_value() <= value <= Int.max_value() }
-  claim cut.field < input.size and parts[digest[pick & 63]] == cut.part_holding(input[cut.field])
-}
-
-pub proof fn grid_divides(scale: Scale, pick: u8, cut: Cut, cell: [Range]) {
-  require scale.is_grid(pick, cut), cell.size == scale.field_count
-  require every range in cell {
-    range.low == Int.min_value() and range.high == Int.max_value()
-  }
-
-  claim cut.divides(cell)
 }
 
 proof fn levels_fit_a_key(scale: Scale, lane: Lane, low: Int, high: Int) {
@@ -137,9 +95,7 @@ proof fn levels_fit_a_key(scale: Scale, lane: Lane, low: Int, high: Int) {
 
   (least, most) = (scale.lows[lane], scale.highs[lane])
   dropped = scale.dropped_bits[lane]
-  shift_keeps_order(least, min(max(low, least), most), Int(dropped))
   shift_keeps_order(min(max(high, least), most), most, Int(dropped))
   shifts_add(least, dropped, scale.shifts[3][lane])
   shifts_add(most, dropped, scale.shifts[3][lane])
-  prove (most >> Int(dropped)) - (least >> Int(dropped)) < 1 << 32
 }

@@ -64,15 +64,6 @@ pub proof fn link_agrees(forest: Forest, place: Int) {
     forest.scale,
     node,
   )
-
-  prove is_linked(link, forest.points, node)
-  prove is_stored(
-    link,
-    forest.entries,
-    forest.has_sketches,
-    forest.entry_count,
-    forest.leaves[place],
-  )
 }
 
 proof fn points_agree(forest: Forest, place: Int) {
@@ -85,8 +76,6 @@ proof fn points_agree(forest: Forest, place: Int) {
   claim if node.cut is some(cut) {
     every point in cut.points { point < Int.max_value() }
   }
-
-  shapes.node_is_in_shape(forest.nodes, forest.tree_count, forest.scale.field_count, place)
 }
 
 proof fn linked_alike(before: [Link], after: [Link], points: [Int], nodes: [Node]) {
@@ -131,11 +120,6 @@ proof fn linked_with_branch(
   }
 
   claim are_linked(new_links, new_points, new_nodes)
-
-  unfold are_linked(links, points, nodes)
-  prove every other, link in new_links { is_linked(link, new_points, new_nodes[other]) } by {
-    if other < links.size { prove is_linked(links[other], points, nodes[other]) }
-  }
 }
 
 proof fn picked_with_branch(
@@ -160,8 +144,6 @@ proof fn picked_with_branch(
 
   claim are_picked(new_picks, scale, new_nodes)
   claim grid_count(new_picks) == grid_count(picks) + Int(pick is not none)
-
-  prove is_picked(if place < picks.size { picks[place] } else { none }, scale, nodes[place])
 }
 
 // The entries.
@@ -246,12 +228,6 @@ spec fn are_stored(
   }
 }
 
-proof fn words_are_same(a: [u8], i: Int, b: [u8], j: Int) {
-  require 0 <= i <= a.size - 4, 0 <= j <= b.size - 4
-  claim (a.load_le32(i) == b.load_le32(j))
-    == (a[i] == b[j] and a[i + 1] == b[j + 1] and a[i + 2] == b[j + 2] and a[i + 3] == b[j + 3])
-}
-
 proof fn leaf_moves(before: [u8], from: Int, after: [u8], to: Int, leaf: Leaf) {
   spec size = leaf.sketches.size + 4 * leaf.ranks.size
 
@@ -261,11 +237,6 @@ proof fn leaf_moves(before: [u8], from: Int, after: [u8], to: Int, leaf: Leaf) {
   require every at in to..to + size { after[at] == before[at - to + from] }
 
   claim has_leaf(after, to, leaf)
-
-  start = leaf.sketches.size
-  prove every entry, rank in leaf.ranks { after.load_le32(to + start + 4 * entry) == rank } by {
-    words_are_same(before, from + start + 4 * entry, after, to + start + 4 * entry)
-  }
 }
 
 proof fn leaf_is_stored(forest: Forest, place: Int) {
@@ -278,28 +249,6 @@ proof fn leaf_is_stored(forest: Forest, place: Int) {
   claim not link.is_branch() and link.size() == leaf.ranks.size and link.size() < 1 << 31
   claim link.at() + link.size() <= forest.entry_count and has_leaf(forest.entries, start, leaf)
   claim leaf.sketches.size == offset(forest.has_sketches, link.size()) - 4 * link.size()
-
-  link_agrees(forest, place)
-  prove is_stored(link, forest.entries, forest.has_sketches, forest.entry_count, leaf)
-}
-
-proof fn block_is_of_leaf(entries: [u8], start: Int, leaf: Leaf, first: Int, block: Block) {
-  spec stride = 4 * leaf.ranks.size
-  spec from = start + 4 * first
-
-  require has_leaf(entries, start, leaf), leaf.sketches.size == 3 * stride, start >= 0, first >= 0
-  require block.stride == stride, block.size == leaf.ranks.size - first
-  require from + 3 * stride + 128 <= entries.size,
-    block.bytes == entries[from..from + 3 * stride + 128]
-
-  claim is_block_of(block, leaf, first)
-
-  unfold has_leaf(entries, start, leaf)
-  prove every k in 0..min(block.size, block_size) { block.rank_at(k) == leaf.ranks[first + k] } by {
-    words_are_same(block.bytes, 3 * stride + 4 * k, entries, start + 3 * stride + 4 * (first + k))
-  }
-
-  prove every at in 0..3 * stride - 4 * first { block.bytes[at] == leaf.sketches[4 * first + at] }
 }
 
 proof fn stored_with_leaf(
@@ -325,49 +274,6 @@ proof fn stored_with_leaf(
 
   claim are_stored(new_links, after, has_sketches, count + size, new_leaves)
     and are_apart(new_links)
-
-  prove every other in 0..links.size {
-    is_stored(links[other], before, has_sketches, count, leaves[other])
-  }
-
-  prove every other in 0..links.size {
-    is_stored(new_links[other], after, has_sketches, count + size, new_leaves[other])
-  } by {
-    from = offset(has_sketches, links[other].at())
-    if other != place and links[other].length() > 0 {
-      leaf_moves(before, from, after, from, leaves[other])
-    }
-  }
-}
-
-proof fn stored_with_branch(
-  links: [Link],
-  new_links: [Link],
-  entries: [u8],
-  has_sketches: Bool,
-  count: Int,
-  leaves: [Leaf],
-  new_leaves: [Leaf],
-  place: Int,
-) {
-  require are_stored(links, entries, has_sketches, count, leaves), are_apart(links)
-  require 0 <= place < links.size <= new_links.size,
-    leaves.size == links.size,
-    new_leaves.size == new_links.size
-  require links[place] == empty_leaf, new_links[place].is_branch()
-  require every other, link in new_links {
-    other == place or link == if other < links.size { links[other] } else { empty_leaf }
-  }
-
-  require every other, leaf in new_leaves {
-    if other < links.size { leaf == leaves[other] } else { leaf.is_empty() }
-  }
-
-  claim are_stored(new_links, entries, has_sketches, count, new_leaves) and are_apart(new_links)
-  claim total_length(new_links) == total_length(links)
-
-  prove total_length(new_links[..links.size]) == total_length(links)
-  prove total_length(new_links[links.size..]) == 0
 }
 
 proof fn stored_with_ranks(
@@ -394,18 +300,6 @@ proof fn stored_with_ranks(
   require every at in 0..after.size { start <= at < start + 4 * size or after[at] == before[at] }
 
   claim are_stored(links, after, has_sketches, count, new_leaves)
-
-  prove is_stored(links[place], before, has_sketches, count, leaves[place])
-  prove every other in 0..links.size {
-    is_stored(links[other], after, has_sketches, count, new_leaves[other])
-  } by {
-    prove is_stored(links[other], before, has_sketches, count, leaves[other])
-    from = offset(has_sketches, links[other].at())
-    if other != place and links[other].length() > 0 {
-      prove links[other].is_apart_from(links[place])
-      leaf_moves(before, from, after, from, leaves[other])
-    }
-  }
 }
 
 // Closing gaps. A run is the stretch of entries between one gap and the next.
@@ -552,7 +446,6 @@ proof fn stored_after_moves(
     prove is_stored(link, before, has_sketches, count, leaves[place])
     if link.length() > 0 {
       leaf_is_in_run(link, gaps, distances, count)
-      prove is_run_moved(before, closed, has_sketches, count, gaps, distances, run_of(link, gaps))
       leaf_moves(
         before,
         offset(has_sketches, link.at()),
@@ -582,8 +475,4 @@ proof fn stored_after_moves(
 pub proof fn leaves_add_up(forest: Forest) {
   claim forest.entry_count == forest.leaves.sum(leaf => leaf.ranks.size)
     and forest.nodes.size < 1 << 29
-
-  prove every place, link in forest.links { link.length() == forest.leaves[place].ranks.size } by {
-    link_agrees(forest, place)
-  }
 }

@@ -1,22 +1,6 @@
 // Why a buried rule keeps its cover through edits, and so can't be the first to match.
 part of grouping
 
-proof fn cover_outlasts_removal(
-  before: Covers,
-  after: Covers,
-  rules: [Rule],
-  gone: Rank,
-  rank: Int,
-) {
-  require gone < rules.size, rank != gone, before.has_cover(rules, rank)
-  require every cover in before.ranks {
-    cover == gone or after.ranks.has(u32(cover - Int(cover > gone)))
-  }
-
-  claim after.has_cover(rules.without(gone), rank - Int(rank > gone))
-    or (before.ranks.has(gone) and gone < rank and encloses(rules[gone].ranges, rules[rank].ranges))
-}
-
 pub proof fn insert_loses_none(before: Groups, after: Groups, rules: [Rule], rule: Rule, at: Rank) {
   spec all = rules[..at] + [rule] + rules[at..]
 
@@ -25,23 +9,12 @@ pub proof fn insert_loses_none(before: Groups, after: Groups, rules: [Rule], rul
   require is_pushed_down(after.covers.ranks, before.covers.ranks, at)
 
   claim after.loses_none(all, [at])
-
-  prove every rank, home in after.trees {
-    home != buried or rank == at or after.covers.has_cover(all, rank)
-  } by {
-    prove before.trees[rank - Int(rank > at)] == buried
-    prove before.covers.has_cover(rules, rank - Int(rank > at))
-  }
 }
 
 pub proof fn first_match_is_in_a_tree(groups: Groups, rules: [Rule], rank: Int, input: [Int]) {
   require groups.loses_none(rules, []), groups.trees.size == rules.size, accepts(rules, rank, input)
   require every earlier in 0..rank { not accepts(rules, earlier, input) }
   claim groups.trees[rank] != buried
-
-  prove every earlier in 0..rank { not encloses(rules[earlier].ranges, rules[rank].ranges) } by {
-    prove not accepts(rules, earlier, input)
-  }
 }
 
 pub proof fn placed_is_not_lost(

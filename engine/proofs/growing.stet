@@ -42,17 +42,6 @@ proof fn roots_start_growing(forest: Forest, rules: [Rule], homes: [u32], buds: 
   require every tree, bud in buds { bud.place == tree and bud.is_for(forest, rules, homes) }
   require every place, node in forest.nodes { place < forest.tree_count or node.tree < 0 }
   claim is_growing(forest, rules, homes, buds, 0, 0)
-
-  prove every place in 0..forest.nodes.size { buds_at(buds, place) == Int(place < buds.size) } by {
-    roots_have_one_bud(buds, place)
-  }
-}
-
-proof fn roots_have_one_bud(buds: [Bud], place: Int) {
-  require place >= 0, every tree, bud in buds { bud.place == tree }
-  claim buds_at(buds, place) == Int(place < buds.size)
-
-  if buds.size > 0 { roots_have_one_bud(buds[..buds.size - 1], place) }
 }
 
 proof fn order_is_ignored(
@@ -66,8 +55,6 @@ proof fn order_is_ignored(
 ) {
   require is_growing(forest, rules, homes, buds, first, end), is_permutation(others, buds)
   claim is_growing(forest, rules, homes, others, first, end)
-
-  prove every place in 0..forest.nodes.size { buds_at(others, place) == buds_at(buds, place) }
 }
 
 proof fn nothing_is_due(forest: Forest, rules: [Rule], homes: [u32], buds: [Bud], end: Int) {
@@ -91,12 +78,7 @@ proof fn bud_is_taken(
     and bud.ranks.size <= rules.size
   claim bud.place >= forest.tree_count or shapes.is_everywhere(bud.cell)
 
-  order_is_ignored(forest, rules, homes, buds, rest + [bud], 0, 0)
-  unfold is_growing(forest, rules, homes, rest + [bud], 0, 0)
-  prove (rest + [bud])[rest.size].is_for(forest, rules, homes)
   answers.choice_is_listed(rules, homes, forest.nodes[bud.place].tree, bud.cell, bud.ranks)
-  shapes.node_is_in_shape(forest.nodes, forest.tree_count, forest.scale.field_count, bud.place)
-  shapes.node_has_parent(forest.nodes, forest.tree_count, forest.scale.field_count, bud.place)
 }
 
 proof fn bud_is_added(
@@ -111,8 +93,6 @@ proof fn bud_is_added(
   require is_growing(forest, rules, homes, buds, bud.place, end), bud.place < end
   require bud.is_for(forest, rules, homes), is_permutation(more, buds + [bud])
   claim is_growing(forest, rules, homes, more, bud.place + 1, end)
-
-  order_is_ignored(forest, rules, homes, buds + [bud], more, bud.place + 1, end)
 }
 
 proof fn part_is_due(
@@ -137,7 +117,6 @@ proof fn part_is_due(
     and is_listing(rules, node.cell, ranks)
     and ranks.size <= rules.size
 
-  unfold split.is_put(forest.nodes, rules, homes, first)
   answers.choice_is_listed(rules, homes, node.tree, node.cell, ranks)
 }
 
@@ -162,9 +141,6 @@ proof fn leaf_is_put(
     or are_sketches(leaf.sketches, after.scale, rules, node.cell, leaf.ranks)
 
   claim is_growing(after, rules, homes, buds, place + 1, end)
-
-  prove is_right(after, rules, homes, place)
-  prove buds_at(buds, place) == 0
 }
 
 proof fn branch_is_put(
@@ -194,7 +170,6 @@ proof fn branch_is_put(
     is_choice(rules, homes, after.nodes[first + part].tree, after.nodes[first + part].cell, ranks)
       and is_cuttable(rules, after.nodes[first + part].cell, ranks)
   } by {
-    answers.part_is_within(split.cut, bud.cell, part)
     answers.narrowed_is_choice(
       rules,
       homes,
@@ -206,10 +181,5 @@ proof fn branch_is_put(
     )
   }
 
-  prove buds_at(buds, bud.place) == 0 and is_right(after, rules, homes, bud.place)
   prove every other in buds { other.place < first and other.place != bud.place }
-  prove every place in first..after.nodes.size { buds_at(buds, place) == 0 }
-  prove every place in first + split.parts.size..after.nodes.size {
-    is_right(after, rules, homes, place)
-  }
 }

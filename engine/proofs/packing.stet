@@ -45,12 +45,6 @@ proof fn fits_wider(range: Range, width: Width, wider: Width) {
   claim fits(range, wider)
 }
 
-proof fn codes_keep_order(range: Range, value: Int, width: Width) {
-  require fits(range, width)
-  claim (code_of(range.low, width) <= code_of(value, width) <= code_of(range.high, width))
-    == range.has(value)
-}
-
 proof fn range_is_packed(bytes: [u8], width: Width, ranges: [Range], at: Int) {
   require is_packed(bytes, width, ranges), 0 <= at < ranges.size
   claim fits(ranges[at], width)
@@ -92,10 +86,7 @@ proof fn packed_after_insert(
   } by {
     if k < at {
       range_moves(before, 2 * width * k, after, 2 * width * k, width, plain[k])
-    } else if k < at + added.size {
-      new = after[start..start + gap]
-      range_moves(new, 2 * width * (k - at), after, 2 * width * k, width, added[k - at])
-    } else {
+    } else if k < at + added.size {} else {
       was = k - added.size
       range_moves(before, 2 * width * was, after, 2 * width * k, width, plain[was])
     }
@@ -118,9 +109,6 @@ proof fn packed_after_removal(
   rest = plain[..start] + plain[end..]
   prove every k in 0..rest.size {
     fits(rest[k], width) and has_range(after, 2 * width * k, width, rest[k])
-  } by {
-    was = if k < start { k } else { k + end - start }
-    range_moves(before, 2 * width * was, after, 2 * width * k, width, plain[was])
   }
 }
 
@@ -129,9 +117,7 @@ proof fn low_bytes_give_code(bytes: [u8], at: Int, width: Width, code: Int) {
   require ~greatest_in(width) <= code <= greatest_in(width)
   claim Int.wrap(bytes.load_le64(at) <<% (64 - 8 * width)) >> (64 - 8 * width) == code
 
-  loaded_word_has_bytes(bytes, at)
   word = bytes.load_le64(at)
-  prove every k in 0..8 { k >= width or byte_of(word, k) == byte_of(u64.wrap(code), k) }
   low_bytes_of_word(word, width, code)
 }
 

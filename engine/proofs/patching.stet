@@ -51,8 +51,6 @@ proof fn leaf_was_right(forest: Forest, rules: [Rule], homes: [u32], place: Int)
     node.cut is none
 
   claim is_choice(rules, homes, node.tree, node.cell, forest.leaves[place].ranks)
-
-  prove is_right(forest, rules, homes, place)
 }
 
 proof fn leaf_is_still_right(
@@ -68,10 +66,10 @@ proof fn leaf_is_still_right(
   require is_choice(rules, after, node.tree, node.cell, forest.leaves[place].ranks)
 
   claim is_right(forest, rules, after, place)
-
-  prove is_right(forest, rules, before, place)
 }
 
+// If the rule that answered an input is the one that left, then the input is in its region, so each
+// later rule that matches has arrived. Any other answer is still in the leaf.
 proof fn merged_is_choice(
   rules: [Rule],
   change: Change,
@@ -92,23 +90,6 @@ proof fn merged_is_choice(
   require every rank in arrived { merged.has(rank) }
   claim is_choice(rules, change.after, change.tree, cell, merged)
     and is_listing(rules, cell, merged)
-
-  unfold is_choice(rules, change.before, change.tree, cell, leaf)
-  prove every input: [Int] {
-    every rank, home in change.after {
-      if is_inside(input, cell) and home == change.tree and accepts(rules, rank, input) {
-        is_answered(rules, merged, rank, input)
-      }
-    }
-  } by {
-    answers.shared_input_meets(input, rules[rank].ranges, change.region)
-    if any other in change.arriving { other == rank } {
-      prove is_answered(rules, arrived, rank, input)
-    } else {
-      prove change.before[rank] == change.tree
-      prove is_answered(rules, leaf, rank, input)
-    }
-  }
 }
 
 // A change makes no difference to a leaf of another tree, or to one outside its region.
@@ -121,20 +102,6 @@ proof fn far_leaf_stays_right(forest: Forest, rules: [Rule], change: Change, pla
   require node.tree < buried, node.tree != change.tree or not meets(change.region, node.cell)
 
   claim is_right(forest, rules, change.after, place)
-
-  if node.tree >= 0 and node.cut is none {
-    leaf_was_right(forest, rules, change.before, place)
-    unfold is_choice(rules, change.before, node.tree, node.cell, forest.leaves[place].ranks)
-    prove every input: [Int] {
-      if node.tree == change.tree and is_inside(input, node.cell) {
-        not is_inside(input, change.region)
-      }
-    } by {
-      answers.shared_input_meets(input, change.region, node.cell)
-    }
-
-    leaf_is_still_right(forest, rules, change.before, change.after, place)
-  }
 }
 
 // The walk.
@@ -242,11 +209,6 @@ proof fn walk_starts(
   claim are_collected(forest, table.rules, change.after, visited, [])
 
   shapes.root_is_everywhere(forest.nodes, forest.tree_count, table.field_count, change.tree)
-  prove forest.nodes[change.tree].cell == visit.cell
-  prove is_visit(forest.nodes, table.rules, change, visit)
-  prove every tree in 0..forest.tree_count { forest.nodes[tree].tree == tree } by {
-    shapes.root_is_everywhere(forest.nodes, forest.tree_count, table.field_count, tree)
-  }
 }
 
 proof fn visit_is_taken(
@@ -262,10 +224,6 @@ proof fn visit_is_taken(
     and visited.size == forest.nodes.size
     and not visited[visit.place]
   claim forest.links[visit.place].is_branch() == (forest.nodes[visit.place].cut is not none)
-
-  unfold is_walking(forest, rules, change, visited, rest + [visit])
-  prove (rest + [visit])[rest.size] == visit
-  link_agrees(forest, visit.place)
 }
 
 proof fn walk_goes_on(
@@ -287,24 +245,6 @@ proof fn walk_goes_on(
   }
 
   claim is_walking(forest, rules, change, visited.with_item_at(visit.place, true), visits)
-
-  visit_is_taken(forest, rules, change, visited, rest, visit)
-  unfold is_walking(forest, rules, change, visited, rest + [visit])
-  after = visited.with_item_at(visit.place, true)
-  prove every at, each in rest { is_visit(forest.nodes, rules, change, each) } by {
-    prove (rest + [visit])[at] == each
-  }
-
-  prove every place, is_visited in after {
-    buds_at(visits, place) + Int(is_visited) == Int(is_due(forest, change, after, place))
-  } by {
-    prove buds_at(rest + [visit], place) + Int(visited[place])
-      == Int(is_due(forest, change, visited, place))
-    unfold is_reached_from(forest, change, visit.place, place)
-    if is_reached(forest, change, place) {
-      shapes.node_has_parent(forest.nodes, forest.tree_count, forest.scale.field_count, place)
-    }
-  }
 }
 
 proof fn part_is_visit(
@@ -331,7 +271,6 @@ proof fn part_is_visit(
   cuts.box_meets_parts(cut, visit.cell, part, change.region)
   answers.part_is_narrowed(cut, rules, visit.cell, visit.ranks, part, child.ranks)
   answers.part_is_within(cut, visit.cell, part)
-  unfold is_narrowed(rules, child.cell, child.ranks, visit.ranks)
 }
 
 proof fn part_is_reached(forest: Forest, change: Change, parent: Int, cut: Cut, place: Int) {
@@ -343,12 +282,6 @@ proof fn part_is_reached(forest: Forest, change: Change, parent: Int, cut: Cut, 
     == cut.reaches(change.region, place - node.first_child)
 
   shapes.node_is_in_shape(forest.nodes, forest.tree_count, forest.scale.field_count, parent)
-  if forest.nodes[place].tree >= 0 {
-    shapes.node_has_parent(forest.nodes, forest.tree_count, forest.scale.field_count, place)
-  }
-
-  part = place - node.first_child
-  if 0 <= part <= cut.points.size { cuts.box_meets_parts(cut, node.cell, part, change.region) }
 }
 
 proof fn collected_as_it_is(
@@ -364,8 +297,6 @@ proof fn collected_as_it_is(
     visited.size == forest.nodes.size
   require forest.nodes[place].cut is not none or is_right(forest, rules, homes, place)
   claim are_collected(forest, rules, homes, visited.with_item_at(place, true), buds)
-
-  prove is_right(forest, rules, homes, place)
 }
 
 proof fn collected_with_bud(
@@ -397,8 +328,6 @@ proof fn reached_is_visited(
 
   shapes.node_has_parent(forest.nodes, forest.tree_count, forest.scale.field_count, place)
   if place >= forest.tree_count and forest.nodes[node.parent].cut is some(cut) {
-    parent = forest.nodes[node.parent]
-    cuts.box_meets_parts(cut, parent.cell, place - parent.first_child, change.region)
     reached_is_visited(forest, rules, change, visited, node.parent)
   }
 }
@@ -415,7 +344,6 @@ proof fn walk_ends(forest: Forest, table: RuleTable, change: Change, visited: [B
     if is_reached(forest, change, place) {
       reached_is_visited(forest, table.rules, change, visited, place)
     } else {
-      shapes.node_is_in_shape(forest.nodes, forest.tree_count, table.field_count, place)
       far_leaf_stays_right(forest, table.rules, change, place)
     }
   }
@@ -448,16 +376,6 @@ proof fn cleared_is_growing(
   }
 
   claim is_growing(after, rules, homes, buds, 0, 0)
-
-  prove every at, bud in buds { bud.is_for(after, rules, homes) } by {
-    prove places[at] == bud.place
-  }
-
-  prove every later in 0..buds.size {
-    every earlier in 0..later { buds[earlier].place != buds[later].place }
-  } by {
-    prove places[earlier] != places[later]
-  }
 
   prove every place in 0..after.nodes.size {
     buds_at(buds, place) == 1

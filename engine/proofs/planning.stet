@@ -36,18 +36,6 @@ proof fn roots_are_spotted(spots: [Spot], forest: Forest) {
   }
 
   claim are_spotted(spots, forest, 0)
-
-  prove every place, node in forest.nodes {
-    if node.tree >= 0 {
-      if place < forest.tree_count {
-        node.tree == place and node.depth == 0
-      } else {
-        node.parent >= 0
-      }
-    }
-  } by {
-    shapes.node_has_parent(forest.nodes, forest.tree_count, forest.scale.field_count, place)
-  }
 }
 
 proof fn place_is_spotted(spots: [Spot], forest: Forest, place: Int) {
@@ -69,20 +57,6 @@ proof fn place_is_spotted(spots: [Spot], forest: Forest, place: Int) {
     not link.is_branch()
       and link.size() == forest.leaves[place].ranks.size
       and are_spotted(spots, forest, place + 1)
-  }
-
-  link_agrees(forest, place)
-  shapes.node_is_in_shape(forest.nodes, forest.tree_count, forest.scale.field_count, place)
-  if node.tree >= 0 {
-    shapes.node_has_parent(forest.nodes, forest.tree_count, forest.scale.field_count, place)
-  }
-
-  prove every other, child in forest.nodes {
-    if child.tree >= 0 and other >= forest.tree_count {
-      child.parent != place or node.cut is not none
-    }
-  } by {
-    shapes.node_has_parent(forest.nodes, forest.tree_count, forest.scale.field_count, other)
   }
 }
 
@@ -112,17 +86,7 @@ proof fn children_are_spotted(
   claim are_spotted(after, forest, place + 1)
 
   link_agrees(forest, place)
-  shapes.node_is_in_shape(forest.nodes, forest.tree_count, forest.scale.field_count, place)
   shapes.node_has_parent(forest.nodes, forest.tree_count, forest.scale.field_count, place)
-  last = node.first_child + (node.cut else never).points.size
-  prove every other, child in forest.nodes {
-    (child.tree >= 0 and other >= forest.tree_count and child.parent == place)
-      == (node.first_child <= other <= last)
-  } by {
-    if child.tree >= 0 {
-      shapes.node_has_parent(forest.nodes, forest.tree_count, forest.scale.field_count, other)
-    }
-  }
 }
 
 proof fn longer_costs_more(route: Route, forest: Forest, depth: Int, shorter: Int, longer: Int) {

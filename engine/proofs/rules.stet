@@ -32,51 +32,6 @@ spec fn are_laid_out(rules: [Rule], field_count: Int, plain: [Range]) -> Bool {
   }
 }
 
-proof fn rule_is_laid_out(rules: [Rule], field_count: Int, plain: [Range], rank: Int) {
-  require are_laid_out(rules, field_count, plain), 0 <= rank < rules.size
-  claim plain.size == rules.size * field_count and rules[rank].ranges.size == field_count
-  claim has_box(plain, rank * field_count, rules[rank].ranges)
-}
-
-proof fn range_is_laid_out(rules: [Rule], field_count: Int, plain: [Range], rank: Int, field: Int) {
-  require are_valid(rules, field_count), are_laid_out(rules, field_count, plain)
-  require 0 <= rank < rules.size, 0 <= field < field_count
-  claim 0 <= rank * field_count + field < plain.size and rules[rank].ranges.size == field_count
-  claim plain[rank * field_count + field] == rules[rank].ranges[field]
-  claim rules[rank].ranges[field].low <= rules[rank].ranges[field].high
-
-  rule_is_laid_out(rules, field_count, plain, rank)
-}
-
-proof fn laid_out_after_insert(
-  rules: [Rule],
-  field_count: Int,
-  plain: [Range],
-  at: Int,
-  rule: Rule,
-) {
-  spec start = at * field_count
-
-  require are_laid_out(rules, field_count, plain), 0 <= at <= rules.size
-  require rule.ranges.size == field_count
-
-  claim plain.size == rules.size * field_count and 0 <= start <= plain.size
-  claim are_laid_out(
-    rules[..at] + [rule] + rules[at..],
-    field_count,
-    plain[..start] + rule.ranges + plain[start..],
-  )
-
-  all = rules[..at] + [rule] + rules[at..]
-  longer = plain[..start] + rule.ranges + plain[start..]
-  prove every rank in 0..all.size {
-    all[rank].ranges.size == field_count and has_box(longer, rank * field_count, all[rank].ranges)
-  } by {
-    if rank < at { rule_is_laid_out(rules, field_count, plain, rank) }
-    if rank > at { rule_is_laid_out(rules, field_count, plain, rank - 1) }
-  }
-}
-
 proof fn laid_out_after_removal(rules: [Rule], field_count: Int, plain: [Range], at: Int) {
   spec start = at * field_count
 
@@ -84,14 +39,4 @@ proof fn laid_out_after_removal(rules: [Rule], field_count: Int, plain: [Range],
 
   claim 0 <= start <= start + field_count <= plain.size
   claim are_laid_out(rules.without(at), field_count, plain[..start] + plain[start + field_count..])
-
-  rule_is_laid_out(rules, field_count, plain, at)
-  rest = rules.without(at)
-  shorter = plain[..start] + plain[start + field_count..]
-  prove every rank in 0..rest.size {
-    rest[rank].ranges.size == field_count
-      and has_box(shorter, rank * field_count, rest[rank].ranges)
-  } by {
-    rule_is_laid_out(rules, field_count, plain, if rank < at { rank } else { rank + 1 })
-  }
 }

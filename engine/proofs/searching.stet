@@ -142,11 +142,6 @@ proof fn route_is_within(route: Route, forest: Forest, input: [Int]) {
   claim first_pass(route, forest, input) + last_pass(route, forest, input) <= route.worst_case
 
   input_has_leaf(forest, route.tree, input)
-  prove route.cost(
-    forest,
-    depth_for(route, forest, input),
-    ranks_for(forest, route.tree, input).size,
-  ) <= route.worst_case
 }
 
 proof fn passes_are_within(routes: [Route], count: Int, forest: Forest, input: [Int]) {
@@ -163,9 +158,6 @@ proof fn passes_are_within(routes: [Route], count: Int, forest: Forest, input: [
   } by {
     route_is_within(route, forest, input)
   }
-
-  prove first_passes(routes, forest, input) + last_passes(routes, forest, input)
-    <= routes.sum(route => route.worst_case)
 }
 
 proof fn leaf_is_searchable(
@@ -186,7 +178,6 @@ proof fn leaf_is_searchable(
   claim if forest.has_sketches { lets_matches_through(leaf, table, digest, input) }
 
   input_has_leaf(forest, route.tree, input)
-  prove is_searchable(forest, table.rules, place)
   cell = forest.nodes[place].cell
   prove every entry, rank in leaf.ranks {
     if forest.has_sketches and accepts(table.rules, rank, input) {
@@ -196,33 +187,6 @@ proof fn leaf_is_searchable(
     sketches.sketch_lets_through(
       leaf.sketches, forest.scale, table.rules, cell, leaf.ranks, entry, digest, input,
     )
-  }
-}
-
-proof fn block_is_sifted(
-  block: Block,
-  leaf: Leaf,
-  first: Int,
-  digest: Digest,
-  before: Lowest,
-  after: Lowest,
-) {
-  require is_block_of(block, leaf, first)
-  require every k in 0..16 {
-    after[k] == min(before[k], min(block.offered(digest, k), block.offered(digest, 16 + k)))
-  }
-
-  claim least_of(after) <= least_of(before)
-    and is_sifted(least_of(after), leaf, digest, first, first + block_size)
-  claim every k in 0..16 { after[k] == before[k] or leaf.ranks.has(after[k]) }
-
-  prove every entry, rank in leaf.ranks {
-    if first <= entry < first + block_size and passes_entry(leaf, digest, entry) {
-      least_of(after) <= rank
-    }
-  } by {
-    prove block.offered(digest, entry - first) == rank
-    prove after[(entry - first) % 16] <= rank
   }
 }
 
@@ -240,11 +204,9 @@ proof fn top_is_on_way(route: Route, forest: Forest, digest: Digest, input: [Int
   claim is_inside(input, forest.nodes[place].cell)
   claim leaf_for(forest.nodes, place, input) == leaf_for(forest.nodes, route.tree, input)
 
-  input_has_leaf(forest, route.tree, input)
   shapes.root_is_everywhere(forest.nodes, forest.tree_count, forest.scale.field_count, route.tree)
   link_agrees(forest, route.tree)
   if route.is_grid and forest.nodes[route.tree].cut is some(cut) {
-    digests.table_gives_part(forest.scale, route.parts, route.pick, cut, digest, input)
     input_goes_to_child(forest, route.tree, input)
   }
 }
@@ -262,10 +224,6 @@ proof fn input_goes_to_child(forest: Forest, place: Int, input: [Int]) {
   claim node.cut is some(cut) and cut.field < input.size
 
   shapes.node_is_in_shape(forest.nodes, forest.tree_count, forest.scale.field_count, place)
-  unfold leaf_for(forest.nodes, place, input)
-  if node.cut is some(cut) {
-    cuts.input_is_in_one_part(cut, node.cell, cut.part_holding(input[cut.field]), input)
-  }
 }
 
 proof fn next_is_on_way(stop: Stop, route: Route, forest: Forest, input: [Int]) {
@@ -297,9 +255,6 @@ proof fn next_is_on_way(stop: Stop, route: Route, forest: Forest, input: [Int]) 
   if stop.place >= forest.tree_count {
     shapes.node_is_in_shape(forest.nodes, forest.tree_count, forest.scale.field_count, node.parent)
   }
-
-  unfold leaf_for(forest.nodes, stop.place, input)
-  if node.cut is not none { input_goes_to_child(forest, stop.place, input) }
 }
 
 proof fn plain_top_is_leaf(route: Route, forest: Forest, input: [Int], top: Stop) {
@@ -310,6 +265,4 @@ proof fn plain_top_is_leaf(route: Route, forest: Forest, input: [Int], top: Stop
   claim top.place == leaf_for(forest.nodes, route.tree, input)
     and route.steps == 0
     and route.blocks == 1
-
-  next_is_on_way(top, route, forest, input)
 }

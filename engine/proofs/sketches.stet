@@ -30,45 +30,14 @@ spec fn Probe.admits(self, scale: Scale, cell: [Range], box: [Range]) -> Bool {
   admits(scale, cell, box, @pick, @low, @width)
 }
 
-spec fn Block.probe_passes(self, digest: Digest, at: Int) -> Bool {
-  0 <= at < @bytes.size - 2 * @stride
-    and passes_probe(digest, @bytes[at], @bytes[@stride + at], @bytes[2 * @stride + at])
-}
-
 spec fn Block.lets_through(self, digest: Digest, entry: Int) -> Bool {
   passes_sketch(digest, @bytes, @stride, entry)
-}
-
-proof fn word_is_zero(bytes: [u8], at: Int) {
-  require 0 <= at <= bytes.size - 4
-  claim (bytes.load_le32(at) == 0)
-    == (bytes[at] == 0 and bytes[at + 1] == 0 and bytes[at + 2] == 0 and bytes[at + 3] == 0)
 }
 
 proof fn levels_overlap(scale: Scale, lane: Lane, a: Range, b: Range) {
   require max(a.low, b.low) <= min(a.high, b.high)
   claim max(scale.level(lane, a.low), scale.level(lane, b.low))
     <= min(scale.level(lane, a.high), scale.level(lane, b.high))
-
-  level_keeps_order(scale, lane, a.low, a.high)
-  level_keeps_order(scale, lane, a.low, b.high)
-  level_keeps_order(scale, lane, b.low, a.high)
-  level_keeps_order(scale, lane, b.low, b.high)
-}
-
-proof fn level_is_in_span(
-  low: u8,
-  width: u8,
-  least: Int,
-  level: Int,
-  most: Int,
-  shift: digests.KeyShift,
-) {
-  require is_span(low, width, least, most, shift), least <= level <= most
-  claim u8.wrap(level >> Int(shift)) -% low <= width
-
-  shift_keeps_order(least, level, shift)
-  shift_keeps_order(level, most, shift)
 }
 
 proof fn probe_lets_through(
@@ -91,16 +60,6 @@ proof fn probe_lets_through(
     value = input[field]
     level_keeps_order(scale, lane, box[field].low, value)
     level_keeps_order(scale, lane, cell[field].low, value)
-    level_keeps_order(scale, lane, value, box[field].high)
-    level_keeps_order(scale, lane, value, cell[field].high)
-    level_is_in_span(
-      low,
-      width,
-      max(scale.level(lane, box[field].low), scale.level(lane, cell[field].low)),
-      scale.level(lane, value),
-      min(scale.level(lane, box[field].high), scale.level(lane, cell[field].high)),
-      scale.shifts[Int(pick) % 4][lane],
-    )
     prove digest[4 * lane + Int(pick) % 4] == scale.byte(lane, Int(pick) % 4, value)
   }
 }
@@ -128,7 +87,6 @@ pub proof fn sketch_lets_through(
   prove every at in 4 * entry..4 * entry + 4 {
     passes_probe(digest, bytes[at], bytes[stride + at], bytes[2 * stride + at])
   } by {
-    prove at / 4 == entry
     probe_lets_through(
       scale,
       cell,
