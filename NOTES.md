@@ -11,6 +11,8 @@
   of a vector counts, even one whose result is thrown away.
 - **May a leaf be shorter than the desired size?** Here `leaf_size` is the most that a leaf should
   hold. A cell that has to be cut is cut into parts of about 28 rules or fewer, where it can be.
+- **How many fields may a rule have?** SPEC.md says "several". Here it's at most 2^24, which keeps the
+  worst case within an Int. One rule of that many takes 256 MiB.
 
 ## Rules that must always hold
 1. A lookup gives me the same rule as a scan in priority order would, before and after any edits.
@@ -19,11 +21,13 @@
 4. None of my rules is lost. A tight budget only makes leaves longer, and a hidden rule comes back
    when I remove the one that hid it.
 5. An edit that's refused changes nothing.
+6. Each rule keeps the ranges, the priority and the place among its ties that I gave it.
+7. No call on valid input panics or runs forever.
 
 ## Other rules that a user would notice
 - A rule is only discarded as hidden when a single earlier rule covers it: within a cell, one of the
-  same tree, or everywhere, one of the 64 broadest. One that's covered by several rules together may
-  still take up room.
+  same tree, or everywhere, one of the 64 broadest before it. At most 256 rules get to hide others
+  everywhere. One that's covered by several rules together may still take up room.
 - With no room for sketches, leaves are cut to 8 rules or fewer, whatever the leaf size.
 - A leaf that an edit brings to 33 rules is cut if that copies few rules, even within the leaf size.
 - An edit regrows only the leaves that its rule reaches. All the trees are cut afresh, within that

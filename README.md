@@ -30,7 +30,7 @@ The higher priority wins, and on a tie, the rule that came first. demo/main.stet
 
 | Call | What it does |
 |-|-|
-| `Classifier.new(field_count, rules, options)` | Compiles the rules. It fails with a `Problem` for a repeated id, the wrong number of ranges, a range that ends before it starts, or over a billion rules. |
+| `Classifier.new(field_count, rules, options)` | Compiles the rules. It fails with a `Problem` for a repeated id, the wrong number of ranges, a range that ends before it starts, or over a billion rules. A `FieldCount` is from 1 to 2^24. |
 | `lookup(input)` | Returns the winning rule's id, or none. It panics unless the input has one value for each field. |
 | `lookup_counted(input)` | The same, with the number of comparisons that it took. |
 | `insert(rule)` | Adds a rule, or fails as `new` does. |
@@ -54,8 +54,8 @@ a plain list of the rules, which takes 24 bytes a rule and 16 for each field:
   That's usually all 12, unless some range ends at a number that needs most of an Int. `Range.any()`
   doesn't. If these would take over half of the budget, there are no sketches, and a copy takes 4 bytes.
 
-So any rules fit any budget, and 0 gives a scan with no cuts. A classifier also has about 2 KB of its
-own and 300 bytes for each tree, and a build or an edit needs working memory while it runs.
+So any rules fit any budget, and 0 gives a scan with no cuts. A classifier also has 2 to 4 KB of its
+own and 320 bytes for each tree, and a build or an edit needs working memory while it runs.
 
 **Comparisons.** Each lane of a vector counts as one, so the counts are high for the time that they
 take. Passing a cut takes 32, or none by a table. A block of 32 sketches takes 160. Trying a rule takes
@@ -84,26 +84,42 @@ To measure: `stet build bench/main.stet -o tmp/bench && tmp/bench 10000 1000000 
 bench/ticket.stet is the load that it was tuned on, and has the 2,000 rules on 12 fields.
 
 ## What's proved
-These hold for calls that return. It isn't proved that no call panics, or that every call ends.
-- The cuts, copies and sketches that the trees have counted, at the prices above, never come to more
-  than the budget between calls.
-- `insert` accepts exactly the valid rules, and adds just that rule's id and priority, in its place in
-  priority order. `remove` takes out just the one rule's, and `rebuild` changes no rule. A refused edit
-  changes nothing.
-- `new` keeps every rule's id, and as many rules as it was given.
-- A rule that `lookup` returns has passed the full test of its ranges, and not just its sketch.
-- When a cell's hidden rules are discarded, any input of the cell that one of them matched is matched
-  by an earlier rule that's kept.
+These hold for a new classifier and after any series of edits, for every budget and leaf size.
+- **A lookup returns the same rule as a scan in priority order,** by the ranges that you gave, and none
+  only if no rule holds the input. `lookup_counted` returns that rule too. So no budget loses a rule,
+  and a hidden rule comes back when the one that hid it is removed.
+- **No lookup takes more comparisons than `worst_case()`,** and `lookup_counted` reports just those
+  that it made. Both go by the search's calls of the functions that compare, at the prices above.
+- **`memory_used()` is never more than the budget, and leaves nothing out.** All that the classifier's
+  lists hold comes to no more than that, a plain list of the rules, 2 KB, and 320 bytes for each tree.
+  Edits leave behind no entry that isn't in a leaf.
+- **Each rule is kept just as it was given.** `new` accepts exactly the valid lists of rules, and puts
+  them in priority order, with ties as they came. `insert` accepts exactly the valid rules, and adds
+  just that one, after its ties. `remove` takes out and returns just the one. `rebuild` changes no
+  rule, and a refused edit changes nothing. `get` and `rules` return what's held.
+- **No call panics or runs forever,** if its arguments fit their types and an input has one value for
+  each field. It may still run out of memory.
+
+The claims are in rangecuts.stet, and proved.stet says the first and fourth again from a caller's side.
+The engine's `ProofOnly` fields and its `spec`, `proof` and `invariant` lines aren't compiled, and nor
+are engine/proofs/, engine/shapes.stet and engine/answers.stet. No answer is checked at run time.
+
+**Where the proofs stop.**
+- The prices of comparisons were read from the code by hand: 32 for a cut, 160 for a block and so on.
+  A change to what one of those functions compares wouldn't be noticed, and nor would a comparison
+  that's added outside them. The same goes for the size of each list's items, in the claim on memory.
+- A proof can't see a list's spare room, or how the allocator rounds it. The trees give theirs back
+  after every build and edit, and only the call that does so is proved. The lists of the rules keep
+  theirs, as a plain list would, so they may take twice the room after an insert, and don't shrink.
+- Nothing is proved about how long a call takes, or the memory that it needs while it runs.
 
 ## What's only tested
-- **That a lookup returns the same rule as a scan in priority order,** and so that the trees and their
-  sketches lose no rule. The tests compare it with a plain scan across a whole grid of inputs in small
-  worlds, for 1 to 20 fields, after each of a series of edits, and under budgets from none to ample.
-  test/real-size.sh does so for a sample of a million lookups against 5,000 rules.
-- **That no lookup takes more comparisons than `worst_case()`,** which is checked on all of those
-  lookups, and that the count misses none.
-- That each rule keeps its own ranges through `new` and every edit, and its own priority through `new`.
-  Also that the full test of a rule's ranges is right, and that the trees' counts of their cuts and
-  copies are.
-- That leaves reach the leaf size when memory allows, that broad rules aren't copied everywhere, and
-  that a hidden rule comes back when the rule that hid it is removed.
+- That leaves reach the leaf size when memory allows, that broad rules aren't copied everywhere, that
+  hidden rules are discarded, and that sketches rule out most of the others.
+- That `worst_case()` and `memory_used()` aren't overstated, and that the memory which is measured
+  through a series of edits is what's stated, apart from spare room and rounding.
+- Which `Problem` a refusal names, and its message.
+
+The tests also compare lookups with a plain scan: across a whole grid of inputs in small worlds, for 1
+to 20 fields, after each of a series of edits, and under budgets from none to ample. test/real-size.sh
+does so for the optimized build, on a sample of a million lookups against 5,000 rules.
