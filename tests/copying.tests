@@ -60,3 +60,32 @@ test "rules that are inserted on fields which had none are hardly copied" {
     expect_few_copies(classifier)
   }
 }
+
+type Fields = Int where 2 <= it <= 20
+type Leaves = Int where 8 <= it <= 80
+
+test "however a blocklist is spread over the fields or edited, it's hardly copied" (
+  fields: Fields,
+  leaf_size: Leaves,
+  is_bounded: Bool,
+  has_default: Bool,
+  seed: Int,
+) {
+  var rng = random.new(seed)
+  counts = List.filled_by(fields, _ => rng.below([3, 12, 24, 100][rng.below(4)]))
+  var rules = blocklist(edit rng, counts, if is_bounded { ports } else { Range.any() })
+  later = rules.split_off(rng.between(max(rules.size - 100, 0), rules.size))
+  if has_default { rules.push(default_rule(fields)) }
+
+  var classifier = Classifier.new(fields, rules, Options { ..options, leaf_size })
+  expect_few_copies(classifier)
+  for rule in later {
+    classifier.insert(rule)
+    expect_few_copies(classifier)
+  }
+
+  for rule in rules.first_items(50) {
+    _ = classifier.remove(rule.id)
+    expect_few_copies(classifier)
+  }
+}
