@@ -24,6 +24,19 @@ test "a few rules that match nearly everything aren't copied to every leaf" {
   expect classifier.memory_used() == Classifier.new(1, points).memory_used()
 }
 
+// Most of the firewall's rules have one of two protocols, so they cross no edge in that field.
+test "a tree for a field with few values doesn't take rules that others part better" {
+  var rng = random.new(1)
+  services = List.filled_by(200, n => {
+    var ranges = List.filled(5, Range.any())
+    ranges[if n < 30 { 3 } else { 4 }] = Range.only(20 + n)
+    Rule { id: -1 - n, ranges }
+  })
+
+  classifier = Classifier.new(5, Workload.firewall.rules(edit rng, 4000) + services)
+  expect classifier.memory_used() < 8 * classifier.rule_count()
+}
+
 test "every shape of rules keeps the promises" {
   workload = each(Workload.all)
   var rng = random.new(5)
