@@ -40,7 +40,7 @@ pub fn Groups.new(table: RuleTable, leaf_size: Int) -> Groups {
     invariant every home in trees { home == buried or home <= columns.size }
     invariant every done in pool[..at] { trees[done] != buried }
 
-    trees[rank] = u32(narrowest(columns.size, widest, tree => columns[tree].crossed[at]))
+    trees[rank] = u32(narrowest(columns.size, widest, tree => columns[tree].breadth(at)))
   }
 
   Groups { fields: columns.map(column => column.field), trees, covers, widest }
@@ -91,7 +91,10 @@ type Share = u16
 
 const whole: Share = 1024
 
+// A new rule is measured against a sample of all the rules, or of just one tree's if it would have
+// too few of those.
 const sample_size = 512
+const least_sample = 16
 
 // A rule is broad in a field if it crosses more than this share. Where rules are piled deep, the
 // broad ones hide most of what's under them, so more of the others gain by joining them.
@@ -109,19 +112,77 @@ fn widest_narrow(columns: [Column], rule_count: Size) -> Share {
 // How many rules match a typical input, where they count as piled deep.
 const deep_pile = 24.0
 
-// Returns the tree in whose field a rule crosses the least, or the last tree if it's broad in all.
-inline fn narrowest(field_count: Size, widest: Share, crossed: fn(Size) -> Share) -> Size {
-  var best = field_count, least = whole
+// Returns the tree in whose field a rule is narrowest, or the last tree if it's broad in all.
+inline fn narrowest(field_count: Size, widest: Share, breadth_in: fn(Size) -> Breadth) -> Size {
+  var best = field_count, least = Breadth {}
   for tree in 0..field_count {
-    share = crossed(tree)
-    if share < least and share <= widest { (best, least) = (tree, share) }
+    breadth = breadth_in(tree)
+    if breadth.crossed <= widest and breadth.is_less(least) { (best, least) = (tree, breadth) }
   }
 
   best
 }
 
-// What cuts of one field would do to each rule. It's copied by those at the edges that it crosses,
-// and they can't part it from the rules whose edges it holds, which include its own.
+// What cuts of one field would do to a rule. It's copied by those at the edges that it crosses, and
+// they can't part it from the rules whose edges it holds, which include its own.
+data Breadth { crossed: Share = whole, held: Share = whole }
+
+// It's best to cross the least, unless that leaves a rule among far more that it can't be parted
+// from, as a field with just a few values would.
+fn Breadth.is_less(self, other: Breadth) -> Bool {
+  if @holds_far_more(other) { return false }
+  @crossed < other.crossed or other.holds_far_more(self)
+}
+
+fn Breadth.holds_far_more(self, other: Breadth) -> Bool { @held > 2 * Int(other.held) + 2 }
+
+// A field's edges, thinned evenly. `places` counts each just once, or else a range would seem
+// narrow when many rules share its ends, as they do a wildcard's.
+type Ruler { edges: List<Int>, places: List<Int> }
+  claim @edges.is_sorted() and @edges.size <= max_marks
+  claim @places.is_sorted() and @places.size <= max_marks
+
+const max_marks = 1024
+
+fn Ruler.new(take edges: List<Int>) -> Ruler {
+  proved require edges.is_sorted() and edges.size <= 2 * max_rules
+
+  all = thinned(edges)
+  edges.dedup()
+  Ruler { edges: all, places: thinned(edges) }
+}
+
+fn thinned(edges: [Int]) -> List<Int> {
+  proved require edges.is_sorted() and edges.size <= 2 * max_rules
+  claim result.is_sorted() and result.size <= max_marks
+
+  if edges.size <= max_marks { return edges }
+  List.filled_by(max_marks, mark => edges[mark * edges.size / max_marks])
+}
+
+fn Ruler.measure(self, range: Range) -> Breadth {
+  proved require range.low <= range.high
+
+  if @places.is_empty() or (range.low <= @places[0] and range.high > @places[@places.size - 1]) {
+    return Breadth {}
+  }
+
+  // A range's own edges are the value before its start, and its end.
+  Breadth {
+    crossed: share_between(@places, range.low, range.high),
+    held: share_between(@edges, range.low.saturating_sub(1), range.high.saturating_add(1)),
+  }
+}
+
+// The share of the marks that are at least `start`, and below `end`.
+fn share_between(marks: [Int], start: Int, end: Int) -> Share {
+  proved require marks.is_sorted() and marks.size <= max_marks and start <= end
+
+  if marks.is_empty() { return whole }
+  u16((count_below(marks, end) - count_below(marks, start)) * whole / marks.size)
+}
+
+// The breadth of each rule in one field.
 type Column { field: Size, crossed: List<Share>, held: List<Share> }
   claim @held.size == @crossed.size <= max_rules
 
@@ -129,47 +190,37 @@ fn Column.new(table: RuleTable, pool: [Rank], field: Size) -> Column {
   proved require field < table.field_count and table.has_ranks(pool) and pool.size <= max_rules
   claim result.field == field and result.crossed.size == pool.size
 
-  edges = inner_edges(table, sample_of(pool, sample_size), field)
+  // A sample of the rules could miss all those that limit this field.
+  ruler = Ruler.new(inner_edges(table, pool, field))
   var column = Column {
     field,
     crossed: List.filled(pool.size, whole),
     held: List.filled(pool.size, whole),
   }
 
-  if edges.is_empty() { return column }
-
   for rule, rank in pool {
-    range = table.range(rank, field)
-    if range.low <= edges[0] and range.high > edges[edges.size - 1] { continue }
-    start = count_below(edges, range.low)
-    end = count_below(edges, range.high)
-
-    // A range's own edges are seldom in the sample, unless many rules share them.
-    has_low = start > 0 and edges[start - 1] == range.low - 1
-    has_high = end < edges.size and edges[end] == range.high
-    before = if has_low { count_below(edges, range.low - 1) } else { start }
-    after = if has_high { count_below(edges, range.high + 1) } else { end }
-    column.crossed[rule] = share_of(end - start, edges.size)
-    column.held[rule] = share_of(after - before, edges.size)
+    breadth = ruler.measure(table.range(rank, field))
+    column.crossed[rule] = breadth.crossed
+    column.held[rule] = breadth.held
   }
 
   column
 }
 
-fn share_of(count: Int, total: Size) -> Share {
-  proved require 0 <= count <= total <= 2 * sample_size
+fn Column.breadth(self, rule: Size) -> Breadth {
+  proved require rule < @crossed.size
 
-  if total == 0 { whole } else { u16(count * whole / total) }
+  Breadth { crossed: @crossed[rule], held: @held[rule] }
 }
 
-// Returns the edges of a sample of the rules, without the outermost, which are the wildcards'.
-fn inner_edges(table: RuleTable, sample: [Rank], field: Size) -> List<Int> {
-  proved require field < table.field_count and table.has_ranks(sample)
-  claim result.is_sorted() and result.size <= 2 * sample.size
+// Returns the edges of some rules, without the outermost, which are the wildcards'.
+fn inner_edges(table: RuleTable, ranks: [Rank], field: Size) -> List<Int> {
+  proved require field < table.field_count and table.has_ranks(ranks)
+  claim result.is_sorted() and result.size <= 2 * ranks.size
 
-  lows = sample.map(rank => table.range(rank, field).low)
-  highs = sample.map(rank => table.range(rank, field).high)
-  edges_inside(table, sample, field, Range(lows.min() else 0, highs.max() else 0))
+  lows = ranks.map(rank => table.range(rank, field).low)
+  highs = ranks.map(rank => table.range(rank, field).high)
+  edges_inside(table, ranks, field, Range(lows.min() else 0, highs.max() else 0))
 }
 
 // How much further this field would part the rules than the best of the chosen ones does.
@@ -226,8 +277,8 @@ pub fn Groups.insert(edit self, rank: Rank) {
   @covers.insert(rank)
 }
 
-// Chooses a tree for a rule that's in none, by the same test as in `new`, or returns none if it's
-// buried.
+// Chooses a tree for a rule that's in none, by its breadth among each tree's rules, or returns none
+// if it's buried.
 pub fn Groups.place(edit self, table: RuleTable, rank: Rank) -> Size? {
   proved require @is_for(table) and rank < table.size()
   claim if result is some(tree) {
@@ -240,9 +291,10 @@ pub fn Groups.place(edit self, table: RuleTable, rank: Rank) -> Size? {
 
   sample = sample_of(List.filled_by(table.size(), each => u32(each)), sample_size)
   tree = narrowest(@fields.size, @widest, each => {
-    edges = inner_edges(table, sample, @fields[each])
-    range = table.range(rank, @fields[each])
-    share_of(count_below(edges, range.high) - count_below(edges, range.low), edges.size)
+    var members = sample.filter(other => @trees[other] == each)
+    if members.size < least_sample { members = sample_of(@members(each), sample_size) }
+    edges = edges_inside(table, members, @fields[each], Range.any())
+    Ruler.new(edges).measure(table.range(rank, @fields[each]))
   })
 
   @trees[rank] = u32(tree)
