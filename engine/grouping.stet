@@ -62,7 +62,9 @@ fn choose_columns(
   var chosen = List<Column>()
   unparted = List.filled(rule_count, whole)
   var best = Column { field: 0, held: unparted, crossed: unparted }
-  while columns.find_max_by(column => column.gain_over(best, widest)) is some(at) {
+  broad = broad_count(columns, rule_count, widest)
+  while columns.find_max_by(column => column.offer_over(best, widest).merit(leaf_size))
+      is some(at) {
     invariant best.crossed.size == rule_count
       and every column in chosen + columns { column.crossed.size == rule_count }
     invariant every column in chosen + columns {
@@ -70,7 +72,8 @@ fn choose_columns(
     }
 
     column = columns.remove(at)
-    if not column.is_worth_a_tree(best, widest, leaf_size, is_first: chosen.is_empty()) { break }
+    offer = column.offer_over(best, widest)
+    if not offer.is_worth_a_tree(leaf_size, broad, is_first: chosen.is_empty()) { break }
     for rule, crossed in column.crossed {
       if crossed > widest { continue }
       best.held[rule] = min(best.held[rule], column.held[rule])
@@ -82,6 +85,18 @@ fn choose_columns(
 
   // A tie goes to the earlier tree, so that one which could take every rule does.
   chosen.sorted_by(column => column.crossed.sum(share => Int(share)))
+}
+
+// How many rules are broad in every field.
+fn broad_count(columns: [Column], rule_count: RuleCount, widest: Share) -> RuleCount {
+  proved require every column in columns { column.crossed.size == rule_count }
+
+  var count = 0
+  for rule in 0..rule_count {
+    if columns.all(column => column.crossed[rule] > widest) { count += 1 }
+  }
+
+  count
 }
 
 // A share of the edges in one field, which are the places where its rules start and stop. A range's
@@ -223,33 +238,25 @@ fn inner_edges(table: RuleTable, ranks: [Rank], field: Size) -> List<Int> {
   edges_inside(table, ranks, field, Range(lows.min() else 0, highs.max() else 0))
 }
 
-// How much further this field would part the rules than the best of the chosen ones does.
-fn Column.gain_over(self, best: Column, widest: Share) -> Int {
-  proved require best.crossed.size == @crossed.size
-
-  var gain = 0
-  for rank, held in @held {
-    if @crossed[rank] <= widest { gain += max(Int(best.held[rank]) - held, 0) }
-  }
-
-  gain
+// What a tree for one more field would do.
+data Offer {
+  // How much further it would part the rules than the best of the chosen fields does.
+  gain: Int,
+  // How many rules it would spare each of the other trees' cuts from copying.
+  spared: Int,
+  // How many of the last tree's rules it would take, and how many it would leave there.
+  taken: RuleCount,
+  left: RuleCount,
 }
 
-// The last tree can be cut along this field too, so the field needs a tree of its own only to spare
-// the other trees a lot of copies, or to leave out many rules that are broad in it.
-fn Column.is_worth_a_tree(
-  self,
-  best: Column,
-  widest: Share,
-  leaf_size: Int,
-  is_first: Bool,
-) -> Bool {
+fn Column.offer_over(self, best: Column, widest: Share) -> Offer {
   proved require best.crossed.size == @crossed.size
 
-  var spared = 0, taken = 0, left = 0
-  for rank, crossed in @crossed {
-    if best.crossed[rank] <= widest {
-      spared += max(Int(best.crossed[rank]) - crossed, 0)
+  var gain = 0, spared = 0, taken = 0, left = 0
+  for rule, crossed in @crossed {
+    if crossed <= widest { gain += max(Int(best.held[rule]) - @held[rule], 0) }
+    if best.crossed[rule] <= widest {
+      spared += max(Int(best.crossed[rule]) - crossed, 0)
     } else if crossed > widest {
       left += 1
     } else {
@@ -257,9 +264,29 @@ fn Column.is_worth_a_tree(
     }
   }
 
-  limit = min(leaf_size / 2, 16)
-  if is_first { return taken > 0 }
-  spared / whole > limit or (left > limit and taken > limit)
+  Offer { gain, spared: spared / whole, taken, left }
+}
+
+// A leaf can carry this many copies without being cut much further.
+fn few_copies(leaf_size: Int) -> Int { min(leaf_size / 2, 16) }
+
+// The choosing stops at the first field that isn't worth a tree, so those that would do nothing
+// come last.
+fn Offer.merit(self, leaf_size: Int) -> (Bool, Int) {
+  (@taken > 0 or @spared > few_copies(leaf_size), @gain)
+}
+
+// The last tree can be cut along this field too, so the field needs a tree of its own only to spare
+// the other trees a lot of copies, or to leave out many rules that are broad in it.
+fn Offer.is_worth_a_tree(self, leaf_size: Int, broad: RuleCount, is_first: Bool) -> Bool {
+  if is_first { return @taken > 0 }
+  few = few_copies(leaf_size)
+
+  // Many fields may each have just a few of the last tree's rules. Every one of them would need a
+  // cut that copies all the rest, and those copies multiply, so then even a few are worth taking.
+  last = Int(@taken) + @left
+  is_crowded = last > leaf_size and last - broad > few
+  @spared > few or (@left > few and @taken > if is_crowded { 0 } else { few })
 }
 
 // How many rules are in earlier trees than this one.
