@@ -32,7 +32,8 @@
 - A leaf that an edit brings to 33 rules is cut if that copies few rules, even within the leaf size.
 - An edit regrows only the leaves that its rule reaches. All the trees are cut afresh, within that
   call, if the edit doesn't fit the budget, if the worst case has grown by more than half since they
-  were cut, if the edits since then outnumber half the rules, or if a removal uncovers more than 64
-  rules that were in no tree.
+  were cut, if the leaves hold over twice as many entries as then and over two for each rule, if the
+  edits since then outnumber half the rules, or if a removal uncovers more than 64 rules that were in
+  no tree.
 - A new classifier, or a `rebuild`, may spend the whole budget on cuts. An edit leaves an eighth of it
   for the copies that later edits make.

@@ -24,6 +24,7 @@ pub type Compiled {
   pub readonly plan: Plan = Plan.empty(),
   groups: Groups,
   worst_case_when_built: Comparisons = 0,
+  entries_when_built: u32 = 0,
   edits_since_built: Size = 0,
 }
 
@@ -143,10 +144,12 @@ fn Compiled.finish_edit(edit self, is_patched: Bool) {
 }
 
 // Cuts that were chosen for other rules get worse as edits pile up, and quickly if the new rules
-// come in order. So they're chosen again once the worst case has grown by half, or half the rules
-// may have changed.
+// come in order, or are narrow only in fields that have no tree. So they're chosen again once the
+// worst case has grown by half, the leaves hold twice as much, or half the rules may have changed.
 fn Compiled.is_worn(self) -> Bool {
-  2 * @plan.worst_case > 3 * @worst_case_when_built or 2 * @edits_since_built > @table.size()
+  2 * @plan.worst_case > 3 * @worst_case_when_built
+    or @forest.entry_count > 2 * max(Int(@entries_when_built), @table.size())
+    or 2 * @edits_since_built > @table.size()
 }
 
 pub fn Compiled.rebuild(edit self, options: Options) {
@@ -166,6 +169,7 @@ fn Compiled.cut_afresh(edit self, options: Options) {
   @forest = growing.build(@table, @groups, options)
   @plan = Plan.new(@forest, @table.field_count)
   @worst_case_when_built = @plan.worst_case
+  @entries_when_built = u32(@forest.entry_count)
   @edits_since_built = 0
 }
 
