@@ -1,6 +1,6 @@
 // A test can't time a build, so these go by what it allocates, which every cut that it makes does.
 import random
-import rangecuts { Classifier, Options, Rule }
+import rangecuts { Classifier, Options, Range, Rule }
 import sim
 import ../bench/workloads { Workload }
 
@@ -14,4 +14,22 @@ test "a build that runs out of memory doesn't go on making cuts that can't fit" 
   var rng = random.new(1)
   rules = Workload.nested.rules(edit rng, 1000)
   expect effort(3, rules, Options { memory_budget: 300_000 }) <= 30
+}
+
+type Fields = Int where 3 <= it <= 6
+
+// Rules that all hold the origin are too broad to part, so these budgets always run out.
+test "a build's work is in proportion to its budget and its rules" (fields: Fields, seed: Int) {
+  var rng = random.new(seed)
+  growth = rng.between(1, 10)
+  rules = List.filled_by(rng.between(300, 600), id => {
+    ranges = List.filled_by(fields, _ => {
+      Range(-growth * id - rng.below(100), growth * id + rng.below(100))
+    })
+
+    Rule { id, ranges }
+  })
+
+  options = Options { memory_budget: rng.between(200_000, 300_000), leaf_size: rng.between(8, 64) }
+  expect effort(fields, rules, options) <= 12 * fields
 }
