@@ -28,6 +28,8 @@
 - A rule is only discarded as hidden when a single earlier rule covers it: within a cell, one of the
   same tree, or everywhere, one of the 64 broadest before it. At most 256 rules get to hide others
   everywhere. One that's covered by several rules together may still take up room.
+- Once the budget has left some leaf too long, another is only cut if a cut in two would fit even
+  with no rule hidden. So a little of the budget may go unspent.
 - With no room for sketches, leaves are cut to 8 rules or fewer, whatever the leaf size.
 - A leaf that an edit brings to 33 rules is cut if that copies few rules, even within the leaf size.
 - An edit regrows only the leaves that its rule reaches. All the trees are cut afresh, within that

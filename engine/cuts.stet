@@ -127,6 +127,17 @@ pub fn Cut.sizes(self, table: RuleTable, ranks: [Rank]) -> List<i32> {
   sizes
 }
 
+// How many of the rules reach more than one part.
+pub fn Cut.crossing(self, table: RuleTable, ranks: [Rank]) -> Size {
+  proved require @can_weigh(table, ranks)
+  claim result <= ranks.size
+
+  ranks.count(rank => {
+    range = table.range(rank, @field)
+    @part_for(range.low) != @part_for(range.high)
+  })
+}
+
 // Joins neighboring parts for as long as they stay within a limit, since keeping those apart would
 // only cost memory. The limit may depend on how many rules cross into the first of them.
 pub inline fn Cut.joined(self, table: RuleTable, ranks: [Rank], limit: fn(Int) -> Int) -> Cut {

@@ -110,7 +110,7 @@ pub fn grow(
   }
 
   var entry_count = forest.entry_count + buds.sum(bud => bud.ranks.size)
-  var waiting = Heap.of(buds, is_longer)
+  var waiting = Heap.of(buds, is_longer), has_run_out = false
   proof order_is_ignored(forest, table.rules, homes, old buds, waiting.items(), 0, 0)
   spec var planned = waiting.items()
   while waiting.pop(is_longer) is some(bud) {
@@ -124,7 +124,8 @@ pub fn grow(
     spec planned = waiting.items()
     spec before = forest
     others = entry_count - bud.ranks.size
-    split = choose_split(forest, table, bud, others, leaf_size, budget, is_edit) else {
+    split = choose_split(forest, table, bud, others, leaf_size, budget, has_run_out, is_edit) else {
+      if bud.ranks.size > leaf_size { has_run_out = true }
       forest.put_leaf(table, bud.place, bud.cell, bud.ranks)
       proof leaf_is_put(before, forest, table.rules, homes, planned, bud.place, bud.place + 1)
       continue
@@ -168,7 +169,7 @@ pub spec fn entries_in(buds: [Bud]) -> Int { buds.sum(bud => bud.ranks.size) }
 fn is_longer(a: Bud, b: Bud) -> Bool { a.ranks.size > b.ranks.size }
 
 // Returns none if the bud should be a leaf. `others` is how many entries the forest will have
-// besides the bud's.
+// besides the bud's. The budget has run out once some leaf has been left too long.
 fn choose_split(
   forest: Forest,
   table: RuleTable,
@@ -176,6 +177,7 @@ fn choose_split(
   others: Size,
   leaf_size: LeafSize,
   budget: Bytes,
+  has_run_out: Bool,
   is_edit: Bool,
 ) -> Split? {
   proved require bud.is_listed(table) and is_cuttable(table.rules, bud.cell, bud.ranks)
@@ -198,6 +200,7 @@ fn choose_split(
     row_count: forest.row_count,
     entry_count: others,
     budget,
+    has_run_out,
   }
 
   if bud.ranks.size > leaf_size {
@@ -210,7 +213,13 @@ fn choose_split(
 }
 
 // What the forest takes without one bud, and the most that it may.
-type Room { has_sketches: Bool, row_count: Size, entry_count: Size, budget: Bytes }
+type Room {
+  has_sketches: Bool,
+  row_count: Size,
+  entry_count: Size,
+  budget: Bytes,
+  has_run_out: Bool,
+}
   claim @row_count <= max_rows and @entry_count < 1 << 32
 
 // Whether there's room for a cut of so many rows, with so many entries below it.
@@ -243,6 +252,13 @@ fn split_that_fits(
   }
 
   if not room.fits(table, 1, 0) { return none }
+
+  // Making a cut is a slow way to learn that it doesn't fit, and there may be thousands of buds to
+  // go when the budget runs out. So from then on, a cut in two is just counted first.
+  if room.has_run_out {
+    halves = try best_cut(table, bud.cell, bud.ranks, 2)
+    if not room.fits(table, 1, bud.ranks.size + halves.crossing(table, bud.ranks)) { return none }
+  }
 
   for part_count in part_counts {
     finest = best_cut(table, bud.cell, bud.ranks, part_count) else {
