@@ -38,6 +38,16 @@ test "a rebuild follows a new budget" {
   expect classifier.longest_leaf() <= 2 and classifier.lookup([77]) == 77
 }
 
+test "a rule with a huge end costs nothing once it's removed and the rest are rebuilt" {
+  rules = List.filled_by(1000, id => Rule { id, ranges: [Range.only(id)] })
+  var classifier = Classifier.new(1, rules)
+  before = classifier.memory_used()
+  classifier.insert(Rule { id: -1, ranges: [Range.only(1 << 62)] })
+  _ = classifier.remove(-1)
+  classifier.rebuild(Options {})
+  expect classifier.memory_used() == before
+}
+
 // The first rule in priority order is the likeliest to be hiding others.
 type Step = insert | remove(u8) | remove_first | rebuild
 type Steps = List<Step> where it.size <= 24
