@@ -2,6 +2,7 @@ import bytes
 import random
 import rangecuts { Classifier, Options, Range, Rule }
 import ../bench/workloads { Workload }
+import ./model { World }
 
 // The measure leaves out a list's spare room, but rounds each list up as the allocator does. Seven
 // of them can be large, and each of those may gain up to a page.
@@ -37,4 +38,20 @@ test "the memory that's stated is what's measured, also after many edits" {
     classifier.insert(Rule { ..spare, priority: -rng.below(600) })
     expect uncounted_bytes(classifier).abs() <= rounding
   }
+}
+
+test "a rebuild leaves no trace of the rules that came and went" (workload: Workload, seed: Int) {
+  var rng = random.new(seed)
+  fields = workload.field_count
+  var classifier = Classifier.new(fields, workload.rules(edit rng, 100))
+  world = World { ..World.scattered(edit rng), field_count: fields }
+  for id in 100..105 { classifier.insert(world.rule(edit rng, id)) }
+  for id in rng.between(1, 100)..rng.between(104, 105) { _ = classifier.remove(id) }
+
+  options = Options { memory_budget: rng.below(20_000), leaf_size: rng.between(2, 70) }
+  classifier.rebuild(options)
+  fresh = Classifier.new(fields, classifier.rules(), options)
+  expect classifier.memory_used() == fresh.memory_used()
+  expect classifier.worst_case() == fresh.worst_case()
+  expect bytes.memory_size(classifier) == bytes.memory_size(fresh)
 }
