@@ -37,5 +37,7 @@
   were cut, if the leaves hold over twice as many entries as then and over two for each rule, if the
   edits since then outnumber half the rules, or if a removal uncovers more than 64 rules that were in
   no tree.
+- A rule with a huge end makes every rule's ends take more bytes, which can put the sketches on the
+  budget. Once it's removed, that lasts until the trees are next cut afresh.
 - A new classifier, or a `rebuild`, may spend the whole budget on cuts. An edit leaves an eighth of it
   for the copies that later edits make.

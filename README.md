@@ -110,7 +110,8 @@ are engine/proofs/, engine/shapes.stet and engine/answers.stet. No answer is che
   that's added outside them. The same goes for the size of each list's items, in the claim on memory.
 - A proof can't see a list's spare room, or how the allocator rounds it. The trees give theirs back
   after every build and edit, and only the call that does so is proved. The lists of the rules keep
-  theirs, as a plain list would, so they may take twice the room after an insert, and don't shrink.
+  theirs until the trees are next cut afresh, so after an insert they may take twice the room, as a
+  plain list would. `rebuild` gives it back.
 - Nothing is proved about how long a call takes, or the memory that it needs while it runs.
 
 ## What's only tested

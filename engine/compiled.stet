@@ -29,7 +29,8 @@ pub type Compiled {
 }
 
 pub fn Compiled.new(take table: RuleTable, options: Options) -> Compiled {
-  claim result.is_settled() and identical(result.table, old table)
+  claim result.is_settled() and result.table.field_count == old table.field_count
+  claim result.table.rules == old table.rules
 
   var compiled = Compiled {
     table,
@@ -133,6 +134,7 @@ pub fn Compiled.remove(edit self, rank: Rank) {
 fn Compiled.finish_edit(edit self, is_patched: Bool) {
   proved require (not is_patched or @is_patched([])) and @edits_since_built <= max_rules
   claim @is_settled()
+  claim @table.rules == old @table.rules and @table.field_count == old @table.field_count
 
   if is_patched and @bytes() <= @options.usable_bytes() {
     @edits_since_built += 1
@@ -154,6 +156,7 @@ fn Compiled.is_worn(self) -> Bool {
 
 pub fn Compiled.rebuild(edit self, options: Options) {
   claim @is_settled()
+  claim @table.rules == old @table.rules and @table.field_count == old @table.field_count
 
   @options = options
   @cut_afresh(options)
@@ -162,9 +165,11 @@ pub fn Compiled.rebuild(edit self, options: Options) {
 fn Compiled.cut_afresh(edit self, options: Options) {
   proved require options.memory_budget <= @options.memory_budget
   claim @is_settled()
+  claim @table.rules == old @table.rules and @table.field_count == old @table.field_count
 
   // This frees the old trees before the new ones grow.
   @forest = Forest.new(0, Scale.empty(), has_sketches: false)
+  @table.trim()
   @groups = Groups.new(@table, options.leaf_size)
   @forest = growing.build(@table, @groups, options)
   @plan = Plan.new(@forest, @table.field_count)

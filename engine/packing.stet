@@ -100,18 +100,40 @@ pub fn PackedRanges.insert(edit self, at: Size, ranges: [Range]) {
 
   width = width_for(ranges)
   if width > @width {
-    var wider = PackedRanges.new(width, @size + ranges.size)
-    for each in 0..@size {
-      invariant wider.width == width and wider.plain == @plain[..each]
-
-      proof fits_wider(@plain[each], @width, width)
-      wider.put(each, [@get(each)])
-    }
-
-    self = wider
+    prove every range in @plain { fits(range, width) } by { fits_wider(range, @width, width) }
+    self = @repacked(width, @size + ranges.size)
   }
 
   @put(at, ranges)
+}
+
+// Narrows all the ends as far as they allow, and gives back any spare room.
+pub fn PackedRanges.trim(edit self) {
+  claim @plain == old @plain
+
+  var width: Width = 1
+  for at in 0..@size {
+    invariant every range in @plain[..at] { fits(range, width) }
+
+    width = max(width, width_for([@get(at)]))
+  }
+
+  if width < @width { self = @repacked(width, @size) }
+  @bytes.shrink_to_fit()
+}
+
+fn PackedRanges.repacked(self, width: Width, capacity: Size) -> PackedRanges {
+  proved require every range in @plain { fits(range, width) }
+  claim result.width == width and result.plain == @plain
+
+  var packed = PackedRanges.new(width, capacity)
+  for at in 0..@size {
+    invariant packed.width == width and packed.plain == @plain[..at]
+
+    packed.put(at, [@get(at)])
+  }
+
+  packed
 }
 
 fn PackedRanges.put(edit self, at: Size, ranges: [Range]) {

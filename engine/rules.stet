@@ -163,6 +163,15 @@ pub fn RuleTable.remove(edit self, rank: Rank) {
   @rules = proof_only(@rules.without(rank))
 }
 
+// Gives back the room that was only needed for rules which have since been removed.
+pub fn RuleTable.trim(edit self) {
+  claim @rules == old @rules and @field_count == old @field_count
+
+  @ids.shrink_to_fit()
+  @priorities.shrink_to_fit()
+  @ranges.trim()
+}
+
 pub inline fn RuleTable.matches(self, rank: Rank, input: [Int]) -> Bool {
   require input.size == @field_count
   proved require rank < @size()
