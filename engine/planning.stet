@@ -50,6 +50,7 @@ pub fn Plan.new(forest: Forest, field_count: FieldCount) -> Plan {
 
   var routes = List<Route>(), worst_case = 0
   all = Census.of_each_tree(forest)
+  routes.reserve_exact(all.count(census => census.entry_count > 0))
   for tree, census in all {
     invariant 0 <= worst_case <= (entries_in(all[..tree]) << 27) + (tree << 36)
     invariant routes.size <= tree and every route in routes { route.is_for(forest) }
