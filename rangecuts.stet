@@ -108,6 +108,7 @@ pub simd fn Classifier.lookup(self, input: [Int]) -> Int? {
   claim terminates
   claim result == scan(@listed(), input)
   claim if succeeds { searching.compared(input.size) <= @worst_case() }
+  claim never uses RuleTable.range  // A scan that read the rules this way wouldn't be counted.
 
   @compiled.table.ids[try @compiled.search(input, is_counted: false).rank]
 }
@@ -118,6 +119,7 @@ pub simd fn Classifier.lookup_counted(self, input: [Int]) -> CountedLookup {
   claim terminates
   claim result.id == scan(@listed(), input)
   claim result.comparisons == searching.compared(input.size) and result.comparisons <= @worst_case()
+  claim never uses RuleTable.range
 
   search = @compiled.search(input, is_counted: true)
   id = search.rank.map(rank => @compiled.table.ids[rank])
