@@ -33,6 +33,7 @@ pub inline fn count_below(sorted: [Int], value: Int) -> Size {
   if sorted.is_empty() { return 0 }
   var start = 0, size = sorted.size
   while size > 1 {
+    // What's left to search is never empty, and stays inside the list.
     invariant start >= 0 and size >= 1 and start + size <= sorted.size
     invariant if sorted.is_sorted() {
       (start == 0 or sorted[start - 1] < value)

@@ -99,10 +99,7 @@ pub fn PackedRanges.insert(edit self, at: Size, ranges: [Range]) {
   claim @plain == (old @plain)[..at] + ranges + (old @plain)[at..]
 
   width = width_for(ranges)
-  if width > @width {
-    prove every range in @plain { fits(range, width) } by { fits_wider(range, @width, width) }
-    self = @repacked(width, @size + ranges.size)
-  }
+  if width > @width { self = @repacked(width, @size + ranges.size) }
 
   @put(at, ranges)
 }

@@ -102,6 +102,7 @@ fn Route.new(forest: Forest, tree: Size, census: Census, field_count: FieldCount
 
   var most = 0
   for depth, longest in census.longest {
+    // This is what keeps the sum over all the trees within an Int.
     invariant 0 <= most <= (census.entry_count << 27) + (1 << 36)
     invariant every done in 0..depth { route.cost(forest, done, census.longest[done]) <= most }
 

@@ -40,11 +40,6 @@ spec fn is_spread(spread: [u8; 64], width: Width) -> Bool {
   every at in 0..64 { at % 8 < 8 - width or spread[at] == source_of(at, width) }
 }
 
-proof fn fits_wider(range: Range, width: Width, wider: Width) {
-  require fits(range, width), width <= wider
-  claim fits(range, wider)
-}
-
 proof fn range_is_packed(bytes: [u8], width: Width, ranges: [Range], at: Int) {
   require is_packed(bytes, width, ranges), 0 <= at < ranges.size
   claim fits(ranges[at], width)

@@ -117,6 +117,7 @@ proof fn input_has_leaf(forest: Forest, tree: Int, input: [Int]) {
   claim is_inside(input, forest.nodes[tree].cell) and 0 <= place < forest.nodes.size
   claim forest.nodes[place].is_leaf_of(tree) and is_inside(input, forest.nodes[place].cell)
 
+  // Every input is in the root's cell, and so has a way down.
   shapes.root_is_everywhere(forest.nodes, forest.tree_count, forest.scale.field_count, tree)
   shapes.input_comes_to_leaf(forest.nodes, forest.tree_count, forest.scale.field_count, tree, input)
 }
