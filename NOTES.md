@@ -12,7 +12,14 @@
 - **May a leaf be shorter than the desired size?** Here `leaf_size` is the most that a leaf should
   hold. A cell that has to be cut is cut into parts of about 28 rules or fewer, where it can be.
 - **How many fields may a rule have?** SPEC.md says "several". Here it's at most 2^24, which keeps the
-  worst case within an Int. One rule of that many takes 256 MiB.
+  worst case within an Int. One rule of that many takes 256 MiB, and 10 GB to build. Past 16 fields, a
+  lookup may be no faster than a scan. A lower limit would refuse such rules instead.
+- **Should cutting stop before the budget is spent, when it's gaining little?** Here it goes on to the
+  leaf size, so rules that are broad in every field are copied for as long as the budget lasts. For
+  2,000 on 12 fields, 16 MiB lowered the worst case by 15%, and made lookups 3 times and edits 500 times
+  slower than a budget of 0. A limit on copies would prevent that, but leave long leaves and spare memory.
+- **Should the budget cover working memory, and the spare room in the lists of rules?** Here it covers
+  neither. A build may need several times the budget while it runs, and an insert may double those lists.
 
 ## Rules that must always hold
 1. A lookup gives me the same rule as a scan in priority order would, before and after any edits.
@@ -28,6 +35,8 @@
 - A rule is only discarded as hidden when a single earlier rule covers it: within a cell, one of the
   same tree, or everywhere, one of the 64 broadest before it. At most 256 rules get to hide others
   everywhere. One that's covered by several rules together may still take up room.
+- A field gets a tree for even one rule, if the last tree would otherwise have to be cut along many
+  fields. That saves memory, but every lookup visits every tree.
 - Once the budget has left some leaf too long, another is only cut if a cut in two would fit even
   with no rule hidden. So a little of the budget may go unspent.
 - With no room for sketches, leaves are cut to 8 rules or fewer, whatever the leaf size.

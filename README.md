@@ -51,16 +51,19 @@ a plain list of the rules, which takes 24 bytes a rule and 16 for each field:
 - A cut takes 128 bytes for every eight parts, and 256 more if it's a root that's passed by a table.
 - An extra copy of a rule in a leaf takes 16 bytes.
 - Each rule's first sketch takes 12 bytes, less what was saved by storing its ranges in fewer bytes.
-  That's usually all 12, unless some range ends at a number that needs most of an Int. `Range.any()`
-  doesn't. If these would take over half of the budget, there are no sketches, and a copy takes 4 bytes.
+  That's usually all 12, unless there's only one field, or some range ends at a number that needs most
+  of an Int. `Range.any()` doesn't. If these would take over half of the budget, there are no sketches,
+  and a copy takes 4 bytes.
 
 So any rules fit any budget, and 0 gives a scan with no cuts. A classifier also has 2 to 4 KB of its
-own and 320 bytes for each tree, and a build or an edit needs working memory while it runs.
+own and 320 bytes for each tree. The budget doesn't cover working memory: a build or an edit that spends
+all 16 MiB needs 50 to 90 MB while it runs.
 
 **Comparisons.** Each lane of a vector counts as one, so the counts are high for the time that they
-take. Passing a cut takes 32, or none by a table. A block of 32 sketches takes 160. Trying a rule takes
-one for its priority and 16 for every four fields. Each pass takes up to 47 more to start and finish.
-The worst case allows for both passes, and for a try of every rule in the leaves.
+take. Passing a cut takes 32, or none by a table. A block of 32 sketches takes 160, and up to 16 to
+see whether it's needed. Trying a rule takes one for its priority and 16 for every four fields. Each
+pass takes up to 47 more to start and finish. The worst case allows for both passes, and for a try of
+every rule in the leaves.
 
 ## Speed
 These are rough times for made-up rules and the default options, on one core of a server with AVX-512.
@@ -68,17 +71,22 @@ With only AVX2, lookups take two or three times as long.
 
 | Rules | Build | Lookup | Plain scan | Edit | Memory | Worst case |
 |-|-:|-:|-:|-:|-:|-:|
-| A firewall's 10,000, 5 fields | 12 ms | 80 ns | 50 µs | 70 µs | 7 KB | 5,224 |
+| A firewall's 10,000, 5 fields | 12 ms | 80 ns | 50 µs | 70 µs | 7 KB | 5,290 |
 | A tariff's 10,000, 4 fields | 11 ms | 45 ns | 8 µs | 50 µs | 10 KB | 772 |
 | 10,000 crossing stripes, 2 fields | 5 ms | 55 ns | 50 µs | 50 µs | 9 KB | 2,148 |
-| 10,000 random boxes, 4 fields | 11 ms | 90 ns | 35 µs | 90 µs | 54 KB | 4,165 |
-| 2,000 that each limit 3 of 12 fields | 5 ms | 90 ns | | 90 µs | 24 KB | 17,067 |
-| 10,000 nested boxes, 3 fields | 0.7 s | 1 µs | 6 µs | 50 ms | all 16 MiB | 243,553 |
+| 10,000 random boxes, 4 fields | 11 ms | 90 ns | 35 µs | 90 µs | 49 KB | 3,641 |
+| 2,000 that each limit 3 of 12 fields | 5 ms | 90 ns | | 90 µs | 22 KB | 17,214 |
+| 10,000 nested boxes, 3 fields | 0.15 s | 1 µs | 6 µs | 50 ms | all 16 MiB | 243,553 |
 
-Thousands of boxes around one center are the hard case. Sketches look at no more than 16 fields, so
-rules that limit many more are slow too: about 2.5 µs a lookup for 2,000 rules on 40 fields. An edit
-takes time in proportion to the classifier's size, and now and then one cuts all the trees afresh, so
-give a large batch of rules to `new`.
+Two kinds of rules are hard:
+- **Rules that are broad in every field,** such as boxes around one center, or thresholds on many
+  fields. Their copies multiply, so even a few hundred can use up the budget for little gain, and make
+  an edit take a tenth of a second or more. A smaller budget is then often faster.
+- **Rules that limit more than 16 fields between them.** Sketches look at only 16, so a lookup may be
+  no faster than a scan: 15 µs for 2,000 rules that each limit one of 40 fields. A leaf size of 8 helps.
+
+An edit takes time in proportion to the classifier's size, and now and then one cuts all the trees
+afresh, so give a large batch of rules to `new`.
 
 To measure: `stet build bench/main.stet -o tmp/bench && tmp/bench 10000 1000000 16777216`.
 bench/ticket.stet is the load that it was tuned on, and has the 2,000 rules on 12 fields.
@@ -107,7 +115,8 @@ are engine/proofs/, engine/shapes.stet and engine/answers.stet. No answer is che
 **Where the proofs stop.**
 - The prices of comparisons were read from the code by hand: 32 for a cut, 160 for a block and so on.
   A change to what one of those functions compares wouldn't be noticed, and nor would a comparison
-  that's added outside them. The same goes for the size of each list's items, in the claim on memory.
+  that's added outside them, unless it reads a rule's ranges. The claim on memory likewise goes by a
+  count, made by hand, of which lists there are and how large their items are.
 - A proof can't see a list's spare room, or how the allocator rounds it. The trees give theirs back
   after every build and edit, and only the call that does so is proved. The lists of the rules keep
   theirs until the trees are next cut afresh, so after an insert they may take twice the room, as a
@@ -115,8 +124,10 @@ are engine/proofs/, engine/shapes.stet and engine/answers.stet. No answer is che
 - Nothing is proved about how long a call takes, or the memory that it needs while it runs.
 
 ## What's only tested
-- That leaves reach the leaf size when memory allows, that broad rules aren't copied everywhere, that
-  hidden rules are discarded, and that sketches rule out most of the others.
+- That leaves reach the leaf size when memory allows, that a rule which is narrow in some field is
+  hardly copied, that hidden rules are discarded, and that sketches rule out most of the others.
+- That a build's work is in proportion to its budget and its rules, going by what it allocates, and
+  that `rebuild` leaves a classifier just like a new one.
 - That `worst_case()` and `memory_used()` aren't overstated, and that the memory which is measured
   through a series of edits is what's stated, apart from spare room and rounding.
 - Which `Problem` a refusal names, and its message.
