@@ -1,25 +1,10 @@
 # Notes
 
 ## Open questions about the spec
-- **Which priority wins?** SPEC.md doesn't say. Here the higher number does, and on a tie, the rule
-  that was given or inserted first.
-- **Does the budget cover the rules themselves?** It can't, if no rule is lost however tight it is.
-  So it covers what the trees add to a plain list of the rules, and a budget of 0 gives a scan with
-  no cuts. A rule's first sketch is charged only as far as packing its ranges hasn't made room for it.
-- **What is one comparison?** Here it's one test of two numbers: an input's value against a cut or
-  against one end of a range, or one rule's place in priority order against another's. Each lane
-  of a vector counts, even one whose result is thrown away.
-- **May a leaf be shorter than the desired size?** Here `leaf_size` is the most that a leaf should
-  hold. A cell that has to be cut is cut into parts of about 28 rules or fewer, where it can be.
-- **How many fields may a rule have?** SPEC.md says "several". Here it's at most 2^24, which keeps the
-  worst case within an Int. One rule of that many takes 256 MiB, and 10 GB to build. Past 16 fields, a
-  lookup may be no faster than a scan. A lower limit would refuse such rules instead.
 - **Should cutting stop before the budget is spent, when it's gaining little?** Here it goes on to the
   leaf size, so rules that are broad in every field are copied for as long as the budget lasts. For
   2,000 on 12 fields, 16 MiB lowered the worst case by 15%, and made lookups 3 times and edits 500 times
   slower than a budget of 0. A limit on copies would prevent that, but leave long leaves and spare memory.
-- **Should the budget cover working memory, and the spare room in the lists of rules?** Here it covers
-  neither. A build may need several times the budget while it runs, and an insert may double those lists.
 
 ## Rules that must always hold
 1. A lookup gives me the same rule as a scan in priority order would, before and after any edits.
@@ -32,6 +17,17 @@
 7. No call on valid input panics or runs forever.
 
 ## Other rules that a user would notice
+- The higher priority wins, and on a tie, the rule that was given or inserted first.
+- The budget covers what the trees add to a plain list of the rules. It leaves out the rules
+  themselves, the spare room in their lists, and working memory. So a budget of 0 gives a scan with no
+  cuts, a build may need several times the budget while it runs, and an insert may double those lists.
+- A comparison is one test of two numbers: an input's value against a cut or against one end of a
+  range, or one rule's place in priority order against another's. Each lane of a vector counts, even
+  one whose result is thrown away. The prices and the sizes of items are read from the code by hand.
+- The leaf size is the most that a leaf should hold, so a shorter leaf is fine. A cell that has to be
+  cut is cut into parts of about 28 rules or fewer, where it can be.
+- A rule may have up to 2^24 fields, which keeps the worst case within an Int. There's no lower limit,
+  though one rule of that many takes 256 MiB, and 10 GB to build.
 - A rule is only discarded as hidden when a single earlier rule covers it: within a cell, one of the
   same tree, or everywhere, one of the 64 broadest before it. At most 256 rules get to hide others
   everywhere. One that's covered by several rules together may still take up room.
