@@ -103,3 +103,27 @@ pub fn inputs_near(edit rng: Rng, rules: [Rule], count: Size) -> List<Int> {
 
   values
 }
+
+// Thresholds on every field, where a rule that asks for more wins. The ids count from 1.
+pub fn tiers(count: Size, field_count: Size) -> List<Rule> {
+  List.filled_by(count, at => {
+    id = at + 1
+    starts = List.filled_by(field_count, field => scrambled(13 * id + field + 1) % 1000)
+    Rule { id, priority: starts.sum(), ranges: starts.map(low => Range(low, Int.max_value())) }
+  })
+}
+
+fn scrambled(number: Int) -> Int {
+  var power = 1
+  for _ in 0..7 { power = power * number % 1_000_003 }
+  power
+}
+
+// Boxes around the origin in three fields, each inside the next. The ids count from 1.
+pub fn shells(count: Size) -> List<Rule> {
+  List.filled_by(count, at => {
+    id = at + 1
+    reaches = List.filled_by(3, field => 10 * id + field + 1)
+    Rule { id, priority: -id, ranges: reaches.map(reach => Range(-reach, reach)) }
+  })
+}

@@ -1,0 +1,64 @@
+// Rules that are broad in every field can use up any budget. Memory over the allowance has to pay.
+import rangecuts { Classifier, Options, Range }
+import ../bench/workloads { shells, tiers }
+
+const mebibyte = 1_048_576
+
+// Looks up the inputs that have one value in every field.
+fn winners(classifier: Classifier, values: [Int]) -> List<Int?> {
+  values.map(value => classifier.lookup(List.filled(classifier.field_count(), value)))
+}
+
+test "the tiers are the owner's" {
+  first = tiers(1, 4)[0]
+  expect first.ranges == [189, 865, 652, 443].map(low => Range(low, Int.max_value()))
+  expect first.id == 1 and first.priority == 2149
+}
+
+test "thresholds on many fields keep within the allowance, whether new or rebuilt" {
+  is_rebuilt = each(false, true)
+  options = if is_rebuilt { Options { memory_budget: 0 } } else { Options {} }
+  var classifier = Classifier.new(12, tiers(2000, 12), options)
+  if is_rebuilt {
+    expect classifier.worst_case() == 120_628
+    classifier.rebuild(Options {})
+  }
+
+  expect classifier.memory_used() <= mebibyte and classifier.options().memory_budget == 16_777_216
+  expect winners(classifier, [999, 800, 700, 0]) == [1710, 173, 484, none]
+}
+
+test "a budget below the allowance still binds" {
+  classifier = Classifier.new(12, tiers(2000, 12), Options { memory_budget: 500_000 })
+  expect classifier.memory_used() <= 500_000
+  expect winners(classifier, [999, 800, 700, 0]) == [1710, 173, 484, none]
+}
+
+test "memory is held back even where it would reach the leaf size" {
+  classifier = Classifier.new(12, tiers(600, 12))
+  expect classifier.memory_used() <= mebibyte and classifier.longest_leaf() > 64
+}
+
+test "nested boxes keep within the allowance" {
+  classifier = Classifier.new(3, shells(10_000))
+  expect classifier.memory_used() <= mebibyte
+  expect classifier.lookup([0, 0, 0]) == 1 and classifier.lookup([25, 0, 0]) == 3
+  expect classifier.lookup([0, 0, 100_003]) == 10_000 and classifier.lookup([100_002, 0, 0]) is none
+}
+
+test "the allowance for many rules is the size of their plain list" {
+  classifier = Classifier.new(12, tiers(6000, 12), Options { memory_budget: 2 * mebibyte })
+  expect mebibyte < classifier.memory_used() <= 6000 * (24 + 16 * 12)
+}
+
+test "memory that pays is spent" {
+  classifier = Classifier.new(4, tiers(2000, 4))
+  expect classifier.memory_used() == 6_181_056 and classifier.longest_leaf() == 64
+  expect classifier.worst_case() == 9448 and winners(classifier, [999, 500]) == [1021, 616]
+}
+
+test "memory within the allowance needn't pay" {
+  classifier = Classifier.new(6, tiers(300, 6))
+  expect classifier.memory_used() == 20_528 and classifier.longest_leaf() == 64
+  expect classifier.worst_case() == 13_792 and winners(classifier, [800]) == [173]
+}
