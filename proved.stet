@@ -96,3 +96,35 @@ pub fn is_same_after_rebuild(edit classifier: Classifier, options: Options, inpu
   classifier.rebuild(options)
   classifier.lookup(input) == before and classifier.lookup_counted(input).id == before
 }
+
+// Whether a classifier keeps within its allowance, or takes a quarter off an uncut one's worst
+// case.
+spec fn is_thrifty(classifier: Classifier, uncut: Classifier) -> Bool {
+  plain_list = classifier.rule_count() * (24 + 16 * classifier.field_count())
+  classifier.memory_used() <= max(1_048_576, plain_list)
+    or 4 * classifier.worst_case() <= 3 * uncut.worst_case()
+}
+
+// Memory is never spent on copies that buy next to nothing, whatever the budget.
+pub fn new_with_and_without_budget(
+  field_count: FieldCount,
+  rules: [Rule],
+  options: Options,
+) -> (Classifier, Classifier) {
+  claim if succeeds { is_thrifty(result.0, result.1) }
+
+  uncut = Classifier.new(field_count, rules, Options { ..options, memory_budget: 0 })
+  (Classifier.new(field_count, rules, options), uncut)
+}
+
+pub fn rebuild_with_and_without_budget(
+  edit classifier: Classifier,
+  options: Options,
+) -> Classifier {
+  claim is_thrifty(classifier, result)
+
+  var uncut = copy classifier
+  uncut.rebuild(Options { ..options, memory_budget: 0 })
+  classifier.rebuild(options)
+  uncut
+}

@@ -37,6 +37,18 @@ pub fn expect_promises(classifier: Classifier, rules: [Rule], inputs: [List<Int>
   }
 }
 
+// What a classifier may take without its memory having to pay.
+pub fn allowance(classifier: Classifier) -> Int {
+  max(1_048_576, classifier.rule_count() * (24 + 16 * classifier.field_count()))
+}
+
+// Whether the worst case is at most three quarters of a new classifier's on a budget of 0.
+pub fn pays(classifier: Classifier) -> Bool {
+  options = Options { ..classifier.options(), memory_budget: 0 }
+  uncut = Classifier.new(classifier.field_count(), classifier.rules(), options)
+  4 * classifier.worst_case() <= 3 * uncut.worst_case()
+}
+
 // In a small world, every range ends at one of `values`, so that rules often touch, tie and hide
 // each other, and every input that's made of those values can be tried.
 pub data World { field_count: Int, values: List<Int> }

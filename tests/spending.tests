@@ -1,6 +1,8 @@
 // Rules that are broad in every field can use up any budget. Memory over the allowance has to pay.
-import rangecuts { Classifier, Options, Range }
+import random { Rng }
+import rangecuts { Classifier, Options, Range, Rule }
 import ../bench/workloads { shells, tiers }
+import ./model { allowance, expect_promises, pays }
 
 const mebibyte = 1_048_576
 
@@ -61,4 +63,46 @@ test "memory within the allowance needn't pay" {
   classifier = Classifier.new(6, tiers(300, 6))
   expect classifier.memory_used() == 20_528 and classifier.longest_leaf() == 64
   expect classifier.worst_case() == 13_792 and winners(classifier, [800]) == [173]
+}
+
+// Each rule holds the origin, and reaches out on one side or both. Ends that take a whole Int leave
+// no room for sketches on a budget of 0.
+fn broad_rules(edit rng: Rng, count: Size, field_count: Size) -> List<Rule> {
+  is_two_sided = rng.chance(0.5)
+  unit = [1, 1 << 50][rng.below(2)]
+  List.filled_by(count, id => {
+    ranges = List.filled_by(field_count, _ => {
+      high = if is_two_sided { rng.below(1000) * unit } else { Int.max_value() }
+      Range(-rng.below(1000) * unit, high)
+    })
+
+    Rule { id, priority: ranges.sum(range => range.low / unit) / 10, ranges }
+  })
+}
+
+// Returns the lowest corners of a few of the rules.
+fn corners(edit rng: Rng, rules: [Rule]) -> List<List<Int>> {
+  rng.sample(rules, 20).map(rule => rule.ranges.map(range => range.low))
+}
+
+type Fields = Int where 3 <= it <= 12
+
+test "broad rules of any kind take over the allowance only if it pays" (
+  fields: Fields,
+  is_rebuilt: Bool,
+  seed: Int,
+) {
+  var rng = random.new(seed)
+  rules = broad_rules(edit rng, rng.between(200, 1000), fields)
+  options = Options {
+    memory_budget: rng.between(mebibyte, 2 * mebibyte),
+    leaf_size: rng.between(16, 64),
+  }
+
+  first_options = if is_rebuilt { Options { memory_budget: 0 } } else { options }
+  var classifier = Classifier.new(fields, rules, first_options)
+  if is_rebuilt { classifier.rebuild(options) }
+  expect classifier.memory_used() <= allowance(classifier) or pays(classifier)
+  expect classifier.options() == options
+  expect_promises(classifier, rules, corners(edit rng, rules))
 }
