@@ -1,10 +1,7 @@
 # Notes
 
 ## Open questions about the spec
-- **Should cutting stop before the budget is spent, when it's gaining little?** Here it goes on to the
-  leaf size, so rules that are broad in every field are copied for as long as the budget lasts. For
-  2,000 on 12 fields, 16 MiB lowered the worst case by 15%, and made lookups 3 times and edits 500 times
-  slower than a budget of 0. A limit on copies would prevent that, but leave long leaves and spare memory.
+None.
 
 ## Rules that must always hold
 1. A lookup gives me the same rule as a scan in priority order would, before and after any edits.
@@ -15,6 +12,10 @@
 5. An edit that's refused changes nothing.
 6. Each rule keeps the ranges, the priority and the place among its ties that I gave it.
 7. No call on valid input panics or runs forever.
+8. A new or rebuilt classifier keeps more than its allowance only if that takes at least a quarter off
+   my worst case. README.md says what the allowance is.
+9. Holding memory back changes no answer and loses no rule, and the stated worst case and my budget
+   still hold.
 
 ## Other rules that a user would notice
 - The higher priority wins, and on a tie, the rule that was given or inserted first.
@@ -44,5 +45,8 @@
   no tree.
 - A rule with a huge end makes every rule's ends take more bytes, which can put the sketches on the
   budget. Once it's removed, that lasts until the trees are next cut afresh.
-- A new classifier, or a `rebuild`, may spend the whole budget on cuts. An edit leaves an eighth of it
-  for the copies that later edits make.
+- A new classifier, or a `rebuild`, may spend the whole budget on cuts if that pays. An edit leaves an
+  eighth of it for the copies that later edits make.
+- Whether memory pays is judged by the trees that the budget gives, and no size in between is tried. If
+  they don't pay, the rules are cut as for a budget of their allowance. That can state a worst case a
+  little above a budget of 0's, as any small budget can.

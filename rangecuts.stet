@@ -78,6 +78,9 @@ pub fn Classifier.new(
   }
 
   claim if succeeds { is_sorting_of(result.listed(), rules) }
+  claim if succeeds {
+    result.compiled.is_fresh_from(RuleTable.new(field_count, rules))
+  }
 
   if rules.size > max_rules { fail :too_many_rules }
 
@@ -172,6 +175,7 @@ pub fn Classifier.rebuild(edit self, options: Options) {
   claim terminates
   claim @options() == options and @field_count() == (old self).field_count()
   claim @listed() == (old self).listed()
+  claim @compiled.is_fresh_from(old @compiled.table)
 
   @compiled.rebuild(options)
 }
@@ -214,7 +218,8 @@ pub fn Classifier.memory_used(self) -> Int {
   @compiled.bytes()
 }
 
-// The most rules in any leaf. It's above the leaf size only if the budget ran out.
+// The most rules in any leaf. It's above the leaf size only if the budget ran out, or if
+// memory was held back because it wouldn't pay.
 pub fn Classifier.longest_leaf(self) -> Int {
   claim terminates
 

@@ -16,6 +16,7 @@ import ./planning { Comparisons, Plan }
 import ./searching { Search, compared }
 import ./shapes { Node }
 import ./sketches
+import ./spending { Spending, exact_allowance, held_to_allowance, uncut_worst_case }
 
 pub type Compiled {
   pub readonly table: RuleTable,
@@ -30,7 +31,7 @@ pub type Compiled {
 
 pub fn Compiled.new(take table: RuleTable, options: Options) -> Compiled {
   claim result.is_settled() and result.table.field_count == old table.field_count
-  claim result.table.rules == old table.rules
+  claim result.table.rules == old table.rules and result.is_fresh_from(old table)
 
   var compiled = Compiled {
     table,
@@ -155,7 +156,7 @@ fn Compiled.is_worn(self) -> Bool {
 }
 
 pub fn Compiled.rebuild(edit self, options: Options) {
-  claim @is_settled()
+  claim @is_settled() and @is_fresh_from(old @table)
   claim @table.rules == old @table.rules and @table.field_count == old @table.field_count
 
   @options = options
@@ -164,7 +165,8 @@ pub fn Compiled.rebuild(edit self, options: Options) {
 
 fn Compiled.cut_afresh(edit self, options: Options) {
   proved require options.memory_budget <= @options.memory_budget
-  claim @is_settled()
+  proved require options.leaf_size == @options.leaf_size
+  claim @is_settled() and @is_fresh_from(old @table)
   claim @table.rules == old @table.rules and @table.field_count == old @table.field_count
 
   // This frees the old trees before the new ones grow.
@@ -173,6 +175,15 @@ fn Compiled.cut_afresh(edit self, options: Options) {
   @groups = Groups.new(@table, options.leaf_size)
   @forest = growing.build(@table, @groups, options)
   @plan = Plan.new(@forest, @table.field_count)
+
+  // Only the finished trees show whether their memory pays, since the last cuts may gain the most.
+  verdict = Spending.of(@bytes(), @plan.worst_case, @table, @groups, options.leaf_size)
+  if verdict is :held_back {
+    @forest = Forest.new(0, Scale.empty(), has_sketches: false)
+    @forest = growing.build(@table, @groups, held_to_allowance(options, @table))
+    @plan = Plan.new(@forest, @table.field_count)
+  }
+
   @worst_case_when_built = @plan.worst_case
   @entries_when_built = u32(@forest.entry_count)
   @edits_since_built = 0
@@ -187,6 +198,19 @@ pub spec fn Compiled.is_settled(self) -> Bool {
     and @plan.routes.size <= @forest.tree_count
     and exact_bytes(@table, @forest.has_sketches, @forest.row_count, @forest.entry_count)
       <= @options.memory_budget
+}
+
+// Holds once a table's trees have been cut afresh: their memory is within the allowance, or pays.
+// The rest says that what it's measured against is what a budget of 0 would give.
+pub spec fn Compiled.is_fresh_from(self, table: RuleTable) -> Bool {
+  uncut = uncut_worst_case(table.trimmed(), @options.leaf_size)
+  (@bytes() <= exact_allowance(@table) or @pays())
+    and uncut_worst_case(@table, @options.leaf_size) == uncut
+    and (@options.memory_budget > 0 or @plan.worst_case == uncut)
+}
+
+pub spec fn Compiled.pays(self) -> Bool {
+  4 * @plan.worst_case <= 3 * uncut_worst_case(@table, @options.leaf_size)
 }
 
 pub spec fn Compiled.held_bytes(self) -> Int {

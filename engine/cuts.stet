@@ -262,9 +262,11 @@ fn even_cut(field: Size, edges: [Int], parts: PartCount) -> Cut? {
 // sizes would favor a cut that trims off empty space and separates nothing.
 pub fn Cut.crowding(self, table: RuleTable, ranks: [Rank]) -> F64 {
   proved require @can_weigh(table, ranks)
+  claim never panics
 
   sample = sample_of(ranks, sample_size)
   sizes = @sizes(table, sample)
+  prove every size in sizes { 0 <= Int(size) * size <= sample_size * sample_size }
   F64(sizes.sum(size => Int(size) * size)) / F64(sizes.sum()) * F64(ranks.size) / F64(sample.size)
 }
 

@@ -17,7 +17,7 @@ pub type Bytes = Int where it >= 0
 pub type LeafSize = Int where it >= 1
 
 // Cutting stops at leaves of leaf_size rules, or sooner if the trees would take more than
-// memory_budget bytes.
+// memory_budget bytes, or more than their allowance for too little gain.
 pub data Options { memory_budget: Bytes = 16 << 20, leaf_size: LeafSize = 64 }
 
 // A budget over 4 GiB is of no more use.
@@ -38,6 +38,11 @@ const bare_leaf_size = 8
 
 pub fn build(table: RuleTable, groups: Groups, options: Options) -> Forest {
   proved require groups.is_for(table)
+
+  // The claims on spending call this function, so they need to know that it returns.
+  claim never panics
+  claim terminates
+
   claim result.tree_count == groups.tree_count() and result.scale.field_count == table.field_count
   claim are_right(result, table.rules, groups.trees)
   claim exact_bytes(table, result.has_sketches, result.row_count, result.entry_count)
@@ -306,7 +311,11 @@ fn cheap_split(table: RuleTable, bud: Bud) -> Split? {
 }
 
 // Parts are joined up to this size, which fits one block and leaves room for a few more rules.
-fn full_leaf(leaf_size: LeafSize) -> Int { min(leaf_size - leaf_size / 4, block_size - 4) }
+fn full_leaf(leaf_size: LeafSize) -> Int {
+  claim 0 <= result <= block_size
+
+  min(leaf_size - leaf_size / 4, block_size - 4)
+}
 
 // A grid is quicker to pass than other cuts, so it's preferred unless it leaves parts that are much
 // more crowded than its rival's.

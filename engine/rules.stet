@@ -172,6 +172,13 @@ pub fn RuleTable.trim(edit self) {
   @ranges.trim()
 }
 
+// This is for claims, which can't call a function that edits.
+pub fn RuleTable.trimmed(self) -> RuleTable {
+  var table = copy self
+  table.trim()
+  table
+}
+
 pub inline fn RuleTable.matches(self, rank: Rank, input: [Int]) -> Bool {
   require input.size == @field_count
   proved require rank < @size()

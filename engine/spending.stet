@@ -1,0 +1,48 @@
+// Decides how much of a budget is worth spending. Rules that are broad in every field can be copied
+// for as long as there's memory, while the worst case hardly falls.
+import ./grouping { Groups }
+import ./growing { Bytes, LeafSize, Options }
+import ./planning { Comparisons, Plan }
+import ./rules { RuleTable }
+
+// What the trees may take without having to pay: a mebibyte, or as much as a plain list of rules.
+fn allowance(table: RuleTable) -> Bytes {
+  max(1 << 20, table.size() * (24 + 16 * table.field_count))
+}
+
+pub fn held_to_allowance(options: Options, table: RuleTable) -> Options {
+  Options { ..options, memory_budget: min(options.memory_budget, allowance(table)) }
+}
+
+// The verdict on trees that were cut as far as the budget goes. Those over the allowance have to
+// pay, by taking a quarter off the worst case, or else smaller ones are cut in their place.
+pub type Spending = within_allowance | paid | held_back
+
+pub fn Spending.of(
+  bytes: Int,
+  worst_case: Comparisons,
+  table: RuleTable,
+  groups: Groups,
+  leaf_size: LeafSize,
+) -> Spending {
+  proved require groups.is_for(table)
+
+  if bytes <= allowance(table) { return :within_allowance }
+  forest = growing.build(table, groups, Options { memory_budget: 0, leaf_size })
+  uncut = Plan.new(forest, table.field_count)
+  if 4 * worst_case <= 3 * uncut.worst_case { :paid } else { :held_back }
+}
+
+// The claims on spending are written in terms of these definitions, which are never compiled.
+
+pub spec fn exact_allowance(table: RuleTable) -> Int {
+  max(1_048_576, table.rules.size * (24 + 16 * table.field_count))
+}
+
+// The worst case that the rules would have on a budget of 0.
+pub spec fn uncut_worst_case(table: RuleTable, leaf_size: LeafSize) -> Int {
+  opaque
+  options = Options { memory_budget: 0, leaf_size }
+  forest = growing.build(table, Groups.new(table, leaf_size), options)
+  Plan.new(forest, table.field_count).worst_case
+}
