@@ -106,3 +106,28 @@ test "broad rules of any kind take over the allowance only if it pays" (
   expect classifier.options() == options
   expect_promises(classifier, rules, corners(edit rng, rules))
 }
+
+test "taking thresholds out and putting them back keeps within twice the allowance" {
+  rules = tiers(2000, 12)
+  var classifier = Classifier.new(12, rules)
+  for rule in rules[..50] {
+    expect classifier.remove(rule.id) == rule and classifier.memory_used() <= 2 * mebibyte
+    classifier.insert(rule)
+    expect classifier.memory_used() <= 2 * mebibyte
+  }
+
+  expect winners(classifier, [800]) == [173]
+  _ = classifier.remove(173)
+  expect winners(classifier, [800]) == [1030]
+}
+
+test "thresholds that are inserted one by one keep within twice the allowance" {
+  set_time_limit(120s)
+  var classifier = Classifier.new(12, [])
+  for rule in tiers(2000, 12) {
+    classifier.insert(rule)
+    expect classifier.memory_used() <= 2 * mebibyte
+  }
+
+  expect winners(classifier, [999, 800, 700, 0]) == [1710, 173, 484, none]
+}
