@@ -131,3 +131,32 @@ test "thresholds that are inserted one by one keep within twice the allowance" {
 
   expect winners(classifier, [999, 800, 700, 0]) == [1710, 173, 484, none]
 }
+
+// Nothing shows when the trees were cut afresh, so any edit whose memory pays may have done that.
+test "edits to broad rules take over twice the allowance only once memory has paid" (
+  fields: Fields,
+  seed: Int,
+) {
+  var rng = random.new(seed)
+  var rules = broad_rules(edit rng, rng.between(100, 400), fields)
+  spares = rules.split_off(rules.size - 4)
+  options = Options { memory_budget: 3 * mebibyte, leaf_size: rng.between(16, 48) }
+  var classifier = Classifier.new(fields, rules, options)
+  var has_paid = classifier.memory_used() > allowance(classifier)
+  for step in 0..2 * spares.size {
+    if step % 2 == 0 {
+      // The early rules are the likeliest to be hiding others.
+      id = classifier.rules()[rng.below(rng.between(1, rules.size))].id
+      _ = classifier.remove(id)
+      rules.retain(rule => rule.id != id)
+    } else {
+      classifier.insert(spares[step / 2])
+      rules.push(spares[step / 2])
+    }
+
+    has_paid = has_paid or (classifier.memory_used() > allowance(classifier) and pays(classifier))
+    expect has_paid or classifier.memory_used() <= 2 * allowance(classifier)
+  }
+
+  expect_promises(classifier, rules, corners(edit rng, rules))
+}

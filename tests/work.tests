@@ -2,7 +2,7 @@
 import random
 import rangecuts { Classifier, Options, Range, Rule }
 import sim
-import ../bench/workloads { Workload }
+import ../bench/workloads { Workload, tiers }
 
 // The bytes that a build asks for, for each that it may keep.
 fn effort(field_count: Int, rules: [Rule], options: Options) -> Int {
@@ -32,4 +32,19 @@ test "a build's work is in proportion to its budget and its rules" (fields: Fiel
 
   options = Options { memory_budget: rng.between(200_000, 300_000), leaf_size: rng.between(8, 64) }
   expect effort(fields, rules, options) <= 12 * fields
+}
+
+// Cutting afresh tries the whole budget first, so edits that often did that would be very slow.
+test "many edits to rules that were held back take less work than two builds" {
+  rules = tiers(600, 12)
+  var classifier = Classifier.new(12, [])
+  building = sim.bytes_allocated(() => { classifier = Classifier.new(12, rules) })
+  editing = sim.bytes_allocated(() => {
+    for rule in rules[..25] {
+      _ = classifier.remove(rule.id)
+      classifier.insert(rule)
+    }
+  })
+
+  expect editing < 2 * building
 }
