@@ -39,10 +39,10 @@ None.
 - With no room for sketches, leaves are cut to 8 rules or fewer, whatever the leaf size.
 - A leaf that an edit brings to 33 rules is cut if that copies few rules, even within the leaf size.
 - An edit regrows only the leaves that its rule reaches. All the trees are cut afresh, within that
-  call, if the edit doesn't fit the budget, if the worst case has grown by more than half since they
-  were cut, if the leaves hold over twice as many entries as then and over two for each rule, if the
-  edits since then outnumber half the rules, or if a removal uncovers more than 64 rules that were in
-  no tree.
+  call, if the edit doesn't fit the budget, or twice the allowance where that's the bound, if the worst
+  case has grown by more than half since they were cut, if the leaves hold over twice as many entries
+  as then and over two for each rule, if the edits since then outnumber half the rules, or if a removal
+  uncovers more than 64 rules that were in no tree.
 - A rule with a huge end makes every rule's ends take more bytes, which can put the sketches on the
   budget. Once it's removed, that lasts until the trees are next cut afresh.
 - A new classifier, or a `rebuild`, may spend the whole budget on cuts if that pays. An edit leaves an
@@ -50,3 +50,6 @@ None.
 - Whether memory pays is judged by the trees that the budget gives, and no size in between is tried. If
   they don't pay, the rules are cut as for a budget of their allowance. That can state a worst case a
   little above a budget of 0's, as any small budget can.
+- That verdict stands until the trees are next cut afresh, whatever edits do to their size or their
+  worst case. Meanwhile, edits cut trees that were held back only up to seven eighths of the allowance.
+  Trees that needed no more than the allowance are still cut to the leaf size.

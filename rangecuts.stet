@@ -9,6 +9,7 @@ import ./engine/compiled { Compiled }
 import ./engine/growing
 import ./engine/rules as rule_table { RuleTable, is_sorting_of, is_well_formed, is_with, max_rules }
 import ./engine/searching
+import ./engine/spending { exact_allowance }
 
 pub type Range = rule_table.Range
 pub type Rule = rule_table.Rule
@@ -144,6 +145,7 @@ pub fn Classifier.insert(edit self, rule: Rule) fails Problem {
   }
 
   claim @options() == (old self).options() and @field_count() == (old self).field_count()
+  claim @compiled.is_thrifty_since(old @compiled.spending)
 
   check_ranges(rule, @field_count())
   if @compiled.table.rank_of(rule.id) is not none { fail :duplicate_id(rule.id) }
@@ -163,6 +165,7 @@ pub fn Classifier.remove(edit self, id: Int) -> Rule? {
   }
 
   claim @options() == (old self).options() and @field_count() == (old self).field_count()
+  claim @compiled.is_thrifty_since(old @compiled.spending)
 
   rank = try @compiled.table.rank_of(id)
   rule = @compiled.table.rule(rank)
@@ -205,10 +208,12 @@ pub fn Classifier.options(self) -> Options { @compiled.options }
 // one, and README.md lists them.
 pub fn Classifier.worst_case(self) -> Int { @compiled.plan.worst_case }
 
-// The bytes that the trees add to a plain list of the rules. It's never more than the budget.
+// The bytes that the trees add to a plain list of the rules. It's never more than the budget, nor
+// than twice the allowance unless the memory paid when the trees were last cut afresh.
 pub fn Classifier.memory_used(self) -> Int {
   claim terminates
   claim 0 <= result <= @options().memory_budget
+  claim @compiled.spending is :paid or result <= 2 * exact_allowance(@compiled.table)
 
   // It leaves nothing out: all the lists together are within this, a plain list of the rules, and
   // a little for the classifier and for each tree.

@@ -8,7 +8,7 @@ import ./forest { Forest, Leaf, exact_bytes, is_renumbered }
 import ./grouping { Groups, buried }
 import ./growing { Options }
 import ./hiding { is_answered }
-import ./patching { is_forest_of, with_headroom }
+import ./patching { Limits, is_forest_of, with_headroom }
 import ./rules {
   Rank, Rule, RuleTable, accepts, is_inside, is_rising, is_well_formed, is_with, max_rules,
 }
@@ -23,6 +23,7 @@ pub type Compiled {
   pub readonly options: Options,
   pub readonly forest: Forest,
   pub readonly plan: Plan = Plan.empty(),
+  pub readonly spending: Spending = :within_allowance,
   groups: Groups,
   worst_case_when_built: Comparisons = 0,
   entries_when_built: u32 = 0,
@@ -46,6 +47,8 @@ pub fn Compiled.new(take table: RuleTable, options: Options) -> Compiled {
 
 pub fn Compiled.bytes(self) -> Int { @forest.bytes(@table) }
 
+fn Compiled.limits(self) -> Limits { @spending.limits(@table, @options) }
+
 // Finds the first rule in priority order that matches.
 pub inline fn Compiled.search(self, input: [Int], is_counted: Bool) -> Search {
   require input.size == @table.field_count
@@ -64,6 +67,7 @@ pub fn Compiled.insert(edit self, rule: Rule) {
   proved require @is_settled()
   proved require is_well_formed(rule.ranges, @table.field_count) and @table.size() < max_rules
   claim @is_settled() and @table.field_count == old @table.field_count
+  claim @is_thrifty_since(old @spending)
   claim is_with(@table.rules, old @table.rules, rule, (old @table).place_for(rule.priority))
 
   rank = @table.insert(rule)
@@ -97,7 +101,7 @@ fn Compiled.place(edit self, ranks: [Rank]) -> Bool {
     tree = @groups.place(@table, rank)
     proof grouping.placed_is_not_lost(before, @groups, @table.rules, ranks, done)
     if tree is none { continue }
-    patching.add(edit @forest, @table, @groups, rank, @options) catch _ { return false }
+    patching.add(edit @forest, @table, @groups, rank, @limits()) catch _ { return false }
   }
 
   true
@@ -109,12 +113,13 @@ const max_uncovered = 64
 pub fn Compiled.remove(edit self, rank: Rank) {
   proved require @is_settled() and rank < @table.size()
   claim @is_settled() and @table.field_count == old @table.field_count
+  claim @is_thrifty_since(old @spending)
   claim @table.rules == (old @table.rules).without(rank)
 
   spec homes = @groups.trees.with_item_at(rank, buried)
   var is_patched = true
   if @groups.tree_of(rank) is not none {
-    patching.drop(edit @forest, @table, @groups, rank, @options) catch _ { is_patched = false }
+    patching.drop(edit @forest, @table, @groups, rank, @limits()) catch _ { is_patched = false }
   } else {
     prove homes == @groups.trees
   }
@@ -134,10 +139,10 @@ pub fn Compiled.remove(edit self, rank: Rank) {
 
 fn Compiled.finish_edit(edit self, is_patched: Bool) {
   proved require (not is_patched or @is_patched([])) and @edits_since_built <= max_rules
-  claim @is_settled()
+  claim @is_settled() and @is_thrifty_since(old @spending)
   claim @table.rules == old @table.rules and @table.field_count == old @table.field_count
 
-  if is_patched and @bytes() <= @options.usable_bytes() {
+  if is_patched and @bytes() <= @limits().most_bytes {
     @edits_since_built += 1
     @plan = Plan.new(@forest, @table.field_count)
     if not @is_worn() { return }
@@ -177,8 +182,8 @@ fn Compiled.cut_afresh(edit self, options: Options) {
   @plan = Plan.new(@forest, @table.field_count)
 
   // Only the finished trees show whether their memory pays, since the last cuts may gain the most.
-  verdict = Spending.of(@bytes(), @plan.worst_case, @table, @groups, options.leaf_size)
-  if verdict is :held_back {
+  @spending = Spending.of(@bytes(), @plan.worst_case, @table, @groups, options.leaf_size)
+  if @spending is :held_back {
     @forest = Forest.new(0, Scale.empty(), has_sketches: false)
     @forest = growing.build(@table, @groups, held_to_allowance(options, @table))
     @plan = Plan.new(@forest, @table.field_count)
@@ -190,7 +195,7 @@ fn Compiled.cut_afresh(edit self, options: Options) {
 }
 
 // Holds between edits: the leaves have the right rules, the plan is for these trees, and they're
-// within the budget.
+// within the budget, and within twice the allowance unless their memory paid.
 pub spec fn Compiled.is_settled(self) -> Bool {
   @is_patched([])
     and @plan.is_for(@forest)
@@ -198,18 +203,25 @@ pub spec fn Compiled.is_settled(self) -> Bool {
     and @plan.routes.size <= @forest.tree_count
     and exact_bytes(@table, @forest.has_sketches, @forest.row_count, @forest.entry_count)
       <= @options.memory_budget
+    and (@spending is :paid or @bytes() <= 2 * exact_allowance(@table))
 }
 
 // Holds once a table's trees have been cut afresh: their memory is within the allowance, or pays.
 // The rest says that what it's measured against is what a budget of 0 would give.
 pub spec fn Compiled.is_fresh_from(self, table: RuleTable) -> Bool {
   uncut = uncut_worst_case(table.trimmed(), @options.leaf_size)
-  (@bytes() <= exact_allowance(@table) or @pays())
+  (@spending is :paid) == (@bytes() > exact_allowance(@table))
+    and (@spending is not :paid or @pays())
     and uncut_worst_case(@table, @options.leaf_size) == uncut
     and (@options.memory_budget > 0 or @plan.worst_case == uncut)
 }
 
-pub spec fn Compiled.pays(self) -> Bool {
+// Holds after an edit: memory that hadn't paid before only counts as paid if it pays now.
+pub spec fn Compiled.is_thrifty_since(self, before: Spending) -> Bool {
+  before is :paid or @spending is not :paid or @pays()
+}
+
+spec fn Compiled.pays(self) -> Bool {
   4 * @plan.worst_case <= 3 * uncut_worst_case(@table, @options.leaf_size)
 }
 

@@ -7,12 +7,15 @@ import ./forest {
   Forest, are_distinct, bytes_for, exact_bytes, leaves_add_up, link_agrees, max_bytes, size_at,
 }
 import ./grouping { Groups, buried }
-import ./growing { Bud, Options, buds_at, entries_in, grow, is_growing }
+import ./growing { Bud, Bytes, Options, buds_at, entries_in, grow, is_growing }
 import ./hiding { is_cuttable, stand_in_for, visible }
 import ./rules { Range, Rank, Rule, RuleTable, is_listing, is_rising, meets }
 import ./shapes { Node }
 
-// The edit's copies of rules don't fit the budget. The forest has to be built again.
+// An edit makes its cuts by these options, and its copies may take the trees up to most_bytes.
+pub data Limits { cutting: Options, most_bytes: Bytes } where most_bytes <= max_bytes
+
+// The edit's copies of rules don't fit its limits. The forest has to be built again.
 pub data OutOfRoom {}
 
 // Once there have been edits, cuts leave an eighth of the budget for the copies that later ones
@@ -22,7 +25,7 @@ pub fn with_headroom(options: Options) -> Options {
 }
 
 // Puts a rule in a tree. The table has it, and the forest's ranks agree with the table's.
-pub fn add(edit forest: Forest, table: RuleTable, groups: Groups, rank: Rank, options: Options)
+pub fn add(edit forest: Forest, table: RuleTable, groups: Groups, rank: Rank, limits: Limits)
     fails OutOfRoom {
   proved require is_forest_of(forest, table, groups)
     and rank < table.size()
@@ -39,11 +42,11 @@ pub fn add(edit forest: Forest, table: RuleTable, groups: Groups, rank: Rank, op
     after: proof_only(groups.trees),
   }
 
-  carry_out(edit forest, table, change, options)
+  carry_out(edit forest, table, change, limits)
 }
 
 // Takes a rule out of its tree, and brings back any that it hid. The table still has the rule.
-pub fn drop(edit forest: Forest, table: RuleTable, groups: Groups, rank: Rank, options: Options)
+pub fn drop(edit forest: Forest, table: RuleTable, groups: Groups, rank: Rank, limits: Limits)
     fails OutOfRoom {
   proved require is_forest_of(forest, table, groups)
     and rank < table.size()
@@ -62,7 +65,7 @@ pub fn drop(edit forest: Forest, table: RuleTable, groups: Groups, rank: Rank, o
     after: proof_only(groups.trees.with_item_at(rank, buried)),
   }
 
-  carry_out(edit forest, table, change, options)
+  carry_out(edit forest, table, change, limits)
 }
 
 pub spec fn is_forest_of(forest: Forest, table: RuleTable, groups: Groups) -> Bool {
@@ -82,23 +85,23 @@ data Change {
   after: ProofOnly<List<u32>>,
 }
 
-fn carry_out(edit forest: Forest, table: RuleTable, change: Change, options: Options)
+fn carry_out(edit forest: Forest, table: RuleTable, change: Change, limits: Limits)
     fails OutOfRoom {
   proved require change.is_for(forest, table) and are_right(forest, table.rules, change.before)
   claim if succeeds { are_right(forest, table.rules, change.after) }
 
-  buds = reopen(forest, table, change, options)
+  buds = reopen(forest, table, change, limits)
   if buds.is_empty() { return }
 
   places = buds.map(bud => bud.place)
   spec before = forest
   forest.clear_leaves(places)
   proof cleared_is_growing(before, forest, table.rules, change.after, buds, places)
-  grow(edit forest, table, change.after, buds, with_headroom(options), is_edit: true)
+  grow(edit forest, table, change.after, buds, limits.cutting, is_edit: true)
 }
 
 // Returns a bud for each leaf that the change alters, with what it should hold.
-fn reopen(forest: Forest, table: RuleTable, change: Change, options: Options) -> List<Bud>
+fn reopen(forest: Forest, table: RuleTable, change: Change, limits: Limits) -> List<Bud>
     fails OutOfRoom {
   proved require change.is_for(forest, table) and are_right(forest, table.rules, change.before)
   claim if succeeds { are_reopened(forest, table.rules, change.after, result) }
@@ -156,9 +159,8 @@ fn reopen(forest: Forest, table: RuleTable, change: Change, options: Options) ->
     prove unopened.sum() >= 0
     entry_count += ranks.size - link.size()
 
-    // Giving up at once keeps the buds from growing far past the budget.
-    if bytes_for(table, forest.has_sketches, forest.row_count, entry_count)
-        > options.usable_bytes() {
+    // Giving up at once keeps the buds from growing far past the limit.
+    if bytes_for(table, forest.has_sketches, forest.row_count, entry_count) > limits.most_bytes {
       fail OutOfRoom {}
     }
 

@@ -2,6 +2,7 @@
 // for as long as there's memory, while the worst case hardly falls.
 import ./grouping { Groups }
 import ./growing { Bytes, LeafSize, Options }
+import ./patching { Limits, with_headroom }
 import ./planning { Comparisons, Plan }
 import ./rules { RuleTable }
 
@@ -31,6 +32,18 @@ pub fn Spending.of(
   forest = growing.build(table, groups, Options { memory_budget: 0, leaf_size })
   uncut = Plan.new(forest, table.field_count)
   if 4 * worst_case <= 3 * uncut.worst_case { :paid } else { :held_back }
+}
+
+// Trees that were held back are cut as if the allowance were their budget. That leaves the rest of
+// their room for the copies that edits make, since running out of it means trying the whole budget
+// again.
+pub fn Spending.limits(self, table: RuleTable, options: Options) -> Limits {
+  cutting = if self is :held_back { held_to_allowance(options, table) } else { options }
+  budget = options.usable_bytes()
+  Limits {
+    cutting: with_headroom(cutting),
+    most_bytes: if self is :paid { budget } else { min(budget, 2 * allowance(table)) },
+  }
 }
 
 // The claims on spending are written in terms of these definitions, which are never compiled.

@@ -160,3 +160,16 @@ test "edits to broad rules take over twice the allowance only once memory has pa
 
   expect_promises(classifier, rules, corners(edit rng, rules))
 }
+
+// Cutting afresh, or holding any memory back, would change these sizes.
+test "edits go on cutting to the leaf size where memory paid, or didn't have to" {
+  (count, fields, bytes) = each((2000, 4, 6_209_136), (300, 6, 43_888))
+  rules = tiers(count, fields)
+  var classifier = Classifier.new(fields, rules)
+  for rule in rules[..50] {
+    _ = classifier.remove(rule.id)
+    classifier.insert(rule)
+  }
+
+  expect classifier.memory_used() == bytes and classifier.longest_leaf() == 64
+}
