@@ -56,8 +56,22 @@ a plain list of the rules, which takes 24 bytes a rule and 16 for each field:
   and a copy takes 4 bytes.
 
 So any rules fit any budget, and 0 gives a scan with no cuts. A classifier also has 2 to 4 KB of its
-own and 320 bytes for each tree. The budget doesn't cover working memory: a build or an edit that spends
-all 16 MiB needs 50 to 90 MB while it runs.
+own and 320 bytes for each tree. The budget doesn't cover working memory: a build or an edit that tries
+all 16 MiB needs 50 to 90 MB while it runs, even if it then keeps just the allowance.
+
+**Memory has to pay.** A budget is the most that you can spare, and it isn't spent on copies that buy
+next to nothing. A classifier's *allowance* is 1 MiB, or the size of a plain list of its rules if that's
+larger. After `new` or `rebuild`, `memory_used()` is over the allowance only if the memory *pays*:
+`worst_case()` is then at most three quarters of what it would be on a budget of 0, with the same leaf
+size. Trees that wouldn't pay are *held back*, which means that they're cut again within the allowance.
+That's no failure, `options()` still returns what you gave, and a budget below the allowance still binds.
+
+The same test is made whenever an edit cuts all the trees afresh. Between those times, edits never take
+a classifier that was within its allowance to more than twice the allowance for the rules that it then
+holds. One whose memory paid is bound only by its budget.
+
+So a `longest_leaf()` over the leaf size means either that the budget ran out, or that memory was held
+back. In the second case most of the budget may be unspent, even if it could have reached the leaf size.
 
 **Comparisons.** Each lane of a vector counts as one, so the counts are high for the time that they
 take. Passing a cut takes 32, or none by a table. A block of 32 sketches takes 160, and up to 16 to
@@ -76,12 +90,15 @@ With only AVX2, lookups take two or three times as long.
 | 10,000 crossing stripes, 2 fields | 5 ms | 55 ns | 50 µs | 50 µs | 9 KB | 2,148 |
 | 10,000 random boxes, 4 fields | 11 ms | 90 ns | 35 µs | 90 µs | 49 KB | 3,641 |
 | 2,000 that each limit 3 of 12 fields | 5 ms | 90 ns | | 90 µs | 22 KB | 17,214 |
-| 10,000 nested boxes, 3 fields | 0.15 s | 1 µs | 6 µs | 50 ms | all 16 MiB | 243,553 |
+| 10,000 nested boxes, 3 fields | 0.2 s | 1.2 µs | 6 µs | 12 ms | 1 MiB, held back | 275,592 |
+| 2,000 thresholds on 12 fields | 0.7 s | 0.9 µs | | 2 ms | 1 MiB, held back | 120,584 |
+| 2,000 thresholds on 4 fields | 0.25 s | 0.2 µs | | 10 ms | 6.2 MB, which pays | 9,448 |
 
 Two kinds of rules are hard:
 - **Rules that are broad in every field,** such as boxes around one center, or thresholds on many
-  fields. Their copies multiply, so even a few hundred can use up the budget for little gain, and make
-  an edit take a tenth of a second or more. A smaller budget is then often faster.
+  fields. Their copies multiply, so they're often held back. Finding that out takes a build on the
+  whole budget, each time that the trees are cut afresh. So a smaller budget still builds them sooner:
+  the thresholds on 12 fields take 6 ms on a budget of 0.
 - **Rules that limit more than 16 fields between them.** Sketches look at only 16, so a lookup may be
   no faster than a scan: 15 µs for 2,000 rules that each limit one of 40 fields. A leaf size of 8 helps.
 
@@ -89,7 +106,8 @@ An edit takes time in proportion to the classifier's size, and now and then one 
 afresh, so give a large batch of rules to `new`.
 
 To measure: `stet build bench/main.stet -o tmp/bench && tmp/bench 10000 1000000 16777216`.
-bench/ticket.stet is the load that it was tuned on, and has the 2,000 rules on 12 fields.
+bench/ticket.stet is the load that it was tuned on, and has the 2,000 that each limit 3 of 12 fields.
+The thresholds are `tiers` in bench/workloads.stet.
 
 ## What's proved
 These hold for a new classifier and after any series of edits, for every budget and leaf size.
@@ -101,6 +119,9 @@ These hold for a new classifier and after any series of edits, for every budget 
 - **`memory_used()` is never more than the budget, and leaves nothing out.** All that the classifier's
   lists hold comes to no more than that, a plain list of the rules, 2 KB, and 320 bytes for each tree.
   Edits leave behind no entry that isn't in a leaf.
+- **Memory over the allowance pays.** After `new` or `rebuild`, a classifier is within its allowance, or
+  its worst case is at most three quarters of what the same call gives on a budget of 0. Edits take it
+  to more than twice its allowance only if its memory paid then, or after some edit since.
 - **Each rule is kept just as it was given.** `new` accepts exactly the valid lists of rules, and puts
   them in priority order, with ties as they came. `insert` accepts exactly the valid rules, and adds
   just that one, after its ties. `remove` takes out and returns just the one. `rebuild` changes no
@@ -108,9 +129,10 @@ These hold for a new classifier and after any series of edits, for every budget 
 - **No call panics or runs forever,** if its arguments fit their types and an input has one value for
   each field. It may still run out of memory.
 
-The claims are in rangecuts.stet, and proved.stet says the first and fourth again from a caller's side.
-The engine's `ProofOnly` fields and its `spec`, `proof` and `invariant` lines aren't compiled, and nor
-are engine/proofs/, engine/shapes.stet and engine/answers.stet. No answer is checked at run time.
+The claims are in rangecuts.stet, and proved.stet says the first, the fifth and the start of the fourth
+again from a caller's side. The engine's `ProofOnly` fields and its `spec`, `proof` and `invariant`
+lines aren't compiled, and nor are engine/proofs/, engine/shapes.stet and engine/answers.stet. No answer
+is checked at run time.
 
 **Where the proofs stop.**
 - The prices of comparisons were read from the code by hand: 32 for a cut, 160 for a block and so on.
@@ -124,10 +146,14 @@ are engine/proofs/, engine/shapes.stet and engine/answers.stet. No answer is che
 - Nothing is proved about how long a call takes, or the memory that it needs while it runs.
 
 ## What's only tested
-- That leaves reach the leaf size when memory allows, that a rule which is narrow in some field is
-  hardly copied, that hidden rules are discarded, and that sketches rule out most of the others.
+- That memory which pays, or is within the allowance, isn't held back, and that edits to rules which
+  were held back seldom cut them afresh.
+- That leaves reach the leaf size when memory allows and isn't held back, that a rule which is narrow in
+  some field is hardly copied, that hidden rules are discarded, and that sketches rule out most of the
+  others.
 - That a build's work is in proportion to its budget and its rules, going by what it allocates, and
-  that `rebuild` leaves a classifier just like a new one.
+  that `rebuild` leaves a classifier just like a new one. So for a rebuilt or edited one, it's only
+  tested that the worst case on a budget of 0 is the one that `new` would state.
 - That `worst_case()` and `memory_used()` aren't overstated, and that the memory which is measured
   through a series of edits is what's stated, apart from spare room and rounding.
 - Which `Problem` a refusal names, and its message.

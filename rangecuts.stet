@@ -79,6 +79,8 @@ pub fn Classifier.new(
   }
 
   claim if succeeds { is_sorting_of(result.listed(), rules) }
+
+  // Its memory is within the allowance, or pays.
   claim if succeeds {
     result.compiled.is_fresh_from(RuleTable.new(field_count, rules))
   }
@@ -178,7 +180,7 @@ pub fn Classifier.rebuild(edit self, options: Options) {
   claim terminates
   claim @options() == options and @field_count() == (old self).field_count()
   claim @listed() == (old self).listed()
-  claim @compiled.is_fresh_from(old @compiled.table)
+  claim @compiled.is_fresh_from(old @compiled.table)  // Its memory is allowed, or pays.
 
   @compiled.rebuild(options)
 }
