@@ -1,24 +1,37 @@
 # Notes
 
 ## Open questions about the spec
-None.
+1. Programs that use the package have to work without an edit, but a returned `Rule` has to carry its
+   lists, so it has a new member, `fields`. Stet refuses a pattern that leaves a member out, so one
+   that takes a whole rule apart, as `Rule { id, priority, ranges } = rule` does, needs a `..` added.
+   Is that acceptable? Building a rule and reading its members are as they were.
+2. Should a field that accepts no value have a `Problem` of its own? A new case would stop every
+   complete `match` on a `Problem` from compiling. So it's an `empty_range`, whose message now ends
+   with "or accepts no value there".
 
 ## Rules that must always hold
-1. A lookup gives me the same rule as a scan in priority order would, before and after any edits.
-2. No lookup takes more comparisons than the worst case that the classifier states at the time.
+1. A lookup gives me the same rule as a scan in priority order would, by the values that I listed, on
+   any budget, and before and after any edits.
+2. No lookup takes more comparisons than the worst case that the classifier states at the time,
+   counting those in lists.
 3. The trees never keep more memory than my budget.
 4. None of my rules is lost. A tight budget only makes leaves longer, and a hidden rule comes back
    when I remove the one that hid it.
 5. An edit that's refused changes nothing.
-6. Each rule keeps the ranges, the priority and the place among its ties that I gave it.
+6. Each rule keeps the values, the priority and the place among its ties that I gave it.
 7. No call on valid input panics or runs forever.
 8. A new or rebuilt classifier keeps more than its allowance only if that takes at least a quarter off
    my worst case. README.md says what the allowance is.
 9. Holding memory back changes no answer and loses no rule, and the stated worst case and my budget
    still hold.
+10. Lists never multiply: a classifier keeps no more than a plain list of the rules, my budget, and
+    the small amounts of its own that README.md gives.
 
 ## Other rules that a user would notice
 - The higher priority wins, and on a tie, the rule that was given or inserted first.
+- A rule gives either `ranges` or `fields`. One that gives both is refused as a `wrong_field_count`.
+- The time and working memory of a build or an edit go by the sum of a rule's list lengths, and never
+  by their product.
 - The budget covers what the trees add to a plain list of the rules. It leaves out the rules
   themselves, the spare room in their lists, and working memory. So a budget of 0 gives a scan with no
   cuts, a build may need several times the budget while it runs, and an insert may double those lists.
