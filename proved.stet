@@ -1,11 +1,20 @@
 // What must never happen to a caller, said of the rules as they gave them. The classifier's own
 // claims go by its list in priority order, and these don't rely on that being the right order.
-import ./engine/rules as rule_table { is_inside, is_sorting_by }
-import ./rangecuts { Classifier, FieldCount, Options, Rule }
+import ./engine/rules as rule_table { is_sorting_by }
+import ./rangecuts { Classifier, Field, FieldCount, Options, Rule }
 
 spec fn holds(rule: Rule, input: [Int]) -> Bool {
-  rule.ranges.size == input.size
-    and every field, range in rule.ranges { range.low <= input[field] <= range.high }
+  max(rule.ranges.size, rule.fields.size) == input.size
+    and (every at, range in rule.ranges { range.low <= input[at] <= range.high })
+    and every at, field in rule.fields { admits(field, input[at]) }
+}
+
+spec fn admits(field: Field, value: Int) -> Bool {
+  match field {
+    :range(range) => range.low <= value <= range.high
+    :one_of(ranges) => any range in ranges { range.low <= value <= range.high }
+    :all_but(ranges) => every range in ranges { value < range.low or range.high < value }
+  }
 }
 
 // Whether a rule holds the input, and no other that does has a higher priority, or the same one
@@ -36,10 +45,10 @@ pub fn look_up_in_new(
 
   classifier = Classifier.new(field_count, rules, options)
   spec listed = classifier.listed()
-  proof if listed.find_where(rule => is_inside(input, rule.ranges)) is some(rank) {
+  proof if listed.find_where(rule => rule.holds(input)) is some(rank) {
     prove every order: List<Int> {
       if is_sorting_by(order, listed, rules) {
-        listed[rank] == rules[order[rank]] and wins(rules, order[rank], input)
+        listed[rank].id == rules[order[rank]].id and wins(rules, order[rank], input)
       }
     } by {
       first_in_order_wins(order, listed, rules, rank, input)
@@ -51,7 +60,7 @@ pub fn look_up_in_new(
 
 proof fn first_in_order_wins(order: [Int], listed: [Rule], rules: [Rule], rank: Int, input: [Int]) {
   require is_sorting_by(order, listed, rules)
-  require listed.find_where(rule => is_inside(input, rule.ranges)) == some(rank)
+  require listed.find_where(rule => rule.holds(input)) == some(rank)
   claim wins(rules, order[rank], input)
 }
 
@@ -100,7 +109,7 @@ pub fn is_same_after_rebuild(edit classifier: Classifier, options: Options, inpu
 // Whether a classifier keeps within its allowance, or takes a quarter off an uncut one's worst
 // case.
 spec fn is_thrifty(classifier: Classifier, uncut: Classifier) -> Bool {
-  plain_list = classifier.rule_count() * (24 + 16 * classifier.field_count())
+  plain_list = rule_table.exact_plain_bytes(classifier.listed())
   classifier.memory_used() <= max(1_048_576, plain_list)
     or 4 * classifier.worst_case() <= 3 * uncut.worst_case()
 }

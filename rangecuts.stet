@@ -1,24 +1,30 @@
-// Finds the rule of highest priority that matches an input, where each rule is a range on each of
-// several integer fields. The rules are compiled into a few shallow trees of cuts.
+// Finds the rule of highest priority that matches an input, where each rule has a range or a list
+// of ranges on each of several integer fields. The rules are compiled into a few shallow trees of
+// cuts.
 
 pub module
 
 must not panic
 
 import ./engine/compiled { Compiled }
+import ./engine/fields
 import ./engine/growing
-import ./engine/rules as rule_table { RuleTable, is_sorting_of, is_well_formed, is_with, max_rules }
+import ./engine/rules as rule_table {
+  RuleTable, exact_plain_bytes, is_kept_as, is_sorting_of, is_with, max_rules,
+}
 import ./engine/searching
 import ./engine/spending { exact_allowance }
 
 pub type Range = rule_table.Range
+pub type Field = fields.Field
 pub type Rule = rule_table.Rule
 pub type FieldCount = rule_table.FieldCount
 pub type Options = growing.Options
 pub type Bytes = growing.Bytes
 pub type LeafSize = growing.LeafSize
 
-// Why a rule was refused.
+// Why a rule was refused. A field that accepts no value is an empty_range too, since a new case
+// would break the callers that match on them all.
 pub type Problem =
   | wrong_field_count(id: Int)
   | empty_range(id: Int, field: Int)
@@ -29,8 +35,7 @@ Problem is Shown {
   fn text(self) -> Text {
     match self {
       :wrong_field_count(id) => "rule {id} doesn't have exactly one range for each field"
-      :empty_range(id, field) =>
-        "rule {id} has a range that ends before it starts, in field {field}"
+      :empty_range(id, field) => "rule {id} has a range that ends before it starts, in field {field}, or accepts no value there"
       :duplicate_id(id) => "there's already a rule {id}"
       :too_many_rules => "a classifier holds at most {max_rules} rules"
     }
@@ -42,12 +47,12 @@ pub data CountedLookup { id: Int?, comparisons: Int }
 pub type Classifier { compiled: Compiled }
   claim @compiled.is_settled() and have_distinct_ids(@compiled.table.rules)
 
-// The rules in priority order, each just as it was given. The claims are written in terms of this.
+// The rules in priority order, each as it's read back. The claims are written in terms of this.
 pub spec fn Classifier.listed(self) -> [Rule] { @compiled.table.rules }
 
-// The id of the first of some rules whose ranges hold an input.
+// The id of the first of some rules whose fields accept an input.
 pub spec fn scan(rules: [Rule], input: [Int]) -> Int? {
-  rules.find_where(rule => rule_table.is_inside(input, rule.ranges)).map(rank => rules[rank].id)
+  rules.find_where(rule => rule.holds(input)).map(rank => rules[rank].id)
 }
 
 pub spec fn has_id(rules: [Rule], id: Int) -> Bool {
@@ -57,7 +62,7 @@ pub spec fn has_id(rules: [Rule], id: Int) -> Bool {
 pub spec fn are_acceptable(rules: [Rule], field_count: Int) -> Bool {
   rules.size <= max_rules
     and have_distinct_ids(rules)
-    and every rule in rules { is_well_formed(rule.ranges, field_count) }
+    and every rule in rules { rule.is_valid(field_count) }
 }
 
 pub spec fn have_distinct_ids(rules: [Rule]) -> Bool {
@@ -66,7 +71,7 @@ pub spec fn have_distinct_ids(rules: [Rule]) -> Bool {
   }
 }
 
-// Compiles rules that each have field_count ranges. They can be in any order of priority.
+// Compiles rules that each have field_count fields. They can be in any order of priority.
 pub fn Classifier.new(
   field_count: FieldCount,
   rules: [Rule],
@@ -92,17 +97,22 @@ pub fn Classifier.new(
     invariant are_acceptable(rules[..done], field_count)
     invariant every id: Int { ids.has(id) == has_id(rules[..done], id) }
 
-    check_ranges(rule, field_count)
+    check_fields(rule, field_count)
     if not ids.add(rule.id) { fail :duplicate_id(rule.id) }
   }
 
   Classifier { compiled: Compiled.new(RuleTable.new(field_count, rules), options) }
 }
 
-fn check_ranges(rule: Rule, field_count: FieldCount) fails Problem {
-  claim succeeds == is_well_formed(rule.ranges, field_count)
+fn check_fields(rule: Rule, field_count: FieldCount) fails Problem {
+  claim succeeds == rule.is_valid(field_count)
 
-  if rule.ranges.size != field_count { fail :wrong_field_count(rule.id) }
+  sizes = (rule.ranges.size, rule.fields.size)
+  if sizes != (field_count, 0) and sizes != (0, field_count) { fail :wrong_field_count(rule.id) }
+  if rule.fields.find_where(field => not field.is_acceptable()) is some(field) {
+    fail :empty_range(rule.id, field)
+  }
+
   if rule.ranges.find_where(range => range.low > range.high) is some(field) {
     fail :empty_range(rule.id, field)
   }
@@ -115,6 +125,7 @@ pub simd fn Classifier.lookup(self, input: [Int]) -> Int? {
   claim result == scan(@listed(), input)
   claim if succeeds { searching.compared(input.size) <= @worst_case() }
   claim never uses RuleTable.range  // A scan that read the rules this way wouldn't be counted.
+  claim never uses RuleTable.list
 
   @compiled.table.ids[try @compiled.search(input, is_counted: false).rank]
 }
@@ -126,6 +137,7 @@ pub simd fn Classifier.lookup_counted(self, input: [Int]) -> CountedLookup {
   claim result.id == scan(@listed(), input)
   claim result.comparisons == searching.compared(input.size) and result.comparisons <= @worst_case()
   claim never uses RuleTable.range
+  claim never uses RuleTable.list
 
   search = @compiled.search(input, is_counted: true)
   id = search.rank.map(rank => @compiled.table.ids[rank])
@@ -137,11 +149,11 @@ pub fn Classifier.insert(edit self, rule: Rule) fails Problem {
   spec before = (old self).listed()
   claim terminates
   claim succeeds
-    == (is_well_formed(rule.ranges, @field_count())
-      and not has_id(before, rule.id)
-      and before.size < max_rules)
+    == (rule.is_valid(@field_count()) and not has_id(before, rule.id) and before.size < max_rules)
   claim if succeeds {
-    any rank in 0..=before.size { is_with(@listed(), before, rule, rank) }
+    any rank, kept in @listed() {
+      is_kept_as(kept, rule) and is_with(@listed(), before, kept, rank)
+    }
   } else {
     identical(self, old self)
   }
@@ -149,11 +161,11 @@ pub fn Classifier.insert(edit self, rule: Rule) fails Problem {
   claim @options() == (old self).options() and @field_count() == (old self).field_count()
   claim @compiled.is_thrifty_since(old @compiled.spending)
 
-  check_ranges(rule, @field_count())
+  check_fields(rule, @field_count())
   if @compiled.table.rank_of(rule.id) is not none { fail :duplicate_id(rule.id) }
   if @rule_count() >= max_rules { fail :too_many_rules }
 
-  @compiled.insert(rule)
+  @compiled.insert(rule_table.tidied(rule))
 }
 
 // Removes a rule and returns it, or returns none if no rule has that id.
@@ -219,8 +231,7 @@ pub fn Classifier.memory_used(self) -> Int {
 
   // It leaves nothing out: all the lists together are within this, a plain list of the rules, and
   // a little for the classifier and for each tree.
-  claim @compiled.held_bytes()
-    <= result + @rule_count() * (24 + 16 * @field_count()) + 2048 + 320 * @tree_count()
+  claim @compiled.held_bytes() <= result + exact_plain_bytes(@listed()) + 2048 + 320 * @tree_count()
 
   @compiled.bytes()
 }

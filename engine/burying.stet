@@ -33,7 +33,7 @@ pub fn Covers.new(table: RuleTable) -> (Covers, List<Rank>) {
     invariant every done in 0..number { kept.has(u32(done)) or covers.has_cover(table.rules, done) }
     invariant every each in broadest {
       each.rank < number
-        and each.ranges == table.rules[each.rank].ranges
+        and each.ranges == table.rules[each.rank].box()
         and (not each.is_used or covers.ranks.has(each.rank))
     }
 
@@ -48,6 +48,7 @@ pub fn Covers.new(table: RuleTable) -> (Covers, List<Rank>) {
     }
 
     kept.push(rank)
+    if table.has_lists(rank) { continue }  // It doesn't fill its box.
     breadth = ranges.sum(range => (F64(range.high) - F64(range.low) + 1.0).ln())
     at = broadest.partition_point(each => each.breadth >= breadth)
     if at < max_candidates { broadest.insert(at, Candidate { rank, ranges, breadth }) }
@@ -102,6 +103,6 @@ pub fn contains(outer: [Range], inner: [Range]) -> Bool {
 // Whether a rule is wholly inside an earlier one of the covers.
 pub spec fn Covers.has_cover(self, rules: [Rule], rank: Int) -> Bool {
   0 <= rank < rules.size and any cover in @ranks {
-    cover < rank and encloses(rules[cover].ranges, rules[rank].ranges)
+    cover < rank and encloses(rules[cover].box(), rules[rank].box())
   }
 }

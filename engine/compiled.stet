@@ -9,9 +9,7 @@ import ./grouping { Groups, buried }
 import ./growing { Options }
 import ./hiding { is_answered }
 import ./patching { Limits, is_forest_of, with_headroom }
-import ./rules {
-  Rank, Rule, RuleTable, accepts, is_inside, is_rising, is_well_formed, is_with, max_rules,
-}
+import ./rules { Rank, Rule, RuleTable, accepts, is_inside, is_rising, is_with, max_rules }
 import ./planning { Comparisons, Plan }
 import ./searching { Search, compared }
 import ./shapes { Node }
@@ -53,7 +51,7 @@ fn Compiled.limits(self) -> Limits { @spending.limits(@table, @options) }
 pub inline fn Compiled.search(self, input: [Int], is_counted: Bool) -> Search {
   require input.size == @table.field_count
   proved require @is_settled()
-  spec first = @table.rules.find_where(rule => is_inside(input, rule.ranges))
+  spec first = @table.rules.find_where(rule => rule.holds(input))
   claim if result.rank is some(rank) { first == some(Int(rank)) } else { first is none }
   claim if succeeds { compared(input.size) <= @plan.worst_case }
   claim if is_counted { result.comparisons == compared(input.size) }
@@ -65,7 +63,7 @@ pub inline fn Compiled.search(self, input: [Int], is_counted: Bool) -> Search {
 
 pub fn Compiled.insert(edit self, rule: Rule) {
   proved require @is_settled()
-  proved require is_well_formed(rule.ranges, @table.field_count) and @table.size() < max_rules
+  proved require rule.is_tidy(@table.field_count) and @table.size() < max_rules
   claim @is_settled() and @table.field_count == old @table.field_count
   claim @is_thrifty_since(old @spending)
   claim is_with(@table.rules, old @table.rules, rule, (old @table).place_for(rule.priority))
@@ -144,7 +142,7 @@ fn Compiled.finish_edit(edit self, is_patched: Bool) {
 
   if is_patched and @bytes() <= @limits().most_bytes {
     @edits_since_built += 1
-    @plan = Plan.new(@forest, @table.field_count)
+    @plan = Plan.new(@forest, @table)
     if not @is_worn() { return }
   }
 
@@ -155,7 +153,7 @@ fn Compiled.finish_edit(edit self, is_patched: Bool) {
 // come in order, or are narrow only in fields that have no tree. So they're chosen again once the
 // worst case has grown by half, the leaves hold twice as much, or half the rules may have changed.
 fn Compiled.is_worn(self) -> Bool {
-  2 * @plan.worst_case > 3 * @worst_case_when_built
+  2 * i128(@plan.worst_case) > 3 * i128(@worst_case_when_built)
     or @forest.entry_count > 2 * max(Int(@entries_when_built), @table.size())
     or 2 * @edits_since_built > @table.size()
 }
@@ -179,14 +177,14 @@ fn Compiled.cut_afresh(edit self, options: Options) {
   @table.trim()
   @groups = Groups.new(@table, options.leaf_size)
   @forest = growing.build(@table, @groups, options)
-  @plan = Plan.new(@forest, @table.field_count)
+  @plan = Plan.new(@forest, @table)
 
   // Only the finished trees show whether their memory pays, since the last cuts may gain the most.
   @spending = Spending.of(@bytes(), @plan.worst_case, @table, @groups, options.leaf_size)
   if @spending is :held_back {
     @forest = Forest.new(0, Scale.empty(), has_sketches: false)
     @forest = growing.build(@table, @groups, held_to_allowance(options, @table))
-    @plan = Plan.new(@forest, @table.field_count)
+    @plan = Plan.new(@forest, @table)
   }
 
   @worst_case_when_built = @plan.worst_case
@@ -198,7 +196,7 @@ fn Compiled.cut_afresh(edit self, options: Options) {
 // within the budget, and within twice the allowance unless their memory paid.
 pub spec fn Compiled.is_settled(self) -> Bool {
   @is_patched([])
-    and @plan.is_for(@forest)
+    and @plan.is_for(@forest, @table.price())
     and @edits_since_built <= max_rules
     and @plan.routes.size <= @forest.tree_count
     and exact_bytes(@table, @forest.has_sketches, @forest.row_count, @forest.entry_count)

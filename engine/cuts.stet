@@ -176,14 +176,14 @@ pub fn best_cut(table: RuleTable, cell: [Range], ranks: [Rank], parts: PartCount
   proved require cell.size == table.field_count and is_listing(table.rules, cell, ranks)
   proved require ranks.size <= max_rules
   claim if result is some(cut) { cut.divides(cell) and cut.part_count() <= parts }
-  claim if ranks.size > 0 and has_edge_in(table.rules[ranks[0]].ranges, cell) { result is not none }
+  claim if ranks.size > 0 and has_edge_in(table.rules[ranks[0]].box(), cell) { result is not none }
 
   sample = sample_of(ranks, sample_size)
   var cuts = List<Cut>()
   for field, extent in cell {
     invariant every cut in cuts { cut.divides(cell) and cut.part_count() <= parts }
     invariant if ranks.size > 0 and cuts.is_empty() {
-      every done in 0..field { not is_edged(table.rules[ranks[0]].ranges[done], cell[done]) }
+      every done in 0..field { not is_edged(table.rules[ranks[0]].box()[done], cell[done]) }
     }
 
     cuts.push(even_cut(field, edges_inside(table, sample, field, extent), parts) else continue)
@@ -211,14 +211,14 @@ pub fn sample_of(ranks: [Rank], most: Int) -> List<Rank> {
 // Returns, in order, each value after which one of the rules starts or stops within the extent.
 pub fn edges_inside(table: RuleTable, ranks: [Rank], field: Size, extent: Range) -> List<Int> {
   proved require field < table.field_count and table.has_ranks(ranks)
-  spec is_met = every rank in ranks { overlap(table.rules[rank].ranges[field], extent) }
+  spec is_met = every rank in ranks { overlap(table.rules[rank].box()[field], extent) }
   claim result.is_sorted() and result.size <= 2 * ranks.size
   claim every edge in result { edge < Int.max_value() }
   claim if is_met {
     every edge in result { extent.low <= edge < extent.high }
   }
 
-  claim if ranks.size > 0 and is_edged(table.rules[ranks[0]].ranges[field], extent) {
+  claim if ranks.size > 0 and is_edged(table.rules[ranks[0]].box()[field], extent) {
     result.size > 0
   }
 
@@ -325,7 +325,7 @@ pub spec fn Cut.reaches(self, box: [Range], part: Int) -> Bool {
 
 pub spec fn Cut.reaching(self, rules: [Rule], ranks: [Rank], part: Int) -> [Rank] {
   opaque
-  ranks.filter(rank => rank < rules.size and @reaches(rules[rank].ranges, part))
+  ranks.filter(rank => rank < rules.size and @reaches(rules[rank].box(), part))
 }
 
 pub spec fn overlap(a: Range, b: Range) -> Bool { a.low <= b.high and b.low <= a.high }

@@ -31,6 +31,18 @@ pub fn Field.tidied(self) -> Field {
   if list.size == 1 { :range(list[0]) } else { :one_of(list) }
 }
 
+// The least range that holds all of a tidy field's values.
+pub fn Field.hull(self) -> Range {
+  proved require @is_tidy()
+  claim result == @exact_hull()
+
+  match self {
+    :range(range) => range
+    :one_of(list) => Range(list[0].low, list[list.size - 1].high)
+    :all_but(_) => never
+  }
+}
+
 fn merged(ranges: [Range]) -> List<Range> {
   proved require are_forward(ranges)
   claim are_spaced(result)
@@ -64,7 +76,9 @@ fn gaps_around(list: [Range]) -> List<Range> {
   for done, range in list {
     invariant low == if done == 0 { Int.min_value() } else { list[done - 1].high + 1 }
     invariant are_spaced(gaps) and every gap in gaps { gap.high + 1 < low }
-    invariant every value: Int { value >= low or has_value(gaps, value) != has_value(list, value) }
+    invariant every value: Int {
+      value >= low or has_value(gaps, value) != has_value(list, value)
+    }
 
     if range.low > low { gaps.push(Range(low, range.low - 1)) }
     if range.high == Int.max_value() { return gaps }
@@ -82,6 +96,19 @@ pub spec fn Field.accepts(self, value: Int) -> Bool {
     :range(range) => range.low <= value <= range.high
     :one_of(ranges) => has_value(ranges, value)
     :all_but(ranges) => not has_value(ranges, value)
+  }
+}
+
+// A tidy field's list, which is empty for an ordinary one.
+pub spec fn Field.list(self) -> List<Range> {
+  if self is :one_of(list) { list } else { [] }
+}
+
+pub spec fn Field.exact_hull(self) -> Range {
+  match self {
+    :range(range) => range
+    :one_of(list) if list.size > 0 => Range { low: list[0].low, high: list[list.size - 1].high }
+    else => Range.any()
   }
 }
 

@@ -345,7 +345,7 @@ pub fn Groups.remove(
 ) -> List<Rank> {
   proved require rank < before.size
     and table.rules == before.without(rank)
-    and ranges == before[rank].ranges
+    and ranges == before[rank].box()
   proved require ranges.size == table.field_count
     and @trees.size == before.size
     and @loses_none(before, [])
@@ -360,7 +360,7 @@ pub fn Groups.remove(
   was_cover = @covers.remove(rank)
   prove every other, home in @trees {
     if home == buried and not @covers.has_cover(table.rules, other) {
-      was_cover and other >= rank and encloses(ranges, table.rules[other].ranges)
+      was_cover and other >= rank and encloses(ranges, table.rules[other].box())
     }
   }
 
@@ -392,8 +392,7 @@ pub fn Groups.beneath(self, table: RuleTable, rank: Rank) -> List<Rank> {
   claim is_rising(result)
     and every other in result { rank < other < @trees.size and @trees[other] == @trees[rank] }
   claim every other in Int(rank) + 1..@trees.size {
-    if @trees[other] == @trees[rank]
-        and meets(table.rules[other].ranges, table.rules[rank].ranges) {
+    if @trees[other] == @trees[rank] and meets(table.rules[other].box(), table.rules[rank].box()) {
       result.has(u32(other))
     }
   }

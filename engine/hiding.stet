@@ -18,7 +18,7 @@ pub simd fn visible(table: RuleTable, cell: [Range], ranks: [Rank]) -> List<Rank
   for done, rank in ranks {
     invariant every above in kept { ranks[..done].has(above) }
     invariant is_listing(table.rules, cell, kept)
-    invariant kept.is_empty() or has_edge_in(table.rules[kept[0]].ranges, cell)
+    invariant kept.is_empty() or has_edge_in(table.rules[kept[0]].box(), cell)
     invariant every input: [Int] {
       if is_inside(input, cell) {
         every earlier in ranks[..done] { is_answered(table.rules, kept, earlier, input) }
@@ -32,9 +32,13 @@ pub simd fn visible(table: RuleTable, cell: [Range], ranks: [Rank]) -> List<Rank
       if hides(upper, ranges, cell) { continue }
     }
 
-    if kept.size < max_hiders { note_ends(edit columns, kept.size, ranges) }
+    // A rule that has lists doesn't fill its box, so it hides nothing.
+    is_solid = not table.has_lists(rank)
+    if is_solid and kept.size < max_hiders { note_ends(edit columns, kept.size, ranges) }
     kept.push(rank)
-    if hides(ranges, cell, cell) { break }  // It fills the cell, so it hides all that follow.
+
+    // It fills the cell, so it hides all that follow.
+    if is_solid and hides(ranges, cell, cell) { break }
   }
 
   kept
@@ -109,7 +113,7 @@ pub spec fn stand_in_for(rules: [Rule], cell: [Range], kept: [Rank], ranks: [Ran
 
 // Whether the first rule leaves part of the cell to any that follow, so that a cut can part them.
 pub spec fn is_cuttable(rules: [Rule], cell: [Range], ranks: [Rank]) -> Bool {
-  ranks.size <= 1 or (ranks[0] < rules.size and has_edge_in(rules[ranks[0]].ranges, cell))
+  ranks.size <= 1 or (ranks[0] < rules.size and has_edge_in(rules[ranks[0]].box(), cell))
 }
 
 pub spec fn has_edge_in(box: [Range], cell: [Range]) -> Bool {

@@ -3,7 +3,7 @@
 part proofs/lists
 
 import ./fields { are_spaced, has_value }
-import ./rules { Range }
+import ./rules { FieldCount, Range }
 
 pub type PackedLists {
   pub readonly size: Size = 0,
@@ -19,7 +19,11 @@ pub type PackedLists {
 
 pub fn PackedLists.empty() -> PackedLists { PackedLists {} }
 
-pub fn PackedLists.is_empty(self) -> Bool { @slots.is_empty() }
+pub inline fn PackedLists.is_empty(self) -> Bool {
+  claim result == every list in @plain { list.size == 0 }
+
+  @slots.is_empty()
+}
 
 // A range takes 16 bytes, and so do a list's slot and its start.
 pub fn PackedLists.bytes(self) -> Int {
@@ -68,6 +72,9 @@ pub fn PackedLists.replace(edit self, start: Size, end: Size, others: PackedList
   @ranges.replace_range(from, to, others.ranges)
   @size += slots_added
   @plain = proof_only(@plain[..start] + others.plain + @plain[end..])
+
+  // One list may be larger than all the other rules, so its room can't wait for the next rebuild.
+  @trim()
 }
 
 fn moved(places: [Int], step: Int) -> List<Int> {
@@ -109,12 +116,20 @@ pub inline fn PackedLists.get(self, slot: Int) -> [Range] {
   if @slots.get(position) == slot { @list_at(position) } else { [] }
 }
 
+// Whether any slot from `start` up to `end` has a list.
+pub inline fn PackedLists.has_any(self, start: Size, end: Size) -> Bool {
+  proved require start <= end <= @size
+  claim result == any slot in start..end { @plain[slot].size > 0 }
+
+  not @is_empty() and @slots.get(@position(start)) is some(slot) and slot < end
+}
+
 // Whether each value is in its list, if it has one, of those from a slot on. It also returns the
 // comparisons that it took.
 pub fn PackedLists.hold(self, first: Size, values: [Int]) -> (Bool, Int) {
   spec lists = @plain[first..first + values.size]
   proved require first + values.size <= @size and values.size <= rules.max_fields
-  claim result.0 == every at, list in lists { list.size == 0 or has_value(list, values[at]) }
+  claim result.0 == is_in_lists(values, lists)
   claim result.1 == is_less.calls.size
   claim 0 <= result.1 <= @comparisons_to_find() + lists.sum(list => cost_of_list(list))
 
@@ -150,11 +165,20 @@ pub fn PackedLists.comparisons_to_find(self) -> Int {
   comparisons_to_search(@slots.size) + 1
 }
 
-// A list takes one to see that it's the rule's, a search, and one against the range that's found.
-pub fn comparisons_for_list(list: [Range]) -> Int {
-  claim result == cost_of_list(list)
+// The most that the lists in some slots take. Each takes one to see that it's the rule's, a search,
+// and one against the range that's found.
+pub fn PackedLists.comparisons_for(self, first: Size, count: FieldCount) -> Int {
+  proved require first + count <= @size
+  claim result == @plain[first..first + count].sum(list => cost_of_list(list))
+  claim 0 <= result <= 59 * count
 
-  if list.is_empty() { 0 } else { comparisons_to_search(list.size) + 2 }
+  var total = 0
+  for at in 0..count {
+    list = @get(first + at)
+    if not list.is_empty() { total += comparisons_to_search(list.size) + 2 }
+  }
+
+  total
 }
 
 fn comparisons_to_search(size: Size) -> Int {
@@ -205,6 +229,11 @@ inline fn search<T: Plain>(items: [T], value: Int, key: pure fn(T) -> Int) -> (S
 pub inline fn is_less(a: Int, b: Int) -> Bool { a < b }
 
 // The claims above are written in terms of these definitions, which are never compiled.
+
+pub spec fn is_in_lists(values: [Int], lists: [List<Range>]) -> Bool {
+  values.size == lists.size
+    and every at, list in lists { list.size == 0 or has_value(list, values[at]) }
+}
 
 pub spec fn no_lists(count: Int) -> [List<Range>] { range_list(0, count).map(_ => List<Range>()) }
 

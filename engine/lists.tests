@@ -30,7 +30,7 @@ test "packed lists are edited, read and tested as plain ones are" (seed: Int) {
       lists = plain[first..].first_items(rng.between(1, 3))
       values = lists.map(_ => rng.between(-1, 12))
       (is_held, comparisons) = all.hold(first, values)
-      expect comparisons <= all.comparisons_to_find() + lists.sum(comparisons_for_list)
+      expect comparisons <= all.comparisons_to_find() + all.comparisons_for(first, lists.size)
       expect is_held
         == List
           .filled_by(lists.size, at => {

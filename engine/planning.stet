@@ -4,8 +4,7 @@ part proofs/planning
 import ./cuts { max_parts }
 import ./digests { Grid, comparisons_per_digest }
 import ./forest { Forest, Link, leaves_add_up, link_agrees, most_usual_blocks }
-import ./packing { comparisons_to_hold }
-import ./rules { FieldCount }
+import ./rules { Price, RuleTable }
 import ./shapes
 import ./sketches { block_size, probes_per_sketch }
 
@@ -35,8 +34,8 @@ pub data Route {
   worst_case: Int = 0,
 }
 
-// There are at most 2^24 trees, 2^32 entries and 2^24 fields, so no search takes more than this.
-pub type Comparisons = Int where 0 <= it < 1 << 61
+// There are at most 2^24 trees, and 2^32 entries that take 2^30 each, so no search takes this many.
+pub type Comparisons = Int where 0 <= it < 3 << 61
 
 // It's worked out again after each edit.
 pub type Plan { pub readonly routes: List<Route> = [], pub readonly worst_case: Comparisons = 0 }
@@ -44,16 +43,17 @@ pub type Plan { pub readonly routes: List<Route> = [], pub readonly worst_case: 
 pub fn Plan.empty() -> Plan { Plan {} }
 
 // The worst case is to take the costliest path of every tree, and try the whole leaf there.
-pub fn Plan.new(forest: Forest, field_count: FieldCount) -> Plan {
-  proved require field_count == forest.scale.field_count
-  claim result.is_for(forest) and result.routes.size <= forest.tree_count
+pub fn Plan.new(forest: Forest, table: RuleTable) -> Plan {
+  proved require table.field_count == forest.scale.field_count
+  claim result.is_for(forest, table.price()) and result.routes.size <= forest.tree_count
 
+  (field_count, price) = (table.field_count, table.price())
   var routes = List<Route>(), worst_case = 0
   all = Census.of_each_tree(forest)
   routes.reserve_exact(all.count(census => census.entry_count > 0))
   for tree, census in all {
-    invariant 0 <= worst_case <= (entries_in(all[..tree]) << 27) + (tree << 36)
-    invariant routes.size <= tree and every route in routes { route.is_for(forest) }
+    invariant 0 <= worst_case <= (entries_in(all[..tree]) << 30) + (tree << 36)
+    invariant routes.size <= tree and every route in routes { route.is_for(forest, price) }
     invariant worst_case == routes.sum(route => route.worst_case)
     invariant every done in 0..tree {
       is_bare(forest, done) or any route in routes { route.tree == done }
@@ -61,7 +61,7 @@ pub fn Plan.new(forest: Forest, field_count: FieldCount) -> Plan {
 
     prove entries_in(all[..tree]) + census.entry_count <= entries_in(all)
     if census.entry_count == 0 { continue }
-    route = Route.new(forest, tree, census, field_count)
+    route = Route.new(forest, tree, census, price)
     worst_case += route.worst_case
     routes.push(route)
   }
@@ -70,19 +70,17 @@ pub fn Plan.new(forest: Forest, field_count: FieldCount) -> Plan {
   worst_case += comparisons_per_digest(field_count)
   if forest.has_sketches {
     // The first pass ends by trying one rule, and the second makes the digest again.
-    worst_case += comparisons_per_least
-      + comparisons_to_hold(field_count)
-      + comparisons_per_digest(field_count)
+    worst_case += comparisons_per_least + price + comparisons_per_digest(field_count)
   }
 
   Plan { routes, worst_case }
 }
 
-fn Route.new(forest: Forest, tree: Size, census: Census, field_count: FieldCount) -> Route {
-  proved require field_count == forest.scale.field_count and tree < forest.tree_count
+fn Route.new(forest: Forest, tree: Size, census: Census, price: Price) -> Route {
+  proved require tree < forest.tree_count
   proved require census.is_of(forest, tree, forest.nodes.size) and census.entry_count > 0
-  claim result.is_for(forest) and result.tree == tree
-  claim 0 <= result.worst_case <= (census.entry_count << 27) + (1 << 36)
+  claim result.is_for(forest, price) and result.tree == tree
+  claim 0 <= result.worst_case <= (census.entry_count << 30) + (1 << 36)
 
   var route = Route {
     tree: proof_only(tree),
@@ -103,13 +101,15 @@ fn Route.new(forest: Forest, tree: Size, census: Census, field_count: FieldCount
   var most = 0
   for depth, longest in census.longest {
     // This is what keeps the sum over all the trees within an Int.
-    invariant 0 <= most <= (census.entry_count << 27) + (1 << 36)
-    invariant every done in 0..depth { route.cost(forest, done, census.longest[done]) <= most }
+    invariant 0 <= most <= (census.entry_count << 30) + (1 << 36)
+    invariant every done in 0..depth {
+      route.cost(forest, price, done, census.longest[done]) <= most
+    }
 
     cost = if forest.has_sketches {
-      route.path_cost(depth, longest, field_count)
+      route.path_cost(depth, longest, price)
     } else {
-      route.bare_cost(depth, longest, field_count)
+      route.bare_cost(depth, longest, price)
     }
 
     most = max(most, cost)
@@ -118,35 +118,42 @@ fn Route.new(forest: Forest, tree: Size, census: Census, field_count: FieldCount
   route.worst_case = most
   prove every place, node in forest.nodes {
     if node.is_leaf_of(tree) {
-      route.cost(forest, steps_to(forest, place), forest.leaves[place].ranks.size) <= most
+      route.cost(forest, price, steps_to(forest, place), forest.leaves[place].ranks.size) <= most
     }
   } by {
     depth = steps_to(forest, place)
-    longer_costs_more(route, forest, depth, forest.leaves[place].ranks.size, census.longest[depth])
+    longer_costs_more(
+      route,
+      forest,
+      price,
+      depth,
+      forest.leaves[place].ranks.size,
+      census.longest[depth],
+    )
   }
 
   route
 }
 
-fn Route.bare_cost(self, depth: Int, leaf_size: Int, field_count: FieldCount) -> Int {
+fn Route.bare_cost(self, depth: Int, leaf_size: Int, price: Price) -> Int {
   proved require 0 <= depth <= most_places and 0 <= leaf_size < 1 << 32 and @steps <= most_places
-  claim result <= (leaf_size << 27) + (1 << 36)
-  claim result == @walking(depth) + trying(leaf_size, field_count)
+  claim result <= (leaf_size << 30) + (1 << 36)
+  claim result == @walking(depth) + trying(leaf_size, price)
 
-  max(depth, @steps) * comparisons_per_step + leaf_size * (1 + comparisons_to_hold(field_count))
+  max(depth, @steps) * comparisons_per_step + leaf_size * (1 + price)
 }
 
 // Both passes of a search go down the path and through its leaf's blocks. The second one also tries
 // each rule.
-fn Route.path_cost(self, depth: Int, leaf_size: Int, field_count: FieldCount) -> Int {
+fn Route.path_cost(self, depth: Int, leaf_size: Int, price: Price) -> Int {
   proved require 0 <= depth <= most_places and 0 <= leaf_size < 1 << 32 and @steps <= most_places
-  claim result <= (leaf_size << 27) + (1 << 36)
-  claim result == @first_pass(depth, leaf_size) + @second_pass(depth, leaf_size, field_count)
+  claim result <= (leaf_size << 30) + (1 << 36)
+  claim result == @first_pass(depth, leaf_size) + @second_pass(depth, leaf_size, price)
 
   blocks = leaf_size.ceil_div(block_size)
   sifting = Int(@blocks) * comparisons_per_block
     + max(blocks - @blocks, 0) * (comparisons_per_least + 1 + comparisons_per_block)
-  tries = blocks * (1 + comparisons_per_block) + leaf_size * (1 + comparisons_to_hold(field_count))
+  tries = blocks * (1 + comparisons_per_block) + leaf_size * (1 + price)
   2 * max(depth, @steps) * comparisons_per_step + sifting + tries
 }
 
@@ -240,16 +247,12 @@ fn usual(counts: [Int], total: Int) -> Size {
 // never compiled.
 
 // Whether there's a route for each tree that has rules, and the worst case allows for them all.
-pub spec fn Plan.is_for(self, forest: Forest) -> Bool {
+pub spec fn Plan.is_for(self, forest: Forest, price: Int) -> Bool {
   opaque
   fields = forest.scale.field_count
-  ends = if forest.has_sketches {
-    2 * digesting(fields) + 15 + holding(fields)
-  } else {
-    digesting(fields)
-  }
+  ends = if forest.has_sketches { 2 * digesting(fields) + 15 + price } else { digesting(fields) }
 
-  (every route in @routes { route.is_for(forest) })
+  (every route in @routes { route.is_for(forest, price) })
     and (every tree in 0..forest.tree_count {
       is_bare(forest, tree) or any route in @routes { route.tree == tree }
     })
@@ -266,11 +269,11 @@ pub spec fn is_bare(forest: Forest, tree: Int) -> Bool {
   }
 }
 
-pub spec fn Route.is_for(self, forest: Forest) -> Bool {
+pub spec fn Route.is_for(self, forest: Forest, price: Int) -> Bool {
   opaque
   @leads_into(forest) and @worst_case >= 0 and every place, node in forest.nodes {
     if node.is_leaf_of(@tree) {
-      @cost(forest, steps_to(forest, place), forest.leaves[place].ranks.size) <= @worst_case
+      @cost(forest, price, steps_to(forest, place), forest.leaves[place].ranks.size) <= @worst_case
     }
   }
 }
@@ -302,9 +305,7 @@ pub spec fn digesting(field_count: Int) -> Int {
 
 pub spec fn holding(field_count: Int) -> Int { 16 * ((field_count + 3) / 4) }
 
-pub spec fn trying(rule_count: Int, field_count: Int) -> Int {
-  rule_count * (1 + holding(field_count))
-}
+pub spec fn trying(rule_count: Int, price: Int) -> Int { rule_count * (1 + price) }
 
 pub spec fn Route.walking(self, depth: Int) -> Int { 32 * max(depth, @steps) }
 
@@ -312,15 +313,14 @@ pub spec fn Route.first_pass(self, depth: Int, leaf_size: Int) -> Int {
   @walking(depth) + 160 * @blocks + 176 * max(leaf_size.ceil_div(32) - @blocks, 0)
 }
 
-pub spec fn Route.second_pass(self, depth: Int, leaf_size: Int, field_count: Int) -> Int {
-  @walking(depth) + 161 * leaf_size.ceil_div(32) + trying(leaf_size, field_count)
+pub spec fn Route.second_pass(self, depth: Int, leaf_size: Int, price: Int) -> Int {
+  @walking(depth) + 161 * leaf_size.ceil_div(32) + trying(leaf_size, price)
 }
 
-pub spec fn Route.cost(self, forest: Forest, depth: Int, leaf_size: Int) -> Int {
-  fields = forest.scale.field_count
+pub spec fn Route.cost(self, forest: Forest, price: Int, depth: Int, leaf_size: Int) -> Int {
   if forest.has_sketches {
-    @first_pass(depth, leaf_size) + @second_pass(depth, leaf_size, fields)
+    @first_pass(depth, leaf_size) + @second_pass(depth, leaf_size, price)
   } else {
-    @walking(depth) + trying(leaf_size, fields)
+    @walking(depth) + trying(leaf_size, price)
   }
 }

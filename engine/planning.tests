@@ -12,9 +12,7 @@ fn bytes_to_plan(tree_count: Int) -> Int {
   }))
 
   forest = growing.build(table, Groups.new(table, 1), Options { memory_budget: 0 })
-  sim.bytes_allocated(() => {
-    expect Plan.new(forest, tree_count).routes.size == tree_count
-  })
+  sim.bytes_allocated(() => { expect Plan.new(forest, table).routes.size == tree_count })
 }
 
 test "one more tree takes room for just one more route" {

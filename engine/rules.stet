@@ -1,7 +1,9 @@
 // The rules themselves, stored once each and in priority order.
 part proofs/rules
 
-import ./packing { PackedRanges, width_for }
+import ./fields { Field }
+import ./lists { PackedLists, bytes_for_list, cost_of_list, is_in_lists, is_less, no_lists }
+import ./packing { PackedRanges, comparisons_to_hold, width_for }
 
 // The values from low to high, including both.
 pub data Range { low: Int, high: Int }
@@ -18,7 +20,19 @@ pub fn Range.has(self, value: Int) -> Bool { (@low <= value) & (value <= @high) 
 
 // A rule matches an input if each of its ranges holds the value in the same place. The higher
 // priority wins, and on a tie, the rule that came first. The id is the caller's name for the rule.
-pub data Rule { id: Int, priority: Int = 0, ranges: List<Range> }
+// One that needs a list gives all its fields in `fields`, and leaves `ranges` empty.
+pub data Rule { id: Int, priority: Int = 0, ranges: List<Range> = [], fields: List<Field> = [] }
+
+// Returns the rule as it's read back: with each field tidy, and as `ranges` if it needs no list.
+pub fn tidied(rule: Rule) -> Rule {
+  proved require rule.is_valid(rule.width())
+  claim is_kept_as(result, rule) and result.is_tidy(rule.width())
+
+  if rule.fields.is_empty() { return rule }
+  tidy = rule.fields.map(field => field.tidied())
+  if tidy.any(field => field is :one_of(_)) { return Rule { ..rule, fields: tidy } }
+  Rule { ..rule, ranges: tidy.map(field => field.hull()), fields: [] }
+}
 
 // A link has 31 bits for its field, and the worst case has to fit an Int however many rules there
 // are. A single rule with this many fields takes 256 MiB.
@@ -34,54 +48,109 @@ pub const max_rules = 1_000_000_000
 
 pub type RuleCount = Int where 0 <= it <= max_rules
 
+// The most that testing one rule can take. A field takes 4, and up to 59 more for its list.
+pub type Price = Int where 0 <= it <= 63 * max_fields + 58
+
 // All the ranges are in one list, a rule after a rule, so that testing one reads a single stretch
-// of memory.
+// of memory. A field that has a list has its hull there, so that each rule has a box around it.
 pub type RuleTable {
   pub readonly field_count: FieldCount,
   pub readonly ids: List<Int>,
   pub readonly priorities: List<Int>,
   ranges: PackedRanges,
-  // The rules as they were given, by rank.
+  lists: PackedLists,
+  // No rule's lists take more comparisons than this. It may be a removed rule's, until a trim.
+  costliest: Int,
+  // The rules as they're read back, by rank.
   pub readonly rules: ProofOnly<List<Rule>>,
 }
   claim @ids.size == @rules.size and @priorities.size == @rules.size and @rules.size <= max_rules
-  claim every rule in @rules { rule.ranges.size == @field_count }
-  claim are_valid(@rules, @field_count) and is_falling(@priorities)
+  claim every rule in @rules { rule.box().size == @field_count }
+  claim are_tidy(@rules, @field_count) and is_falling(@priorities)
   claim are_labeled(@rules, @ids, @priorities) and are_laid_out(@rules, @field_count, @ranges.plain)
+  claim are_in_slots(@rules, @field_count, @lists.plain) and are_priced(@rules, @costliest)
+  claim 0 <= @costliest <= 59 * max_fields
 
 pub fn RuleTable.new(field_count: FieldCount, rules: [Rule]) -> RuleTable {
   proved require rules.size <= max_rules
-  proved require every rule in rules { is_well_formed(rule.ranges, field_count) }
+  proved require every rule in rules { rule.is_valid(field_count) }
+  claim result.field_count == field_count and is_sorting_of(result.rules, rules)
+
+  // These are tidy already, so they needn't be copied.
+  if rules.all(rule => rule.fields.is_empty()) { return RuleTable.of_tidy(field_count, rules) }
+  RuleTable.of_tidy(field_count, rules.map(rule => tidied(rule)))
+}
+
+fn RuleTable.of_tidy(field_count: FieldCount, rules: [Rule]) -> RuleTable {
+  proved require rules.size <= max_rules and every rule in rules { rule.is_tidy(field_count) }
   claim result.field_count == field_count and is_sorting_of(result.rules, rules)
 
   order = rules.sorted_indexes((a, b) => a.priority > b.priority)
   var width: packing.Width = 1
   for rule in rules { width = max(width, width_for(rule.ranges)) }
-  var ranges = PackedRanges.new(width, rules.size * field_count)
+  var ranges = PackedRanges.new(width, rules.size * field_count), lists = PackedLists.empty()
   spec sorted = order.map(at => rules[at])
   for rank, at in order {
     invariant are_laid_out(sorted[..rank], field_count, ranges.plain)
+    invariant are_in_slots(sorted[..rank], field_count, lists.plain)
 
-    ranges.insert(ranges.size, rules[at].ranges)
+    insert_box(edit ranges, ranges.size, rules[at])
+    push_lists(edit lists, rules[at])
   }
 
   ids = order.map(at => rules[at].id)
   priorities = order.map(at => rules[at].priority)
-  RuleTable { field_count, ids, priorities, ranges, rules: proof_only(sorted) }
+  costliest = costliest_of(lists, field_count, proof_only(sorted))
+  RuleTable { field_count, ids, priorities, ranges, lists, costliest, rules: proof_only(sorted) }
+}
+
+fn insert_box(edit ranges: PackedRanges, at: Size, rule: Rule) {
+  proved require at <= ranges.size and rule.is_tidy(rule.width())
+  claim ranges.plain == (old ranges.plain)[..at] + rule.box() + (old ranges.plain)[at..]
+
+  if rule.fields.is_empty() {
+    ranges.insert(at, rule.ranges)
+  } else {
+    ranges.insert(at, rule.fields.map(field => field.hull()))
+  }
+}
+
+fn push_lists(edit lists: PackedLists, rule: Rule) {
+  proved require rule.is_tidy(rule.width()) and lists.size + rule.width() <= 1 << 56
+  claim lists.plain == old lists.plain + rule.lists()
+
+  lists.skip(rule.ranges.size)
+  for field in rule.fields {
+    if field is :one_of(list) { lists.push(list) } else { lists.skip(1) }
+  }
+}
+
+// The most comparisons that any one rule's lists take.
+fn costliest_of(lists: PackedLists, field_count: FieldCount, rules: ProofOnly<List<Rule>>) -> Int {
+  proved require are_in_slots(rules, field_count, lists.plain)
+  claim are_priced(rules, result) and 0 <= result <= 59 * max_fields
+
+  if lists.is_empty() { return 0 }
+  var most = 0
+  for rank in 0..lists.size / field_count {
+    most = max(most, lists.comparisons_for(rank * field_count, field_count))
+  }
+
+  most
 }
 
 pub fn RuleTable.size(self) -> Size { @ids.size }
 
 pub inline fn RuleTable.range(self, rank: Rank, field: Int) -> Range {
   proved require rank < @size() and 0 <= field < @field_count
-  claim result == @rules[rank].ranges[field] and result.low <= result.high
+  claim result == @rules[rank].box()[field] and result.low <= result.high
 
   @ranges.get(Int(rank) * @field_count + field)
 }
 
 pub fn RuleTable.ranges_of(self, rank: Rank) -> List<Range> {
   proved require rank < @size()
-  claim result == @rules[rank].ranges
+  claim result == @rules[rank].box()
 
   List.filled_by(@field_count, field => @range(rank, field))
 }
@@ -90,9 +159,25 @@ pub fn RuleTable.ranges_of(self, rank: Rank) -> List<Range> {
 pub inline fn RuleTable.read(self, rank: Rank, edit ranges: [Range]) {
   require ranges.size == @field_count
   proved require rank < @size()
-  claim ranges == @rules[rank].ranges
+  claim ranges == @rules[rank].box()
 
   for field, edit range in ranges { range = @range(rank, field) }
+}
+
+// Returns an empty list for an ordinary field.
+pub inline fn RuleTable.list(self, rank: Rank, field: Int) -> [Range] {
+  proved require rank < @size() and 0 <= field < @field_count
+  claim result == @rules[rank].lists()[field] and is_list_in(result, @rules[rank].box()[field])
+
+  @lists.get(Int(rank) * @field_count + field)
+}
+
+pub inline fn RuleTable.has_lists(self, rank: Rank) -> Bool {
+  proved require rank < @size()
+  claim result == any list in @rules[rank].lists() { list.size > 0 }
+
+  start = Int(rank) * @field_count
+  @lists.has_any(start, start + @field_count)
 }
 
 // Returns every rule's range in one field.
@@ -106,17 +191,34 @@ pub fn RuleTable.column(self, field: Size) -> List<Range> {
 // How many bytes less each rule takes here than with its ranges in a plain list.
 pub fn RuleTable.bytes_saved(self) -> Int { 2 * (8 - @ranges.width) * @field_count }
 
-pub spec fn RuleTable.held_bytes(self) -> Int {
-  claim result == @size() * (16 + 16 * @field_count - @bytes_saved()) + 64
+// What a plain list of the rules would take.
+pub fn RuleTable.plain_bytes(self) -> Int {
+  claim result == exact_plain_bytes(@rules) and 0 <= result < 3 << 60
 
-  8 * @ids.size + 8 * @priorities.size + @ranges.held_bytes()
+  @size() * (24 + 16 * @field_count) + @lists.bytes()
+}
+
+pub spec fn RuleTable.held_bytes(self) -> Int {
+  claim result == exact_plain_bytes(@rules) - @size() * (8 + @bytes_saved()) + 72
+
+  8 * @ids.size + 8 * @priorities.size + @ranges.held_bytes() + @lists.held_bytes()
 }
 
 pub fn RuleTable.rule(self, rank: Rank) -> Rule {
   proved require rank < @size()
   claim result == @rules[rank]
 
-  Rule { id: @ids[rank], priority: @priorities[rank], ranges: @ranges_of(rank) }
+  (id, priority) = (@ids[rank], @priorities[rank])
+  if not @has_lists(rank) { return Rule { id, priority, ranges: @ranges_of(rank) } }
+  Rule { id, priority, fields: List.filled_by(@field_count, field => @field(rank, field)) }
+}
+
+fn RuleTable.field(self, rank: Rank, field: Int) -> Field {
+  proved require rank < @size() and 0 <= field < @field_count
+  claim result == @rules[rank].field(field)
+
+  list = @list(rank, field)
+  if list.is_empty() { :range(@range(rank, field)) } else { :one_of(list) }
 }
 
 pub fn RuleTable.rank_of(self, id: Int) -> Rank? {
@@ -139,13 +241,18 @@ pub fn RuleTable.place_for(self, priority: Int) -> Size {
 // Puts a rule after all those with its priority or a higher one, and returns its rank. The rules
 // after it move down by one.
 pub fn RuleTable.insert(edit self, rule: Rule) -> Rank {
-  proved require is_well_formed(rule.ranges, @field_count) and @rules.size < max_rules
+  proved require rule.is_tidy(@field_count) and @rules.size < max_rules
   claim is_with(@rules, old @rules, rule, result)
 
   at = @place_for(rule.priority)
   @ids.insert(at, rule.id)
   @priorities.insert(at, rule.priority)
-  @ranges.insert(at * @field_count, rule.ranges)
+  start = at * @field_count
+  insert_box(edit @ranges, start, rule)
+  var added = PackedLists.empty()
+  push_lists(edit added, rule)
+  @lists.replace(start, start, added)
+  @costliest = max(@costliest, added.comparisons_for(0, @field_count))
   @rules = proof_only(@rules[..at] + [rule] + @rules[at..])
   u32(at)
 }
@@ -160,6 +267,7 @@ pub fn RuleTable.remove(edit self, rank: Rank) {
   @priorities.remove(rank)
   start = Int(rank) * @field_count
   @ranges.remove(start, start + @field_count)
+  @lists.replace(start, start + @field_count, PackedLists.empty())
   @rules = proof_only(@rules.without(rank))
 }
 
@@ -170,6 +278,8 @@ pub fn RuleTable.trim(edit self) {
   @ids.shrink_to_fit()
   @priorities.shrink_to_fit()
   @ranges.trim()
+  @lists.trim()
+  @costliest = costliest_of(@lists, @field_count, @rules)
 }
 
 // This is for claims, which can't call a function that edits.
@@ -179,15 +289,95 @@ pub fn RuleTable.trimmed(self) -> RuleTable {
   table
 }
 
-pub inline fn RuleTable.matches(self, rank: Rank, input: [Int]) -> Bool {
+// Also returns the comparisons that it took.
+pub inline fn RuleTable.matches(self, rank: Rank, input: [Int]) -> (Bool, Price) {
   require input.size == @field_count
   proved require rank < @size()
-  claim result == accepts(@rules, rank, input)
+  claim result.0 == accepts(@rules, rank, input)
+  claim result.1 == comparisons_to_hold(@field_count) + is_less.calls.size and result.1 <= @price()
 
-  @ranges.hold(Int(rank) * input.size, input)
+  start = Int(rank) * input.size
+  in_box = comparisons_to_hold(input.size)
+  if not @ranges.hold(start, input) { return (false, in_box) }
+  if @lists.is_empty() { return (true, in_box) }
+  (is_match, in_lists) = @lists.hold(start, input)
+  (is_match, in_box + in_lists)
+}
+
+// The most comparisons that `matches` can take.
+pub fn RuleTable.price(self) -> Price {
+  in_lists = if @lists.is_empty() { 0 } else { @lists.comparisons_to_find() + @costliest }
+  comparisons_to_hold(@field_count) + in_lists
 }
 
 // The claims above are written in terms of these definitions, which are never compiled.
+
+pub spec fn Rule.width(self) -> Int { max(@ranges.size, @fields.size) }
+
+// What a rule accepts in one field, whichever way it was written.
+pub spec fn Rule.field(self, at: Int) -> Field {
+  require 0 <= at < @width()
+
+  if at < @fields.size { @fields[at] } else { :range(@ranges[at]) }
+}
+
+pub spec fn Rule.holds(self, input: [Int]) -> Bool {
+  input.size == @width() and every at, value in input { @field(at).accepts(value) }
+}
+
+pub spec fn Rule.is_valid(self, field_count: Int) -> Bool {
+  if @fields.size == 0 { return is_well_formed(@ranges, field_count) }
+  @ranges.size == 0 and @fields.size == field_count and every field in @fields { field.is_valid() }
+}
+
+pub spec fn Rule.is_tidy(self, field_count: Int) -> Bool {
+  if @fields.size == 0 { return is_well_formed(@ranges, field_count) }
+  @ranges.size == 0
+    and @fields.size == field_count
+    and (every field in @fields { field.is_tidy() })
+    and any field in @fields { field is :one_of(_) }
+}
+
+// Whether `kept` is the tidy way to write a rule. One that was given as ranges is kept as it is.
+pub spec fn is_kept_as(kept: Rule, given: Rule) -> Bool {
+  kept.id == given.id
+    and kept.priority == given.priority
+    and (given.fields.size > 0 or kept == given)
+    and kept.is_tidy(given.width())
+    and every at in 0..given.width() {
+      every value: Int {
+        kept.field(at).accepts(value) == given.field(at).accepts(value)
+      }
+    }
+}
+
+// The least box around a tidy rule.
+pub spec fn Rule.box(self) -> [Range] {
+  opaque
+  if @fields.size == 0 { @ranges } else { @fields.map(field => field.exact_hull()) }
+}
+
+// A tidy rule's list for each field, which is empty for an ordinary one.
+pub spec fn Rule.lists(self) -> [List<Range>] {
+  opaque
+
+  claim result.size == @box().size
+
+  if @fields.size == 0 { no_lists(@ranges.size) } else { @fields.map(field => field.list()) }
+}
+
+// Whether a list is empty, or else is tidy and has this hull.
+pub spec fn is_list_in(list: [Range], hull: Range) -> Bool {
+  fields.are_spaced(list)
+    and (list.size == 0 or (list[0].low == hull.low and list[list.size - 1].high == hull.high))
+}
+
+// A plain list takes 24 bytes a rule, 16 for each range, and 32 for each field that has several.
+pub spec fn exact_plain_bytes(rules: [Rule]) -> Int {
+  rules.sum(
+    rule => 24 + rule.lists().sum(list => if list.size == 0 { 16 } else { 16 * list.size + 32 })
+  )
+}
 
 // Whether each range of a box holds the input's value for that field.
 pub spec fn is_inside(input: [Int], box: [Range]) -> Bool {
@@ -212,7 +402,9 @@ pub spec fn encloses(outer: [Range], inner: [Range]) -> Bool {
 }
 
 pub spec fn accepts(rules: [Rule], rank: Int, input: [Int]) -> Bool {
-  0 <= rank < rules.size and is_inside(input, rules[rank].ranges)
+  0 <= rank < rules.size
+    and is_inside(input, rules[rank].box())
+    and is_in_lists(input, rules[rank].lists())
 }
 
 pub spec fn RuleTable.has_ranks(self, ranks: [Rank]) -> Bool {
@@ -227,7 +419,7 @@ pub spec fn is_rising(ranks: [Rank]) -> Bool {
 
 // Whether these are rules that overlap a cell, in priority order.
 pub spec fn is_listing(rules: [Rule], cell: [Range], ranks: [Rank]) -> Bool {
-  is_rising(ranks) and every rank in ranks { rank < rules.size and meets(rules[rank].ranges, cell) }
+  is_rising(ranks) and every rank in ranks { rank < rules.size and meets(rules[rank].box(), cell) }
 }
 
 // Whether `order` lists each position of the rules once, with the higher priorities first, and
@@ -256,7 +448,7 @@ pub spec fn is_sorting_of(sorted: [Rule], given: [Rule]) -> Bool {
 pub spec fn is_sorting_by(order: [Int], sorted: [Rule], given: [Rule]) -> Bool {
   is_priority_order(order, given)
     and sorted.size == given.size
-    and every rank, rule in sorted { rule == given[order[rank]] }
+    and every rank, rule in sorted { is_kept_as(rule, given[order[rank]]) }
 }
 
 // Whether `after` is `before`, with a rule added after all that have at least its priority.

@@ -6,14 +6,15 @@ import ./answers { are_searchable, ranks_for }
 import ./cuts
 import ./digests { Digest, Scale, comparisons_per_digest }
 import ./forest { Forest, Leaf, Link, link_agrees }
-import ./packing { comparisons_to_hold }
+import ./lists { PackedLists, is_less }
 import ./planning {
   Plan, Route, comparisons_per_block, comparisons_per_least, comparisons_per_step, digesting,
   holding, steps_to, trying,
 }
-import ./rules { Rank, RuleTable, accepts, is_inside, is_rising }
+import ./rules { Price, Rank, RuleTable, accepts, is_inside, is_rising }
 import ./shapes { leaf_for, next_place }
 import ./sketches { Block, Lowest, block_size, passes_sketch }
+import ./packing
 
 // Comes after the rank of every rule.
 const no_match: Rank = 0xffff_ffff
@@ -33,7 +34,7 @@ pub inline fn search(
   is_counted: Bool,
 ) -> Search {
   require input.size == table.field_count
-  proved require plan.is_for(forest) and is_ready(forest, table, input)
+  proved require plan.is_for(forest, table.price()) and is_ready(forest, table, input)
   claim is_best_in_leaves(result.rank else no_match, forest, table, input)
     and result.rank != some(no_match)
   claim if succeeds { compared(input.size) <= plan.worst_case }
@@ -42,10 +43,12 @@ pub inline fn search(
   // It doesn't get at the rules, the cuts or the sketches by a way that isn't counted.
   claim never uses packing.PackedRanges.get
   claim never uses packing.PackedRanges.hold except [RuleTable.matches]
+  claim never uses PackedLists.get
+  claim never uses PackedLists.hold except [RuleTable.matches]
   claim never uses Forest.cut
   claim never uses Block.misses except [Block.sift, Block.passed]
 
-  proof plan_has_routes(plan, forest)
+  proof plan_has_routes(plan, forest, table)
   if plan.routes.is_empty() {
     proof routes_cover_trees(plan, forest, table, input, no_match)
     return Search { rank: none, comparisons: 0 }
@@ -65,12 +68,12 @@ pub inline fn search(
       is_unbeaten(least_of(lowest), done, forest, table, input)
     }
 
-    proof passes_are_within(plan.routes, number + 1, forest, input)
+    proof passes_are_within(plan.routes, number + 1, forest, table, input)
     taken = sift_tree(route, forest, table, digest, input, edit lowest, is_counted)
     if is_counted { comparisons += taken }
   }
 
-  proof passes_are_within(plan.routes, plan.routes.size, forest, input)
+  proof passes_are_within(plan.routes, plan.routes.size, forest, table, input)
   best = least(lowest)
   proof routes_cover_trees(plan, forest, table, input, best)
   if is_counted {
@@ -78,8 +81,9 @@ pub inline fn search(
   }
 
   if best == no_match { return Search { rank: none, comparisons } }
-  if is_counted { comparisons += comparisons_to_hold(input.size) }
-  if table.matches(best, input) { return Search { rank: best, comparisons } }
+  (is_match, testing) = table.matches(best, input)
+  if is_counted { comparisons += testing }
+  if is_match { return Search { rank: best, comparisons } }
 
   again = try_trees(plan, forest, table, input)
   Search { rank: again.rank, comparisons: comparisons + again.comparisons }
@@ -95,7 +99,9 @@ inline fn sift_tree(
   edit lowest: Lowest,
   is_counted: Bool,
 ) -> Int {
-  proved require route.is_for(forest) and is_ready(forest, table, input) and forest.has_sketches
+  proved require route.is_for(forest, table.price())
+    and is_ready(forest, table, input)
+    and forest.has_sketches
   proved require forest.scale.is_digest(digest, input) and are_ranks(lowest, table)
   claim are_ranks(lowest, table) and least_of(lowest) <= least_of(old lowest)
   claim is_unbeaten(least_of(lowest), route, forest, table, input)
@@ -183,12 +189,14 @@ inline fn precedes(rank: Rank, other: Rank) -> Bool { rank < other }
 // The second pass, or the only one if the forest has no sketches.
 simd fn try_trees(plan: Plan, forest: Forest, table: RuleTable, input: [Int]) -> Search {
   require input.size == table.field_count
-  proved require plan.is_for(forest)
+  proved require plan.is_for(forest, table.price())
     and is_ready(forest, table, input)
     and not plan.routes.is_empty()
   claim is_best_in_leaves(result.rank else no_match, forest, table, input)
     and result.rank != some(no_match)
-  claim 0 <= result.comparisons <= digesting(input.size) + last_passes(plan.routes, forest, input)
+  claim 0
+    <= result.comparisons
+    <= digesting(input.size) + last_passes(plan.routes, forest, table.price(), input)
   claim result.comparisons == compared(input.size)
 
   digest = forest.scale.digest(input)
@@ -198,9 +206,9 @@ simd fn try_trees(plan: Plan, forest: Forest, table: RuleTable, input: [Int]) ->
     invariant every done in plan.routes[..number] { is_unbeaten(best, done, forest, table, input) }
     invariant 0
       <= comparisons
-      <= digesting(input.size) + last_passes(plan.routes[..number], forest, input)
+      <= digesting(input.size) + last_passes(plan.routes[..number], forest, table.price(), input)
 
-    proof passes_are_within(plan.routes, number + 1, forest, input)
+    proof passes_are_within(plan.routes, number + 1, forest, table, input)
     comparisons += try_tree(route, forest, table, digest, input, edit best)
   }
 
@@ -218,10 +226,11 @@ inline fn try_tree(
   input: [Int],
   edit best: Rank,
 ) -> Int {
-  proved require route.is_for(forest) and is_ready(forest, table, input)
+  proved require route.is_for(forest, table.price()) and is_ready(forest, table, input)
   proved require forest.scale.is_digest(digest, input)
   claim is_improved(best, old best, table, input) and is_unbeaten(best, route, forest, table, input)
-  claim 0 <= result <= last_pass(route, forest, input) and result == compared(input.size)
+  claim 0 <= result <= last_pass(route, forest, table.price(), input)
+    and result == compared(input.size)
 
   proof leaf_is_searchable(route, forest, table, digest, input)
   (leaf, steps) = descend(route, forest, start(route, forest, digest, input), input)
@@ -245,18 +254,19 @@ inline fn try_entries(
   proved require input.size == table.field_count and forest.is_leaf_at(leaf.link, leaf.place)
   proved require is_rising(ranks) and table.has_ranks(ranks)
   claim is_improved(best, old best, table, input) and is_first_among(best, ranks, table, input)
-  claim 0 <= result <= trying(ranks.size, input.size) and result == compared(input.size)
+  claim 0 <= result <= trying(ranks.size, table.price()) and result == compared(input.size)
 
   var comparisons = 0
   for entry in 0..leaf.link.size() {
     invariant comparisons == compared(input.size)
-    invariant best == old best and comparisons == trying(entry, input.size)
+    invariant best == old best and 0 <= comparisons <= trying(entry, table.price())
 
     rank = forest.rank(leaf.link, leaf.place, entry)
     comparisons += 1
     if not precedes(rank, best) { break }
-    comparisons += comparisons_to_hold(input.size)
-    if table.matches(rank, input) {
+    (is_match, testing) = table.matches(rank, input)
+    comparisons += testing
+    if is_match {
       best = rank
       break
     }
@@ -278,7 +288,7 @@ inline fn try_blocks(
   proved require forest.has_sketches and is_rising(ranks) and table.has_ranks(ranks)
   proved require lets_matches_through(forest.leaves[leaf.place], table, digest, input)
   claim is_improved(best, old best, table, input) and is_first_among(best, ranks, table, input)
-  claim 0 <= result <= 161 * ranks.size.ceil_div(32) + trying(ranks.size, input.size)
+  claim 0 <= result <= 161 * ranks.size.ceil_div(32) + trying(ranks.size, table.price())
   claim result == compared(input.size)
 
   var comparisons = 0, first: u32 = 0
@@ -290,7 +300,7 @@ inline fn try_blocks(
       best <= ranks[done] or not accepts(table.rules, ranks[done], input)
     }
 
-    invariant 0 <= comparisons <= 161 * (first / 32) + trying(min(first, ranks.size), input.size)
+    invariant 0 <= comparisons <= 161 * (first / 32) + trying(min(first, ranks.size), table.price())
 
     block = forest.block(leaf.link, leaf.place, first)
     comparisons += 1
@@ -322,7 +332,8 @@ inline fn try_block(
       and every earlier in 0..later { block.rank_at(earlier) < block.rank_at(later) }
   }
 
-  claim is_improved(best, old best, table, input) and 0 <= result <= 160 + trying(size, input.size)
+  claim is_improved(best, old best, table, input)
+    and 0 <= result <= 160 + trying(size, table.price())
   claim result == compared(input.size)
   claim every entry in 0..size {
     if block.passes(digest, entry) and accepts(table.rules, block.rank_at(entry), input) {
@@ -336,7 +347,7 @@ inline fn try_block(
     invariant comparisons == compared(input.size)
     invariant best == old best
       and 0 <= from <= size
-      and 0 <= comparisons <= 160 + trying(from, input.size)
+      and 0 <= comparisons <= 160 + trying(from, table.price())
     invariant every k in 0..64 {
       has_bit(candidates, k) == (from <= k < size and block.passes(digest, k))
     }
@@ -349,12 +360,15 @@ inline fn try_block(
 
     entry = masks.first_set_bit(candidates)
     prove from <= entry < size
-    prove trying(from + 1, input.size) <= trying(entry + 1, input.size) <= trying(size, input.size)
+    prove trying(from + 1, table.price())
+      <= trying(entry + 1, table.price())
+      <= trying(size, table.price())
     rank = block.rank(entry)
     comparisons += 1
     if not precedes(rank, best) { break }
-    comparisons += comparisons_to_hold(input.size)
-    if table.matches(rank, input) {
+    (is_match, testing) = table.matches(rank, input)
+    comparisons += testing
+    if is_match {
       best = rank
       break
     }
@@ -431,6 +445,7 @@ pub spec fn compared(field_count: Int) -> Int {
     + 15 * least.calls.size
     + precedes.calls.size
     + holding(field_count) * RuleTable.matches.calls.size
+    + is_less.calls.size
 }
 
 pub spec fn is_ready(forest: Forest, table: RuleTable, input: [Int]) -> Bool {

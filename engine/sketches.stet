@@ -37,7 +37,7 @@ pub fn write_sketches(
       admits(
         scale,
         cell,
-        table.rules[ranks[at / 4]].ranges,
+        table.rules[ranks[at / 4]].box(),
         out[at],
         out[stride + at],
         out[2 * stride + at],
@@ -56,7 +56,7 @@ pub fn write_sketches(
 // Chooses the probes that let the least of the cell through. No field gets a second one while
 // another that the rule limits has none, since rules often share a range in one field.
 fn sketch(scale: Scale, table: RuleTable, rank: Rank, cell: [Range]) -> [Probe; probes_per_sketch] {
-  spec box = table.rules[rank].ranges
+  spec box = table.rules[rank].box()
   proved require scale.field_count == table.field_count and is_well_formed(cell, table.field_count)
   proved require rank < table.rules.size and meets(box, cell)
   claim every probe in result { probe.admits(scale, cell, box) }
@@ -242,7 +242,7 @@ pub spec fn are_sketches(
       and admits(
         scale,
         cell,
-        rules[ranks[at / 4]].ranges,
+        rules[ranks[at / 4]].box(),
         bytes[at],
         bytes[stride + at],
         bytes[2 * stride + at],

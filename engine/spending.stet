@@ -4,12 +4,10 @@ import ./grouping { Groups }
 import ./growing { Bytes, LeafSize, Options }
 import ./patching { Limits, with_headroom }
 import ./planning { Comparisons, Plan }
-import ./rules { RuleTable }
+import ./rules { RuleTable, exact_plain_bytes }
 
 // What the trees may take without having to pay: a mebibyte, or as much as a plain list of rules.
-fn allowance(table: RuleTable) -> Bytes {
-  max(1 << 20, table.size() * (24 + 16 * table.field_count))
-}
+fn allowance(table: RuleTable) -> Bytes { max(1 << 20, table.plain_bytes()) }
 
 pub fn held_to_allowance(options: Options, table: RuleTable) -> Options {
   Options { ..options, memory_budget: min(options.memory_budget, allowance(table)) }
@@ -30,8 +28,8 @@ pub fn Spending.of(
 
   if bytes <= allowance(table) { return :within_allowance }
   forest = growing.build(table, groups, Options { memory_budget: 0, leaf_size })
-  uncut = Plan.new(forest, table.field_count)
-  if 4 * worst_case <= 3 * uncut.worst_case { :paid } else { :held_back }
+  uncut = Plan.new(forest, table)
+  if 4 * i128(worst_case) <= 3 * i128(uncut.worst_case) { :paid } else { :held_back }
 }
 
 // Trees that were held back are cut as if the allowance were their budget. That leaves the rest of
@@ -49,7 +47,7 @@ pub fn Spending.limits(self, table: RuleTable, options: Options) -> Limits {
 // The claims on spending are written in terms of these definitions, which are never compiled.
 
 pub spec fn exact_allowance(table: RuleTable) -> Int {
-  max(1_048_576, table.rules.size * (24 + 16 * table.field_count))
+  max(1_048_576, exact_plain_bytes(table.rules))
 }
 
 // The worst case that the rules would have on a budget of 0.
@@ -57,5 +55,5 @@ pub spec fn uncut_worst_case(table: RuleTable, leaf_size: LeafSize) -> Int {
   opaque
   options = Options { memory_budget: 0, leaf_size }
   forest = growing.build(table, Groups.new(table, leaf_size), options)
-  Plan.new(forest, table.field_count).worst_case
+  Plan.new(forest, table).worst_case
 }

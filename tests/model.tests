@@ -1,6 +1,6 @@
 // A plain version of the classifier, written from the spec, and small worlds to compare it in.
 import random
-import rangecuts { Classifier, Options, Range, Rule }
+import rangecuts { Classifier, Field, Options, Range, Rule }
 
 // Takes the rules in the order that they were added.
 pub fn scan(rules: [Rule], input: [Int]) -> Int? {
@@ -18,16 +18,64 @@ pub fn scan(rules: [Rule], input: [Int]) -> Int? {
 
 fn accepts(rule: Rule, input: [Int]) -> Bool {
   for field, value in input {
-    if value < rule.ranges[field].low or value > rule.ranges[field].high { return false }
+    if rule.fields.is_empty() {
+      if not has(rule.ranges[field], value) { return false }
+    } else if not admits(rule.fields[field], value) {
+      return false
+    }
   }
 
   true
 }
 
+fn has(range: Range, value: Int) -> Bool { range.low <= value <= range.high }
+
+fn admits(field: Field, value: Int) -> Bool {
+  match field {
+    :range(range) => has(range, value)
+    :one_of(ranges) => ranges.any(range => has(range, value))
+    :all_but(ranges) => not ranges.any(range => has(range, value))
+  }
+}
+
+// The runs of values that a field accepts. A run can only start or end at the end of a range, next
+// to one, or at the end of the Ints.
+fn runs_of(field: Field) -> List<Range> {
+  given: List<Range> = match field {
+    :range(range) => [range]
+    :one_of(ranges) | :all_but(ranges) => ranges
+  }
+
+  var ends: List<Int> = [Int.min_value(), Int.max_value()]
+  for range in given {
+    ends.extend([range.low -% 1, range.low, range.high, range.high +% 1])
+  }
+
+  ends.sort()
+  ends.dedup()
+  ends.retain(end => admits(field, end))
+  lows = ends.filter(end => end == Int.min_value() or not admits(field, end - 1))
+  highs = ends.filter(end => end == Int.max_value() or not admits(field, end + 1))
+  List.filled_by(lows.size, at => Range(lows[at], highs[at]))
+}
+
+// The rule that should come back for one that was given.
+pub fn read_back(rule: Rule) -> Rule {
+  if rule.fields.is_empty() { return rule }
+  runs = rule.fields.map(runs_of)
+  if runs.all(list => list.size == 1) {
+    return Rule { ..rule, ranges: runs.map(list => list[0]), fields: [] }
+  }
+
+  fields = runs.map(list => if list.size == 1 { Field.range(list[0]) } else { Field.one_of(list) })
+  Rule { ..rule, fields }
+}
+
 // Checks the classifier's promises against the rules that it should hold, in the order they were
 // added.
 pub fn expect_promises(classifier: Classifier, rules: [Rule], inputs: [List<Int>]) {
-  expect classifier.rules().sorted_by(rule => rule.id) == rules.sorted_by(rule => rule.id)
+  expect classifier.rules().sorted_by(rule => rule.id)
+    == rules.map(read_back).sorted_by(rule => rule.id)
   expect classifier.memory_used() <= classifier.options().memory_budget
   for input in inputs {
     id = scan(rules, input)
@@ -38,8 +86,14 @@ pub fn expect_promises(classifier: Classifier, rules: [Rule], inputs: [List<Int>
 }
 
 // What a classifier may take without its memory having to pay.
-pub fn allowance(classifier: Classifier) -> Int {
-  max(1_048_576, classifier.rule_count() * (24 + 16 * classifier.field_count()))
+pub fn allowance(classifier: Classifier) -> Int { max(1_048_576, plain_list(classifier)) }
+
+pub fn plain_list(classifier: Classifier) -> Int {
+  classifier.rules().sum(rule => {
+    in_fields =
+      rule.fields.sum(field => if field is :one_of(list) { 16 * list.size + 32 } else { 16 })
+    24 + 16 * rule.ranges.size + in_fields
+  })
 }
 
 // Whether the worst case is at most three quarters of a new classifier's on a budget of 0.
@@ -92,6 +146,25 @@ pub fn World.rule(self, edit rng: random.Rng, id: Int) -> Rule {
 
 pub fn World.rules(self, edit rng: random.Rng, count: Size) -> List<Rule> {
   List.filled_by(count, id => @rule(edit rng, id))
+}
+
+// Three rules in four give `fields`, and some of those come to ordinary ranges.
+pub fn World.rule_with_lists(self, edit rng: random.Rng, id: Int) -> Rule {
+  rule = @rule(edit rng, id)
+  if rng.below(4) == 0 { return rule }
+  Rule { ..rule, ranges: [], fields: List.filled_by(@field_count, _ => @field(edit rng)) }
+}
+
+pub fn World.field(self, edit rng: random.Rng) -> Field {
+  loop {
+    field: Field = match rng.below(8) {
+      0..=1 => :range(@range(edit rng))
+      2 => :all_but(List.filled_by(rng.below(5), _ => @range(edit rng)))
+      else => :one_of(List.filled_by(rng.between(1, 5), _ => @range(edit rng)))
+    }
+
+    if not runs_of(field).is_empty() { return field }
+  }
 }
 
 // Most ranges are short, or else the first few rules would hide all the others.

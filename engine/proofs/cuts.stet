@@ -6,7 +6,7 @@ proof fn reaching_grows(cut: Cut, rules: [Rule], ranks: [Rank], done: Int, part:
 
   spec before = cut.reaching(rules, ranks[..done], part)
   claim cut.reaching(rules, ranks[..done + 1], part)
-    == if cut.reaches(rules[ranks[done]].ranges, part) { before + [ranks[done]] } else { before }
+    == if cut.reaches(rules[ranks[done]].box(), part) { before + [ranks[done]] } else { before }
 }
 
 pub proof fn part_is_well_formed(cut: Cut, cell: [Range], part: Int) {
@@ -33,10 +33,10 @@ pub proof fn part_is_listed(cut: Cut, rules: [Rule], cell: [Range], ranks: [Rank
 
   claim is_listing(rules, smaller, found) and found.size <= ranks.size
   claim every rank in found { ranks.has(rank) }
-  claim every rank in ranks { found.has(rank) or not meets(rules[rank].ranges, smaller) }
+  claim every rank in ranks { found.has(rank) or not meets(rules[rank].box(), smaller) }
 
   prove every rank in ranks {
-    meets(rules[rank].ranges, smaller) == cut.reaches(rules[rank].ranges, part)
+    meets(rules[rank].box(), smaller) == cut.reaches(rules[rank].box(), part)
   }
 }
 

@@ -11,17 +11,17 @@ spec fn Change.is_valid(self, rules: [Rule]) -> Bool {
     and (every rank in @arriving { rank < rules.size and @after[rank] == @tree })
     and if @leaving is some(gone) {
       gone < rules.size
-        and rules[gone].ranges == @region
+        and rules[gone].box() == @region
         and @before[gone] == @tree
         and @after == @before.with_item_at(gone, buried)
         and every rank in Int(gone) + 1..rules.size {
-          if @after[rank] == @tree and meets(rules[rank].ranges, @region) {
+          if @after[rank] == @tree and meets(rules[rank].box(), @region) {
             any other in @arriving { other == rank }
           }
         }
     } else {
       @arriving.size == 1
-        and rules[@arriving[0]].ranges == @region
+        and rules[@arriving[0]].box() == @region
         and @before == @after.with_item_at(@arriving[0], buried)
     }
 }

@@ -89,7 +89,14 @@ proof fn children_are_spotted(
   shapes.node_has_parent(forest.nodes, forest.tree_count, forest.scale.field_count, place)
 }
 
-proof fn longer_costs_more(route: Route, forest: Forest, depth: Int, shorter: Int, longer: Int) {
+proof fn longer_costs_more(
+  route: Route,
+  forest: Forest,
+  price: Price,
+  depth: Int,
+  shorter: Int,
+  longer: Int,
+) {
   require 0 <= shorter <= longer
-  claim route.cost(forest, depth, shorter) <= route.cost(forest, depth, longer)
+  claim route.cost(forest, price, depth, shorter) <= route.cost(forest, price, depth, longer)
 }

@@ -68,16 +68,16 @@ spec fn first_pass(route: Route, forest: Forest, input: [Int]) -> Int {
   if forest.has_sketches { route.first_pass(depth_for(route, forest, input), size) } else { 0 }
 }
 
-spec fn last_pass(route: Route, forest: Forest, input: [Int]) -> Int {
+spec fn last_pass(route: Route, forest: Forest, price: Price, input: [Int]) -> Int {
   opaque
 
   claim result >= 0
 
   (depth, size) = (depth_for(route, forest, input), ranks_for(forest, route.tree, input).size)
   if forest.has_sketches {
-    route.second_pass(depth, size, input.size)
+    route.second_pass(depth, size, price)
   } else {
-    route.walking(depth) + trying(size, input.size)
+    route.walking(depth) + trying(size, price)
   }
 }
 
@@ -85,8 +85,8 @@ spec fn first_passes(routes: [Route], forest: Forest, input: [Int]) -> Int {
   routes.sum(route => first_pass(route, forest, input))
 }
 
-spec fn last_passes(routes: [Route], forest: Forest, input: [Int]) -> Int {
-  routes.sum(route => last_pass(route, forest, input))
+spec fn last_passes(routes: [Route], forest: Forest, price: Price, input: [Int]) -> Int {
+  routes.sum(route => last_pass(route, forest, price, input))
 }
 
 spec fn is_input(input: [Int], forest: Forest) -> Bool {
@@ -94,17 +94,17 @@ spec fn is_input(input: [Int], forest: Forest) -> Bool {
     and every value in input { Int.min_value() <= value <= Int.max_value() }
 }
 
-proof fn plan_has_routes(plan: Plan, forest: Forest) {
+proof fn plan_has_routes(plan: Plan, forest: Forest, table: RuleTable) {
   spec fields = forest.scale.field_count
   spec ends = if forest.has_sketches {
-    2 * digesting(fields) + 15 + holding(fields)
+    2 * digesting(fields) + 15 + table.price()
   } else {
     digesting(fields)
   }
 
-  require plan.is_for(forest)
+  require plan.is_for(forest, table.price())
 
-  claim every route in plan.routes { route.is_for(forest) }
+  claim every route in plan.routes { route.is_for(forest, table.price()) }
   claim plan.worst_case
     == plan.routes.sum(route => route.worst_case) + if plan.routes.is_empty() { 0 } else { ends }
 }
@@ -129,7 +129,7 @@ proof fn routes_cover_trees(
   input: [Int],
   best: Rank,
 ) {
-  require plan.is_for(forest), is_input(input, forest)
+  require plan.is_for(forest, table.price()), is_input(input, forest)
   require every route in plan.routes { is_unbeaten(best, route, forest, table, input) }
   claim every tree in 0..forest.tree_count {
     is_first_among(best, ranks_for(forest, tree, input), table, input)
@@ -138,26 +138,35 @@ proof fn routes_cover_trees(
   }
 }
 
-proof fn route_is_within(route: Route, forest: Forest, input: [Int]) {
-  require route.is_for(forest), is_input(input, forest)
-  claim first_pass(route, forest, input) + last_pass(route, forest, input) <= route.worst_case
+proof fn route_is_within(route: Route, forest: Forest, table: RuleTable, input: [Int]) {
+  require route.is_for(forest, table.price()), is_input(input, forest)
+  claim first_pass(route, forest, input) + last_pass(route, forest, table.price(), input)
+    <= route.worst_case
 
   input_has_leaf(forest, route.tree, input)
 }
 
-proof fn passes_are_within(routes: [Route], count: Int, forest: Forest, input: [Int]) {
+proof fn passes_are_within(
+  routes: [Route],
+  count: Int,
+  forest: Forest,
+  table: RuleTable,
+  input: [Int],
+) {
   require 0 <= count <= routes.size,
     is_input(input, forest),
-    every route in routes { route.is_for(forest) }
+    every route in routes { route.is_for(forest, table.price()) }
   claim first_passes(routes[..count], forest, input) >= 0
-    and last_passes(routes[..count], forest, input) >= 0
-  claim first_passes(routes[..count], forest, input) + last_passes(routes[..count], forest, input)
+    and last_passes(routes[..count], forest, table.price(), input) >= 0
+  claim first_passes(routes[..count], forest, input)
+      + last_passes(routes[..count], forest, table.price(), input)
     <= routes.sum(route => route.worst_case)
 
   prove every route in routes {
-    first_pass(route, forest, input) + last_pass(route, forest, input) <= route.worst_case
+    first_pass(route, forest, input) + last_pass(route, forest, table.price(), input)
+      <= route.worst_case
   } by {
-    route_is_within(route, forest, input)
+    route_is_within(route, forest, table, input)
   }
 }
 
@@ -171,7 +180,9 @@ proof fn leaf_is_searchable(
   spec place = leaf_for(forest.nodes, route.tree, input)
   spec leaf = forest.leaves[place]
 
-  require route.is_for(forest), is_ready(forest, table, input), is_input(input, forest)
+  require route.is_for(forest, table.price()),
+    is_ready(forest, table, input),
+    is_input(input, forest)
   require forest.scale.is_digest(digest, input)
 
   claim route.leads_into(forest) and 0 <= place < forest.nodes.size

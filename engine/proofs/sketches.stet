@@ -79,11 +79,11 @@ pub proof fn sketch_lets_through(
 
   require are_sketches(bytes, scale, rules, cell, ranks), 0 <= entry < ranks.size
   require scale.is_digest(digest, input), is_inside(input, cell)
-  require rules.get(ranks[entry]) is some(rule) and is_inside(input, rule.ranges)
+  require rules.get(ranks[entry]) is some(rule) and is_inside(input, rule.box())
 
   claim passes_sketch(digest, bytes, stride, entry)
 
-  box = rules[ranks[entry]].ranges
+  box = rules[ranks[entry]].box()
   prove every at in 4 * entry..4 * entry + 4 {
     passes_probe(digest, bytes[at], bytes[stride + at], bytes[2 * stride + at])
   } by {
