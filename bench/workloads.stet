@@ -1,6 +1,6 @@
 // Made-up rules in the shapes that are easy and hard for a tree of cuts.
 import random { Rng }
-import rangecuts { Range, Rule }
+import rangecuts { Field, Range, Rule }
 
 pub table Workload | field_count: Int {
   firewall         | 5  // Two addresses, two ports and a protocol, with wildcards in any of them.
@@ -126,4 +126,21 @@ pub fn shells(count: Size) -> List<Rule> {
     reaches = List.filled_by(3, field => 10 * id + field + 1)
     Rule { id, priority: -id, ranges: reaches.map(reach => Range(-reach, reach)) }
   })
+}
+
+// Each rule lists eight blocks of sources, eight of destinations and four ports. The ids count
+// from 1.
+pub fn policy(count: Size) -> List<Rule> {
+  List.filled_by(count, at => {
+    id = at + 1
+    picks = List.filled_by(20, k => scrambled(20 * id + k + 1))
+    (sources, targets) = (picks[..8].map(block), picks[8..16].map(block))
+    services = picks[16..].map(pick => Range.only(pick % 1000))
+    Rule { id, fields: [:one_of(sources), :one_of(targets), :one_of(services)] }
+  })
+}
+
+fn block(pick: Int) -> Range {
+  low = 4096 * (pick % 10_000)
+  Range(low, low + 255)
 }

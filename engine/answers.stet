@@ -117,7 +117,7 @@ pub proof fn part_is_narrowed(
 
   require cut.divides(cell), 0 <= part <= cut.points.size, is_listing(rules, cell, ranks)
   require is_listing(rules, smaller, kept), is_cuttable(rules, smaller, kept)
-  require stand_in_for(rules, smaller, kept, cut.reaching(rules, ranks, part))
+  require stand_in_for(rules, smaller, kept, cut.reaching(rules, cell, ranks, part))
 
   claim is_narrowed(rules, smaller, kept, ranks)
 }

@@ -3,10 +3,11 @@
 part proofs/cuts
 
 import sorted/numbers { sort_ints }
+import ./fields { are_spaced, has_value, overlap, overlapping }
 import ./rules {
-  Range, Rank, Rule, RuleTable, is_inside, is_listing, is_well_formed, max_rules, meets,
+  Range, Rank, Rule, RuleTable, accepts, is_inside, is_listing, is_well_formed, max_rules, meets,
 }
-import ./hiding { has_edge_in }
+import ./hiding { has_edge_in, is_edged, is_edged_in }
 
 // A search compares a value with this many points at once. Only a root's cut may have more parts.
 pub const max_parts = 32
@@ -61,67 +62,128 @@ pub fn Cut.part_of(self, cell: [Range], part: Size) -> List<Range> {
   smaller
 }
 
+// Returns the runs of parts that a list reaches, where each point is the last value of a part. It
+// skips the ranges that add no part, so a long list takes hardly longer than a short one.
+pub fn runs_reached(points: [Int], list: [Range]) -> List<Range> {
+  proved require points.is_sorted() and are_spaced(list)
+  claim are_spaced(result) and every run in result { 0 <= run.low and run.high <= points.size }
+  claim every part in 0..points.size + 1 {
+    has_value(result, part) == any range in list { is_in_part(range, points, part) }
+  }
+
+  var runs = List<Range>(), at = 0
+  while at < list.size {
+    (first, last) = (count_below(points, list[at].low), count_below(points, list[at].high))
+    if edit runs.last() is some(run) and first <= run.high + 1 {
+      run.high = last
+    } else {
+      runs.push(Range(first, last))
+    }
+
+    if last == points.size { break }
+    at = list.partition_point(range => range.high <= points[last])
+  }
+
+  runs
+}
+
 // Returns the rules that reach each part, in the order that they were given. They all have to
-// overlap the cell that's cut.
-pub fn Cut.distribute(self, table: RuleTable, ranks: [Rank]) -> List<List<Rank>> {
-  proved require @field < table.field_count and @is_in_order() and table.has_ranks(ranks)
+// overlap the cell that's cut. A list doesn't reach the parts that fall between its ranges.
+pub fn Cut.distribute(self, table: RuleTable, cell: [Range], ranks: [Rank]) -> List<List<Rank>> {
+  proved require cell.size == table.field_count and @divides(cell) and table.has_ranks(ranks)
   claim result.size == @part_count()
-  claim every part, found in result { found == @reaching(table.rules, ranks, part) }
+  claim every part, found in result { found == @reaching(table.rules, cell, ranks, part) }
 
   var parts = List.filled(@part_count(), List<Rank>())
   for done, rank in ranks {
-    invariant every part, found in parts { found == @reaching(table.rules, ranks[..done], part) }
+    invariant every part, found in parts {
+      found == @reaching(table.rules, cell, ranks[..done], part)
+    }
 
-    range = table.range(rank, @field)
-    (first, last) = (@part_for(range.low), @part_for(range.high))
-    spec before = parts
-    for part in first..last + 1 {
-      invariant every other, found in parts {
-        found == if first <= other < part { before[other] + [rank] } else { before[other] }
+    list = table.list(rank, @field)
+    if list.is_empty() {
+      add_to_run(edit parts, @run_of(table.range(rank, @field)), rank)
+    } else {
+      for run in runs_reached(@points, overlapping(list, cell[@field])) {
+        add_to_run(edit parts, run, rank)
       }
-
-      parts[part].push(rank)
     }
 
     prove every part in 0..parts.size {
-      parts[part] == @reaching(table.rules, ranks[..done + 1], part)
+      parts[part] == @reaching(table.rules, cell, ranks[..done + 1], part)
     } by {
-      reaching_grows(self, table.rules, ranks, done, part)
+      reaching_grows(self, table.rules, cell, ranks, done, part)
     }
   }
 
   parts
 }
 
-// How many rules start in one part of a cut, and how many end there.
+inline fn Cut.run_of(self, range: Range) -> Range {
+  Range(@part_for(range.low), @part_for(range.high))
+}
+
+inline fn add_to_run(edit parts: [List<Rank>], run: Range, rank: Rank) {
+  proved require 0 <= run.low <= run.high < parts.size
+  claim every part, found in parts {
+    found
+      == if run.low <= part <= run.high { (old parts)[part] + [rank] } else { (old parts)[part] }
+  }
+
+  for part in run.low..run.high + 1 {
+    invariant every other, found in parts {
+      found
+        == if run.low <= other < part { (old parts)[other] + [rank] } else { (old parts)[other] }
+    }
+
+    parts[part].push(rank)
+  }
+}
+
+// How many rules start in one part of a cut, and how many end there. One that has a list starts
+// again after each part that it skips.
 data Tally { starts: Int = 0, ends: Int = 0 }
 
-fn Cut.tallies(self, table: RuleTable, ranks: [Rank]) -> List<Tally> {
-  proved require @can_weigh(table, ranks)
-  claim result.size == @part_count() and add_up_to(result, ranks.size)
+fn Cut.tallies(self, table: RuleTable, cell: [Range], ranks: [Rank]) -> List<Tally> {
+  proved require @can_weigh(table, cell, ranks)
+  claim result.size == @part_count() and are_within(result, ranks.size)
 
   var tallies = List.filled(@part_count(), Tally {})
-  for rank in ranks {
-    range = table.range(rank, @field)
-    tallies[@part_for(range.low)].starts += 1
-    tallies[@part_for(range.high)].ends += 1
+  for done, rank in ranks {
+    invariant are_within(tallies, done)
+
+    list = table.list(rank, @field)
+    if list.is_empty() {
+      count_run(edit tallies, @run_of(table.range(rank, @field)))
+    } else {
+      for run in runs_reached(@points, overlapping(list, cell[@field])) {
+        count_run(edit tallies, run)
+      }
+    }
   }
 
   tallies
 }
 
+inline fn count_run(edit tallies: [Tally], run: Range) {
+  proved require 0 <= run.low < tallies.size and 0 <= run.high < tallies.size
+  proved require are_within(tallies, max_rules)
+
+  tallies[run.low].starts += 1
+  tallies[run.high].ends += 1
+}
+
 // How many rules each part would have.
-pub fn Cut.sizes(self, table: RuleTable, ranks: [Rank]) -> List<i32> {
-  proved require @can_weigh(table, ranks)
+pub fn Cut.sizes(self, table: RuleTable, cell: [Range], ranks: [Rank]) -> List<Int> {
+  proved require @can_weigh(table, cell, ranks)
   claim result.size <= 256
-  claim every size in result { -ranks.size <= size <= ranks.size }
+  claim every size in result { -256 * ranks.size <= size <= 256 * ranks.size }
 
-  var sizes = List<i32>(), crossing = 0
-  tallies = @tallies(table, ranks)
-  for part, tally in tallies {
-    invariant crossing == starts_in(tallies[..part]) - ends_in(tallies[..part])
+  var sizes = List<Int>(), crossing = 0
+  for part, tally in @tallies(table, cell, ranks) {
+    invariant -part * ranks.size <= crossing <= part * ranks.size
 
-    sizes.push(i32(crossing + tally.starts))
+    sizes.push(crossing + tally.starts)
     crossing += tally.starts - tally.ends
   }
 
@@ -129,32 +191,35 @@ pub fn Cut.sizes(self, table: RuleTable, ranks: [Rank]) -> List<i32> {
 }
 
 // How many of the rules reach more than one part.
-pub fn Cut.crossing(self, table: RuleTable, ranks: [Rank]) -> Size {
-  proved require @can_weigh(table, ranks)
+pub fn Cut.crossing(self, table: RuleTable, cell: [Range], ranks: [Rank]) -> Size {
+  proved require @can_weigh(table, cell, ranks)
   claim result <= ranks.size
 
   ranks.count(rank => {
-    range = table.range(rank, @field)
+    range = table.range_in(rank, @field, cell[@field])
     @part_for(range.low) != @part_for(range.high)
   })
 }
 
 // Joins neighboring parts for as long as they stay within a limit, since keeping those apart would
 // only cost memory. The limit may depend on how many rules cross into the first of them.
-pub inline fn Cut.joined(self, table: RuleTable, ranks: [Rank], limit: fn(Int) -> Int) -> Cut {
-  proved require @can_weigh(table, ranks) and @is_in_order()
+pub inline fn Cut.joined(
+  self,
+  table: RuleTable,
+  cell: [Range],
+  ranks: [Rank],
+  limit: fn(Int) -> Int,
+) -> Cut {
+  proved require @can_weigh(table, cell, ranks)
   claim result.is_coarser_than(self)
 
   var joined = Cut { field: @field }, size = 0, crossing = 0, most = limit(0)
-  tallies = @tallies(table, ranks)
-  for part, tally in tallies {
-    invariant crossing == starts_in(tallies[..part]) - ends_in(tallies[..part])
-    invariant -max_rules <= crossing <= max_rules
-      and -max_rules <= size <= starts_in(tallies[..part])
+  for part, tally in @tallies(table, cell, ranks) {
+    invariant -part * max_rules <= crossing <= part * max_rules
+    invariant -part * max_rules <= size <= part * max_rules
     invariant joined.is_coarser_than(self) and joined.points.size <= max(part - 1, 0)
     invariant every point in joined.points { point <= @points[part - 2] }
 
-    proof tallies_are_within(tallies, part, ranks.size)
     if part > 0 and size + tally.starts > most {
       joined.points.push(@points[part - 1])
       (size, most) = (crossing, limit(crossing))
@@ -176,20 +241,20 @@ pub fn best_cut(table: RuleTable, cell: [Range], ranks: [Rank], parts: PartCount
   proved require cell.size == table.field_count and is_listing(table.rules, cell, ranks)
   proved require ranks.size <= max_rules
   claim if result is some(cut) { cut.divides(cell) and cut.part_count() <= parts }
-  claim if ranks.size > 0 and has_edge_in(table.rules[ranks[0]].box(), cell) { result is not none }
+  claim if ranks.size > 0 and has_edge_in(table.rules[ranks[0]], cell) { result is not none }
 
   sample = sample_of(ranks, sample_size)
   var cuts = List<Cut>()
   for field, extent in cell {
     invariant every cut in cuts { cut.divides(cell) and cut.part_count() <= parts }
     invariant if ranks.size > 0 and cuts.is_empty() {
-      every done in 0..field { not is_edged(table.rules[ranks[0]].box()[done], cell[done]) }
+      every done in 0..field { not is_edged_in(table.rules[ranks[0]], done, cell[done]) }
     }
 
     cuts.push(even_cut(field, edges_inside(table, sample, field, extent), parts) else continue)
   }
 
-  cuts.swap_remove(try cuts.find_min_by(cut => cut.crowding(table, ranks)))
+  cuts.swap_remove(try cuts.find_min_by(cut => cut.crowding(table, cell, ranks)))
 }
 
 // Returns the first rule, and one from each stretch after it. The place within a stretch varies, or
@@ -208,30 +273,45 @@ pub fn sample_of(ranks: [Rank], most: Int) -> List<Rank> {
   })
 }
 
+// Only this many of a list's ranges are looked at for edges. Otherwise each cell would take as long
+// as the lists in the fields that haven't been cut.
+const most_ranges = 16
+
 // Returns, in order, each value after which one of the rules starts or stops within the extent.
 pub fn edges_inside(table: RuleTable, ranks: [Rank], field: Size, extent: Range) -> List<Int> {
   proved require field < table.field_count and table.has_ranks(ranks)
   spec is_met = every rank in ranks { overlap(table.rules[rank].box()[field], extent) }
-  claim result.is_sorted() and result.size <= 2 * ranks.size
+  claim result.is_sorted() and result.size <= 2 * most_ranges * ranks.size
   claim every edge in result { edge < Int.max_value() }
   claim if is_met {
     every edge in result { extent.low <= edge < extent.high }
   }
 
-  claim if ranks.size > 0 and is_edged(table.rules[ranks[0]].box()[field], extent) {
-    result.size > 0
-  }
+  claim if ranks.size > 0 and is_edged_in(table.rules[ranks[0]], field, extent) { result.size > 0 }
 
   var edges = List<Int>()
   edges.reserve(2 * ranks.size)
   for rank in ranks {
-    range = table.range(rank, field)
-    if range.low > extent.low { edges.push(range.low - 1) }
-    if range.high < extent.high { edges.push(range.high) }
+    list = table.list(rank, field)
+    if list.is_empty() {
+      add_edges(edit edges, table.range(rank, field), extent)
+      continue
+    }
+
+    inside = overlapping(list, extent)
+    count = min(inside.size, most_ranges)
+    for step in 0..count {
+      add_edges(edit edges, inside[step * inside.size / count], extent)
+    }
   }
 
   sort_ints(edit edges)
   edges
+}
+
+inline fn add_edges(edit edges: List<Int>, range: Range, extent: Range) {
+  if range.low > extent.low { edges.push(range.low - 1) }
+  if range.high < extent.high { edges.push(range.high) }
 }
 
 // Gives each part about as many edges, so that the cut is fine only where the rules are dense.
@@ -260,14 +340,14 @@ fn even_cut(field: Size, edges: [Int], parts: PartCount) -> Cut? {
 
 // The size of the part that a copy of a rule lands in, on average. The plain mean of the parts'
 // sizes would favor a cut that trims off empty space and separates nothing.
-pub fn Cut.crowding(self, table: RuleTable, ranks: [Rank]) -> F64 {
-  proved require @can_weigh(table, ranks)
+pub fn Cut.crowding(self, table: RuleTable, cell: [Range], ranks: [Rank]) -> F64 {
+  proved require @can_weigh(table, cell, ranks)
   claim never panics
 
   sample = sample_of(ranks, sample_size)
-  sizes = @sizes(table, sample)
-  prove every size in sizes { 0 <= Int(size) * size <= sample_size * sample_size }
-  F64(sizes.sum(size => Int(size) * size)) / F64(sizes.sum()) * F64(ranks.size) / F64(sample.size)
+  sizes = @sizes(table, cell, sample)
+  prove every size in sizes { 0 <= size * size <= 1 << 34 }
+  F64(sizes.sum(size => size * size)) / F64(sizes.sum()) * F64(ranks.size) / F64(sample.size)
 }
 
 // The claims above are written in terms of these definitions, which are never compiled.
@@ -286,8 +366,10 @@ pub spec fn Cut.divides(self, cell: [Range]) -> Bool {
 }
 
 // Whether the rules in each part can be counted. No cut has more parts than a grid's table.
-pub spec fn Cut.can_weigh(self, table: RuleTable, ranks: [Rank]) -> Bool {
-  @field < table.field_count
+pub spec fn Cut.can_weigh(self, table: RuleTable, cell: [Range], ranks: [Rank]) -> Bool {
+  cell.size == table.field_count
+    and @field < cell.size
+    and @is_in_order()
     and @points.size < 256
     and table.has_ranks(ranks)
     and ranks.size <= max_rules
@@ -323,14 +405,23 @@ pub spec fn Cut.reaches(self, box: [Range], part: Int) -> Bool {
   @field < box.size and @part_holding(box[@field].low) <= part <= @part_holding(box[@field].high)
 }
 
-pub spec fn Cut.reaching(self, rules: [Rule], ranks: [Rank], part: Int) -> [Rank] {
-  opaque
-  ranks.filter(rank => rank < rules.size and @reaches(rules[rank].box(), part))
+// Whether a range has some of the values after the point before a part, and up to its own.
+pub spec fn is_in_part(range: Range, points: [Int], part: Int) -> Bool {
+  0 <= part <= points.size
+    and (part == 0 or points[part - 1] < range.high)
+    and (part == points.size or range.low <= points[part])
 }
 
-pub spec fn overlap(a: Range, b: Range) -> Bool { a.low <= b.high and b.low <= a.high }
+// Whether a rule's box reaches a part, and so does any list that it has in the cut's field.
+pub spec fn Cut.gives(self, rule: Rule, cell: [Range], part: Int) -> Bool {
+  @reaches(rule.box(), part)
+    and @field < cell.size
+    and (rule.lists()[@field].size == 0 or any range in rule.lists()[@field] {
+      overlap(range, cell[@field]) and is_in_part(range, @points, part)
+    })
+}
 
-// Whether a range starts or stops within an extent that it overlaps.
-pub spec fn is_edged(range: Range, extent: Range) -> Bool {
-  range.low > extent.low or range.high < extent.high
+pub spec fn Cut.reaching(self, rules: [Rule], cell: [Range], ranks: [Rank], part: Int) -> [Rank] {
+  opaque
+  ranks.filter(rank => rank < rules.size and @gives(rules[rank], cell, part))
 }

@@ -1,3 +1,4 @@
+import random
 import ./rules { Rule }
 
 const everywhere = [Range.any(), Range.any()]
@@ -12,7 +13,7 @@ test "the field that separates the rules is cut, and into even parts" {
   table = table_of(List.filled_by(80, n => [Range(0, 5), Range.only(n * n * n)]))
   cut = best_cut(table, everywhere, first_ranks(80), 8) else panic("the rules differ")
   expect cut.field == 1
-  expect cut.distribute(table, first_ranks(80)).all(part => 9 <= part.size <= 11)
+  expect cut.distribute(table, everywhere, first_ranks(80)).all(part => 9 <= part.size <= 11)
 }
 
 test "rules that fill the cell can't be cut apart" {
@@ -31,7 +32,7 @@ test "a cut's parts tile the cell, and each gets the rules that reach it" (
   expect 2 <= cut.part_count() <= parts
 
   var next = i128(Int.min_value())
-  for part, reached in cut.distribute(table, ranks) {
+  for part, reached in cut.distribute(table, everywhere, ranks) {
     extent = cut.part_of(everywhere, part)[0]
     expect extent.low == next and extent.low <= extent.high
     expect cut.part_for(extent.low) == part and cut.part_for(extent.high) == part
@@ -43,4 +44,18 @@ test "a cut's parts tile the cell, and each gets the rules that reach it" (
   }
 
   expect next > Int.max_value()
+}
+
+test "a list reaches just the parts that its ranges in the cell do" (seed: Int) {
+  var rng = random.new(seed)
+  list = List.filled_by(rng.between(2, 12), at => Range(5 * at + rng.below(3), 5 * at + 3))
+  table = RuleTable.new(1, [Rule { id: 0, fields: [:one_of(list)] }])
+  cell = [Range(rng.below(8), rng.between(40, 60))]
+  cut = Cut { field: 0, points: List.filled_by(32, at => 8 + at).filter(_ => rng.below(3) == 0) }
+  sizes = cut.sizes(table, cell, [0])
+  for part, reached in cut.distribute(table, cell, [0]) {
+    extent = cut.part_of(cell, part)[0]
+    is_met = list.any(range => range.low <= extent.high and extent.low <= range.high)
+    expect reached.size == Int(is_met) and sizes[part] == reached.size
+  }
 }

@@ -89,6 +89,19 @@ fn gaps_around(list: [Range]) -> List<Range> {
   gaps
 }
 
+// Returns the ranges of a tidy list that overlap an extent.
+pub fn overlapping(list: [Range], extent: Range) -> [Range] {
+  proved require are_spaced(list)
+  claim are_spaced(result) and result.size <= list.size
+  claim every range in result { list.has(range) and overlap(range, extent) }
+  claim every range in list { result.has(range) or not overlap(range, extent) }
+  claim result.first() == list.first_where(range => overlap(range, extent))
+  claim result.last() == list.last_where(range => overlap(range, extent))
+
+  rest = list[list.partition_point(range => range.high < extent.low)..]
+  rest[..rest.partition_point(range => range.low <= extent.high)]
+}
+
 // The claims above are written in terms of these definitions, which are never compiled.
 
 pub spec fn Field.accepts(self, value: Int) -> Bool {
@@ -142,3 +155,5 @@ pub spec fn are_spaced(ranges: [Range]) -> Bool {
     every earlier in 0..later { ranges[earlier].high + 1 < ranges[later].low }
   }
 }
+
+pub spec fn overlap(a: Range, b: Range) -> Bool { a.low <= b.high and b.low <= a.high }

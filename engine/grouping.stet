@@ -160,7 +160,7 @@ type Ruler { edges: List<Int>, places: List<Int> }
 const max_marks = 1024
 
 fn Ruler.new(take edges: List<Int>) -> Ruler {
-  proved require edges.is_sorted() and edges.size <= 2 * max_rules
+  proved require edges.is_sorted() and edges.size <= 32 * max_rules
 
   all = thinned(edges)
   edges.dedup()
@@ -168,7 +168,7 @@ fn Ruler.new(take edges: List<Int>) -> Ruler {
 }
 
 fn thinned(edges: [Int]) -> List<Int> {
-  proved require edges.is_sorted() and edges.size <= 2 * max_rules
+  proved require edges.is_sorted() and edges.size <= 32 * max_rules
   claim result.is_sorted() and result.size <= max_marks
 
   if edges.size <= max_marks { return edges }
@@ -231,7 +231,7 @@ fn Column.breadth(self, rule: Size) -> Breadth {
 // Returns the edges of some rules, without the outermost, which are the wildcards'.
 fn inner_edges(table: RuleTable, ranks: [Rank], field: Size) -> List<Int> {
   proved require field < table.field_count and table.has_ranks(ranks)
-  claim result.is_sorted() and result.size <= 2 * ranks.size
+  claim result.is_sorted() and result.size <= 32 * ranks.size
 
   lows = ranks.map(rank => table.range(rank, field).low)
   highs = ranks.map(rank => table.range(rank, field).high)

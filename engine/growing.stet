@@ -262,7 +262,9 @@ fn split_that_fits(
   // go when the budget runs out. So from then on, a cut in two is just counted first.
   if room.has_run_out {
     halves = try best_cut(table, bud.cell, bud.ranks, 2)
-    if not room.fits(table, 1, bud.ranks.size + halves.crossing(table, bud.ranks)) { return none }
+    if not room.fits(table, 1, bud.ranks.size + halves.crossing(table, bud.cell, bud.ranks)) {
+      return none
+    }
   }
 
   for part_count in part_counts {
@@ -281,7 +283,7 @@ fn split_that_fits(
 
     // Where so many rules cross that a block would be mostly copies, parts grow to the leaf size.
     full = full_leaf(leaf_size)
-    cut = finest.joined(table, bud.ranks, crossing => if crossing > full * 2 / 3 {
+    cut = finest.joined(table, bud.cell, bud.ranks, crossing => if crossing > full * 2 / 3 {
       leaf_size
     } else {
       full
@@ -307,7 +309,7 @@ fn cheap_split(table: RuleTable, bud: Bud) -> Split? {
   if size != block_size + 1 { return none }
 
   cut = try best_cut(table, bud.cell, bud.ranks, 4)
-  split = Split.new(table, bud, cut.joined(table, bud.ranks, _ => block_size * 3 / 4))
+  split = Split.new(table, bud, cut.joined(table, bud.cell, bud.ranks, _ => block_size * 3 / 4))
   if split.entry_count() <= size + size / 4 { split } else { none }
 }
 
@@ -323,20 +325,28 @@ fn full_leaf(leaf_size: LeafSize) -> Int {
 fn grid_for(table: RuleTable, scale: Scale, bud: Bud, leaf_size: LeafSize, rival: Cut) -> Grid? {
   proved require bud.is_listed(table)
     and scale.field_count == table.field_count
-    and rival.can_weigh(table, bud.ranks)
+    and rival.can_weigh(table, bud.cell, bud.ranks)
   claim if result is some(grid) { scale.is_grid(grid.pick, grid.cut) }
 
   grids = scale.grids()
-  finest = try grids.min_by(grid => grid.cut.crowding(table, bud.ranks))
-  if finest.cut.crowding(table, bud.ranks) > 1.5 * rival.crowding(table, bud.ranks) { return none }
+  finest = try grids.min_by(grid => grid.cut.crowding(table, bud.cell, bud.ranks))
+  if finest.cut.crowding(table, bud.cell, bud.ranks)
+      > 1.5 * rival.crowding(table, bud.cell, bud.ranks) {
+    return none
+  }
 
   // If searches will take a second step anyway, each cut there may as well have many parts.
-  sizes = finest.cut.sizes(table, bud.ranks)
+  sizes = finest.cut.sizes(table, bud.cell, bud.ranks)
   is_last = sizes.filter(size => size > leaf_size).sum() <= sizes.sum() / 8
   full = full_leaf(leaf_size) * if is_last { 1 } else { 10 }
 
   // A part that's mostly copies of the one before it isn't worth its memory.
-  cut = finest.cut.joined(table, bud.ranks, crossing => max(full, crossing + crossing / 3))
+  cut = finest.cut.joined(
+    table,
+    bud.cell,
+    bud.ranks,
+    crossing => max(full, crossing + crossing / 3),
+  )
   proof digests.coarser_is_grid(scale, finest.pick, cut, finest.cut)
   if cut.points.is_empty() { none } else { Grid { pick: finest.pick, cut } }
 }
@@ -345,7 +355,7 @@ fn Split.new(table: RuleTable, bud: Bud, take cut: Cut) -> Split {
   proved require bud.is_listed(table) and cut.divides(bud.cell) and cut.points.size < 256
   claim result.is_of(bud, table.rules) and result.cut == old cut and result.pick is none
 
-  var parts = cut.distribute(table, bud.ranks)
+  var parts = cut.distribute(table, bud.cell, bud.ranks)
   for part, edit ranks in parts {
     proof cuts.part_is_listed(cut, table.rules, bud.cell, bud.ranks, part)
     ranks = visible(table, cut.part_of(bud.cell, part), ranks)

@@ -1,6 +1,7 @@
 // Within a cell, a rule is hidden if one that comes before it matches every input that it does. It
 // can't win there, so the cell's leaf doesn't need it.
 import masks
+import ./fields { overlap }
 import ./rules { Range, Rank, Rule, RuleTable, accepts, is_inside, is_listing }
 
 // Comparing every pair would take quadratic time in a crowded cell, so only this many of its first
@@ -18,7 +19,7 @@ pub simd fn visible(table: RuleTable, cell: [Range], ranks: [Rank]) -> List<Rank
   for done, rank in ranks {
     invariant every above in kept { ranks[..done].has(above) }
     invariant is_listing(table.rules, cell, kept)
-    invariant kept.is_empty() or has_edge_in(table.rules[kept[0]].box(), cell)
+    invariant kept.is_empty() or has_edge_in(table.rules[kept[0]], cell)
     invariant every input: [Int] {
       if is_inside(input, cell) {
         every earlier in ranks[..done] { is_answered(table.rules, kept, earlier, input) }
@@ -86,7 +87,7 @@ fn hides(upper: [Range], lower: [Range], cell: [Range]) -> Bool {
     if result and is_inside(input, cell) and is_inside(input, lower) { is_inside(input, upper) }
   }
 
-  claim result or has_edge_in(upper, cell)
+  claim result or any field, range in upper { is_edged(range, cell[field]) }
 
   for field, extent in cell {
     if upper[field].low > max(lower[field].low, extent.low) { return false }
@@ -113,10 +114,21 @@ pub spec fn stand_in_for(rules: [Rule], cell: [Range], kept: [Rank], ranks: [Ran
 
 // Whether the first rule leaves part of the cell to any that follow, so that a cut can part them.
 pub spec fn is_cuttable(rules: [Rule], cell: [Range], ranks: [Rank]) -> Bool {
-  ranks.size <= 1 or (ranks[0] < rules.size and has_edge_in(rules[ranks[0]].box(), cell))
+  ranks.size <= 1 or (ranks[0] < rules.size and has_edge_in(rules[ranks[0]], cell))
 }
 
-pub spec fn has_edge_in(box: [Range], cell: [Range]) -> Bool {
-  box.size == cell.size
-    and any field, range in box { range.low > cell[field].low or range.high < cell[field].high }
+pub spec fn has_edge_in(rule: Rule, cell: [Range]) -> Bool {
+  rule.box().size == cell.size and any field, extent in cell { is_edged_in(rule, field, extent) }
+}
+
+pub spec fn is_edged_in(rule: Rule, field: Int, extent: Range) -> Bool {
+  if not 0 <= field < rule.box().size { return false }
+  list = rule.lists()[field]
+  if list.size == 0 { return is_edged(rule.box()[field], extent) }
+  any range in list { overlap(range, extent) and is_edged(range, extent) }
+}
+
+// Whether a range starts or stops within an extent that it overlaps.
+pub spec fn is_edged(range: Range, extent: Range) -> Bool {
+  range.low > extent.low or range.high < extent.high
 }

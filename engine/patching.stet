@@ -189,7 +189,7 @@ fn visit_parts(
   proof shapes.node_is_in_shape(forest.nodes, forest.tree_count, table.field_count, visit.place)
   cut = forest.cut(visit.place)
   reach = change.region[cut.field]
-  parts = cut.distribute(table, visit.ranks)
+  parts = cut.distribute(table, visit.cell, visit.ranks)
   first_child = forest.links[visit.place].at()
   (first, last) = (cut.part_for(reach.low), cut.part_for(reach.high))
   for part in first..last + 1 {

@@ -1,7 +1,7 @@
 // The rules themselves, stored once each and in priority order.
 part proofs/rules
 
-import ./fields { Field }
+import ./fields { Field, overlap, overlapping }
 import ./lists { PackedLists, bytes_for_list, cost_of_list, is_in_lists, is_less, no_lists }
 import ./packing { PackedRanges, comparisons_to_hold, width_for }
 
@@ -170,6 +170,21 @@ pub inline fn RuleTable.list(self, rank: Rank, field: Int) -> [Range] {
   claim result == @rules[rank].lists()[field] and is_list_in(result, @rules[rank].box()[field])
 
   @lists.get(Int(rank) * @field_count + field)
+}
+
+// Returns a field's range, or the hull of those in its list that overlap an extent, if any do.
+pub inline fn RuleTable.range_in(self, rank: Rank, field: Int, extent: Range) -> Range {
+  proved require rank < @size() and 0 <= field < @field_count
+  claim result == @rules[rank].range_in(field, extent) and result.low <= result.high
+
+  list = @list(rank, field)
+  if list.is_empty() { return @range(rank, field) }
+  inside = overlapping(list, extent)
+  if inside.is_empty() {
+    @range(rank, field)
+  } else {
+    Range(inside[0].low, inside[inside.size - 1].high)
+  }
 }
 
 pub inline fn RuleTable.has_lists(self, rank: Rank) -> Bool {
@@ -364,6 +379,17 @@ pub spec fn Rule.lists(self) -> [List<Range>] {
   claim result.size == @box().size
 
   if @fields.size == 0 { no_lists(@ranges.size) } else { @fields.map(field => field.list()) }
+}
+
+pub spec fn Rule.range_in(self, field: Int, extent: Range) -> Range {
+  opaque
+
+  require 0 <= field < @box().size
+
+  list = @lists()[field]
+  first = list.first_where(range => overlap(range, extent)) else return @box()[field]
+  last = list.last_where(range => overlap(range, extent)) else return @box()[field]
+  Range { low: first.low, high: last.high }
 }
 
 // Whether a list is empty, or else is tidy and has this hull.

@@ -1,12 +1,19 @@
 // A cut's parts tile its cell, and each gets just the rules that overlap it.
 part of cuts
 
-proof fn reaching_grows(cut: Cut, rules: [Rule], ranks: [Rank], done: Int, part: Int) {
+proof fn reaching_grows(
+  cut: Cut,
+  rules: [Rule],
+  cell: [Range],
+  ranks: [Rank],
+  done: Int,
+  part: Int,
+) {
   require 0 <= done < ranks.size, ranks[done] < rules.size
 
-  spec before = cut.reaching(rules, ranks[..done], part)
-  claim cut.reaching(rules, ranks[..done + 1], part)
-    == if cut.reaches(rules[ranks[done]].box(), part) { before + [ranks[done]] } else { before }
+  spec before = cut.reaching(rules, cell, ranks[..done], part)
+  claim cut.reaching(rules, cell, ranks[..done + 1], part)
+    == if cut.gives(rules[ranks[done]], cell, part) { before + [ranks[done]] } else { before }
 }
 
 pub proof fn part_is_well_formed(cut: Cut, cell: [Range], part: Int) {
@@ -27,31 +34,23 @@ pub proof fn box_meets_parts(cut: Cut, cell: [Range], part: Int, box: [Range]) {
 
 pub proof fn part_is_listed(cut: Cut, rules: [Rule], cell: [Range], ranks: [Rank], part: Int) {
   spec smaller = cut.part_cell(cell, part)
-  spec found = cut.reaching(rules, ranks, part)
+  spec found = cut.reaching(rules, cell, ranks, part)
 
   require cut.divides(cell), 0 <= part <= cut.points.size, is_listing(rules, cell, ranks)
 
   claim is_listing(rules, smaller, found) and found.size <= ranks.size
   claim every rank in found { ranks.has(rank) }
-  claim every rank in ranks { found.has(rank) or not meets(rules[rank].box(), smaller) }
+  claim every input: [Int] {
+    if is_inside(input, smaller) {
+      every rank in ranks { found.has(rank) or not accepts(rules, rank, input) }
+    }
+  }
 
   prove every rank in ranks {
     meets(rules[rank].box(), smaller) == cut.reaches(rules[rank].box(), part)
   }
 }
 
-spec fn starts_in(tallies: [Tally]) -> Int { tallies.sum(tally => tally.starts) }
-
-spec fn ends_in(tallies: [Tally]) -> Int { tallies.sum(tally => tally.ends) }
-
-spec fn add_up_to(tallies: [Tally], count: Int) -> Bool {
-  starts_in(tallies) == count
-    and ends_in(tallies) == count
-    and every tally in tallies { tally.starts >= 0 and tally.ends >= 0 }
-}
-
-proof fn tallies_are_within(tallies: [Tally], part: Int, count: Int) {
-  require add_up_to(tallies, count), 0 <= part < tallies.size
-  claim 0 <= starts_in(tallies[..part]) <= count - tallies[part].starts
-  claim 0 <= ends_in(tallies[..part]) <= count - tallies[part].ends
+spec fn are_within(tallies: [Tally], count: Int) -> Bool {
+  every tally in tallies { 0 <= tally.starts <= count and 0 <= tally.ends <= count }
 }

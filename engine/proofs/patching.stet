@@ -263,7 +263,12 @@ proof fn part_is_visit(
     cut.reaches(change.region, part)
   require child.place == node.first_child + part, child.cell == cut.part_cell(visit.cell, part)
   require is_listing(rules, child.cell, child.ranks), is_cuttable(rules, child.cell, child.ranks)
-  require stand_in_for(rules, child.cell, child.ranks, cut.reaching(rules, visit.ranks, part))
+  require stand_in_for(
+    rules,
+    child.cell,
+    child.ranks,
+    cut.reaching(rules, visit.cell, visit.ranks, part),
+  )
 
   claim is_visit(forest.nodes, rules, change, child)
 

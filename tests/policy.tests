@@ -1,0 +1,41 @@
+// Many rules whose ranges are narrow and lie far apart, so that the box around each is broad.
+import rangecuts { Classifier, Field, Options, Range, Rule }
+import ../bench/workloads { policy }
+import ./model { plain_list }
+
+fn expect_policy(classifier: Classifier) {
+  expect classifier.lookup([1_662_976, 6_451_200, 340]) == 1
+  expect classifier.lookup([32_915_711, 36_892_927, 989]) == 1
+  expect classifier.lookup([40_599_807, 38_375_679, 981]) == 1000
+  expect classifier.lookup([184_320, 2_932_736, 75]) == 2000
+  expect classifier.lookup([1_663_232, 6_451_200, 340]) is none
+}
+
+test "cuts help with a policy of lists" {
+  classifier = Classifier.new(3, policy(2000))
+  uncut = Classifier.new(3, policy(2000), Options { memory_budget: 0 })
+  expect classifier.get(1)?.fields[2] == :one_of([340, 347, 483, 989].map(port => Range.only(port)))
+  expect plain_list(classifier) == 879_344
+  expect 4 * classifier.worst_case() <= uncut.worst_case() and classifier.longest_leaf() <= 64
+  expect_policy(classifier)
+  expect_policy(uncut)
+}
+
+// Multiplied out, each of these would be a trillion rules.
+fn eligibility() -> List<Rule> {
+  List.filled_by(1000, at => {
+    id = at + 1
+    values = Field.one_of(List.filled_by(10, step => Range.only(id + 100 * step)))
+    Rule { id, priority: id, fields: List.filled(12, values) }
+  })
+}
+
+test "lists in a dozen fields aren't multiplied out" {
+  options = each(Options {}, Options { memory_budget: 0 })
+  classifier = Classifier.new(12, eligibility(), options)
+  expect classifier.memory_used() <= min(options.memory_budget, 1 << 20)
+  expect [150, 1001, 1900, 1901].map(value => classifier.lookup(List.filled(12, value)))
+    == [150, 901, 1000, none]
+  expect classifier.lookup([1001] + List.filled(11, 101)) == 101
+  expect classifier.lookup([1001] + List.filled(11, 1)) is none
+}
