@@ -195,12 +195,21 @@ pub inline fn RuleTable.has_lists(self, rank: Rank) -> Bool {
   @lists.has_any(start, start + @field_count)
 }
 
-// Returns every rule's range in one field.
+// Returns every rule's range in one field, or the first and the last of its list.
 pub fn RuleTable.column(self, field: Size) -> List<Range> {
   proved require field < @field_count
-  claim result.size == @rules.size
+  claim @rules.size <= result.size <= 2 * @rules.size
 
-  List.filled_by(@size(), rank => @range(u32(rank), field))
+  var column = List.filled_by(@size(), rank => @range(u32(rank), field))
+  if @lists.is_empty() { return column }
+  for rank in 0..@size() {
+    if @list(u32(rank), field) is [first, .., last] {
+      column[rank] = first
+      column.push(last)
+    }
+  }
+
+  column
 }
 
 // How many bytes less each rule takes here than with its ranges in a plain list.

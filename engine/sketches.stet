@@ -5,7 +5,9 @@ part proofs/sketches
 
 import masks
 import ./digests { Digest, Lane, Scale, level_keeps_order, windows_per_lane }
-import ./rules { Range, Rank, Rule, RuleTable, is_inside, is_listing, is_well_formed, meets }
+import ./rules {
+  Range, Rank, Rule, RuleTable, accepts, is_inside, is_listing, is_well_formed, meets,
+}
 
 pub const probes_per_sketch = 4
 
@@ -37,7 +39,7 @@ pub fn write_sketches(
       admits(
         scale,
         cell,
-        table.rules[ranks[at / 4]].box(),
+        table.rules[ranks[at / 4]],
         out[at],
         out[stride + at],
         out[2 * stride + at],
@@ -56,28 +58,28 @@ pub fn write_sketches(
 // Chooses the probes that let the least of the cell through. No field gets a second one while
 // another that the rule limits has none, since rules often share a range in one field.
 fn sketch(scale: Scale, table: RuleTable, rank: Rank, cell: [Range]) -> [Probe; probes_per_sketch] {
-  spec box = table.rules[rank].box()
+  spec rule = table.rules[rank]
   proved require scale.field_count == table.field_count and is_well_formed(cell, table.field_count)
-  proved require rank < table.rules.size and meets(box, cell)
-  claim every probe in result { probe.admits(scale, cell, box) }
+  proved require rank < table.rules.size and meets(rule.box(), cell)
+  claim every probe in result { probe.admits(scale, cell, rule) }
 
   var chosen = [Probe {}; probes_per_sketch]
   for lane in scale.lanes {
-    invariant every probe in chosen { probe.admits(scale, cell, box) }
+    invariant every probe in chosen { probe.admits(scale, cell, rule) }
 
     field = scale.fields[lane]
     extent = scale.scaled(lane, cell[field])
-    whole = scale.scaled(lane, table.range(rank, field))
+    whole = scale.scaled(lane, table.range_in(rank, field, cell[field]))
     range = Range(max(whole.low, extent.low), min(whole.high, extent.high))
     if range == extent { continue }
 
-    proof levels_overlap(scale, lane, box[field], cell[field])
+    proof levels_overlap(scale, lane, rule.range_in(field, cell[field]), cell[field])
     var probes = [Probe {}; windows_per_lane], best = 0
     for window in 0..windows_per_lane {
-      invariant every probe in probes { probe.admits(scale, cell, box) }
+      invariant every probe in probes { probe.admits(scale, cell, rule) }
 
       probe = Probe.new(lane, window, scale.shifts[window][lane], range, extent)
-      prove probe.admits(scale, cell, box)
+      prove probe.admits(scale, cell, rule)
       probes[window] = probe
       if probes[window].cost < probes[best].cost { best = window }
     }
@@ -242,7 +244,7 @@ pub spec fn are_sketches(
       and admits(
         scale,
         cell,
-        rules[ranks[at / 4]].box(),
+        rules[ranks[at / 4]],
         bytes[at],
         bytes[stride + at],
         bytes[2 * stride + at],

@@ -4,3 +4,7 @@ set -e
 stet build bench/main.stet -o tmp/real-size
 tmp/real-size 5000 1000000 8000000
 tmp/real-size 5000 10000 10000
+
+# A policy of lists has speeds that it must meet, too.
+stet build bench/lists.stet -o tmp/real-size-lists
+tmp/real-size-lists 2000

@@ -6,9 +6,9 @@ spec fn is_span(low: u8, width: u8, least: Int, most: Int, shift: digests.KeyShi
   low == u8.wrap(least >> Int(shift)) and width == (most >> Int(shift)) - (least >> Int(shift))
 }
 
-// Whether a probe lets everything through, or is a window on the part of the box that's in the
+// Whether a probe lets everything through, or is a window on the part of the rule that's in the
 // cell.
-spec fn admits(scale: Scale, cell: [Range], box: [Range], pick: u8, low: u8, width: u8) -> Bool {
+spec fn admits(scale: Scale, cell: [Range], rule: Rule, pick: u8, low: u8, width: u8) -> Bool {
   opaque
   if width == 255 { return true }
   if pick >= 64 { return false }
@@ -16,18 +16,24 @@ spec fn admits(scale: Scale, cell: [Range], box: [Range], pick: u8, low: u8, wid
   field = scale.fields[lane]
   scale.lanes.has(lane)
     and field < cell.size
-    and field < box.size
+    and field < rule.box().size
     and is_span(
       low,
       width,
-      max(scale.level(lane, box[field].low), scale.level(lane, cell[field].low)),
-      min(scale.level(lane, box[field].high), scale.level(lane, cell[field].high)),
+      max(
+        scale.level(lane, rule.range_in(field, cell[field]).low),
+        scale.level(lane, cell[field].low),
+      ),
+      min(
+        scale.level(lane, rule.range_in(field, cell[field]).high),
+        scale.level(lane, cell[field].high),
+      ),
       scale.shifts[Int(pick) % 4][lane],
     )
 }
 
-spec fn Probe.admits(self, scale: Scale, cell: [Range], box: [Range]) -> Bool {
-  admits(scale, cell, box, @pick, @low, @width)
+spec fn Probe.admits(self, scale: Scale, cell: [Range], rule: Rule) -> Bool {
+  admits(scale, cell, rule, @pick, @low, @width)
 }
 
 spec fn Block.lets_through(self, digest: Digest, entry: Int) -> Bool {
@@ -43,22 +49,22 @@ proof fn levels_overlap(scale: Scale, lane: Lane, a: Range, b: Range) {
 proof fn probe_lets_through(
   scale: Scale,
   cell: [Range],
-  box: [Range],
+  rule: Rule,
   pick: u8,
   low: u8,
   width: u8,
   digest: Digest,
   input: [Int],
 ) {
-  require admits(scale, cell, box, pick, low, width), scale.is_digest(digest, input)
-  require is_inside(input, cell), is_inside(input, box)
+  require admits(scale, cell, rule, pick, low, width), scale.is_digest(digest, input)
+  require is_inside(input, cell), accepts([rule], 0, input)
   claim passes_probe(digest, pick, low, width)
 
   if width < 255 {
     lane = Int(pick) / 4
     field = scale.fields[lane]
     value = input[field]
-    level_keeps_order(scale, lane, box[field].low, value)
+    level_keeps_order(scale, lane, rule.range_in(field, cell[field]).low, value)
     level_keeps_order(scale, lane, cell[field].low, value)
     prove digest[4 * lane + Int(pick) % 4] == scale.byte(lane, Int(pick) % 4, value)
   }
@@ -79,18 +85,18 @@ pub proof fn sketch_lets_through(
 
   require are_sketches(bytes, scale, rules, cell, ranks), 0 <= entry < ranks.size
   require scale.is_digest(digest, input), is_inside(input, cell)
-  require rules.get(ranks[entry]) is some(rule) and is_inside(input, rule.box())
+  require accepts(rules, ranks[entry], input)
 
   claim passes_sketch(digest, bytes, stride, entry)
 
-  box = rules[ranks[entry]].box()
+  rule = rules[ranks[entry]]
   prove every at in 4 * entry..4 * entry + 4 {
     passes_probe(digest, bytes[at], bytes[stride + at], bytes[2 * stride + at])
   } by {
     probe_lets_through(
       scale,
       cell,
-      box,
+      rule,
       bytes[at],
       bytes[stride + at],
       bytes[2 * stride + at],

@@ -1,0 +1,84 @@
+// Times the classifier on a policy of lists, and checks its answers against a plain scan. Its
+// argument is the number of rules. It fails if the speeds that are promised for 2,000 aren't met.
+import random { Rng }
+import rangecuts { Classifier, Field, Range, Rule }
+import ./workloads { policy }
+
+const lookup_count = 200_000
+const scan_count = 2000
+const edited_rules = 200
+
+data BrokenPromise { promise: Text }
+
+data Usage {}
+
+Usage is Shown {
+  fn text(self) -> Text { "usage: lists RULES" }
+}
+
+fn main() {
+  [some(rule_count)] = Env.args().map(arg => arg.to_int()) else fail Usage {}
+  if rule_count < 1 { fail Usage {} }
+
+  var rng = random.new(1)
+  rules = policy(rule_count)
+  inputs = List.filled_by(lookup_count, _ => input_in(edit rng, rules[rng.below(rules.size)]))
+
+  start = Clock.monotonic()
+  var classifier = Classifier.new(3, rules)
+  Console.print("built in {(Clock.monotonic() - start).ms()} ms")
+  Console.print(
+    "{classifier.memory_used()} bytes in {classifier.tree_count()} trees, longest leaf {classifier.longest_leaf()}, worst case {classifier.worst_case()}"
+  )
+
+  (scan_ns, expected) = timed(inputs[..scan_count], input => scan(rules, input))
+  (lookup_ns, found) = timed(inputs, input => classifier.lookup(input))
+  Console.print("{lookup_ns} ns a lookup, against {scan_ns} ns for a scan")
+
+  edited = rng.sample(rules, min(edited_rules, rules.size))
+  edit_start = Clock.monotonic()
+  for rule in edited {
+    _ = classifier.remove(rule.id)
+    classifier.insert(rule)
+  }
+
+  edit_us = (Clock.monotonic() - edit_start).micros() / edited.size
+  Console.print("{edit_us} us to remove a rule and insert it again")
+
+  if not found.starts_with(expected) { fail BrokenPromise { promise: "same rule" } }
+  if rule_count != 2000 { return }
+  if 10 * lookup_ns > scan_ns { fail BrokenPromise { promise: "ten times a scan's speed" } }
+  if edit_us >= 20_000 {
+    fail BrokenPromise { promise: "20 ms for a removal and an insert" }
+  }
+}
+
+fn ranges_of(field: Field) -> [Range] {
+  :one_of(ranges) = field else panic("the policy only has lists")
+  ranges
+}
+
+fn input_in(edit rng: Rng, rule: Rule) -> List<Int> {
+  rule.fields.map(field => {
+    ranges = ranges_of(field)
+    range = ranges[rng.below(ranges.size)]
+    rng.between(range.low, range.high)
+  })
+}
+
+// Returns the nanoseconds that an input takes, and all the answers.
+fn timed(inputs: [List<Int>], classify: fn([Int]) -> Int?) -> (Int, List<Int?>) {
+  start = Clock.monotonic()
+  answers = inputs.map(input => classify(input))
+  ((Clock.monotonic() - start).micros() * 1000 / inputs.size, answers)
+}
+
+fn scan(rules: [Rule], input: [Int]) -> Int? { rules.first_where(rule => accepts(rule, input))?.id }
+
+fn accepts(rule: Rule, input: [Int]) -> Bool {
+  for at, field in rule.fields {
+    if not ranges_of(field).any(range => range.has(input[at])) { return false }
+  }
+
+  true
+}
