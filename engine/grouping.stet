@@ -4,7 +4,8 @@
 part proofs/grouping
 
 import ./burying { Covers, contains }
-import ./cuts { count_below, edges_inside, sample_of }
+import ./cuts { count_below, edges_inside, runs_reached, sample_of }
+import ./fields { are_spaced }
 import ./rules {
   Range, Rank, Rule, RuleCount, RuleTable, accepts, encloses, is_rising, max_fields, max_rules,
   meets,
@@ -175,7 +176,29 @@ fn thinned(edges: [Int]) -> List<Int> {
   List.filled_by(max_marks, mark => edges[mark * edges.size / max_marks])
 }
 
-fn Ruler.measure(self, range: Range) -> Breadth {
+inline fn Ruler.measure(self, table: RuleTable, rank: Rank, field: Size) -> Breadth {
+  proved require rank < table.size() and field < table.field_count
+
+  list = table.list(rank, field)
+  if list.is_empty() { @measure_range(table.range(rank, field)) } else { @measure_list(list) }
+}
+
+// A list is copied once for each part that it reaches after its first, however far apart they are.
+fn Ruler.measure_list(self, list: [Range]) -> Breadth {
+  proved require are_spaced(list) and list.size > 0
+
+  if @places.is_empty() { return Breadth {} }
+  var reached = 0, held = 0
+  for run in runs_reached(@places, list) { reached += run.high - run.low + 1 }
+  for range in list {
+    held += count_below(@edges, range.high.saturating_add(1))
+      - count_below(@edges, range.low.saturating_sub(1))
+  }
+
+  Breadth { crossed: share_of(@places, reached - 1), held: share_of(@edges, held) }
+}
+
+fn Ruler.measure_range(self, range: Range) -> Breadth {
   proved require range.low <= range.high
 
   if @places.is_empty() or (range.low <= @places[0] and range.high > @places[@places.size - 1]) {
@@ -193,8 +216,13 @@ fn Ruler.measure(self, range: Range) -> Breadth {
 fn share_between(marks: [Int], start: Int, end: Int) -> Share {
   proved require marks.is_sorted() and marks.size <= max_marks and start <= end
 
-  if marks.is_empty() { return whole }
-  u16((count_below(marks, end) - count_below(marks, start)) * whole / marks.size)
+  share_of(marks, count_below(marks, end) - count_below(marks, start))
+}
+
+fn share_of(marks: [Int], count: Int) -> Share {
+  proved require 0 <= count <= marks.size <= max_marks
+
+  if marks.is_empty() { whole } else { u16(count * whole / marks.size) }
 }
 
 // The breadth of each rule in one field.
@@ -214,7 +242,7 @@ fn Column.new(table: RuleTable, pool: [Rank], field: Size) -> Column {
   }
 
   for rule, rank in pool {
-    breadth = ruler.measure(table.range(rank, field))
+    breadth = ruler.measure(table, rank, field)
     column.crossed[rule] = breadth.crossed
     column.held[rule] = breadth.held
   }
@@ -321,7 +349,7 @@ pub fn Groups.place(edit self, table: RuleTable, rank: Rank) -> Size? {
     var members = sample.filter(other => @trees[other] == each)
     if members.size < least_sample { members = sample_of(@members(each), sample_size) }
     edges = edges_inside(table, members, @fields[each], Range.any())
-    Ruler.new(edges).measure(table.range(rank, @fields[each]))
+    Ruler.new(edges).measure(table, rank, @fields[each])
   })
 
   @trees[rank] = u32(tree)

@@ -39,3 +39,18 @@ test "lists in a dozen fields aren't multiplied out" {
   expect classifier.lookup([1001] + List.filled(11, 101)) == 101
   expect classifier.lookup([1001] + List.filled(11, 1)) is none
 }
+
+// In one tree, each of these would be copied by every cut of the other field.
+test "a rule with a few narrow ranges is kept apart from those that cross it, as a narrow one is" {
+  rules = List.filled_by(2000, id => {
+    var fields = List.filled(2, Field.range(Range.any()))
+    fields[id % 2] = :one_of([Range.only(id), Range.only(10_000 + id), Range.only(20_000 + id)])
+    Rule { id, fields }
+  })
+
+  is_inserted = each(false, true)
+  var classifier = Classifier.new(2, rules[..if is_inserted { 1900 } else { 2000 }])
+  for rule in rules[classifier.rule_count()..] { classifier.insert(rule) }
+  expect classifier.longest_leaf() <= 64 and classifier.memory_used() <= 3 * 20 * rules.size
+  expect classifier.lookup([10_008, 20_003]) == 3 and classifier.lookup([10_008, 20_004]) == 8
+}
