@@ -1,6 +1,7 @@
 // A rule that's wholly inside an earlier one can't win anywhere, so no tree needs it. Within a
 // tree, a rule is only hidden by that tree's own rules, and this lets a broad one bury those of
 // every tree.
+import ./hiding { lists_hide }
 import ./rules { Range, Rank, Rule, RuleTable, encloses }
 
 // Comparing every pair would take quadratic time, so each rule is only compared with this many of
@@ -28,7 +29,8 @@ pub fn Covers.new(table: RuleTable) -> (Covers, List<Rank>) {
   }
 
   var covers = Covers {}, kept = List<Rank>(), broadest = List<Candidate>()
-  var ranges = List.filled(table.field_count, Range.any())
+  everywhere = List.filled(table.field_count, Range.any())
+  var ranges = copy everywhere
   for number in 0..table.size() {
     invariant every done in 0..number { kept.has(u32(done)) or covers.has_cover(table.rules, done) }
     invariant every each in broadest {
@@ -41,15 +43,16 @@ pub fn Covers.new(table: RuleTable) -> (Covers, List<Rank>) {
     table.read(rank, edit ranges)
     has_room = covers.ranks.size < max_covers
     if edit broadest.first_where(
-      each => (has_room or each.is_used) and contains(each.ranges, ranges)
+      each => (has_room or each.is_used)
+        and contains(each.ranges, ranges)
+        and lists_hide(table, each.rank, rank, everywhere, Int.max_value())
     ) is some(cover) {
       if not replace(edit cover.is_used, true) { covers.ranks.push(cover.rank) }
       continue
     }
 
     kept.push(rank)
-    if table.has_lists(rank) { continue }  // It doesn't fill its box.
-    breadth = ranges.sum(range => (F64(range.high) - F64(range.low) + 1.0).ln())
+    breadth = breadth_of(table, rank, ranges)
     at = broadest.partition_point(each => each.breadth >= breadth)
     if at < max_candidates { broadest.insert(at, Candidate { rank, ranges, breadth }) }
     broadest.truncate(max_candidates)
@@ -58,12 +61,39 @@ pub fn Covers.new(table: RuleTable) -> (Covers, List<Rank>) {
   (covers, kept)
 }
 
+// The logarithm of how many inputs a rule matches.
+fn breadth_of(table: RuleTable, rank: Rank, box: [Range]) -> F64 {
+  proved require rank < table.size() and box.size == table.field_count
+
+  var breadth = 0.0
+  for field, range in box {
+    list = table.list(rank, field)
+    breadth += (if list.is_empty() { length_of(range) } else { list.sum(length_of) }).ln()
+  }
+
+  breadth
+}
+
+fn length_of(range: Range) -> F64 { F64(range.high) - F64(range.low) + 1.0 }
+
 pub fn Covers.buries(self, table: RuleTable, rank: Rank) -> Bool {
   proved require rank < table.size() and table.has_ranks(@ranks)
-  claim result == @has_cover(table.rules, rank)
+  claim if result { @has_cover(table.rules, rank) }
+
+  // It finds any cover that has no lists.
+  claim every cover in @ranks {
+    if cover < rank and encloses(table.rules[cover].box(), table.rules[rank].box()) {
+      result or table.has_lists(cover)
+    }
+  }
 
   ranges = table.ranges_of(rank)
-  @ranks.any(cover => cover < rank and contains(table.ranges_of(cover), ranges))
+  everywhere = List.filled(table.field_count, Range.any())
+  @ranks.any(cover => {
+    cover < rank
+      and contains(table.ranges_of(cover), ranges)
+      and lists_hide(table, cover, rank, everywhere, Int.max_value())
+  })
 }
 
 // Makes room for a rule that's just been put in the table.
@@ -102,7 +132,11 @@ pub fn contains(outer: [Range], inner: [Range]) -> Bool {
 
 // Whether a rule is wholly inside an earlier one of the covers.
 pub spec fn Covers.has_cover(self, rules: [Rule], rank: Int) -> Bool {
-  0 <= rank < rules.size and any cover in @ranks {
-    cover < rank and encloses(rules[cover].box(), rules[rank].box())
-  }
+  0 <= rank < rules.size
+    and any cover in @ranks { cover < rank and is_cover_of(rules[cover], rules[rank]) }
+}
+
+pub spec fn is_cover_of(outer: Rule, inner: Rule) -> Bool {
+  encloses(outer.box(), inner.box())
+    and every input: [Int] { outer.takes(input) or not inner.takes(input) }
 }

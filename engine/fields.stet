@@ -102,6 +102,17 @@ pub fn overlapping(list: [Range], extent: Range) -> [Range] {
   rest[..rest.partition_point(range => range.low <= extent.high)]
 }
 
+// Whether one range of a tidy list has all of another's values that are in an extent.
+pub fn has_all(list: [Range], range: Range, extent: Range) -> Bool {
+  proved require are_spaced(list)
+  claim every value: Int {
+    if result and range.has(value) and extent.has(value) { has_value(list, value) }
+  }
+
+  (low, high) = (max(range.low, extent.low), min(range.high, extent.high))
+  list.get(list.partition_point(each => each.high < high)) is some(outer) and outer.low <= low
+}
+
 // The claims above are written in terms of these definitions, which are never compiled.
 
 pub spec fn Field.accepts(self, value: Int) -> Bool {

@@ -269,7 +269,6 @@ fn split_that_fits(
 
   for part_count in part_counts {
     finest = best_cut(table, bud.cell, bud.ranks, part_count) else {
-      if table.has_lists(bud.ranks[0]) { return none }
       panic("a rule that fills its cell hides the rest, so a bud's first rule can be cut")
     }
 

@@ -1,14 +1,19 @@
 // Within a cell, a rule is hidden if one that comes before it matches every input that it does. It
 // can't win there, so the cell's leaf doesn't need it.
 import masks
-import ./fields { overlap }
+import ./fields { has_all, overlap, overlapping }
+import ./lists { is_in_lists }
 import ./rules { Range, Rank, Rule, RuleTable, accepts, is_inside, is_listing }
 
 // Comparing every pair would take quadratic time in a crowded cell, so only this many of its first
 // rules get to hide others. The rest get their turn once the cell has been cut smaller.
 const max_hiders = 32
 
-// Leaves out hidden rules.
+// If a list has more ranges than this in a cell, it's only hidden where its hull would be.
+// Otherwise each cell could take as long as the lists in the fields that haven't been cut.
+const most_compared = 64
+
+// Leaves out hidden rules, and any whose lists miss the cell.
 pub simd fn visible(table: RuleTable, cell: [Range], ranks: [Rank]) -> List<Rank> {
   proved require cell.size == table.field_count and is_listing(table.rules, cell, ranks)
   claim result.size <= ranks.size and is_listing(table.rules, cell, result)
@@ -27,22 +32,106 @@ pub simd fn visible(table: RuleTable, cell: [Range], ranks: [Rank]) -> List<Rank
     }
 
     table.read(rank, edit ranges)
-    above = first_around(columns, ranges, cell)
-    if above < min(kept.size, max_hiders) {
-      table.read(kept[above], edit upper)
-      if hides(upper, ranges, cell) { continue }
+    shape = if table.has_lists(rank) { narrow(table, rank, cell, edit ranges) } else { Shape.solid }
+    if shape is :absent { continue }
+    hiders = kept.first_items(max_hiders)
+    if is_hidden(table, hiders, all_around(columns, ranges, cell), rank, ranges, cell, edit upper) {
+      continue
     }
 
-    // A rule that has lists doesn't fill its box, so it hides nothing.
-    is_solid = not table.has_lists(rank)
-    if is_solid and kept.size < max_hiders { note_ends(edit columns, kept.size, ranges) }
+    if kept.size < max_hiders { note_ends(edit columns, kept.size, ranges) }
     kept.push(rank)
 
-    // It fills the cell, so it hides all that follow.
-    if is_solid and hides(ranges, cell, cell) { break }
+    // If it fills the cell, it hides all that follow.
+    if shape is :solid and hides(ranges, cell, cell) { break }
   }
 
   kept
+}
+
+// What a rule's lists leave of its box, within a cell.
+type Shape = absent | solid | gapped
+
+// Narrows a rule's box to the ranges of its lists that are in the cell.
+fn narrow(table: RuleTable, rank: Rank, cell: [Range], edit box: [Range]) -> Shape {
+  spec rule = table.rules[rank]
+  proved require rank < table.size() and box == rule.box() and cell.size == box.size
+  claim is_narrowed_to(box, result, rule, cell)
+
+  var shape = Shape.solid
+  for field, extent in cell {
+    list = table.list(rank, field)
+    if list.is_empty() { continue }
+    inside = overlapping(list, extent)
+    if inside.is_empty() { return :absent }
+    box[field] = Range(inside[0].low, inside[inside.size - 1].high)
+    if inside.size > 1 { shape = :gapped }
+  }
+
+  shape
+}
+
+// Tries each hider whose bit is set. The first always does, unless it has lists.
+inline fn is_hidden(
+  table: RuleTable,
+  hiders: [Rank],
+  suggested: u32,
+  rank: Rank,
+  box: [Range],
+  cell: [Range],
+  edit upper: [Range],
+) -> Bool {
+  proved require hiders.size <= max_hiders and table.has_ranks(hiders) and rank < table.size()
+  proved require cell.size == table.field_count
+    and box.size == cell.size
+    and upper.size == cell.size
+  claim if result {
+    any hider in hiders {
+      every input: [Int] {
+        if is_inside(input, cell) and is_inside(input, box) and accepts(table.rules, rank, input) {
+          accepts(table.rules, hider, input)
+        }
+      }
+    }
+  }
+
+  for at in suggested.trailing_zeros()..hiders.size {
+    if (suggested >> at) & 1 == 0 { continue }
+    table.read(hiders[at], edit upper)
+    if hides(upper, box, cell) and lists_hide(table, hiders[at], rank, cell, most_compared) {
+      return true
+    }
+  }
+
+  false
+}
+
+// Whether the upper rule's lists have all of the lower one's values in the cell. A list that has
+// more than `most` ranges there is taken as its hull.
+pub fn lists_hide(table: RuleTable, upper: Rank, lower: Rank, cell: [Range], most: Int) -> Bool {
+  proved require upper < table.size() and lower < table.size() and cell.size == table.field_count
+  claim result or table.has_lists(upper)
+  claim every input: [Int] {
+    if result and is_inside(input, cell) and accepts(table.rules, lower, input) {
+      is_in_lists(input, table.rules[upper].lists())
+    }
+  }
+
+  if not table.has_lists(upper) { return true }
+  for field, extent in cell {
+    outer = table.list(upper, field)
+    if outer.is_empty() { continue }
+    inner = overlapping(table.list(lower, field), extent)
+    is_covered = if 1 <= inner.size <= most {
+      inner.all(range => has_all(outer, range, extent))
+    } else {
+      has_all(outer, table.range_in(lower, field, extent), extent)
+    }
+
+    if not is_covered { return false }
+  }
+
+  true
 }
 
 // The ends of each hider's range in one field.
@@ -60,9 +149,9 @@ fn note_ends(edit columns: [Ends], hider: Size, ranges: [Range]) {
   }
 }
 
-// Tests all the hiders at once, and returns the first that seems to hide a rule, or else
-// max_hiders. That's only a suggestion, and `hides` decides.
-inline fn first_around(columns: [Ends], ranges: [Range], cell: [Range]) -> Size {
+// Tests all the hiders at once, and returns a bit for each that seems to hide a rule. That's only
+// a suggestion, and `is_hidden` decides.
+inline fn all_around(columns: [Ends], ranges: [Range], cell: [Range]) -> u32 {
   var ruled_out: u32 = 0
   for field, ends in columns {
     low = max(ranges[field].low, cell[field].low)
@@ -77,7 +166,7 @@ inline fn first_around(columns: [Ends], ranges: [Range], cell: [Range]) -> Size 
     if ruled_out == u32.max_value() { break }
   }
 
-  (~ruled_out).trailing_zeros()
+  ~ruled_out
 }
 
 // Whether the part of `lower` that's in the cell is all inside `upper`.
@@ -115,6 +204,23 @@ pub spec fn stand_in_for(rules: [Rule], cell: [Range], kept: [Rank], ranks: [Ran
 // Whether the first rule leaves part of the cell to any that follow, so that a cut can part them.
 pub spec fn is_cuttable(rules: [Rule], cell: [Range], ranks: [Rank]) -> Bool {
   ranks.size <= 1 or (ranks[0] < rules.size and has_edge_in(rules[ranks[0]], cell))
+}
+
+// Whether a box has all of a rule that's in the cell, and the shape says how much else it has.
+spec fn is_narrowed_to(box: [Range], shape: Shape, rule: Rule, cell: [Range]) -> Bool {
+  (every input: [Int] {
+    if is_inside(input, cell) {
+      if rule.takes(input) {
+        shape is not :absent and is_inside(input, box)
+      } else {
+        shape is not :solid or not is_inside(input, box)
+      }
+    }
+  })
+    and (shape is not :gapped or has_edge_in(rule, cell))
+    and (shape is not :solid or every field, range in box {
+      not is_edged(range, cell[field]) or is_edged_in(rule, field, cell[field])
+    })
 }
 
 pub spec fn has_edge_in(rule: Rule, cell: [Range]) -> Bool {

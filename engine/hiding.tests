@@ -1,3 +1,4 @@
+import ./fields { Field }
 import ./rules { Rule }
 
 fn visible_in(cell: Range, ranges: [Range]) -> List<Rank> {
@@ -18,4 +19,22 @@ test "a later rule hides nothing" {
 test "a rule that fills the cell hides all that follow, however far down it is" {
   points = List.filled_by(100, n => Range.only(n))
   expect visible_in(Range(0, 500), points + [Range(0, 500), Range.only(300)]).size == 101
+}
+
+fn visible_lists(cell: Range, lists: [List<Range>]) -> List<Rank> {
+  rules = List.filled_by(lists.size, id => Rule { id, fields: [Field.one_of(lists[id])] })
+  visible(RuleTable.new(1, rules), [cell], List.filled_by(lists.size, rank => u32(rank)))
+}
+
+test "a list hides what's in its ranges, and not what's between them" {
+  lists: List<List<Range>> = [
+    [Range(0, 10), Range(20, 30)],
+    [Range(5, 25)],
+    [Range(1, 2), Range(21, 22)],
+    [Range(11, 12), Range(18, 19)],
+  ]
+
+  expect visible_lists(Range.any(), lists) == [0, 1]
+  expect visible_lists(Range(5, 10), lists[..3]) == [0]
+  expect visible_lists(Range(13, 17), lists) == [1]
 }

@@ -437,9 +437,12 @@ pub spec fn encloses(outer: [Range], inner: [Range]) -> Bool {
 }
 
 pub spec fn accepts(rules: [Rule], rank: Int, input: [Int]) -> Bool {
-  0 <= rank < rules.size
-    and is_inside(input, rules[rank].box())
-    and is_in_lists(input, rules[rank].lists())
+  0 <= rank < rules.size and rules[rank].takes(input)
+}
+
+// For a tidy rule, this is the same as `holds`. It's in the terms that the engine works in.
+pub spec fn Rule.takes(self, input: [Int]) -> Bool {
+  is_inside(input, @box()) and is_in_lists(input, @lists())
 }
 
 pub spec fn RuleTable.has_ranks(self, ranks: [Rank]) -> Bool {

@@ -1,7 +1,7 @@
 // Many rules whose ranges are narrow and lie far apart, so that the box around each is broad.
 import rangecuts { Classifier, Field, Options, Range, Rule }
 import ../bench/workloads { policy }
-import ./model { plain_list }
+import ./model { expect_promises, plain_list }
 
 fn expect_policy(classifier: Classifier) {
   expect classifier.lookup([1_662_976, 6_451_200, 340]) == 1
@@ -53,4 +53,16 @@ test "a rule with a few narrow ranges is kept apart from those that cross it, as
   for rule in rules[classifier.rule_count()..] { classifier.insert(rule) }
   expect classifier.longest_leaf() <= 64 and classifier.memory_used() <= 3 * 20 * rules.size
   expect classifier.lookup([10_008, 20_003]) == 3 and classifier.lookup([10_008, 20_004]) == 8
+}
+
+test "rules inside a rule's lists cost nothing, and come back when it's removed" {
+  tens = List.filled_by(200, at => Range(10 * at, 10 * at + 5))
+  cover = Rule { id: -1, priority: 1, fields: [:one_of(tens), :one_of(tens)] }
+  under = List.filled_by(100, id => Rule { id, fields: [:one_of(tens[id..]), :range(tens[id])] })
+  inputs = List.filled_by(300, n => [7 * n, 3 * n] + List<Int>())
+  var classifier = Classifier.new(2, under + [cover], Options { leaf_size: 4 })
+  expect classifier.memory_used() == 0 and classifier.longest_leaf() == 1
+  expect_promises(classifier, under + [cover], inputs)
+  _ = classifier.remove(-1)
+  expect_promises(classifier, under, inputs)
 }

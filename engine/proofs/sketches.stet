@@ -57,7 +57,7 @@ proof fn probe_lets_through(
   input: [Int],
 ) {
   require admits(scale, cell, rule, pick, low, width), scale.is_digest(digest, input)
-  require is_inside(input, cell), accepts([rule], 0, input)
+  require is_inside(input, cell), rule.takes(input)
   claim passes_probe(digest, pick, low, width)
 
   if width < 255 {
