@@ -5,10 +5,10 @@ part proofs/grouping
 
 import ./burying { Covers, contains }
 import ./cuts { count_below, edges_inside, runs_reached, sample_of }
-import ./fields { are_spaced }
+import ./fields { are_spaced, overlapping }
 import ./rules {
   Range, Rank, Rule, RuleCount, RuleTable, accepts, encloses, is_rising, max_fields, max_rules,
-  meets,
+  meets, share_an_input,
 }
 
 pub type Groups {
@@ -420,7 +420,7 @@ pub fn Groups.beneath(self, table: RuleTable, rank: Rank) -> List<Rank> {
   claim is_rising(result)
     and every other in result { rank < other < @trees.size and @trees[other] == @trees[rank] }
   claim every other in Int(rank) + 1..@trees.size {
-    if @trees[other] == @trees[rank] and meets(table.rules[other].box(), table.rules[rank].box()) {
+    if @trees[other] == @trees[rank] and share_an_input(table.rules[other], table.rules[rank]) {
       result.has(u32(other))
     }
   }
@@ -437,7 +437,11 @@ pub fn Groups.beneath(self, table: RuleTable, rank: Rank) -> List<Rank> {
       and every done in found { rank < done < other and @trees[done] == tree }
 
     is_near = (@trees[other] == tree) & meet(table.range(u32(other), field), extent)
-    if is_near and overlap(table.ranges_of(u32(other)), region) { found.push(u32(other)) }
+    if is_near
+        and overlap(table.ranges_of(u32(other)), region)
+        and lists_meet(table, u32(other), rank) {
+      found.push(u32(other))
+    }
   }
 
   found
@@ -454,6 +458,41 @@ fn overlap(a: [Range], b: [Range]) -> Bool {
   }
 
   true
+}
+
+// The boxes around lists overlap far more often than the lists do.
+fn lists_meet(table: RuleTable, rank: Rank, other: Rank) -> Bool {
+  proved require rank < table.size() and other < table.size()
+  claim result or not share_an_input(table.rules[rank], table.rules[other])
+
+  if not table.has_lists(rank) and not table.has_lists(other) { return true }
+  for field in 0..table.field_count {
+    list = table.list(rank, field)
+    is_met = if list.is_empty() {
+      has_some(table, other, field, table.range(rank, field))
+    } else {
+      list.any(range => has_some(table, other, field, range))
+    }
+
+    if not is_met { return false }
+  }
+
+  true
+}
+
+// Whether a rule accepts any value of a range, in one field.
+fn has_some(table: RuleTable, rank: Rank, field: Size, range: Range) -> Bool {
+  proved require rank < table.size() and field < table.field_count
+  claim every input: [Int] {
+    if accepts(table.rules, rank, input) and range.has(input[field]) { result }
+  }
+
+  list = table.list(rank, field)
+  if list.is_empty() {
+    meet(table.range(rank, field), range)
+  } else {
+    not overlapping(list, range).is_empty()
+  }
 }
 
 // Returns a tree's rules in priority order.

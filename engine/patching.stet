@@ -9,7 +9,7 @@ import ./forest {
 import ./grouping { Groups, buried }
 import ./growing { Bud, Bytes, Options, buds_at, entries_in, grow, is_growing }
 import ./hiding { is_cuttable, stand_in_for, visible }
-import ./rules { Range, Rank, Rule, RuleTable, is_listing, is_rising, meets }
+import ./rules { Range, Rank, Rule, RuleTable, is_listing, is_rising, meets, share_an_input }
 import ./shapes { Node }
 
 // An edit makes its cuts by these options, and its copies may take the trees up to most_bytes.
@@ -225,6 +225,9 @@ fn changed_leaf(table: RuleTable, leaf: [Rank], visit: Bud, change: Change) -> L
   } else {
     is_choice(table.rules, change.after, change.tree, cell, leaf)
   }
+
+  // Most of the leaves in the box around a new rule may be between its ranges.
+  if change.leaving is none and visit.ranks.is_empty() { return none }
 
   var ranks = leaf.list()
   if change.leaving is some(rank) {

@@ -445,6 +445,10 @@ pub spec fn Rule.takes(self, input: [Int]) -> Bool {
   is_inside(input, @box()) and is_in_lists(input, @lists())
 }
 
+pub spec fn share_an_input(a: Rule, b: Rule) -> Bool {
+  any input: [Int] { a.takes(input) and b.takes(input) }
+}
+
 pub spec fn RuleTable.has_ranks(self, ranks: [Rank]) -> Bool {
   every rank in ranks { rank < @rules.size }
 }

@@ -2,7 +2,7 @@
 import random
 import rangecuts { Classifier, Options, Range, Rule }
 import sim
-import ../bench/workloads { Workload, tiers }
+import ../bench/workloads { Workload, policy, tiers }
 
 // The bytes that a build asks for, for each that it may keep.
 fn effort(field_count: Int, rules: [Rule], options: Options) -> Int {
@@ -47,4 +47,18 @@ test "many edits to rules that were held back take less work than two builds" {
   })
 
   expect editing < 2 * building
+}
+
+test "an edit to a policy of lists takes a small part of a build's work" {
+  rules = policy(2000)
+  var classifier = Classifier.new(3, [])
+  building = sim.bytes_allocated(() => { classifier = Classifier.new(3, rules) })
+  editing = sim.bytes_allocated(() => {
+    for rule in rules[..20] {
+      _ = classifier.remove(rule.id)
+      classifier.insert(rule)
+    }
+  })
+
+  expect editing / 40 < building / 4
 }

@@ -15,7 +15,7 @@ spec fn Change.is_valid(self, rules: [Rule]) -> Bool {
         and @before[gone] == @tree
         and @after == @before.with_item_at(gone, buried)
         and every rank in Int(gone) + 1..rules.size {
-          if @after[rank] == @tree and meets(rules[rank].box(), @region) {
+          if @after[rank] == @tree and share_an_input(rules[rank], rules[gone]) {
             any other in @arriving { other == rank }
           }
         }
