@@ -31,7 +31,8 @@
 - The higher priority wins, and on a tie, the rule that was given or inserted first.
 - A rule gives either `ranges` or `fields`. One that gives both is refused as a `wrong_field_count`.
 - The time and working memory of a build or an edit go by the sum of a rule's list lengths, and never
-  by their product.
+  by their product. So a cell isn't cut, whatever the budget, if most of its rules still have gaps in
+  it and are already in over four pieces for each range of their lists.
 - The budget covers what the trees add to a plain list of the rules. It leaves out the rules
   themselves, the spare room in their lists, and working memory. So a budget of 0 gives a scan with no
   cuts, a build may need several times the budget while it runs, and an insert may double those lists.

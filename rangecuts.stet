@@ -236,8 +236,8 @@ pub fn Classifier.memory_used(self) -> Int {
   @compiled.bytes()
 }
 
-// The most rules in any leaf. It's above the leaf size only if the budget ran out, or if
-// memory was held back because it wouldn't pay.
+// The most rules in any leaf. It's above the leaf size only if the budget ran out, if memory was
+// held back because it wouldn't pay, or if more cuts would have multiplied lists out.
 pub fn Classifier.longest_leaf(self) -> Int {
   claim terminates
 

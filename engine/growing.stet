@@ -4,6 +4,7 @@ part proofs/growing
 import ./answers { are_right, is_choice, is_narrowed, is_right }
 import ./cuts { Cut, PartCount, best_cut, max_parts }
 import ./digests { Grid, Scale }
+import ./fields { overlapping }
 import ./forest {
   Forest, Place, bytes_for, exact_bytes, max_bytes, max_rows, rows_for, rows_per_grid,
 }
@@ -257,6 +258,9 @@ fn split_that_fits(
   }
 
   if not room.fits(table, 1, 0) { return none }
+  if 2 * bud.ranks.count(rank => is_multiplied(table, rank, bud.cell)) > bud.ranks.size {
+    return none
+  }
 
   // Making a cut is a slow way to learn that it doesn't fit, and there may be thousands of buds to
   // go when the budget runs out. So from then on, a cut in two is just counted first.
@@ -293,6 +297,28 @@ fn split_that_fits(
   }
 
   none
+}
+
+// Rules that share many listed values can be cut in one field after another without being parted,
+// until there's a leaf for each way to pick a range from every list. So the cutting stops once it
+// has made this many pieces of a rule for each range in its lists.
+const pieces_per_range = 4.0
+
+// Whether cells like this one cut a rule into too many pieces, and more cuts would make more.
+inline fn is_multiplied(table: RuleTable, rank: Rank, cell: [Range]) -> Bool {
+  proved require rank < table.size() and cell.size == table.field_count
+
+  if not table.has_lists(rank) { return false }
+  var pieces = 1.0, ranges = 0.0, has_gap = false
+  for field, extent in cell {
+    list = table.list(rank, field)
+    inside = overlapping(list, extent).size
+    if inside > 0 { pieces *= F64(list.size) / F64(inside) }
+    if inside > 1 { has_gap = true }
+    ranges += F64(list.size)
+  }
+
+  has_gap and pieces > pieces_per_range * ranges
 }
 
 // A leaf that an edit has pushed into a second block is cut if that copies few rules. Otherwise

@@ -141,3 +141,12 @@ test "lists in a small world keep the promises, through any edits" (
     expect_promises(classifier, rules, inputs)
   }
 }
+
+// No rule here comes to so many pieces that the cutting has to stop.
+test "with enough memory, short lists end in short leaves" (is_flat: Bool, count: u8, seed: Int) {
+  var rng = random.new(seed)
+  world = World(if is_flat { 1 } else { 2 })
+  rules = List.filled_by(count / 2, id => world.rule_with_lists(edit rng, id))
+  options = Options { memory_budget: Int.max_value(), leaf_size: rng.between(1, 8) }
+  expect Classifier.new(world.field_count, rules, options).longest_leaf() <= options.leaf_size
+}

@@ -1,6 +1,6 @@
 // A test can't time a build, so these go by what it allocates, which every cut that it makes does.
 import random
-import rangecuts { Classifier, Options, Range, Rule }
+import rangecuts { Classifier, Field, Options, Range, Rule }
 import sim
 import ../bench/workloads { Workload, policy, tiers }
 
@@ -61,4 +61,22 @@ test "an edit to a policy of lists takes a small part of a build's work" {
   })
 
   expect editing / 40 < building / 4
+}
+
+// Each rule has the same ten values in every field, and one of its own. Parting them would take a
+// leaf for each way to pick a shared value from every field.
+fn lookalikes(count: Size, field_count: Size) -> List<Rule> {
+  List.filled_by(count, id => {
+    shared = List.filled_by(10, at => Range.only(2 * at))
+    Rule { id, fields: List.filled(field_count, Field.one_of(shared + [Range.only(100 + 2 * id)])) }
+  })
+}
+
+// The cutting stops at four pieces for each range, but the last cut may have made 32 times as many.
+// A cell takes under a kilobyte of work for each field.
+test "a build's work goes by the sum of the lists' lengths, whatever the budget" {
+  fields = each(6, 12, 24)
+  options = Options { memory_budget: Int.max_value(), leaf_size: 1 }
+  work = sim.bytes_allocated(() => { _ = Classifier.new(fields, lookalikes(3, fields), options) })
+  expect work <= 4 * 32 * (11 * fields) * (1000 * fields)
 }
