@@ -46,7 +46,8 @@
 - A rule is only discarded as hidden when a single earlier rule covers it: within a cell, one of the
   same tree, or everywhere, one of the 64 broadest before it. At most 256 rules get to hide others
   everywhere. One that's covered by several rules together may still take up room. Within a cell,
-  a list that has over 64 ranges there is only hidden if the values between them are too.
+  a rule is only compared with the first four whose boxes are around it, and a list that has over 64
+  ranges there is only hidden if the values between them are too.
 - A field gets a tree for even one rule, if the last tree would otherwise have to be cut along many
   fields. That saves memory, but every lookup visits every tree.
 - Once the budget has left some leaf too long, another is only cut if a cut in two would fit even

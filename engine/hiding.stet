@@ -71,7 +71,11 @@ fn narrow(table: RuleTable, rank: Rank, cell: [Range], edit box: [Range]) -> Sha
   shape
 }
 
-// Tries each hider whose bit is set. The first always does, unless it has lists.
+// Every hider may seem to hide a rule if their lists leave out only a few values, as an "all but"
+// does. Trying them all made such builds several times slower.
+const most_tries = 4
+
+// Tries the first few hiders whose bits are set. The first always does, unless it has lists.
 inline fn is_hidden(
   table: RuleTable,
   hiders: [Rank],
@@ -95,8 +99,11 @@ inline fn is_hidden(
     }
   }
 
-  for at in suggested.trailing_zeros()..hiders.size {
-    if (suggested >> at) & 1 == 0 { continue }
+  var left = suggested
+  for _ in 0..most_tries {
+    at = left.trailing_zeros()
+    if at >= hiders.size { break }
+    left &= left -% 1
     table.read(hiders[at], edit upper)
     if hides(upper, box, cell) and lists_hide(table, hiders[at], rank, cell, most_compared) {
       return true
