@@ -1,8 +1,8 @@
 import bytes
 import random
-import rangecuts { Classifier, Options, Range, Rule }
-import ../bench/workloads { Workload }
-import ./model { World }
+import rangecuts { Classifier, Field, Options, Range, Rule }
+import ../bench/workloads { Workload, policy, tiers }
+import ./model { World, allowance, pays, plain_list }
 
 // The measure leaves out a list's spare room, but rounds each list up as the allocator does. Seven
 // of them can be large, and each of those may gain up to a page.
@@ -10,10 +10,9 @@ const rounding = 7 * 4096
 
 // What the whole classifier takes, beyond all that README.md says it does.
 fn uncounted_bytes(classifier: Classifier) -> Int {
-  plain_list = classifier.rule_count() * (24 + 16 * classifier.field_count())
   own = 4096 + 320 * classifier.tree_count()
   measured = bytes.memory_size(classifier) else panic("a classifier holds only lists")
-  measured - (plain_list + classifier.memory_used() + own)
+  measured - (plain_list(classifier) + classifier.memory_used() + own)
 }
 
 // Moves a rule out to where its ends take a whole Int, so that packing saves nothing that could
@@ -54,4 +53,45 @@ test "a rebuild leaves no trace of the rules that came and went" (workload: Work
   expect classifier.memory_used() == fresh.memory_used()
   expect classifier.worst_case() == fresh.worst_case()
   expect bytes.memory_size(classifier) == bytes.memory_size(fresh)
+}
+
+test "a rebuild leaves no trace of the lists that came and went" (seed: Int) {
+  var rng = random.new(seed)
+  world = World(2)
+  var classifier = Classifier.new(2, List.filled_by(30, id => world.rule_with_lists(edit rng, id)))
+  classifier.insert(Rule { id: -1, fields: [evens(100), evens(3)] })
+  for id in -1..rng.between(0, 8) { _ = classifier.remove(id) }
+
+  options = Options { memory_budget: rng.below(20_000), leaf_size: rng.between(2, 70) }
+  classifier.rebuild(options)
+  fresh = Classifier.new(2, classifier.rules(), options)
+  expect classifier.worst_case() == fresh.worst_case()
+  expect bytes.memory_size(classifier) == bytes.memory_size(fresh)
+}
+
+fn evens(count: Size) -> Field { :one_of(List.filled_by(count, at => Range.only(2 * at))) }
+
+// One end takes a whole Int, so that packing saves nothing. Lists add three that can be large.
+test "lists take no more than their plain list, also after edits" {
+  far = Rule { id: -1, ranges: List.filled(3, Range.only(1 << 62)) }
+  rules = policy(2000)
+  var classifier = Classifier.new(3, rules + [far], Options { memory_budget: each(0, 1 << 20) })
+  expect uncounted_bytes(classifier).abs() <= rounding + 3 * 4096
+  classifier.insert(Rule { id: -2, fields: [evens(50_000), evens(2), evens(1)] })
+  expect uncounted_bytes(classifier).abs() <= rounding + 3 * 4096
+  for id in -2..50 {
+    if id != far.id { _ = classifier.remove(id) }
+  }
+
+  expect uncounted_bytes(classifier).abs() <= rounding + 3 * 4096
+}
+
+// The thresholds would use up any budget without paying, and the list adds 1.6 MB to the allowance.
+test "the allowance goes by the plain list, with its lists" {
+  long = Rule { id: -1, fields: [evens(100_000)] + List.filled(11, Field.range(Range.only(-1))) }
+  var classifier = Classifier.new(12, tiers(2000, 12) + [long], Options { memory_budget: 3 << 20 })
+  expect allowance(classifier) == 2001 * (24 + 16 * 12) + 16 * 99_999 + 32 and not pays(classifier)
+  expect allowance(classifier) - 1000 < classifier.memory_used() <= allowance(classifier)
+  _ = classifier.remove(-1)
+  expect classifier.memory_used() <= 2 * allowance(classifier)
 }
