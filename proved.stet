@@ -4,6 +4,10 @@ import ./engine/rules as rule_table { is_sorting_by }
 import ./rangecuts { Classifier, Field, FieldCount, Options, Rule }
 
 spec fn holds(rule: Rule, input: [Int]) -> Bool {
+  opaque
+
+  claim if rule.ranges.size == 0 or rule.fields.size == 0 { result == rule.holds(input) }
+
   max(rule.ranges.size, rule.fields.size) == input.size
     and (every at, range in rule.ranges { range.low <= input[at] <= range.high })
     and every at, field in rule.fields { admits(field, input[at]) }
@@ -59,7 +63,7 @@ pub fn look_up_in_new(
 }
 
 proof fn first_in_order_wins(order: [Int], listed: [Rule], rules: [Rule], rank: Int, input: [Int]) {
-  require is_sorting_by(order, listed, rules)
+  require is_sorting_by(order, listed, rules), every rule in rules { rule.is_valid(input.size) }
   require listed.find_where(rule => rule.holds(input)) == some(rank)
   claim wins(rules, order[rank], input)
 }
@@ -80,6 +84,11 @@ pub fn look_up_around_insert(
 
   before = classifier.lookup(input)
   classifier.insert(rule)
+  prove every other in rules { holds(other, input) == other.holds(input) }
+  prove every kept in classifier.listed() {
+    if rule_table.is_kept_as(kept, rule) { kept.holds(input) == holds(rule, input) }
+  }
+
   (before, classifier.lookup(input))
 }
 
@@ -91,6 +100,7 @@ pub fn look_up_around_removal(edit classifier: Classifier, id: Int, input: [Int]
   claim (result.1 is not none)
     == any rule in (old classifier).listed() { rule.id != id and holds(rule, input) }
 
+  prove every rule in classifier.listed() { holds(rule, input) == rule.holds(input) }
   before = classifier.lookup(input)
   _ = classifier.remove(id)
   (before, classifier.lookup(input))

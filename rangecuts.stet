@@ -48,7 +48,12 @@ pub type Classifier { compiled: Compiled }
   claim @compiled.is_settled() and have_distinct_ids(@compiled.table.rules)
 
 // The rules in priority order, each as it's read back. The claims are written in terms of this.
-pub spec fn Classifier.listed(self) -> [Rule] { @compiled.table.rules }
+pub spec fn Classifier.listed(self) -> [Rule] {
+  // Each field is one range, or a list whose ranges rise and neither overlap nor touch.
+  claim every rule in result { rule.is_tidy(@field_count()) }
+
+  @compiled.table.rules
+}
 
 // The id of the first of some rules whose fields accept an input.
 pub spec fn scan(rules: [Rule], input: [Int]) -> Int? {

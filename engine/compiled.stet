@@ -57,6 +57,7 @@ pub inline fn Compiled.search(self, input: [Int], is_counted: Bool) -> Search {
   claim if is_counted { result.comparisons == compared(input.size) }
 
   proof answers.right_is_searchable(@forest, @table.rules, @groups.trees)
+  proof rules.held_is_taken(@table, input)
   proof if first is some(rank) { first_match_is_in_leaf(self, rank, input) }
   searching.search(@plan, @forest, @table, input, is_counted)
 }

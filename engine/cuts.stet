@@ -72,7 +72,19 @@ pub fn runs_reached(points: [Int], list: [Range]) -> List<Range> {
   }
 
   var runs = List<Range>(), at = 0
+  spec var done = 0
   while at < list.size {
+    // The runs are right for the parts before `done`, and the ranges before `at` reach no others.
+    invariant 0 <= at <= list.size and 0 <= done <= points.size and are_spaced(runs)
+    invariant every run in runs { 0 <= run.low and run.high < done }
+    invariant done == if runs.is_empty() { 0 } else { runs[runs.size - 1].high + 1 }
+    invariant every k, range in list { (k < at) == (done > 0 and range.high <= points[done - 1]) }
+    invariant every part in 0..done {
+      has_value(runs, part) == any range in list { is_in_part(range, points, part) }
+    }
+
+    decreases points.size - done
+
     (first, last) = (count_below(points, list[at].low), count_below(points, list[at].high))
     if edit runs.last() is some(run) and first <= run.high + 1 {
       run.high = last
@@ -80,7 +92,14 @@ pub fn runs_reached(points: [Int], list: [Range]) -> List<Range> {
       runs.push(Range(first, last))
     }
 
+    prove every part in done..last + 1 {
+      (first <= part) == any range in list { is_in_part(range, points, part) }
+    } by {
+      prove (first <= part) == is_in_part(list[at], points, part)
+    }
+
     if last == points.size { break }
+    spec done = last + 1
     at = list.partition_point(range => range.high <= points[last])
   }
 
@@ -104,8 +123,19 @@ pub fn Cut.distribute(self, table: RuleTable, cell: [Range], ranks: [Rank]) -> L
     if list.is_empty() {
       add_to_run(edit parts, @run_of(table.range(rank, @field)), rank)
     } else {
-      for run in runs_reached(@points, overlapping(list, cell[@field])) {
+      spec before = parts
+      runs = runs_reached(@points, overlapping(list, cell[@field]))
+      for number, run in runs {
+        invariant every part, found in parts {
+          found
+            == if has_value(runs[..number], part) { before[part] + [rank] } else { before[part] }
+        }
+
         add_to_run(edit parts, run, rank)
+      }
+
+      prove every part in 0..parts.size {
+        has_value(runs, part) == @gives(table.rules[rank], cell, part)
       }
     }
 
@@ -156,7 +186,14 @@ fn Cut.tallies(self, table: RuleTable, cell: [Range], ranks: [Rank]) -> List<Tal
     if list.is_empty() {
       count_run(edit tallies, @run_of(table.range(rank, @field)))
     } else {
-      for run in runs_reached(@points, overlapping(list, cell[@field])) {
+      runs = runs_reached(@points, overlapping(list, cell[@field]))
+      for number, run in runs {
+        // No two runs start or end in the same part.
+        invariant every part, tally in tallies {
+          most = done + Int(number > 0 and part <= runs[number - 1].high)
+          0 <= tally.starts <= most and 0 <= tally.ends <= most
+        }
+
         count_run(edit tallies, run)
       }
     }
@@ -295,17 +332,31 @@ pub fn edges_inside(table: RuleTable, ranks: [Rank], field: Size, extent: Range)
     list = table.list(rank, field)
     if list.is_empty() {
       add_edges(edit edges, table.range(rank, field), extent)
-      continue
-    }
-
-    inside = overlapping(list, extent)
-    count = min(inside.size, most_ranges)
-    for step in 0..count {
-      add_edges(edit edges, inside[step * inside.size / count], extent)
+    } else {
+      edges.extend(list_edges(list, extent))
     }
   }
 
   sort_ints(edit edges)
+  edges
+}
+
+fn list_edges(list: [Range], extent: Range) -> List<Int> {
+  proved require are_spaced(list)
+  claim result.size <= 2 * most_ranges
+  claim every edge in result { extent.low <= edge < extent.high }
+  claim result.size > 0
+    or every range in list { not (overlap(range, extent) and is_edged(range, extent)) }
+
+  inside = overlapping(list, extent)
+  count = min(inside.size, most_ranges)
+  var edges = List<Int>()
+  for step in 0..count {
+    invariant step == 0 or edges.size > 0 or not is_edged(inside[0], extent)
+
+    add_edges(edit edges, inside[step * inside.size / count], extent)
+  }
+
   edges
 }
 
@@ -346,7 +397,10 @@ pub fn Cut.crowding(self, table: RuleTable, cell: [Range], ranks: [Rank]) -> F64
 
   sample = sample_of(ranks, sample_size)
   sizes = @sizes(table, cell, sample)
-  prove every size in sizes { 0 <= size * size <= 1 << 34 }
+  prove every size in sizes {
+    -(1 << 17) <= size <= 1 << 17 and 0 <= size * size <= 1 << 34
+  }
+
   F64(sizes.sum(size => size * size)) / F64(sizes.sum()) * F64(ranks.size) / F64(sample.size)
 }
 

@@ -95,6 +95,8 @@ fn lane_fields(table: RuleTable) -> [Size; lane_count] {
 
 // The least range that holds all of a field's. It's backward if there are no rules.
 fn hull_of(column: [Range]) -> Range {
+  claim every range in column { result.low <= range.low and range.high <= result.high }
+
   var hull = Range(Int.max_value(), Int.min_value())
   for range in column {
     hull = Range(min(hull.low, range.low), max(hull.high, range.high))
@@ -123,6 +125,7 @@ fn span_of(table: RuleTable, field: Size) -> Range? {
   }
 
   if first >= last { return none }
+  prove column.size > 0 and hull.low <= column[0].low <= column[0].high <= hull.high
   span = Range(first, last)
   usual = without_outliers(table, field, hull, span)
   if usual != span or column.has(hull) { return usual }

@@ -4,7 +4,7 @@
 part proofs/grouping
 
 import ./burying { Covers, contains }
-import ./cuts { count_below, edges_inside, runs_reached, sample_of }
+import ./cuts { count_below, edges_inside, is_in_part, runs_reached, sample_of }
 import ./fields { are_spaced, overlapping }
 import ./rules {
   Range, Rank, Rule, RuleCount, RuleTable, accepts, encloses, is_rising, max_fields, max_rules,
@@ -189,8 +189,19 @@ fn Ruler.measure_list(self, list: [Range]) -> Breadth {
 
   if @places.is_empty() { return Breadth {} }
   var reached = 0, held = 0
-  for run in runs_reached(@places, list) { reached += run.high - run.low + 1 }
-  for range in list {
+  runs = runs_reached(@places, list)
+  prove is_in_part(list[0], @places, count_below(@places, list[0].low)) and runs.size > 0
+  for done, run in runs {
+    invariant done <= reached <= if done == 0 { 0 } else { runs[done - 1].high + 1 }
+
+    reached += run.high - run.low + 1
+  }
+
+  for done, range in list {
+    // No two ranges hold the same edge.
+    invariant 0 <= held <= @edges.size
+    invariant held == 0 or (done > 0 and @edges[held - 1] <= list[done - 1].high)
+
     held += count_below(@edges, range.high.saturating_add(1))
       - count_below(@edges, range.low.saturating_sub(1))
   }

@@ -362,7 +362,8 @@ fn grid_for(table: RuleTable, scale: Scale, bud: Bud, leaf_size: LeafSize, rival
 
   // If searches will take a second step anyway, each cut there may as well have many parts.
   sizes = finest.cut.sizes(table, bud.cell, bud.ranks)
-  is_last = sizes.filter(size => size > leaf_size).sum() <= sizes.sum() / 8
+  prove every size in sizes { -(1 << 38) <= size <= 1 << 38 }
+  is_last = sizes.sum(size => if size > leaf_size { size } else { 0 }) <= sizes.sum() / 8
   full = full_leaf(leaf_size) * if is_last { 1 } else { 10 }
 
   // A part that's mostly copies of the one before it isn't worth its memory.

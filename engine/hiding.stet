@@ -1,5 +1,7 @@
 // Within a cell, a rule is hidden if one that comes before it matches every input that it does. It
 // can't win there, so the cell's leaf doesn't need it.
+part proofs/hiding
+
 import masks
 import ./fields { has_all, overlap, overlapping }
 import ./lists { is_in_lists }
@@ -60,14 +62,25 @@ fn narrow(table: RuleTable, rank: Rank, cell: [Range], edit box: [Range]) -> Sha
 
   var shape = Shape.solid
   for field, extent in cell {
+    invariant shape is not :absent and (shape is :solid or has_edge_in(rule, cell))
+    invariant every later in field..cell.size { box[later] == rule.box()[later] }
+    invariant every done in 0..field { box[done] == rule.range_in(done, cell[done]) }
+    invariant every done in 0..field { fields.are_spaced(rule.lists()[done]) }
+    invariant shape is :gapped
+      or every done in 0..field { is_solid_in(box[done], rule, done, cell[done]) }
+
     list = table.list(rank, field)
     if list.is_empty() { continue }
     inside = overlapping(list, extent)
     if inside.is_empty() { return :absent }
     box[field] = Range(inside[0].low, inside[inside.size - 1].high)
-    if inside.size > 1 { shape = :gapped }
+    if inside.size > 1 {
+      prove is_edged(inside[0], extent) and is_edged_in(rule, field, extent)
+      shape = :gapped
+    }
   }
 
+  proof narrowed_box_has_rule(box, shape, rule, cell)
   shape
 }
 
@@ -211,23 +224,6 @@ pub spec fn stand_in_for(rules: [Rule], cell: [Range], kept: [Rank], ranks: [Ran
 // Whether the first rule leaves part of the cell to any that follow, so that a cut can part them.
 pub spec fn is_cuttable(rules: [Rule], cell: [Range], ranks: [Rank]) -> Bool {
   ranks.size <= 1 or (ranks[0] < rules.size and has_edge_in(rules[ranks[0]], cell))
-}
-
-// Whether a box has all of a rule that's in the cell, and the shape says how much else it has.
-spec fn is_narrowed_to(box: [Range], shape: Shape, rule: Rule, cell: [Range]) -> Bool {
-  (every input: [Int] {
-    if is_inside(input, cell) {
-      if rule.takes(input) {
-        shape is not :absent and is_inside(input, box)
-      } else {
-        shape is not :solid or not is_inside(input, box)
-      }
-    }
-  })
-    and (shape is not :gapped or has_edge_in(rule, cell))
-    and (shape is not :solid or every field, range in box {
-      not is_edged(range, cell[field]) or is_edged_in(rule, field, cell[field])
-    })
 }
 
 pub spec fn has_edge_in(rule: Rule, cell: [Range]) -> Bool {

@@ -34,6 +34,8 @@ pub fn PackedLists.bytes(self) -> Int {
 }
 
 pub spec fn PackedLists.held_bytes(self) -> Int {
+  claim result == @bytes() + 8
+
   8 * @slots.size + 8 * @starts.size + 16 * @ranges.size
 }
 
@@ -139,7 +141,7 @@ pub fn PackedLists.hold(self, first: Size, values: [Int]) -> (Bool, Int) {
   for position in start..@slots.size {
     invariant 0 <= done <= values.size and is_position(@slots, first + done, position)
     invariant every at, list in lists[..done] { list.size == 0 or has_value(list, values[at]) }
-    invariant comparisons == is_less.calls.size
+    invariant comparisons == is_less.calls.size and comparisons <= 57 + 59 * done
     invariant 0 <= comparisons <= finding + lists[..done].sum(list => cost_of_list(list))
 
     comparisons += 1
@@ -203,8 +205,9 @@ inline fn search<T: Plain>(items: [T], value: Int, key: pure fn(T) -> Int) -> (S
 
   claim result.0 <= items.size
     and every at, item in items { (at < result.0) == (key(item) < value) }
-  claim result.1 == is_less.calls.size and result.1 == search_cost(items.size)
+  claim result.1 == is_less.calls.size and result.1 == search_cost(items.size) <= 57
 
+  prove comparisons_to_search(items.size) <= 57
   if items.is_empty() { return (0, 0) }
   var start = 0, size = items.size, comparisons = 0
   while size > 1 {

@@ -132,7 +132,11 @@ fn costliest_of(lists: PackedLists, field_count: FieldCount, rules: ProofOnly<Li
 
   if lists.is_empty() { return 0 }
   var most = 0
+  prove lists.size / field_count == rules.size
   for rank in 0..lists.size / field_count {
+    invariant are_priced(rules[..rank], most) and 0 <= most <= 59 * max_fields
+
+    proof lists_are_in_slots(rules, field_count, lists.plain, rank)
     most = max(most, lists.comparisons_for(rank * field_count, field_count))
   }
 
@@ -199,6 +203,7 @@ pub inline fn RuleTable.has_lists(self, rank: Rank) -> Bool {
 pub fn RuleTable.column(self, field: Size) -> List<Range> {
   proved require field < @field_count
   claim @rules.size <= result.size <= 2 * @rules.size
+  claim every range in result { range.low <= range.high }
 
   var column = List.filled_by(@size(), rank => @range(u32(rank), field))
   if @lists.is_empty() { return column }
@@ -219,11 +224,14 @@ pub fn RuleTable.bytes_saved(self) -> Int { 2 * (8 - @ranges.width) * @field_cou
 pub fn RuleTable.plain_bytes(self) -> Int {
   claim result == exact_plain_bytes(@rules) and 0 <= result < 3 << 60
 
+  proof plain_bytes_add_up(@rules, @field_count, @lists.plain)
   @size() * (24 + 16 * @field_count) + @lists.bytes()
 }
 
 pub spec fn RuleTable.held_bytes(self) -> Int {
   claim result == exact_plain_bytes(@rules) - @size() * (8 + @bytes_saved()) + 72
+
+  prove @plain_bytes() == @size() * (24 + 16 * @field_count) + @lists.bytes()
 
   8 * @ids.size + 8 * @priorities.size + @ranges.held_bytes() + @lists.held_bytes()
 }
@@ -324,6 +332,8 @@ pub inline fn RuleTable.matches(self, rank: Rank, input: [Int]) -> (Bool, Price)
   in_box = comparisons_to_hold(input.size)
   if not @ranges.hold(start, input) { return (false, in_box) }
   if @lists.is_empty() { return (true, in_box) }
+  proof lists_are_in_slots(@rules, @field_count, @lists.plain, rank)
+  prove @rules[rank].lists().sum(list => cost_of_list(list)) <= @costliest
   (is_match, in_lists) = @lists.hold(start, input)
   (is_match, in_box + in_lists)
 }
@@ -346,6 +356,7 @@ pub spec fn Rule.field(self, at: Int) -> Field {
 }
 
 pub spec fn Rule.holds(self, input: [Int]) -> Bool {
+  opaque
   input.size == @width() and every at, value in input { @field(at).accepts(value) }
 }
 
@@ -364,6 +375,10 @@ pub spec fn Rule.is_tidy(self, field_count: Int) -> Bool {
 
 // Whether `kept` is the tidy way to write a rule. One that was given as ranges is kept as it is.
 pub spec fn is_kept_as(kept: Rule, given: Rule) -> Bool {
+  claim if result {
+    every input: [Int] { kept.holds(input) == given.holds(input) }
+  }
+
   kept.id == given.id
     and kept.priority == given.priority
     and (given.fields.size > 0 or kept == given)
@@ -409,9 +424,11 @@ pub spec fn is_list_in(list: [Range], hull: Range) -> Bool {
 
 // A plain list takes 24 bytes a rule, 16 for each range, and 32 for each field that has several.
 pub spec fn exact_plain_bytes(rules: [Rule]) -> Int {
-  rules.sum(
-    rule => 24 + rule.lists().sum(list => if list.size == 0 { 16 } else { 16 * list.size + 32 })
-  )
+  rules.sum(rule => 24 + rule.lists().sum(list => plain_bytes_of(list)))
+}
+
+spec fn plain_bytes_of(list: [Range]) -> Int {
+  if list.size == 0 { 16 } else { 16 * list.size + 32 }
 }
 
 // Whether each range of a box holds the input's value for that field.

@@ -57,3 +57,61 @@ spec fn are_priced(rules: [Rule], most: Int) -> Bool {
   opaque
   every rule in rules { rule.lists().sum(list => cost_of_list(list)) <= most }
 }
+
+proof fn lists_are_in_slots(rules: [Rule], field_count: Int, plain: [List<Range>], rank: Int) {
+  spec start = rank * field_count
+
+  require are_in_slots(rules, field_count, plain), 0 <= rank < rules.size
+
+  claim 0 <= start <= start + field_count <= plain.size
+  claim plain[start..start + field_count] == rules[rank].lists()
+}
+
+proof fn plain_bytes_add_up(rules: [Rule], field_count: Int, plain: [List<Range>]) {
+  require are_in_slots(rules, field_count, plain), field_count >= 0
+  decreases rules.size
+
+  claim exact_plain_bytes(rules)
+    == rules.size * (24 + 16 * field_count) + plain.sum(list => bytes_for_list(list))
+
+  if rules.size > 0 {
+    last = rules.size - 1
+    lists_are_in_slots(rules, field_count, plain, last)
+    lists = rules[last].lists()
+    prove lists.sum(list => plain_bytes_of(list))
+      == 16 * lists.size + lists.sum(list => bytes_for_list(list))
+    prove plain == plain[..last * field_count] + lists
+    plain_bytes_add_up(rules[..last], field_count, plain[..last * field_count])
+  }
+}
+
+// A tidy rule's values are all inside its box, so the box adds nothing to its lists.
+pub proof fn held_is_taken(table: RuleTable, input: [Int]) {
+  claim every rule in table.rules { rule.holds(input) == rule.takes(input) } by {
+    tidy_is_taken(rule, table.field_count, input)
+  }
+}
+
+proof fn tidy_is_taken(rule: Rule, field_count: Int, input: [Int]) {
+  require rule.is_tidy(field_count)
+  claim rule.holds(input) == rule.takes(input)
+
+  prove rule.box().size == rule.width()
+
+  if input.size == rule.width() {
+    prove every at, value in input {
+      rule.field(at).accepts(value)
+        == (rule.box()[at].low <= value <= rule.box()[at].high
+          and (rule.lists()[at].size == 0 or fields.has_value(rule.lists()[at], value)))
+    }
+  }
+}
+
+pub proof fn range_has_value(rule: Rule, field: Int, extent: Range, input: [Int]) {
+  spec range = rule.range_in(field, extent)
+
+  require rule.takes(input), 0 <= field < input.size, extent.low <= input[field] <= extent.high
+  require fields.are_spaced(rule.lists()[field])
+
+  claim range.low <= input[field] <= range.high
+}

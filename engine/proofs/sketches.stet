@@ -1,6 +1,8 @@
 // Why a sketch never turns away an input that its rule matches.
 part of sketches
 
+import ../fields
+
 // Whether a probe's bytes are those of all the levels from `least` to `most`, in one window.
 spec fn is_span(low: u8, width: u8, least: Int, most: Int, shift: digests.KeyShift) -> Bool {
   low == u8.wrap(least >> Int(shift)) and width == (most >> Int(shift)) - (least >> Int(shift))
@@ -17,6 +19,7 @@ spec fn admits(scale: Scale, cell: [Range], rule: Rule, pick: u8, low: u8, width
   scale.lanes.has(lane)
     and field < cell.size
     and field < rule.box().size
+    and fields.are_spaced(rule.lists()[field])
     and is_span(
       low,
       width,
@@ -64,6 +67,7 @@ proof fn probe_lets_through(
     lane = Int(pick) / 4
     field = scale.fields[lane]
     value = input[field]
+    rules.range_has_value(rule, field, cell[field], input)
     level_keeps_order(scale, lane, rule.range_in(field, cell[field]).low, value)
     level_keeps_order(scale, lane, cell[field].low, value)
     prove digest[4 * lane + Int(pick) % 4] == scale.byte(lane, Int(pick) % 4, value)
