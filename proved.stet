@@ -84,10 +84,6 @@ pub fn look_up_around_insert(
 
   before = classifier.lookup(input)
   classifier.insert(rule)
-  prove every other in rules { holds(other, input) == other.holds(input) }
-  prove every kept in classifier.listed() {
-    if rule_table.is_kept_as(kept, rule) { kept.holds(input) == holds(rule, input) }
-  }
 
   (before, classifier.lookup(input))
 }
@@ -100,7 +96,6 @@ pub fn look_up_around_removal(edit classifier: Classifier, id: Int, input: [Int]
   claim (result.1 is not none)
     == any rule in (old classifier).listed() { rule.id != id and holds(rule, input) }
 
-  prove every rule in classifier.listed() { holds(rule, input) == rule.holds(input) }
   before = classifier.lookup(input)
   _ = classifier.remove(id)
   (before, classifier.lookup(input))

@@ -160,14 +160,7 @@ inline fn add_to_run(edit parts: [List<Rank>], run: Range, rank: Rank) {
       == if run.low <= part <= run.high { (old parts)[part] + [rank] } else { (old parts)[part] }
   }
 
-  for part in run.low..run.high + 1 {
-    invariant every other, found in parts {
-      found
-        == if run.low <= other < part { (old parts)[other] + [rank] } else { (old parts)[other] }
-    }
-
-    parts[part].push(rank)
-  }
+  for part in run.low..run.high + 1 { parts[part].push(rank) }
 }
 
 // How many rules start in one part of a cut, and how many end there. One that has a list starts

@@ -411,9 +411,6 @@ pub fn Groups.remove(
       @trees[done] != buried or @covers.has_cover(table.rules, done) or uncovered.has(u32(done))
     }
 
-    invariant is_rising(uncovered)
-      and every done in uncovered { done < number and @trees[done] == buried }
-
     other = u32(number)
     if @trees[other] == buried
         and contains(ranges, table.ranges_of(other))
@@ -444,9 +441,6 @@ pub fn Groups.beneath(self, table: RuleTable, rank: Rank) -> List<Rank> {
   extent = region[field]
   var found = List<Rank>()
   for other in Int(rank) + 1..@trees.size {
-    invariant is_rising(found)
-      and every done in found { rank < done < other and @trees[done] == tree }
-
     is_near = (@trees[other] == tree) & meet(table.range(u32(other), field), extent)
     if is_near
         and overlap(table.ranges_of(u32(other)), region)

@@ -25,7 +25,6 @@ pub simd fn visible(table: RuleTable, cell: [Range], ranks: [Rank]) -> List<Rank
   var ranges = copy cell, upper = copy cell
   for done, rank in ranks {
     invariant every above in kept { ranks[..done].has(above) }
-    invariant is_listing(table.rules, cell, kept)
     invariant kept.is_empty() or has_edge_in(table.rules[kept[0]], cell)
     invariant every input: [Int] {
       if is_inside(input, cell) {
@@ -65,7 +64,6 @@ fn narrow(table: RuleTable, rank: Rank, cell: [Range], edit box: [Range]) -> Sha
     invariant shape is not :absent and (shape is :solid or has_edge_in(rule, cell))
     invariant every later in field..cell.size { box[later] == rule.box()[later] }
     invariant every done in 0..field { box[done] == rule.range_in(done, cell[done]) }
-    invariant every done in 0..field { fields.are_spaced(rule.lists()[done]) }
     invariant shape is :gapped
       or every done in 0..field { is_solid_in(box[done], rule, done, cell[done]) }
 
@@ -74,10 +72,7 @@ fn narrow(table: RuleTable, rank: Rank, cell: [Range], edit box: [Range]) -> Sha
     inside = overlapping(list, extent)
     if inside.is_empty() { return :absent }
     box[field] = Range(inside[0].low, inside[inside.size - 1].high)
-    if inside.size > 1 {
-      prove is_edged(inside[0], extent) and is_edged_in(rule, field, extent)
-      shape = :gapped
-    }
+    if inside.size > 1 { shape = :gapped }
   }
 
   proof narrowed_box_has_rule(box, shape, rule, cell)

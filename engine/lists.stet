@@ -215,7 +215,6 @@ inline fn search<T: Plain>(items: [T], value: Int, key: pure fn(T) -> Int) -> (S
     invariant start >= 0 and size >= 1 and start + size <= items.size
     invariant start == 0 or key(items[start - 1]) < value
     invariant start + size == items.size or key(items[start + size - 1]) >= value
-    invariant comparisons == is_less.calls.size
     invariant comparisons + search_cost(size) == search_cost(items.size)
 
     half = size / 2

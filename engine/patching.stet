@@ -185,7 +185,6 @@ fn visit_parts(
   proved require forest.nodes[visit.place].cut is not none
   claim are_parts_added(forest, table.rules, change, visit.place, old visits, visits)
 
-  proof link_agrees(forest, visit.place)
   proof shapes.node_is_in_shape(forest.nodes, forest.tree_count, table.field_count, visit.place)
   cut = forest.cut(visit.place)
   reach = change.region[cut.field]

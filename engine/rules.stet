@@ -132,11 +132,9 @@ fn costliest_of(lists: PackedLists, field_count: FieldCount, rules: ProofOnly<Li
 
   if lists.is_empty() { return 0 }
   var most = 0
-  prove lists.size / field_count == rules.size
   for rank in 0..lists.size / field_count {
     invariant are_priced(rules[..rank], most) and 0 <= most <= 59 * max_fields
 
-    proof lists_are_in_slots(rules, field_count, lists.plain, rank)
     most = max(most, lists.comparisons_for(rank * field_count, field_count))
   }
 

@@ -65,8 +65,6 @@ fn sketch(scale: Scale, table: RuleTable, rank: Rank, cell: [Range]) -> [Probe; 
 
   var chosen = [Probe {}; probes_per_sketch]
   for lane in scale.lanes {
-    invariant every probe in chosen { probe.admits(scale, cell, rule) }
-
     field = scale.fields[lane]
     extent = scale.scaled(lane, cell[field])
     whole = scale.scaled(lane, table.range_in(rank, field, cell[field]))

@@ -39,12 +39,4 @@ proof fn narrowed_box_has_rule(box: [Range], shape: Shape, rule: Rule, cell: [Ra
   }
 
   claim is_narrowed_to(box, shape, rule, cell)
-
-  prove every input: [Int] {
-    if is_inside(input, cell) and rule.takes(input) { is_inside(input, box) }
-  } by {
-    prove every field, range in box { range.low <= input[field] <= range.high } by {
-      rules.range_has_value(rule, field, cell[field], input)
-    }
-  }
 }

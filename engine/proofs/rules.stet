@@ -76,11 +76,9 @@ proof fn plain_bytes_add_up(rules: [Rule], field_count: Int, plain: [List<Range>
 
   if rules.size > 0 {
     last = rules.size - 1
-    lists_are_in_slots(rules, field_count, plain, last)
     lists = rules[last].lists()
     prove lists.sum(list => plain_bytes_of(list))
       == 16 * lists.size + lists.sum(list => bytes_for_list(list))
-    prove plain == plain[..last * field_count] + lists
     plain_bytes_add_up(rules[..last], field_count, plain[..last * field_count])
   }
 }
@@ -95,16 +93,6 @@ pub proof fn held_is_taken(table: RuleTable, input: [Int]) {
 proof fn tidy_is_taken(rule: Rule, field_count: Int, input: [Int]) {
   require rule.is_tidy(field_count)
   claim rule.holds(input) == rule.takes(input)
-
-  prove rule.box().size == rule.width()
-
-  if input.size == rule.width() {
-    prove every at, value in input {
-      rule.field(at).accepts(value)
-        == (rule.box()[at].low <= value <= rule.box()[at].high
-          and (rule.lists()[at].size == 0 or fields.has_value(rule.lists()[at], value)))
-    }
-  }
 }
 
 pub proof fn range_has_value(rule: Rule, field: Int, extent: Range, input: [Int]) {

@@ -67,6 +67,8 @@ proof fn probe_lets_through(
     lane = Int(pick) / 4
     field = scale.fields[lane]
     value = input[field]
+
+    // The value is in one of the rule's ranges that overlap the cell, and so in their hull.
     rules.range_has_value(rule, field, cell[field], input)
     level_keeps_order(scale, lane, rule.range_in(field, cell[field]).low, value)
     level_keeps_order(scale, lane, cell[field].low, value)
