@@ -66,11 +66,17 @@ fn input_in(edit rng: Rng, rule: Rule) -> List<Int> {
   })
 }
 
-// Returns the nanoseconds that an input takes, and all the answers.
+// Returns the nanoseconds that an input takes, and all the answers. It goes by the best of five
+// rounds, since the machine may be busy.
 fn timed(inputs: [List<Int>], classify: fn([Int]) -> Int?) -> (Int, List<Int?>) {
-  start = Clock.monotonic()
-  answers = inputs.map(input => classify(input))
-  ((Clock.monotonic() - start).micros() * 1000 / inputs.size, answers)
+  var best = Int.max_value(), answers = List<Int?>()
+  for _ in 0..5 {
+    start = Clock.monotonic()
+    answers = inputs.map(input => classify(input))
+    best = min(best, (Clock.monotonic() - start).micros() * 1000 / inputs.size)
+  }
+
+  (best, answers)
 }
 
 fn scan(rules: [Rule], input: [Int]) -> Int? { rules.first_where(rule => accepts(rule, input))?.id }
