@@ -4,7 +4,8 @@
 1. Programs that use the package have to work without an edit, but a returned `Rule` has to carry its
    lists, so it has a new member, `fields`. Stet refuses a pattern that leaves a member out, so one
    that takes a whole rule apart, as `Rule { id, priority, ranges } = rule` does, needs a `..` added.
-   Is that acceptable? Building a rule and reading its members are as they were.
+   Is that acceptable? Building a rule and reading its members are as they were, and a printed
+   rule now ends with its `fields`.
 2. Should a field that accepts no value have a `Problem` of its own? A new case would stop every
    complete `match` on a `Problem` from compiling. So it's an `empty_range`, whose message now ends
    with "or accepts no value there".
@@ -37,8 +38,9 @@
   themselves, the spare room in their lists, and working memory. So a budget of 0 gives a scan with no
   cuts, a build may need several times the budget while it runs, and an insert may double those lists.
 - A comparison is one test of two numbers: an input's value against a cut or against one end of a
-  range, or one rule's place in priority order against another's. Each lane of a vector counts, even
-  one whose result is thrown away. The prices and the sizes of items are read from the code by hand.
+  range, or one rule's place in priority order against another's, as in finding its lists. Each lane of
+  a vector counts, even one whose result is thrown away. The prices and the sizes of items are read
+  from the code by hand.
 - The leaf size is the most that a leaf should hold, so a shorter leaf is fine. A cell that has to be
   cut is cut into parts of about 28 rules or fewer, where it can be.
 - A rule may have up to 2^24 fields, which keeps the worst case within an Int. There's no lower limit,
@@ -61,6 +63,8 @@
   uncovers more than 64 rules that were in no tree.
 - A rule with a huge end makes every rule's ends take more bytes, which can put the sketches on the
   budget. Once it's removed, that lasts until the trees are next cut afresh.
+- The worst case prices every try by the rule whose lists cost the most. Once that rule is removed, its
+  price lasts until the trees are next cut afresh, or no list is left.
 - A new classifier, or a `rebuild`, may spend the whole budget on cuts if that pays. An edit leaves an
   eighth of it for the copies that later edits make.
 - Whether memory pays is judged by the trees that the budget gives, and no size in between is tried. If

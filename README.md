@@ -1,7 +1,8 @@
 # rangecuts
-A Stet package that classifies inputs against thousands of prioritized rules, each a range on several
-integer fields. It compiles the rules into a few shallow trees of cuts, within a memory budget that
-you set. The classifier accepts later edits, and states the most comparisons that a lookup can take.
+A Stet package that classifies inputs against thousands of prioritized rules, each a range or a list
+of ranges on several integer fields. It compiles the rules into a few shallow trees of cuts, within a
+memory budget that you set. The classifier accepts later edits, and states the most comparisons that a
+lookup can take.
 
 Add it with `stet add PATH/TO/THIS/FOLDER local/rangecuts`, and then:
 
@@ -28,9 +29,30 @@ fn main() {
 The higher priority wins, and on a tie, the rule that came first. demo/main.stet is a longer example:
 `stet build demo/main.stet -o tmp/demo && tmp/demo`.
 
+**Lists.** A rule that needs a list gives `fields` in place of `ranges`. Each `Field` is a `:range`,
+`:one_of` a list, or `:all_but` a list. A list's ranges may come in any order, and may overlap, touch or
+repeat.
+
+```stet
+web = Rule {
+  id: 4,
+  priority: 8,
+  fields: [:one_of([Range.only(443), Range.only(80), Range(8000, 8080)]), :range(Range.only(6))],
+}
+
+not_remote_login = Rule {
+  id: 5,
+  fields: [:all_but([Range(22, 23)]), :one_of([Range.only(6), Range.only(17)])],
+}
+```
+
+It's still one rule, and mixes freely with others. It comes back with the same values, and can be
+inserted as it is. Each field is then a `:range`, or `:one_of` two or more ranges that rise and neither
+overlap nor touch. If every field comes to one range, the rule comes back with `ranges` and no `fields`.
+
 | Call | What it does |
 |-|-|
-| `Classifier.new(field_count, rules, options)` | Compiles the rules. It fails with a `Problem` for a repeated id, the wrong number of ranges, a range that ends before it starts, or over a billion rules. A `FieldCount` is from 1 to 2^24. |
+| `Classifier.new(field_count, rules, options)` | Compiles the rules. It fails with a `Problem` for a repeated id, the wrong number of fields, a range that ends before it starts, a field that accepts no value (also an `empty_range`), or over a billion rules. A `FieldCount` is from 1 to 2^24. |
 | `lookup(input)` | Returns the winning rule's id, or none. It panics unless the input has one value for each field. |
 | `lookup_counted(input)` | The same, with the number of comparisons that it took. |
 | `insert(rule)` | Adds a rule, or fails as `new` does. |
@@ -43,11 +65,13 @@ The higher priority wins, and on a tie, the rule that came first. demo/main.stet
 **How it works.** A rule goes in the tree for the field where it's narrowest, or in a last tree for
 broad ones. A lookup goes down each tree to a leaf. Each rule there has a *sketch*, a rough 12-byte
 version of its ranges, and the lookup tests 32 of those at once. It then tries just the best rule that
-passed. If that one doesn't match, a second pass tries each.
+passed. If that one doesn't match, a second pass tries each. A rule with lists is only copied to the
+leaves that its ranges reach, and a try searches each list by halves.
 
 **Memory.** Cutting stops at leaves of `leaf_size` rules (64 by default), or when `memory_budget` bytes
 are spent (16 MiB by default, and at most 4 GiB is used). The budget pays for whatever the trees add to
-a plain list of the rules, which takes 24 bytes a rule and 16 for each field:
+a plain list of the rules, which takes 24 bytes a rule, 16 for each range as it's read back, and 32 more
+for each field that has two or more:
 - A cut takes 128 bytes for every eight parts, and 256 more if it's a root that's passed by a table.
 - An extra copy of a rule in a leaf takes 16 bytes.
 - Each rule's first sketch takes 12 bytes, less what was saved by storing its ranges in fewer bytes.
@@ -64,20 +88,28 @@ next to nothing. A classifier's *allowance* is 1 MiB, or the size of a plain lis
 larger. After `new` or `rebuild`, `memory_used()` is over the allowance only if the memory *pays*:
 `worst_case()` is then at most three quarters of what it would be on a budget of 0, with the same leaf
 size. Trees that wouldn't pay are *held back*, which means that they're cut again within the allowance.
-That's no failure, `options()` still returns what you gave, and a budget below the allowance still binds.
+That's no failure, `options()` still returns what you gave, and a budget below the allowance still
+binds.
 
 The same test is made whenever an edit cuts all the trees afresh. Between those times, edits never take
 a classifier that was within its allowance to more than twice the allowance for the rules that it then
 holds. One whose memory paid is bound only by its budget.
 
-So a `longest_leaf()` over the leaf size means either that the budget ran out, or that memory was held
-back. In the second case most of the budget may be unspent, even if it could have reached the leaf size.
+So a `longest_leaf()` over the leaf size means that the budget ran out, that memory was held back, or
+that more cuts would have multiplied lists out. In the last two cases most of the budget may be unspent,
+even if it could have reached the leaf size.
 
 **Comparisons.** Each lane of a vector counts as one, so the counts are high for the time that they
 take. Passing a cut takes 32, or none by a table. A block of 32 sketches takes 160, and up to 16 to
 see whether it's needed. Trying a rule takes one for its priority and 16 for every four fields. Each
 pass takes up to 47 more to start and finish. The worst case allows for both passes, and for a try of
 every rule in the leaves.
+
+While a classifier holds any list, a try takes more if the input is between the rule's lowest and
+highest values in every field. Finding the rule's lists takes a search of all the classifier's lists,
+and one more. Each list that it has then takes a search of its ranges, and two more. A search of n
+things takes 1 + log2(n), rounded up, which is 18 for 100,000. The worst case prices every try as if it
+were of the rule whose lists take the most.
 
 ## Speed
 These are rough times for made-up rules and the default options, on one core of a server with AVX-512.
@@ -90,41 +122,48 @@ With only AVX2, lookups take two or three times as long.
 | 10,000 crossing stripes, 2 fields | 5 ms | 55 ns | 50 µs | 50 µs | 9 KB | 2,148 |
 | 10,000 random boxes, 4 fields | 11 ms | 90 ns | 35 µs | 90 µs | 49 KB | 3,641 |
 | 2,000 that each limit 3 of 12 fields | 5 ms | 90 ns | | 90 µs | 22 KB | 17,214 |
+| A policy's 2,000, with lists of 8, 8 and 4 | 15 ms | 0.3 µs | 8 µs | 0.3 ms | 100 KB | 3,220 |
 | 10,000 nested boxes, 3 fields | 0.2 s | 1.2 µs | 6 µs | 12 ms | 1 MiB, held back | 275,592 |
 | 2,000 thresholds on 12 fields | 0.7 s | 0.9 µs | | 2 ms | 1 MiB, held back | 120,584 |
 | 2,000 thresholds on 4 fields | 0.25 s | 0.2 µs | | 10 ms | 6.2 MB, which pays | 9,448 |
 
-Two kinds of rules are hard:
+Three kinds of rules are hard:
 - **Rules that are broad in every field,** such as boxes around one center, or thresholds on many
   fields. Their copies multiply, so they're often held back. Finding that out takes a build on the
   whole budget, each time that the trees are cut afresh. So a smaller budget still builds them sooner:
   the thresholds on 12 fields take 6 ms on a budget of 0.
 - **Rules that limit more than 16 fields between them.** Sketches look at only 16, so a lookup may be
   no faster than a scan: 15 µs for 2,000 rules that each limit one of 40 fields. A leaf size of 8 helps.
+- **Rules whose lists are much alike.** Cuts can't part rules at the values that they share, so the
+  cutting stops before there's a leaf for each way to pick one from every list. A rule with an "all but"
+  in every field is broad in every field: 2,000 of those on 4 fields take about 3 s to build.
 
 An edit takes time in proportion to the classifier's size, and now and then one cuts all the trees
 afresh, so give a large batch of rules to `new`.
 
 To measure: `stet build bench/main.stet -o tmp/bench && tmp/bench 10000 1000000 16777216`.
 bench/ticket.stet is the load that it was tuned on, and has the 2,000 that each limit 3 of 12 fields.
-The thresholds are `tiers` in bench/workloads.stet.
+The thresholds are `tiers` in bench/workloads.stet. For the policy, build bench/lists.stet and give it
+2000.
 
 ## What's proved
 These hold for a new classifier and after any series of edits, for every budget and leaf size.
-- **A lookup returns the same rule as a scan in priority order,** by the ranges that you gave, and none
-  only if no rule holds the input. `lookup_counted` returns that rule too. So no budget loses a rule,
-  and a hidden rule comes back when the one that hid it is removed.
+- **A lookup returns the same rule as a scan in priority order,** by the values that you gave, in ranges
+  or in lists, and none only if no rule holds the input. `lookup_counted` returns that rule too. So no
+  budget loses a rule, and a hidden rule comes back when the one that hid it is removed.
 - **No lookup takes more comparisons than `worst_case()`,** and `lookup_counted` reports just those
-  that it made. Both go by the search's calls of the functions that compare, at the prices above.
+  that it made, counting those in lists. Both go by the search's calls of the functions that compare,
+  at the prices above.
 - **`memory_used()` is never more than the budget, and leaves nothing out.** All that the classifier's
   lists hold comes to no more than that, a plain list of the rules, 2 KB, and 320 bytes for each tree.
   Edits leave behind no entry that isn't in a leaf.
 - **Memory over the allowance pays.** After `new` or `rebuild`, a classifier is within its allowance, or
   its worst case is at most three quarters of what the same call gives on a budget of 0. Edits take it
   to more than twice its allowance only if its memory paid then, or after some edit since.
-- **Each rule is kept just as it was given.** `new` accepts exactly the valid lists of rules, and puts
-  them in priority order, with ties as they came. `insert` accepts exactly the valid rules, and adds
-  just that one, after its ties. `remove` takes out and returns just the one. `rebuild` changes no
+- **Each rule keeps just the values that it was given.** One with `ranges` is kept as it is, and one
+  with `fields` in the form under Lists, above. `new` accepts exactly the valid lists of rules, and
+  puts them in priority order, with ties as they came. `insert` accepts exactly the valid rules, and
+  adds just that one, after its ties. `remove` takes out and returns just the one. `rebuild` changes no
   rule, and a refused edit changes nothing. `get` and `rules` return what's held.
 - **No call panics or runs forever,** if its arguments fit their types and an input has one value for
   each field. It may still run out of memory.
@@ -142,7 +181,7 @@ is checked at run time.
 - A proof can't see a list's spare room, or how the allocator rounds it. The trees give theirs back
   after every build and edit, and only the call that does so is proved. The lists of the rules keep
   theirs until the trees are next cut afresh, so after an insert they may take twice the room, as a
-  plain list would. `rebuild` gives it back.
+  plain list would. `rebuild` gives it back. The ranges of fields' lists keep none.
 - Nothing is proved about how long a call takes, or the memory that it needs while it runs.
 
 ## What's only tested
@@ -151,6 +190,7 @@ is checked at run time.
 - That leaves reach the leaf size when memory allows and isn't held back, that a rule which is narrow in
   some field is hardly copied, that hidden rules are discarded, and that sketches rule out most of the
   others.
+- That cuts help with lists, and that a build's work goes by the sum of their lengths.
 - That a build's work is in proportion to its budget and its rules, going by what it allocates, and
   that `rebuild` leaves a classifier just like a new one. So for a rebuilt or edited one, it's only
   tested that the worst case on a budget of 0 is the one that `new` would state.
@@ -160,4 +200,6 @@ is checked at run time.
 
 The tests also compare lookups with a plain scan: across a whole grid of inputs in small worlds, for 1
 to 20 fields, after each of a series of edits, and under budgets from none to ample. test/real-size.sh
-does so for the optimized build, on a sample of a million lookups against 5,000 rules.
+does so for the optimized build, on a sample of a million lookups against 5,000 rules. It also checks
+that the policy's lookups are ten times as fast as a scan, and that a removal and an insert take under
+20 ms.
