@@ -201,5 +201,5 @@ is checked at run time.
 The tests also compare lookups with a plain scan: across a whole grid of inputs in small worlds, for 1
 to 20 fields, after each of a series of edits, and under budgets from none to ample. test/real-size.sh
 does so for the optimized build, on a sample of a million lookups against 5,000 rules. It also checks
-that the policy's lookups are ten times as fast as a scan, and that a removal and an insert take under
-20 ms.
+that the policy's lookups are ten times as fast as a scan, that a removal and an insert take under 20
+ms, and that rules with lists in 12 fields build within 5 seconds.

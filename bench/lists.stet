@@ -1,8 +1,8 @@
 // Times the classifier on a policy of lists, and checks its answers against a plain scan. Its
 // argument is the number of rules. It fails if the speeds that are promised for 2,000 aren't met.
 import random { Rng }
-import rangecuts { Classifier, Field, Range, Rule }
-import ./workloads { policy }
+import rangecuts { Classifier, Field, Options, Range, Rule }
+import ./workloads { hundreds, policy }
 
 const lookup_count = 200_000
 const scan_count = 2000
@@ -50,6 +50,14 @@ fn main() {
   if 10 * lookup_ns > scan_ns { fail BrokenPromise { promise: "ten times a scan's speed" } }
   if edit_us >= 20_000 {
     fail BrokenPromise { promise: "20 ms for a removal and an insert" }
+  }
+
+  for options in [Options {}, Options { memory_budget: 0 }] {
+    build_start = Clock.monotonic()
+    _ = Classifier.new(12, hundreds(), options)
+    if Clock.monotonic() - build_start > 5s {
+      fail BrokenPromise { promise: "5 s for 12 lists a rule" }
+    }
   }
 }
 

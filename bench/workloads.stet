@@ -144,3 +144,13 @@ fn block(pick: Int) -> Range {
   low = 4096 * (pick % 10_000)
   Range(low, low + 255)
 }
+
+// Each rule lists ten values, a hundred apart, in each of 12 fields. Multiplied out, it would be a
+// trillion rules.
+pub fn hundreds() -> List<Rule> {
+  List.filled_by(1000, at => {
+    id = at + 1
+    values = Field.one_of(List.filled_by(10, step => Range.only(id + 100 * step)))
+    Rule { id, priority: id, fields: List.filled(12, values) }
+  })
+}

@@ -1,6 +1,6 @@
 // Many rules whose ranges are narrow and lie far apart, so that the box around each is broad.
 import rangecuts { Classifier, Field, Options, Range, Rule }
-import ../bench/workloads { policy }
+import ../bench/workloads { hundreds, policy }
 import ./model { expect_promises, plain_list }
 
 fn expect_policy(classifier: Classifier) {
@@ -21,18 +21,9 @@ test "cuts help with a policy of lists" {
   expect_policy(uncut)
 }
 
-// Multiplied out, each of these would be a trillion rules.
-fn eligibility() -> List<Rule> {
-  List.filled_by(1000, at => {
-    id = at + 1
-    values = Field.one_of(List.filled_by(10, step => Range.only(id + 100 * step)))
-    Rule { id, priority: id, fields: List.filled(12, values) }
-  })
-}
-
 test "lists in a dozen fields aren't multiplied out" {
   options = each(Options {}, Options { memory_budget: 0 })
-  classifier = Classifier.new(12, eligibility(), options)
+  classifier = Classifier.new(12, hundreds(), options)
   expect classifier.memory_used() <= min(options.memory_budget, 1 << 20)
   expect [150, 1001, 1900, 1901].map(value => classifier.lookup(List.filled(12, value)))
     == [150, 901, 1000, none]
