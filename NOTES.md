@@ -1,14 +1,7 @@
 # Notes
 
 ## Open questions about the spec
-1. Programs that use the package have to work without an edit, but a returned `Rule` has to carry its
-   lists, so it has a new member, `fields`. Stet refuses a pattern that leaves a member out, so one
-   that takes a whole rule apart, as `Rule { id, priority, ranges } = rule` does, needs a `..` added.
-   Is that acceptable? Building a rule and reading its members are as they were, and a printed
-   rule now ends with its `fields`.
-2. Should a field that accepts no value have a `Problem` of its own? A new case would stop every
-   complete `match` on a `Problem` from compiling. So it's an `empty_range`, whose message now ends
-   with "or accepts no value there".
+None.
 
 ## Rules that must always hold
 1. A lookup gives me the same rule as a scan in priority order would, by the values that I listed, on
@@ -19,7 +12,7 @@
 4. None of my rules is lost. A tight budget only makes leaves longer, and a hidden rule comes back
    when I remove the one that hid it.
 5. An edit that's refused changes nothing.
-6. Each rule keeps the values, the priority and the place among its ties that I gave it.
+6. Each rule keeps the values that I last gave it, and its priority and its place among its ties.
 7. No call on valid input panics or runs forever.
 8. A new or rebuilt classifier keeps more than its allowance only if that takes at least a quarter off
    my worst case. README.md says what the allowance is.
@@ -27,9 +20,17 @@
    still hold.
 10. Lists never multiply: a classifier keeps no more than a plain list of the rules, my budget, and
     the small amounts of its own that README.md gives.
+11. After I change a field, it accepts just the new values, and the rule's other fields accept what they
+    did before.
+12. The very next lookup after a change goes by the new values, on any budget.
 
 ## Other rules that a user would notice
-- The higher priority wins, and on a tie, the rule that was given or inserted first.
+- The higher priority wins, and on a tie, the rule that was given or inserted first. Changing a field
+  doesn't move a rule behind its ties, as removing and inserting it would.
+- A change looks at the id, then the field's number, and then the values. So an unknown id gives none
+  whatever else is wrong, and bad values for a missing field are refused for the field.
+- `Problem` gains no case, since that would stop a caller's complete `match` from compiling. A change to
+  a missing field has a failure of its own.
 - A rule gives either `ranges` or `fields`. One that gives both is refused as a `wrong_field_count`.
 - The time and working memory of a build or an edit go by the sum of a rule's list lengths, and never
   by their product. So a cell isn't cut, whatever the budget, if most of its rules still have gaps in
@@ -61,6 +62,8 @@
   case has grown by more than half since they were cut, if the leaves hold over twice as many entries
   as then and over two for each rule, if the edits since then outnumber half the rules, or if a removal
   uncovers more than 64 rules that were in no tree.
+- For all of that, a change counts as a removal and an insert. If memory comes to pay while the rule is
+  out, the trees are cut afresh once more, so that it's judged with the rule in.
 - A rule with a huge end makes every rule's ends take more bytes, which can put the sketches on the
   budget. Once it's removed, that lasts until the trees are next cut afresh.
 - The worst case prices every try by the rule whose lists cost the most. Once that rule is removed, its
