@@ -9,7 +9,9 @@ import ./grouping { Groups, buried }
 import ./growing { Options }
 import ./hiding { is_answered }
 import ./patching { Limits, is_forest_of, with_headroom }
-import ./rules { Rank, Rule, RuleTable, accepts, is_inside, is_rising, is_with, max_rules }
+import ./rules {
+  Rank, Rule, RuleTable, accepts, is_inside, is_place_for, is_rising, is_with, max_rules,
+}
 import ./planning { Comparisons, Plan }
 import ./searching { Search, compared }
 import ./shapes { Node }
@@ -69,7 +71,17 @@ pub fn Compiled.insert(edit self, rule: Rule) {
   claim @is_thrifty_since(old @spending)
   claim is_with(@table.rules, old @table.rules, rule, (old @table).place_for(rule.priority))
 
-  rank = @table.insert(rule)
+  @insert_at(u32(@table.place_for(rule.priority)), rule)
+}
+
+fn Compiled.insert_at(edit self, rank: Rank, rule: Rule) {
+  proved require @is_settled() and is_place_for(@table.rules, rank, rule.priority)
+  proved require rule.is_tidy(@table.field_count) and @table.size() < max_rules
+  claim @is_settled() and @table.field_count == old @table.field_count
+  claim @is_thrifty_since(old @spending)
+  claim @table.rules == (old @table.rules)[..rank] + [rule] + (old @table.rules)[rank..]
+
+  @table.insert(rank, rule)
   @groups.insert(rank)
   @forest.renumber(rank, 1)
   proof grouping.insert_loses_none(old @groups, @groups, old @table.rules, rule, rank)

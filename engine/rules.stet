@@ -261,6 +261,7 @@ pub fn RuleTable.rank_of(self, id: Int) -> Rank? {
   u32(try @ids.find(id))
 }
 
+// The rank after all the rules that have this priority or a higher one.
 pub fn RuleTable.place_for(self, priority: Int) -> Size {
   claim result <= @rules.size
   claim every at, rule in @rules { (at < result) == (rule.priority >= priority) }
@@ -268,23 +269,21 @@ pub fn RuleTable.place_for(self, priority: Int) -> Size {
   @priorities.partition_point(other => other >= priority)
 }
 
-// Puts a rule after all those with its priority or a higher one, and returns its rank. The rules
-// after it move down by one.
-pub fn RuleTable.insert(edit self, rule: Rule) -> Rank {
+// The rules after it move down by one.
+pub fn RuleTable.insert(edit self, rank: Rank, rule: Rule) {
   proved require rule.is_tidy(@field_count) and @rules.size < max_rules
-  claim is_with(@rules, old @rules, rule, result)
+  proved require is_place_for(@rules, rank, rule.priority)
+  claim @rules == (old @rules)[..rank] + [rule] + (old @rules)[rank..]
 
-  at = @place_for(rule.priority)
-  @ids.insert(at, rule.id)
-  @priorities.insert(at, rule.priority)
-  start = at * @field_count
+  @ids.insert(rank, rule.id)
+  @priorities.insert(rank, rule.priority)
+  start = Int(rank) * @field_count
   insert_box(edit @ranges, start, rule)
   var added = PackedLists.empty()
   push_lists(edit added, rule)
   @lists.replace(start, start, added)
   @costliest = max(@costliest, added.comparisons_for(0, @field_count))
-  @rules = proof_only(@rules[..at] + [rule] + @rules[at..])
-  u32(at)
+  @rules = proof_only(@rules[..rank] + [rule] + @rules[rank..])
 }
 
 // The rules after it move up by one.
@@ -506,6 +505,13 @@ pub spec fn is_sorting_by(order: [Int], sorted: [Rule], given: [Rule]) -> Bool {
   is_priority_order(order, given)
     and sorted.size == given.size
     and every rank, rule in sorted { is_kept_as(rule, given[order[rank]]) }
+}
+
+// Whether a rule of this priority could go in at a rank, which may be anywhere among its ties.
+pub spec fn is_place_for(rules: [Rule], rank: Int, priority: Int) -> Bool {
+  0 <= rank <= rules.size and every at, other in rules {
+    if at < rank { other.priority >= priority } else { other.priority <= priority }
+  }
 }
 
 // Whether `after` is `before`, with a rule added after all that have at least its priority.
