@@ -10,7 +10,7 @@ import ./engine/compiled { Compiled }
 import ./engine/fields
 import ./engine/growing
 import ./engine/rules as rule_table {
-  RuleTable, exact_plain_bytes, is_kept_as, is_sorting_of, is_with, max_rules,
+  RuleTable, exact_plain_bytes, is_changed, is_kept_as, is_sorting_of, is_with, max_rules,
 }
 import ./engine/searching
 import ./engine/spending { exact_allowance }
@@ -40,6 +40,13 @@ Problem is Shown {
       :too_many_rules => "a classifier holds at most {max_rules} rules"
     }
   }
+}
+
+// A change named a field that the classifier doesn't have. For the same reason, it isn't a Problem.
+pub data NoSuchField { id: Int, field: Int }
+
+NoSuchField is Shown {
+  fn text(self) -> Text { "rule {@id} has no field {@field}" }
 }
 
 pub data CountedLookup { id: Int?, comparisons: Int }
@@ -189,6 +196,34 @@ pub fn Classifier.remove(edit self, id: Int) -> Rule? {
   rank = try @compiled.table.rank_of(id)
   rule = @compiled.table.rule(rank)
   @compiled.remove(rank)
+  rule
+}
+
+// Makes one field of a rule accept just these values, and returns the rule as it was, or returns
+// none if no rule has that id. Fields count from 0. The rule keeps its place among its ties.
+pub fn Classifier.change_field(edit self, id: Int, field: Int, values: Field) -> Rule?
+    fails Problem | NoSuchField {
+  spec before = (old self).listed()
+  claim terminates
+  claim succeeds == (not has_id(before, id) or (0 <= field < @field_count() and values.is_valid()))
+  claim if succeeds { result == before.first_where(rule => rule.id == id) }
+  claim if succeeds and before.find_where(rule => rule.id == id) is some(rank) {
+    @listed().size == before.size
+      and is_changed(@listed()[rank], before[rank], field, values)
+      and every other, rule in before { other == rank or @listed()[other] == rule }
+  } else {
+    identical(self, old self)
+  }
+
+  claim @options() == (old self).options() and @field_count() == (old self).field_count()
+  claim @compiled.is_thrifty_since(old @compiled.spending)
+
+  rank = try @compiled.table.rank_of(id)
+  if field < 0 or field >= @field_count() { fail NoSuchField { id, field } }
+  if not values.is_acceptable() { fail Problem.empty_range(id, field) }
+
+  rule = @compiled.table.rule(rank)
+  @compiled.replace(rank, rule_table.with_field(rule, field, values))
   rule
 }
 

@@ -148,6 +148,25 @@ pub fn Compiled.remove(edit self, rank: Rank) {
   @finish_edit(is_patched and uncovered.size <= max_uncovered and @place(uncovered))
 }
 
+// Puts a rule in the place of one that has the same priority.
+pub fn Compiled.replace(edit self, rank: Rank, rule: Rule) {
+  proved require @is_settled() and rank < @table.size()
+  proved require rule.is_tidy(@table.field_count) and rule.priority == @table.rules[rank].priority
+  claim @is_settled() and @table.field_count == old @table.field_count
+  claim @is_thrifty_since(old @spending)
+  claim @table.rules == (old @table.rules).with_item_at(rank, rule)
+
+  had_paid = @spending is :paid
+  @remove(rank)
+  if had_paid or @spending is not :paid {
+    @insert_at(rank, rule)
+  } else {
+    // The memory has only paid with the rule out, and the caller never has that classifier.
+    @table.insert(rank, rule)
+    @cut_afresh(with_headroom(@options))
+  }
+}
+
 fn Compiled.finish_edit(edit self, is_patched: Bool) {
   proved require (not is_patched or @is_patched([])) and @edits_since_built <= max_rules
   claim @is_settled() and @is_thrifty_since(old @spending)

@@ -34,6 +34,21 @@ pub fn tidied(rule: Rule) -> Rule {
   Rule { ..rule, ranges: tidy.map(field => field.hull()), fields: [] }
 }
 
+// Returns the rule with other values in one field, as it's read back.
+pub fn with_field(rule: Rule, at: Int, values: Field) -> Rule {
+  proved require rule.is_tidy(rule.width()) and 0 <= at < rule.width() and values.is_valid()
+  claim is_changed(result, rule, at, values)
+
+  var fields = if rule.fields.is_empty() {
+    rule.ranges.map(range => Field.range(range))
+  } else {
+    rule.fields
+  }
+
+  fields[at] = values
+  tidied(Rule { id: rule.id, priority: rule.priority, fields })
+}
+
 // A link has 31 bits for its field, and the worst case has to fit an Int however many rules there
 // are. A single rule with this many fields takes 256 MiB.
 pub const max_fields = 1 << 24
@@ -383,6 +398,20 @@ pub spec fn is_kept_as(kept: Rule, given: Rule) -> Bool {
     and every at in 0..given.width() {
       every value: Int {
         kept.field(at).accepts(value) == given.field(at).accepts(value)
+      }
+    }
+}
+
+// Whether `after` is a tidy rule that accepts just some values in one field, and is otherwise the
+// same as `before`.
+pub spec fn is_changed(after: Rule, before: Rule, field: Int, values: Field) -> Bool {
+  after.id == before.id
+    and after.priority == before.priority
+    and after.is_tidy(before.width())
+    and every at in 0..before.width() {
+      every value: Int {
+        after.field(at).accepts(value)
+          == if at == field { values.accepts(value) } else { before.field(at).accepts(value) }
       }
     }
 }
