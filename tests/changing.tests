@@ -1,6 +1,9 @@
 // Changes to one field of a rule.
 import bytes
+import random
 import rangecuts { Classifier, Field, NoSuchField, Options, Problem, Range, Rule }
+import ../bench/workloads { Workload, inputs_near }
+import ./model { World, WorldFields, changed, expect_promises, random_options, read_back }
 
 const least = Int.min_value()
 const most = Int.max_value()
@@ -94,4 +97,69 @@ test "a changed rule keeps its place among its ties" {
   _ = classifier.change_field(1, 0, values([0, 15]))
   expect classifier.rules().map(rule => rule.id) == [0, 1, 2]
   expect [0, 15, 10].map(value => classifier.lookup([value])) == [0, 1, 2]
+}
+
+test "a rule that was hidden comes back, and one that's changed can be hidden or come out" {
+  cover = Rule { id: 1, priority: 9, ranges: [Range(0, 1000)] }
+
+  // So many that they're placed one by one, or that the trees are cut afresh.
+  under = List.filled_by(each(10, 200), at => Rule { id: 100 + at, ranges: [Range.only(at)] })
+  var classifier = Classifier.new(1, under + [cover])
+  _ = classifier.change_field(103, 0, values([3, 2000]))
+  _ = classifier.change_field(104, 0, values([5, 7]))
+  expect [3, 4, 5, 2000].map(value => classifier.lookup([value])) == [1, 1, 1, 103]
+  _ = classifier.change_field(1, 0, :one_of([Range(0, 2), Range(1000, 3000)]))
+  expect [2, 3, 4, 5, 8, 2000].map(value => classifier.lookup([value]))
+    == [1, 103, none, 104, 108, 1]
+}
+
+test "changes in a small world keep the promises, among other edits" (
+  fields: WorldFields,
+  count: u8,
+  seed: Int,
+) {
+  world = World(fields)
+  inputs = world.inputs()
+  var rng = random.new(seed)
+  var rules = List.filled_by(1 + Int(count) / 4, id => world.rule_with_lists(edit rng, id))
+  var classifier = Classifier.new(fields, rules, random_options(edit rng))
+  for number in 0..8 {
+    // The first rule in priority order is the likeliest to be hiding others.
+    first = rules.find_max_by(rule => rule.priority) else panic("there are rules")
+    at = if rng.chance(0.5) { first } else { rng.below(rules.size) }
+    if rng.chance(0.25) {
+      _ = classifier.remove(rules.remove(at).id)
+      rules.push(world.rule_with_lists(edit rng, 1000 + number))
+      classifier.insert(rules[rules.size - 1])
+    } else {
+      (field, accepted) = (rng.below(fields), world.field(edit rng))
+      expect classifier.change_field(rules[at].id, field, accepted) == read_back(rules[at])
+      rules[at] = changed(rules[at], field, accepted)
+    }
+
+    expect_promises(classifier, rules, inputs)
+  }
+}
+
+// A small world's ends take a whole Int, so it has no sketches on a tight budget. These do.
+test "changes to every shape of rules keep the promises" (workload: Workload, seed: Int) {
+  var rng = random.new(seed)
+  given = workload.rules(edit rng, 150).map(rule => Rule { ..rule, priority: rule.priority / 10 })
+  inputs = inputs_near(edit rng, given, 60).chunks(workload.field_count).map(input => input.list())
+  options = Options {
+    memory_budget: rng.below(1 << rng.between(8, 15)),
+    leaf_size: rng.between(2, 70),
+  }
+
+  var rules = copy given
+  var classifier = Classifier.new(workload.field_count, rules, options)
+  for _ in 0..6 {
+    // The early rules are the likeliest to be hiding or burying others.
+    at = rng.below(rng.between(1, rules.size))
+    field = rng.below(workload.field_count)
+    accepted = Field.one_of(rng.sample(given, rng.between(1, 3)).map(rule => rule.ranges[field]))
+    _ = classifier.change_field(rules[at].id, field, accepted)
+    rules[at] = changed(rules[at], field, accepted)
+    expect_promises(classifier, rules, inputs)
+  }
 }

@@ -71,6 +71,13 @@ pub fn read_back(rule: Rule) -> Rule {
   Rule { ..rule, fields }
 }
 
+// The rule with other values in one field.
+pub fn changed(rule: Rule, field: Int, values: Field) -> Rule {
+  given = rule.fields + rule.ranges.map(range => Field.range(range))
+  fields = List.filled_by(given.size, at => if at == field { values } else { given[at] })
+  Rule { ..rule, ranges: [], fields }
+}
+
 // Checks the classifier's promises against the rules that it should hold, in the order they were
 // added.
 pub fn expect_promises(classifier: Classifier, rules: [Rule], inputs: [List<Int>]) {

@@ -173,3 +173,14 @@ test "edits go on cutting to the leaf size where memory paid, or didn't have to"
 
   expect classifier.memory_used() == bytes and classifier.longest_leaf() == 64
 }
+
+// Without the cover, the thresholds take megabytes of cuts, which pay. With it, none of them can
+// win.
+test "a change keeps no memory that only paid while its rule was out" {
+  cover = Rule { id: -1, priority: 5000, ranges: List.filled(4, Range(0, Int.max_value())) }
+  var classifier = Classifier.new(4, tiers(2000, 4) + [cover], Options { leaf_size: 8 })
+  expect classifier.memory_used() <= allowance(classifier)
+  _ = classifier.change_field(-1, 0, :range(Range.any()))
+  expect classifier.memory_used() <= 2 * allowance(classifier)
+  expect winners(classifier, [999, 500, -1]) == [-1, -1, none]
+}
