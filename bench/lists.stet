@@ -2,7 +2,7 @@
 // argument is the number of rules. It fails if the speeds that are promised for 2,000 aren't met.
 import random { Rng }
 import rangecuts { Classifier, Field, Options, Range, Rule }
-import ./workloads { hundreds, policy }
+import ./workloads { hundreds, policy, ranked_policy }
 
 const lookup_count = 200_000
 const scan_count = 2000
@@ -44,6 +44,8 @@ fn main() {
 
   edit_us = (Clock.monotonic() - edit_start).micros() / edited.size
   Console.print("{edit_us} us to remove a rule and insert it again")
+  change_us = time_changes(rule_count)
+  Console.print("{change_us} us to change a rule's ports")
 
   if not found.starts_with(expected) { fail BrokenPromise { promise: "same rule" } }
   if rule_count != 2000 { return }
@@ -52,6 +54,8 @@ fn main() {
     fail BrokenPromise { promise: "20 ms for a removal and an insert" }
   }
 
+  if change_us >= 20_000 { fail BrokenPromise { promise: "20 ms for a change" } }
+
   for options in [Options {}, Options { memory_budget: 0 }] {
     build_start = Clock.monotonic()
     _ = Classifier.new(12, hundreds(), options)
@@ -59,6 +63,15 @@ fn main() {
       fail BrokenPromise { promise: "5 s for 12 lists a rule" }
     }
   }
+}
+
+// Returns the microseconds that it takes to give every twentieth rule other ports, on average.
+fn time_changes(rule_count: Size) -> Int {
+  var classifier = Classifier.new(3, ranked_policy(rule_count))
+  ports = Field.one_of([Range.only(1001), Range.only(1003)])
+  start = Clock.monotonic()
+  for id in 1..=rule_count by 20 { _ = classifier.change_field(id, 2, ports) }
+  (Clock.monotonic() - start).micros() / rule_count.ceil_div(20)
 }
 
 fn ranges_of(field: Field) -> [Range] {

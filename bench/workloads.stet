@@ -140,6 +140,11 @@ pub fn policy(count: Size) -> List<Rule> {
   })
 }
 
+// The same policy, where each rule's priority is its id.
+pub fn ranked_policy(count: Size) -> List<Rule> {
+  policy(count).map(rule => Rule { ..rule, priority: rule.id })
+}
+
 fn block(pick: Int) -> Range {
   low = 4096 * (pick % 10_000)
   Range(low, low + 255)

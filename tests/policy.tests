@@ -1,6 +1,6 @@
 // Many rules whose ranges are narrow and lie far apart, so that the box around each is broad.
 import rangecuts { Classifier, Field, Options, Range, Rule }
-import ../bench/workloads { hundreds, policy }
+import ../bench/workloads { hundreds, policy, ranked_policy }
 import ./model { expect_promises, plain_list }
 
 fn expect_policy(classifier: Classifier) {
@@ -19,6 +19,15 @@ test "cuts help with a policy of lists" {
   expect 4 * classifier.worst_case() <= uncut.worst_case() and classifier.longest_leaf() <= 64
   expect_policy(classifier)
   expect_policy(uncut)
+}
+
+test "a rule of the policy takes other ports" {
+  var classifier = Classifier.new(3, ranked_policy(2000))
+  to_port = [1_662_976, 6_451_200] + List<Int>()
+  expect [340, 1001].map(port => classifier.lookup(to_port + [port])) == [1, none]
+  _ = classifier.change_field(1, 2, :one_of([Range.only(1001), Range.only(1003)]))
+  expect [1001, 340, 1002].map(port => classifier.lookup(to_port + [port])) == [1, none, none]
+  expect classifier.lookup([40_599_807, 38_375_679, 981]) == 1000
 }
 
 test "lists in a dozen fields aren't multiplied out" {
