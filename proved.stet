@@ -1,6 +1,6 @@
 // What must never happen to a caller, said of the rules as they gave them. The classifier's own
 // claims go by its list in priority order, and these don't rely on that being the right order.
-import ./engine/rules as rule_table { is_sorting_by }
+import ./engine/rules as rule_table { is_changed, is_sorting_by }
 import ./rangecuts { Classifier, Field, FieldCount, Options, Rule }
 
 spec fn holds(rule: Rule, input: [Int]) -> Bool {
@@ -98,6 +98,84 @@ pub fn look_up_around_removal(edit classifier: Classifier, id: Int, input: [Int]
 
   before = classifier.lookup(input)
   _ = classifier.remove(id)
+  (before, classifier.lookup(input))
+}
+
+// Whether a rule would hold the input, if one of its fields took other values.
+spec fn holds_with(rule: Rule, field: Int, values: Field, input: [Int]) -> Bool {
+  rule.width() == input.size and every at, value in input {
+    admits(if at == field { values } else { rule.field(at) }, value)
+  }
+}
+
+// The very next lookup goes by the new values in that field, and by the old ones everywhere else.
+pub fn look_up_after_change(
+  edit classifier: Classifier,
+  id: Int,
+  field: Int,
+  values: Field,
+  input: [Int],
+) -> Int? {
+  require input.size == classifier.field_count()
+  spec rules = (old classifier).listed()
+  spec first = rules.find_where(rule => {
+    if rule.id == id { holds_with(rule, field, values, input) } else { holds(rule, input) }
+  })
+
+  claim if succeeds { result == first.map(rank => rules[rank].id) }
+
+  _ = classifier.change_field(id, field, values)
+  proof if rules.find_where(rule => rule.id == id) is some(rank) {
+    changed_holds(classifier.listed()[rank], rules[rank], field, values, input)
+  }
+
+  prove every rank, rule in rules {
+    classifier.listed()[rank].id == rule.id
+      and classifier.listed()[rank].holds(input)
+        == if rule.id == id { holds_with(rule, field, values, input) } else { holds(rule, input) }
+  }
+
+  classifier.lookup(input)
+}
+
+proof fn changed_holds(after: Rule, before: Rule, field: Int, values: Field, input: [Int]) {
+  require before.is_tidy(input.size), is_changed(after, before, field, values)
+  claim after.holds(input) == holds_with(before, field, values, input)
+}
+
+// An input never goes to another rule, even one that ties, unless the field gained or lost its
+// value.
+pub fn look_up_around_change(
+  edit classifier: Classifier,
+  id: Int,
+  field: Int,
+  values: Field,
+  input: [Int],
+) -> (Int?, Int?) {
+  require input.size == classifier.field_count() and 0 <= field < input.size
+  spec rules = (old classifier).listed()
+  spec is_unaffected = every rule in rules {
+    rule.id != id or admits(rule.field(field), input[field]) == admits(values, input[field])
+  }
+
+  claim if succeeds and is_unaffected { result.1 == result.0 }
+
+  before = classifier.lookup(input)
+  _ = classifier.change_field(id, field, values)
+  proof if rules.find_where(rule => rule.id == id) is some(rank) {
+    changed_holds(classifier.listed()[rank], rules[rank], field, values, input)
+    prove if is_unaffected {
+      holds_with(rules[rank], field, values, input) == rules[rank].holds(input)
+    }
+  }
+
+  prove if is_unaffected {
+    every rank, rule in rules {
+      classifier.listed()[rank].id == rule.id
+        and classifier.listed()[rank].holds(input) == rule.holds(input)
+    }
+  }
+
   (before, classifier.lookup(input))
 }
 
