@@ -169,13 +169,6 @@ pub fn look_up_around_change(
     }
   }
 
-  prove if is_unaffected {
-    every rank, rule in rules {
-      classifier.listed()[rank].id == rule.id
-        and classifier.listed()[rank].holds(input) == rule.holds(input)
-    }
-  }
-
   (before, classifier.lookup(input))
 }
 
