@@ -50,6 +50,16 @@ It's still one rule, and mixes freely with others. It comes back with the same v
 inserted as it is. Each field is then a `:range`, or `:one_of` two or more ranges that rise and neither
 overlap nor touch. If every field comes to one range, the rule comes back with `ranges` and no `fields`.
 
+**Changing a field.** `change_field` takes a rule's id, a field's number counted from 0, and a `Field`,
+whose values take the place of the old ones. It returns the rule as it was. The rule keeps its other
+fields, its priority and its place among its ties, and comes back in the form above.
+
+```stet
+// Rule 2 had the ports 0 to 1023, and gains 8443.
+before = classifier.change_field(2, 0, :one_of([Range(0, 1023), Range.only(8443)]))
+if classifier.lookup([8443, 17]) is some(id) { Console.print("rule {id}") }  // rule 2
+```
+
 | Call | What it does |
 |-|-|
 | `Classifier.new(field_count, rules, options)` | Compiles the rules. It fails with a `Problem` for a repeated id, the wrong number of fields, a range that ends before it starts, a field that accepts no value (also an `empty_range`), or over a billion rules. A `FieldCount` is from 1 to 2^24. |
@@ -57,6 +67,7 @@ overlap nor touch. If every field comes to one range, the rule comes back with `
 | `lookup_counted(input)` | The same, with the number of comparisons that it took. |
 | `insert(rule)` | Adds a rule, or fails as `new` does. |
 | `remove(id)` | Removes a rule and returns it, or returns none. |
+| `change_field(id, field, values)` | Changes one field and returns the rule as it was, or returns none if no rule has that id. Otherwise it fails with `NoSuchField { id, field }` if there's no such field, or with `Problem.empty_range(id, field)` for values that `insert` would refuse. |
 | `rebuild(options)` | Cuts the rules afresh, as for a new budget. |
 | `worst_case()` | The most comparisons that a lookup can take, until the next edit. |
 | `memory_used()`, `longest_leaf()`, `tree_count()` | What the trees came to. |
@@ -139,7 +150,8 @@ Three kinds of rules are hard:
   in every field is broad in every field: 2,000 of those on 4 fields take about 3 s to build.
 
 An edit takes time in proportion to the classifier's size, and now and then one cuts all the trees
-afresh, so give a large batch of rules to `new`.
+afresh, so give a large batch of rules to `new`. The table's edit is a removal or an insert, and a change
+takes about as long as the two together.
 
 To measure: `stet build bench/main.stet -o tmp/bench && tmp/bench 10000 1000000 16777216`.
 bench/ticket.stet is the load that it was tuned on, and has the 2,000 that each limit 3 of 12 fields.
@@ -165,13 +177,18 @@ These hold for a new classifier and after any series of edits, for every budget 
   puts them in priority order, with ties as they came. `insert` accepts exactly the valid rules, and
   adds just that one, after its ties. `remove` takes out and returns just the one. `rebuild` changes no
   rule, and a refused edit changes nothing. `get` and `rules` return what's held.
+- **After a change, that field accepts just the new values, and the very next lookup goes by them.** The
+  rule's other fields accept what they did, it keeps its priority and its place, and no other rule
+  changes. So an input keeps its winner unless the field gained or lost its value. `change_field` returns
+  the rule as it was, or none for an unknown id, and otherwise refuses exactly a missing field and the
+  values that aren't valid.
 - **No call panics or runs forever,** if its arguments fit their types and an input has one value for
   each field. It may still run out of memory.
 
-The claims are in rangecuts.stet, and proved.stet says the first, the fifth and the start of the fourth
-again from a caller's side. The engine's `ProofOnly` fields and its `spec`, `proof` and `invariant`
-lines aren't compiled, and nor are engine/proofs/, engine/shapes.stet and engine/answers.stet. No answer
-is checked at run time.
+The claims are in rangecuts.stet, and proved.stet says the first, the fifth, and the starts of the fourth
+and the sixth again from a caller's side. The engine's `ProofOnly` fields and its `spec`, `proof` and
+`invariant` lines aren't compiled, and nor are engine/proofs/, engine/shapes.stet and
+engine/answers.stet. No answer is checked at run time.
 
 **Where the proofs stop.**
 - The prices of comparisons were read from the code by hand: 32 for a cut, 160 for a block and so on.
@@ -196,10 +213,10 @@ is checked at run time.
   tested that the worst case on a budget of 0 is the one that `new` would state.
 - That `worst_case()` and `memory_used()` aren't overstated, and that the memory which is measured
   through a series of edits is what's stated, apart from spare room and rounding.
-- Which `Problem` a refusal names, and its message.
+- Which failure a refusal gives, the rule and the field that it names, and its message.
 
 The tests also compare lookups with a plain scan: across a whole grid of inputs in small worlds, for 1
 to 20 fields, after each of a series of edits, and under budgets from none to ample. test/real-size.sh
 does so for the optimized build, on a sample of a million lookups against 5,000 rules. It also checks
 that the policy's lookups are ten times as fast as a scan, that a removal and an insert take under 20
-ms, and that rules with lists in 12 fields build within 5 seconds.
+ms, as a change does, and that rules with lists in 12 fields build within 5 seconds.
