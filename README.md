@@ -161,45 +161,47 @@ The thresholds are `tiers` in bench/workloads.stet. For the policy, build bench/
 ## What's proved
 These hold for a new classifier and after any series of edits, for every budget and leaf size.
 - **A lookup returns the same rule as a scan in priority order,** by the values that you gave, in ranges
-  or in lists, and none only if no rule holds the input. `lookup_counted` returns that rule too. So no
-  budget loses a rule, and a hidden rule comes back when the one that hid it is removed.
-- **No lookup takes more comparisons than `worst_case()`,** and `lookup_counted` reports just those
-  that it made, counting those in lists. Both go by the search's calls of the functions that compare,
-  at the prices above.
-- **`memory_used()` is never more than the budget, and leaves nothing out.** All that the classifier's
-  lists hold comes to no more than that, a plain list of the rules, 2 KB, and 320 bytes for each tree.
-  Edits leave behind no entry that isn't in a leaf.
-- **Memory over the allowance pays.** After `new` or `rebuild`, a classifier is within its allowance, or
-  its worst case is at most three quarters of what the same call gives on a budget of 0. Edits take it
-  to more than twice its allowance only if its memory paid then, or after some edit since.
+  or in lists, and none only if no rule matches. `lookup_counted` returns that rule too. So no budget
+  loses a rule, and a hidden rule comes back when the one that hid it is removed.
+- **No lookup takes more comparisons than `worst_case()`,** counting those in lists, and
+  `lookup_counted` reports just those that it made. Both go by the prices under Comparisons, above.
+- **`memory_used()` is never more than the budget.** All the data that a classifier stores comes to no
+  more than `memory_used()`, a plain list of the rules, 2 KB, and 320 bytes for each tree. That leaves
+  out spare room and working memory, as below.
+- **Memory over the allowance pays when it's taken.** After `new` or `rebuild`, a classifier is within
+  its allowance, or its worst case is at most three quarters of what the same call gives on a budget of
+  0. Edits take it past twice its allowance only if its memory paid then, or after some edit since. It
+  may keep that memory after later edits have stopped it paying.
 - **Each rule keeps just the values that it was given.** One with `ranges` is kept as it is, and one
-  with `fields` in the form under Lists, above. `new` accepts exactly the valid lists of rules, and
-  puts them in priority order, with ties as they came. `insert` accepts exactly the valid rules, and
-  adds just that one, after its ties. `remove` takes out and returns just the one. `rebuild` changes no
-  rule, and a refused edit changes nothing. `get` and `rules` return what's held.
+  with `fields` in the form under Lists, above. `get` and `rules` return what's held.
+- **Each call does just what you asked.** `new` and `insert` refuse rules for the reasons in the table
+  of calls, and no others. `new` puts the rules in priority order, with ties as they came. `insert` adds
+  just that rule, after its ties. `remove` takes out and returns just that rule. `rebuild` changes no
+  rule, and a refused edit changes nothing.
 - **After a change, that field accepts just the new values, and the very next lookup goes by them.** The
   rule's other fields accept what they did, it keeps its priority and its place, and no other rule
-  changes. So an input keeps its winner unless the field gained or lost its value. `change_field` returns
-  the rule as it was, or none for an unknown id, and otherwise refuses exactly a missing field and the
-  values that aren't valid.
-- **No call panics or runs forever,** if its arguments fit their types and an input has one value for
-  each field. It may still run out of memory.
+  changes. `change_field` returns the rule as it was, or none for an unknown id. Otherwise it refuses a
+  missing field and values that `insert` would refuse, and nothing else.
+- **No call panics or runs forever,** as long as the budget is at least 0, the leaf size is at least 1,
+  the number of fields is from 1 to 2^24, and an input has one value for each field. Anything else
+  panics.
 
-The claims are in rangecuts.stet, and proved.stet says the first, the fifth, and the starts of the fourth
-and the sixth again from a caller's side. The engine's `ProofOnly` fields and its `spec`, `proof` and
-`invariant` lines aren't compiled, and nor are engine/proofs/, engine/shapes.stet and
-engine/answers.stet. No answer is checked at run time.
+The claims are in rangecuts.stet, and proved.stet says the main ones again from a caller's side. They
+cost nothing at run time: no answer is checked then, and the code that's only there for the proofs isn't
+compiled. That's the engine's `ProofOnly` fields, its `spec`, `proof` and `invariant` lines,
+engine/proofs/, engine/shapes.stet and engine/answers.stet.
 
 **Where the proofs stop.**
-- The prices of comparisons were read from the code by hand: 32 for a cut, 160 for a block and so on.
-  A change to what one of those functions compares wouldn't be noticed, and nor would a comparison
-  that's added outside them, unless it reads a rule's ranges. The claim on memory likewise goes by a
-  count, made by hand, of which lists there are and how large their items are.
-- A proof can't see a list's spare room, or how the allocator rounds it. The trees give theirs back
-  after every build and edit, and only the call that does so is proved. The lists of the rules keep
-  theirs until the trees are next cut afresh, so after an insert they may take twice the room, as a
-  plain list would. `rebuild` gives it back. The ranges of fields' lists keep none.
-- Nothing is proved about how long a call takes, or the memory that it needs while it runs.
+- **Time and working memory.** Nothing is proved about how long a call takes, or the memory that it
+  needs while it runs. A build or an edit may need several times the budget, and may run out of memory.
+- **Prices and sizes were read from the code by hand.** The proofs count a lookup's steps, and trust
+  that a cut takes 32 comparisons, a block 160 and so on. They could miss a comparison that's added to
+  the code later. The claim on memory likewise trusts a count, made by hand, of what a classifier
+  stores and how large each item is.
+- **Spare room isn't counted,** and nor is the allocator's rounding. The trees and the fields' lists of
+  ranges give theirs back after every build and edit. For the trees, it's proved that the call which
+  does so is made. The rest of the rules' storage may take twice the room after an insert, as a plain
+  list would, until the trees are next cut afresh. `rebuild` gives that back.
 
 ## What's only tested
 - That memory which pays, or is within the allowance, isn't held back, and that edits to rules which
