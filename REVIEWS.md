@@ -60,3 +60,68 @@ README.md or NOTES.md allows each of these, but they could hurt a user.
   fields took 180 µs a lookup, against 218 µs.
 - **A budget below 0 panics** when the `Options` is made, and isn't a failure that can be caught. A caller
   that works out a budget, or reads it from a setting, has to check it first.
+
+## 2027-01-09, again, at 196d2dc
+I found no wrong answer, lost rule or panic. I found three bugs, two in the time that edits take and one in
+working memory. The first two resemble bug 2 above, but need no "all but", so check a cure against all three.
+
+**What I tried,** from a separate program that imports the package:
+- 530,000 random edits and rebuilds on 21,000 classifiers of 1 to 70 fields, with 31 million lookups against a
+  scan of my own. They ran in an optimized build, one with `--no-avx512` and a `--dev` one, and 60 of the
+  classifiers ran as JavaScript and as Wasm too. Every answer, budget and count of comparisons held. Each of
+  51,000 rebuilds to other options gave the same rules and figures as `new`, and no edit changed a copy.
+- Time and peak memory on 33 shapes of rules: building, editing, filling from empty, removing from the top
+  down, and 13 budgets from 0 to 16 MiB. Also rules that each limit a few of up to 1,000 fields.
+- README.md's samples, as they're written, after `stet add`. They print what they say.
+
+### Bugs
+Below, h(n) is n^7 mod 1,000,003. Ids count from 1, priorities are 0, and fields count from 0. An *edit pair*
+removes a rule and inserts it unchanged, and the pairs are for rules 1, 21, 41 and so on. In *sparse(F, k)*,
+there are 2,000 rules on F fields, which start as `Range.any()`. For j from 0 to k - 1, with m = 2(ki + j),
+rule i then limits field h(m) mod F, by the number v = h(m + 1).
+
+**1. On the default options, edits to plain thresholds on many fields take minutes, and under a second on 0.**
+- *Input.* sparse(200, 3), where each limit is `Range(v mod 1000, Int.max_value())`. No rule has a list. Give
+  them to `new`, and make 100 edit pairs.
+- *Right.* Seconds at most, since the trees are no better than on a budget of 0. README.md warns of such
+  rules' builds and lookups, but not of their edits. The slowest edit in its table is 12 ms.
+- *Seen.* 1.7 s a pair. `change_field` is about as slow.
+
+  | Rules | Pairs | Default budget | Budget of 0 | Worst case, default | Worst case on 0 |
+  |-|-:|-:|-:|-:|-:|
+  | sparse(40, 3) | 100 | 7.9 s | 0.13 s | 337,730 | 339,953 |
+  | sparse(200, 3) | 100 | 168 s | 0.56 s | 1,674,351 | 1,674,384 |
+  | sparse(1000, 5) | 5 | 153 s | 0.07 s | 8,271,905 | 8,269,506 |
+
+**2. On a tight budget, every edit to rules with lists takes about as long as a whole build.**
+- *Input.* 5,000 rules on one field, like a table of addresses by owner. Rule i is `:one_of` the 100 values
+  2h(100i + j), for j from 0 to 99. Build them with a budget of 65,536, and make 100 edit pairs.
+- *Right.* About 2 s, as both a budget of 0 and the default take. SPEC.md says that tight memory makes leaves
+  longer, and README.md that only "now and then" does an edit cost a build.
+- *Seen.* 89 s, or 0.45 s an edit, where `new` takes 0.48 s. The longest leaf still has all 5,000 rules.
+  README.md's own policy, from bench/workloads.stet, shows it too:
+
+  | Rules | Tight budget | 100 pairs on it | On 0 | Worst case on it | On 0 |
+  |-|-:|-:|-:|-:|-:|
+  | The 5,000 above | 65,536 | 89 s | 1.7 s | 262,917 | 210,008 |
+  | `policy(20000)` | 65,536 | 27 s | 3.0 s | 1,205,617 | 1,250,916 |
+  | `policy(2000)` | 16,384 | 2.6 s | 0.27 s | 119,246 | 119,246 |
+
+**3. With many fields, a build on the default 16 MiB needs over a gigabyte.**
+- *Input.* sparse(1000, 5), where each limit is `Range.only(v mod 2)`, as for yes-or-no features. Give them to
+  `new` with the default budget and a leaf size of 8, which README.md advises for many fields.
+- *Right.* README.md says that a build which tries all 16 MiB "needs 50 to 90 MB while it runs", and elsewhere
+  "several times the budget". On a budget of 0, the whole program peaks at 46 MB, counting the rules.
+- *Seen.* It peaks at 1,250 MB, over 70 times the budget, and takes 25 s. sparse(500, 3) peaks at 470 MB, and
+  sparse(200, 3) at 180 MB. With a leaf size of 64, sparse(1000, 5) takes 45 MB.
+
+### For the owner to decide
+README.md or NOTES.md allows each of these, or nearly, but they could hurt a user.
+- **Memory within the allowance can make the worst case a quarter worse.** The 5,000 rules of bug 2 spend all
+  of a 2 MiB budget and state 263,045, against 210,008 on 0. NOTES.md calls that "a little above".
+- **A smaller leaf size can give longer leaves.** On the default budget, `tiers(5000, 4)` has a longest leaf of
+  64 and a worst case of 9,417 with a leaf size of 64, but 125 and 17,791 with a leaf size of 4.
+- **A lookup can be far slower than a scan,** where README.md says "no faster". On random values from 0 to 999,
+  the thresholds of bug 1 on 200 fields took 15 µs a lookup, and a plain scan of `rules()` took 1 µs.
+- **Fewer rules can mean slower edits.** An edit of `shells(5000)`, whose memory pays, takes 60 ms, against
+  README.md's 12 ms for 10,000 nested boxes. Inserting just the first 470 in an empty classifier took 8 s.
