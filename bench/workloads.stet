@@ -159,3 +159,14 @@ pub fn hundreds() -> List<Rule> {
     Rule { id, priority: id, fields: List.filled(12, values) }
   })
 }
+
+// Each rule lists 100 addresses in its one field. The ids count from 1.
+pub fn addresses(count: Size) -> List<Rule> {
+  List.filled_by(count, at => {
+    id = at + 1
+    Rule {
+      id,
+      fields: [:one_of(List.filled_by(100, k => Range.only(2 * scrambled(100 * id + k))))],
+    }
+  })
+}

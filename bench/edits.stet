@@ -1,0 +1,63 @@
+// Times series of edits that could stall, each against the same edits made in a way that can't. It
+// fails if one takes too many times as long, or leaves a wrong answer.
+import rangecuts { Classifier, Options, Rule }
+import unix { Process }
+import ./workloads { addresses, policy }
+
+data BrokenPromise { series: Text, promise: Text }
+
+data Answer { input: List<Int>, id: Int? }
+
+const no_budget = Options { memory_budget: 0 }
+
+fn main() {
+  time_pairs("addresses on 64 KiB", addresses(5000), Options { memory_budget: 65_536 }, [
+    Answer { input: [1800], id: 1 },
+    Answer { input: [755_880], id: 5000 },
+    Answer { input: [1801], id: none },
+  ])
+
+  for (count, memory_budget) in [(2000, 16_384), (20_000, 65_536)] {
+    time_pairs("a policy's {count} on a tight budget", policy(count), Options { memory_budget }, [
+      Answer { input: [1_662_976, 6_451_200, 340], id: 1 },
+      Answer { input: [1_662_976, 6_451_200, 1001], id: none },
+    ])
+  }
+}
+
+// Removes every twentieth of the first 2,000 rules, and inserts it again.
+fn time_pairs(series: Str, rules: [Rule], options: Options, answers: [Answer]) {
+  var times = List<Int>()
+  for tried in [options, no_budget] {
+    var classifier = Classifier.new(answers[0].input.size, rules, tried)
+    start = cpu_ms()
+    for at in 0..2000 by 20 {
+      _ = classifier.remove(rules[at].id)
+      classifier.insert(rules[at])
+    }
+
+    times.push(cpu_ms() - start)
+    check_answers(series, classifier, answers)
+  }
+
+  check_times(series, times, most_times: 5)
+}
+
+// This leaves out the time spent waiting for a core, since the machine may be busy.
+fn cpu_ms() -> Int {
+  :ok(user, system, _) = Process.resource_usage() else panic("a process can time itself")
+  (user + system) / 1000
+}
+
+fn check_answers(series: Str, classifier: Classifier, answers: [Answer]) {
+  if answers.any(answer => classifier.lookup(answer.input) != answer.id) {
+    fail BrokenPromise { series, promise: "same rule" }
+  }
+}
+
+fn check_times(series: Str, times: [Int], most_times: Int) {
+  Console.print("{series}: {times[0]} ms, against {times[1]} ms")
+  if times[0] > most_times * times[1] {
+    fail BrokenPromise { series, promise: "at most {most_times} times as long" }
+  }
+}
