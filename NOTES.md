@@ -54,7 +54,8 @@ None.
 - A field gets a tree for even one rule, if the last tree would otherwise have to be cut along many
   fields. That saves memory, but every lookup visits every tree.
 - Once the budget has left some leaf too long, another is only cut if a cut in two would fit even
-  with no rule hidden. So a little of the budget may go unspent.
+  with no rule hidden. So a little of the budget may go unspent. The same goes for an edit that reaches
+  a leaf which was too long already.
 - With no room for sketches, leaves are cut to 8 rules or fewer, whatever the leaf size.
 - A leaf that an edit brings to 33 rules is cut if that copies few rules, even within the leaf size.
 - An edit regrows only the leaves that its rule reaches. All the trees are cut afresh, within that

@@ -37,6 +37,10 @@ const part_counts: [PartCount; 3] = [max_parts, 8, 2]
 // With no sketches, every rule of a leaf has to be tried, so leaves are cut to this size at most.
 const bare_leaf_size = 8
 
+pub fn leaf_size_in(forest: Forest, options: Options) -> LeafSize {
+  if forest.has_sketches { options.leaf_size } else { min(options.leaf_size, bare_leaf_size) }
+}
+
 pub fn build(table: RuleTable, groups: Groups, options: Options) -> Forest {
   proved require groups.is_for(table)
 
@@ -72,7 +76,8 @@ pub fn build(table: RuleTable, groups: Groups, options: Options) -> Forest {
 }
 
 // Puts each bud in the forest, as a leaf or as a subtree. The longest is always cut first, since
-// it's the one that sets the worst case.
+// it's the one that sets the worst case. `had_run_out` says that an edit has reopened a leaf which
+// was too long already.
 pub fn grow(
   edit forest: Forest,
   table: RuleTable,
@@ -80,6 +85,7 @@ pub fn grow(
   take buds: List<Bud>,
   options: Options,
   is_edit: Bool = false,
+  had_run_out: Bool = false,
 ) {
   proved require forest.scale.field_count == table.field_count
   proved require is_growing(forest, table.rules, homes, buds, 0, 0)
@@ -109,14 +115,9 @@ pub fn grow(
   claim exact_bytes(table, forest.has_sketches, forest.row_count, forest.entry_count) <= limit
 
   budget = options.usable_bytes()
-  leaf_size = if forest.has_sketches {
-    options.leaf_size
-  } else {
-    min(options.leaf_size, bare_leaf_size)
-  }
-
+  leaf_size = leaf_size_in(forest, options)
   var entry_count = forest.entry_count + buds.sum(bud => bud.ranks.size)
-  var waiting = Heap.of(buds, is_longer), has_run_out = false
+  var waiting = Heap.of(buds, is_longer), has_run_out = had_run_out
   proof order_is_ignored(forest, table.rules, homes, old buds, waiting.items(), 0, 0)
   spec var planned = waiting.items()
   while waiting.pop(is_longer) is some(bud) {
@@ -257,13 +258,14 @@ fn split_that_fits(
       ) <= room.budget
   }
 
-  if not room.fits(table, 1, 0) { return none }
+  if not room.fits(table, 1, if room.has_run_out { bud.ranks.size } else { 0 }) { return none }
   if 2 * bud.ranks.count(rank => is_multiplied(table, rank, bud.cell)) > bud.ranks.size {
     return none
   }
 
   // Making a cut is a slow way to learn that it doesn't fit, and there may be thousands of buds to
-  // go when the budget runs out. So from then on, a cut in two is just counted first.
+  // go when the budget runs out, and any number of edits after that. So from then on, a cut in two
+  // is just counted first.
   if room.has_run_out {
     halves = try best_cut(table, bud.cell, bud.ranks, 2)
     if not room.fits(table, 1, bud.ranks.size + halves.crossing(table, bud.cell, bud.ranks)) {

@@ -7,7 +7,7 @@ import ./forest {
   Forest, are_distinct, bytes_for, exact_bytes, leaves_add_up, link_agrees, max_bytes, size_at,
 }
 import ./grouping { Groups, buried }
-import ./growing { Bud, Bytes, Options, buds_at, entries_in, grow, is_growing }
+import ./growing { Bud, Bytes, Options, buds_at, entries_in, grow, is_growing, leaf_size_in }
 import ./hiding { is_cuttable, stand_in_for, visible }
 import ./rules { Range, Rank, Rule, RuleTable, is_listing, is_rising, meets, share_an_input }
 import ./shapes { Node }
@@ -94,10 +94,20 @@ fn carry_out(edit forest: Forest, table: RuleTable, change: Change, limits: Limi
   if buds.is_empty() { return }
 
   places = buds.map(bud => bud.place)
+  leaf_size = leaf_size_in(forest, limits.cutting)
+  had_run_out = places.any(place => forest.links[place].size() > leaf_size)
   spec before = forest
   forest.clear_leaves(places)
   proof cleared_is_growing(before, forest, table.rules, change.after, buds, places)
-  grow(edit forest, table, change.after, buds, limits.cutting, is_edit: true)
+  grow(
+    edit forest,
+    table,
+    change.after,
+    buds,
+    limits.cutting,
+    is_edit: true,
+    had_run_out: had_run_out,
+  )
 }
 
 // Returns a bud for each leaf that the change alters, with what it should hold.
