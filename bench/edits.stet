@@ -1,6 +1,6 @@
 // Times series of edits that could stall, each against the same edits made in a way that can't. It
 // fails if one takes too many times as long, or leaves a wrong answer.
-import rangecuts { Classifier, Options, Rule }
+import rangecuts { Classifier, Field, Options, Range, Rule }
 import unix { Process }
 import ./workloads { addresses, policy }
 
@@ -23,6 +23,23 @@ fn main() {
       Answer { input: [1_662_976, 6_451_200, 1001], id: none },
     ])
   }
+
+  time_top_rule("a top rule over 20,000", policy(20_000), Options {}, changes: 20, answers: [
+    Answer { input: [11_366_400, 4_706_304, 19], id: -1 },
+    Answer { input: [11_366_400, 4_706_304, 20], id: 79 },
+    Answer { input: [-5, -5, 20], id: none },
+  ])
+
+  time_top_rule(
+    "a top rule over 2,000",
+    policy(2000),
+    Options { leaf_size: 4 },
+    changes: 100,
+    answers: [
+      Answer { input: [11_366_400, 4_706_304, 20], id: -1 },
+      Answer { input: [-5, -5, 100], id: none },
+    ],
+  )
 }
 
 // Removes every twentieth of the first 2,000 rules, and inserts it again.
@@ -41,6 +58,34 @@ fn time_pairs(series: Str, rules: [Rule], options: Options, answers: [Answer]) {
   }
 
   check_times(series, times, most_times: 5)
+}
+
+// A rule that accepts everything comes to leave out one port after another, by changes, and then by
+// removals and inserts.
+fn time_top_rule(series: Str, rules: [Rule], options: Options, changes: Int, answers: [Answer]) {
+  var times = List<Int>()
+  for is_changed in [true, false] {
+    var classifier = Classifier.new(3, rules + [top_rule(:range(Range.any()))], options)
+    start = cpu_ms()
+    for port in 1..=changes {
+      ports = Field.all_but([Range.only(port)])
+      if is_changed {
+        _ = classifier.change_field(-1, 2, ports)
+      } else {
+        _ = classifier.remove(-1)
+        classifier.insert(top_rule(ports))
+      }
+    }
+
+    times.push(cpu_ms() - start)
+    check_answers(series, classifier, answers)
+  }
+
+  check_times(series, times, most_times: 2)
+}
+
+fn top_rule(take ports: Field) -> Rule {
+  Rule { id: -1, priority: 1_000_000, fields: [:range(Range.any()), :range(Range.any()), ports] }
 }
 
 // This leaves out the time spent waiting for a core, since the machine may be busy.
