@@ -64,7 +64,9 @@ None.
   as then and over two for each rule, if the edits since then outnumber half the rules, or if a removal
   uncovers more than 64 rules that were in no tree.
 - For all of that, a change counts as a removal and an insert. If memory comes to pay while the rule is
-  out, the trees are cut afresh once more, so that it's judged with the rule in.
+  out, it's judged again with the rule in, and the trees are cut afresh once more if it doesn't pay
+  then. Later changes that call for new trees cut them just once, with the rule in, until that memory
+  would pay or another kind of edit cuts afresh.
 - A rule with a huge end makes every rule's ends take more bytes, which can put the sketches on the
   budget. Once it's removed, that lasts until the trees are next cut afresh.
 - The worst case prices every try by the rule whose lists cost the most. Once that rule is removed, its

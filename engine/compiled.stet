@@ -16,7 +16,7 @@ import ./planning { Comparisons, Plan }
 import ./searching { Search, compared }
 import ./shapes { Node }
 import ./sketches
-import ./spending { Spending, exact_allowance, held_to_allowance, uncut_worst_case }
+import ./spending { Spending, exact_allowance, held_to_allowance, uncut_worst_case, would_pay }
 
 pub type Compiled {
   pub readonly table: RuleTable,
@@ -28,6 +28,9 @@ pub type Compiled {
   worst_case_when_built: Comparisons = 0,
   entries_when_built: u32 = 0,
   edits_since_built: Size = 0,
+  // The worst case of trees that a change threw away, since they paid only while its rule was out.
+  // It's kept for as long as such trees still wouldn't pay.
+  unpaid_worst_case: Comparisons? = none,
 }
 
 pub fn Compiled.new(take table: RuleTable, options: Options) -> Compiled {
@@ -95,7 +98,7 @@ fn Compiled.insert_at(edit self, rank: Rank, rule: Rule) {
     rank,
     1,
   )
-  @finish_edit(is_patched: @place([rank]))
+  if not (@place([rank]) and @settle()) { @cut_afresh(with_headroom(@options)) }
 }
 
 // Puts each rule in its tree, unless it's buried. Returns false if there's no room.
@@ -127,6 +130,15 @@ pub fn Compiled.remove(edit self, rank: Rank) {
   claim @is_thrifty_since(old @spending)
   claim @table.rules == (old @table.rules).without(rank)
 
+  if not @take_out(rank) { @cut_afresh(with_headroom(@options)) }
+}
+
+// Removes a rule. Returns false if the trees then have to be cut afresh.
+fn Compiled.take_out(edit self, rank: Rank) -> Bool {
+  proved require @is_settled() and rank < @table.size()
+  claim (not result or @is_settled()) and @table.field_count == old @table.field_count
+  claim @table.rules == (old @table.rules).without(rank)
+
   spec homes = @groups.trees.with_item_at(rank, buried)
   var is_patched = true
   if @groups.tree_of(rank) is not none {
@@ -145,7 +157,7 @@ pub fn Compiled.remove(edit self, rank: Rank) {
     right_outlasts_shift(before, @forest, rules, homes, @table.rules, @groups.trees, rank + 1, -1)
   }
 
-  @finish_edit(is_patched and uncovered.size <= max_uncovered and @place(uncovered))
+  is_patched and uncovered.size <= max_uncovered and @place(uncovered) and @settle()
 }
 
 // Puts a rule in the place of one that has the same priority.
@@ -157,28 +169,46 @@ pub fn Compiled.replace(edit self, rank: Rank, rule: Rule) {
   claim @table.rules == (old @table.rules).with_item_at(rank, rule)
 
   had_paid = @spending is :paid
-  @remove(rank)
-  if had_paid or @spending is not :paid {
-    @insert_at(rank, rule)
-  } else {
-    // The memory has only paid with the rule out, and the caller never has that classifier.
+  is_patched = @take_out(rank)
+  if not is_patched and @unpaid_worst_case is some(unpaid) {
     @table.insert(rank, rule)
-    @cut_afresh(with_headroom(@options))
+    @cut_instead_of(unpaid)
+    return
+  }
+
+  // Cutting afresh with the rule out leaves it burying nothing, so that its next change is quick.
+  if not is_patched { @cut_afresh(with_headroom(@options)) }
+  @insert_at(rank, rule)
+  if had_paid or @spending is not :paid { return }
+
+  // The caller never has the classifier with the rule out, so the memory has to pay with it in.
+  groups = Groups.new(@table, @options.leaf_size)
+  if not would_pay(@plan.worst_case, @table, groups, @options.leaf_size) {
+    @cut_instead_of(@plan.worst_case)
   }
 }
 
-fn Compiled.finish_edit(edit self, is_patched: Bool) {
-  proved require (not is_patched or @is_patched([])) and @edits_since_built <= max_rules
-  claim @is_settled() and @is_thrifty_since(old @spending)
+// Cuts afresh with a changed rule in. It then buries others again, so its next change will call for
+// new trees too, and those that didn't pay mustn't be cut each time just to be thrown away.
+fn Compiled.cut_instead_of(edit self, unpaid: Comparisons) {
+  claim @is_settled() and (@spending is not :paid or @pays())
   claim @table.rules == old @table.rules and @table.field_count == old @table.field_count
 
-  if is_patched and @bytes() <= @limits().most_bytes {
-    @edits_since_built += 1
-    @plan = Plan.new(@forest, @table)
-    if not @is_worn() { return }
-  }
-
   @cut_afresh(with_headroom(@options))
+  if @spending is not :paid and not would_pay(unpaid, @table, @groups, @options.leaf_size) {
+    @unpaid_worst_case = unpaid
+  }
+}
+
+// Ends an edit whose trees are right. Returns false if they still have to be cut afresh.
+fn Compiled.settle(edit self) -> Bool {
+  proved require @is_patched([]) and @edits_since_built <= max_rules
+  claim not result or @is_settled()
+
+  if @bytes() > @limits().most_bytes { return false }
+  @edits_since_built += 1
+  @plan = Plan.new(@forest, @table)
+  not @is_worn()
 }
 
 // Cuts that were chosen for other rules get worse as edits pile up, and quickly if the new rules
@@ -222,6 +252,7 @@ fn Compiled.cut_afresh(edit self, options: Options) {
   @worst_case_when_built = @plan.worst_case
   @entries_when_built = u32(@forest.entry_count)
   @edits_since_built = 0
+  @unpaid_worst_case = none
 }
 
 // Holds between edits: the leaves have the right rules, the plan is for these trees, and they're

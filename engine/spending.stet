@@ -27,9 +27,19 @@ pub fn Spending.of(
   proved require groups.is_for(table)
 
   if bytes <= allowance(table) { return :within_allowance }
+  if would_pay(worst_case, table, groups, leaf_size) { :paid } else { :held_back }
+}
+
+pub fn would_pay(
+  worst_case: Comparisons,
+  table: RuleTable,
+  groups: Groups,
+  leaf_size: LeafSize,
+) -> Bool {
+  proved require groups.is_for(table)
+
   forest = growing.build(table, groups, Options { memory_budget: 0, leaf_size })
-  uncut = Plan.new(forest, table)
-  if 4 * i128(worst_case) <= 3 * i128(uncut.worst_case) { :paid } else { :held_back }
+  4 * i128(worst_case) <= 3 * i128(Plan.new(forest, table).worst_case)
 }
 
 // Trees that were held back are cut as if the allowance were their budget. That leaves the rest of
