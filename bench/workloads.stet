@@ -170,3 +170,36 @@ pub fn addresses(count: Size) -> List<Rule> {
     }
   })
 }
+
+// Each rule accepts all but two values in each of its fields. The ids count from 1.
+pub fn exclusions(count: Size, field_count: Size) -> List<Rule> {
+  List.filled_by(count, at => {
+    id = at + 1
+    fields = List.filled_by(field_count, field => {
+      Field.all_but(
+        List.filled_by(2, k => Range.only(scrambled(20 * id + 2 * field + k + 1) % 1000))
+      )
+    })
+
+    Rule { id, fields }
+  })
+}
+
+// Each rule has thresholds on three of the fields, and accepts anything in the rest.
+pub fn sparse_tiers(count: Size, field_count: Size) -> List<Rule> {
+  sparse(count, field_count, limits: 3, range_for: pick => Range(pick % 1000, Int.max_value()))
+}
+
+// The ids count from 1.
+fn sparse(count: Size, field_count: Size, limits: Size, range_for: fn(Int) -> Range) -> List<Rule> {
+  List.filled_by(count, at => {
+    id = at + 1
+    var ranges = List.filled(field_count, Range.any())
+    for limit in 0..limits {
+      number = 2 * (limits * id + limit)
+      ranges[scrambled(number) % field_count] = range_for(scrambled(number + 1))
+    }
+
+    Rule { id, ranges }
+  })
+}
