@@ -50,6 +50,68 @@ test "a budget that leaves long leaves adds little to an edit's work" (fields: F
   expect usual_work(tight, edited) <= 5 * usual_work(uncut, edited)
 }
 
+// What a broad rule does in a field that it limits.
+type Limit = all_but | threshold | alike
+
+// Each rule is broad in every field, so it's copied by nearly every cut.
+fn broad_rules(edit rng: Rng, count: Size, field_count: Size, limit: Limit) -> List<Rule> {
+  List.filled_by(count, id => {
+    var fields = List.filled(field_count, Field.range(Range.any()))
+    for field in rng.sample(List.filled_by(field_count, field => field), 4) {
+      fields[field] = match limit {
+        :all_but => :all_but(List.filled_by(2, _ => Range.only(rng.below(1000))))
+        :threshold => :range(Range(rng.below(1000), Int.max_value()))
+        :alike => :one_of([Range(0, 400), Range(500, 900), Range.only(1000 + id)])
+      }
+    }
+
+    Rule { id, fields }
+  })
+}
+
+fn comparisons(classifier: Classifier, inputs: [List<Int>]) -> Int {
+  inputs.sum(input => classifier.lookup_counted(input).comparisons)
+}
+
+type ManyFields = Int where 4 <= it <= 24
+
+test "cuts that buy next to nothing add little to an edit's work" (
+  fields: ManyFields,
+  limit: Limit,
+  is_inserted: Bool,
+  seed: Int,
+) {
+  var rng = random.new(seed)
+  rules = broad_rules(edit rng, rng.between(150, 250), fields, limit)
+  options = Options { memory_budget: rng.between(20_000, 100_000), leaf_size: rng.between(4, 64) }
+  given = if is_inserted { rules.size - 20 } else { rules.size }
+  var classifier = Classifier.new(fields, rules[..given], options)
+  for rule in rules[given..] { classifier.insert(rule) }
+
+  uncut = Classifier.new(fields, rules, Options { ..options, memory_budget: 0 })
+  inputs = List.filled_by(100, _ => List.filled_by(fields, _ => rng.below(1000)))
+  if classifier.longest_leaf() <= options.leaf_size
+      or 10 * classifier.worst_case() < 9 * uncut.worst_case()
+      or 10 * comparisons(classifier, inputs) < 9 * comparisons(uncut, inputs) {
+    return
+  }
+
+  edited = rng.sample(rules, 5)
+  expect usual_work(classifier, edited) <= 5 * usual_work(uncut, edited)
+}
+
+test "nor do they where the cuts of other rules pay" {
+  var rng = random.new(1)
+  broad = broad_rules(edit rng, 300, 4, :all_but)
+  rules = Workload.tariff.rules(edit rng, 4000)
+      .map(rule => Rule { ..rule, id: -1 - rule.id, priority: 1 })
+    + broad
+  classifier = Classifier.new(4, rules, Options { memory_budget: each(500_000, 2_000_000) })
+  uncut = Classifier.new(4, rules, Options { memory_budget: 0 })
+  expect pays(classifier)
+  expect usual_work(classifier, broad[..5]) <= 5 * usual_work(uncut, broad[..5])
+}
+
 // Without the top rule, the first two take over their allowance and pay, and the third doesn't need
 // to. A narrow gap in it uncovers too few rules for that memory to pay, and a wide one uncovers
 // many.
