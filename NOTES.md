@@ -60,7 +60,7 @@ None.
 - A leaf that an edit brings to 33 rules is cut if that copies few rules, even within the leaf size.
 - An edit regrows only the leaves that its rule reaches. All the trees are cut afresh, within that
   call, if the edit doesn't fit the budget, or twice the allowance where that's the bound, if the worst
-  case has grown by more than half since they were cut, if the leaves hold over twice as many entries
+  case has grown by more than half since they were cut (or has doubled, if cuts were dropped), if the leaves hold over twice as many entries
   as then and over two for each rule, if the edits since then outnumber half the rules, or if a removal
   uncovers more than 64 rules that were in no tree.
 - For all of that, a change counts as a removal and an insert. If memory comes to pay while the rule is
@@ -79,3 +79,12 @@ None.
 - That verdict stands until the trees are next cut afresh, whatever edits do to their size or their
   worst case. Meanwhile, edits cut trees that were held back only up to seven eighths of the allowance.
   Trees that needed no more than the allowance are still cut to the leaf size.
+- Cuts are judged each time that the trees are cut afresh, and a tree that reaches the leaf size always
+  keeps its own. If the trees don't take a quarter off the worst case, all the others lose theirs.
+  If they do, just those lose them whose longest leaf still has over seven eighths of their rules.
+- But no cuts are dropped if that would slow the usual lookup, going by the comparisons for one input in
+  each of 128 rules. They have to take an eighth off those, or half if they multiply the leaves' entries
+  by more than eight. Nor are they if the other trees' memory would then stop paying.
+- Once cuts have been dropped, edits don't cut any tree that has none, until all are next cut afresh.
+- The first edit that leaves a leaf too long, where none was, cuts all the trees afresh if some cuts
+  might then be dropped.

@@ -5,6 +5,7 @@ part proofs/compiled
 import ./answers { are_right, is_choice, is_right, ranks_for }
 import ./digests { Scale }
 import ./forest { Forest, Leaf, exact_bytes, is_renumbered }
+import ./futility { futile_trees, speeds_lookups }
 import ./grouping { Groups, buried }
 import ./growing { Options }
 import ./hiding { is_answered }
@@ -18,6 +19,10 @@ import ./shapes { Node }
 import ./sketches
 import ./spending { Spending, exact_allowance, held_to_allowance, uncut_worst_case, would_pay }
 
+// Whether the cuts reached the leaf size, or were kept though they didn't, or whether some were
+// left out because they bought next to nothing.
+type Cuts = enough | too_few | dropped
+
 pub type Compiled {
   pub readonly table: RuleTable,
   pub readonly options: Options,
@@ -25,6 +30,7 @@ pub type Compiled {
   pub readonly plan: Plan = Plan.empty(),
   pub readonly spending: Spending = :within_allowance,
   groups: Groups,
+  cuts: Cuts = :enough,
   worst_case_when_built: Comparisons = 0,
   entries_when_built: u32 = 0,
   edits_since_built: Size = 0,
@@ -51,6 +57,16 @@ pub fn Compiled.new(take table: RuleTable, options: Options) -> Compiled {
 pub fn Compiled.bytes(self) -> Int { @forest.bytes(@table) }
 
 fn Compiled.limits(self) -> Limits { @spending.limits(@table, @options) }
+
+// The room that dropped cuts have left mustn't go on more of the same. So edits then cut only the
+// trees that kept theirs.
+fn Compiled.limits_in(self, tree: Size) -> Limits {
+  proved require tree < @forest.tree_count
+
+  limits = @limits()
+  if @cuts is not :dropped or @forest.links[tree].is_branch() { return limits }
+  Limits { ..limits, cutting: Options { ..@options, memory_budget: 0 } }
+}
 
 // Finds the first rule in priority order that matches.
 pub inline fn Compiled.search(self, input: [Int], is_counted: Bool) -> Search {
@@ -112,10 +128,10 @@ fn Compiled.place(edit self, ranks: [Rank]) -> Bool {
     invariant every later in done..ranks.size { @groups.trees[ranks[later]] == buried }
 
     spec before = @groups
-    tree = @groups.place(@table, rank)
+    placed = @groups.place(@table, rank)
     proof grouping.placed_is_not_lost(before, @groups, @table.rules, ranks, done)
-    if tree is none { continue }
-    patching.add(edit @forest, @table, @groups, rank, @limits()) catch _ { return false }
+    tree = placed else continue
+    patching.add(edit @forest, @table, @groups, rank, @limits_in(tree)) catch _ { return false }
   }
 
   true
@@ -141,8 +157,10 @@ fn Compiled.take_out(edit self, rank: Rank) -> Bool {
 
   spec homes = @groups.trees.with_item_at(rank, buried)
   var is_patched = true
-  if @groups.tree_of(rank) is not none {
-    patching.drop(edit @forest, @table, @groups, rank, @limits()) catch _ { is_patched = false }
+  if @groups.tree_of(rank) is some(tree) {
+    patching.drop(edit @forest, @table, @groups, rank, @limits_in(tree)) catch _ {
+      is_patched = false
+    }
   } else {
     prove homes == @groups.trees
   }
@@ -208,14 +226,22 @@ fn Compiled.settle(edit self) -> Bool {
   if @bytes() > @limits().most_bytes { return false }
   @edits_since_built += 1
   @plan = Plan.new(@forest, @table)
-  not @is_worn()
+  if @is_worn() { return false }
+  if @cuts is not :enough or @forest.longest_leaf() <= @options.leaf_size { return true }
+
+  // Reaching the leaf size may have been all that the cuts were good for.
+  @cuts = :too_few
+  futile_trees(@forest, @plan, @table, @groups, @options.leaf_size) is none
 }
 
 // Cuts that were chosen for other rules get worse as edits pile up, and quickly if the new rules
 // come in order, or are narrow only in fields that have no tree. So they're chosen again once the
 // worst case has grown by half, the leaves hold twice as much, or half the rules may have changed.
+// Where cuts bought next to nothing, trying again is slow and seldom helps, so the worst case may
+// double first.
 fn Compiled.is_worn(self) -> Bool {
-  2 * i128(@plan.worst_case) > 3 * i128(@worst_case_when_built)
+  halves = if @cuts is :dropped { 4 } else { 3 }
+  2 * i128(@plan.worst_case) > halves * i128(@worst_case_when_built)
     or @forest.entry_count > 2 * max(Int(@entries_when_built), @table.size())
     or 2 * @edits_since_built > @table.size()
 }
@@ -249,10 +275,26 @@ fn Compiled.cut_afresh(edit self, options: Options) {
     @plan = Plan.new(@forest, @table)
   }
 
+  @cuts = if @forest.longest_leaf() <= options.leaf_size { :enough } else { :too_few }
+  @drop_futile_cuts(if @spending is :paid { options } else { held_to_allowance(options, @table) })
   @worst_case_when_built = @plan.worst_case
   @entries_when_built = u32(@forest.entry_count)
   @edits_since_built = 0
   @unpaid_worst_case = none
+}
+
+// Builds the trees again without the cuts that buy next to nothing, if there are any.
+fn Compiled.drop_futile_cuts(edit self, options: Options) {
+  uncut = futile_trees(@forest, @plan, @table, @groups, options.leaf_size) else return
+  forest = growing.build(@table, @groups, options, uncut)
+  plan = Plan.new(forest, @table)
+  spending = Spending.of(forest.bytes(@table), plan.worst_case, @table, @groups, options.leaf_size)
+  proof answers.right_is_searchable(@forest, @table.rules, @groups.trees)
+  proof answers.right_is_searchable(forest, @table.rules, @groups.trees)
+  if spending is :held_back or speeds_lookups(@forest, @plan, forest, plan, @table) { return }
+
+  (@forest, @plan, @cuts) = (forest, plan, :dropped)
+  if @spending is :paid { @spending = spending }
 }
 
 // Holds between edits: the leaves have the right rules, the plan is for these trees, and they're

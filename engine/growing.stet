@@ -41,7 +41,8 @@ pub fn leaf_size_in(forest: Forest, options: Options) -> LeafSize {
   if forest.has_sketches { options.leaf_size } else { min(options.leaf_size, bare_leaf_size) }
 }
 
-pub fn build(table: RuleTable, groups: Groups, options: Options) -> Forest {
+// The trees that are marked in `uncut` are each left as one leaf.
+pub fn build(table: RuleTable, groups: Groups, options: Options, uncut: [Bool] = []) -> Forest {
   proved require groups.is_for(table)
 
   // The claims on spending call this function, so they need to know that it returns.
@@ -71,7 +72,7 @@ pub fn build(table: RuleTable, groups: Groups, options: Options) -> Forest {
   }
 
   proof roots_start_growing(forest, table.rules, groups.trees, buds)
-  grow(edit forest, table, proof_only(groups.trees), buds, options)
+  grow(edit forest, table, proof_only(groups.trees), buds, options, uncut)
   forest
 }
 
@@ -84,6 +85,7 @@ pub fn grow(
   homes: ProofOnly<List<u32>>,
   take buds: List<Bud>,
   options: Options,
+  uncut: [Bool] = [],
   is_edit: Bool = false,
   had_run_out: Bool = false,
 ) {
@@ -131,8 +133,9 @@ pub fn grow(
     spec planned = waiting.items()
     spec before = forest
     others = entry_count - bud.ranks.size
-    split = choose_split(forest, table, bud, others, leaf_size, budget, has_run_out, is_edit) else {
-      if bud.ranks.size > leaf_size { has_run_out = true }
+    longest = if uncut.get(bud.place) == true { Int.max_value() } else { leaf_size }
+    split = choose_split(forest, table, bud, others, longest, budget, has_run_out, is_edit) else {
+      if bud.ranks.size > longest { has_run_out = true }
       forest.put_leaf(table, bud.place, bud.cell, bud.ranks)
       proof leaf_is_put(before, forest, table.rules, homes, planned, bud.place, bud.place + 1)
       continue

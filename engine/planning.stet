@@ -172,6 +172,13 @@ type Census {
 // No forest has this many places, so no tree is this deep.
 const most_places = 1 << 29
 
+// Returns the size of each tree's longest leaf.
+pub fn longest_leaves(forest: Forest) -> List<u32> {
+  claim result.size == forest.tree_count
+
+  Census.of_each_tree(forest).map(census => u32(census.longest.max() else 0))
+}
+
 // A place's tree, and how many steps it takes to get there. A place that only fills out a row
 // passes for an empty leaf at the top of the first tree.
 data Spot { tree: Size = 0, depth: Size = 0 }

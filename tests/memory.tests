@@ -1,7 +1,7 @@
 import bytes
 import random
 import rangecuts { Classifier, Field, Options, Range, Rule }
-import ../bench/workloads { Workload, policy, tiers }
+import ../bench/workloads { Workload, policy, shells }
 import ./model { World, allowance, pays, plain_list }
 
 // The measure leaves out a list's spare room, but rounds each list up as the allocator does. Seven
@@ -86,11 +86,12 @@ test "lists take no more than their plain list, also after edits" {
   expect uncounted_bytes(classifier).abs() <= rounding + 3 * 4096
 }
 
-// The thresholds would use up any budget without paying, and the list adds 1.6 MB to the allowance.
+// The nested boxes would use up any budget without paying, and the list adds 1.6 MB to the
+// allowance.
 test "the allowance goes by the plain list, with its lists" {
-  long = Rule { id: -1, fields: [evens(100_000)] + List.filled(11, Field.range(Range.only(-1))) }
-  var classifier = Classifier.new(12, tiers(2000, 12) + [long], Options { memory_budget: 3 << 20 })
-  expect allowance(classifier) == 2001 * (24 + 16 * 12) + 16 * 99_999 + 32 and not pays(classifier)
+  long = Rule { id: -1, fields: [evens(100_000)] + List.filled(2, Field.range(Range.only(-1))) }
+  var classifier = Classifier.new(3, shells(25_000) + [long], Options { memory_budget: 4 << 20 })
+  expect allowance(classifier) == 25_001 * (24 + 16 * 3) + 16 * 99_999 + 32 and not pays(classifier)
   expect allowance(classifier) - 1000 < classifier.memory_used() <= allowance(classifier)
   _ = classifier.remove(-1)
   expect classifier.memory_used() <= 2 * allowance(classifier)

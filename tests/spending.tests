@@ -1,7 +1,7 @@
 // Rules that are broad in every field can use up any budget. Memory over the allowance has to pay.
 import random { Rng }
 import rangecuts { Classifier, Options, Range, Rule }
-import ../bench/workloads { shells, tiers }
+import ../bench/workloads { exclusions, shells, tiers }
 import ./model { allowance, expect_promises, pays }
 
 const mebibyte = 1_048_576
@@ -48,9 +48,25 @@ test "nested boxes keep within the allowance" {
   expect classifier.lookup([0, 0, 100_003]) == 10_000 and classifier.lookup([100_002, 0, 0]) is none
 }
 
+test "cuts are left out if they speed up no lookup, and kept if they do" {
+  expect Classifier.new(12, tiers(2000, 12)).memory_used() == 0
+
+  // These take nothing off the worst case, but an input skips the boxes that it's outside of.
+  cut = Classifier.new(3, shells(10_000))
+  uncut = Classifier.new(3, shells(10_000), Options { memory_budget: 0 })
+  expect cut.worst_case() >= uncut.worst_case()
+  expect 4 * cut.lookup_counted([90_000, 0, 0]).comparisons
+    <= 3 * uncut.lookup_counted([90_000, 0, 0]).comparisons
+}
+
+// Any cut copies every rule to nearly every part, where the first rule or two then hide the rest.
+test "cuts that reach the leaf size only by hiding rules are kept" {
+  expect Classifier.new(1, exclusions(2000, 1)).longest_leaf() <= 64
+}
+
 test "the allowance for many rules is the size of their plain list" {
-  classifier = Classifier.new(12, tiers(6000, 12), Options { memory_budget: 2 * mebibyte })
-  expect mebibyte < classifier.memory_used() <= 6000 * (24 + 16 * 12)
+  classifier = Classifier.new(3, shells(20_000), Options { memory_budget: 2 * mebibyte })
+  expect mebibyte < classifier.memory_used() <= 20_000 * (24 + 16 * 3)
 }
 
 test "memory that pays is spent" {

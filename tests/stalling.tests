@@ -112,6 +112,17 @@ test "nor do they where the cuts of other rules pay" {
   expect usual_work(classifier, broad[..5]) <= 5 * usual_work(uncut, broad[..5])
 }
 
+test "cuts that only served to reach the leaf size go once inserts leave them short of it" {
+  var rng = random.new(256)
+  rules = broad_rules(edit rng, rng.between(150, 250), 7, :threshold)
+  var classifier = Classifier.new(7, rules[..165], Options { memory_budget: 52_151, leaf_size: 58 })
+  expect classifier.longest_leaf() == 58 and classifier.memory_used() > 0
+  for rule in rules[165..] { classifier.insert(rule) }
+  uncut = Classifier.new(7, rules, Options { memory_budget: 0, leaf_size: 58 })
+  expect classifier.longest_leaf() <= 58
+    or usual_work(classifier, rules[..5]) <= 5 * usual_work(uncut, rules[..5])
+}
+
 // Without the top rule, the first two take over their allowance and pay, and the third doesn't need
 // to. A narrow gap in it uncovers too few rules for that memory to pay, and a wide one uncovers
 // many.

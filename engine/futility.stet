@@ -1,0 +1,110 @@
+// Finds cuts that buy next to nothing. They'd only slow the edits, which go through every copy of a
+// rule. One cut can't be judged alone, since the next may be the one that parts the rules, so this
+// goes by the finished trees.
+import random { Rng }
+import ./answers { are_searchable }
+import ./forest { Forest }
+import ./grouping { Groups }
+import ./growing { LeafSize }
+import ./planning { Plan, longest_leaves }
+import ./rules { Range, Rank, RuleTable }
+import ./searching
+import ./spending { would_pay }
+
+// Marks the trees whose cuts reach neither the leaf size nor a much lower worst case, or returns
+// none if no such tree has a cut. If the cuts don't pay as a whole, that's each tree with a long
+// leaf. Otherwise it's those whose longest leaf has over seven eighths of their rules.
+pub fn futile_trees(
+  forest: Forest,
+  plan: Plan,
+  table: RuleTable,
+  groups: Groups,
+  leaf_size: LeafSize,
+) -> List<Bool>? {
+  proved require groups.is_for(table) and forest.tree_count == groups.tree_count()
+  claim result is none or forest.row_count > 0
+
+  if forest.row_count == 0 or forest.longest_leaf() <= leaf_size { return none }
+
+  pays = would_pay(plan.worst_case, table, groups, leaf_size)
+  longest = longest_leaves(forest)
+  marks = List.filled_by(longest.size, tree => {
+    longest[tree] > leaf_size
+      and (not pays or 8 * Int(longest[tree]) > 7 * groups.members(tree).size)
+  })
+
+  for tree, is_marked in marks {
+    if is_marked and forest.links[tree].is_branch() { return marks }
+  }
+
+  none
+}
+
+// Cuts that multiply the entries by more than this make edits many times slower.
+const few_copies = 8
+
+// Whether a forest's extra cuts still speed up the usual lookup, as they do for nested boxes. They
+// have to take an eighth off its comparisons, or half if they make many copies.
+pub fn speeds_lookups(
+  cut: Forest,
+  cut_plan: Plan,
+  uncut: Forest,
+  uncut_plan: Plan,
+  table: RuleTable,
+) -> Bool {
+  proved require is_searchable(cut, cut_plan, table) and is_searchable(uncut, uncut_plan, table)
+
+  eighths = if cut.entry_count > few_copies * uncut.entry_count { 4 } else { 7 }
+  8 * usual_cost(cut, cut_plan, table) < eighths * usual_cost(uncut, uncut_plan, table)
+}
+
+const sample_size = 128
+
+// The comparisons that it takes to look up an input in each of a sample of the rules. The inputs
+// are the same for any forest of these rules.
+simd fn usual_cost(forest: Forest, plan: Plan, table: RuleTable) -> i128 {
+  proved require is_searchable(forest, plan, table)
+  claim 0 <= result <= sample_size << 63
+
+  if table.size() == 0 { return 0 }
+  var rng = random.new(0), cost: i128 = 0
+  for number in 0..sample_size {
+    invariant 0 <= cost <= number << 63
+
+    input = input_in(edit rng, table, u32(number * table.size() / sample_size))
+    cost += searching.search(plan, forest, table, input, is_counted: true).comparisons
+  }
+
+  cost
+}
+
+// Returns an input that a rule matches. A field has no stated limits, so each value is as near as
+// it can be to where some other rule starts or stops.
+fn input_in(edit rng: Rng, table: RuleTable, rank: Rank) -> List<Int> {
+  proved require rank < table.size()
+  claim result.size == table.field_count
+
+  var input = List.filled(table.field_count, 0)
+  for field, edit value in input {
+    other = some_range(edit rng, table, u32(rng.below(table.size())), field)
+    is_low = other.low > Int.min_value() and (other.high == Int.max_value() or rng.below(2) == 0)
+    own = some_range(edit rng, table, rank, field)
+    value = (if is_low { other.low } else { other.high }).clamp(own.low, own.high)
+  }
+
+  input
+}
+
+fn some_range(edit rng: Rng, table: RuleTable, rank: Rank, field: Size) -> Range {
+  proved require rank < table.size() and field < table.field_count
+  claim result.low <= result.high
+
+  list = table.list(rank, field)
+  if list.is_empty() { table.range(rank, field) } else { list[rng.below(list.size)] }
+}
+
+spec fn is_searchable(forest: Forest, plan: Plan, table: RuleTable) -> Bool {
+  plan.is_for(forest, table.price())
+    and forest.scale.field_count == table.field_count
+    and are_searchable(forest, table.rules)
+}
