@@ -190,6 +190,11 @@ pub fn sparse_tiers(count: Size, field_count: Size) -> List<Rule> {
   sparse(count, field_count, limits: 3, range_for: pick => Range(pick % 1000, Int.max_value()))
 }
 
+// Each rule asks for a yes or a no in five of the fields, and accepts anything in the rest.
+pub fn flags(count: Size, field_count: Size) -> List<Rule> {
+  sparse(count, field_count, limits: 5, range_for: pick => Range.only(pick % 2))
+}
+
 // The ids count from 1.
 fn sparse(count: Size, field_count: Size, limits: Size, range_for: fn(Int) -> Range) -> List<Rule> {
   List.filled_by(count, at => {
