@@ -4,8 +4,8 @@ part proofs/forest
 import masks
 import ./cuts { Cut, count_below, max_parts }
 import ./digests { Digest, Scale }
-import ./rules { Range, Rank, RuleTable, is_listing, max_fields, max_rules }
-import ./shapes { Node, are_trees, is_split }
+import ./rules { FieldCount, Range, Rank, RuleTable, is_listing, max_fields, max_rules }
+import ./shapes { Node, are_parents, are_trees, is_overlap, is_split }
 import ./sketches {
   Block, are_sketches, passes_sketch, block_size, column_bytes, entry_bytes, sketch_bytes,
   write_sketches,
@@ -261,6 +261,52 @@ pub fn Forest.cut(self, place: Place) -> Cut {
 
   branch = @links[place]
   Cut { field: branch.field(), points: @points[branch.at()..][..@part_count(place) - 1] }
+}
+
+// Returns, for each place, the place of the cut that it's a part of.
+pub fn Forest.parents(self) -> List<Place> {
+  claim are_parents(result, @nodes, @tree_count)
+
+  var parents = List.filled(@links.size, Size(0))
+  for place, link in @links {
+    invariant parents.size == @nodes.size and every child, node in @nodes {
+      child < @tree_count or node.tree < 0 or node.parent >= place or parents[child] == node.parent
+    }
+
+    proof link_agrees(self, place)
+    proof shapes.node_is_in_shape(@nodes, @tree_count, @scale.field_count, place)
+    if link.is_branch() {
+      parents[link.at()..link.at() + @part_count(place)].fill(place)
+    }
+  }
+
+  parents
+}
+
+// Works out a place's cell from the cuts above it.
+pub fn Forest.cell(self, place: Place, parents: [Place], field_count: FieldCount) -> List<Range> {
+  proved require place < @nodes.size and @nodes[place].tree >= 0
+  proved require are_parents(parents, @nodes, @tree_count) and field_count == @scale.field_count
+  claim result == @nodes[place].cell
+
+  proof shapes.node_is_in_shape(@nodes, @tree_count, field_count, place)
+  var cell = List.filled(field_count, Range.any()), at = place
+  while at >= @tree_count {
+    invariant at < @nodes.size and @nodes[at].tree >= 0
+    invariant is_overlap(@nodes[place].cell, cell, @nodes[at].cell)
+    decreases at
+
+    proof shapes.node_has_parent(@nodes, @tree_count, field_count, at)
+    proof points_agree(self, parents[at])
+    branch = @links[parents[at]]
+    edit range = cell[branch.field()]
+    if at > branch.at() { range.low = max(range.low, @points[at - 1] + 1) }
+    range.high = min(range.high, @points[at])
+    at = parents[at]
+  }
+
+  proof shapes.root_is_everywhere(@nodes, @tree_count, field_count, at)
+  cell
 }
 
 // Compares the value with all of a cut's points at once, and returns the link to its part. Given

@@ -11,7 +11,7 @@ import ./forest {
 import ./grouping { Groups }
 import ./hiding { is_cuttable, visible }
 import ./rules { Range, Rank, Rule, RuleTable, is_listing, max_rules }
-import ./shapes
+import ./shapes { are_parents }
 import ./sketches { are_sketches, block_size }
 
 pub type Bytes = Int where it >= 0
@@ -25,8 +25,27 @@ pub data Options { memory_budget: Bytes = 16 << 20, leaf_size: LeafSize = 64 }
 pub fn Options.usable_bytes(self) -> Bytes { min(@memory_budget, max_bytes) }
 
 // A leaf that isn't in the forest yet, and may still be cut. Its rules are in priority order, and
-// all overlap its cell. Hidden ones have been left out.
-pub data Bud { place: Place, cell: List<Range>, ranks: List<Rank> }
+// all overlap its cell. Hidden ones have been left out. A cell has a range for every field, and
+// hundreds of thousands of buds may be waiting, so a bud doesn't hold its own.
+pub data Bud { place: Place, ranks: List<Rank> }
+
+// The one bud that's being worked on, with its cell.
+pub data OpenBud { place: Place, cell: List<Range>, ranks: List<Rank> }
+
+pub fn Bud.opened(take self, forest: Forest, parents: [Place], table: RuleTable) -> OpenBud {
+  proved require @place < forest.nodes.size and forest.nodes[@place].tree >= 0
+  proved require are_parents(parents, forest.nodes, forest.tree_count)
+    and forest.scale.field_count == table.field_count
+  claim result.closed() == old self and result.cell == forest.nodes[result.place].cell
+
+  OpenBud {
+    place: @place,
+    cell: forest.cell(@place, parents, table.field_count),
+    ranks: take @ranks,
+  }
+}
+
+pub spec fn OpenBud.closed(self) -> Bud { Bud { place: @place, ranks: @ranks } }
 
 // A way to cut a bud, with the rules that each part would keep. A grid has a pick.
 data Split { cut: Cut, parts: List<List<Rank>>, pick: u8? = none }
@@ -68,7 +87,7 @@ pub fn build(table: RuleTable, groups: Groups, options: Options, uncut: [Bool] =
 
     proof shapes.root_is_everywhere(forest.nodes, forest.tree_count, table.field_count, tree)
     prove forest.nodes[tree].cell == cell
-    buds.push(Bud { place: tree, cell, ranks: visible(table, cell, groups.members(tree)) })
+    buds.push(Bud { place: tree, ranks: visible(table, cell, groups.members(tree)) })
   }
 
   proof roots_start_growing(forest, table.rules, groups.trees, buds)
@@ -120,16 +139,19 @@ pub fn grow(
   leaf_size = leaf_size_in(forest, options)
   var entry_count = forest.entry_count + buds.sum(bud => bud.ranks.size)
   var waiting = Heap.of(buds, is_longer), has_run_out = had_run_out
+  var parents = forest.parents()
   proof order_is_ignored(forest, table.rules, homes, old buds, waiting.items(), 0, 0)
   spec var planned = waiting.items()
-  while waiting.pop(is_longer) is some(bud) {
+  while waiting.pop(is_longer) is some(next) {
     // A pass either spends some of the budget on a cut, or leaves one bud fewer.
     decreases (max_rows - forest.row_count, waiting.size)
     invariant planned == waiting.items() and is_growing(forest, table.rules, homes, planned, 0, 0)
     invariant entry_count == forest.entry_count + entries_in(waiting.items())
     invariant exact_bytes(table, forest.has_sketches, forest.row_count, entry_count) <= limit
+    invariant are_parents(parents, forest.nodes, forest.tree_count)
 
-    proof bud_is_taken(forest, table.rules, homes, planned, waiting.items(), bud)
+    proof bud_is_taken(forest, table.rules, homes, planned, waiting.items(), next)
+    bud = next.opened(forest, parents, table)
     spec planned = waiting.items()
     spec before = forest
     others = entry_count - bud.ranks.size
@@ -143,6 +165,7 @@ pub fn grow(
 
     entry_count = others + split.entry_count()
     first = forest.put_branch(bud.place, split.cut, split.pick)
+    parents.grow_to(forest.links.size, bud.place)
     proof branch_is_put(before, forest, table.rules, homes, planned, bud, split)
     spec end = first + split.parts.size
     for part, ranks in split.parts {
@@ -153,15 +176,14 @@ pub fn grow(
         == others + split.parts[..part].sum(each => each.size)
 
       place = first + part
-      cell = split.cut.part_of(bud.cell, part)
       spec earlier = forest
       proof part_is_due(forest, table.rules, homes, planned, place, end, split, first)
       if ranks.size <= leaf_size {
-        forest.put_leaf(table, place, cell, ranks)
+        forest.put_leaf(table, place, split.cut.part_of(bud.cell, part), ranks)
         proof leaf_is_put(earlier, forest, table.rules, homes, planned, place, end)
       } else {
-        spec child = Bud { place, cell, ranks }
-        waiting.push(Bud { place, cell, ranks }, is_longer)
+        spec child = Bud { place, ranks }
+        waiting.push(Bud { place, ranks }, is_longer)
         proof bud_is_added(forest, table.rules, homes, planned, waiting.items(), child, end)
         spec planned = waiting.items()
       }
@@ -183,7 +205,7 @@ fn is_longer(a: Bud, b: Bud) -> Bool { a.ranks.size > b.ranks.size }
 fn choose_split(
   forest: Forest,
   table: RuleTable,
-  bud: Bud,
+  bud: OpenBud,
   others: Size,
   leaf_size: LeafSize,
   budget: Bytes,
@@ -242,7 +264,7 @@ fn Room.fits(self, table: RuleTable, rows: Size, entries: Size) -> Bool {
 fn split_that_fits(
   table: RuleTable,
   scale: Scale,
-  bud: Bud,
+  bud: OpenBud,
   is_root: Bool,
   leaf_size: LeafSize,
   room: Room,
@@ -329,7 +351,7 @@ inline fn is_multiplied(table: RuleTable, rank: Rank, cell: [Range]) -> Bool {
 // A leaf that an edit has pushed into a second block is cut if that copies few rules. Otherwise
 // searches would stumble on it, and a few more edits would raise the worst case enough to wear out
 // all the trees.
-fn cheap_split(table: RuleTable, bud: Bud) -> Split? {
+fn cheap_split(table: RuleTable, bud: OpenBud) -> Split? {
   proved require bud.is_listed(table)
   claim if result is some(split) {
     split.is_of(bud, table.rules) and split.pick is none and split.cut.points.size < max_parts
@@ -352,7 +374,13 @@ fn full_leaf(leaf_size: LeafSize) -> Int {
 
 // A grid is quicker to pass than other cuts, so it's preferred unless it leaves parts that are much
 // more crowded than its rival's.
-fn grid_for(table: RuleTable, scale: Scale, bud: Bud, leaf_size: LeafSize, rival: Cut) -> Grid? {
+fn grid_for(
+  table: RuleTable,
+  scale: Scale,
+  bud: OpenBud,
+  leaf_size: LeafSize,
+  rival: Cut,
+) -> Grid? {
   proved require bud.is_listed(table)
     and scale.field_count == table.field_count
     and rival.can_weigh(table, bud.cell, bud.ranks)
@@ -382,7 +410,7 @@ fn grid_for(table: RuleTable, scale: Scale, bud: Bud, leaf_size: LeafSize, rival
   if cut.points.is_empty() { none } else { Grid { pick: finest.pick, cut } }
 }
 
-fn Split.new(table: RuleTable, bud: Bud, take cut: Cut) -> Split {
+fn Split.new(table: RuleTable, bud: OpenBud, take cut: Cut) -> Split {
   proved require bud.is_listed(table) and cut.divides(bud.cell) and cut.points.size < 256
   claim result.is_of(bud, table.rules) and result.cut == old cut and result.pick is none
 
@@ -416,9 +444,8 @@ pub spec fn Bud.suits(self, nodes: [shapes.Node], rules: [Rule], homes: [u32]) -
   @place < nodes.size
     and nodes[@place].tree >= 0
     and nodes[@place].cut is none
-    and @cell == nodes[@place].cell
-    and is_choice(rules, homes, nodes[@place].tree, @cell, @ranks)
-    and is_cuttable(rules, @cell, @ranks)
+    and is_choice(rules, homes, nodes[@place].tree, nodes[@place].cell, @ranks)
+    and is_cuttable(rules, nodes[@place].cell, @ranks)
 }
 
 pub spec fn Bud.is_for(self, forest: Forest, rules: [Rule], homes: [u32]) -> Bool {

@@ -7,7 +7,9 @@ import ./forest {
   Forest, are_distinct, bytes_for, exact_bytes, leaves_add_up, link_agrees, max_bytes, size_at,
 }
 import ./grouping { Groups, buried }
-import ./growing { Bud, Bytes, Options, buds_at, entries_in, grow, is_growing, leaf_size_in }
+import ./growing {
+  Bud, Bytes, OpenBud, Options, buds_at, entries_in, grow, is_growing, leaf_size_in,
+}
 import ./hiding { is_cuttable, stand_in_for, visible }
 import ./rules { Range, Rank, Rule, RuleTable, is_listing, is_rising, meets, share_an_input }
 import ./shapes { Node }
@@ -121,15 +123,15 @@ fn reopen(forest: Forest, table: RuleTable, change: Change, limits: Limits) -> L
   }
 
   var buds = List<Bud>(), entry_count = forest.entry_count
-  everywhere = List.filled(table.field_count, Range.any())
+  parents = forest.parents()
 
   // Each visit carries just the arriving rules that can be seen in its cell.
-  var visits: List<Bud> = [Bud { place: change.tree, cell: everywhere, ranks: change.arriving }]
+  var visits: List<Bud> = [Bud { place: change.tree, ranks: change.arriving }]
   spec var visited = forest.nodes.map(_ => false)
   spec var unopened = forest.leaves.map(leaf => leaf.ranks.size)
   proof leaves_add_up(forest)
   proof walk_starts(forest, table, change, visits[0], visited)
-  while visits.pop() is some(visit) {
+  while visits.pop() is some(next) {
     spec left = visited.count(is_visited => not is_visited)
 
     decreases left
@@ -145,17 +147,18 @@ fn reopen(forest: Forest, table: RuleTable, change: Change, limits: Limits) -> L
 
     spec waiting = visits
     spec earlier = visited
-    spec visited = visited.with_item_at(visit.place, true)
-    proof visit_is_taken(forest, table.rules, change, earlier, waiting, visit)
+    spec visited = visited.with_item_at(next.place, true)
+    proof visit_is_taken(forest, table.rules, change, earlier, waiting, next)
+    visit = next.opened(forest, parents, table)
     link = forest.links[visit.place]
     if link.is_branch() {
       visit_parts(forest, table, change, visit, edit visits)
-      proof walk_goes_on(forest, table.rules, change, earlier, waiting, visit, visits)
+      proof walk_goes_on(forest, table.rules, change, earlier, waiting, visit.closed(), visits)
       proof collected_as_it_is(forest, table.rules, change.after, earlier, buds, visit.place)
       continue
     }
 
-    proof walk_goes_on(forest, table.rules, change, earlier, waiting, visit, visits)
+    proof walk_goes_on(forest, table.rules, change, earlier, waiting, visit.closed(), visits)
     proof leaf_was_right(forest, table.rules, change.before, visit.place)
     ranks = changed_leaf(table, forest.ranks(visit.place), visit, change) else {
       proof leaf_is_still_right(forest, table.rules, change.before, change.after, visit.place)
@@ -174,7 +177,7 @@ fn reopen(forest: Forest, table: RuleTable, change: Change, limits: Limits) -> L
       fail OutOfRoom {}
     }
 
-    bud = Bud { ..visit, ranks }
+    bud = Bud { place: visit.place, ranks }
     proof collected_with_bud(forest, table.rules, change.after, earlier, buds, bud)
     buds.push(bud)
   }
@@ -188,10 +191,12 @@ fn visit_parts(
   forest: Forest,
   table: RuleTable,
   change: Change,
-  visit: Bud,
+  visit: OpenBud,
   edit visits: List<Bud>,
 ) {
-  proved require change.is_for(forest, table) and is_visit(forest.nodes, table.rules, change, visit)
+  proved require change.is_for(forest, table)
+    and is_visit(forest.nodes, table.rules, change, visit.closed())
+  proved require visit.cell == forest.nodes[visit.place].cell
   proved require forest.nodes[visit.place].cut is not none
   claim are_parts_added(forest, table.rules, change, visit.place, old visits, visits)
 
@@ -209,8 +214,8 @@ fn visit_parts(
 
     proof cuts.part_is_listed(cut, table.rules, visit.cell, visit.ranks, part)
     cell = cut.part_of(visit.cell, part)
-    child = Bud { place: first_child + part, ranks: visible(table, cell, parts[part]), cell }
-    proof part_is_visit(forest, table.rules, change, visit, cut, part, child)
+    child = Bud { place: first_child + part, ranks: visible(table, cell, parts[part]) }
+    proof part_is_visit(forest, table.rules, change, visit.closed(), cut, part, child)
     visits.push(child)
   }
 
@@ -222,7 +227,7 @@ fn visit_parts(
 }
 
 // Returns none if the leaf can stay as it is.
-fn changed_leaf(table: RuleTable, leaf: [Rank], visit: Bud, change: Change) -> List<Rank>? {
+fn changed_leaf(table: RuleTable, leaf: [Rank], visit: OpenBud, change: Change) -> List<Rank>? {
   spec cell = visit.cell
   proved require change.is_valid(table.rules) and cell.size == table.field_count
   proved require is_choice(table.rules, change.before, change.tree, cell, leaf)

@@ -73,6 +73,19 @@ pub spec fn are_trees(nodes: [Node], tree_count: Int, field_count: Int) -> Bool 
     and every place in 0..nodes.size { is_in_shape(nodes, tree_count, field_count, place) }
 }
 
+pub spec fn are_parents(parents: [Size], nodes: [Node], tree_count: Int) -> Bool {
+  parents.size == nodes.size and every place, node in nodes {
+    place < tree_count or node.tree < 0 or parents[place] == node.parent
+  }
+}
+
+// Whether a cell is just what two others have in common.
+pub spec fn is_overlap(cell: [Range], a: [Range], b: [Range]) -> Bool {
+  a.size == cell.size and b.size == cell.size and every field, range in cell {
+    range.low == max(a[field].low, b[field].low) and range.high == min(a[field].high, b[field].high)
+  }
+}
+
 // Whether `after` is `before` with one leaf cut. Its children follow all the other nodes.
 pub spec fn is_split(after: [Node], before: [Node], place: Int, cut: Cut) -> Bool {
   0 <= place < before.size

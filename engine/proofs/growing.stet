@@ -1,13 +1,13 @@
 // Why each leaf that's grown holds the right rules, and none is left out or filled twice.
 part of growing
 
-spec fn Bud.is_listed(self, table: RuleTable) -> Bool {
+spec fn OpenBud.is_listed(self, table: RuleTable) -> Bool {
   @cell.size == table.field_count
     and is_listing(table.rules, @cell, @ranks)
     and @ranks.size <= max_rules
 }
 
-spec fn Split.is_of(self, bud: Bud, rules: [Rule]) -> Bool {
+spec fn Split.is_of(self, bud: OpenBud, rules: [Rule]) -> Bool {
   @cut.divides(bud.cell)
     and @parts.size == @cut.points.size + 1 <= 256
     and (every ranks in @parts { ranks.size <= max_rules })
@@ -70,15 +70,18 @@ proof fn bud_is_taken(
   rest: [Bud],
   bud: Bud,
 ) {
+  spec cell = forest.nodes[bud.place].cell
+
   require is_growing(forest, rules, homes, buds, 0, 0), is_permutation(rest + [bud], buds)
+
   claim bud.is_for(forest, rules, homes)
     and is_growing(forest, rules, homes, rest, bud.place, bud.place + 1)
-  claim bud.cell.size == forest.scale.field_count
-    and is_listing(rules, bud.cell, bud.ranks)
+  claim cell.size == forest.scale.field_count
+    and is_listing(rules, cell, bud.ranks)
     and bud.ranks.size <= rules.size
-  claim bud.place >= forest.tree_count or shapes.is_everywhere(bud.cell)
+  claim bud.place >= forest.tree_count or shapes.is_everywhere(cell)
 
-  answers.choice_is_listed(rules, homes, forest.nodes[bud.place].tree, bud.cell, bud.ranks)
+  answers.choice_is_listed(rules, homes, forest.nodes[bud.place].tree, cell, bud.ranks)
 }
 
 proof fn bud_is_added(
@@ -149,13 +152,14 @@ proof fn branch_is_put(
   rules: [Rule],
   homes: [u32],
   buds: [Bud],
-  bud: Bud,
+  bud: OpenBud,
   split: Split,
 ) {
   spec first = before.nodes.size
 
   require is_growing(before, rules, homes, buds, bud.place, bud.place + 1),
-    bud.is_for(before, rules, homes)
+    bud.closed().is_for(before, rules, homes),
+    bud.cell == before.nodes[bud.place].cell
   require split.is_of(bud, rules), is_same_scale(after, before)
   require shapes.is_split(after.nodes, before.nodes, bud.place, split.cut)
   require every other, leaf in after.leaves {

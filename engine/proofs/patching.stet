@@ -109,10 +109,9 @@ proof fn far_leaf_stays_right(forest: Forest, rules: [Rule], change: Change, pla
 spec fn is_visit(nodes: [Node], rules: [Rule], change: Change, visit: Bud) -> Bool {
   visit.place < nodes.size
     and nodes[visit.place].tree == change.tree
-    and nodes[visit.place].cell == visit.cell
-    and meets(change.region, visit.cell)
-    and is_listing(rules, visit.cell, visit.ranks)
-    and stand_in_for(rules, visit.cell, visit.ranks, change.arriving)
+    and meets(change.region, nodes[visit.place].cell)
+    and is_listing(rules, nodes[visit.place].cell, visit.ranks)
+    and stand_in_for(rules, nodes[visit.place].cell, visit.ranks, change.arriving)
 }
 
 spec fn is_reached(forest: Forest, change: Change, place: Int) -> Bool {
@@ -203,7 +202,6 @@ proof fn walk_starts(
   visited: [Bool],
 ) {
   require change.is_for(forest, table), visit.place == change.tree, visit.ranks == change.arriving
-  require visit.cell.size == table.field_count, shapes.is_everywhere(visit.cell)
   require visited.size == forest.nodes.size, every is_visited in visited { not is_visited }
   claim is_walking(forest, table.rules, change, visited, [visit])
   claim are_collected(forest, table.rules, change.after, visited, [])
@@ -257,25 +255,21 @@ proof fn part_is_visit(
   child: Bud,
 ) {
   spec node = forest.nodes[visit.place]
+  spec cell = cut.part_cell(node.cell, part)
 
   require is_visit(forest.nodes, rules, change, visit),
     node.cut == some(cut),
     cut.reaches(change.region, part)
-  require child.place == node.first_child + part, child.cell == cut.part_cell(visit.cell, part)
-  require is_listing(rules, child.cell, child.ranks), is_cuttable(rules, child.cell, child.ranks)
-  require stand_in_for(
-    rules,
-    child.cell,
-    child.ranks,
-    cut.reaching(rules, visit.cell, visit.ranks, part),
-  )
+  require child.place == node.first_child + part
+  require is_listing(rules, cell, child.ranks), is_cuttable(rules, cell, child.ranks)
+  require stand_in_for(rules, cell, child.ranks, cut.reaching(rules, node.cell, visit.ranks, part))
 
   claim is_visit(forest.nodes, rules, change, child)
 
   shapes.node_is_in_shape(forest.nodes, forest.tree_count, forest.scale.field_count, visit.place)
-  cuts.box_meets_parts(cut, visit.cell, part, change.region)
-  answers.part_is_narrowed(cut, rules, visit.cell, visit.ranks, part, child.ranks)
-  answers.part_is_within(cut, visit.cell, part)
+  cuts.box_meets_parts(cut, node.cell, part, change.region)
+  answers.part_is_narrowed(cut, rules, node.cell, visit.ranks, part, child.ranks)
+  answers.part_is_within(cut, node.cell, part)
 }
 
 proof fn part_is_reached(forest: Forest, change: Change, parent: Int, cut: Cut, place: Int) {
