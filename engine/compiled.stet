@@ -275,16 +275,27 @@ fn Compiled.cut_afresh(edit self, options: Options) {
     @plan = Plan.new(@forest, @table)
   }
 
+  @edits_since_built = 0
+  @unpaid_worst_case = none
   @cuts = if @forest.longest_leaf() <= options.leaf_size { :enough } else { :too_few }
   @drop_futile_cuts(if @spending is :paid { options } else { held_to_allowance(options, @table) })
   @worst_case_when_built = @plan.worst_case
   @entries_when_built = u32(@forest.entry_count)
-  @edits_since_built = 0
-  @unpaid_worst_case = none
 }
 
 // Builds the trees again without the cuts that buy next to nothing, if there are any.
 fn Compiled.drop_futile_cuts(edit self, options: Options) {
+  proved require @is_settled()
+  proved require options.memory_budget <= @options.memory_budget
+    and options.leaf_size == @options.leaf_size
+  proved require @spending is :paid or options.memory_budget <= exact_allowance(@table)
+  claim @is_settled()
+  claim if (old self).is_thrifty() and identical(@groups, Groups.new(@table, @options.leaf_size)) {
+    @is_thrifty()
+  }
+
+  claim @options.memory_budget > 0 or @plan.worst_case == old @plan.worst_case
+
   uncut = futile_trees(@forest, @plan, @table, @groups, options.leaf_size) else return
   forest = growing.build(@table, @groups, options, uncut)
   plan = Plan.new(forest, @table)
@@ -313,10 +324,14 @@ pub spec fn Compiled.is_settled(self) -> Bool {
 // The rest says that what it's measured against is what a budget of 0 would give.
 pub spec fn Compiled.is_fresh_from(self, table: RuleTable) -> Bool {
   uncut = uncut_worst_case(table.trimmed(), @options.leaf_size)
-  (@spending is :paid) == (@bytes() > exact_allowance(@table))
-    and (@spending is not :paid or @pays())
+  @is_thrifty()
     and uncut_worst_case(@table, @options.leaf_size) == uncut
     and (@options.memory_budget > 0 or @plan.worst_case == uncut)
+}
+
+spec fn Compiled.is_thrifty(self) -> Bool {
+  (@spending is :paid) == (@bytes() > exact_allowance(@table))
+    and (@spending is not :paid or @pays())
 }
 
 // Holds after an edit: memory that hadn't paid before only counts as paid if it pays now.
