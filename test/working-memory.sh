@@ -2,10 +2,11 @@
 # Checks that the memory which a build needs goes by its budget, however many fields there are.
 set -e
 stet build bench/memory.stet -o tmp/working-memory
-for shape in flags tiers chains; do
-  for fields in 20 200 1000; do
-    tmp/working-memory $shape 500 $fields 2 2
+{
+  echo flags 2000 1000 8 16
+  for shape in flags tiers chains; do
+    for fields in 20 200 1000; do
+      echo $shape 500 $fields 2 2
+    done
   done
-done
-
-tmp/working-memory flags 2000 1000 8 16
+} | xargs -L 1 -P 2 tmp/working-memory
