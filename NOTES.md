@@ -1,7 +1,10 @@
 # Notes
 
 ## Open questions about the spec
-None.
+- How much must cuts speed up lookups to be worth slower edits, if they don't lower the worst case? For
+  now, those that make many copies are dropped unless they halve a lookup's comparisons. So 5,000 lists
+  of addresses on 2 MiB lose cuts that took a third off. On 3 MB they keep cuts that take off more than
+  half, and their edits take about ten times as long as on a budget of 0.
 
 ## Rules that must always hold
 1. A lookup gives me the same rule as a scan in priority order would, by the values that I listed, on
@@ -15,7 +18,8 @@ None.
 6. Each rule keeps the values that I last gave it, and its priority and its place among its ties.
 7. No call on valid input panics or runs forever.
 8. A new or rebuilt classifier keeps more than its allowance only if that takes at least a quarter off
-   my worst case. README.md says what the allowance is.
+   my worst case. README.md says what the allowance is. The same goes whenever an edit cuts the trees
+   afresh, and a change is judged with its rule in.
 9. Holding memory back changes no answer and loses no rule, and the stated worst case and my budget
    still hold.
 10. Lists never multiply: a classifier keeps no more than a plain list of the rules, my budget, and
@@ -23,6 +27,7 @@ None.
 11. After I change a field, it accepts just the new values, and the rule's other fields accept what they
     did before.
 12. The very next lookup after a change goes by the new values, on any budget.
+13. My programs that use the package still work without an edit.
 
 ## Other rules that a user would notice
 - The higher priority wins, and on a tie, the rule that was given or inserted first. Changing a field

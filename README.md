@@ -91,8 +91,12 @@ for each field that has two or more:
   and a copy takes 4 bytes.
 
 So any rules fit any budget, and 0 gives a scan with no cuts. A classifier also has 2 to 4 KB of its
-own and 320 bytes for each tree. The budget doesn't cover working memory: a build or an edit that tries
-all 16 MiB needs 50 to 90 MB while it runs, even if it then keeps just the allowance.
+own and 320 bytes for each tree.
+
+The budget doesn't cover working memory. A build or an edit that tries all 16 MiB needs 30 to 65 MB more
+while it runs than one on a budget of 0, however many fields there are, and even if it then keeps
+nothing. **A huge budget may be tried in full,** so don't give one to mean "no limit". With the largest
+Int, 2,000 thresholds on 12 fields take over three minutes and 8 GB to build, and keep none of it.
 
 **Memory has to pay.** A budget is the most that you can spare, and it isn't spent on copies that buy
 next to nothing. A classifier's *allowance* is 1 MiB, or the size of a plain list of its rules if that's
@@ -104,11 +108,15 @@ binds.
 
 The same test is made whenever an edit cuts all the trees afresh. Between those times, edits never take
 a classifier that was within its allowance to more than twice the allowance for the rules that it then
-holds. One whose memory paid is bound only by its budget.
+holds. One whose memory paid is bound only by its budget. A change is judged with its rule in.
 
-So a `longest_leaf()` over the leaf size means that the budget ran out, that memory was held back, or
-that more cuts would have multiplied lists out. In the last two cases most of the budget may be unspent,
-even if it could have reached the leaf size.
+Copies also slow down edits. So even within the allowance, a tree's cuts are *dropped* if they don't
+reach the leaf size, and do little for the worst case or for the usual lookup. That tree is then one
+long leaf, as on a budget of 0, and about as quick to edit.
+
+So a `longest_leaf()` over the leaf size means that the budget ran out, that memory was held back, that
+cuts were dropped, or that more cuts would have multiplied lists out. In the last three cases most of
+the budget may be unspent, even if it could have reached the leaf size.
 
 **Comparisons.** Each lane of a vector counts as one, so the counts are high for the time that they
 take. Passing a cut takes 32, or none by a table. A block of 32 sketches takes 160, and up to 16 to
@@ -134,29 +142,37 @@ With only AVX2, lookups take two or three times as long.
 | 10,000 random boxes, 4 fields | 11 ms | 90 ns | 35 µs | 90 µs | 49 KB | 3,641 |
 | 2,000 that each limit 3 of 12 fields | 5 ms | 90 ns | | 90 µs | 22 KB | 17,214 |
 | A policy's 2,000, with lists of 8, 8 and 4 | 15 ms | 0.3 µs | 8 µs | 0.3 ms | 100 KB | 3,220 |
-| 10,000 nested boxes, 3 fields | 0.2 s | 1.2 µs | 6 µs | 12 ms | 1 MiB, held back | 275,592 |
-| 2,000 thresholds on 12 fields | 0.7 s | 0.9 µs | | 2 ms | 1 MiB, held back | 120,584 |
+| 10,000 nested boxes, 3 fields | 0.2 s | 1.2 µs | 6 µs | 5 ms | 1 MiB, held back | 275,592 |
+| 2,000 thresholds on 12 fields | 0.6 s | 0.7 µs | | 80 µs | 0, cuts dropped | 120,628 |
 | 2,000 thresholds on 4 fields | 0.25 s | 0.2 µs | | 10 ms | 6.2 MB, which pays | 9,448 |
 
 Three kinds of rules are hard:
 - **Rules that are broad in every field,** such as boxes around one center, or thresholds on many
-  fields. Their copies multiply, so they're often held back. Finding that out takes a build on the
-  whole budget, each time that the trees are cut afresh. So a smaller budget still builds them sooner:
-  the thresholds on 12 fields take 6 ms on a budget of 0.
+  fields. Their copies multiply, so they're often held back, or lose their cuts. Finding that out
+  takes a build on the whole budget, each time that the trees are cut afresh. So a smaller budget still
+  builds them sooner: the thresholds on 12 fields take 6 ms on a budget of 0.
 - **Rules that limit more than 16 fields between them.** Sketches look at only 16, so a lookup may be
   no faster than a scan: 15 µs for 2,000 rules that each limit one of 40 fields. A leaf size of 8 helps.
 - **Rules whose lists are much alike.** Cuts can't part rules at the values that they share, so the
   cutting stops before there's a leaf for each way to pick one from every list. A rule with an "all but"
-  in every field is broad in every field: 2,000 of those on 4 fields take about 3 s to build.
+  in every field is broad in every field: 2,000 of those on 4 fields take about 2 s to build, and
+  2 ms to edit.
 
 An edit takes time in proportion to the classifier's size, and now and then one cuts all the trees
 afresh, so give a large batch of rules to `new`. The table's edit is a removal or an insert, and a change
-takes about as long as the two together.
+takes about as long as the two together. A tight budget makes leaves longer, and edits with them: one to
+5,000 lists of 100 addresses takes 12 ms on 64 KiB, and 9 ms on a budget of 0. Where cuts are kept that
+copy each rule many times, an edit goes through all its rule's copies, and may take 0.1 s.
+
+**Each edit of a rule that hides many others may cost a whole build,** whether it's a change, or a
+removal and an insert. Over 5,000 thresholds on 4 fields, removing and inserting a broad top rule takes
+about a second, every time.
 
 To measure: `stet build bench/main.stet -o tmp/bench && tmp/bench 10000 1000000 16777216`.
 bench/ticket.stet is the load that it was tuned on, and has the 2,000 that each limit 3 of 12 fields.
 The thresholds are `tiers` in bench/workloads.stet. For the policy, build bench/lists.stet and give it
-2000.
+2000. test/edit-times.sh times the edits that are likeliest to stall, and test/working-memory.sh
+measures builds.
 
 ## What's proved
 These hold for a new classifier and after any series of edits, for every budget and leaf size.
@@ -206,6 +222,10 @@ engine/proofs/, engine/shapes.stet and engine/answers.stet.
 ## What's only tested
 - That memory which pays, or is within the allowance, isn't held back, and that edits to rules which
   were held back seldom cut them afresh.
+- Which cuts are dropped. That on a tight budget, or where cuts buy next to nothing, edits take at most
+  five times as long as on a budget of 0, apart from those that cut afresh. That a short series of
+  changes to a top rule takes at most twice as long as removals and inserts.
+- That a build on 16 MiB needs at most 150 MB more than one on a budget of 0, on up to 1,000 fields.
 - That leaves reach the leaf size when memory allows and isn't held back, that a rule which is narrow in
   some field is hardly copied, that hidden rules are discarded, and that sketches rule out most of the
   others.

@@ -277,7 +277,8 @@ pub fn Classifier.memory_used(self) -> Int {
 }
 
 // The most rules in any leaf. It's above the leaf size only if the budget ran out, if memory was
-// held back because it wouldn't pay, or if more cuts would have multiplied lists out.
+// held back because it wouldn't pay, if cuts were dropped because they bought next to nothing, or
+// if more cuts would have multiplied lists out.
 pub fn Classifier.longest_leaf(self) -> Int {
   claim terminates
 
