@@ -166,7 +166,8 @@ copy each rule many times, an edit goes through all its rule's copies, and may t
 
 **Each edit of a rule that hides many others may cost a whole build,** whether it's a change, or a
 removal and an insert. Over 5,000 thresholds on 4 fields, removing and inserting a broad top rule takes
-about a second, every time.
+about a second, every time. A top rule that hides nearly all of a policy's 20,000 takes 1.5 s for its
+first edit, and then 20 ms for each change, against 7 ms for a removal and an insert.
 
 To measure: `stet build bench/main.stet -o tmp/bench && tmp/bench 10000 1000000 16777216`.
 bench/ticket.stet is the load that it was tuned on, and has the 2,000 that each limit 3 of 12 fields.
