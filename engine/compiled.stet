@@ -300,6 +300,8 @@ fn Compiled.drop_futile_cuts(edit self, options: Options) {
   forest = growing.build(@table, @groups, options, uncut)
   plan = Plan.new(forest, @table)
   spending = Spending.of(forest.bytes(@table), plan.worst_case, @table, @groups, options.leaf_size)
+
+  // Lookups are tried on both forests.
   proof answers.right_is_searchable(@forest, @table.rules, @groups.trees)
   proof answers.right_is_searchable(forest, @table.rules, @groups.trees)
   if spending is :held_back or speeds_lookups(@forest, @plan, forest, plan, @table) { return }

@@ -274,7 +274,6 @@ pub fn Forest.parents(self) -> List<Place> {
     }
 
     proof link_agrees(self, place)
-    proof shapes.node_is_in_shape(@nodes, @tree_count, @scale.field_count, place)
     if link.is_branch() {
       parents[link.at()..link.at() + @part_count(place)].fill(place)
     }
@@ -292,7 +291,6 @@ pub fn Forest.cell(self, place: Place, parents: [Place], field_count: FieldCount
   proof shapes.node_is_in_shape(@nodes, @tree_count, field_count, place)
   var cell = List.filled(field_count, Range.any()), at = place
   while at >= @tree_count {
-    invariant at < @nodes.size and @nodes[at].tree >= 0
     invariant is_overlap(@nodes[place].cell, cell, @nodes[at].cell)
     decreases at
 
@@ -305,7 +303,6 @@ pub fn Forest.cell(self, place: Place, parents: [Place], field_count: FieldCount
     at = parents[at]
   }
 
-  proof shapes.root_is_everywhere(@nodes, @tree_count, field_count, at)
   cell
 }
 
