@@ -99,6 +99,19 @@ test "a changed rule keeps its place among its ties" {
   expect [0, 15, 10].map(value => classifier.lookup([value])) == [0, 1, 2]
 }
 
+test "the order that edits leave among ties outlasts a rebuild" {
+  rules = [3, 1, 2].map(id => Rule { id, ranges: [Range(0, 9)] })
+  var classifier = Classifier.new(1, rules)
+  _ = classifier.remove(3)
+  classifier.insert(rules[0])
+  _ = classifier.change_field(1, 0, :all_but([Range.only(5)]))
+
+  rebuilds = [Options { memory_budget: 0, leaf_size: 1 }, Options { leaf_size: 1 }]
+  for options in rebuilds[..each(0..=2)] { classifier.rebuild(options) }
+  expect classifier.rules().map(rule => rule.id) == [1, 2, 3]
+  expect [4, 5, 10].map(value => classifier.lookup([value])) == [1, 2, 1]
+}
+
 test "a rule that was hidden comes back, and one that's changed can be hidden or come out" {
   cover = Rule { id: 1, priority: 9, ranges: [Range(0, 1000)] }
 

@@ -117,6 +117,22 @@ test "a lookup counts the comparisons that it makes in lists" {
   expect classifier.lookup_counted([1]).comparisons == 8 + 17 + (17 + 2 + 4)
 }
 
+test "a long list's price outlasts its rule, until a rebuild" {
+  pairs = List.filled_by(20, at => {
+    id = at + 1
+    Rule { id, fields: [values([10_000 + 10 * id, 10_005 + 10 * id])] }
+  })
+
+  long = Rule { id: 21, fields: [values(List.filled_by(1024, at => 2 * at))] }
+  var classifier = Classifier.new(1, pairs + [long])
+  expect classifier.worst_case() == 1165
+  _ = classifier.remove(21)
+  expect classifier.worst_case() == 1128
+  classifier.rebuild(Options {})
+  expect classifier.worst_case() == 939
+  expect [10_010, 10_205, 2].map(value => classifier.lookup([value])) == [1, 20, none]
+}
+
 test "lists in a small world keep the promises, through any edits" (
   fields: WorldFields,
   count: u8,

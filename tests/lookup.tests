@@ -1,5 +1,5 @@
 import random
-import rangecuts { Classifier, FieldCount, Options, Problem, Range, Rule }
+import rangecuts { Classifier, CountedLookup, FieldCount, Options, Problem, Range, Rule }
 import ./model { World, WorldFields, expect_promises, random_options }
 
 test "a range includes both of its ends" {
@@ -23,6 +23,22 @@ test "the higher priority wins, and on a tie, the rule that came first" {
 
 test "with no rules, nothing matches" { expect Classifier.new(1, []).lookup([0]) is none }
 
+test "with no rules, there's one empty tree, which costs nothing" {
+  var classifier = Classifier.new(3, [])
+  for is_rebuilt in [false, true] {
+    if is_rebuilt {
+      classifier.rebuild(Options { memory_budget: 0, leaf_size: 1 })
+    }
+
+    expect classifier.remove(1) is none
+    expect classifier.change_field(1, 0, :range(Range.any())) is none
+    expect classifier.worst_case() == 0 and classifier.memory_used() == 0
+    expect classifier.longest_leaf() == 0 and classifier.tree_count() == 1
+    expect classifier.lookup([0, 0, 0]) is none
+    expect classifier.lookup_counted([0, 0, 0]) == CountedLookup { id: none, comparisons: 0 }
+  }
+}
+
 test "a bad rule is refused by its id" {
   good = Rule { id: 1, ranges: [Range.any(), Range.any()] }
   short = Rule { id: 2, ranges: [Range.any()] }
@@ -31,6 +47,19 @@ test "a bad rule is refused by its id" {
   expect Classifier.new(1, [good]) fails Problem.wrong_field_count(1)
   expect Classifier.new(2, [good, backward]) fails Problem.empty_range(3, 1)
   expect Classifier.new(2, [good, good]) fails Problem.duplicate_id(1)
+}
+
+test "the first bad rule is refused, and for its fields before its id" {
+  good = Rule { id: 1, ranges: [Range(0, 5), Range(0, 5)] }
+  backward = Rule { id: 2, ranges: [Range(0, 5), Range(9, 8)] }
+  short = Rule { id: 1, ranges: [Range(0, 5)] }
+  expect Classifier.new(2, [good, backward, short]) fails Problem.empty_range(2, 1)
+  expect Classifier.new(2, [good, short, backward]) fails Problem.wrong_field_count(1)
+
+  var classifier = Classifier.new(2, [good])
+  all_backward = Rule { id: 1, ranges: [Range(9, 8), Range(9, 8)] }
+  expect classifier.insert(short) fails Problem.wrong_field_count(1)
+  expect classifier.insert(all_backward) fails Problem.empty_range(1, 0)
 }
 
 test "every lookup in a small world agrees with a scan" (

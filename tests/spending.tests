@@ -1,7 +1,7 @@
 // Rules that are broad in every field can use up any budget. Memory over the allowance has to pay.
 import random { Rng }
 import rangecuts { Classifier, Options, Range, Rule }
-import ../bench/workloads { exclusions, shells, tiers }
+import ../bench/workloads { addresses, exclusions, shells, tiers }
 import ./model { allowance, expect_promises, pays }
 
 const mebibyte = 1_048_576
@@ -59,6 +59,17 @@ test "cuts are left out if they speed up no lookup, and kept if they do" {
     <= 3 * uncut.lookup_counted([90_000, 0, 0]).comparisons
 }
 
+test "the cuts of long lists are dropped on one budget, and stay on a larger one" {
+  (memory_budget, bytes, longest_leaf, worst_case) = each(
+    (0, 0, 5000, 210_008),
+    (2_097_152, 10_000, 5000, 262_917),
+    (3_000_000, 3_000_000, 4841, 254_682),
+  )
+  classifier = Classifier.new(1, addresses(5000), Options { memory_budget })
+  expect classifier.memory_used() == bytes and classifier.longest_leaf() == longest_leaf
+  expect classifier.worst_case() == worst_case and winners(classifier, [1800, 1801]) == [1, none]
+}
+
 // Any cut copies every rule to nearly every part, where the first rule or two then hide the rest.
 test "cuts that reach the leaf size only by hiding rules are kept" {
   expect Classifier.new(1, exclusions(2000, 1)).longest_leaf() <= 64
@@ -73,6 +84,17 @@ test "memory that pays is spent" {
   classifier = Classifier.new(4, tiers(2000, 4))
   expect classifier.memory_used() == 6_181_056 and classifier.longest_leaf() == 64
   expect classifier.worst_case() == 9448 and winners(classifier, [999, 500]) == [1021, 616]
+}
+
+test "memory that paid outlasts a rule that hides the rest, until a rebuild" {
+  var classifier = Classifier.new(4, tiers(2000, 4))
+  classifier.insert(Rule { id: -1, priority: 5000, ranges: List.filled(4, Range.any()) })
+  expect classifier.memory_used() == 1_421_296 and winners(classifier, [500]) == [-1]
+  classifier.rebuild(Options {})
+  expect classifier.memory_used() == 0 and classifier.worst_case() == 385
+  _ = classifier.remove(-1)
+  expect classifier.memory_used() == 6_181_056 and classifier.worst_case() == 9448
+  expect winners(classifier, [500]) == [616]
 }
 
 test "memory within the allowance needn't pay" {
