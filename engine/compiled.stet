@@ -158,7 +158,7 @@ fn Compiled.take_out(edit self, rank: Rank) -> Bool {
   spec homes = @groups.trees.with_item_at(rank, buried)
   var is_patched = true
   if @groups.tree_of(rank) is some(tree) {
-    patching.drop(edit @forest, @table, @groups, rank, @limits_in(tree)) catch _ {
+    patching.remove(edit @forest, @table, @groups, rank, @limits_in(tree)) catch _ {
       is_patched = false
     }
   } else {

@@ -35,7 +35,7 @@ pub fn add(edit forest: Forest, table: RuleTable, groups: Groups, rank: Rank, li
   proved require are_right(forest, table.rules, groups.trees.with_item_at(rank, buried))
   claim if succeeds { are_right(forest, table.rules, groups.trees) }
 
-  change = Change {
+  patch = Patch {
     tree: groups.trees[rank],
     region: table.ranges_of(rank),
     leaving: none,
@@ -44,11 +44,11 @@ pub fn add(edit forest: Forest, table: RuleTable, groups: Groups, rank: Rank, li
     after: proof_only(groups.trees),
   }
 
-  carry_out(edit forest, table, change, limits)
+  carry_out(edit forest, table, patch, limits)
 }
 
 // Takes a rule out of its tree, and brings back any that it hid. The table still has the rule.
-pub fn drop(edit forest: Forest, table: RuleTable, groups: Groups, rank: Rank, limits: Limits)
+pub fn remove(edit forest: Forest, table: RuleTable, groups: Groups, rank: Rank, limits: Limits)
     fails OutOfRoom {
   proved require is_forest_of(forest, table, groups)
     and rank < table.size()
@@ -58,7 +58,7 @@ pub fn drop(edit forest: Forest, table: RuleTable, groups: Groups, rank: Rank, l
     are_right(forest, table.rules, groups.trees.with_item_at(rank, buried))
   }
 
-  change = Change {
+  patch = Patch {
     tree: groups.trees[rank],
     region: table.ranges_of(rank),
     leaving: rank,
@@ -67,7 +67,7 @@ pub fn drop(edit forest: Forest, table: RuleTable, groups: Groups, rank: Rank, l
     after: proof_only(groups.trees.with_item_at(rank, buried)),
   }
 
-  carry_out(edit forest, table, change, limits)
+  carry_out(edit forest, table, patch, limits)
 }
 
 pub spec fn is_forest_of(forest: Forest, table: RuleTable, groups: Groups) -> Bool {
@@ -76,8 +76,9 @@ pub spec fn is_forest_of(forest: Forest, table: RuleTable, groups: Groups) -> Bo
     and forest.scale.field_count == table.field_count
 }
 
-// Only the answers inside the region change. The arriving rules are in priority order.
-data Change {
+// What one rule's coming or going does to a tree. Only the answers inside the region can differ.
+// The arriving rules are in priority order.
+data Patch {
   tree: Size,
   region: List<Range>,
   leaving: Rank?,
@@ -87,12 +88,11 @@ data Change {
   after: ProofOnly<List<u32>>,
 }
 
-fn carry_out(edit forest: Forest, table: RuleTable, change: Change, limits: Limits)
-    fails OutOfRoom {
-  proved require change.is_for(forest, table) and are_right(forest, table.rules, change.before)
-  claim if succeeds { are_right(forest, table.rules, change.after) }
+fn carry_out(edit forest: Forest, table: RuleTable, patch: Patch, limits: Limits) fails OutOfRoom {
+  proved require patch.is_for(forest, table) and are_right(forest, table.rules, patch.before)
+  claim if succeeds { are_right(forest, table.rules, patch.after) }
 
-  buds = reopen(forest, table, change, limits)
+  buds = reopen(forest, table, patch, limits)
   if buds.is_empty() { return }
 
   places = buds.map(bud => bud.place)
@@ -100,11 +100,11 @@ fn carry_out(edit forest: Forest, table: RuleTable, change: Change, limits: Limi
   had_run_out = places.any(place => forest.links[place].size() > leaf_size)
   spec before = forest
   forest.clear_leaves(places)
-  proof cleared_is_growing(before, forest, table.rules, change.after, buds, places)
+  proof cleared_is_growing(before, forest, table.rules, patch.after, buds, places)
   grow(
     edit forest,
     table,
-    change.after,
+    patch.after,
     buds,
     limits.cutting,
     is_edit: true,
@@ -112,11 +112,11 @@ fn carry_out(edit forest: Forest, table: RuleTable, change: Change, limits: Limi
   )
 }
 
-// Returns a bud for each leaf that the change alters, with what it should hold.
-fn reopen(forest: Forest, table: RuleTable, change: Change, limits: Limits) -> List<Bud>
+// Returns a bud for each leaf that the patch alters, with what it should hold.
+fn reopen(forest: Forest, table: RuleTable, patch: Patch, limits: Limits) -> List<Bud>
     fails OutOfRoom {
-  proved require change.is_for(forest, table) and are_right(forest, table.rules, change.before)
-  claim if succeeds { are_reopened(forest, table.rules, change.after, result) }
+  proved require patch.is_for(forest, table) and are_right(forest, table.rules, patch.before)
+  claim if succeeds { are_reopened(forest, table.rules, patch.after, result) }
   claim if succeeds and not result.is_empty() {
     exact_bytes(table, forest.has_sketches, forest.row_count, entries_with(forest, result))
       <= max_bytes
@@ -126,11 +126,11 @@ fn reopen(forest: Forest, table: RuleTable, change: Change, limits: Limits) -> L
   parents = forest.parents()
 
   // Each visit carries just the arriving rules that can be seen in its cell.
-  var visits: List<Bud> = [Bud { place: change.tree, ranks: change.arriving }]
+  var visits: List<Bud> = [Bud { place: patch.tree, ranks: patch.arriving }]
   spec var visited = forest.nodes.map(_ => false)
   spec var unopened = forest.leaves.map(leaf => leaf.ranks.size)
   proof leaves_add_up(forest)
-  proof walk_starts(forest, table, change, visits[0], visited)
+  proof walk_starts(forest, table, patch, visits[0], visited)
   while visits.pop() is some(next) {
     spec left = visited.count(is_visited => not is_visited)
 
@@ -142,32 +142,32 @@ fn reopen(forest: Forest, table: RuleTable, change: Change, limits: Limits) -> L
       size >= 0 and (visited[place] or size == size_at(forest.leaves, place))
     }
 
-    invariant is_walking(forest, table.rules, change, visited, visits)
-    invariant are_collected(forest, table.rules, change.after, visited, buds)
+    invariant is_walking(forest, table.rules, patch, visited, visits)
+    invariant are_collected(forest, table.rules, patch.after, visited, buds)
 
     spec waiting = visits
     spec earlier = visited
     spec visited = visited.with_item_at(next.place, true)
-    proof visit_is_taken(forest, table.rules, change, earlier, waiting, next)
+    proof visit_is_taken(forest, table.rules, patch, earlier, waiting, next)
     visit = next.opened(forest, parents, table)
     link = forest.links[visit.place]
     if link.is_branch() {
-      visit_parts(forest, table, change, visit, edit visits)
-      proof walk_goes_on(forest, table.rules, change, earlier, waiting, visit.closed(), visits)
-      proof collected_as_it_is(forest, table.rules, change.after, earlier, buds, visit.place)
+      visit_parts(forest, table, patch, visit, edit visits)
+      proof walk_goes_on(forest, table.rules, patch, earlier, waiting, visit.closed(), visits)
+      proof collected_as_it_is(forest, table.rules, patch.after, earlier, buds, visit.place)
       continue
     }
 
-    proof walk_goes_on(forest, table.rules, change, earlier, waiting, visit.closed(), visits)
-    proof leaf_was_right(forest, table.rules, change.before, visit.place)
-    ranks = changed_leaf(table, forest.ranks(visit.place), visit, change) else {
-      proof leaf_is_still_right(forest, table.rules, change.before, change.after, visit.place)
-      proof collected_as_it_is(forest, table.rules, change.after, earlier, buds, visit.place)
+    proof walk_goes_on(forest, table.rules, patch, earlier, waiting, visit.closed(), visits)
+    proof leaf_was_right(forest, table.rules, patch.before, visit.place)
+    ranks = patched_leaf(table, forest.ranks(visit.place), visit, patch) else {
+      proof leaf_is_still_right(forest, table.rules, patch.before, patch.after, visit.place)
+      proof collected_as_it_is(forest, table.rules, patch.after, earlier, buds, visit.place)
       continue
     }
 
     proof link_agrees(forest, visit.place)
-    proof answers.choice_is_listed(table.rules, change.after, change.tree, visit.cell, ranks)
+    proof answers.choice_is_listed(table.rules, patch.after, patch.tree, visit.cell, ranks)
     spec unopened = unopened.with_item_at(visit.place, 0)
     prove unopened.sum() >= 0
     entry_count += ranks.size - link.size()
@@ -178,31 +178,31 @@ fn reopen(forest: Forest, table: RuleTable, change: Change, limits: Limits) -> L
     }
 
     bud = Bud { place: visit.place, ranks }
-    proof collected_with_bud(forest, table.rules, change.after, earlier, buds, bud)
+    proof collected_with_bud(forest, table.rules, patch.after, earlier, buds, bud)
     buds.push(bud)
   }
 
-  proof walk_ends(forest, table, change, visited, buds)
+  proof walk_ends(forest, table, patch, visited, buds)
   buds
 }
 
-// Adds a visit for each part of a cut that the change reaches.
+// Adds a visit for each part of a cut that the patch reaches.
 fn visit_parts(
   forest: Forest,
   table: RuleTable,
-  change: Change,
+  patch: Patch,
   visit: OpenBud,
   edit visits: List<Bud>,
 ) {
-  proved require change.is_for(forest, table)
-    and is_visit(forest.nodes, table.rules, change, visit.closed())
+  proved require patch.is_for(forest, table)
+    and is_visit(forest.nodes, table.rules, patch, visit.closed())
   proved require visit.cell == forest.nodes[visit.place].cell
   proved require forest.nodes[visit.place].cut is not none
-  claim are_parts_added(forest, table.rules, change, visit.place, old visits, visits)
+  claim are_parts_added(forest, table.rules, patch, visit.place, old visits, visits)
 
   proof shapes.node_is_in_shape(forest.nodes, forest.tree_count, table.field_count, visit.place)
   cut = forest.cut(visit.place)
-  reach = change.region[cut.field]
+  reach = patch.region[cut.field]
   parts = cut.distribute(table, visit.cell, visit.ranks)
   first_child = forest.links[visit.place].at()
   (first, last) = (cut.part_for(reach.low), cut.part_for(reach.high))
@@ -215,44 +215,44 @@ fn visit_parts(
     proof cuts.part_is_listed(cut, table.rules, visit.cell, visit.ranks, part)
     cell = cut.part_of(visit.cell, part)
     child = Bud { place: first_child + part, ranks: visible(table, cell, parts[part]) }
-    proof part_is_visit(forest, table.rules, change, visit.closed(), cut, part, child)
+    proof part_is_visit(forest, table.rules, patch, visit.closed(), cut, part, child)
     visits.push(child)
   }
 
   prove every place in 0..forest.nodes.size {
-    is_reached_from(forest, change, visit.place, place) == (first <= place - first_child <= last)
+    is_reached_from(forest, patch, visit.place, place) == (first <= place - first_child <= last)
   } by {
-    part_is_reached(forest, change, visit.place, cut, place)
+    part_is_reached(forest, patch, visit.place, cut, place)
   }
 }
 
 // Returns none if the leaf can stay as it is.
-fn changed_leaf(table: RuleTable, leaf: [Rank], visit: OpenBud, change: Change) -> List<Rank>? {
+fn patched_leaf(table: RuleTable, leaf: [Rank], visit: OpenBud, patch: Patch) -> List<Rank>? {
   spec cell = visit.cell
-  proved require change.is_valid(table.rules) and cell.size == table.field_count
-  proved require is_choice(table.rules, change.before, change.tree, cell, leaf)
+  proved require patch.is_valid(table.rules) and cell.size == table.field_count
+  proved require is_choice(table.rules, patch.before, patch.tree, cell, leaf)
   proved require is_listing(table.rules, cell, visit.ranks)
-    and stand_in_for(table.rules, cell, visit.ranks, change.arriving)
+    and stand_in_for(table.rules, cell, visit.ranks, patch.arriving)
   claim if result is some(ranks) {
-    is_choice(table.rules, change.after, change.tree, cell, ranks)
+    is_choice(table.rules, patch.after, patch.tree, cell, ranks)
       and is_cuttable(table.rules, cell, ranks)
   } else {
-    is_choice(table.rules, change.after, change.tree, cell, leaf)
+    is_choice(table.rules, patch.after, patch.tree, cell, leaf)
   }
 
   // Most of the leaves in the box around a new rule may be between its ranges.
-  if change.leaving is none and visit.ranks.is_empty() { return none }
+  if patch.leaving is none and visit.ranks.is_empty() { return none }
 
   var ranks = leaf.list()
-  if change.leaving is some(rank) {
+  if patch.leaving is some(rank) {
     // If the rule was hidden here, then it won nothing, and no other rule has to take its place.
     ranks.remove(try leaf.find(rank))
   }
 
   merged = union_of(ranks, visit.ranks)
-  proof merged_is_choice(table.rules, change, cell, leaf, visit.ranks, merged)
+  proof merged_is_choice(table.rules, patch, cell, leaf, visit.ranks, merged)
   kept = visible(table, visit.cell, merged)
-  proof answers.narrowed_is_choice(table.rules, change.after, change.tree, cell, merged, cell, kept)
+  proof answers.narrowed_is_choice(table.rules, patch.after, patch.tree, cell, merged, cell, kept)
   if kept == leaf { none } else { kept }
 }
 

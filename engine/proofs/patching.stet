@@ -3,7 +3,7 @@ part of patching
 
 // Whether one rule joins the tree or leaves it, and the region is that rule's. If it leaves, the
 // rules that it could have hidden arrive.
-spec fn Change.is_valid(self, rules: [Rule]) -> Bool {
+spec fn Patch.is_valid(self, rules: [Rule]) -> Bool {
   @before.size == rules.size
     and @after.size == rules.size
     and @tree < buried
@@ -26,7 +26,7 @@ spec fn Change.is_valid(self, rules: [Rule]) -> Bool {
     }
 }
 
-spec fn Change.is_for(self, forest: Forest, table: RuleTable) -> Bool {
+spec fn Patch.is_for(self, forest: Forest, table: RuleTable) -> Bool {
   @is_valid(table.rules)
     and @tree < forest.tree_count <= buried
     and @region.size == table.field_count
@@ -72,64 +72,63 @@ proof fn leaf_is_still_right(
 // later rule that matches has arrived. Any other answer is still in the leaf.
 proof fn merged_is_choice(
   rules: [Rule],
-  change: Change,
+  patch: Patch,
   cell: [Range],
   leaf: [Rank],
   arrived: [Rank],
   merged: [Rank],
 ) {
-  require change.is_valid(rules), is_choice(rules, change.before, change.tree, cell, leaf)
+  require patch.is_valid(rules), is_choice(rules, patch.before, patch.tree, cell, leaf)
   require is_listing(rules, cell, arrived),
-    stand_in_for(rules, cell, arrived, change.arriving),
+    stand_in_for(rules, cell, arrived, patch.arriving),
     is_rising(merged)
   require every rank in merged {
-    arrived.has(rank) or (leaf.has(rank) and change.leaving != some(rank))
+    arrived.has(rank) or (leaf.has(rank) and patch.leaving != some(rank))
   }
 
-  require every rank in leaf { merged.has(rank) or change.leaving == some(rank) }
+  require every rank in leaf { merged.has(rank) or patch.leaving == some(rank) }
   require every rank in arrived { merged.has(rank) }
-  claim is_choice(rules, change.after, change.tree, cell, merged)
-    and is_listing(rules, cell, merged)
+  claim is_choice(rules, patch.after, patch.tree, cell, merged) and is_listing(rules, cell, merged)
 }
 
-// A change makes no difference to a leaf of another tree, or to one outside its region.
-proof fn far_leaf_stays_right(forest: Forest, rules: [Rule], change: Change, place: Int) {
+// A patch makes no difference to a leaf of another tree, or to one outside its region.
+proof fn far_leaf_stays_right(forest: Forest, rules: [Rule], patch: Patch, place: Int) {
   spec node = forest.nodes[place]
 
-  require change.is_valid(rules),
-    are_right(forest, rules, change.before),
+  require patch.is_valid(rules),
+    are_right(forest, rules, patch.before),
     0 <= place < forest.nodes.size
-  require node.tree < buried, node.tree != change.tree or not meets(change.region, node.cell)
+  require node.tree < buried, node.tree != patch.tree or not meets(patch.region, node.cell)
 
-  claim is_right(forest, rules, change.after, place)
+  claim is_right(forest, rules, patch.after, place)
 }
 
 // The walk.
 
-spec fn is_visit(nodes: [Node], rules: [Rule], change: Change, visit: Bud) -> Bool {
+spec fn is_visit(nodes: [Node], rules: [Rule], patch: Patch, visit: Bud) -> Bool {
   visit.place < nodes.size
-    and nodes[visit.place].tree == change.tree
-    and meets(change.region, nodes[visit.place].cell)
+    and nodes[visit.place].tree == patch.tree
+    and meets(patch.region, nodes[visit.place].cell)
     and is_listing(rules, nodes[visit.place].cell, visit.ranks)
-    and stand_in_for(rules, nodes[visit.place].cell, visit.ranks, change.arriving)
+    and stand_in_for(rules, nodes[visit.place].cell, visit.ranks, patch.arriving)
 }
 
-spec fn is_reached(forest: Forest, change: Change, place: Int) -> Bool {
+spec fn is_reached(forest: Forest, patch: Patch, place: Int) -> Bool {
   0 <= place < forest.nodes.size
-    and forest.nodes[place].tree == change.tree
-    and meets(change.region, forest.nodes[place].cell)
+    and forest.nodes[place].tree == patch.tree
+    and meets(patch.region, forest.nodes[place].cell)
 }
 
-spec fn is_reached_from(forest: Forest, change: Change, parent: Int, place: Int) -> Bool {
+spec fn is_reached_from(forest: Forest, patch: Patch, parent: Int, place: Int) -> Bool {
   opaque
-  is_reached(forest, change, place)
+  is_reached(forest, patch, place)
     and place >= forest.tree_count
     and forest.nodes[place].parent == parent
 }
 
-// Whether a place is the root, or one that the change reaches from a cut that's been visited.
-spec fn is_due(forest: Forest, change: Change, visited: [Bool], place: Int) -> Bool {
-  is_reached(forest, change, place)
+// Whether a place is the root, or one that the patch reaches from a cut that's been visited.
+spec fn is_due(forest: Forest, patch: Patch, visited: [Bool], place: Int) -> Bool {
+  is_reached(forest, patch, place)
     and (place < forest.tree_count or visited.get(forest.nodes[place].parent) == some(true))
 }
 
@@ -137,32 +136,32 @@ spec fn is_due(forest: Forest, change: Change, visited: [Bool], place: Int) -> B
 spec fn is_walking(
   forest: Forest,
   rules: [Rule],
-  change: Change,
+  patch: Patch,
   visited: [Bool],
   visits: [Bud],
 ) -> Bool {
   opaque
   visited.size == forest.nodes.size
-    and (every visit in visits { is_visit(forest.nodes, rules, change, visit) })
+    and (every visit in visits { is_visit(forest.nodes, rules, patch, visit) })
     and every place, is_visited in visited {
-      buds_at(visits, place) + Int(is_visited) == Int(is_due(forest, change, visited, place))
+      buds_at(visits, place) + Int(is_visited) == Int(is_due(forest, patch, visited, place))
     }
 }
 
 spec fn are_parts_added(
   forest: Forest,
   rules: [Rule],
-  change: Change,
+  patch: Patch,
   parent: Int,
   before: [Bud],
   after: [Bud],
 ) -> Bool {
   (every visit in after {
-    before.has(visit) or is_visit(forest.nodes, rules, change, visit)
+    before.has(visit) or is_visit(forest.nodes, rules, patch, visit)
   })
     and every place in 0..forest.nodes.size {
       buds_at(after, place)
-        == buds_at(before, place) + Int(is_reached_from(forest, change, parent, place))
+        == buds_at(before, place) + Int(is_reached_from(forest, patch, parent, place))
     }
 }
 
@@ -194,31 +193,25 @@ spec fn are_reopened(forest: Forest, rules: [Rule], homes: [u32], buds: [Bud]) -
     }
 }
 
-proof fn walk_starts(
-  forest: Forest,
-  table: RuleTable,
-  change: Change,
-  visit: Bud,
-  visited: [Bool],
-) {
-  require change.is_for(forest, table), visit.place == change.tree, visit.ranks == change.arriving
+proof fn walk_starts(forest: Forest, table: RuleTable, patch: Patch, visit: Bud, visited: [Bool]) {
+  require patch.is_for(forest, table), visit.place == patch.tree, visit.ranks == patch.arriving
   require visited.size == forest.nodes.size, every is_visited in visited { not is_visited }
-  claim is_walking(forest, table.rules, change, visited, [visit])
-  claim are_collected(forest, table.rules, change.after, visited, [])
+  claim is_walking(forest, table.rules, patch, visited, [visit])
+  claim are_collected(forest, table.rules, patch.after, visited, [])
 
-  shapes.root_is_everywhere(forest.nodes, forest.tree_count, table.field_count, change.tree)
+  shapes.root_is_everywhere(forest.nodes, forest.tree_count, table.field_count, patch.tree)
 }
 
 proof fn visit_is_taken(
   forest: Forest,
   rules: [Rule],
-  change: Change,
+  patch: Patch,
   visited: [Bool],
   rest: [Bud],
   visit: Bud,
 ) {
-  require is_walking(forest, rules, change, visited, rest + [visit])
-  claim is_visit(forest.nodes, rules, change, visit)
+  require is_walking(forest, rules, patch, visited, rest + [visit])
+  claim is_visit(forest.nodes, rules, patch, visit)
     and visited.size == forest.nodes.size
     and not visited[visit.place]
   claim forest.links[visit.place].is_branch() == (forest.nodes[visit.place].cut is not none)
@@ -227,28 +220,28 @@ proof fn visit_is_taken(
 proof fn walk_goes_on(
   forest: Forest,
   rules: [Rule],
-  change: Change,
+  patch: Patch,
   visited: [Bool],
   rest: [Bud],
   visit: Bud,
   visits: [Bud],
 ) {
-  require is_walking(forest, rules, change, visited, rest + [visit]),
+  require is_walking(forest, rules, patch, visited, rest + [visit]),
     visit.place < forest.nodes.size,
     visited.size == forest.nodes.size
   require if forest.nodes[visit.place].cut is none {
     visits == rest
   } else {
-    are_parts_added(forest, rules, change, visit.place, rest, visits)
+    are_parts_added(forest, rules, patch, visit.place, rest, visits)
   }
 
-  claim is_walking(forest, rules, change, visited.with_item_at(visit.place, true), visits)
+  claim is_walking(forest, rules, patch, visited.with_item_at(visit.place, true), visits)
 }
 
 proof fn part_is_visit(
   forest: Forest,
   rules: [Rule],
-  change: Change,
+  patch: Patch,
   visit: Bud,
   cut: Cut,
   part: Int,
@@ -257,28 +250,28 @@ proof fn part_is_visit(
   spec node = forest.nodes[visit.place]
   spec cell = cut.part_cell(node.cell, part)
 
-  require is_visit(forest.nodes, rules, change, visit),
+  require is_visit(forest.nodes, rules, patch, visit),
     node.cut == some(cut),
-    cut.reaches(change.region, part)
+    cut.reaches(patch.region, part)
   require child.place == node.first_child + part
   require is_listing(rules, cell, child.ranks), is_cuttable(rules, cell, child.ranks)
   require stand_in_for(rules, cell, child.ranks, cut.reaching(rules, node.cell, visit.ranks, part))
 
-  claim is_visit(forest.nodes, rules, change, child)
+  claim is_visit(forest.nodes, rules, patch, child)
 
   shapes.node_is_in_shape(forest.nodes, forest.tree_count, forest.scale.field_count, visit.place)
-  cuts.box_meets_parts(cut, node.cell, part, change.region)
+  cuts.box_meets_parts(cut, node.cell, part, patch.region)
   answers.part_is_narrowed(cut, rules, node.cell, visit.ranks, part, child.ranks)
   answers.part_is_within(cut, node.cell, part)
 }
 
-proof fn part_is_reached(forest: Forest, change: Change, parent: Int, cut: Cut, place: Int) {
+proof fn part_is_reached(forest: Forest, patch: Patch, parent: Int, cut: Cut, place: Int) {
   spec node = forest.nodes[parent]
 
-  require is_reached(forest, change, parent), node.cut == some(cut), 0 <= place < forest.nodes.size
+  require is_reached(forest, patch, parent), node.cut == some(cut), 0 <= place < forest.nodes.size
 
-  claim is_reached_from(forest, change, parent, place)
-    == cut.reaches(change.region, place - node.first_child)
+  claim is_reached_from(forest, patch, parent, place)
+    == cut.reaches(patch.region, place - node.first_child)
 
   shapes.node_is_in_shape(forest.nodes, forest.tree_count, forest.scale.field_count, parent)
 }
@@ -314,36 +307,36 @@ proof fn collected_with_bud(
 proof fn reached_is_visited(
   forest: Forest,
   rules: [Rule],
-  change: Change,
+  patch: Patch,
   visited: [Bool],
   place: Int,
 ) {
   spec node = forest.nodes[place]
 
-  require is_walking(forest, rules, change, visited, []), is_reached(forest, change, place)
+  require is_walking(forest, rules, patch, visited, []), is_reached(forest, patch, place)
   decreases place
 
   claim visited.size == forest.nodes.size and visited[place]
 
   shapes.node_has_parent(forest.nodes, forest.tree_count, forest.scale.field_count, place)
   if place >= forest.tree_count and forest.nodes[node.parent].cut is some(cut) {
-    reached_is_visited(forest, rules, change, visited, node.parent)
+    reached_is_visited(forest, rules, patch, visited, node.parent)
   }
 }
 
-proof fn walk_ends(forest: Forest, table: RuleTable, change: Change, visited: [Bool], buds: [Bud]) {
-  require change.is_for(forest, table), are_right(forest, table.rules, change.before)
-  require is_walking(forest, table.rules, change, visited, []),
-    are_collected(forest, table.rules, change.after, visited, buds)
-  claim are_reopened(forest, table.rules, change.after, buds)
+proof fn walk_ends(forest: Forest, table: RuleTable, patch: Patch, visited: [Bool], buds: [Bud]) {
+  require patch.is_for(forest, table), are_right(forest, table.rules, patch.before)
+  require is_walking(forest, table.rules, patch, visited, []),
+    are_collected(forest, table.rules, patch.after, visited, buds)
+  claim are_reopened(forest, table.rules, patch.after, buds)
 
   prove every place in 0..forest.nodes.size {
-    is_right(forest, table.rules, change.after, place) or any bud in buds { bud.place == place }
+    is_right(forest, table.rules, patch.after, place) or any bud in buds { bud.place == place }
   } by {
-    if is_reached(forest, change, place) {
-      reached_is_visited(forest, table.rules, change, visited, place)
+    if is_reached(forest, patch, place) {
+      reached_is_visited(forest, table.rules, patch, visited, place)
     } else {
-      far_leaf_stays_right(forest, table.rules, change, place)
+      far_leaf_stays_right(forest, table.rules, patch, place)
     }
   }
 }
