@@ -1,5 +1,5 @@
 // What a forest's leaves have to hold, for a search of them to give the right answer. Nothing here
-// is compiled. `homes` has the tree of each rule, by rank.
+// is compiled. `homes` is as in Groups, and has the tree of each rule by rank.
 import ./cuts { Cut }
 import ./digests { Scale }
 import ./forest { Forest, Leaf }

@@ -77,7 +77,7 @@ pub inline fn Compiled.search(self, input: [Int], is_counted: Bool) -> Search {
   claim if succeeds { compared(input.size) <= @plan.worst_case }
   claim if is_counted { result.comparisons == compared(input.size) }
 
-  proof answers.right_is_searchable(@forest, @table.rules, @groups.trees)
+  proof answers.right_is_searchable(@forest, @table.rules, @groups.homes)
   proof rules.held_is_taken(@table, input)
   proof if first is some(rank) { first_match_is_in_leaf(self, rank, input) }
   searching.search(@plan, @forest, @table, input, is_counted)
@@ -108,9 +108,9 @@ fn Compiled.insert_at(edit self, rank: Rank, rule: Rule) {
     old @forest,
     @forest,
     old @table.rules,
-    old @groups.trees,
+    old @groups.homes,
     @table.rules,
-    @groups.trees,
+    @groups.homes,
     rank,
     1,
   )
@@ -120,12 +120,12 @@ fn Compiled.insert_at(edit self, rank: Rank, rule: Rule) {
 // Puts each rule in its tree, unless it's buried. Returns false if there's no room.
 fn Compiled.place(edit self, ranks: [Rank]) -> Bool {
   proved require @is_patched(ranks) and is_rising(ranks)
-  proved require every rank in ranks { rank < @table.size() and @groups.trees[rank] == buried }
+  proved require every rank in ranks { rank < @table.size() and @groups.homes[rank] == buried }
   claim if result { @is_patched([]) }
 
   for done, rank in ranks {
     invariant @is_patched(ranks[done..])
-    invariant every later in done..ranks.size { @groups.trees[ranks[later]] == buried }
+    invariant every later in done..ranks.size { @groups.homes[ranks[later]] == buried }
 
     spec before = @groups
     placed = @groups.place(@table, rank)
@@ -155,14 +155,14 @@ fn Compiled.take_out(edit self, rank: Rank) -> Bool {
   claim (not result or @is_settled()) and @table.field_count == old @table.field_count
   claim @table.rules == (old @table.rules).without(rank)
 
-  spec homes = @groups.trees.with_item_at(rank, buried)
+  spec homes = @groups.homes.with_item_at(rank, buried)
   var is_patched = true
-  if @groups.tree_of(rank) is some(tree) {
+  if @groups.home_of(rank) is some(tree) {
     patching.remove(edit @forest, @table, @groups, rank, @limits_in(tree)) catch _ {
       is_patched = false
     }
   } else {
-    prove homes == @groups.trees
+    prove homes == @groups.homes
   }
 
   ranges = @table.ranges_of(rank)
@@ -172,7 +172,7 @@ fn Compiled.take_out(edit self, rank: Rank) -> Bool {
   @forest.renumber(rank + 1, -1)
   uncovered = @groups.remove(@table, rank, ranges, rules)
   proof if is_patched {
-    right_outlasts_shift(before, @forest, rules, homes, @table.rules, @groups.trees, rank + 1, -1)
+    right_outlasts_shift(before, @forest, rules, homes, @table.rules, @groups.homes, rank + 1, -1)
   }
 
   is_patched and uncovered.size <= max_uncovered and @place(uncovered) and @settle()
@@ -302,8 +302,8 @@ fn Compiled.drop_futile_cuts(edit self, options: Options) {
   spending = Spending.of(forest.bytes(@table), plan.worst_case, @table, @groups, options.leaf_size)
 
   // Lookups are tried on both forests.
-  proof answers.right_is_searchable(@forest, @table.rules, @groups.trees)
-  proof answers.right_is_searchable(forest, @table.rules, @groups.trees)
+  proof answers.right_is_searchable(@forest, @table.rules, @groups.homes)
+  proof answers.right_is_searchable(forest, @table.rules, @groups.homes)
   if spending is :held_back or speeds_lookups(@forest, @plan, forest, plan, @table) { return }
 
   (@forest, @plan, @cuts) = (forest, plan, :dropped)
@@ -353,5 +353,5 @@ pub spec fn Compiled.held_bytes(self) -> Int {
 spec fn Compiled.is_patched(self, waiting: [Rank]) -> Bool {
   is_forest_of(@forest, @table, @groups)
     and @groups.loses_none(@table.rules, waiting)
-    and are_right(@forest, @table.rules, @groups.trees)
+    and are_right(@forest, @table.rules, @groups.homes)
 }

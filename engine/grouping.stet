@@ -14,15 +14,15 @@ import ./rules {
 pub type Groups {
   // The field that each tree's rules are narrow in. The last tree has none.
   pub readonly fields: List<Size> = [],
-  // The tree of each rule, by rank.
-  pub readonly trees: List<u32> = [],
+  // A rule's home is the tree that it's in. These go by rank.
+  pub readonly homes: List<u32> = [],
   pub readonly covers: Covers = Covers.empty(),
   widest: Share = 0,
 }
   claim @fields.size <= max_fields
-    and every home in @trees { home == buried or home <= @fields.size }
+    and every home in @homes { home == buried or home <= @fields.size }
 
-// Stands for the tree of a rule that's in none.
+// Stands for the home of a rule that's in no tree.
 pub const buried: u32 = 0xffff_ffff
 
 pub fn Groups.empty() -> Groups { Groups {} }
@@ -36,15 +36,15 @@ pub fn Groups.new(table: RuleTable, leaf_size: Int) -> Groups {
   all_columns = List.filled_by(field_count, field => Column.new(table, pool, field))
   widest = widest_narrow(all_columns, pool.size)
   columns = choose_columns(all_columns, pool.size, widest, leaf_size)
-  var trees = List.filled(table.size(), buried)
+  var homes = List.filled(table.size(), buried)
   for at, rank in pool {
-    invariant every home in trees { home == buried or home <= columns.size }
-    invariant every done in pool[..at] { trees[done] != buried }
+    invariant every home in homes { home == buried or home <= columns.size }
+    invariant every done in pool[..at] { homes[done] != buried }
 
-    trees[rank] = u32(narrowest(columns.size, widest, tree => columns[tree].breadth(at)))
+    homes[rank] = u32(narrowest(columns.size, widest, tree => columns[tree].breadth(at)))
   }
 
-  Groups { fields: columns.map(column => column.field), trees, covers, widest }
+  Groups { fields: columns.map(column => column.field), homes, covers, widest }
 }
 
 fn choose_columns(
@@ -329,17 +329,17 @@ fn Offer.is_worth_a_tree(self, leaf_size: Int, broad: RuleCount, is_first: Bool)
 }
 
 // How many rules are in earlier trees than this one.
-pub spec fn Groups.count_before(self, tree: Int) -> Int { @trees.count(home => home < tree) }
+pub spec fn Groups.count_before(self, tree: Int) -> Int { @homes.count(home => home < tree) }
 
 pub fn Groups.tree_count(self) -> Size { @fields.size + 1 }
 
 // Takes note of a rule that's just been put in the table. It's in no tree until it's placed.
 pub fn Groups.insert(edit self, rank: Rank) {
-  proved require rank <= @trees.size and every cover in @covers.ranks { cover < max_rules }
-  claim @trees == (old @trees)[..rank] + [buried] + (old @trees)[rank..]
+  proved require rank <= @homes.size and every cover in @covers.ranks { cover < max_rules }
+  claim @homes == (old @homes)[..rank] + [buried] + (old @homes)[rank..]
   claim is_pushed_down(@covers.ranks, old @covers.ranks, rank)
 
-  @trees.insert(rank, buried)
+  @homes.insert(rank, buried)
   @covers.insert(rank)
 }
 
@@ -348,29 +348,29 @@ pub fn Groups.insert(edit self, rank: Rank) {
 pub fn Groups.place(edit self, table: RuleTable, rank: Rank) -> Size? {
   proved require @is_for(table) and rank < table.size()
   claim if result is some(tree) {
-    tree < @tree_count() and @trees == (old @trees).with_item_at(rank, u32(tree))
+    tree < @tree_count() and @homes == (old @homes).with_item_at(rank, u32(tree))
   } else {
-    @trees == old @trees and @covers.has_cover(table.rules, rank)
+    @homes == old @homes and @covers.has_cover(table.rules, rank)
   }
 
   if @covers.buries(table, rank) { return none }
 
   sample = sample_of(List.filled_by(table.size(), each => u32(each)), sample_size)
   tree = narrowest(@fields.size, @widest, each => {
-    var members = sample.filter(other => @trees[other] == each)
+    var members = sample.filter(other => @homes[other] == each)
     if members.size < least_sample { members = sample_of(@members(each), sample_size) }
     edges = edges_inside(table, members, @fields[each], Range.any())
     Ruler.new(edges).measure(table, rank, @fields[each])
   })
 
-  @trees[rank] = u32(tree)
+  @homes[rank] = u32(tree)
   tree
 }
 
-pub fn Groups.tree_of(self, rank: Rank) -> Size? {
-  proved require rank < @trees.size
+pub fn Groups.home_of(self, rank: Rank) -> Size? {
+  proved require rank < @homes.size
 
-  if @trees[rank] == buried { none } else { @trees[rank] }
+  if @homes[rank] == buried { none } else { @homes[rank] }
 }
 
 // Forgets a rule that's been taken out of the table, and returns the rules that only it buried.
@@ -386,18 +386,18 @@ pub fn Groups.remove(
     and table.rules == before.without(rank)
     and ranges == before[rank].box()
   proved require ranges.size == table.field_count
-    and @trees.size == before.size
+    and @homes.size == before.size
     and @loses_none(before, [])
   proved require (every cover in @covers.ranks { cover < before.size })
     and every field in @fields { field < table.field_count }
-  claim @trees == (old @trees).without(rank) and @is_for(table) and @loses_none(table.rules, result)
+  claim @homes == (old @homes).without(rank) and @is_for(table) and @loses_none(table.rules, result)
   claim is_rising(result)
-    and every other in result { other < @trees.size and @trees[other] == buried }
+    and every other in result { other < @homes.size and @homes[other] == buried }
 
-  @trees.remove(rank)
+  @homes.remove(rank)
   var uncovered = List<Rank>()
   was_cover = @covers.remove(rank)
-  prove every other, home in @trees {
+  prove every other, home in @homes {
     if home == buried and not @covers.has_cover(table.rules, other) {
       was_cover and other >= rank and encloses(ranges, table.rules[other].box())
     }
@@ -405,14 +405,14 @@ pub fn Groups.remove(
 
   if not was_cover { return uncovered }
 
-  for number in Int(rank)..@trees.size {
+  for number in Int(rank)..@homes.size {
     // Each buried rule so far either has another cover, or is on its way back.
     invariant every done in 0..number {
-      @trees[done] != buried or @covers.has_cover(table.rules, done) or uncovered.has(u32(done))
+      @homes[done] != buried or @covers.has_cover(table.rules, done) or uncovered.has(u32(done))
     }
 
     other = u32(number)
-    if @trees[other] == buried
+    if @homes[other] == buried
         and contains(ranges, table.ranges_of(other))
         and not @covers.buries(table, other) {
       uncovered.push(other)
@@ -426,22 +426,22 @@ pub fn Groups.remove(
 pub fn Groups.beneath(self, table: RuleTable, rank: Rank) -> List<Rank> {
   proved require @is_for(table) and rank < table.size()
   claim is_rising(result)
-    and every other in result { rank < other < @trees.size and @trees[other] == @trees[rank] }
-  claim every other in Int(rank) + 1..@trees.size {
-    if @trees[other] == @trees[rank] and share_an_input(table.rules[other], table.rules[rank]) {
+    and every other in result { rank < other < @homes.size and @homes[other] == @homes[rank] }
+  claim every other in Int(rank) + 1..@homes.size {
+    if @homes[other] == @homes[rank] and share_an_input(table.rules[other], table.rules[rank]) {
       result.has(u32(other))
     }
   }
 
-  tree = @trees[rank]
+  tree = @homes[rank]
   region = table.ranges_of(rank)
 
   // The tree's own field rules out nearly all of them, so there's seldom a jump to mispredict.
   field = if tree < @fields.size { @fields[tree] } else { 0 }
   extent = region[field]
   var found = List<Rank>()
-  for other in Int(rank) + 1..@trees.size {
-    is_near = (@trees[other] == tree) & meet(table.range(u32(other), field), extent)
+  for other in Int(rank) + 1..@homes.size {
+    is_near = (@homes[other] == tree) & meet(table.range(u32(other), field), extent)
     if is_near
         and overlap(table.ranges_of(u32(other)), region)
         and lists_meet(table, u32(other), rank) {
@@ -502,13 +502,13 @@ fn has_some(table: RuleTable, rank: Rank, field: Size, range: Range) -> Bool {
 
 // Returns a tree's rules in priority order.
 pub fn Groups.members(self, tree: Size) -> List<Rank> {
-  proved require @trees.size <= max_rules
+  proved require @homes.size <= max_rules
   claim result.size == @count_before(tree + 1) - @count_before(tree)
-  claim is_rising(result) and every rank in result { rank < @trees.size and @trees[rank] == tree }
-  claim every rank, home in @trees { home != tree or result.has(u32(rank)) }
+  claim is_rising(result) and every rank in result { rank < @homes.size and @homes[rank] == tree }
+  claim every rank, home in @homes { home != tree or result.has(u32(rank)) }
 
   var ranks = List<Rank>()
-  for rank, home in @trees {
+  for rank, home in @homes {
     if home == tree { ranks.push(u32(rank)) }
   }
 
@@ -518,11 +518,11 @@ pub fn Groups.members(self, tree: Size) -> List<Rank> {
 // The claims above are written in terms of these definitions, which are never compiled.
 
 pub spec fn Groups.held_bytes(self) -> Int {
-  8 * @fields.size + 4 * @trees.size + 4 * @covers.ranks.size
+  8 * @fields.size + 4 * @homes.size + 4 * @covers.ranks.size
 }
 
 pub spec fn Groups.is_for(self, table: RuleTable) -> Bool {
-  @trees.size == table.rules.size
+  @homes.size == table.rules.size
     and table.has_ranks(@covers.ranks)
     and every field in @fields { field < table.field_count }
 }
@@ -530,7 +530,7 @@ pub spec fn Groups.is_for(self, table: RuleTable) -> Bool {
 // Whether each rule is in a tree, or is inside an earlier rule, or is still waiting to be placed.
 pub spec fn Groups.loses_none(self, rules: [Rule], waiting: [Rank]) -> Bool {
   opaque
-  every rank, home in @trees {
+  every rank, home in @homes {
     home != buried or @covers.has_cover(rules, rank) or any other in waiting { other == rank }
   }
 }

@@ -69,7 +69,7 @@ pub fn build(table: RuleTable, groups: Groups, options: Options, uncut: [Bool] =
   claim terminates
 
   claim result.tree_count == groups.tree_count() and result.scale.field_count == table.field_count
-  claim are_right(result, table.rules, groups.trees)
+  claim are_right(result, table.rules, groups.homes)
   claim exact_bytes(table, result.has_sketches, result.row_count, result.entry_count)
     <= options.memory_budget
 
@@ -82,7 +82,7 @@ pub fn build(table: RuleTable, groups: Groups, options: Options, uncut: [Bool] =
     invariant entries_in(buds) <= groups.count_before(tree)
     invariant buds.size == tree
     invariant every done, bud in buds {
-      bud.place == done and bud.is_for(forest, table.rules, groups.trees)
+      bud.place == done and bud.is_for(forest, table.rules, groups.homes)
     }
 
     proof shapes.root_is_everywhere(forest.nodes, forest.tree_count, table.field_count, tree)
@@ -90,8 +90,8 @@ pub fn build(table: RuleTable, groups: Groups, options: Options, uncut: [Bool] =
     buds.push(Bud { place: tree, ranks: visible(table, cell, groups.members(tree)) })
   }
 
-  proof roots_start_growing(forest, table.rules, groups.trees, buds)
-  grow(edit forest, table, proof_only(groups.trees), buds, options, uncut)
+  proof roots_start_growing(forest, table.rules, groups.homes, buds)
+  grow(edit forest, table, proof_only(groups.homes), buds, options, uncut)
   forest
 }
 

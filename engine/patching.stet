@@ -31,17 +31,17 @@ pub fn add(edit forest: Forest, table: RuleTable, groups: Groups, rank: Rank, li
     fails OutOfRoom {
   proved require is_forest_of(forest, table, groups)
     and rank < table.size()
-    and groups.trees[rank] != buried
-  proved require are_right(forest, table.rules, groups.trees.with_item_at(rank, buried))
-  claim if succeeds { are_right(forest, table.rules, groups.trees) }
+    and groups.homes[rank] != buried
+  proved require are_right(forest, table.rules, groups.homes.with_item_at(rank, buried))
+  claim if succeeds { are_right(forest, table.rules, groups.homes) }
 
   patch = Patch {
-    tree: groups.trees[rank],
+    tree: groups.homes[rank],
     region: table.ranges_of(rank),
     leaving: none,
     arriving: [rank],
-    before: proof_only(groups.trees.with_item_at(rank, buried)),
-    after: proof_only(groups.trees),
+    before: proof_only(groups.homes.with_item_at(rank, buried)),
+    after: proof_only(groups.homes),
   }
 
   carry_out(edit forest, table, patch, limits)
@@ -52,19 +52,19 @@ pub fn remove(edit forest: Forest, table: RuleTable, groups: Groups, rank: Rank,
     fails OutOfRoom {
   proved require is_forest_of(forest, table, groups)
     and rank < table.size()
-    and groups.trees[rank] != buried
-  proved require are_right(forest, table.rules, groups.trees)
+    and groups.homes[rank] != buried
+  proved require are_right(forest, table.rules, groups.homes)
   claim if succeeds {
-    are_right(forest, table.rules, groups.trees.with_item_at(rank, buried))
+    are_right(forest, table.rules, groups.homes.with_item_at(rank, buried))
   }
 
   patch = Patch {
-    tree: groups.trees[rank],
+    tree: groups.homes[rank],
     region: table.ranges_of(rank),
     leaving: rank,
     arriving: groups.beneath(table, rank),
-    before: proof_only(groups.trees),
-    after: proof_only(groups.trees.with_item_at(rank, buried)),
+    before: proof_only(groups.homes),
+    after: proof_only(groups.homes.with_item_at(rank, buried)),
   }
 
   carry_out(edit forest, table, patch, limits)
@@ -83,7 +83,7 @@ data Patch {
   region: List<Range>,
   leaving: Rank?,
   arriving: List<Rank>,
-  // The tree of each rule.
+  // The home of each rule.
   before: ProofOnly<List<u32>>,
   after: ProofOnly<List<u32>>,
 }

@@ -81,7 +81,7 @@ proof fn right_outlasts_shift(
 proof fn first_match_is_in_leaf(compiled: Compiled, rank: Int, input: [Int]) {
   spec rules = compiled.table.rules
   spec forest = compiled.forest
-  spec tree = compiled.groups.trees[rank]
+  spec tree = compiled.groups.homes[rank]
 
   require compiled.is_settled(), input.size == compiled.table.field_count
   require every value in input { Int.min_value() <= value <= Int.max_value() }
@@ -94,6 +94,6 @@ proof fn first_match_is_in_leaf(compiled: Compiled, rank: Int, input: [Int]) {
   shapes.root_is_everywhere(forest.nodes, forest.tree_count, input.size, tree)
   shapes.input_comes_to_leaf(forest.nodes, forest.tree_count, input.size, tree, input)
   place = shapes.leaf_for(forest.nodes, tree, input)
-  prove is_right(forest, rules, compiled.groups.trees, place)
+  prove is_right(forest, rules, compiled.groups.homes, place)
   prove is_answered(rules, forest.leaves[place].ranks, rank, input)
 }
