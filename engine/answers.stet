@@ -9,7 +9,7 @@ import ./shapes { Node }
 import ./sketches { are_sketches }
 
 // Whether a leaf's rules are in order and overlap its cell, and their sketches are right.
-pub spec fn is_searchable(forest: Forest, rules: [Rule], place: Int) -> Bool {
+pub spec fn is_searchable_leaf(forest: Forest, rules: [Rule], place: Int) -> Bool {
   require 0 <= place < forest.nodes.size
 
   leaf = forest.leaves[place]
@@ -22,7 +22,7 @@ pub spec fn is_searchable(forest: Forest, rules: [Rule], place: Int) -> Bool {
 pub spec fn are_searchable(forest: Forest, rules: [Rule]) -> Bool {
   opaque
   every place, node in forest.nodes {
-    if node.tree >= 0 and node.cut is none { is_searchable(forest, rules, place) }
+    if node.tree >= 0 and node.cut is none { is_searchable_leaf(forest, rules, place) }
   }
 }
 

@@ -41,7 +41,7 @@ pub fn futile_trees(
 }
 
 // Cuts that multiply the entries by more than this make edits many times slower.
-const few_copies = 8
+const many_copies_factor = 8
 
 // Whether a forest's extra cuts still speed up the usual lookup, as they do for nested boxes. They
 // have to take an eighth off its comparisons, or half if they make many copies.
@@ -52,26 +52,27 @@ pub fn speeds_lookups(
   uncut_plan: Plan,
   table: RuleTable,
 ) -> Bool {
-  proved require is_searchable(cut, cut_plan, table) and is_searchable(uncut, uncut_plan, table)
+  proved require is_ready_for_lookups(cut, cut_plan, table)
+    and is_ready_for_lookups(uncut, uncut_plan, table)
 
-  eighths = if cut.entry_count > few_copies * uncut.entry_count { 4 } else { 7 }
+  eighths = if cut.entry_count > many_copies_factor * uncut.entry_count { 4 } else { 7 }
   8 * usual_cost(cut, cut_plan, table) < eighths * usual_cost(uncut, uncut_plan, table)
 }
 
-const sample_size = 128
+const tried_inputs = 128
 
 // The comparisons that it takes to look up an input in each of a sample of the rules. The inputs
 // are the same for any forest of these rules.
 simd fn usual_cost(forest: Forest, plan: Plan, table: RuleTable) -> i128 {
-  proved require is_searchable(forest, plan, table)
-  claim 0 <= result <= sample_size << 63
+  proved require is_ready_for_lookups(forest, plan, table)
+  claim 0 <= result <= tried_inputs << 63
 
   if table.size() == 0 { return 0 }
   var rng = random.new(0), cost: i128 = 0
-  for number in 0..sample_size {
+  for number in 0..tried_inputs {
     invariant 0 <= cost <= number << 63
 
-    input = input_in(edit rng, table, u32(number * table.size() / sample_size))
+    input = input_in(edit rng, table, u32(number * table.size() / tried_inputs))
     cost += searching.search(plan, forest, table, input, is_counted: true).comparisons
   }
 
@@ -103,7 +104,7 @@ fn some_range(edit rng: Rng, table: RuleTable, rank: Rank, field: Size) -> Range
   if list.is_empty() { table.range(rank, field) } else { list[rng.below(list.size)] }
 }
 
-spec fn is_searchable(forest: Forest, plan: Plan, table: RuleTable) -> Bool {
+spec fn is_ready_for_lookups(forest: Forest, plan: Plan, table: RuleTable) -> Bool {
   plan.is_for(forest, table.price())
     and forest.scale.field_count == table.field_count
     and are_searchable(forest, table.rules)

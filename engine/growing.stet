@@ -17,8 +17,11 @@ import ./sketches { are_sketches, block_size }
 pub type Bytes = Int where it >= 0
 pub type LeafSize = Int where it >= 1
 
-// Cutting stops at leaves of leaf_size rules, or sooner if the trees would take more than
-// memory_budget bytes, or more than their allowance for too little gain.
+// Cutting stops at leaves of leaf_size rules. A leaf is left longer in four cases:
+// - The trees would take more than memory_budget bytes.
+// - They would take more than their allowance, and that memory wouldn't pay, so it's held back.
+// - The cuts of its tree bought next to nothing, so they were dropped.
+// - More cuts would multiply the rules' lists out.
 pub data Options { memory_budget: Bytes = 16 << 20, leaf_size: LeafSize = 64 }
 
 // A budget over 4 GiB is of no more use.
