@@ -1,4 +1,4 @@
-// A cut's parts tile its cell, and each gets just the rules that overlap it.
+// Why each part of a cut gets just the rules that overlap it.
 part of cuts
 
 proof fn reaching_grows(
@@ -14,17 +14,6 @@ proof fn reaching_grows(
   spec before = cut.reaching(rules, cell, ranks[..done], part)
   claim cut.reaching(rules, cell, ranks[..done + 1], part)
     == if cut.gives(rules[ranks[done]], cell, part) { before + [ranks[done]] } else { before }
-}
-
-pub proof fn part_is_well_formed(cut: Cut, cell: [Range], part: Int) {
-  require cut.divides(cell), is_well_formed(cell, cell.size), 0 <= part <= cut.points.size
-  claim is_well_formed(cut.part_cell(cell, part), cell.size)
-}
-
-pub proof fn input_is_in_one_part(cut: Cut, cell: [Range], part: Int, input: [Int]) {
-  require cut.divides(cell), 0 <= part <= cut.points.size
-  claim is_inside(input, cut.part_cell(cell, part))
-    == (is_inside(input, cell) and part == cut.part_holding(input[cut.field]))
 }
 
 pub proof fn box_meets_parts(cut: Cut, cell: [Range], part: Int, box: [Range]) {
