@@ -6,6 +6,7 @@ import sorted/numbers { sort_ints }
 import ./fields { are_spaced, has_value, overlap, overlapping }
 import ./rules { Range, Rank, Rule, RuleTable, accepts, is_inside, is_listing, max_rules, meets }
 import ./hiding { has_edge_in, is_edged, is_edged_in }
+import ./sampling { sample_of }
 
 // A search compares a value with this many points at once. Only a root's cut may have more parts.
 pub const max_parts = 32
@@ -260,9 +261,6 @@ pub inline fn Cut.joined(
   joined
 }
 
-// A cut is chosen from about this many of a cell's rules. More take longer and gain little.
-const sample_size = 512
-
 // Returns the cut that leaves the least crowded parts, or none if the sampled rules all fill the
 // cell, so that no cut could tell them apart.
 pub fn best_cut(table: RuleTable, cell: [Range], ranks: [Rank], parts: PartCount) -> Cut? {
@@ -271,7 +269,7 @@ pub fn best_cut(table: RuleTable, cell: [Range], ranks: [Rank], parts: PartCount
   claim if result is some(cut) { cut.divides(cell) and cut.part_count() <= parts }
   claim if ranks.size > 0 and has_edge_in(table.rules[ranks[0]], cell) { result is not none }
 
-  sample = sample_of(ranks, sample_size)
+  sample = sample_of(ranks)
   var cuts = List<Cut>()
   for field, extent in cell {
     invariant every cut in cuts { cut.divides(cell) and cut.part_count() <= parts }
@@ -283,22 +281,6 @@ pub fn best_cut(table: RuleTable, cell: [Range], ranks: [Rank], parts: PartCount
   }
 
   cuts.swap_remove(try cuts.find_min_by(cut => cut.crowding(table, cell, ranks)))
-}
-
-// Returns the first rule, and one from each stretch after it. The place within a stretch varies, or
-// else the sample would miss whatever repeats in step with it, as a table's columns do.
-pub fn sample_of(ranks: [Rank], most: Int) -> List<Rank> {
-  proved require 1 <= most <= sample_size
-  claim result.size == min(ranks.size, most) and every rank in result { ranks.has(rank) }
-  claim ranks.is_empty() or result[0] == ranks[0]
-
-  if ranks.size <= most { return ranks }
-
-  List.filled_by(most, stretch => {
-    start = stretch * ranks.size / most
-    length = (stretch + 1) * ranks.size / most - start
-    ranks[start + ((stretch * stretch * 40_503) >> 4) % length]
-  })
 }
 
 // Only this many of a list's ranges are looked at for edges. Otherwise each cell would take as long
@@ -386,7 +368,7 @@ pub fn Cut.crowding(self, table: RuleTable, cell: [Range], ranks: [Rank]) -> F64
   proved require @can_weigh(table, cell, ranks)
   claim never panics
 
-  sample = sample_of(ranks, sample_size)
+  sample = sample_of(ranks)
   sizes = @sizes(table, cell, sample)
   prove every size in sizes {
     -(1 << 17) <= size <= 1 << 17 and 0 <= size * size <= 1 << 34

@@ -2,8 +2,9 @@
 // at the digest, whatever the number of fields and however large their values are.
 part proofs/digests
 
-import ./cuts { Cut, edges_inside, sample_of }
+import ./cuts { Cut, edges_inside }
 import ./rules { FieldCount, Range, RuleTable }
+import ./sampling { sample_of_all }
 
 // Each of up to 16 fields has a lane of the digest. A lane's bytes are four windows on the field's
 // bits, from the finest to the coarsest.
@@ -142,8 +143,7 @@ fn without_outliers(table: RuleTable, field: Size, hull: Range, span: Range) -> 
   proved require field < table.field_count and span.low <= span.high
   claim result.low <= result.high
 
-  sample = sample_of(List.filled_by(table.size(), rank => u32(rank)), 512)
-  edges = edges_inside(table, sample, field, hull)
+  edges = edges_inside(table, sample_of_all(table), field, hull)
   if edges.is_empty() { return span }
 
   spared = edges.size / 64

@@ -4,12 +4,13 @@
 part proofs/grouping
 
 import ./burying { Covers, contains }
-import ./cuts { count_below, edges_inside, is_in_part, runs_reached, sample_of }
+import ./cuts { count_below, edges_inside, is_in_part, runs_reached }
 import ./fields { are_spaced, overlapping }
 import ./rules {
   Range, Rank, Rule, RuleCount, RuleTable, accepts, encloses, is_rising, max_fields, max_rules,
   meets, share_an_input,
 }
+import ./sampling { sample_of, sample_of_all }
 
 pub type Groups {
   // The field that each tree's rules are narrow in. The last tree has none.
@@ -108,8 +109,7 @@ type Share = u16
 const whole: Share = 1024
 
 // A new rule is measured against a sample of all the rules, or of just one tree's if it would have
-// too few of those.
-const sample_size = 512
+// fewer than this many of those.
 const least_sample = 16
 
 // A rule is broad in a field if it crosses more than this share. Where rules are piled deep, the
@@ -355,10 +355,10 @@ pub fn Groups.place(edit self, table: RuleTable, rank: Rank) -> Size? {
 
   if @covers.buries(table, rank) { return none }
 
-  sample = sample_of(List.filled_by(table.size(), each => u32(each)), sample_size)
+  sample = sample_of_all(table)
   tree = narrowest(@fields.size, @widest, each => {
     var members = sample.filter(other => @homes[other] == each)
-    if members.size < least_sample { members = sample_of(@members(each), sample_size) }
+    if members.size < least_sample { members = sample_of(@members(each)) }
     edges = edges_inside(table, members, @fields[each], Range.any())
     Ruler.new(edges).measure(table, rank, @fields[each])
   })
