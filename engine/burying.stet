@@ -1,6 +1,7 @@
 // A rule that's wholly inside an earlier one can't win anywhere, so no tree needs it. Within a
 // tree, a rule is only hidden by that tree's own rules, and this lets a broad one bury those of
 // every tree.
+import ./boxes { box_encloses }
 import ./hiding { lists_hide }
 import ./rules { Range, Rank, Rule, RuleTable, encloses }
 
@@ -44,7 +45,7 @@ pub fn Covers.new(table: RuleTable) -> (Covers, List<Rank>) {
     has_room = covers.ranks.size < max_covers
     if edit broadest.first_where(
       each => (has_room or each.is_used)
-        and contains(each.ranges, ranges)
+        and box_encloses(each.ranges, ranges)
         and lists_hide(table, each.rank, rank, everywhere, Int.max_value())
     ) is some(cover) {
       if not replace(edit cover.is_used, true) { covers.ranks.push(cover.rank) }
@@ -91,7 +92,7 @@ pub fn Covers.buries(self, table: RuleTable, rank: Rank) -> Bool {
   everywhere = List.filled(table.field_count, Range.any())
   @ranks.any(cover => {
     cover < rank
-      and contains(table.ranges_of(cover), ranges)
+      and box_encloses(table.ranges_of(cover), ranges)
       and lists_hide(table, cover, rank, everywhere, Int.max_value())
   })
 }
@@ -117,17 +118,6 @@ pub fn Covers.remove(edit self, rank: Rank) -> Bool {
   @ranks.retain(cover => cover != rank)
   for edit cover in @ranks { cover -= u32(cover > rank) }
   was_cover
-}
-
-pub fn contains(outer: [Range], inner: [Range]) -> Bool {
-  require outer.size == inner.size
-  claim result == encloses(outer, inner)
-
-  for field, range in inner {
-    if (range.low < outer[field].low) | (range.high > outer[field].high) { return false }
-  }
-
-  true
 }
 
 // Whether a rule is wholly inside an earlier one of the covers.

@@ -3,9 +3,10 @@
 part proofs/cuts
 
 import sorted/numbers { sort_ints }
+import ./boxes { is_edged }
 import ./fields { are_spaced, has_value, overlap, overlapping }
 import ./rules { Range, Rank, Rule, RuleTable, accepts, is_inside, is_listing, max_rules, meets }
-import ./hiding { has_edge_in, is_edged, is_edged_in }
+import ./hiding { has_edge_in, is_edged_in }
 import ./sampling { sample_of }
 
 // A search compares a value with this many points at once. Only a root's cut may have more parts.

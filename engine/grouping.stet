@@ -3,12 +3,13 @@
 // narrowest in it. The last takes the rules that are broad in all of those, and may be empty.
 part proofs/grouping
 
-import ./burying { Covers, contains }
+import ./boxes { box_encloses, boxes_meet, ranges_overlap }
+import ./burying { Covers }
 import ./cuts { count_below, edges_inside, is_in_part, runs_reached }
 import ./fields { are_spaced, overlapping }
 import ./rules {
   Range, Rank, Rule, RuleCount, RuleTable, accepts, encloses, is_rising, max_fields, max_rules,
-  meets, share_an_input,
+  share_an_input,
 }
 import ./sampling { sample_of, sample_of_all }
 
@@ -413,7 +414,7 @@ pub fn Groups.remove(
 
     other = u32(number)
     if @homes[other] == buried
-        and contains(ranges, table.ranges_of(other))
+        and box_encloses(ranges, table.ranges_of(other))
         and not @covers.buries(table, other) {
       uncovered.push(other)
     }
@@ -441,28 +442,15 @@ pub fn Groups.beneath(self, table: RuleTable, rank: Rank) -> List<Rank> {
   extent = region[field]
   var found = List<Rank>()
   for other in Int(rank) + 1..@homes.size {
-    is_near = (@homes[other] == tree) & meet(table.range(u32(other), field), extent)
+    is_near = (@homes[other] == tree) & ranges_overlap(table.range(u32(other), field), extent)
     if is_near
-        and overlap(table.ranges_of(u32(other)), region)
+        and boxes_meet(table.ranges_of(u32(other)), region)
         and lists_meet(table, u32(other), rank) {
       found.push(u32(other))
     }
   }
 
   found
-}
-
-fn meet(a: Range, b: Range) -> Bool { (a.low <= b.high) & (b.low <= a.high) }
-
-fn overlap(a: [Range], b: [Range]) -> Bool {
-  proved require a.size == b.size
-  claim result == meets(a, b)
-
-  for field, range in a {
-    if not meet(range, b[field]) { return false }
-  }
-
-  true
 }
 
 // The boxes around lists overlap far more often than the lists do.
@@ -494,7 +482,7 @@ fn has_some(table: RuleTable, rank: Rank, field: Size, range: Range) -> Bool {
 
   list = table.list(rank, field)
   if list.is_empty() {
-    meet(table.range(rank, field), range)
+    ranges_overlap(table.range(rank, field), range)
   } else {
     not overlapping(list, range).is_empty()
   }

@@ -3,6 +3,7 @@
 part proofs/hiding
 
 import masks
+import ./boxes { box_hides, is_edged }
 import ./fields { has_all, overlap, overlapping }
 import ./lists { is_in_lists }
 import ./rules { Range, Rank, Rule, RuleTable, accepts, is_inside, is_listing }
@@ -44,7 +45,7 @@ pub simd fn visible(table: RuleTable, cell: [Range], ranks: [Rank]) -> List<Rank
     kept.push(rank)
 
     // If it fills the cell, it hides all that follow.
-    if shape is :solid and hides(ranges, cell, cell) { break }
+    if shape is :solid and box_hides(ranges, cell, cell) { break }
   }
 
   kept
@@ -113,7 +114,7 @@ inline fn is_hidden(
     if at >= hiders.size { break }
     left &= left -% 1
     table.read(hiders[at], edit upper)
-    if hides(upper, box, cell) and lists_hide(table, hiders[at], rank, cell, most_compared) {
+    if box_hides(upper, box, cell) and lists_hide(table, hiders[at], rank, cell, most_compared) {
       return true
     }
   }
@@ -184,23 +185,6 @@ inline fn all_around(columns: [Ends], ranges: [Range], cell: [Range]) -> u32 {
   ~ruled_out
 }
 
-// Whether the part of `lower` that's in the cell is all inside `upper`.
-fn hides(upper: [Range], lower: [Range], cell: [Range]) -> Bool {
-  require upper.size == cell.size, lower.size == cell.size
-  claim every input: [Int] {
-    if result and is_inside(input, cell) and is_inside(input, lower) { is_inside(input, upper) }
-  }
-
-  claim result or any field, range in upper { is_edged(range, cell[field]) }
-
-  for field, extent in cell {
-    if upper[field].low > max(lower[field].low, extent.low) { return false }
-    if upper[field].high < min(lower[field].high, extent.high) { return false }
-  }
-
-  true
-}
-
 // Whether a rule either doesn't match an input, or is kept, or comes after a match that's kept.
 pub spec fn is_answered(rules: [Rule], kept: [Rank], rank: Int, input: [Int]) -> Bool {
   not accepts(rules, rank, input)
@@ -230,9 +214,4 @@ pub spec fn is_edged_in(rule: Rule, field: Int, extent: Range) -> Bool {
   list = rule.lists()[field]
   if list.size == 0 { return is_edged(rule.box()[field], extent) }
   any range in list { overlap(range, extent) and is_edged(range, extent) }
-}
-
-// Whether a range starts or stops within an extent that it overlaps.
-pub spec fn is_edged(range: Range, extent: Range) -> Bool {
-  range.low > extent.low or range.high < extent.high
 }
