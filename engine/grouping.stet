@@ -3,13 +3,12 @@
 // narrowest in it. The last takes the rules that are broad in all of those, and may be empty.
 part proofs/grouping
 
-import ./boxes { box_encloses, boxes_meet, ranges_overlap }
+import ./boxes { box_encloses }
 import ./burying { Covers }
 import ./cuts { count_below, edges_inside, is_in_part, runs_reached }
-import ./fields { are_spaced, overlapping }
+import ./fields { are_spaced }
 import ./rules {
   Range, Rank, Rule, RuleCount, RuleTable, accepts, encloses, is_rising, max_fields, max_rules,
-  share_an_input,
 }
 import ./sampling { sample_of, sample_of_all }
 
@@ -421,71 +420,6 @@ pub fn Groups.remove(
   }
 
   uncovered
-}
-
-// Returns the later rules of a rule's tree that overlap it, which are the ones that it could hide.
-pub fn Groups.beneath(self, table: RuleTable, rank: Rank) -> List<Rank> {
-  proved require @is_for(table) and rank < table.size()
-  claim is_rising(result)
-    and every other in result { rank < other < @homes.size and @homes[other] == @homes[rank] }
-  claim every other in Int(rank) + 1..@homes.size {
-    if @homes[other] == @homes[rank] and share_an_input(table.rules[other], table.rules[rank]) {
-      result.has(u32(other))
-    }
-  }
-
-  tree = @homes[rank]
-  region = table.ranges_of(rank)
-
-  // The tree's own field rules out nearly all of them, so there's seldom a jump to mispredict.
-  field = if tree < @fields.size { @fields[tree] } else { 0 }
-  extent = region[field]
-  var found = List<Rank>()
-  for other in Int(rank) + 1..@homes.size {
-    is_near = (@homes[other] == tree) & ranges_overlap(table.range(u32(other), field), extent)
-    if is_near
-        and boxes_meet(table.ranges_of(u32(other)), region)
-        and lists_meet(table, u32(other), rank) {
-      found.push(u32(other))
-    }
-  }
-
-  found
-}
-
-// The boxes around lists overlap far more often than the lists do.
-fn lists_meet(table: RuleTable, rank: Rank, other: Rank) -> Bool {
-  proved require rank < table.size() and other < table.size()
-  claim result or not share_an_input(table.rules[rank], table.rules[other])
-
-  if not table.has_lists(rank) and not table.has_lists(other) { return true }
-  for field in 0..table.field_count {
-    list = table.list(rank, field)
-    is_met = if list.is_empty() {
-      has_some(table, other, field, table.range(rank, field))
-    } else {
-      list.any(range => has_some(table, other, field, range))
-    }
-
-    if not is_met { return false }
-  }
-
-  true
-}
-
-// Whether a rule accepts any value of a range, in one field.
-fn has_some(table: RuleTable, rank: Rank, field: Size, range: Range) -> Bool {
-  proved require rank < table.size() and field < table.field_count
-  claim every input: [Int] {
-    if accepts(table.rules, rank, input) and range.has(input[field]) { result }
-  }
-
-  list = table.list(rank, field)
-  if list.is_empty() {
-    ranges_overlap(table.range(rank, field), range)
-  } else {
-    not overlapping(list, range).is_empty()
-  }
 }
 
 // Returns a tree's rules in priority order.

@@ -11,6 +11,7 @@ import ./growing {
   Bud, Bytes, OpenBud, Options, buds_at, entries_in, grow, is_growing, leaf_size_in,
 }
 import ./hiding { is_cuttable, stand_in_for, visible }
+import ./overlaps { beneath }
 import ./rules { Range, Rank, Rule, RuleTable, is_listing, is_rising, meets, share_an_input }
 import ./shapes { Node }
 
@@ -62,7 +63,7 @@ pub fn remove(edit forest: Forest, table: RuleTable, groups: Groups, rank: Rank,
     tree: groups.homes[rank],
     region: table.ranges_of(rank),
     leaving: rank,
-    arriving: groups.beneath(table, rank),
+    arriving: beneath(table, groups, rank),
     before: proof_only(groups.homes),
     after: proof_only(groups.homes.with_item_at(rank, buried)),
   }
