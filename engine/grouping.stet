@@ -5,8 +5,8 @@ part proofs/grouping
 
 import ./boxes { box_encloses }
 import ./burying { Covers }
-import ./cuts { count_below, edges_inside, is_in_part, runs_reached }
-import ./fields { are_spaced }
+import ./cuts { edges_inside }
+import ./measuring { Breadth, Column, Ruler, Share, whole }
 import ./rules {
   Range, Rank, Rule, RuleCount, RuleTable, accepts, encloses, is_rising, max_fields, max_rules,
 }
@@ -61,11 +61,9 @@ fn choose_columns(
     any other in given { other.field == column.field }
   }
 
-  var chosen = List<Column>()
-  unparted = List.filled(rule_count, whole)
-  var best = Column { field: 0, held: unparted, crossed: unparted }
+  var chosen = List<Column>(), best = Column.unparted(rule_count)
   broad = broad_count(columns, rule_count, widest)
-  while columns.find_max_by(column => column.offer_over(best, widest).merit(leaf_size))
+  while columns.find_max_by(column => Offer.new(column, best, widest).merit(leaf_size))
       is some(at) {
     invariant best.crossed.size == rule_count
       and every column in chosen + columns { column.crossed.size == rule_count }
@@ -74,14 +72,9 @@ fn choose_columns(
     }
 
     column = columns.remove(at)
-    offer = column.offer_over(best, widest)
+    offer = Offer.new(column, best, widest)
     if not offer.is_worth_a_tree(leaf_size, broad, is_first: chosen.is_empty()) { break }
-    for rule, crossed in column.crossed {
-      if crossed > widest { continue }
-      best.held[rule] = min(best.held[rule], column.held[rule])
-      best.crossed[rule] = min(best.crossed[rule], crossed)
-    }
-
+    best.narrow_to(column, widest)
     chosen.push(column)
   }
 
@@ -100,17 +93,6 @@ fn broad_count(columns: [Column], rule_count: RuleCount, widest: Share) -> RuleC
 
   count
 }
-
-// A share of the edges in one field, which are the places where its rules start and stop. A range's
-// length would say little, since a field has no stated limits, and its rules may crowd into a
-// corner.
-type Share = u16
-
-const whole: Share = 1024
-
-// A new rule is measured against a sample of all the rules, or of just one tree's if it would have
-// fewer than this many of those.
-const least_sample = 16
 
 // A rule is broad in a field if it crosses more than this share. Where rules are piled deep, the
 // broad ones hide most of what's under them, so more of the others gain by joining them.
@@ -139,144 +121,6 @@ inline fn narrowest(field_count: Size, widest: Share, breadth_in: fn(Size) -> Br
   best
 }
 
-// What cuts of one field would do to a rule. It's copied by those at the edges that it crosses, and
-// they can't part it from the rules whose edges it holds, which include its own.
-data Breadth { crossed: Share = whole, held: Share = whole }
-
-// It's best to cross the least, unless that leaves a rule among far more that it can't be parted
-// from, as a field with just a few values would.
-fn Breadth.is_less(self, other: Breadth) -> Bool {
-  if @holds_far_more(other) { return false }
-  @crossed < other.crossed or other.holds_far_more(self)
-}
-
-fn Breadth.holds_far_more(self, other: Breadth) -> Bool { @held > 2 * Int(other.held) + 2 }
-
-// A field's edges, thinned evenly. `places` counts each just once, or else a range would seem
-// narrow when many rules share its ends, as they do a wildcard's.
-type Ruler { edges: List<Int>, places: List<Int> }
-  claim @edges.is_sorted() and @edges.size <= max_marks
-  claim @places.is_sorted() and @places.size <= max_marks
-
-const max_marks = 1024
-
-fn Ruler.new(take edges: List<Int>) -> Ruler {
-  proved require edges.is_sorted() and edges.size <= 32 * max_rules
-
-  all = thinned(edges)
-  edges.dedup()
-  Ruler { edges: all, places: thinned(edges) }
-}
-
-fn thinned(edges: [Int]) -> List<Int> {
-  proved require edges.is_sorted() and edges.size <= 32 * max_rules
-  claim result.is_sorted() and result.size <= max_marks
-
-  if edges.size <= max_marks { return edges }
-  List.filled_by(max_marks, mark => edges[mark * edges.size / max_marks])
-}
-
-inline fn Ruler.measure(self, table: RuleTable, rank: Rank, field: Size) -> Breadth {
-  proved require rank < table.size() and field < table.field_count
-
-  list = table.list(rank, field)
-  if list.is_empty() { @measure_range(table.range(rank, field)) } else { @measure_list(list) }
-}
-
-// A list is copied once for each part that it reaches after its first, however far apart they are.
-fn Ruler.measure_list(self, list: [Range]) -> Breadth {
-  proved require are_spaced(list) and list.size > 0
-
-  if @places.is_empty() { return Breadth {} }
-  var reached = 0, held = 0
-  runs = runs_reached(@places, list)
-  prove is_in_part(list[0], @places, count_below(@places, list[0].low)) and runs.size > 0
-  for done, run in runs {
-    invariant done <= reached <= if done == 0 { 0 } else { runs[done - 1].high + 1 }
-
-    reached += run.high - run.low + 1
-  }
-
-  for done, range in list {
-    // No two ranges hold the same edge.
-    invariant 0 <= held <= @edges.size
-    invariant held == 0 or (done > 0 and @edges[held - 1] <= list[done - 1].high)
-
-    held += count_below(@edges, range.high.saturating_add(1))
-      - count_below(@edges, range.low.saturating_sub(1))
-  }
-
-  Breadth { crossed: share_of(@places, reached - 1), held: share_of(@edges, held) }
-}
-
-fn Ruler.measure_range(self, range: Range) -> Breadth {
-  proved require range.low <= range.high
-
-  if @places.is_empty() or (range.low <= @places[0] and range.high > @places[@places.size - 1]) {
-    return Breadth {}
-  }
-
-  // A range's own edges are the value before its start, and its end.
-  Breadth {
-    crossed: share_between(@places, range.low, range.high),
-    held: share_between(@edges, range.low.saturating_sub(1), range.high.saturating_add(1)),
-  }
-}
-
-// The share of the marks that are at least `start`, and below `end`.
-fn share_between(marks: [Int], start: Int, end: Int) -> Share {
-  proved require marks.is_sorted() and marks.size <= max_marks and start <= end
-
-  share_of(marks, count_below(marks, end) - count_below(marks, start))
-}
-
-fn share_of(marks: [Int], count: Int) -> Share {
-  proved require 0 <= count <= marks.size <= max_marks
-
-  if marks.is_empty() { whole } else { u16(count * whole / marks.size) }
-}
-
-// The breadth of each rule in one field.
-type Column { field: Size, crossed: List<Share>, held: List<Share> }
-  claim @held.size == @crossed.size <= max_rules
-
-fn Column.new(table: RuleTable, pool: [Rank], field: Size) -> Column {
-  proved require field < table.field_count and table.has_ranks(pool) and pool.size <= max_rules
-  claim result.field == field and result.crossed.size == pool.size
-
-  // A sample of the rules could miss all those that limit this field.
-  ruler = Ruler.new(inner_edges(table, pool, field))
-  var column = Column {
-    field,
-    crossed: List.filled(pool.size, whole),
-    held: List.filled(pool.size, whole),
-  }
-
-  for rule, rank in pool {
-    breadth = ruler.measure(table, rank, field)
-    column.crossed[rule] = breadth.crossed
-    column.held[rule] = breadth.held
-  }
-
-  column
-}
-
-fn Column.breadth(self, rule: Size) -> Breadth {
-  proved require rule < @crossed.size
-
-  Breadth { crossed: @crossed[rule], held: @held[rule] }
-}
-
-// Returns the edges of some rules, without the outermost, which are the wildcards'.
-fn inner_edges(table: RuleTable, ranks: [Rank], field: Size) -> List<Int> {
-  proved require field < table.field_count and table.has_ranks(ranks)
-  claim result.is_sorted() and result.size <= 32 * ranks.size
-
-  lows = ranks.map(rank => table.range(rank, field).low)
-  highs = ranks.map(rank => table.range(rank, field).high)
-  edges_inside(table, ranks, field, Range(lows.min() else 0, highs.max() else 0))
-}
-
 // What a tree for one more field would do.
 data Offer {
   // How much further it would part the rules than the best of the chosen fields does.
@@ -288,12 +132,12 @@ data Offer {
   left: RuleCount,
 }
 
-fn Column.offer_over(self, best: Column, widest: Share) -> Offer {
-  proved require best.crossed.size == @crossed.size
+fn Offer.new(column: Column, best: Column, widest: Share) -> Offer {
+  proved require best.crossed.size == column.crossed.size
 
   var gain = 0, spared = 0, taken = 0, left = 0
-  for rule, crossed in @crossed {
-    if crossed <= widest { gain += max(Int(best.held[rule]) - @held[rule], 0) }
+  for rule, crossed in column.crossed {
+    if crossed <= widest { gain += max(Int(best.held[rule]) - column.held[rule], 0) }
     if best.crossed[rule] <= widest {
       spared += max(Int(best.crossed[rule]) - crossed, 0)
     } else if crossed > widest {
@@ -342,6 +186,10 @@ pub fn Groups.insert(edit self, rank: Rank) {
   @homes.insert(rank, buried)
   @covers.insert(rank)
 }
+
+// A new rule is measured against a sample of all the rules, or of just one tree's if it would have
+// fewer than this many of those.
+const least_sample = 16
 
 // Chooses a tree for a rule that's in none, by its breadth among each tree's rules, or returns none
 // if it's buried.
