@@ -65,7 +65,7 @@ fn Compiled.limits_in(self, tree: Size) -> Limits {
 
   limits = @limits()
   if @cuts is not :dropped or @forest.links[tree].is_branch() { return limits }
-  Limits { ..limits, cutting: Options { ..@options, memory_budget: 0 } }
+  Limits { ..limits, uncut_trees: [tree] }
 }
 
 // Finds the first rule in priority order that matches.
@@ -231,7 +231,7 @@ fn Compiled.settle(edit self) -> Bool {
 
   // Reaching the leaf size may have been all that the cuts were good for.
   @cuts = :too_few
-  futile_trees(@forest, @plan, @table, @groups, @options.leaf_size) is none
+  futile_trees(@forest, @plan, @table, @groups, @options.leaf_size).is_empty()
 }
 
 // Cuts that were chosen for other rules get worse as edits pile up, and quickly if the new rules
@@ -296,8 +296,9 @@ fn Compiled.drop_futile_cuts(edit self, options: Options) {
 
   claim @options.memory_budget > 0 or @plan.worst_case == old @plan.worst_case
 
-  uncut = futile_trees(@forest, @plan, @table, @groups, options.leaf_size) else return
-  forest = growing.build(@table, @groups, options, uncut)
+  futile = futile_trees(@forest, @plan, @table, @groups, options.leaf_size)
+  if futile.is_empty() { return }
+  forest = growing.build(@table, @groups, options, futile)
   plan = Plan.new(forest, @table)
   spending = Spending.of(forest.bytes(@table), plan.worst_case, @table, @groups, options.leaf_size)
 

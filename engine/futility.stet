@@ -11,33 +11,31 @@ import ./rules { Range, Rank, RuleTable }
 import ./searching
 import ./spending { would_pay }
 
-// Marks the trees whose cuts reach neither the leaf size nor a much lower worst case, or returns
-// none if no such tree has a cut. If the cuts don't pay as a whole, that's each tree with a long
-// leaf. Otherwise it's those whose longest leaf has over seven eighths of their rules.
+// Returns the trees whose cuts reach neither the leaf size nor a much lower worst case, as long as
+// one of them has a cut. If the cuts don't pay as a whole, that's each tree with a long leaf.
+// Otherwise it's those whose longest leaf has over seven eighths of their rules.
 pub fn futile_trees(
   forest: Forest,
   plan: Plan,
   table: RuleTable,
   groups: Groups,
   leaf_size: LeafSize,
-) -> List<Bool>? {
+) -> List<Size> {
   proved require groups.is_for(table) and forest.tree_count == groups.tree_count()
-  claim result is none or forest.row_count > 0
+  claim result.is_empty() or forest.row_count > 0
 
-  if forest.row_count == 0 or forest.longest_leaf() <= leaf_size { return none }
+  if forest.row_count == 0 or forest.longest_leaf() <= leaf_size { return [] }
 
   pays = would_pay(plan.worst_case, table, groups, leaf_size)
-  longest = longest_leaves(forest)
-  marks = List.filled_by(longest.size, tree => {
-    longest[tree] > leaf_size
-      and (not pays or 8 * Int(longest[tree]) > 7 * groups.members(tree).size)
-  })
-
-  for tree, is_marked in marks {
-    if is_marked and forest.links[tree].is_branch() { return marks }
+  var futile = List<Size>(), has_cut = false
+  for tree, longest in longest_leaves(forest) {
+    if longest <= leaf_size { continue }
+    if pays and 8 * Int(longest) <= 7 * groups.members(tree).size { continue }
+    futile.push(tree)
+    if forest.links[tree].is_branch() { has_cut = true }
   }
 
-  none
+  if has_cut { futile } else { [] }
 }
 
 // Cuts that multiply the entries by more than this make edits many times slower.

@@ -59,12 +59,55 @@ const part_counts: [PartCount; 3] = [max_parts, 8, 2]
 // With no sketches, every rule of a leaf has to be tried, so leaves are cut to this size at most.
 const bare_leaf_size = 8
 
-pub fn leaf_size_in(forest: Forest, options: Options) -> LeafSize {
-  if forest.has_sketches { options.leaf_size } else { min(options.leaf_size, bare_leaf_size) }
+// Says which buds are cut, for one build or one edit.
+pub type Grower {
+  pub readonly budget: Bytes,
+  leaf_size: LeafSize,
+  // These trees stay as one leaf each, however long it is, since their cuts bought next to nothing.
+  uncut_trees: List<Size>,
+  is_edit: Bool = false,
+  // Whether some leaf has been left too long for want of room.
+  has_run_out: Bool = false,
+}
+  claim @budget <= max_bytes
+
+fn Grower.new(forest: Forest, options: Options, uncut_trees: [Size]) -> Grower {
+  claim result.budget == options.usable_bytes()
+
+  most = options.leaf_size
+  leaf_size = if forest.has_sketches { most } else { min(most, bare_leaf_size) }
+  Grower { budget: options.usable_bytes(), leaf_size, uncut_trees }
 }
 
-// The trees that are marked in `uncut` are each left as one leaf.
-pub fn build(table: RuleTable, groups: Groups, options: Options, uncut: [Bool] = []) -> Forest {
+// An edit grows the leaves at some places again. If one of them is too long already, then the
+// budget ran out before.
+pub fn Grower.for_edit(
+  forest: Forest,
+  options: Options,
+  uncut_trees: [Size],
+  places: [Place],
+) -> Grower {
+  proved require every place in places { place < forest.links.size }
+
+  grower = Grower.new(forest, options, uncut_trees)
+  has_run_out = places.any(place => forest.links[place].size() > grower.leaf_size)
+  Grower { ..grower, is_edit: true, has_run_out }
+}
+
+// Whether a bud has to be cut if there's room. A root's place is the number of its tree.
+fn Grower.is_too_long(self, forest: Forest, bud: OpenBud) -> Bool {
+  claim if result { bud.ranks.size > @leaf_size }
+
+  if bud.place < forest.tree_count and @uncut_trees.has(bud.place) { return false }
+  bud.ranks.size > @leaf_size
+}
+
+pub fn build(
+  table: RuleTable,
+  groups: Groups,
+  options: Options,
+  uncut_trees: [Size] = [],
+) -> Forest {
   proved require groups.is_for(table)
 
   // The claims on spending call this function, so they need to know that it returns.
@@ -94,22 +137,19 @@ pub fn build(table: RuleTable, groups: Groups, options: Options, uncut: [Bool] =
   }
 
   proof roots_start_growing(forest, table.rules, groups.homes, buds)
-  grow(edit forest, table, proof_only(groups.homes), buds, options, uncut)
+  grower = Grower.new(forest, options, uncut_trees)
+  grow(edit forest, table, proof_only(groups.homes), buds, grower)
   forest
 }
 
 // Puts each bud in the forest, as a leaf or as a subtree. The longest is always cut first, since
-// it's the one that sets the worst case. `had_run_out` says that an edit has reopened a leaf which
-// was too long already.
+// it's the one that sets the worst case.
 pub fn grow(
   edit forest: Forest,
   table: RuleTable,
   homes: ProofOnly<List<u32>>,
   take buds: List<Bud>,
-  options: Options,
-  uncut: [Bool] = [],
-  is_edit: Bool = false,
-  had_run_out: Bool = false,
+  take grower: Grower,
 ) {
   proved require forest.scale.field_count == table.field_count
   proved require is_growing(forest, table.rules, homes, buds, 0, 0)
@@ -128,7 +168,7 @@ pub fn grow(
 
   // It only goes over the budget if the buds already did.
   spec limit = max(
-    options.usable_bytes(),
+    old grower.budget,
     exact_bytes(
       table,
       old forest.has_sketches,
@@ -138,10 +178,8 @@ pub fn grow(
   )
   claim exact_bytes(table, forest.has_sketches, forest.row_count, forest.entry_count) <= limit
 
-  budget = options.usable_bytes()
-  leaf_size = leaf_size_in(forest, options)
   var entry_count = forest.entry_count + buds.sum(bud => bud.ranks.size)
-  var waiting = Heap.of(buds, is_longer), has_run_out = had_run_out
+  var waiting = Heap.of(buds, is_longer)
   var parents = forest.parents()
   proof order_is_ignored(forest, table.rules, homes, old buds, waiting.items(), 0, 0)
   spec var planned = waiting.items()
@@ -158,9 +196,8 @@ pub fn grow(
     spec planned = waiting.items()
     spec before = forest
     others = entry_count - bud.ranks.size
-    longest = if uncut.get(bud.place) == true { Int.max_value() } else { leaf_size }
-    split = choose_split(forest, table, bud, others, longest, budget, has_run_out, is_edit) else {
-      if bud.ranks.size > longest { has_run_out = true }
+    split = grower.choose_split(forest, table, bud, others) else {
+      if grower.is_too_long(forest, bud) { grower.has_run_out = true }
       forest.put_leaf(table, bud.place, bud.cell, bud.ranks)
       proof leaf_is_put(before, forest, table.rules, homes, planned, bud.place, bud.place + 1)
       continue
@@ -181,7 +218,7 @@ pub fn grow(
       place = first + part
       spec earlier = forest
       proof part_is_due(forest, table.rules, homes, planned, place, end, split, first)
-      if ranks.size <= leaf_size {
+      if ranks.size <= grower.leaf_size {
         forest.put_leaf(table, place, split.cut.part_of(bud.cell, part), ranks)
         proof leaf_is_put(earlier, forest, table.rules, homes, planned, place, end)
       } else {
@@ -204,16 +241,13 @@ pub spec fn entries_in(buds: [Bud]) -> Int { buds.sum(bud => bud.ranks.size) }
 fn is_longer(a: Bud, b: Bud) -> Bool { a.ranks.size > b.ranks.size }
 
 // Returns none if the bud should be a leaf. `others` is how many entries the forest will have
-// besides the bud's. The budget has run out once some leaf has been left too long.
-fn choose_split(
+// besides the bud's.
+fn Grower.choose_split(
+  self,
   forest: Forest,
   table: RuleTable,
   bud: OpenBud,
   others: Size,
-  leaf_size: LeafSize,
-  budget: Bytes,
-  has_run_out: Bool,
-  is_edit: Bool,
 ) -> Split? {
   proved require bud.is_listed(table) and is_cuttable(table.rules, bud.cell, bud.ranks)
   proved require forest.scale.field_count == table.field_count and others < 1 << 32
@@ -226,7 +260,7 @@ fn choose_split(
         forest.has_sketches,
         forest.row_count + split.row_count(),
         others + split.entry_count(),
-      ) <= budget
+      ) <= @budget
   }
 
   is_root = bud.place < forest.tree_count
@@ -234,15 +268,15 @@ fn choose_split(
     has_sketches: forest.has_sketches,
     row_count: forest.row_count,
     entry_count: others,
-    budget,
-    has_run_out,
+    budget: @budget,
+    has_run_out: @has_run_out,
   }
 
-  if bud.ranks.size > leaf_size {
-    return split_that_fits(table, forest.scale, bud, is_root, leaf_size, room)
+  if @is_too_long(forest, bud) {
+    return split_that_fits(table, forest.scale, bud, is_root, @leaf_size, room)
   }
 
-  if not is_edit or is_root { return none }
+  if not @is_edit or is_root { return none }
   split = try cheap_split(table, bud)
   if room.fits(table, split.row_count(), split.entry_count()) { split } else { none }
 }

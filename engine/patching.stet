@@ -7,16 +7,16 @@ import ./forest {
   Forest, are_distinct, bytes_for, exact_bytes, leaves_add_up, link_agrees, max_bytes, size_at,
 }
 import ./grouping { Groups, buried }
-import ./growing {
-  Bud, Bytes, OpenBud, Options, buds_at, entries_in, grow, is_growing, leaf_size_in,
-}
+import ./growing { Bud, Bytes, Grower, OpenBud, Options, buds_at, entries_in, grow, is_growing }
 import ./hiding { is_cuttable, stand_in_for, visible }
 import ./overlaps { beneath }
 import ./rules { Range, Rank, Rule, RuleTable, is_listing, is_rising, meets, share_an_input }
 import ./shapes { Node }
 
-// An edit makes its cuts by these options, and its copies may take the trees up to most_bytes.
-pub data Limits { cutting: Options, most_bytes: Bytes } where most_bytes <= max_bytes
+// An edit makes its cuts by these options, in any tree but the uncut ones, and its copies may take
+// the trees up to most_bytes.
+pub data Limits { cutting: Options, uncut_trees: List<Size> = [], most_bytes: Bytes }
+  where most_bytes <= max_bytes
 
 // The edit's copies of rules don't fit its limits. The forest has to be built again.
 pub data OutOfRoom {}
@@ -97,20 +97,11 @@ fn carry_out(edit forest: Forest, table: RuleTable, patch: Patch, limits: Limits
   if buds.is_empty() { return }
 
   places = buds.map(bud => bud.place)
-  leaf_size = leaf_size_in(forest, limits.cutting)
-  had_run_out = places.any(place => forest.links[place].size() > leaf_size)
+  grower = Grower.for_edit(forest, limits.cutting, limits.uncut_trees, places)
   spec before = forest
   forest.clear_leaves(places)
   proof cleared_is_growing(before, forest, table.rules, patch.after, buds, places)
-  grow(
-    edit forest,
-    table,
-    patch.after,
-    buds,
-    limits.cutting,
-    is_edit: true,
-    had_run_out: had_run_out,
-  )
+  grow(edit forest, table, patch.after, buds, grower)
 }
 
 // Returns a bud for each leaf that the patch alters, with what it should hold.
