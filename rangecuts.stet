@@ -260,7 +260,7 @@ pub fn Classifier.options(self) -> Options { @compiled.options }
 
 // No lookup makes more comparisons than this, until the next edit. Each lane of a vector counts as
 // one, and README.md lists them.
-pub fn Classifier.worst_case(self) -> Int { @compiled.plan.worst_case }
+pub fn Classifier.worst_case(self) -> Int { @compiled.trees.plan.worst_case }
 
 // The bytes that the trees add to a plain list of the rules. It's never more than the budget, nor
 // than twice the allowance unless the memory paid when the trees were last cut afresh.
@@ -282,8 +282,8 @@ pub fn Classifier.memory_used(self) -> Int {
 pub fn Classifier.longest_leaf(self) -> Int {
   claim terminates
 
-  @compiled.forest.longest_leaf()
+  @compiled.trees.forest.longest_leaf()
 }
 
 // How many trees there are. Broad rules are kept in separate ones, and a lookup skips an empty one.
-pub fn Classifier.tree_count(self) -> Size { @compiled.forest.tree_count }
+pub fn Classifier.tree_count(self) -> Size { @compiled.trees.forest.tree_count }

@@ -3,8 +3,7 @@
 part proofs/compiled
 
 import ./answers { are_right, is_choice, is_right, ranks_for }
-import ./digests { Scale }
-import ./forest { Forest, Leaf, exact_bytes, is_renumbered }
+import ./forest { Forest, Leaf, is_renumbered }
 import ./futility { futile_trees, speeds_lookups }
 import ./grouping { Groups, buried }
 import ./growing { Options }
@@ -18,6 +17,7 @@ import ./searching { Search, compared }
 import ./shapes { Node }
 import ./sketches
 import ./spending { Spending, exact_allowance, held_to_allowance, uncut_worst_case, would_pay }
+import ./trees { Trees }
 
 // Whether the cuts reached the leaf size, or were kept though they didn't, or whether some were
 // left out because they bought next to nothing.
@@ -26,10 +26,9 @@ type Cuts = enough | too_few | dropped
 pub type Compiled {
   pub readonly table: RuleTable,
   pub readonly options: Options,
-  pub readonly forest: Forest,
-  pub readonly plan: Plan = Plan.empty(),
+  pub readonly trees: Trees = Trees.empty(),
   pub readonly spending: Spending = :within_allowance,
-  groups: Groups,
+  groups: Groups = Groups.empty(),
   cuts: Cuts = :enough,
   worst_case_when_built: Comparisons = 0,
   entries_when_built: u32 = 0,
@@ -43,28 +42,22 @@ pub fn Compiled.new(take table: RuleTable, options: Options) -> Compiled {
   claim result.is_settled() and result.table.field_count == old table.field_count
   claim result.table.rules == old table.rules and result.is_fresh_from(old table)
 
-  var compiled = Compiled {
-    table,
-    options,
-    forest: Forest.new(0, Scale.empty(), has_sketches: false),
-    groups: Groups.empty(),
-  }
-
+  var compiled = Compiled { table, options }
   compiled.cut_afresh(options)
   compiled
 }
 
-pub fn Compiled.bytes(self) -> Int { @forest.bytes(@table) }
+pub fn Compiled.bytes(self) -> Int { @trees.forest.bytes(@table) }
 
 fn Compiled.limits(self) -> Limits { @spending.limits(@table, @options) }
 
 // The room that dropped cuts have left mustn't go on more of the same. So edits then cut only the
 // trees that kept theirs.
 fn Compiled.limits_in(self, tree: Size) -> Limits {
-  proved require tree < @forest.tree_count
+  proved require tree < @trees.forest.tree_count
 
   limits = @limits()
-  if @cuts is not :dropped or @forest.links[tree].is_branch() { return limits }
+  if @cuts is not :dropped or @trees.forest.links[tree].is_branch() { return limits }
   Limits { ..limits, uncut_trees: [tree] }
 }
 
@@ -74,13 +67,13 @@ pub inline fn Compiled.search(self, input: [Int], is_counted: Bool) -> Search {
   proved require @is_settled()
   spec first = @table.rules.find_where(rule => rule.holds(input))
   claim if result.rank is some(rank) { first == some(Int(rank)) } else { first is none }
-  claim if succeeds { compared(input.size) <= @plan.worst_case }
+  claim if succeeds { compared(input.size) <= @trees.plan.worst_case }
   claim if is_counted { result.comparisons == compared(input.size) }
 
-  proof answers.right_is_searchable(@forest, @table.rules, @groups.homes)
+  proof answers.right_is_searchable(@trees.forest, @table.rules, @groups.homes)
   proof rules.held_is_taken(@table, input)
   proof if first is some(rank) { first_match_is_in_leaf(self, rank, input) }
-  searching.search(@plan, @forest, @table, input, is_counted)
+  searching.search(@trees.plan, @trees.forest, @table, input, is_counted)
 }
 
 pub fn Compiled.insert(edit self, rule: Rule) {
@@ -102,11 +95,11 @@ fn Compiled.insert_at(edit self, rank: Rank, rule: Rule) {
 
   @table.insert(rank, rule)
   @groups.insert(rank)
-  @forest.renumber(rank, 1)
+  @trees.forest.renumber(rank, 1)
   proof grouping.insert_loses_none(old @groups, @groups, old @table.rules, rule, rank)
   proof right_outlasts_shift(
-    old @forest,
-    @forest,
+    old @trees.forest,
+    @trees.forest,
     old @table.rules,
     old @groups.homes,
     @table.rules,
@@ -114,7 +107,7 @@ fn Compiled.insert_at(edit self, rank: Rank, rule: Rule) {
     rank,
     1,
   )
-  if not (@place([rank]) and @settle()) { @cut_afresh(with_headroom(@options)) }
+  if not (@place([rank]) and @settle()) { @cut_for_edit() }
 }
 
 // Puts each rule in its tree, unless it's buried. Returns false if there's no room.
@@ -131,7 +124,9 @@ fn Compiled.place(edit self, ranks: [Rank]) -> Bool {
     placed = @groups.place(@table, rank)
     proof grouping.placed_is_not_lost(before, @groups, @table.rules, ranks, done)
     tree = placed else continue
-    patching.add(edit @forest, @table, @groups, rank, @limits_in(tree)) catch _ { return false }
+    patching.add(edit @trees.forest, @table, @groups, rank, @limits_in(tree)) catch _ {
+      return false
+    }
   }
 
   true
@@ -146,7 +141,7 @@ pub fn Compiled.remove(edit self, rank: Rank) {
   claim @is_thrifty_since(old @spending)
   claim @table.rules == (old @table.rules).without(rank)
 
-  if not @take_out(rank) { @cut_afresh(with_headroom(@options)) }
+  if not @take_out(rank) { @cut_for_edit() }
 }
 
 // Removes a rule. Returns false if the trees then have to be cut afresh.
@@ -158,7 +153,7 @@ fn Compiled.take_out(edit self, rank: Rank) -> Bool {
   spec homes = @groups.homes.with_item_at(rank, buried)
   var is_patched = true
   if @groups.home_of(rank) is some(tree) {
-    patching.remove(edit @forest, @table, @groups, rank, @limits_in(tree)) catch _ {
+    patching.remove(edit @trees.forest, @table, @groups, rank, @limits_in(tree)) catch _ {
       is_patched = false
     }
   } else {
@@ -167,12 +162,21 @@ fn Compiled.take_out(edit self, rank: Rank) -> Bool {
 
   ranges = @table.ranges_of(rank)
   rules = @table.rules
-  spec before = @forest
+  spec before = @trees.forest
   @table.remove(rank)
-  @forest.renumber(rank + 1, -1)
+  @trees.forest.renumber(rank + 1, -1)
   uncovered = @groups.remove(@table, rank, ranges, rules)
   proof if is_patched {
-    right_outlasts_shift(before, @forest, rules, homes, @table.rules, @groups.homes, rank + 1, -1)
+    right_outlasts_shift(
+      before,
+      @trees.forest,
+      rules,
+      homes,
+      @table.rules,
+      @groups.homes,
+      rank + 1,
+      -1,
+    )
   }
 
   is_patched and uncovered.size <= max_uncovered and @place(uncovered) and @settle()
@@ -195,14 +199,14 @@ pub fn Compiled.replace(edit self, rank: Rank, rule: Rule) {
   }
 
   // Cutting afresh with the rule out leaves it burying nothing, so that its next change is quick.
-  if not is_patched { @cut_afresh(with_headroom(@options)) }
+  if not is_patched { @cut_for_edit() }
   @insert_at(rank, rule)
   if had_paid or @spending is not :paid { return }
 
   // The caller never has the classifier with the rule out, so the memory has to pay with it in.
   groups = Groups.new(@table, @options.leaf_size)
-  if not would_pay(@plan.worst_case, @table, groups, @options.leaf_size) {
-    @cut_instead_of(@plan.worst_case)
+  if not would_pay(@trees.plan.worst_case, @table, groups, @options.leaf_size) {
+    @cut_instead_of(@trees.plan.worst_case)
   }
 }
 
@@ -212,7 +216,7 @@ fn Compiled.cut_instead_of(edit self, unpaid: Comparisons) {
   claim @is_settled() and (@spending is not :paid or @pays())
   claim @table.rules == old @table.rules and @table.field_count == old @table.field_count
 
-  @cut_afresh(with_headroom(@options))
+  @cut_for_edit()
   if @spending is not :paid and not would_pay(unpaid, @table, @groups, @options.leaf_size) {
     @unpaid_worst_case = unpaid
   }
@@ -225,13 +229,13 @@ fn Compiled.settle(edit self) -> Bool {
 
   if @bytes() > @limits().most_bytes { return false }
   @edits_since_built += 1
-  @plan = Plan.new(@forest, @table)
+  @trees.plan = Plan.new(@trees.forest, @table)
   if @is_worn() { return false }
-  if @cuts is not :enough or @forest.longest_leaf() <= @options.leaf_size { return true }
+  if @cuts is not :enough or @trees.forest.longest_leaf() <= @options.leaf_size { return true }
 
   // Reaching the leaf size may have been all that the cuts were good for.
   @cuts = :too_few
-  futile_trees(@forest, @plan, @table, @groups, @options.leaf_size).is_empty()
+  futile_trees(@trees, @table, @groups, @options.leaf_size).is_empty()
 }
 
 // Cuts that were chosen for other rules get worse as edits pile up, and quickly if the new rules
@@ -241,8 +245,8 @@ fn Compiled.settle(edit self) -> Bool {
 // double first.
 fn Compiled.is_worn(self) -> Bool {
   halves = if @cuts is :dropped { 4 } else { 3 }
-  2 * i128(@plan.worst_case) > halves * i128(@worst_case_when_built)
-    or @forest.entry_count > 2 * max(Int(@entries_when_built), @table.size())
+  2 * i128(@trees.plan.worst_case) > halves * i128(@worst_case_when_built)
+    or @trees.forest.entry_count > 2 * max(Int(@entries_when_built), @table.size())
     or 2 * @edits_since_built > @table.size()
 }
 
@@ -254,6 +258,14 @@ pub fn Compiled.rebuild(edit self, options: Options) {
   @cut_afresh(options)
 }
 
+// Cuts afresh in the course of an edit, which leaves room for the copies that later ones make.
+fn Compiled.cut_for_edit(edit self) {
+  claim @is_settled() and @is_thrifty()
+  claim @table.rules == old @table.rules and @table.field_count == old @table.field_count
+
+  @cut_afresh(with_headroom(@options))
+}
+
 fn Compiled.cut_afresh(edit self, options: Options) {
   proved require options.memory_budget <= @options.memory_budget
   proved require options.leaf_size == @options.leaf_size
@@ -261,26 +273,24 @@ fn Compiled.cut_afresh(edit self, options: Options) {
   claim @table.rules == old @table.rules and @table.field_count == old @table.field_count
 
   // This frees the old trees before the new ones grow.
-  @forest = Forest.new(0, Scale.empty(), has_sketches: false)
+  @trees = Trees.empty()
   @table.trim()
   @groups = Groups.new(@table, options.leaf_size)
-  @forest = growing.build(@table, @groups, options)
-  @plan = Plan.new(@forest, @table)
+  @trees = Trees.build(@table, @groups, options)
 
   // Only the finished trees show whether their memory pays, since the last cuts may gain the most.
-  @spending = Spending.of(@bytes(), @plan.worst_case, @table, @groups, options.leaf_size)
+  @spending = Spending.of(@bytes(), @trees.plan.worst_case, @table, @groups, options.leaf_size)
   if @spending is :held_back {
-    @forest = Forest.new(0, Scale.empty(), has_sketches: false)
-    @forest = growing.build(@table, @groups, held_to_allowance(options, @table))
-    @plan = Plan.new(@forest, @table)
+    @trees = Trees.empty()
+    @trees = Trees.build(@table, @groups, held_to_allowance(options, @table))
   }
 
   @edits_since_built = 0
   @unpaid_worst_case = none
-  @cuts = if @forest.longest_leaf() <= options.leaf_size { :enough } else { :too_few }
+  @cuts = if @trees.forest.longest_leaf() <= options.leaf_size { :enough } else { :too_few }
   @drop_futile_cuts(if @spending is :paid { options } else { held_to_allowance(options, @table) })
-  @worst_case_when_built = @plan.worst_case
-  @entries_when_built = u32(@forest.entry_count)
+  @worst_case_when_built = @trees.plan.worst_case
+  @entries_when_built = u32(@trees.forest.entry_count)
 }
 
 // Builds the trees again without the cuts that buy next to nothing, if there are any.
@@ -294,20 +304,20 @@ fn Compiled.drop_futile_cuts(edit self, options: Options) {
     @is_thrifty()
   }
 
-  claim @options.memory_budget > 0 or @plan.worst_case == old @plan.worst_case
+  claim @options.memory_budget > 0 or @trees.plan.worst_case == old @trees.plan.worst_case
 
-  futile = futile_trees(@forest, @plan, @table, @groups, options.leaf_size)
+  futile = futile_trees(@trees, @table, @groups, options.leaf_size)
   if futile.is_empty() { return }
-  forest = growing.build(@table, @groups, options, futile)
-  plan = Plan.new(forest, @table)
-  spending = Spending.of(forest.bytes(@table), plan.worst_case, @table, @groups, options.leaf_size)
+  uncut = Trees.build(@table, @groups, options, futile)
+  bytes = uncut.forest.bytes(@table)
+  spending = Spending.of(bytes, uncut.plan.worst_case, @table, @groups, options.leaf_size)
 
   // Lookups are tried on both forests.
-  proof answers.right_is_searchable(@forest, @table.rules, @groups.homes)
-  proof answers.right_is_searchable(forest, @table.rules, @groups.homes)
-  if spending is :held_back or speeds_lookups(@forest, @plan, forest, plan, @table) { return }
+  proof answers.right_is_searchable(@trees.forest, @table.rules, @groups.homes)
+  proof answers.right_is_searchable(uncut.forest, @table.rules, @groups.homes)
+  if spending is :held_back or speeds_lookups(@trees, uncut, @table) { return }
 
-  (@forest, @plan, @cuts) = (forest, plan, :dropped)
+  (@trees, @cuts) = (uncut, :dropped)
   if @spending is :paid { @spending = spending }
 }
 
@@ -315,11 +325,9 @@ fn Compiled.drop_futile_cuts(edit self, options: Options) {
 // within the budget, and within twice the allowance unless their memory paid.
 pub spec fn Compiled.is_settled(self) -> Bool {
   @is_patched([])
-    and @plan.is_for(@forest, @table.price())
+    and @trees.are_for(@table, @groups)
+    and @trees.fit(@table, @options.memory_budget)
     and @edits_since_built <= max_rules
-    and @plan.routes.size <= @forest.tree_count
-    and exact_bytes(@table, @forest.has_sketches, @forest.row_count, @forest.entry_count)
-      <= @options.memory_budget
     and (@spending is :paid or @bytes() <= 2 * exact_allowance(@table))
 }
 
@@ -329,7 +337,7 @@ pub spec fn Compiled.is_fresh_from(self, table: RuleTable) -> Bool {
   uncut = uncut_worst_case(table.trimmed(), @options.leaf_size)
   @is_thrifty()
     and uncut_worst_case(@table, @options.leaf_size) == uncut
-    and (@options.memory_budget > 0 or @plan.worst_case == uncut)
+    and (@options.memory_budget > 0 or @trees.plan.worst_case == uncut)
 }
 
 spec fn Compiled.is_thrifty(self) -> Bool {
@@ -343,16 +351,16 @@ pub spec fn Compiled.is_thrifty_since(self, before: Spending) -> Bool {
 }
 
 spec fn Compiled.pays(self) -> Bool {
-  4 * @plan.worst_case <= 3 * uncut_worst_case(@table, @options.leaf_size)
+  4 * @trees.plan.worst_case <= 3 * uncut_worst_case(@table, @options.leaf_size)
 }
 
 pub spec fn Compiled.held_bytes(self) -> Int {
-  @table.held_bytes() + @forest.held_bytes() + @groups.held_bytes() + @plan.held_bytes()
+  @table.held_bytes() + @trees.forest.held_bytes() + @groups.held_bytes() + @trees.plan.held_bytes()
 }
 
 // Whether the trees are right, apart from some rules that are waiting to be placed.
 spec fn Compiled.is_patched(self, waiting: [Rank]) -> Bool {
-  is_forest_of(@forest, @table, @groups)
+  is_forest_of(@trees.forest, @table, @groups)
     and @groups.loses_none(@table.rules, waiting)
-    and are_right(@forest, @table.rules, @groups.homes)
+    and are_right(@trees.forest, @table.rules, @groups.homes)
 }

@@ -2,37 +2,35 @@
 // rule. One cut can't be judged alone, since the next may be the one that parts the rules, so this
 // goes by the finished trees.
 import random { Rng }
-import ./answers { are_searchable }
-import ./forest { Forest }
 import ./grouping { Groups }
 import ./growing { LeafSize }
-import ./planning { Plan, longest_leaves }
+import ./planning { longest_leaves }
 import ./rules { Range, Rank, RuleTable }
 import ./searching
 import ./spending { would_pay }
+import ./trees { Trees }
 
 // Returns the trees whose cuts reach neither the leaf size nor a much lower worst case, as long as
 // one of them has a cut. If the cuts don't pay as a whole, that's each tree with a long leaf.
 // Otherwise it's those whose longest leaf has over seven eighths of their rules.
 pub fn futile_trees(
-  forest: Forest,
-  plan: Plan,
+  trees: Trees,
   table: RuleTable,
   groups: Groups,
   leaf_size: LeafSize,
 ) -> List<Size> {
-  proved require groups.is_for(table) and forest.tree_count == groups.tree_count()
-  claim result.is_empty() or forest.row_count > 0
+  proved require groups.is_for(table) and trees.forest.tree_count == groups.tree_count()
+  claim result.is_empty() or trees.forest.row_count > 0
 
-  if forest.row_count == 0 or forest.longest_leaf() <= leaf_size { return [] }
+  if trees.forest.row_count == 0 or trees.forest.longest_leaf() <= leaf_size { return [] }
 
-  pays = would_pay(plan.worst_case, table, groups, leaf_size)
+  pays = would_pay(trees.plan.worst_case, table, groups, leaf_size)
   var futile = List<Size>(), has_cut = false
-  for tree, longest in longest_leaves(forest) {
+  for tree, longest in longest_leaves(trees.forest) {
     if longest <= leaf_size { continue }
     if pays and 8 * Int(longest) <= 7 * groups.members(tree).size { continue }
     futile.push(tree)
-    if forest.links[tree].is_branch() { has_cut = true }
+    if trees.forest.links[tree].is_branch() { has_cut = true }
   }
 
   if has_cut { futile } else { [] }
@@ -43,26 +41,20 @@ const many_copies_factor = 8
 
 // Whether a forest's extra cuts still speed up the usual lookup, as they do for nested boxes. They
 // have to take an eighth off its comparisons, or half if they make many copies.
-pub fn speeds_lookups(
-  cut: Forest,
-  cut_plan: Plan,
-  uncut: Forest,
-  uncut_plan: Plan,
-  table: RuleTable,
-) -> Bool {
-  proved require is_ready_for_lookups(cut, cut_plan, table)
-    and is_ready_for_lookups(uncut, uncut_plan, table)
+pub fn speeds_lookups(cut: Trees, uncut: Trees, table: RuleTable) -> Bool {
+  proved require cut.are_ready_for_lookups(table) and uncut.are_ready_for_lookups(table)
 
-  eighths = if cut.entry_count > many_copies_factor * uncut.entry_count { 4 } else { 7 }
-  8 * usual_cost(cut, cut_plan, table) < eighths * usual_cost(uncut, uncut_plan, table)
+  has_many_copies = cut.forest.entry_count > many_copies_factor * uncut.forest.entry_count
+  eighths = if has_many_copies { 4 } else { 7 }
+  8 * usual_cost(cut, table) < eighths * usual_cost(uncut, table)
 }
 
 const tried_inputs = 128
 
 // The comparisons that it takes to look up an input in each of a sample of the rules. The inputs
 // are the same for any forest of these rules.
-simd fn usual_cost(forest: Forest, plan: Plan, table: RuleTable) -> i128 {
-  proved require is_ready_for_lookups(forest, plan, table)
+simd fn usual_cost(trees: Trees, table: RuleTable) -> i128 {
+  proved require trees.are_ready_for_lookups(table)
   claim 0 <= result <= tried_inputs << 63
 
   if table.size() == 0 { return 0 }
@@ -71,7 +63,7 @@ simd fn usual_cost(forest: Forest, plan: Plan, table: RuleTable) -> i128 {
     invariant 0 <= cost <= number << 63
 
     input = input_in(edit rng, table, u32(number * table.size() / tried_inputs))
-    cost += searching.search(plan, forest, table, input, is_counted: true).comparisons
+    cost += searching.search(trees.plan, trees.forest, table, input, is_counted: true).comparisons
   }
 
   cost
@@ -100,10 +92,4 @@ fn some_range(edit rng: Rng, table: RuleTable, rank: Rank, field: Size) -> Range
 
   list = table.list(rank, field)
   if list.is_empty() { table.range(rank, field) } else { list[rng.below(list.size)] }
-}
-
-spec fn is_ready_for_lookups(forest: Forest, plan: Plan, table: RuleTable) -> Bool {
-  plan.is_for(forest, table.price())
-    and forest.scale.field_count == table.field_count
-    and are_searchable(forest, table.rules)
 }

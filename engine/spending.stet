@@ -5,6 +5,7 @@ import ./growing { Bytes, LeafSize, Options }
 import ./patching { Limits, with_headroom }
 import ./planning { Comparisons, Plan }
 import ./rules { RuleTable, exact_plain_bytes }
+import ./trees { Trees }
 
 // What the trees may take without having to pay: a mebibyte, or as much as a plain list of rules.
 fn allowance(table: RuleTable) -> Bytes { max(1 << 20, table.plain_bytes()) }
@@ -38,8 +39,8 @@ pub fn would_pay(
 ) -> Bool {
   proved require groups.is_for(table)
 
-  forest = growing.build(table, groups, Options { memory_budget: 0, leaf_size })
-  4 * i128(worst_case) <= 3 * i128(Plan.new(forest, table).worst_case)
+  uncut = Trees.build(table, groups, Options { memory_budget: 0, leaf_size })
+  4 * i128(worst_case) <= 3 * i128(uncut.plan.worst_case)
 }
 
 // Trees that were held back are cut as if the allowance were their budget. That leaves the rest of

@@ -80,7 +80,7 @@ proof fn right_outlasts_shift(
 
 proof fn first_match_is_in_leaf(compiled: Compiled, rank: Int, input: [Int]) {
   spec rules = compiled.table.rules
-  spec forest = compiled.forest
+  spec forest = compiled.trees.forest
   spec tree = compiled.groups.homes[rank]
 
   require compiled.is_settled(), input.size == compiled.table.field_count
