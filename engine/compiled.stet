@@ -3,8 +3,9 @@
 part proofs/compiled
 
 import ./answers { are_right, is_choice, is_right, ranks_for }
+import ./building { Cuts, Fresh }
 import ./forest { Forest, Leaf, is_renumbered }
-import ./futility { futile_trees, speeds_lookups }
+import ./futility { futile_trees }
 import ./grouping { Groups, buried }
 import ./growing { Options }
 import ./hiding { is_answered }
@@ -16,12 +17,8 @@ import ./planning { Comparisons, Plan }
 import ./searching { Search, compared }
 import ./shapes { Node }
 import ./sketches
-import ./spending { Spending, exact_allowance, held_to_allowance, uncut_worst_case, would_pay }
+import ./spending { Spending, build_baseline, exact_allowance, pays, uncut_worst_case }
 import ./trees { Trees }
-
-// Whether the cuts reached the leaf size, or were kept though they didn't, or whether some were
-// left out because they bought next to nothing.
-type Cuts = enough | too_few | dropped
 
 pub type Compiled {
   pub readonly table: RuleTable,
@@ -205,7 +202,7 @@ pub fn Compiled.replace(edit self, rank: Rank, rule: Rule) {
 
   // The caller never has the classifier with the rule out, so the memory has to pay with it in.
   groups = Groups.new(@table, @options.leaf_size)
-  if not would_pay(@trees.plan.worst_case, @table, groups, @options.leaf_size) {
+  if not pays(@trees.plan.worst_case, build_baseline(@table, groups, @options.leaf_size)) {
     @cut_instead_of(@trees.plan.worst_case)
   }
 }
@@ -217,7 +214,8 @@ fn Compiled.cut_instead_of(edit self, unpaid: Comparisons) {
   claim @table.rules == old @table.rules and @table.field_count == old @table.field_count
 
   @cut_for_edit()
-  if @spending is not :paid and not would_pay(unpaid, @table, @groups, @options.leaf_size) {
+  if @spending is :paid { return }
+  if not pays(unpaid, build_baseline(@table, @groups, @options.leaf_size)) {
     @unpaid_worst_case = unpaid
   }
 }
@@ -235,7 +233,9 @@ fn Compiled.settle(edit self) -> Bool {
 
   // Reaching the leaf size may have been all that the cuts were good for.
   @cuts = :too_few
-  futile_trees(@trees, @table, @groups, @options.leaf_size).is_empty()
+  if not @trees.forest.has_cuts() { return true }
+  baseline = build_baseline(@table, @groups, @options.leaf_size)
+  futile_trees(@trees, @groups, @options.leaf_size, baseline).is_empty()
 }
 
 // Cuts that were chosen for other rules get worse as edits pile up, and quickly if the new rules
@@ -273,52 +273,14 @@ fn Compiled.cut_afresh(edit self, options: Options) {
   claim @table.rules == old @table.rules and @table.field_count == old @table.field_count
 
   // This frees the old trees before the new ones grow.
-  @trees = Trees.empty()
+  (@groups, @trees) = (Groups.empty(), Trees.empty())
   @table.trim()
-  @groups = Groups.new(@table, options.leaf_size)
-  @trees = Trees.build(@table, @groups, options)
-
-  // Only the finished trees show whether their memory pays, since the last cuts may gain the most.
-  @spending = Spending.of(@bytes(), @trees.plan.worst_case, @table, @groups, options.leaf_size)
-  if @spending is :held_back {
-    @trees = Trees.empty()
-    @trees = Trees.build(@table, @groups, held_to_allowance(options, @table))
-  }
-
+  Fresh { groups, trees, spending, cuts } = take building.cut_afresh(@table, options)
+  (@groups, @trees, @spending, @cuts) = (groups, trees, spending, cuts)
   @edits_since_built = 0
   @unpaid_worst_case = none
-  @cuts = if @trees.forest.longest_leaf() <= options.leaf_size { :enough } else { :too_few }
-  @drop_futile_cuts(if @spending is :paid { options } else { held_to_allowance(options, @table) })
   @worst_case_when_built = @trees.plan.worst_case
   @entries_when_built = u32(@trees.forest.entry_count)
-}
-
-// Builds the trees again without the cuts that buy next to nothing, if there are any.
-fn Compiled.drop_futile_cuts(edit self, options: Options) {
-  proved require @is_settled()
-  proved require options.memory_budget <= @options.memory_budget
-    and options.leaf_size == @options.leaf_size
-  proved require @spending is :paid or options.memory_budget <= exact_allowance(@table)
-  claim @is_settled()
-  claim if (old self).is_thrifty() and identical(@groups, Groups.new(@table, @options.leaf_size)) {
-    @is_thrifty()
-  }
-
-  claim @options.memory_budget > 0 or @trees.plan.worst_case == old @trees.plan.worst_case
-
-  futile = futile_trees(@trees, @table, @groups, options.leaf_size)
-  if futile.is_empty() { return }
-  uncut = Trees.build(@table, @groups, options, futile)
-  bytes = uncut.forest.bytes(@table)
-  spending = Spending.of(bytes, uncut.plan.worst_case, @table, @groups, options.leaf_size)
-
-  // Lookups are tried on both forests.
-  proof answers.right_is_searchable(@trees.forest, @table.rules, @groups.homes)
-  proof answers.right_is_searchable(uncut.forest, @table.rules, @groups.homes)
-  if spending is :held_back or speeds_lookups(@trees, uncut, @table) { return }
-
-  (@trees, @cuts) = (uncut, :dropped)
-  if @spending is :paid { @spending = spending }
 }
 
 // Holds between edits: the leaves have the right rules, the plan is for these trees, and they're

@@ -637,6 +637,8 @@ pub fn Forest.trim(edit self) {
   @entries.shrink_to_fit()
 }
 
+pub fn Forest.has_cuts(self) -> Bool { @row_count > 0 }
+
 pub fn Forest.longest_leaf(self) -> Int {
   var longest = 0
   for link in @links {

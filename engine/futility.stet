@@ -4,10 +4,10 @@
 import random { Rng }
 import ./grouping { Groups }
 import ./growing { LeafSize }
-import ./planning { longest_leaves }
-import ./rules { Range, Rank, RuleTable }
+import ./planning { Comparisons, longest_leaves }
+import ./rules { Range, Rank, RuleTable, max_rules }
 import ./searching
-import ./spending { would_pay }
+import ./spending { pays }
 import ./trees { Trees }
 
 // Returns the trees whose cuts reach neither the leaf size nor a much lower worst case, as long as
@@ -15,20 +15,20 @@ import ./trees { Trees }
 // Otherwise it's those whose longest leaf has over seven eighths of their rules.
 pub fn futile_trees(
   trees: Trees,
-  table: RuleTable,
   groups: Groups,
   leaf_size: LeafSize,
+  baseline: Comparisons,
 ) -> List<Size> {
-  proved require groups.is_for(table) and trees.forest.tree_count == groups.tree_count()
-  claim result.is_empty() or trees.forest.row_count > 0
+  proved require groups.homes.size <= max_rules and trees.forest.tree_count == groups.tree_count()
+  claim result.is_empty() or trees.forest.has_cuts()
 
-  if trees.forest.row_count == 0 or trees.forest.longest_leaf() <= leaf_size { return [] }
+  if not trees.forest.has_cuts() { return [] }
 
-  pays = would_pay(trees.plan.worst_case, table, groups, leaf_size)
+  do_cuts_pay = pays(trees.plan.worst_case, baseline)
   var futile = List<Size>(), has_cut = false
   for tree, longest in longest_leaves(trees.forest) {
     if longest <= leaf_size { continue }
-    if pays and 8 * Int(longest) <= 7 * groups.members(tree).size { continue }
+    if do_cuts_pay and 8 * Int(longest) <= 7 * groups.members(tree).size { continue }
     futile.push(tree)
     if trees.forest.links[tree].is_branch() { has_cut = true }
   }

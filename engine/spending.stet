@@ -8,7 +8,7 @@ import ./rules { RuleTable, exact_plain_bytes }
 import ./trees { Trees }
 
 // What the trees may take without having to pay: a mebibyte, or as much as a plain list of rules.
-fn allowance(table: RuleTable) -> Bytes { max(1 << 20, table.plain_bytes()) }
+pub fn allowance(table: RuleTable) -> Bytes { max(1 << 20, table.plain_bytes()) }
 
 pub fn held_to_allowance(options: Options, table: RuleTable) -> Options {
   Options { ..options, memory_budget: min(options.memory_budget, allowance(table)) }
@@ -22,25 +22,25 @@ pub fn Spending.of(
   bytes: Int,
   worst_case: Comparisons,
   table: RuleTable,
-  groups: Groups,
-  leaf_size: LeafSize,
+  baseline: Comparisons,
 ) -> Spending {
-  proved require groups.is_for(table)
-
   if bytes <= allowance(table) { return :within_allowance }
-  if would_pay(worst_case, table, groups, leaf_size) { :paid } else { :held_back }
+  if pays(worst_case, baseline) { :paid } else { :held_back }
 }
 
-pub fn would_pay(
-  worst_case: Comparisons,
-  table: RuleTable,
-  groups: Groups,
-  leaf_size: LeafSize,
-) -> Bool {
-  proved require groups.is_for(table)
+pub fn pays(worst_case: Comparisons, baseline: Comparisons) -> Bool {
+  4 * i128(worst_case) <= 3 * i128(baseline)
+}
 
-  uncut = Trees.build(table, groups, Options { memory_budget: 0, leaf_size })
-  4 * i128(worst_case) <= 3 * i128(uncut.plan.worst_case)
+// Returns the worst case on a budget of 0, which trees are judged against. This is slow, since it
+// builds a whole forest to find out.
+pub fn build_baseline(table: RuleTable, groups: Groups, leaf_size: LeafSize) -> Comparisons {
+  proved require groups.is_for(table)
+  claim if identical(groups, Groups.new(table, leaf_size)) {
+    result == uncut_worst_case(table, leaf_size)
+  }
+
+  Trees.build(table, groups, Options { memory_budget: 0, leaf_size }).plan.worst_case
 }
 
 // Trees that were held back are cut as if the allowance were their budget. That leaves the rest of

@@ -4,7 +4,7 @@ import ./rules { Range, Rule }
 fn verdict(rule_count: Size, bytes: Int, worst_case: Comparisons) -> Spending {
   rules = List.filled_by(rule_count, id => Rule { id, ranges: [Range.only((1 << 62) + id)] })
   table = RuleTable.new(1, rules)
-  Spending.of(bytes, worst_case, table, Groups.new(table, 64), 64)
+  Spending.of(bytes, worst_case, table, build_baseline(table, Groups.new(table, 64), 64))
 }
 
 test "exactly three quarters pays" {
