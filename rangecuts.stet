@@ -171,7 +171,7 @@ pub fn Classifier.insert(edit self, rule: Rule) fails Problem {
   }
 
   claim @options() == (old self).options() and @field_count() == (old self).field_count()
-  claim @compiled.is_thrifty_since(old @compiled.spending)
+  claim @compiled.is_thrifty_since(old @compiled.upkeep.spending)
 
   check_fields(rule, @field_count())
   if @compiled.table.rank_of(rule.id) is not none { fail :duplicate_id(rule.id) }
@@ -191,7 +191,7 @@ pub fn Classifier.remove(edit self, id: Int) -> Rule? {
   }
 
   claim @options() == (old self).options() and @field_count() == (old self).field_count()
-  claim @compiled.is_thrifty_since(old @compiled.spending)
+  claim @compiled.is_thrifty_since(old @compiled.upkeep.spending)
 
   rank = try @compiled.table.rank_of(id)
   rule = @compiled.table.rule(rank)
@@ -216,7 +216,7 @@ pub fn Classifier.change_field(edit self, id: Int, field: Int, values: Field) ->
   }
 
   claim @options() == (old self).options() and @field_count() == (old self).field_count()
-  claim @compiled.is_thrifty_since(old @compiled.spending)
+  claim @compiled.is_thrifty_since(old @compiled.upkeep.spending)
 
   rank = try @compiled.table.rank_of(id)
   if field < 0 or field >= @field_count() { fail NoSuchField { id, field } }
@@ -267,7 +267,7 @@ pub fn Classifier.worst_case(self) -> Int { @compiled.trees.plan.worst_case }
 pub fn Classifier.memory_used(self) -> Int {
   claim terminates
   claim 0 <= result <= @options().memory_budget
-  claim @compiled.spending is :paid or result <= 2 * exact_allowance(@compiled.table)
+  claim @compiled.upkeep.spending is :paid or result <= 2 * exact_allowance(@compiled.table)
 
   // It leaves nothing out: all the lists together are within this, a plain list of the rules, and
   // a little for the classifier and for each tree.

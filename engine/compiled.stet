@@ -1,11 +1,10 @@
-// Keeps the rules, their trees and the stated worst case in step, and decides when an edit calls
-// for new trees.
+// Keeps the rules, their trees and the stated worst case in step through edits. An edit patches the
+// trees, unless upkeep.stet says that they have to be cut afresh.
 part proofs/compiled
 
 import ./answers { are_right, is_choice, is_right, ranks_for }
-import ./building { Cuts, Fresh }
+import ./building
 import ./forest { Forest, Leaf, is_renumbered }
-import ./futility { futile_trees }
 import ./grouping { Groups, buried }
 import ./growing { Options }
 import ./hiding { is_answered }
@@ -19,20 +18,14 @@ import ./shapes { Node }
 import ./sketches
 import ./spending { Spending, build_baseline, exact_allowance, pays, uncut_worst_case }
 import ./trees { Trees }
+import ./upkeep { Upkeep, max_uncovered }
 
 pub type Compiled {
   pub readonly table: RuleTable,
   pub readonly options: Options,
   pub readonly trees: Trees = Trees.empty(),
-  pub readonly spending: Spending = :within_allowance,
+  pub readonly upkeep: Upkeep = Upkeep.empty(),
   groups: Groups = Groups.empty(),
-  cuts: Cuts = :enough,
-  worst_case_when_built: Comparisons = 0,
-  entries_when_built: u32 = 0,
-  edits_since_built: Size = 0,
-  // The worst case of trees that a change threw away, since they paid only while its rule was out.
-  // It's kept for as long as such trees still wouldn't pay.
-  unpaid_worst_case: Comparisons? = none,
 }
 
 pub fn Compiled.new(take table: RuleTable, options: Options) -> Compiled {
@@ -45,18 +38,6 @@ pub fn Compiled.new(take table: RuleTable, options: Options) -> Compiled {
 }
 
 pub fn Compiled.bytes(self) -> Int { @trees.forest.bytes(@table) }
-
-fn Compiled.limits(self) -> Limits { @spending.limits(@table, @options) }
-
-// The room that dropped cuts have left mustn't go on more of the same. So edits then cut only the
-// trees that kept theirs.
-fn Compiled.limits_in(self, tree: Size) -> Limits {
-  proved require tree < @trees.forest.tree_count
-
-  limits = @limits()
-  if @cuts is not :dropped or @trees.forest.links[tree].is_branch() { return limits }
-  Limits { ..limits, uncut_trees: [tree] }
-}
 
 // Finds the first rule in priority order that matches.
 pub inline fn Compiled.search(self, input: [Int], is_counted: Bool) -> Search {
@@ -77,7 +58,7 @@ pub fn Compiled.insert(edit self, rule: Rule) {
   proved require @is_settled()
   proved require rule.is_tidy(@table.field_count) and @table.size() < max_rules
   claim @is_settled() and @table.field_count == old @table.field_count
-  claim @is_thrifty_since(old @spending)
+  claim @is_thrifty_since(old @upkeep.spending)
   claim is_with(@table.rules, old @table.rules, rule, (old @table).place_for(rule.priority))
 
   @insert_at(u32(@table.place_for(rule.priority)), rule)
@@ -87,7 +68,7 @@ fn Compiled.insert_at(edit self, rank: Rank, rule: Rule) {
   proved require @is_settled() and is_place_for(@table.rules, rank, rule.priority)
   proved require rule.is_tidy(@table.field_count) and @table.size() < max_rules
   claim @is_settled() and @table.field_count == old @table.field_count
-  claim @is_thrifty_since(old @spending)
+  claim @is_thrifty_since(old @upkeep.spending)
   claim @table.rules == (old @table.rules)[..rank] + [rule] + (old @table.rules)[rank..]
 
   @table.insert(rank, rule)
@@ -129,13 +110,10 @@ fn Compiled.place(edit self, ranks: [Rank]) -> Bool {
   true
 }
 
-// If a removal uncovers more rules than this, it's quicker to cut afresh than to place each.
-const max_uncovered = 64
-
 pub fn Compiled.remove(edit self, rank: Rank) {
   proved require @is_settled() and rank < @table.size()
   claim @is_settled() and @table.field_count == old @table.field_count
-  claim @is_thrifty_since(old @spending)
+  claim @is_thrifty_since(old @upkeep.spending)
   claim @table.rules == (old @table.rules).without(rank)
 
   if not @take_out(rank) { @cut_for_edit() }
@@ -184,12 +162,12 @@ pub fn Compiled.replace(edit self, rank: Rank, rule: Rule) {
   proved require @is_settled() and rank < @table.size()
   proved require rule.is_tidy(@table.field_count) and rule.priority == @table.rules[rank].priority
   claim @is_settled() and @table.field_count == old @table.field_count
-  claim @is_thrifty_since(old @spending)
+  claim @is_thrifty_since(old @upkeep.spending)
   claim @table.rules == (old @table.rules).with_item_at(rank, rule)
 
-  had_paid = @spending is :paid
+  had_paid = @upkeep.spending is :paid
   is_patched = @take_out(rank)
-  if not is_patched and @unpaid_worst_case is some(unpaid) {
+  if not is_patched and @upkeep.unpaid_worst_case is some(unpaid) {
     @table.insert(rank, rule)
     @cut_instead_of(unpaid)
     return
@@ -198,7 +176,7 @@ pub fn Compiled.replace(edit self, rank: Rank, rule: Rule) {
   // Cutting afresh with the rule out leaves it burying nothing, so that its next change is quick.
   if not is_patched { @cut_for_edit() }
   @insert_at(rank, rule)
-  if had_paid or @spending is not :paid { return }
+  if had_paid or @upkeep.spending is not :paid { return }
 
   // The caller never has the classifier with the rule out, so the memory has to pay with it in.
   groups = Groups.new(@table, @options.leaf_size)
@@ -210,44 +188,29 @@ pub fn Compiled.replace(edit self, rank: Rank, rule: Rule) {
 // Cuts afresh with a changed rule in. It then buries others again, so its next change will call for
 // new trees too, and those that didn't pay mustn't be cut each time just to be thrown away.
 fn Compiled.cut_instead_of(edit self, unpaid: Comparisons) {
-  claim @is_settled() and (@spending is not :paid or @pays())
+  claim @is_settled() and (@upkeep.spending is not :paid or @pays())
   claim @table.rules == old @table.rules and @table.field_count == old @table.field_count
 
   @cut_for_edit()
-  if @spending is :paid { return }
+  if @upkeep.spending is :paid { return }
   if not pays(unpaid, build_baseline(@table, @groups, @options.leaf_size)) {
-    @unpaid_worst_case = unpaid
+    @upkeep.unpaid_worst_case = unpaid
   }
+}
+
+fn Compiled.limits_in(self, tree: Size) -> Limits {
+  proved require tree < @trees.forest.tree_count
+
+  @upkeep.limits_in(tree, @trees.forest, @table, @options)
 }
 
 // Ends an edit whose trees are right. Returns false if they still have to be cut afresh.
 fn Compiled.settle(edit self) -> Bool {
-  proved require @is_patched([]) and @edits_since_built <= max_rules
+  proved require @is_patched([])
   claim not result or @is_settled()
 
-  if @bytes() > @limits().most_bytes { return false }
-  @edits_since_built += 1
   @trees.plan = Plan.new(@trees.forest, @table)
-  if @is_worn() { return false }
-  if @cuts is not :enough or @trees.forest.longest_leaf() <= @options.leaf_size { return true }
-
-  // Reaching the leaf size may have been all that the cuts were good for.
-  @cuts = :too_few
-  if not @trees.forest.has_cuts() { return true }
-  baseline = build_baseline(@table, @groups, @options.leaf_size)
-  futile_trees(@trees, @groups, @options.leaf_size, baseline).is_empty()
-}
-
-// Cuts that were chosen for other rules get worse as edits pile up, and quickly if the new rules
-// come in order, or are narrow only in fields that have no tree. So they're chosen again once the
-// worst case has grown by half, the leaves hold twice as much, or half the rules may have changed.
-// Where cuts bought next to nothing, trying again is slow and seldom helps, so the worst case may
-// double first.
-fn Compiled.is_worn(self) -> Bool {
-  halves = if @cuts is :dropped { 4 } else { 3 }
-  2 * i128(@trees.plan.worst_case) > halves * i128(@worst_case_when_built)
-    or @trees.forest.entry_count > 2 * max(Int(@entries_when_built), @table.size())
-    or 2 * @edits_since_built > @table.size()
+  @upkeep.accepts_edit(@trees, @table, @groups, @options)
 }
 
 pub fn Compiled.rebuild(edit self, options: Options) {
@@ -275,12 +238,9 @@ fn Compiled.cut_afresh(edit self, options: Options) {
   // This frees the old trees before the new ones grow.
   (@groups, @trees) = (Groups.empty(), Trees.empty())
   @table.trim()
-  Fresh { groups, trees, spending, cuts } = take building.cut_afresh(@table, options)
-  (@groups, @trees, @spending, @cuts) = (groups, trees, spending, cuts)
-  @edits_since_built = 0
-  @unpaid_worst_case = none
-  @worst_case_when_built = @trees.plan.worst_case
-  @entries_when_built = u32(@trees.forest.entry_count)
+  fresh = building.cut_afresh(@table, options)
+  @upkeep = Upkeep.new(fresh)
+  (@groups, @trees) = (take fresh.groups, take fresh.trees)
 }
 
 // Holds between edits: the leaves have the right rules, the plan is for these trees, and they're
@@ -289,8 +249,7 @@ pub spec fn Compiled.is_settled(self) -> Bool {
   @is_patched([])
     and @trees.are_for(@table, @groups)
     and @trees.fit(@table, @options.memory_budget)
-    and @edits_since_built <= max_rules
-    and (@spending is :paid or @bytes() <= 2 * exact_allowance(@table))
+    and (@upkeep.spending is :paid or @bytes() <= 2 * exact_allowance(@table))
 }
 
 // Holds once a table's trees have been cut afresh: their memory is within the allowance, or pays.
@@ -303,13 +262,13 @@ pub spec fn Compiled.is_fresh_from(self, table: RuleTable) -> Bool {
 }
 
 spec fn Compiled.is_thrifty(self) -> Bool {
-  (@spending is :paid) == (@bytes() > exact_allowance(@table))
-    and (@spending is not :paid or @pays())
+  (@upkeep.spending is :paid) == (@bytes() > exact_allowance(@table))
+    and (@upkeep.spending is not :paid or @pays())
 }
 
 // Holds after an edit: memory that hadn't paid before only counts as paid if it pays now.
 pub spec fn Compiled.is_thrifty_since(self, before: Spending) -> Bool {
-  before is :paid or @spending is not :paid or @pays()
+  before is :paid or @upkeep.spending is not :paid or @pays()
 }
 
 spec fn Compiled.pays(self) -> Bool {
