@@ -16,7 +16,7 @@ import ./planning { Comparisons, Plan }
 import ./searching { Search, compared }
 import ./shapes { Node }
 import ./sketches
-import ./spending { Spending, build_baseline, exact_allowance, pays, uncut_worst_case }
+import ./spending { Spending, exact_allowance, uncut_worst_case }
 import ./trees { Trees }
 import ./upkeep { Upkeep, max_uncovered }
 
@@ -165,37 +165,35 @@ pub fn Compiled.replace(edit self, rank: Rank, rule: Rule) {
   claim @is_thrifty_since(old @upkeep.spending)
   claim @table.rules == (old @table.rules).with_item_at(rank, rule)
 
-  had_paid = @upkeep.spending is :paid
-  is_patched = @take_out(rank)
-  if not is_patched and @upkeep.unpaid_worst_case is some(unpaid) {
-    @table.insert(rank, rule)
-    @cut_instead_of(unpaid)
-    return
-  }
-
-  // Cutting afresh with the rule out leaves it burying nothing, so that its next change is quick.
-  if not is_patched { @cut_for_edit() }
-  @insert_at(rank, rule)
-  if had_paid or @upkeep.spending is not :paid { return }
-
-  // The caller never has the classifier with the rule out, so the memory has to pay with it in.
-  groups = Groups.new(@table, @options.leaf_size)
-  if not pays(@trees.plan.worst_case, build_baseline(@table, groups, @options.leaf_size)) {
-    @cut_instead_of(@trees.plan.worst_case)
-  }
+  unpaid = @exchange(rank, rule) else return
+  @cut_for_edit()
+  @upkeep.remember_unpaid(unpaid, @table, @groups, @options.leaf_size)
 }
 
-// Cuts afresh with a changed rule in. It then buries others again, so its next change will call for
-// new trees too, and those that didn't pay mustn't be cut each time just to be thrown away.
-fn Compiled.cut_instead_of(edit self, unpaid: Comparisons) {
-  claim @is_settled() and (@upkeep.spending is not :paid or @pays())
-  claim @table.rules == old @table.rules and @table.field_count == old @table.field_count
+// Makes a change as a removal and an insert. If that calls for trees which pay only with the rule
+// out, it returns their worst case, and others have to be cut afresh with the rule in.
+fn Compiled.exchange(edit self, rank: Rank, rule: Rule) -> Comparisons? {
+  proved require @is_settled() and rank < @table.size()
+  proved require rule.is_tidy(@table.field_count) and rule.priority == @table.rules[rank].priority
+  claim if result is none { @is_settled() and @is_thrifty_since(old @upkeep.spending) }
+  claim @table.rules == (old @table.rules).with_item_at(rank, rule)
+  claim @table.field_count == old @table.field_count
 
-  @cut_for_edit()
-  if @upkeep.spending is :paid { return }
-  if not pays(unpaid, build_baseline(@table, @groups, @options.leaf_size)) {
-    @upkeep.unpaid_worst_case = unpaid
+  before = @upkeep.spending
+  if not @take_out(rank) {
+    if @upkeep.unpaid_worst_case is some(unpaid) {
+      @table.insert(rank, rule)
+      return unpaid
+    }
+
+    // Cutting afresh with the rule out leaves it burying nothing, so that its next change is quick.
+    @cut_for_edit()
   }
+
+  @insert_at(rank, rule)
+  worst_case = @trees.plan.worst_case
+  if @upkeep.accepts_change(before, worst_case, @table, @options.leaf_size) { return none }
+  worst_case
 }
 
 fn Compiled.limits_in(self, tree: Size) -> Limits {

@@ -2,6 +2,7 @@
 // - its copies of rules don't fit `limits_in`
 // - it's a removal that uncovers more than `max_uncovered` rules
 // - `accepts_edit` finds the patched trees too large, worn out, or cut for next to nothing
+// - it's a change, and `accepts_change` finds that their memory paid only while its rule was out
 import ./building { Cuts, Fresh }
 import ./forest { Forest }
 import ./futility { futile_trees }
@@ -10,7 +11,7 @@ import ./growing { LeafSize, Options }
 import ./patching { Limits, is_forest_of }
 import ./planning { Comparisons }
 import ./rules { RuleCount, RuleTable }
-import ./spending { Spending, build_baseline, exact_allowance }
+import ./spending { Spending, build_baseline, exact_allowance, pays, uncut_worst_case }
 import ./trees { Trees }
 
 // What was found when the trees were last cut afresh, and what has happened since.
@@ -22,7 +23,7 @@ pub type Upkeep {
   edits_since_cut: RuleCount = 0,
   // The worst case of trees that a change threw away, since they paid only while its rule was out.
   // It's kept for as long as such trees still wouldn't pay.
-  pub unpaid_worst_case: Comparisons? = none,
+  pub readonly unpaid_worst_case: Comparisons? = none,
 }
 
 pub fn Upkeep.empty() -> Upkeep { Upkeep {} }
@@ -103,4 +104,37 @@ fn has_futile_cuts(trees: Trees, table: RuleTable, groups: Groups, leaf_size: Le
   if not trees.forest.has_cuts() { return false }
   baseline = build_baseline(table, groups, leaf_size)
   not futile_trees(trees, groups, leaf_size, baseline).is_empty()
+}
+
+// The caller never has the classifier with a changed rule out. So if memory has come to pay since
+// before the change, it has to pay with the rule in.
+pub fn Upkeep.accepts_change(
+  self,
+  before: Spending,
+  worst_case: Comparisons,
+  table: RuleTable,
+  leaf_size: LeafSize,
+) -> Bool {
+  claim if result and before is not :paid and @spending is :paid {
+    4 * worst_case <= 3 * uncut_worst_case(table, leaf_size)
+  }
+
+  if before is :paid or @spending is not :paid { return true }
+  pays(worst_case, build_baseline(table, Groups.new(table, leaf_size), leaf_size))
+}
+
+// Once the trees have been cut with a changed rule in, it buries others again. So its next change
+// will call for new trees too, and those that didn't pay mustn't be cut just to be thrown away.
+pub fn Upkeep.remember_unpaid(
+  edit self,
+  worst_case: Comparisons,
+  table: RuleTable,
+  groups: Groups,
+  leaf_size: LeafSize,
+) {
+  proved require groups.is_for(table)
+  claim @spending == old @spending
+
+  if @spending is :paid or pays(worst_case, build_baseline(table, groups, leaf_size)) { return }
+  @unpaid_worst_case = worst_case
 }
