@@ -170,8 +170,8 @@ about a second, every time. A top rule that hides nearly all of a policy's 20,00
 first edit, and then 20 ms for each change, against 7 ms for a removal and an insert.
 
 To measure: `stet build bench/main.stet -o tmp/bench && tmp/bench 10000 1000000 16777216`.
-bench/ticket.stet is the load that it was tuned on, and has the 2,000 that each limit 3 of 12 fields.
-The thresholds are `tiers` in bench/workloads.stet. For the policy, build bench/lists.stet and give it
+bench/tuning.stet is the load that it was tuned on, and has the 2,000 that each limit 3 of 12 fields.
+The thresholds are `thresholds` in bench/workloads.stet. For the policy, build bench/lists.stet and give it
 2000. test/edit-times.sh times the edits that are likeliest to stall, and test/working-memory.sh
 measures builds.
 

@@ -2,7 +2,7 @@
 // fails if one takes too many times as long, or leaves a wrong answer.
 import rangecuts { Classifier, Field, Options, Range, Rule }
 import unix { Process }
-import ./workloads { addresses, exclusions, policy, sparse_tiers }
+import ./workloads { addresses, all_but_rules, policy, sparse_thresholds }
 
 data BrokenPromise { series: Text, promise: Text }
 
@@ -61,12 +61,12 @@ fn time_top_rules() {
 }
 
 fn time_futile_cuts() {
-  time_exclusions_changed()
-  time_exclusions_inserted()
+  time_all_but_changed()
+  time_all_but_inserted()
 
-  thresholds = sparse_tiers(2000, 200)
-  check_answers("thresholds", Classifier.new(200, thresholds, no_budget), [all_at(999, id: 1)])
-  time_pairs("thresholds on 200 fields", thresholds, Options {}, [
+  rules = sparse_thresholds(2000, 200)
+  check_answers("thresholds", Classifier.new(200, rules, no_budget), [all_at(999, id: 1)])
+  time_pairs("thresholds on 200 fields", rules, Options {}, [
     all_at(999, id: 2),
     all_at(500, id: 3),
     all_at(100, id: 396),
@@ -123,41 +123,41 @@ fn top_rule(take ports: Field) -> Rule {
   Rule { id: -1, priority: 1_000_000, fields: [:range(Range.any()), :range(Range.any()), ports] }
 }
 
-fn time_exclusions_changed() {
-  series = "changes to exclusions in every field"
+fn time_all_but_changed() {
+  series = "changes to all-but rules"
   var times = List<Int>()
   for options in [Options {}, no_budget] {
-    var classifier = Classifier.new(4, exclusions(2000, 4), options)
-    check_answers(series, classifier, exclusion_answers(at_22: 1, at_138: 2))
+    var classifier = Classifier.new(4, all_but_rules(2000, 4), options)
+    check_answers(series, classifier, all_but_answers(at_22: 1, at_138: 2))
     start = cpu_ms()
     for id in 1..=2000 by 20 {
       _ = classifier.change_field(id, 0, :all_but([Range.only(22), Range.only(id % 1000)]))
     }
 
     times.push(cpu_ms() - start)
-    check_answers(series, classifier, exclusion_answers(at_22: 2, at_138: 1))
+    check_answers(series, classifier, all_but_answers(at_22: 2, at_138: 1))
   }
 
   check_times(series, times, most_times: 5)
 }
 
 // This limit leaves time to cut the trees afresh as they grow.
-fn time_exclusions_inserted() {
-  series = "inserts of exclusions in every field"
-  rules = exclusions(2000, 4)
+fn time_all_but_inserted() {
+  series = "inserts of all-but rules"
+  rules = all_but_rules(2000, 4)
   var times = List<Int>()
   for options in [Options {}, no_budget] {
     var classifier = Classifier.new(4, [], options)
     start = cpu_ms()
     for rule in rules { classifier.insert(rule) }
     times.push(cpu_ms() - start)
-    check_answers(series, classifier, exclusion_answers(at_22: 1, at_138: 2))
+    check_answers(series, classifier, all_but_answers(at_22: 1, at_138: 2))
   }
 
   check_times(series, times, most_times: 15)
 }
 
-fn exclusion_answers(at_22: Int, at_138: Int) -> List<Answer> {
+fn all_but_answers(at_22: Int, at_138: Int) -> List<Answer> {
   [Answer { input: [22, 0, 0, 0], id: at_22 }, Answer { input: [138, 0, 0, 0], id: at_138 }]
 }
 

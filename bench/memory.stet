@@ -3,10 +3,10 @@
 import random
 import rangecuts { Classifier, Options, Range, Rule }
 import unix { Process }
-import ./workloads { flags, sparse_tiers }
+import ./workloads { flags, sparse_thresholds }
 
 // Cuts part the first kind well, and the second hardly at all. The third makes very deep trees.
-type Shape = flags | tiers | chains
+type Shape = flags | thresholds | chains
 
 data BrokenPromise { promise: Text }
 
@@ -14,7 +14,7 @@ data Usage {}
 
 Usage is Shown {
   fn text(self) -> Text {
-    "usage: memory flags|tiers|chains RULES FIELDS LEAF_SIZE MEBIBYTES"
+    "usage: memory flags|thresholds|chains RULES FIELDS LEAF_SIZE MEBIBYTES"
   }
 }
 
@@ -27,7 +27,7 @@ fn main() {
 
   rules = match shape {
     :flags => flags(count, fields)
-    :tiers => sparse_tiers(count, fields)
+    :thresholds => sparse_thresholds(count, fields)
     :chains => chains(count, fields)
   }
 

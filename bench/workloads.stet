@@ -6,7 +6,7 @@ pub table Workload | field_count: Int {
   firewall         | 5  // Two addresses, two ports and a protocol, with wildcards in any of them.
   stripes          | 2  // Each rule is narrow one way and spans the other, so every pair of kinds crosses.
   boxes            | 4  // Boxes of every size, which overlap at random.
-  nested           | 3  // Boxes around one center, the smallest first.
+  nested_boxes     | 3  // Boxes around one center, the smallest first.
   tariff           | 4  // Rows that don't overlap: a zone, a weight band, a size band and a service.
   eligibility      | 12  // Each rule limits three fields to a short range, and accepts anything in the rest.
 }
@@ -26,7 +26,7 @@ fn Workload.ranges(self, edit rng: Rng, id: Int) -> List<Range> {
       if rng.chance(0.5) { [stripe, Range(0, side)] } else { [Range(0, side), stripe] }
     }
     :boxes => List.filled_by(4, _ => stretch(edit rng, side >> rng.below(12)))
-    :nested => List.filled_by(3, _ => Range(-10 * id - rng.below(10), 10 * id + rng.below(10)))
+    :nested_boxes => nested_box(id, _ => rng.below(10))
     :tariff => [
       Range.only(id / 400),
       band(id / 20 % 20, 75),
@@ -105,7 +105,7 @@ pub fn inputs_near(edit rng: Rng, rules: [Rule], count: Size) -> List<Int> {
 }
 
 // Thresholds on every field, where a rule that asks for more wins. The ids count from 1.
-pub fn tiers(count: Size, field_count: Size) -> List<Rule> {
+pub fn thresholds(count: Size, field_count: Size) -> List<Rule> {
   List.filled_by(count, at => {
     id = at + 1
     starts = List.filled_by(field_count, field => scrambled(13 * id + field + 1) % 1000)
@@ -119,13 +119,17 @@ fn scrambled(number: Int) -> Int {
   power
 }
 
-// Boxes around the origin in three fields, each inside the next. The ids count from 1.
-pub fn shells(count: Size) -> List<Rule> {
+// The workload's nested boxes, with fixed margins in place of random ones. The ids count from 1.
+pub fn nested_boxes(count: Size) -> List<Rule> {
   List.filled_by(count, at => {
     id = at + 1
-    reaches = List.filled_by(3, field => 10 * id + field + 1)
-    Rule { id, priority: -id, ranges: reaches.map(reach => Range(-reach, reach)) }
+    Rule { id, priority: -id, ranges: nested_box(id, field => field + 1) }
   })
+}
+
+// A box around the origin in three fields. A margin is under 10, so each box is inside the next.
+fn nested_box(id: Int, margin_in: fn(Int) -> Int) -> List<Range> {
+  List.filled_by(3, field => Range(-10 * id - margin_in(field), 10 * id + margin_in(field)))
 }
 
 // Each rule lists eight blocks of sources, eight of destinations and four ports. The ids count
@@ -172,7 +176,7 @@ pub fn addresses(count: Size) -> List<Rule> {
 }
 
 // Each rule accepts all but two values in each of its fields. The ids count from 1.
-pub fn exclusions(count: Size, field_count: Size) -> List<Rule> {
+pub fn all_but_rules(count: Size, field_count: Size) -> List<Rule> {
   List.filled_by(count, at => {
     id = at + 1
     fields = List.filled_by(field_count, field => {
@@ -186,7 +190,7 @@ pub fn exclusions(count: Size, field_count: Size) -> List<Rule> {
 }
 
 // Each rule has thresholds on three of the fields, and accepts anything in the rest.
-pub fn sparse_tiers(count: Size, field_count: Size) -> List<Rule> {
+pub fn sparse_thresholds(count: Size, field_count: Size) -> List<Rule> {
   sparse(count, field_count, limits: 3, range_for: pick => Range(pick % 1000, Int.max_value()))
 }
 

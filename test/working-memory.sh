@@ -4,7 +4,7 @@ set -e
 stet build bench/memory.stet -o tmp/working-memory
 {
   echo flags 2000 1000 8 16
-  for shape in flags tiers chains; do
+  for shape in flags thresholds chains; do
     for fields in 20 200 1000; do
       echo $shape 500 $fields 2 2
     done

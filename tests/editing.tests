@@ -139,7 +139,7 @@ test "a long run of edits keeps the promises, and removing every rule frees all 
 
 test "a removal that uncovers more than the budget can hold loses nothing" {
   var rng = random.new(3)
-  rules = Workload.nested.rules(edit rng, 300)
+  rules = Workload.nested_boxes.rules(edit rng, 300)
   inputs = inputs_near(edit rng, rules, 300).chunks(3).map(input => input.list())
   cover = Rule { id: -1, priority: -250, ranges: [Range.any(), Range.any(), Range.any()] }
   var classifier = Classifier.new(3, rules + [cover], Options { memory_budget: 5000 })

@@ -1,7 +1,7 @@
 import bytes
 import random
 import rangecuts { Classifier, Field, Options, Range, Rule }
-import ../bench/workloads { Workload, policy, shells }
+import ../bench/workloads { Workload, nested_boxes, policy }
 import ./model { World, allowance, pays, plain_list }
 
 // The measure leaves out a list's spare room, but rounds each list up as the allocator does. Seven
@@ -26,7 +26,7 @@ fn far_out(rule: Rule) -> Rule {
 
 test "the memory that's stated is what's measured, also after many edits" {
   (workload, memory_budget) =
-    each((Workload.nested, 200_000), (Workload.boxes, 5000), (Workload.boxes, 100_000))
+    each((Workload.nested_boxes, 200_000), (Workload.boxes, 5000), (Workload.boxes, 100_000))
   var rng = random.new(7)
   var rules = workload.rules(edit rng, 640).map(far_out)
   spares = rules.split_off(600)
@@ -90,7 +90,8 @@ test "lists take no more than their plain list, also after edits" {
 // allowance.
 test "the allowance goes by the plain list, with its lists" {
   long = Rule { id: -1, fields: [evens(100_000)] + List.filled(2, Field.range(Range.only(-1))) }
-  var classifier = Classifier.new(3, shells(25_000) + [long], Options { memory_budget: 4 << 20 })
+  var classifier =
+    Classifier.new(3, nested_boxes(25_000) + [long], Options { memory_budget: 4 << 20 })
   expect allowance(classifier) == 25_001 * (24 + 16 * 3) + 16 * 99_999 + 32 and not pays(classifier)
   expect allowance(classifier) - 1000 < classifier.memory_used() <= allowance(classifier)
   _ = classifier.remove(-1)

@@ -1,7 +1,7 @@
 // Rules that are broad in every field can use up any budget. Memory over the allowance has to pay.
 import random { Rng }
 import rangecuts { Classifier, Options, Range, Rule }
-import ../bench/workloads { addresses, exclusions, shells, tiers }
+import ../bench/workloads { addresses, all_but_rules, nested_boxes, thresholds }
 import ./model { allowance, expect_promises, pays }
 
 const mebibyte = 1_048_576
@@ -11,8 +11,8 @@ fn winners(classifier: Classifier, values: [Int]) -> List<Int?> {
   values.map(value => classifier.lookup(List.filled(classifier.field_count(), value)))
 }
 
-test "the tiers are the owner's" {
-  first = tiers(1, 4)[0]
+test "the thresholds are the owner's" {
+  first = thresholds(1, 4)[0]
   expect first.ranges == [189, 865, 652, 443].map(low => Range(low, Int.max_value()))
   expect first.id == 1 and first.priority == 2149
 }
@@ -20,7 +20,7 @@ test "the tiers are the owner's" {
 test "thresholds on many fields keep within the allowance, whether new or rebuilt" {
   is_rebuilt = each(false, true)
   options = if is_rebuilt { Options { memory_budget: 0 } } else { Options {} }
-  var classifier = Classifier.new(12, tiers(2000, 12), options)
+  var classifier = Classifier.new(12, thresholds(2000, 12), options)
   if is_rebuilt {
     expect classifier.worst_case() == 120_628
     classifier.rebuild(Options {})
@@ -31,29 +31,29 @@ test "thresholds on many fields keep within the allowance, whether new or rebuil
 }
 
 test "a budget below the allowance still binds" {
-  classifier = Classifier.new(12, tiers(2000, 12), Options { memory_budget: 500_000 })
+  classifier = Classifier.new(12, thresholds(2000, 12), Options { memory_budget: 500_000 })
   expect classifier.memory_used() <= 500_000
   expect winners(classifier, [999, 800, 700, 0]) == [1710, 173, 484, none]
 }
 
 test "memory is held back even where it would reach the leaf size" {
-  classifier = Classifier.new(12, tiers(600, 12))
+  classifier = Classifier.new(12, thresholds(600, 12))
   expect classifier.memory_used() <= mebibyte and classifier.longest_leaf() > 64
 }
 
 test "nested boxes keep within the allowance" {
-  classifier = Classifier.new(3, shells(10_000))
+  classifier = Classifier.new(3, nested_boxes(10_000))
   expect classifier.memory_used() <= mebibyte
   expect classifier.lookup([0, 0, 0]) == 1 and classifier.lookup([25, 0, 0]) == 3
   expect classifier.lookup([0, 0, 100_003]) == 10_000 and classifier.lookup([100_002, 0, 0]) is none
 }
 
 test "cuts are left out if they speed up no lookup, and kept if they do" {
-  expect Classifier.new(12, tiers(2000, 12)).memory_used() == 0
+  expect Classifier.new(12, thresholds(2000, 12)).memory_used() == 0
 
   // These take nothing off the worst case, but an input skips the boxes that it's outside of.
-  cut = Classifier.new(3, shells(10_000))
-  uncut = Classifier.new(3, shells(10_000), Options { memory_budget: 0 })
+  cut = Classifier.new(3, nested_boxes(10_000))
+  uncut = Classifier.new(3, nested_boxes(10_000), Options { memory_budget: 0 })
   expect cut.worst_case() >= uncut.worst_case()
   expect 4 * cut.lookup_counted([90_000, 0, 0]).comparisons
     <= 3 * uncut.lookup_counted([90_000, 0, 0]).comparisons
@@ -72,22 +72,22 @@ test "the cuts of long lists are dropped on one budget, and stay on a larger one
 
 // Any cut copies every rule to nearly every part, where the first rule or two then hide the rest.
 test "cuts that reach the leaf size only by hiding rules are kept" {
-  expect Classifier.new(1, exclusions(2000, 1)).longest_leaf() <= 64
+  expect Classifier.new(1, all_but_rules(2000, 1)).longest_leaf() <= 64
 }
 
 test "the allowance for many rules is the size of their plain list" {
-  classifier = Classifier.new(3, shells(20_000), Options { memory_budget: 2 * mebibyte })
+  classifier = Classifier.new(3, nested_boxes(20_000), Options { memory_budget: 2 * mebibyte })
   expect mebibyte < classifier.memory_used() <= 20_000 * (24 + 16 * 3)
 }
 
 test "memory that pays is spent" {
-  classifier = Classifier.new(4, tiers(2000, 4))
+  classifier = Classifier.new(4, thresholds(2000, 4))
   expect classifier.memory_used() == 6_181_056 and classifier.longest_leaf() == 64
   expect classifier.worst_case() == 9448 and winners(classifier, [999, 500]) == [1021, 616]
 }
 
 test "memory that paid outlasts a rule that hides the rest, until a rebuild" {
-  var classifier = Classifier.new(4, tiers(2000, 4))
+  var classifier = Classifier.new(4, thresholds(2000, 4))
   classifier.insert(Rule { id: -1, priority: 5000, ranges: List.filled(4, Range.any()) })
   expect classifier.memory_used() == 1_421_296 and winners(classifier, [500]) == [-1]
   classifier.rebuild(Options {})
@@ -98,7 +98,7 @@ test "memory that paid outlasts a rule that hides the rest, until a rebuild" {
 }
 
 test "memory within the allowance needn't pay" {
-  classifier = Classifier.new(6, tiers(300, 6))
+  classifier = Classifier.new(6, thresholds(300, 6))
   expect classifier.memory_used() == 20_528 and classifier.longest_leaf() == 64
   expect classifier.worst_case() == 13_792 and winners(classifier, [800]) == [173]
 }
@@ -146,7 +146,7 @@ test "broad rules of any kind take over the allowance only if it pays" (
 }
 
 test "taking thresholds out and putting them back keeps within twice the allowance" {
-  rules = tiers(2000, 12)
+  rules = thresholds(2000, 12)
   var classifier = Classifier.new(12, rules)
   for rule in rules[..50] {
     expect classifier.remove(rule.id) == rule and classifier.memory_used() <= 2 * mebibyte
@@ -162,7 +162,7 @@ test "taking thresholds out and putting them back keeps within twice the allowan
 test "thresholds that are inserted one by one keep within twice the allowance" {
   set_time_limit(120s)
   var classifier = Classifier.new(12, [])
-  for rule in tiers(2000, 12) {
+  for rule in thresholds(2000, 12) {
     classifier.insert(rule)
     expect classifier.memory_used() <= 2 * mebibyte
   }
@@ -202,7 +202,7 @@ test "edits to broad rules take over twice the allowance only once memory has pa
 // Cutting afresh, or holding any memory back, would change these sizes.
 test "edits go on cutting to the leaf size where memory paid, or didn't have to" {
   (count, fields, bytes) = each((2000, 4, 6_209_136), (300, 6, 43_888))
-  rules = tiers(count, fields)
+  rules = thresholds(count, fields)
   var classifier = Classifier.new(fields, rules)
   for rule in rules[..50] {
     _ = classifier.remove(rule.id)
@@ -216,7 +216,7 @@ test "edits go on cutting to the leaf size where memory paid, or didn't have to"
 // win.
 test "a change keeps no memory that only paid while its rule was out" {
   cover = Rule { id: -1, priority: 5000, ranges: List.filled(4, Range(0, Int.max_value())) }
-  var classifier = Classifier.new(4, tiers(2000, 4) + [cover], Options { leaf_size: 8 })
+  var classifier = Classifier.new(4, thresholds(2000, 4) + [cover], Options { leaf_size: 8 })
   expect classifier.memory_used() <= allowance(classifier)
   _ = classifier.change_field(-1, 0, :range(Range.any()))
   expect classifier.memory_used() <= 2 * allowance(classifier)

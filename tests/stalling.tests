@@ -2,7 +2,7 @@
 import random { Rng }
 import rangecuts { Classifier, Field, Options, Range, Rule }
 import sim
-import ../bench/workloads { Workload, policy, tiers }
+import ../bench/workloads { Workload, policy, thresholds }
 import ./model { allowance, changed, pays }
 
 // The work of removing a rule and inserting it again. It's the median for a few rules, since an
@@ -131,7 +131,7 @@ test "changes to a top rule are at most twice the work of removals and inserts" 
   var rng = random.new(1)
   (rules, width, leaf_size) = match each(0..3) {
     0 => (policy(1000), 3, 1)
-    1 => (tiers(1000, 4), 4, 16)
+    1 => (thresholds(1000, 4), 4, 16)
     else => (Workload.firewall.rules(edit rng, 1000), 5, 64)
   }
 

@@ -2,7 +2,7 @@
 import random
 import rangecuts { Classifier, Field, Options, Range, Rule }
 import sim
-import ../bench/workloads { Workload, policy, tiers }
+import ../bench/workloads { Workload, policy, thresholds }
 
 // The bytes that a build asks for, for each that it may keep.
 fn effort(field_count: Int, rules: [Rule], options: Options) -> Int {
@@ -12,7 +12,7 @@ fn effort(field_count: Int, rules: [Rule], options: Options) -> Int {
 
 test "a build that runs out of memory doesn't go on making cuts that can't fit" {
   var rng = random.new(1)
-  rules = Workload.nested.rules(edit rng, 1000)
+  rules = Workload.nested_boxes.rules(edit rng, 1000)
   expect effort(3, rules, Options { memory_budget: 300_000 }) <= 30
 }
 
@@ -36,7 +36,7 @@ test "a build's work is in proportion to its budget and its rules" (fields: Fiel
 
 // Cutting afresh tries the whole budget first, so edits that often did that would be very slow.
 test "many edits to rules that were held back take less work than two builds" {
-  rules = tiers(600, 12)
+  rules = thresholds(600, 12)
   var classifier = Classifier.new(12, [])
   building = sim.bytes_allocated(() => { classifier = Classifier.new(12, rules) })
   editing = sim.bytes_allocated(() => {
