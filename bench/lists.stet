@@ -2,6 +2,8 @@
 // argument is the number of rules. It fails if the speeds that are promised for 2,000 aren't met.
 import random { Rng }
 import rangecuts { Classifier, Field, Options, Range, Rule }
+import ./scanning { ranges_of, scan }
+import ./timing { timed }
 import ./workloads { hundreds, policy, ranked_policy }
 
 const lookup_count = 200_000
@@ -22,7 +24,9 @@ fn main() {
 
   var rng = random.new(1)
   rules = policy(rule_count)
-  inputs = List.filled_by(lookup_count, _ => input_in(edit rng, rules[rng.below(rules.size)]))
+  inputs = List
+    .filled_by(lookup_count, _ => input_in(edit rng, rules[rng.below(rules.size)]))
+    .flat_map(input => input)
 
   start = Clock.monotonic()
   var classifier = Classifier.new(3, rules)
@@ -31,9 +35,9 @@ fn main() {
     "{classifier.memory_used()} bytes in {classifier.tree_count()} trees, longest leaf {classifier.longest_leaf()}, worst case {classifier.worst_case()}"
   )
 
-  (scan_ns, expected) = timed(inputs[..scan_count], input => scan(rules, input))
-  (lookup_ns, found) = timed(inputs, input => classifier.lookup(input))
-  Console.print("{lookup_ns} ns a lookup, against {scan_ns} ns for a scan")
+  scans = timed(inputs[..3 * scan_count], 3, rounds: 5, classify: input => scan(rules, input))
+  lookups = timed(inputs, 3, rounds: 5, classify: input => classifier.lookup(input))
+  Console.print("{lookups.ns} ns a lookup, against {scans.ns} ns for a scan")
 
   edited = rng.sample(rules, min(edited_rules, rules.size))
   edit_start = Clock.monotonic()
@@ -47,9 +51,9 @@ fn main() {
   change_us = time_changes(rule_count)
   Console.print("{change_us} us to change a rule's ports")
 
-  if not found.starts_with(expected) { fail BrokenPromise { promise: "same rule" } }
+  if not lookups.answers.starts_with(scans.answers) { fail BrokenPromise { promise: "same rule" } }
   if rule_count != 2000 { return }
-  if 10 * lookup_ns > scan_ns { fail BrokenPromise { promise: "ten times a scan's speed" } }
+  if 10 * lookups.ns > scans.ns { fail BrokenPromise { promise: "ten times a scan's speed" } }
   if edit_us >= 20_000 {
     fail BrokenPromise { promise: "20 ms for a removal and an insert" }
   }
@@ -74,38 +78,10 @@ fn time_changes(rule_count: Size) -> Int {
   (Clock.monotonic() - start).micros() / rule_count.ceil_div(20)
 }
 
-fn ranges_of(field: Field) -> [Range] {
-  :one_of(ranges) = field else panic("the policy only has lists")
-  ranges
-}
-
 fn input_in(edit rng: Rng, rule: Rule) -> List<Int> {
   rule.fields.map(field => {
     ranges = ranges_of(field)
     range = ranges[rng.below(ranges.size)]
     rng.between(range.low, range.high)
   })
-}
-
-// Returns the nanoseconds that an input takes, and all the answers. It goes by the best of five
-// rounds, since the machine may be busy.
-fn timed(inputs: [List<Int>], classify: fn([Int]) -> Int?) -> (Int, List<Int?>) {
-  var best = Int.max_value(), answers = List<Int?>()
-  for _ in 0..5 {
-    start = Clock.monotonic()
-    answers = inputs.map(input => classify(input))
-    best = min(best, (Clock.monotonic() - start).micros() * 1000 / inputs.size)
-  }
-
-  (best, answers)
-}
-
-fn scan(rules: [Rule], input: [Int]) -> Int? { rules.first_where(rule => accepts(rule, input))?.id }
-
-fn accepts(rule: Rule, input: [Int]) -> Bool {
-  for at, field in rule.fields {
-    if not ranges_of(field).any(range => range.has(input[at])) { return false }
-  }
-
-  true
 }

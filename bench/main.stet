@@ -2,6 +2,8 @@
 // Its arguments are the number of rules, the number of lookups and the budget in bytes.
 import random
 import rangecuts { Classifier, Options, Rule }
+import ./scanning { scan }
+import ./timing { timed }
 import ./workloads { Workload, inputs_near }
 
 const checked_lookups = 5000
@@ -44,9 +46,9 @@ fn main() {
 fn report(workload: Workload, classifier: Classifier, rules: [Rule], inputs: [Int]) {
   width = workload.field_count
   sample = inputs.first_items(checked_lookups * width)
-  (scan_ns, expected) = timed(sample, width, input => scan(rules, input))
-  (lookup_ns, found) = timed(inputs, width, input => classifier.lookup(input))
-  Console.print("  {lookup_ns} ns a lookup, against {scan_ns} ns for a scan")
+  scans = timed(sample, width, rounds: 1, classify: input => scan(rules, input))
+  lookups = timed(inputs, width, rounds: 1, classify: input => classifier.lookup(input))
+  Console.print("  {lookups.ns} ns a lookup, against {scans.ns} ns for a scan")
 
   var most = 0, total = 0
   for input in inputs.chunks(width) {
@@ -56,33 +58,18 @@ fn report(workload: Workload, classifier: Classifier, rules: [Rule], inputs: [In
   }
 
   Console.print(
-    "  comparisons: {total / found.size} on average, {most} at most, {classifier.worst_case()} stated"
+    "  comparisons: {total / lookups.answers.size} on average, {most} at most, {classifier.worst_case()} stated"
   )
   Console.print(
     "  {classifier.memory_used()} bytes in {classifier.tree_count()} trees, longest leaf {classifier.longest_leaf()}"
   )
 
-  if not found.starts_with(expected) { fail BrokenPromise { workload, promise: "same rule" } }
+  if not lookups.answers.starts_with(scans.answers) {
+    fail BrokenPromise { workload, promise: "same rule" }
+  }
+
   if most > classifier.worst_case() { fail BrokenPromise { workload, promise: "worst case" } }
   if classifier.memory_used() > classifier.options().memory_budget {
     fail BrokenPromise { workload, promise: "budget" }
   }
-}
-
-// Returns the nanoseconds that an input takes, and all the answers.
-fn timed(inputs: [Int], width: Int, classify: fn([Int]) -> Int?) -> (Int, List<Int?>) {
-  var answers = List<Int?>.filled(inputs.size / width, none)
-  start = Clock.monotonic()
-  for at, edit answer in answers { answer = classify(inputs[at * width..(at + 1) * width]) }
-  ((Clock.monotonic() - start).micros() * 1000 / answers.size, answers)
-}
-
-fn scan(rules: [Rule], input: [Int]) -> Int? { rules.first_where(rule => accepts(rule, input))?.id }
-
-fn accepts(rule: Rule, input: [Int]) -> Bool {
-  for field, range in rule.ranges {
-    if not range.low <= input[field] <= range.high { return false }
-  }
-
-  true
 }
