@@ -1,6 +1,7 @@
-// Made-up rules in the shapes that are easy and hard for a tree of cuts.
+// Made-up rules in the shapes that are easy and hard for a tree of cuts, with inputs and edits
+// for them. The benchmarks, the checks and the tests all use these.
 import random { Rng }
-import rangecuts { Field, Range, Rule }
+import rangecuts { Classifier, Field, Range, Rule }
 
 pub table Workload | field_count: Int {
   firewall         | 5  // Two addresses, two ports and a protocol, with wildcards in any of them.
@@ -102,6 +103,18 @@ pub fn inputs_near(edit rng: Rng, rules: [Rule], count: Size) -> List<Int> {
   }
 
   values
+}
+
+// Removes a rule and inserts it again, which puts it after its ties.
+pub fn reinsert(edit classifier: Classifier, rule: Rule) {
+  _ = classifier.remove(rule.id)
+  classifier.insert(rule)
+}
+
+// Removes all of some rules, and only then inserts them again.
+pub fn take_out_and_put_back(edit classifier: Classifier, rules: [Rule]) {
+  for rule in rules { _ = classifier.remove(rule.id) }
+  for rule in rules { classifier.insert(rule) }
 }
 
 // Thresholds on every field, where a rule that asks for more wins. The ids count from 1.

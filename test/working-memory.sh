@@ -1,7 +1,7 @@
 #!/bin/sh
 # Checks that the memory which a build needs goes by its budget, however many fields there are.
 set -e
-stet build bench/memory.stet -o tmp/working-memory
+stet build checks/working_memory.stet -o tmp/working-memory
 {
   echo flags 2000 1000 8 16
   for shape in flags thresholds chains; do

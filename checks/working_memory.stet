@@ -3,18 +3,18 @@
 import random
 import rangecuts { Classifier, Options, Range, Rule }
 import unix { Process }
-import ./workloads { flags, sparse_thresholds }
+import ../bench/scanning { scan }
+import ../bench/workloads { flags, reinsert, sparse_thresholds }
+import ./promises { check }
 
 // Cuts part the first kind well, and the second hardly at all. The third makes very deep trees.
 type Shape = flags | thresholds | chains
-
-data BrokenPromise { promise: Text }
 
 data Usage {}
 
 Usage is Shown {
   fn text(self) -> Text {
-    "usage: memory flags|thresholds|chains RULES FIELDS LEAF_SIZE MEBIBYTES"
+    "usage: working_memory flags|thresholds|chains RULES FIELDS LEAF_SIZE MEBIBYTES"
   }
 }
 
@@ -35,13 +35,10 @@ fn main() {
   uncut_peak = peak_bytes()
   winners = build_and_edit(rules, Options { memory_budget: mebibytes << 20, leaf_size })
   extra = peak_bytes() - uncut_peak
-  Console.print("{shape} on {fields} fields: {extra / 1_000_000} MB more for {mebibytes} MiB")
-
-  if (shape, count, fields) == (:flags, 2000, 1000) and winners != [21, 95, none] {
-    fail BrokenPromise { promise: "same rule" }
-  }
-
-  if 16 * extra > mebibytes * 150_000_000 { fail BrokenPromise { promise: "150 MB for 16 MiB" } }
+  subject = "{shape} on {fields} fields"
+  Console.print("{subject}: {extra / 1_000_000} MB more for {mebibytes} MiB")
+  check(subject, "same rule", winners == scanned_winners(rules))
+  check(subject, "150 MB for 16 MiB", 16 * extra <= mebibytes * 150_000_000)
 }
 
 // Each rule asks for a yes in about half of the fields.
@@ -54,13 +51,21 @@ fn chains(count: Size, field_count: Size) -> List<Rule> {
   })
 }
 
-// Returns the winners for a 0, a 1 and a 2 in every field.
+// Each input has one of these in every field.
+const values = [0, 1, 2]
+
+// Returns the winner for each input, once the first rule has been removed and inserted again.
 fn build_and_edit(rules: [Rule], options: Options) -> List<Int?> {
   fields = rules[0].ranges.size
   var classifier = Classifier.new(fields, rules, options)
-  _ = classifier.remove(rules[0].id)
-  classifier.insert(rules[0])
-  [0, 1, 2].map(value => classifier.lookup(List.filled(fields, value)))
+  reinsert(edit classifier, rules[0])
+  values.map(value => classifier.lookup(List.filled(fields, value)))
+}
+
+// The rules all tie, so that edit puts the first of them last.
+fn scanned_winners(rules: [Rule]) -> List<Int?> {
+  edited = rules[1..] + rules[..1]
+  values.map(value => scan(edited, List.filled(rules[0].ranges.size, value)))
 }
 
 fn peak_bytes() -> Int {

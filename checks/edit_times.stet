@@ -2,9 +2,8 @@
 // fails if one takes too many times as long, or leaves a wrong answer.
 import rangecuts { Classifier, Field, Options, Range, Rule }
 import unix { Process }
-import ./workloads { addresses, all_but_rules, policy, sparse_thresholds }
-
-data BrokenPromise { series: Text, promise: Text }
+import ../bench/workloads { addresses, all_but_rules, policy, reinsert, sparse_thresholds }
+import ./promises { check }
 
 data Answer { input: List<Int>, id: Int? }
 
@@ -13,7 +12,7 @@ const no_budget = Options { memory_budget: 0 }
 data Usage {}
 
 Usage is Shown {
-  fn text(self) -> Text { "usage: edits tight|top|futile" }
+  fn text(self) -> Text { "usage: edit_times tight|top|futile" }
 }
 
 fn main() {
@@ -82,11 +81,7 @@ fn time_pairs(series: Str, rules: [Rule], options: Options, answers: [Answer]) {
   for tried in [options, no_budget] {
     var classifier = Classifier.new(answers[0].input.size, rules, tried)
     start = cpu_ms()
-    for at in 0..2000 by 20 {
-      _ = classifier.remove(rules[at].id)
-      classifier.insert(rules[at])
-    }
-
+    for at in 0..2000 by 20 { reinsert(edit classifier, rules[at]) }
     times.push(cpu_ms() - start)
     check_answers(series, classifier, answers)
   }
@@ -107,8 +102,7 @@ fn time_top_rule(series: Str, rules: [Rule], options: Options, changes: Int, ans
       if is_changed {
         _ = classifier.change_field(-1, 2, ports)
       } else {
-        _ = classifier.remove(-1)
-        classifier.insert(top_rule(ports))
+        reinsert(edit classifier, top_rule(ports))
       }
     }
 
@@ -168,14 +162,10 @@ fn cpu_ms() -> Int {
 }
 
 fn check_answers(series: Str, classifier: Classifier, answers: [Answer]) {
-  if answers.any(answer => classifier.lookup(answer.input) != answer.id) {
-    fail BrokenPromise { series, promise: "same rule" }
-  }
+  check(series, "same rule", answers.all(answer => classifier.lookup(answer.input) == answer.id))
 }
 
 fn check_times(series: Str, times: [Int], most_times: Int) {
   Console.print("{series}: {times[0]} ms, against {times[1]} ms")
-  if times[0] > most_times * times[1] {
-    fail BrokenPromise { series, promise: "at most {most_times} times as long" }
-  }
+  check(series, "at most {most_times} times as long", times[0] <= most_times * times[1])
 }
