@@ -7,6 +7,15 @@ import ./promises { check }
 
 data Answer { input: List<Int>, id: Int? }
 
+// The rules that a series of edits starts with, and some answers before it and after it.
+data Series {
+  name: Text,
+  rules: List<Rule>,
+  options: Options = Options {},
+  before: List<Answer> = [],
+  after: List<Answer>,
+}
+
 const no_budget = Options { memory_budget: 0 }
 
 data Usage {}
@@ -75,18 +84,27 @@ fn time_futile_cuts() {
 
 fn all_at(value: Int, id: Int?) -> Answer { Answer { input: List.filled(200, value), id } }
 
-// Removes every twentieth of the first 2,000 rules, and inserts it again.
-fn time_pairs(series: Str, rules: [Rule], options: Options, answers: [Answer]) {
+// Makes the same edits on the series' own options and on a budget of 0, and compares the times.
+fn Series.time_on_two_budgets<E>(self, most_times: Int, make_edits: fn(edit Classifier) fails E) {
   var times = List<Int>()
-  for tried in [options, no_budget] {
-    var classifier = Classifier.new(answers[0].input.size, rules, tried)
+  for options in [@options, no_budget] {
+    var classifier = Classifier.new(@after[0].input.size, @rules, options)
+    check_answers(@name, classifier, @before)
     start = cpu_ms()
-    for at in 0..2000 by 20 { reinsert(edit classifier, rules[at]) }
+    make_edits(edit classifier)
     times.push(cpu_ms() - start)
-    check_answers(series, classifier, answers)
+    check_answers(@name, classifier, @after)
   }
 
-  check_times(series, times, most_times: 5)
+  check_times(@name, times, most_times)
+}
+
+// Removes every twentieth of the first 2,000 rules, and inserts it again.
+fn time_pairs(name: Str, rules: [Rule], options: Options, after: [Answer]) {
+  series = Series { name, rules, options, after }
+  series.time_on_two_budgets(most_times: 5, make_edits: (edit classifier) => {
+    for at in 0..2000 by 20 { reinsert(edit classifier, rules[at]) }
+  })
 }
 
 // A rule that accepts everything comes to leave out one port after another, by changes, and then by
@@ -118,37 +136,28 @@ fn top_rule(take ports: Field) -> Rule {
 }
 
 fn time_all_but_changed() {
-  series = "changes to all-but rules"
-  var times = List<Int>()
-  for options in [Options {}, no_budget] {
-    var classifier = Classifier.new(4, all_but_rules(2000, 4), options)
-    check_answers(series, classifier, all_but_answers(at_22: 1, at_138: 2))
-    start = cpu_ms()
+  series = Series {
+    name: "changes to all-but rules",
+    rules: all_but_rules(2000, 4),
+    before: all_but_answers(at_22: 1, at_138: 2),
+    after: all_but_answers(at_22: 2, at_138: 1),
+  }
+
+  series.time_on_two_budgets(most_times: 5, make_edits: (edit classifier) => {
     for id in 1..=2000 by 20 {
       _ = classifier.change_field(id, 0, :all_but([Range.only(22), Range.only(id % 1000)]))
     }
-
-    times.push(cpu_ms() - start)
-    check_answers(series, classifier, all_but_answers(at_22: 2, at_138: 1))
-  }
-
-  check_times(series, times, most_times: 5)
+  })
 }
 
 // This limit leaves time to cut the trees afresh as they grow.
 fn time_all_but_inserted() {
-  series = "inserts of all-but rules"
   rules = all_but_rules(2000, 4)
-  var times = List<Int>()
-  for options in [Options {}, no_budget] {
-    var classifier = Classifier.new(4, [], options)
-    start = cpu_ms()
+  after = all_but_answers(at_22: 1, at_138: 2)
+  series = Series { name: "inserts of all-but rules", rules: [], after }
+  series.time_on_two_budgets(most_times: 15, make_edits: (edit classifier) => {
     for rule in rules { classifier.insert(rule) }
-    times.push(cpu_ms() - start)
-    check_answers(series, classifier, all_but_answers(at_22: 1, at_138: 2))
-  }
-
-  check_times(series, times, most_times: 15)
+  })
 }
 
 fn all_but_answers(at_22: Int, at_138: Int) -> List<Answer> {
