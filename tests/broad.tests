@@ -1,6 +1,7 @@
 import random
 import rangecuts { Classifier, Options, Range, Rule }
-import ../bench/workloads { Workload, inputs_near }
+import ../bench/workloads { Workload }
+import ./helpers { separate_inputs_near }
 import ./model { expect_promises }
 
 // In one tree, these would need a leaf for every few of their 250,000 crossings.
@@ -41,7 +42,7 @@ test "every shape of rules keeps the promises" {
   workload = each(Workload.all)
   var rng = random.new(5)
   rules = workload.rules(edit rng, 400)
-  inputs = inputs_near(edit rng, rules, 500).chunks(workload.field_count).map(input => input.list())
+  inputs = separate_inputs_near(edit rng, rules, 500)
   options = Options { memory_budget: each(1000, 100_000) }
   classifier = Classifier.new(workload.field_count, rules, options)
   expect classifier.tree_count() <= workload.field_count + 1

@@ -2,25 +2,17 @@
 import bytes
 import random
 import rangecuts { Classifier, Field, NoSuchField, Options, Problem, Range, Rule }
-import ../bench/workloads { Workload, inputs_near }
+import ../bench/workloads { Workload, reinsert }
+import ./helpers { least, most, separate_inputs_near, values, winners, winners_at }
 import ./model { World, WorldFields, changed, expect_promises, random_options, read_back }
 
-const least = Int.min_value()
-const most = Int.max_value()
-
-fn values(numbers: [Int]) -> Field { :one_of(numbers.map(number => Range.only(number))) }
-
-// The fields are a port and a protocol.
-fn services() -> List<Rule> {
+// The fields are a port and a protocol. The last rule accepts whatever the others leave.
+fn services_with_default() -> List<Rule> {
   [
     Rule { id: 1, priority: 10, fields: [values([80, 443]), :range(Range.only(6))] },
     Rule { id: 2, priority: 5, fields: [:range(Range(0, 1023)), values([6, 17])] },
     Rule { id: 3, ranges: [Range.any(), Range.any()] },
   ]
-}
-
-fn winners(classifier: Classifier, inputs: [[Int; 2]]) -> List<Int?> {
-  inputs.map(input => classifier.lookup(input))
 }
 
 fn expect_unchanged(classifier: Classifier, before: Classifier) {
@@ -30,11 +22,11 @@ fn expect_unchanged(classifier: Classifier, before: Classifier) {
 
 test "a field takes new values, and the rule comes back as it was" {
   options = each(Options {}, Options { memory_budget: 0 }, Options { leaf_size: 1 })
-  var classifier = Classifier.new(2, services(), options)
+  var classifier = Classifier.new(2, services_with_default(), options)
 
   // A list gains a port.
   expect classifier.lookup([8443, 6]) == 3
-  expect classifier.change_field(1, 0, values([8443, 443, 80])) == services()[0]
+  expect classifier.change_field(1, 0, values([8443, 443, 80])) == services_with_default()[0]
   expect winners(classifier, [[8443, 6], [80, 6], [80, 17], [8443, 17]]) == [1, 1, 2, 3]
   web = Rule { id: 1, priority: 10, fields: [values([80, 443, 8443]), :range(Range.only(6))] }
   expect classifier.get(1) == web and classifier.rule_count() == 3
@@ -46,7 +38,8 @@ test "a field takes new values, and the rule comes back as it was" {
   expect winners(classifier, [[8090, 6], [8091, 6], [8443, 6]]) == [1, 3, 3]
 
   // An ordinary rule gains one.
-  expect classifier.change_field(3, 1, :all_but([Range.only(1), Range.only(58)])) == services()[2]
+  expect classifier.change_field(3, 1, :all_but([Range.only(1), Range.only(58)]))
+    == services_with_default()[2]
   protocols = Field.one_of([Range(least, 0), Range(2, 57), Range(59, most)])
   expect classifier.get(3) == Rule { id: 3, fields: [:range(Range.any()), protocols] }
   expect winners(classifier, [[5000, 2], [5000, 1], [5000, 58]]) == [3, none, none]
@@ -71,7 +64,7 @@ test "a change is refused for the values that an insert is" {
     Field.all_but([Range(9, 8)]),
     Field.all_but([Range(least, 0), Range(1, most)]),
   )
-  var classifier = Classifier.new(2, services())
+  var classifier = Classifier.new(2, services_with_default())
   before = copy classifier
   expect classifier.change_field(3, 1, bad) fails Problem.empty_range(3, 1)
   expect_unchanged(classifier, before)
@@ -79,7 +72,7 @@ test "a change is refused for the values that an insert is" {
 
 test "a missing field is refused as that, whatever its values" {
   field = each(least, 2, most)
-  var classifier = Classifier.new(2, services())
+  var classifier = Classifier.new(2, services_with_default())
   message = {
     _ = classifier.change_field(1, field, :one_of([]))
     "accepted"
@@ -96,20 +89,19 @@ test "a changed rule keeps its place among its ties" {
   var classifier = Classifier.new(1, rules, options)
   _ = classifier.change_field(1, 0, values([0, 15]))
   expect classifier.rules().map(rule => rule.id) == [0, 1, 2]
-  expect [0, 15, 10].map(value => classifier.lookup([value])) == [0, 1, 2]
+  expect winners_at(classifier, [0, 15, 10]) == [0, 1, 2]
 }
 
 test "the order that edits leave among ties outlasts a rebuild" {
   rules = [3, 1, 2].map(id => Rule { id, ranges: [Range(0, 9)] })
   var classifier = Classifier.new(1, rules)
-  _ = classifier.remove(3)
-  classifier.insert(rules[0])
+  reinsert(edit classifier, rules[0])
   _ = classifier.change_field(1, 0, :all_but([Range.only(5)]))
 
   rebuilds = [Options { memory_budget: 0, leaf_size: 1 }, Options { leaf_size: 1 }]
   for options in rebuilds[..each(0..=2)] { classifier.rebuild(options) }
   expect classifier.rules().map(rule => rule.id) == [1, 2, 3]
-  expect [4, 5, 10].map(value => classifier.lookup([value])) == [1, 2, 1]
+  expect winners_at(classifier, [4, 5, 10]) == [1, 2, 1]
 }
 
 test "a rule that was hidden comes back, and one that's changed can be hidden or come out" {
@@ -120,10 +112,9 @@ test "a rule that was hidden comes back, and one that's changed can be hidden or
   var classifier = Classifier.new(1, under + [cover])
   _ = classifier.change_field(103, 0, values([3, 2000]))
   _ = classifier.change_field(104, 0, values([5, 7]))
-  expect [3, 4, 5, 2000].map(value => classifier.lookup([value])) == [1, 1, 1, 103]
+  expect winners_at(classifier, [3, 4, 5, 2000]) == [1, 1, 1, 103]
   _ = classifier.change_field(1, 0, :one_of([Range(0, 2), Range(1000, 3000)]))
-  expect [2, 3, 4, 5, 8, 2000].map(value => classifier.lookup([value]))
-    == [1, 103, none, 104, 108, 1]
+  expect winners_at(classifier, [2, 3, 4, 5, 8, 2000]) == [1, 103, none, 104, 108, 1]
 }
 
 test "changes in a small world keep the promises, among other edits" (
@@ -158,7 +149,7 @@ test "changes in a small world keep the promises, among other edits" (
 test "changes to every shape of rules keep the promises" (workload: Workload, seed: Int) {
   var rng = random.new(seed)
   given = workload.rules(edit rng, 150).map(rule => Rule { ..rule, priority: rule.priority / 10 })
-  inputs = inputs_near(edit rng, given, 60).chunks(workload.field_count).map(input => input.list())
+  inputs = separate_inputs_near(edit rng, given, 60)
   options = Options {
     memory_budget: rng.below(1 << rng.between(8, 15)),
     leaf_size: rng.between(2, 70),

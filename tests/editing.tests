@@ -1,6 +1,7 @@
 import random
 import rangecuts { Classifier, Options, Problem, Range, Rule }
-import ../bench/workloads { Workload, inputs_near }
+import ../bench/workloads { Workload, reinsert }
+import ./helpers { separate_inputs_near }
 import ./model { World, WorldFields, expect_promises, random_options }
 
 test "a hidden rule comes back when the rule that hid it is removed" {
@@ -15,8 +16,7 @@ test "a hidden rule comes back when the rule that hid it is removed" {
 test "an inserted rule loses a tie, even if it was there first before" {
   first = Rule { id: 1, ranges: [Range.any()] }
   var classifier = Classifier.new(1, [first, Rule { id: 2, ranges: [Range.any()] }])
-  _ = classifier.remove(1)
-  classifier.insert(first)
+  reinsert(edit classifier, first)
   expect classifier.lookup([0]) == 2 and classifier.get(1) == first
 }
 
@@ -89,7 +89,7 @@ test "edits in a small world keep the promises" (
 test "edits to every shape of rules keep the promises" (workload: Workload, seed: Int) {
   var rng = random.new(seed)
   var rules = workload.rules(edit rng, 160)
-  inputs = inputs_near(edit rng, rules, 60).chunks(workload.field_count).map(input => input.list())
+  inputs = separate_inputs_near(edit rng, rules, 60)
   spares = rules.split_off(150)
   options = Options {
     memory_budget: rng.below(1 << rng.between(8, 15)),
@@ -140,7 +140,7 @@ test "a long run of edits keeps the promises, and removing every rule frees all 
 test "a removal that uncovers more than the budget can hold loses nothing" {
   var rng = random.new(3)
   rules = Workload.nested_boxes.rules(edit rng, 300)
-  inputs = inputs_near(edit rng, rules, 300).chunks(3).map(input => input.list())
+  inputs = separate_inputs_near(edit rng, rules, 300)
   cover = Rule { id: -1, priority: -250, ranges: [Range.any(), Range.any(), Range.any()] }
   var classifier = Classifier.new(3, rules + [cover], Options { memory_budget: 5000 })
   expect classifier.remove(-1) == cover
@@ -151,10 +151,7 @@ test "taking rules out and putting them back leaks no memory" {
   rules = List.filled_by(1000, id => Rule { id, ranges: [Range.only(id)] })
   var classifier = Classifier.new(1, rules)
   before = classifier.memory_used()
-  for rule in rules[..50] {
-    _ = classifier.remove(rule.id)
-    classifier.insert(rule)
-  }
+  for rule in rules[..50] { reinsert(edit classifier, rule) }
 
   expect classifier.memory_used() == before
 }

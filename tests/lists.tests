@@ -1,25 +1,17 @@
 // Fields that take a list of ranges, or all but one.
 import random
 import rangecuts { Classifier, Field, Options, Problem, Range, Rule }
+import ./helpers { least, most, values, winners, winners_at }
 import ./model { World, WorldFields, expect_promises, random_options, read_back }
 
-const least = Int.min_value()
-const most = Int.max_value()
-
-fn values(numbers: [Int]) -> Field { :one_of(numbers.map(number => Range.only(number))) }
-
-// The fields are a port and a protocol.
-fn services() -> List<Rule> {
+// The fields are a port and a protocol. Some inputs fall between the ranges of every rule.
+fn services_with_gaps() -> List<Rule> {
   web = Field.one_of([Range.only(443), Range.only(80), Range(8000, 8080)])
   [
     Rule { id: 1, priority: 10, fields: [web, :range(Range.only(6))] },
     Rule { id: 2, priority: 5, ranges: [Range(100, 200), Range.only(6)] },
     Rule { id: 3, fields: [:all_but([Range.only(22), Range.only(23)]), values([6, 17])] },
   ]
-}
-
-fn winners(classifier: Classifier, inputs: [[Int; 2]]) -> List<Int?> {
-  inputs.map(input => classifier.lookup(input))
 }
 
 fn expect_services(classifier: Classifier) {
@@ -31,12 +23,12 @@ fn expect_services(classifier: Classifier) {
 
 test "an input that falls between a rule's ranges goes to the next rule" {
   options = each(Options {}, Options { memory_budget: 0 }, Options { leaf_size: 1 })
-  expect_services(Classifier.new(2, services(), options))
+  expect_services(Classifier.new(2, services_with_gaps(), options))
 }
 
 test "a rule with a list is removed and inserted as one rule" {
   options = each(Options {}, Options { memory_budget: 0 }, Options { leaf_size: 1 })
-  var classifier = Classifier.new(2, services(), options)
+  var classifier = Classifier.new(2, services_with_gaps(), options)
   classifier.insert(Rule { id: 4, priority: 10, fields: [values([80, 82]), values([6])] })
   classifier.insert(Rule { id: 5, priority: 1, ranges: [Range(8010, 8020), Range.only(6)] })
   expect winners(classifier, [[80, 6], [8015, 6], [82, 6]]) == [1, 1, 4]
@@ -63,7 +55,7 @@ test "a list reads back in rising order, and as an ordinary field if it's one ra
 
 test "a list may have just the smallest and the largest integers" {
   classifier = Classifier.new(1, [Rule { id: 1, fields: [values([least, most])] }])
-  expect [least, most, 0].map(value => classifier.lookup([value])) == [1, 1, none]
+  expect winners_at(classifier, [least, most, 0]) == [1, 1, none]
 }
 
 test "a backward range, or a field with no value, is refused and changes nothing" {
@@ -75,13 +67,13 @@ test "a backward range, or a field with no value, is refused and changes nothing
     Field.range(Range(9, 8)),
   )
   bad = Rule { id: 9, fields: [:range(Range.any()), protocols] }
-  var classifier = Classifier.new(2, services())
+  var classifier = Classifier.new(2, services_with_gaps())
   before = copy classifier
   expect classifier.insert(bad) fails Problem.empty_range(9, 1)
   expect classifier.rules() == before.rules() and classifier.worst_case() == before.worst_case()
   expect classifier.memory_used() == before.memory_used()
   expect_services(classifier)
-  expect Classifier.new(2, services() + [bad]) fails Problem.empty_range(9, 1)
+  expect Classifier.new(2, services_with_gaps() + [bad]) fails Problem.empty_range(9, 1)
   expect "{Problem.empty_range(9, 1)}"
     == "rule 9 has a range that ends before it starts, in field 1, or accepts no value there"
 }
@@ -130,7 +122,7 @@ test "a long list's price outlasts its rule, until a rebuild" {
   expect classifier.worst_case() == 1128
   classifier.rebuild(Options {})
   expect classifier.worst_case() == 939
-  expect [10_010, 10_205, 2].map(value => classifier.lookup([value])) == [1, 20, none]
+  expect winners_at(classifier, [10_010, 10_205, 2]) == [1, 20, none]
 }
 
 test "lists in a small world keep the promises, through any edits" (

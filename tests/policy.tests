@@ -1,6 +1,7 @@
 // Many rules whose ranges are narrow and lie far apart, so that the box around each is broad.
 import rangecuts { Classifier, Field, Options, Range, Rule }
 import ../bench/workloads { hundreds, policy, ranked_policy }
+import ./helpers { winners_at }
 import ./model { expect_promises, plain_list }
 
 fn expect_policy(classifier: Classifier) {
@@ -34,8 +35,7 @@ test "lists in a dozen fields aren't multiplied out" {
   options = each(Options {}, Options { memory_budget: 0 })
   classifier = Classifier.new(12, hundreds(), options)
   expect classifier.memory_used() <= min(options.memory_budget, 1 << 20)
-  expect [150, 1001, 1900, 1901].map(value => classifier.lookup(List.filled(12, value)))
-    == [150, 901, 1000, none]
+  expect winners_at(classifier, [150, 1001, 1900, 1901]) == [150, 901, 1000, none]
   expect classifier.lookup([1001] + List.filled(11, 101)) == 101
   expect classifier.lookup([1001] + List.filled(11, 1)) is none
 }

@@ -1,15 +1,11 @@
 // Rules that are broad in every field can use up any budget. Memory over the allowance has to pay.
 import random { Rng }
 import rangecuts { Classifier, Options, Range, Rule }
-import ../bench/workloads { addresses, all_but_rules, nested_boxes, thresholds }
+import ../bench/workloads { addresses, all_but_rules, nested_boxes, reinsert, thresholds }
+import ./helpers { winners_at }
 import ./model { allowance, expect_promises, pays }
 
 const mebibyte = 1_048_576
-
-// Looks up the inputs that have one value in every field.
-fn winners(classifier: Classifier, values: [Int]) -> List<Int?> {
-  values.map(value => classifier.lookup(List.filled(classifier.field_count(), value)))
-}
 
 test "the thresholds are the owner's" {
   first = thresholds(1, 4)[0]
@@ -27,13 +23,13 @@ test "thresholds on many fields keep within the allowance, whether new or rebuil
   }
 
   expect classifier.memory_used() <= mebibyte and classifier.options().memory_budget == 16_777_216
-  expect winners(classifier, [999, 800, 700, 0]) == [1710, 173, 484, none]
+  expect winners_at(classifier, [999, 800, 700, 0]) == [1710, 173, 484, none]
 }
 
 test "a budget below the allowance still binds" {
   classifier = Classifier.new(12, thresholds(2000, 12), Options { memory_budget: 500_000 })
   expect classifier.memory_used() <= 500_000
-  expect winners(classifier, [999, 800, 700, 0]) == [1710, 173, 484, none]
+  expect winners_at(classifier, [999, 800, 700, 0]) == [1710, 173, 484, none]
 }
 
 test "memory is held back even where it would reach the leaf size" {
@@ -67,7 +63,7 @@ test "the cuts of long lists are dropped on one budget, and stay on a larger one
   )
   classifier = Classifier.new(1, addresses(5000), Options { memory_budget })
   expect classifier.memory_used() == bytes and classifier.longest_leaf() == longest_leaf
-  expect classifier.worst_case() == worst_case and winners(classifier, [1800, 1801]) == [1, none]
+  expect classifier.worst_case() == worst_case and winners_at(classifier, [1800, 1801]) == [1, none]
 }
 
 // Any cut copies every rule to nearly every part, where the first rule or two then hide the rest.
@@ -83,29 +79,29 @@ test "the allowance for many rules is the size of their plain list" {
 test "memory that pays is spent" {
   classifier = Classifier.new(4, thresholds(2000, 4))
   expect classifier.memory_used() == 6_181_056 and classifier.longest_leaf() == 64
-  expect classifier.worst_case() == 9448 and winners(classifier, [999, 500]) == [1021, 616]
+  expect classifier.worst_case() == 9448 and winners_at(classifier, [999, 500]) == [1021, 616]
 }
 
 test "memory that paid outlasts a rule that hides the rest, until a rebuild" {
   var classifier = Classifier.new(4, thresholds(2000, 4))
   classifier.insert(Rule { id: -1, priority: 5000, ranges: List.filled(4, Range.any()) })
-  expect classifier.memory_used() == 1_421_296 and winners(classifier, [500]) == [-1]
+  expect classifier.memory_used() == 1_421_296 and winners_at(classifier, [500]) == [-1]
   classifier.rebuild(Options {})
   expect classifier.memory_used() == 0 and classifier.worst_case() == 385
   _ = classifier.remove(-1)
   expect classifier.memory_used() == 6_181_056 and classifier.worst_case() == 9448
-  expect winners(classifier, [500]) == [616]
+  expect winners_at(classifier, [500]) == [616]
 }
 
 test "memory within the allowance needn't pay" {
   classifier = Classifier.new(6, thresholds(300, 6))
   expect classifier.memory_used() == 20_528 and classifier.longest_leaf() == 64
-  expect classifier.worst_case() == 13_792 and winners(classifier, [800]) == [173]
+  expect classifier.worst_case() == 13_792 and winners_at(classifier, [800]) == [173]
 }
 
 // Each rule holds the origin, and reaches out on one side or both. Ends that take a whole Int leave
 // no room for sketches on a budget of 0.
-fn broad_rules(edit rng: Rng, count: Size, field_count: Size) -> List<Rule> {
+fn rules_around_origin(edit rng: Rng, count: Size, field_count: Size) -> List<Rule> {
   is_two_sided = rng.chance(0.5)
   unit = [1, 1 << 50][rng.below(2)]
   List.filled_by(count, id => {
@@ -131,7 +127,7 @@ test "broad rules of any kind take over the allowance only if it pays" (
   seed: Int,
 ) {
   var rng = random.new(seed)
-  rules = broad_rules(edit rng, rng.between(200, 1000), fields)
+  rules = rules_around_origin(edit rng, rng.between(200, 1000), fields)
   options = Options {
     memory_budget: rng.between(mebibyte, 2 * mebibyte),
     leaf_size: rng.between(16, 64),
@@ -154,9 +150,9 @@ test "taking thresholds out and putting them back keeps within twice the allowan
     expect classifier.memory_used() <= 2 * mebibyte
   }
 
-  expect winners(classifier, [800]) == [173]
+  expect winners_at(classifier, [800]) == [173]
   _ = classifier.remove(173)
-  expect winners(classifier, [800]) == [1030]
+  expect winners_at(classifier, [800]) == [1030]
 }
 
 test "thresholds that are inserted one by one keep within twice the allowance" {
@@ -167,7 +163,7 @@ test "thresholds that are inserted one by one keep within twice the allowance" {
     expect classifier.memory_used() <= 2 * mebibyte
   }
 
-  expect winners(classifier, [999, 800, 700, 0]) == [1710, 173, 484, none]
+  expect winners_at(classifier, [999, 800, 700, 0]) == [1710, 173, 484, none]
 }
 
 // Nothing shows when the trees were cut afresh, so any edit whose memory pays may have done that.
@@ -176,7 +172,7 @@ test "edits to broad rules take over twice the allowance only once memory has pa
   seed: Int,
 ) {
   var rng = random.new(seed)
-  var rules = broad_rules(edit rng, rng.between(100, 400), fields)
+  var rules = rules_around_origin(edit rng, rng.between(100, 400), fields)
   spares = rules.split_off(rules.size - 4)
   options = Options { memory_budget: 3 * mebibyte, leaf_size: rng.between(16, 48) }
   var classifier = Classifier.new(fields, rules, options)
@@ -204,10 +200,7 @@ test "edits go on cutting to the leaf size where memory paid, or didn't have to"
   (count, fields, bytes) = each((2000, 4, 6_209_136), (300, 6, 43_888))
   rules = thresholds(count, fields)
   var classifier = Classifier.new(fields, rules)
-  for rule in rules[..50] {
-    _ = classifier.remove(rule.id)
-    classifier.insert(rule)
-  }
+  for rule in rules[..50] { reinsert(edit classifier, rule) }
 
   expect classifier.memory_used() == bytes and classifier.longest_leaf() == 64
 }
@@ -220,5 +213,5 @@ test "a change keeps no memory that only paid while its rule was out" {
   expect classifier.memory_used() <= allowance(classifier)
   _ = classifier.change_field(-1, 0, :range(Range.any()))
   expect classifier.memory_used() <= 2 * allowance(classifier)
-  expect winners(classifier, [999, 500, -1]) == [-1, -1, none]
+  expect winners_at(classifier, [999, 500, -1]) == [-1, -1, none]
 }

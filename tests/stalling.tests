@@ -2,7 +2,7 @@
 import random { Rng }
 import rangecuts { Classifier, Field, Options, Range, Rule }
 import sim
-import ../bench/workloads { Workload, policy, thresholds }
+import ../bench/workloads { Workload, policy, reinsert, thresholds }
 import ./model { allowance, changed, pays }
 
 // The work of removing a rule and inserting it again. It's the median for a few rules, since an
@@ -10,10 +10,7 @@ import ./model { allowance, changed, pays }
 fn usual_work(take classifier: Classifier, rules: [Rule]) -> Int {
   var works = List<Int>()
   for rule in rules {
-    works.push(sim.bytes_allocated(() => {
-      _ = classifier.remove(rule.id)
-      classifier.insert(rule)
-    }))
+    works.push(sim.bytes_allocated(() => reinsert(edit classifier, rule)))
   }
 
   works.sorted()[works.size / 2]
@@ -53,8 +50,13 @@ test "a budget that leaves long leaves adds little to an edit's work" (fields: F
 // What a broad rule does in a field that it limits.
 type Limit = all_but | threshold | alike
 
-// Each rule is broad in every field, so it's copied by nearly every cut.
-fn broad_rules(edit rng: Rng, count: Size, field_count: Size, limit: Limit) -> List<Rule> {
+// Each rule is broad even in the fields that it limits, so it's copied by nearly every cut.
+fn rules_limiting_four_fields(
+  edit rng: Rng,
+  count: Size,
+  field_count: Size,
+  limit: Limit,
+) -> List<Rule> {
   List.filled_by(count, id => {
     var fields = List.filled(field_count, Field.range(Range.any()))
     for field in rng.sample(List.filled_by(field_count, field => field), 4) {
@@ -82,7 +84,7 @@ test "cuts that buy next to nothing add little to an edit's work" (
   seed: Int,
 ) {
   var rng = random.new(seed)
-  rules = broad_rules(edit rng, rng.between(150, 250), fields, limit)
+  rules = rules_limiting_four_fields(edit rng, rng.between(150, 250), fields, limit)
   options = Options { memory_budget: rng.between(20_000, 100_000), leaf_size: rng.between(4, 64) }
   given = if is_inserted { rules.size - 20 } else { rules.size }
   var classifier = Classifier.new(fields, rules[..given], options)
@@ -102,7 +104,7 @@ test "cuts that buy next to nothing add little to an edit's work" (
 
 test "nor do they where the cuts of other rules pay" {
   var rng = random.new(1)
-  broad = broad_rules(edit rng, 300, 4, :all_but)
+  broad = rules_limiting_four_fields(edit rng, 300, 4, :all_but)
   rules = Workload.tariff.rules(edit rng, 4000)
       .map(rule => Rule { ..rule, id: -1 - rule.id, priority: 1 })
     + broad
@@ -114,7 +116,7 @@ test "nor do they where the cuts of other rules pay" {
 
 test "cuts that only served to reach the leaf size go once inserts leave them short of it" {
   var rng = random.new(256)
-  rules = broad_rules(edit rng, rng.between(150, 250), 7, :threshold)
+  rules = rules_limiting_four_fields(edit rng, rng.between(150, 250), 7, :threshold)
   var classifier = Classifier.new(7, rules[..165], Options { memory_budget: 52_151, leaf_size: 58 })
   expect classifier.longest_leaf() == 58 and classifier.memory_used() > 0
   for rule in rules[165..] { classifier.insert(rule) }
@@ -144,10 +146,7 @@ test "changes to a top rule are at most twice the work of removals and inserts" 
     values = Field.all_but([Range(low, low + gap - 1)])
     top = changed(top, field, values)
     changing += sim.bytes_allocated(() => { _ = by_changes.change_field(-1, field, values) })
-    pairing += sim.bytes_allocated(() => {
-      _ = by_pairs.remove(-1)
-      by_pairs.insert(top)
-    })
+    pairing += sim.bytes_allocated(() => reinsert(edit by_pairs, top))
 
     has_paid = has_paid or pays(by_changes)
     expect has_paid or by_changes.memory_used() <= 2 * allowance(by_changes)

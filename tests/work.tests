@@ -2,7 +2,7 @@
 import random
 import rangecuts { Classifier, Field, Options, Range, Rule }
 import sim
-import ../bench/workloads { Workload, policy, thresholds }
+import ../bench/workloads { Workload, policy, reinsert, thresholds }
 
 // The bytes that a build asks for, for each that it may keep.
 fn effort(field_count: Int, rules: [Rule], options: Options) -> Int {
@@ -40,10 +40,7 @@ test "many edits to rules that were held back take less work than two builds" {
   var classifier = Classifier.new(12, [])
   building = sim.bytes_allocated(() => { classifier = Classifier.new(12, rules) })
   editing = sim.bytes_allocated(() => {
-    for rule in rules[..25] {
-      _ = classifier.remove(rule.id)
-      classifier.insert(rule)
-    }
+    for rule in rules[..25] { reinsert(edit classifier, rule) }
   })
 
   expect editing < 2 * building
@@ -54,10 +51,7 @@ test "an edit to a policy of lists takes a small part of a build's work" {
   var classifier = Classifier.new(3, [])
   building = sim.bytes_allocated(() => { classifier = Classifier.new(3, rules) })
   editing = sim.bytes_allocated(() => {
-    for rule in rules[..20] {
-      _ = classifier.remove(rule.id)
-      classifier.insert(rule)
-    }
+    for rule in rules[..20] { reinsert(edit classifier, rule) }
   })
 
   expect editing / 40 < building / 4
