@@ -39,6 +39,15 @@ test "the memory that's stated is what's measured, also after many edits" {
   }
 }
 
+fn expect_rebuilt_as_new(edit rng: random.Rng, take classifier: Classifier) {
+  options = Options { memory_budget: rng.below(20_000), leaf_size: rng.between(2, 70) }
+  classifier.rebuild(options)
+  fresh = Classifier.new(classifier.field_count(), classifier.rules(), options)
+  expect classifier.memory_used() == fresh.memory_used()
+  expect classifier.worst_case() == fresh.worst_case()
+  expect bytes.memory_size(classifier) == bytes.memory_size(fresh)
+}
+
 test "a rebuild leaves no trace of the rules that came and went" (workload: Workload, seed: Int) {
   var rng = random.new(seed)
   fields = workload.field_count
@@ -46,13 +55,7 @@ test "a rebuild leaves no trace of the rules that came and went" (workload: Work
   world = World { ..World.scattered(edit rng), field_count: fields }
   for id in 100..105 { classifier.insert(world.rule(edit rng, id)) }
   for id in rng.between(1, 100)..rng.between(104, 105) { _ = classifier.remove(id) }
-
-  options = Options { memory_budget: rng.below(20_000), leaf_size: rng.between(2, 70) }
-  classifier.rebuild(options)
-  fresh = Classifier.new(fields, classifier.rules(), options)
-  expect classifier.memory_used() == fresh.memory_used()
-  expect classifier.worst_case() == fresh.worst_case()
-  expect bytes.memory_size(classifier) == bytes.memory_size(fresh)
+  expect_rebuilt_as_new(edit rng, classifier)
 }
 
 test "a rebuild leaves no trace of the lists that came and went" (seed: Int) {
@@ -61,12 +64,7 @@ test "a rebuild leaves no trace of the lists that came and went" (seed: Int) {
   var classifier = Classifier.new(2, List.filled_by(30, id => world.rule_with_lists(edit rng, id)))
   classifier.insert(Rule { id: -1, fields: [evens(100), evens(3)] })
   for id in -1..rng.between(0, 8) { _ = classifier.remove(id) }
-
-  options = Options { memory_budget: rng.below(20_000), leaf_size: rng.between(2, 70) }
-  classifier.rebuild(options)
-  fresh = Classifier.new(2, classifier.rules(), options)
-  expect classifier.worst_case() == fresh.worst_case()
-  expect bytes.memory_size(classifier) == bytes.memory_size(fresh)
+  expect_rebuilt_as_new(edit rng, classifier)
 }
 
 fn evens(count: Size) -> Field { :one_of(List.filled_by(count, at => Range.only(2 * at))) }
