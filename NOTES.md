@@ -1,5 +1,6 @@
 # Notes
-README.md explains the terms that are used here.
+README.md explains most of the terms here. A *cell* is one of the parts that cuts make, and an *entry*
+is one copy of a rule in a leaf.
 
 ## Rules that must always hold
 1. A lookup gives me the same rule as a scan in priority order would, by the values that I last gave.
@@ -26,7 +27,7 @@ README.md explains the terms that are used here.
   `fields` is refused as a `wrong_field_count`.
 - A change looks at the id, then the field's number, and then the values. So an unknown id gives none
   whatever else is wrong, and bad values for a missing field are refused for the field.
-- No limit on fields comes before 2^24, though one rule of that many takes 256 MiB, and 10 GB to build.
+- A rule may have all of 2^24 fields, though one such rule takes 256 MiB, and 10 GB to build.
 
 ### Trees and leaves
 - A field gets a tree for even one rule, if the last tree would otherwise have to be cut along many
