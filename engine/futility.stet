@@ -49,20 +49,20 @@ pub fn speeds_lookups(cut: Trees, uncut: Trees, table: RuleTable) -> Bool {
   8 * usual_cost(cut, table) < eighths * usual_cost(uncut, table)
 }
 
-const tried_inputs = 128
+const sampled_inputs = 128
 
 // The comparisons that it takes to look up an input in each of a sample of the rules. The inputs
 // are the same for any forest of these rules.
 simd fn usual_cost(trees: Trees, table: RuleTable) -> i128 {
   proved require trees.are_ready_for_lookups(table)
-  claim 0 <= result <= tried_inputs << 63
+  claim 0 <= result <= sampled_inputs << 63
 
   if table.size() == 0 { return 0 }
   var rng = random.new(0), cost: i128 = 0
-  for number in 0..tried_inputs {
+  for number in 0..sampled_inputs {
     invariant 0 <= cost <= number << 63
 
-    input = input_in(edit rng, table, u32(number * table.size() / tried_inputs))
+    input = input_in(edit rng, table, u32(number * table.size() / sampled_inputs))
     cost += searching.search(trees.plan, trees.forest, table, input, is_counted: true).comparisons
   }
 
